@@ -1,0 +1,166 @@
+// Reads equations as a physicist types them, such as `T = 2 pi sqrt(L / g)` or `K = ½ m v²`.
+import scan { Scanner }
+import unicode
+import ./fraction
+
+// A difference is kept as a sum with a negated term, and a quotient as a product with an inverse.
+pub type Expression =
+  | number(Text)
+  | pi
+  | symbol(Text)
+  | negated(Expression)
+  | inverse(Expression)
+  | sum(List<Expression>)
+  | product(List<Expression>)
+  | power(Expression, Expression)
+  | call(Function, Expression)
+
+pub type Function = sqrt | abs | sin | cos | tan | asin | acos | atan | exp | ln | log
+
+// Where a symbol is written in an equation's text, in bytes.
+pub data Mention { letter: Text, start: Size, end: Size }
+
+pub data Equation { text: Text, left: Expression, right: Expression, mentions: List<Mention> }
+
+pub data SyntaxError { message: Text }
+
+type Parser { input: Scanner, mentions: List<Mention> = [] }
+
+const digits = ascii_set("0123456789")
+
+pub fn parse_equation(text: Str) -> Equation {
+  var parser = Parser { input: scan.new(text) }
+  left = parser.outermost_sum()
+  if not parser.input.eat_token("=") { fail parser.expected("=") }
+  right = parser.outermost_sum()
+  parser.finish()
+  Equation { text, left, right, mentions: parser.mentions }
+}
+
+pub fn parse(text: Str) -> Expression {
+  var parser = Parser { input: scan.new(text) }
+  expression = parser.outermost_sum()
+  parser.finish()
+  expression
+}
+
+// Whether an equation would read all of this as one symbol, as it does v, x_0, Δt and f'.
+pub fn is_symbol(text: Str) -> Bool {
+  (parse(text) catch _ { return false }) == :symbol(text)
+}
+
+// Returns the symbols in the order that they first appear.
+pub fn Equation.letters(self) -> List<Text> {
+  Set.of(@mentions.map(mention => mention.letter)).into_list()
+}
+
+fn Parser.outermost_sum(edit self) -> Expression {
+  @sum() catch TooDeep {} { fail SyntaxError { message: "it's nested too deeply" } }
+}
+
+fn Parser.finish(edit self) {
+  if @peek() is not none { fail @expected("the end") }
+}
+
+fn Parser.sum(edit self) -> Expression {
+  var terms: List<Expression> = [if @eat_minus() { :negated(@product()) } else { @product() }]
+  loop {
+    if @input.eat_token("+") {
+      terms.push(@product())
+    } else if @eat_minus() {
+      terms.push(:negated(@product()))
+    } else {
+      return if terms is [only] { only } else { :sum(terms) }
+    }
+  }
+}
+
+fn Parser.product(edit self) -> Expression {
+  var factors: List<Expression> = [@power()]
+  loop {
+    if ["*", "·", "×"].any(sign => @input.eat_token(sign)) {
+      factors.push(@power())
+    } else if @input.eat_token("/") {
+      factors.push(:inverse(@power()))
+
+      // People disagree about `a / b c`, so guessing could flag a good formula or pass a bad one.
+      // Everyone reads `1/2 m` the same way.
+      if @starts_factor() and factors is not [:number(_), :inverse(:number(_))] {
+        fail SyntaxError { message: "`a / b c` is ambiguous, so write `a / (b c)` or `a c / b`" }
+      }
+    } else if @starts_factor() {
+      factors.push(@power())
+    } else {
+      return if factors is [only] { only } else { :product(factors) }
+    }
+  }
+}
+
+fn Parser.power(edit self) -> Expression {
+  max_depth 100  // Every kind of nesting passes through here.
+
+  base = @atom()
+  if @input.eat_token("^") {
+    return :power(base, if @eat_minus() { :negated(@power()) } else { @power() })
+  }
+
+  is_negative = @input.eat("⁻")
+  var exponent = ""
+  for raised in @input.eat_chars_while(char => fraction.superscript_digits.has(char)).chars {
+    exponent.add_int(fraction.superscript_digits.find(raised) else panic("it's a raised digit"))
+  }
+
+  if exponent.is_empty() {
+    if is_negative { fail @expected("a raised digit") }
+    return base
+  }
+
+  :power(base, if is_negative { :negated(:number(exponent)) } else { :number(exponent) })
+}
+
+fn Parser.atom(edit self) -> Expression {
+  if not @starts_factor() { fail @expected("a symbol or a number") }
+  if @peek() == '(' { return @bracketed() }
+  if @input.eat("½") { return :number("0.5") }
+  if @input.eat("√") { return :call(:sqrt, @bracketed()) }
+
+  start = @input.offset()
+  if not @input.eat_while(digits).is_empty() {
+    if @input.eat(".") and @input.eat_while(digits).is_empty() { fail @expected("a digit") }
+    return :number(@input.text_since(start))
+  }
+
+  word = @input.eat_chars_while(continues_symbol)
+  if word is "pi" | "π" { return :pi }
+  if Function.from_name(word) is some(function) { return :call(function, @bracketed()) }
+  @mentions.push(Mention { letter: word, start, end: @input.offset() })
+  :symbol(word)
+}
+
+fn Parser.bracketed(edit self) -> Expression {
+  if not @input.eat_token("(") { fail @expected("(") }
+  inner = @sum()
+  if not @input.eat_token(")") { fail @expected(")") }
+  inner
+}
+
+fn Parser.eat_minus(edit self) -> Bool { @input.eat_token("-") or @input.eat_token("−") }
+
+// Skips spaces, and returns the character after them.
+fn Parser.peek(edit self) -> Char? {
+  _ = @input.skip_to_token()
+  @input.peek()
+}
+
+fn Parser.starts_factor(edit self) -> Bool {
+  @peek() is some(next) and (next is '(' | '½' | '√' | '0'..='9' or unicode.is_letter(next))
+}
+
+fn continues_symbol(char: Char) -> Bool {
+  unicode.is_letter(char) or char is '0'..='9' | '₀'..='₉' | '_' | '\'' | '′'
+}
+
+fn Parser.expected(edit self, wanted: Str) -> SyntaxError {
+  found = if @peek() is some(next) { "{next}" } else { "the end" }
+  SyntaxError { message: "expected {wanted} but found {found}" }
+}
