@@ -1,0 +1,128 @@
+// Checks that an equation's powers of length, mass and time balance.
+import ./dimension { Dimension, pure_number }
+import ./expression { Equation, Expression, Function }
+import ./fraction { Fraction }
+
+// Why a formula can't be trusted.
+pub type Flaw =
+  | sides_differ(Dimension, Dimension)
+  | terms_differ(Dimension, Dimension)
+  | argument_has_dimension(Function, Dimension)
+  | exponent_has_dimension(Dimension)
+  | unknown_power(Dimension)
+  | too_large
+
+pub fn Flaw.describe(self) -> Text {
+  match self {
+    :sides_differ(left, right) =>
+      "the left side is {left.describe()}, but the right is {right.describe()}"
+    :terms_differ(first, other) =>
+      "a term that is {other.describe()} is added to one that is {first.describe()}"
+    :argument_has_dimension(function, found) =>
+      "{function.name} needs a pure number, but is given {found.describe()}"
+    :exponent_has_dimension(found) => "an exponent is {found.describe()}, and not a pure number"
+    :unknown_power(base) => "{base.describe()} is raised to a power that isn't a plain fraction"
+    :too_large => "its powers are too large to check"
+  }
+}
+
+// `dimensions` has to have every symbol in the equation.
+pub fn find_flaw(equation: Equation, dimensions: Map<Text, Dimension>) -> Flaw? {
+  left = measure(equation.left, dimensions) catch flaw { return flaw }
+  right = measure(equation.right, dimensions) catch flaw { return flaw }
+  if left == right or is_zero(equation.left) or is_zero(equation.right) { return none }
+  :sides_differ(left, right)
+}
+
+// Whether a symbol is a factor of the whole equation, as m is in `m g h = ½ m v²`, so that the
+// equation says nothing about it. Then it would balance if only that symbol had a dimension.
+pub fn cancels(equation: Equation, letter: Str) -> Bool {
+  if equation.left == :symbol(letter) and is_zero(equation.right) { return false }
+  if equation.right == :symbol(letter) and is_zero(equation.left) { return false }
+
+  var dimensions = Map.of(equation.mentions, mention => (mention.letter, pure_number))
+  dimensions[letter] = dimension.of(1, 0, 0)
+  find_flaw(equation, dimensions) is none
+}
+
+// Returns an expression's dimension, or fails with a Flaw.
+pub fn measure(expression: Expression, dimensions: Map<Text, Dimension>) -> Dimension {
+  dimension_of(expression, dimensions) catch fraction.TooLarge {} { fail Flaw.too_large }
+}
+
+fn dimension_of(expression: Expression, dimensions: Map<Text, Dimension>) -> Dimension {
+  match expression {
+    :number(_) | :pi => pure_number
+    :symbol(letter) => dimensions.get(letter) else panic("every symbol has a dimension")
+    :negated(inner) | :call(:abs, inner) => dimension_of(inner, dimensions)
+    :inverse(inner) => dimension_of(inner, dimensions).raised_to(fraction.whole(-1))
+    :call(:sqrt, inner) => dimension_of(inner, dimensions).raised_to(fraction.half)
+    :call(function, argument) => {
+      found = dimension_of(argument, dimensions)
+      if found != pure_number { fail Flaw.argument_has_dimension(function, found) }
+      pure_number
+    }
+    :product(factors) => {
+      var total = pure_number
+      for factor in factors { total = total.times(dimension_of(factor, dimensions)) }
+      total
+    }
+    :sum(terms) => dimension_of_sum(terms, dimensions)
+    :power(base, exponent) => dimension_of_power(base, exponent, dimensions)
+  }
+}
+
+fn dimension_of_sum(terms: [Expression], dimensions: Map<Text, Dimension>) -> Dimension {
+  var shared: Dimension? = none
+  for term in terms {
+    if is_zero(term) { continue }
+    found = dimension_of(term, dimensions)
+    if shared is some(first) and first != found { fail Flaw.terms_differ(first, found) }
+    shared = found
+  }
+
+  shared else pure_number
+}
+
+fn dimension_of_power(
+  base: Expression,
+  exponent: Expression,
+  dimensions: Map<Text, Dimension>,
+) -> Dimension {
+  above = dimension_of(exponent, dimensions)
+  if above != pure_number { fail Flaw.exponent_has_dimension(above) }
+
+  below = dimension_of(base, dimensions)
+  if below == pure_number { return pure_number }
+  below.raised_to(value_of(exponent) else fail Flaw.unknown_power(below))
+}
+
+// A zero that's written out matches any dimension, as in `F - m a = 0`.
+fn is_zero(expression: Expression) -> Bool {
+  match expression {
+    :number(digits) => digits.bytes.all(digit => digit is '0' | '.')
+    :negated(inner) => is_zero(inner)
+    :sum(terms) => terms.all(is_zero)
+    else => false
+  }
+}
+
+// Works out an exponent that is arithmetic on numbers alone.
+fn value_of(exponent: Expression) -> Fraction? {
+  match exponent {
+    :number(digits) => fraction.from_decimal(digits)
+    :negated(inner) => (try value_of(inner)).negated()
+    :inverse(inner) => (try value_of(inner)).reciprocal()
+    :sum(terms) => {
+      var total = fraction.zero
+      for term in terms { total = total.plus(try value_of(term)) }
+      total
+    }
+    :product(factors) => {
+      var total = fraction.one
+      for factor in factors { total = total.times(try value_of(factor)) }
+      total
+    }
+    :pi | :symbol(_) | :power(_, _) | :call(_, _) => none
+  }
+}
