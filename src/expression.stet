@@ -37,12 +37,15 @@ pub fn parse_equation(text: Str) -> Equation {
   Equation { text, left, right, mentions: parser.mentions }
 }
 
-pub fn parse(text: Str) -> Expression {
+// Returns an expression, and the symbols in it.
+pub fn parse_with_letters(text: Str) -> (Expression, List<Text>) {
   var parser = Parser { input: scan.new(text) }
   expression = parser.outermost_sum()
   parser.finish()
-  expression
+  (expression, parser.mentions.map(mention => mention.letter))
 }
+
+fn parse(text: Str) -> Expression { parse_with_letters(text).0 }
 
 // Whether an equation would read all of this as one symbol, as it does v, x_0, Δt and f'.
 pub fn is_symbol(text: Str) -> Bool {

@@ -1,0 +1,81 @@
+// Works out a dimension from a unit, such as `kg m/s²` or `J/(kg K)`.
+import ./balance
+import ./dimension { Dimension }
+import ./expression
+
+pub data BadUnit { message: Text }
+
+// Amperes, kelvins and moles aren't made of length, mass or time, so they count as pure numbers.
+const named_units: List<(Text, Dimension)> = [
+  ("rad sr deg A K mol cd", dimension.pure_number),
+  ("m", dimension.of(1, 0, 0)),
+  ("L", dimension.of(3, 0, 0)),
+  ("g u", dimension.of(0, 1, 0)),
+  ("s min h C", dimension.of(0, 0, 1)),
+  ("Hz Bq", dimension.of(0, 0, -1)),
+  ("N", dimension.of(1, 1, -2)),
+  ("Pa bar atm", dimension.of(-1, 1, -2)),
+  ("J eV Wb H", dimension.of(2, 1, -2)),
+  ("W V Ω ohm", dimension.of(2, 1, -3)),
+  ("S", dimension.of(-2, -1, 3)),
+  ("F", dimension.of(-2, -1, 4)),
+  ("T", dimension.of(0, 1, -2)),
+]
+
+// There are two mus: the micro sign, and the Greek letter.
+const prefixes = ["p", "n", "µ", "μ", "m", "c", "d", "k", "M", "G"]
+
+const dimensions = every_unit()
+
+fn every_unit() -> Map<Text, Dimension> {
+  var all = Map<Text, Dimension>()
+  for (names, measured) in named_units {
+    for name in names.words() {
+      all[name] = measured
+      for prefix in prefixes { _ = all.get_or_insert("{prefix}{name}", measured) }
+    }
+  }
+
+  all
+}
+
+pub fn dimension_of(unit: Str) -> Dimension {
+  (parsed, names) = expression.parse_with_letters(unit) catch e {
+    fail BadUnit { message: e.message }
+  }
+
+  if names.first_where(name => not dimensions.has(name)) is some(unknown) {
+    fail BadUnit { message: "{unknown} isn't a unit that I know, so write it in SI units" }
+  }
+
+  balance.measure(parsed, dimensions) catch flaw { fail BadUnit { message: flaw.describe() } }
+}
+
+test "each named unit agrees with its definition" {
+  for (name, definition) in [
+    ("N", "kg m/s²"),
+    ("J", "N m"),
+    ("W", "J/s"),
+    ("kPa", "N/cm^2"),
+    ("Hz", "1/s"),
+    ("mL", "m³"),
+    ("C", "A s"),
+    ("V", "J/C"),
+    ("Ω", "V/A"),
+    ("S", "1/ohm"),
+    ("µF", "C/V"),
+    ("Wb", "V s"),
+    ("T", "Wb/m²"),
+    ("H", "Wb/A"),
+    ("km/h", "m/s"),
+    ("rad", "1"),
+  ] {
+    expect dimension_of(name) == dimension_of(definition)
+  }
+
+  expect dimension_of("J/(kg K)") == dimension.of(2, 0, -2)
+}
+
+test "a unit that makes no sense is refused" {
+  expect dimension_of(each("furlong", "m + s", "J/kg K", "")) fails BadUnit { .. }
+}
