@@ -1,0 +1,54 @@
+// A department's formula book. Quantities are told apart by their ids. A letter is looked up only
+// once, as the book is read, so nothing after that can confuse two quantities that share one.
+import ./balance { Flaw }
+import ./dimension { Dimension }
+import ./expression { Equation }
+
+pub type QuantityId = index of Book.quantities
+pub type AssumptionId = index of Book.assumptions
+pub type FormulaId = index of Book.formulas
+
+pub data Quantity {
+  name: Text,
+  symbol: Text,
+  unit: Text,
+  dimension: Dimension,
+  meaning: Text,
+  value: Text?,  // Only a constant has one.
+}
+
+pub data Assumption { name: Text, meaning: Text }
+
+pub data Formula {
+  name: Text,
+  equation: Equation,
+  note: Text?,
+  meanings: Map<Text, QuantityId>,  // What each of its letters stands for.
+  quantities: List<QuantityId>,
+  solves_for: List<QuantityId>,  // Its quantities, apart from any that cancel out.
+  assumes: List<AssumptionId>,
+  flaw: Flaw?,
+}
+
+pub data Book {
+  title: Text = "Formula book",
+  quantities: List<Quantity> = [],
+  assumptions: List<Assumption> = [],
+  formulas: List<Formula> = [],
+  conflicting_pairs: Set<(AssumptionId, AssumptionId)> = Set(),
+}
+
+// A book only has to declare a conflict on one of its two sides.
+pub fn Book.conflicts(self, a: AssumptionId, b: AssumptionId) -> Bool {
+  a != b and (@conflicting_pairs.has((a, b)) or @conflicting_pairs.has((b, a)))
+}
+
+pub fn Book.find_conflict(self, among: [AssumptionId]) -> (AssumptionId, AssumptionId)? {
+  for a in among {
+    for b in among {
+      if @conflicts(a, b) { return (a, b) }
+    }
+  }
+
+  none
+}

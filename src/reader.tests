@@ -1,0 +1,106 @@
+// It has 20 lines, so what a test adds begins on line 21.
+const names = """
+  title: Circles
+  quantity: period
+    symbol: T
+    unit: s
+    meaning: The time for one turn.
+  quantity: tension
+    symbol: T
+    unit: N
+    meaning: The pull of a string.
+  quantity: frequency
+    symbol: f
+    unit: Hz
+    meaning: Turns in a second.
+    value: 50
+  assumption: smooth
+    meaning: No friction.
+    conflicts: Rough
+  assumption: rough
+    meaning: Some friction.
+  # Formulas
+  """
+
+fn with_formula(lines: Str) -> Book { read_book("{names}\nformula: Test\n{lines}") }
+
+fn complaint(more: Str) -> Text {
+  _ = read_book("{names}\n{more}") catch e { return "{e.line}: {e.message}" }
+  "none"
+}
+
+test "a book is read" {
+  book = with_formula("equation: f = 1 / T\nwhere: T = Period\nassumes: smooth, smooth\nnote: Hi")
+  expect book.title == "Circles" and book.quantities.map(one => one.value) == [none, none, "50"]
+  formula = book.formulas[0]
+  expect formula.quantities.map(id => book.quantities[id].name) == ["frequency", "period"]
+  expect formula.assumes.map(id => book.assumptions[id].name) == ["smooth"]
+  expect formula.note == "Hi" and formula.flaw is none and formula.solves_for == formula.quantities
+}
+
+test "a conflict goes both ways" {
+  book = with_formula("equation: f = 0")
+  smooth = AssumptionId.at(book.assumptions, 0)
+  rough = AssumptionId.at(book.assumptions, 1)
+  expect book.conflicts(smooth, rough) and book.conflicts(rough, smooth)
+}
+
+test "a shared letter is never guessed" {
+  expect complaint("formula: F\nequation: f = 1 / T")
+    == "22: T could be period or tension, so add a line such as `where: T = period`"
+}
+
+test "a formula is balanced by what its letters mean there" {
+  expect with_formula("equation: f = 1 / T\nwhere: T = tension").formulas[0].flaw is not none
+}
+
+test "a formula can rename one of two quantities that share a letter" {
+  book = with_formula("equation: T P f = T\nwhere: T = tension, P = period")
+  formula = book.formulas[0]
+  expect formula.quantities.map(id => book.quantities[id].name)
+    == ["tension", "period", "frequency"]
+  expect formula.solves_for == formula.quantities[1..] and formula.flaw is none
+}
+
+test "a mistake in a formula is refused, with its line" {
+  for (lines, expected) in [
+    ("note: Hi", "21: this formula needs a line that begins `equation:`"),
+    ("equation: f =", "22: expected a symbol or a number but found the end"),
+    ("equation: 1 = 1", "22: it has no symbols"),
+    ("equation: fT = 1", "22: no quantity has the symbol fT. A product needs spaces, as in `m g`"),
+    ("equation: f = n\nwhere: n = frequency", "22: two of its letters stand for frequency"),
+    ("equation: T = 0\nwhere: period", "23: expected a letter, = and the name of a quantity"),
+    ("equation: T = 0\nwhere: t = period", "23: the equation has no t"),
+    ("equation: T = 0\nwhere: T = torque", "23: no quantity is called torque"),
+    ("equation: T = 0\nwhere: T = period, T = tension", "23: T is given two meanings"),
+    ("equation: f = 0\nassumes: icy", "23: no assumption is called icy"),
+    ("equation: f = 0\nassumes: smooth, rough", "23: rough conflicts with smooth"),
+  ] {
+    expect complaint("formula: F\n{lines}") == expected
+  }
+}
+
+test "so is any other mistake" {
+  for (lines, expected) in [
+    ("", "1: it has no formulas"),
+    ("quantity: PERIOD", "21: PERIOD is already in the book"),
+    ("assumption: rough", "21: rough is already in the book"),
+    ("assumption: cold, dry", "21: this name can't have a comma in it"),
+    ("quantity: x\nsymbol: pi", "22: pi can't be a symbol"),
+    (
+      "quantity: x\nsymbol: x\nunit: ft",
+      "23: ft isn't a unit that I know, so write it in SI units",
+    ),
+    ("assumption: a\nmeaning: A\nconflicts: a", "23: an assumption can't conflict with itself"),
+    ("assumption: a\nmeaning: A\nconflicts: b", "23: no assumption is called b"),
+  ] {
+    expect complaint(lines) == expected
+  }
+}
+
+test "a damaged book is read or refused" (position: u16, byte: u8?) {
+  var bytes = concat([names, "\nformula: F\nequation: f² = (2 / T)^2\nwhere: T = period"])
+  at = position % bytes.size
+  if byte is some(other) { bytes[at] = other } else { bytes.truncate(at) }
+  _ = read_book(bytes.utf8_lossy()) catch _ { return }
+}
