@@ -1,0 +1,58 @@
+import ./worlds { Law, World, mechanics }
+
+fn listed(problem: Problem, wanted: Standing) -> List<Text> {
+  narrowed(problem)
+    .map(id => problem.book.formulas[id])
+    .filter(formula => standing(problem, formula) == wanted)
+    .map(formula => formula.name)
+}
+
+test "a mass, a height and a time, with no friction" {
+  problem = mechanics(["mass", "height", "time"], ["no friction"])
+  expect listed(problem, :gives_new) == ["Weight", "Potential energy"]
+  expect listed(problem, :lacks_one).has("Kinetic energy")                   // It lacks a quantity.
+  expect listed(problem, :lacks_one).has("Speed after a descent from rest")  // And an assumption.
+  expect listed(problem, :flagged).is_empty()
+}
+
+test "a tension is no use as a period" {
+  expect listed(mechanics(["period"]), :gives_new) == ["Frequency and period"]
+  expect listed(mechanics(["tension"]), :gives_new).is_empty()
+}
+
+test "a misprint is listed as flagged, and not as usable" {
+  problem = mechanics(["pendulum length"], ["small pendulum"])
+  expect listed(problem, :gives_new) == ["Pendulum"]
+  expect listed(problem, :flagged) == ["Pendulum, misprinted"]
+}
+
+fn is_usable_in_model(world: World, law: Law) -> Bool {
+  law.assumes.all(idea => world.assumed.has(idea))
+    and law.solved.any(answer => law.things().all(one => one == answer or world.known.has(one)))
+}
+
+// Tries each single thing that she could pick next.
+fn is_close_in_model(world: World, law: Law) -> Bool {
+  worlds.Thing.all.any(
+    one => is_usable_in_model(World { ..world, known: world.known + [one] }, law)
+  )
+    or worlds.Idea.all.any(one => {
+      more = World { ..world, assumed: world.assumed + [one] }
+      world.is_consistent(more.assumed) and is_usable_in_model(more, law)
+    })
+}
+
+test "the list has just the formulas that are at most one pick from usable" (seed: u64) {
+  world = worlds.generate(seed)
+  problem = world.problem()
+  list = narrowed(problem)
+  for id: FormulaId, formula in problem.book.formulas {
+    law = world.laws[Int(id)]
+    expect list.count(other => other == id) == if is_close_in_model(world, law) { 1 } else { 0 }
+    expect standing(problem, formula).is_usable()
+      == (is_usable_in_model(world, law) and not law.is_flawed)
+    expect (standing(problem, formula) is :flagged) == law.is_flawed
+  }
+
+  expect list.map(id => Int(standing(problem, problem.book.formulas[id]))).is_sorted()
+}

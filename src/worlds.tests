@@ -1,0 +1,117 @@
+// Books for tests: the sample, and small generated ones that models can reason about as plain data.
+import random
+import ./book { AssumptionId, Book, QuantityId }
+import ./problem { Problem }
+import ./reader
+import ./sample
+
+pub fn quantity(book: Book, name: Str) -> QuantityId {
+  at = book.quantities.find_where(one => one.name == name) else panic("no quantity is {name}")
+  QuantityId.at(book.quantities, at)
+}
+
+pub fn assumption(book: Book, name: Str) -> AssumptionId {
+  at = book.assumptions.find_where(one => one.name == name) else panic("no assumption is {name}")
+  AssumptionId.at(book.assumptions, at)
+}
+
+pub fn pick(take book: Book, known: [Str], assumed: [Str]) -> Problem {
+  var problem = Problem.new(Frozen.of(book))
+  for name in known { problem.toggle_quantity(quantity(problem.book.value, name)) }
+  for name in assumed {
+    problem.toggle_assumption(assumption(problem.book.value, name))
+  }
+
+  problem
+}
+
+pub fn mechanics(known: [Str], assumed: [Str] = []) -> Problem {
+  pick(sample.load(), known, assumed)
+}
+
+pub type Thing = a | b | c | d | e | f
+pub type Idea = w | x | y | z
+
+// A formula that ties `solved` together. `canceled` is in it too, but can't be found from it.
+pub data Law { solved: List<Thing>, canceled: Thing?, assumes: List<Idea>, is_flawed: Bool }
+
+pub data World {
+  laws: List<Law>,
+  clashes: List<(Idea, Idea)>,
+  known: List<Thing>,
+  assumed: List<Idea>,
+}
+
+pub fn World.clash(self, a: Idea, b: Idea) -> Bool {
+  a != b and (@clashes.has((a, b)) or @clashes.has((b, a)))
+}
+
+pub fn World.is_consistent(self, ideas: [Idea]) -> Bool {
+  ideas.all(a => ideas.all(b => not @clash(a, b)))
+}
+
+pub fn Law.things(self) -> List<Thing> {
+  Thing.all.filter(thing => @solved.has(thing) or @canceled == thing)
+}
+
+// Stet's own generated lists are mostly too long or too short for chains to form.
+pub fn generate(seed: u64) -> World {
+  var rng = random.new(seed), world = World { laws: [], clashes: [], known: [], assumed: [] }
+  for _ in 0..rng.below(5) {
+    pair = draw(edit rng, Idea.all, 2)
+    world.clashes.push((pair[0], pair[1]))
+  }
+
+  for _ in 0..3 + rng.below(8) {
+    things = draw(edit rng, Thing.all, 4)
+    world.laws.push(Law {
+      solved: things[..[1, 2, 2, 2, 2, 3, 3, 3][rng.below(8)]],
+      canceled: if rng.below(8) == 0 { things[3] } else { none },
+      assumes: draw_consistent(edit rng, world),
+      is_flawed: rng.below(8) == 0,
+    })
+  }
+
+  known_count = rng.below(4)
+  world.known = draw(edit rng, Thing.all, known_count)
+  world.assumed = draw_consistent(edit rng, world)
+  world
+}
+
+fn draw<T: Copy + Owned>(edit rng: random.Rng, all: [T], count: Int) -> List<T> {
+  var items = copy all
+  rng.shuffle(edit items)
+  items[..count]
+}
+
+fn draw_consistent(edit rng: random.Rng, world: World) -> List<Idea> {
+  count = rng.below(3)
+  ideas = draw(edit rng, Idea.all, count)
+  if world.is_consistent(ideas) { ideas } else { ideas[..1] }
+}
+
+// Writes the world as a book, in which every Thing has the same letter, and makes its picks.
+pub fn World.problem(self) -> Problem {
+  var text = "quantity: metre\nsymbol: l\nunit: m\nmeaning: -\nvalue: 1\n"
+  for thing in Thing.all {
+    text.add("quantity: {thing.name}\nsymbol: q\nunit: 1\nmeaning: -\n")
+  }
+
+  for idea in Idea.all {
+    text.add("assumption: {idea.name}\nmeaning: -\n")
+    rivals = @clashes.filter(pair => pair.0 == idea).map(pair => pair.1.name)
+    if not rivals.is_empty() { text.add("conflicts: {rivals.join(",")}\n") }
+  }
+
+  for law in @laws {
+    text.add("formula: Law\nequation: {law.solved.map(thing => thing.name).join(" + ")} = 2")
+    if law.canceled is some(thing) { text.add(" {thing.name} / {thing.name}") }
+    if law.is_flawed { text.add(" * l") }
+    text.add("\nwhere: {law.things().map(thing => "{thing.name} = {thing.name}").join(",")}\n")
+    if not law.assumes.is_empty() {
+      text.add("assumes: {law.assumes.map(idea => idea.name).join(",")}\n")
+    }
+  }
+
+  pick(reader.read_book(text), @known.map(thing => thing.name), @assumed.map(idea => idea.name))
+}
