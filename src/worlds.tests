@@ -1,6 +1,7 @@
 // Books for tests: the sample, and small generated ones that models can reason about as plain data.
 import random
 import ./book { AssumptionId, Book, QuantityId }
+import ./chain { Step }
 import ./problem { Problem }
 import ./reader
 import ./sample
@@ -114,4 +115,35 @@ pub fn World.problem(self) -> Problem {
   }
 
   pick(reader.read_book(text), @known.map(thing => thing.name), @assumed.map(idea => idea.name))
+}
+
+// Whether `wanted` follows from what's known, if these ideas may be assumed.
+pub fn World.reaches(self, wanted: Thing, ideas: [Idea]) -> Bool {
+  var have = copy @known
+  for _ in Thing.all {
+    for law in @laws {
+      if law.is_flawed or not law.assumes.all(idea => ideas.has(idea)) { continue }
+      missing = law.things().filter(thing => not have.has(thing))
+      if missing is [only] and law.solved.has(only) { have.push(only) }
+    }
+  }
+
+  have.has(wanted)
+}
+
+// Follows the steps as a student would. Each has to be possible, new, and of use to a later one.
+pub fn World.accepts(self, book: Book, steps: [Step], wanted: Thing) -> Bool {
+  var have = copy @known
+  for at, step in steps {
+    law = @laws[Int(step.formula)]
+    answer = Thing.from_name(book.quantities[step.gives].name) else return false
+    if law.is_flawed or not law.solved.has(answer) or have.has(answer) { return false }
+    if not law.things().all(thing => thing == answer or have.has(thing)) { return false }
+
+    is_used = steps[at + 1..].any(later => @laws[Int(later.formula)].things().has(answer))
+    if not is_used and answer != wanted { return false }
+    have.push(answer)
+  }
+
+  have.has(wanted)
 }

@@ -1,0 +1,54 @@
+import ./problem { Problem }
+import ./worlds { Thing, mechanics, quantity }
+
+fn route(problem: Problem, formulas: [Str], wanted: Str) -> Text? {
+  book = problem.book.value
+  allowed = formulas.map(name => {
+    FormulaId.at(
+      book.formulas,
+      book.formulas.find_where(one => one.name == name) else panic("{name}"),
+    )
+  })
+
+  steps = try derive(book, problem.known, allowed, quantity(book, wanted))
+  steps.map(step => book.quantities[step.gives].name).join(", ")
+}
+
+const by_energy = ["Kinetic energy", "Weight", "Energy is conserved", "Potential energy"]
+
+test "steps come in the order that they can be done, with no detours" {
+  expect route(mechanics(["mass", "height"]), by_energy, "speed")
+    == "potential energy, kinetic energy, speed"
+  expect route(mechanics(["weight", "speed"]), by_energy, "height")
+    == "mass, kinetic energy, potential energy, height"
+}
+
+test "formulas that need each other's answers give nothing" {
+  expect route(mechanics(["height"]), by_energy, "speed") is none
+}
+
+test "a known quantity takes no steps" {
+  expect route(mechanics(["mass"]), by_energy, "mass") == ""
+}
+
+test "an unbalanced formula is never used" {
+  expect route(mechanics(["pendulum length"]), ["Pendulum"], "period") == "period"
+  expect route(mechanics(["pendulum length"]), ["Pendulum, misprinted"], "period") is none
+}
+
+test "a quantity doesn't stand in for another with its letter" {
+  expect route(mechanics(["tension"]), ["Frequency and period"], "frequency") is none
+  expect route(mechanics(["mass"]), ["Weight", "Work from rest"], "kinetic energy") is none
+}
+
+test "it finds sound steps just when a plain search gets there" (seed: u64) {
+  world = worlds.generate(seed)
+  problem = world.problem()
+  book = problem.book.value
+  allowed = List.filled_by(book.formulas.size, at => FormulaId.at(book.formulas, at))
+  for wanted in Thing.all {
+    found = derive(book, problem.known, allowed, quantity(book, wanted.name))
+    expect (found is not none) == world.reaches(wanted, worlds.Idea.all)
+    if found is some(steps) { expect world.accepts(book, steps, wanted) }
+  }
+}
