@@ -1,0 +1,87 @@
+import ./reader
+import ./worlds { Idea, Thing, World, mechanics, quantity }
+
+// Describes a chain as its formulas, and then what it assumes beyond her picks.
+fn route(problem: Problem, wanted: Str, max_tries: Int = default_tries) -> Text {
+  book = problem.book.value
+  match find_chain(problem, Goal { wanted: quantity(book, wanted) }, max_tries) {
+    :found(steps) => steps.map(step => book.formulas[step.formula].name).join(", ")
+      + added_assumptions(problem, steps).map(id => " +{book.assumptions[id].name}").join("")
+    :no_chain => "no chain"
+    :gave_up => "gave up"
+  }
+}
+
+test "a mass, a height and a time lead to a speed" {
+  known = ["mass", "height", "time"]
+  expect route(mechanics(known, ["no friction", "starts from rest"]), "speed")
+    == "Speed after a descent from rest"
+  expect route(mechanics(known, ["free fall"]), "speed") == "Height of a fall, Speed of a fall"
+  expect route(mechanics(known, ["no friction"]), "speed")
+    == "Speed after a descent from rest +starts from rest"
+}
+
+test "nothing is assumed against her picks" {
+  expect route(mechanics(["mass", "height", "time"], ["sliding friction"]), "speed") == "no chain"
+}
+
+test "a pendulum's period isn't fed to a spring" {
+  expect route(mechanics(["pendulum length", "mass"]), "spring constant") == "no chain"
+  expect route(mechanics(["period", "mass"]), "spring constant")
+    == "Frequency and period, Angular frequency, Bouncing on a spring +mass on a spring"
+}
+
+test "a search that's cut short doesn't say that there's no chain" {
+  expect route(mechanics(["pendulum length", "mass"]), "spring constant", max_tries: 1) == "gave up"
+}
+
+test "the sample book needs few tries" {
+  names = mechanics([]).book.quantities.map(one => one.name)
+  for start in 0..names.size - 3 {
+    problem = mechanics(["mass", "time"] + names[start..start + 3].map(name => name[..]))
+    for wanted in names { expect route(problem, wanted, max_tries: 50) != "gave up" }
+  }
+}
+
+test "the first way to a quantity is given up if it blocks a later step" {
+  world = World {
+    laws: [
+      worlds.Law { solved: [:a, :b], canceled: none, assumes: [:x], is_flawed: false },
+      worlds.Law { solved: [:a, :b], canceled: none, assumes: [:y], is_flawed: false },
+      worlds.Law { solved: [:b, :c], canceled: none, assumes: [:z], is_flawed: false },
+    ],
+    clashes: [(:z, :x)],
+    known: [:a],
+    assumed: [],
+  }
+
+  expect route(world.problem(), "c") == "Law, Law +y +z"
+}
+
+// Tries all sixteen sets of ideas.
+fn is_reachable_somehow(world: World, wanted: Thing) -> Bool {
+  for bits in 0..16 {
+    ideas = Idea.all.filter(idea => (bits >> Int(idea)) % 2 == 1) + world.assumed
+    if world.is_consistent(ideas) and world.reaches(wanted, ideas) { return true }
+  }
+
+  false
+}
+
+test "it agrees with trying every set of assumptions" (seed: u64) {
+  world = worlds.generate(seed)
+  problem = world.problem()
+  for wanted in Thing.all {
+    outcome = find_chain(problem, Goal { wanted: quantity(problem.book.value, wanted.name) })
+    :found(steps) = outcome else {
+      expect outcome is :no_chain and not is_reachable_somehow(world, wanted)
+      continue
+    }
+
+    ideas = steps.flat_map(step => world.laws[Int(step.formula)].assumes) + world.assumed
+    expect world.accepts(problem.book.value, steps, wanted) and world.is_consistent(ideas)
+    for added in ideas.filter(idea => not world.assumed.has(idea)) {
+      expect not world.reaches(wanted, ideas.filter(idea => idea != added))
+    }
+  }
+}
