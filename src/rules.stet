@@ -1,0 +1,39 @@
+// What a chain has to be, for claims to use. None of this runs, and it calls nothing of the
+// search's.
+import ./book { AssumptionId, Book, FormulaId, QuantityId }
+import ./chain { Step }
+
+// The formula isn't flagged, and can be solved for what the step gives.
+pub spec fn is_legal(book: Book, step: Step) -> Bool {
+  book.formulas.get(Int(step.formula)) is some(formula)
+    and formula.flaw is none
+    and formula.solves_for.has(step.gives)
+}
+
+// The quantities in a step's formula, apart from the one that it gives.
+pub spec fn inputs(book: Book, step: Step) -> [QuantityId] {
+  formula = book.formulas.get(Int(step.formula)) else return []
+  formula.quantities.filter(id => id != step.gives)
+}
+
+// She has this quantity once she has done the first `done` steps.
+pub spec fn has_after(known: Set<QuantityId>, steps: [Step], done: Int, id: QuantityId) -> Bool {
+  known.has(id) or any at in 0..steps.size { at < done and steps[at].gives == id }
+}
+
+pub spec fn can_be_followed(book: Book, known: Set<QuantityId>, steps: [Step]) -> Bool {
+  every at in 0..steps.size {
+    is_legal(book, steps[at])
+      and every input in inputs(book, steps[at]) { has_after(known, steps, at, input) }
+  }
+}
+
+pub spec fn is_chain(
+  book: Book,
+  known: Set<QuantityId>,
+  steps: [Step],
+  wanted: QuantityId,
+) -> Bool {
+  can_be_followed(book, known, steps)
+    and if steps.is_empty() { known.has(wanted) } else { steps[steps.size - 1].gives == wanted }
+}
