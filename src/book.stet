@@ -38,12 +38,26 @@ pub data Book {
   conflicting_pairs: Set<(AssumptionId, AssumptionId)> = Set(),
 }
 
+pub fn Book.formula_ids(self) -> List<FormulaId> {
+  claim every id: FormulaId { result.has(id) == (0 <= Int(id) < @formulas.size) }
+
+  var ids = List<FormulaId>()
+  for id: FormulaId, _ in @formulas { ids.push(id) }
+  ids
+}
+
 // A book only has to declare a conflict on one of its two sides.
 pub fn Book.conflicts(self, a: AssumptionId, b: AssumptionId) -> Bool {
   a != b and (@conflicting_pairs.has((a, b)) or @conflicting_pairs.has((b, a)))
 }
 
 pub fn Book.find_conflict(self, among: [AssumptionId]) -> (AssumptionId, AssumptionId)? {
+  claim if result is none {
+    every a in among {
+      every b in among { not @conflicts(a, b) }
+    }
+  }
+
   for a in among {
     for b in among {
       if @conflicts(a, b) { return (a, b) }

@@ -1,7 +1,7 @@
 // Works forward from known quantities to a wanted one. Which formulas it may use is search.stet's
 // business.
 import ./book { AssumptionId, Book, Formula, FormulaId, QuantityId }
-import ./rules { can_be_followed, has_after, inputs, is_chain, is_legal }
+import ./rules { assumed_by, can_be_followed, has_after, inputs, is_chain, is_legal }
 
 // A formula, rearranged for one of its quantities. The others are its inputs.
 pub data Step { formula: FormulaId, gives: QuantityId }
@@ -158,6 +158,14 @@ fn without_detours(
 
 // Returns everything that the steps assume, once each.
 pub fn assumptions_of(book: Book, steps: [Step]) -> List<AssumptionId> {
+  claim every step in steps {
+    every id in assumed_by(book, step) { result.has(id) }
+  }
+
+  claim every id in result {
+    any step in steps { assumed_by(book, step).has(id) }
+  }
+
   var all = List<AssumptionId>()
   for step in steps {
     for id in book.formulas[step.formula].assumes { all.push_unique(id) }

@@ -45,7 +45,7 @@ test "it finds sound steps just when a plain search gets there" (seed: u64) {
   world = worlds.generate(seed)
   problem = world.problem()
   book = problem.book.value
-  allowed = List.filled_by(book.formulas.size, at => FormulaId.at(book.formulas, at))
+  allowed = book.formula_ids()
   for wanted in Thing.all {
     found = derive(book, problem.known, allowed, quantity(book, wanted.name))
     expect (found is not none) == world.reaches(wanted, worlds.Idea.all)

@@ -37,3 +37,30 @@ pub spec fn is_chain(
   can_be_followed(book, known, steps)
     and if steps.is_empty() { known.has(wanted) } else { steps[steps.size - 1].gives == wanted }
 }
+
+pub spec fn assumed_by(book: Book, step: Step) -> [AssumptionId] {
+  formula = book.formulas.get(Int(step.formula)) else return []
+  formula.assumes
+}
+
+pub spec fn assumes_only(book: Book, steps: [Step], granted: Set<AssumptionId>) -> Bool {
+  every step in steps {
+    every id in assumed_by(book, step) { granted.has(id) }
+  }
+}
+
+pub spec fn clash(book: Book, a: AssumptionId, b: AssumptionId) -> Bool {
+  a != b and book.conflicting_pairs.has((a, b))
+}
+
+// Nothing that a step assumes conflicts with what any step assumes, or with what she picked.
+pub spec fn has_no_conflict(book: Book, picked: Set<AssumptionId>, steps: [Step]) -> Bool {
+  every step in steps {
+    every a in assumed_by(book, step) {
+      every b in picked { not clash(book, a, b) and not clash(book, b, a) }
+        and every other in steps {
+          every b in assumed_by(book, other) { not clash(book, a, b) }
+        }
+    }
+  }
+}

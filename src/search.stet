@@ -2,6 +2,7 @@
 import ./book { AssumptionId, FormulaId, QuantityId }
 import ./chain { Step }
 import ./problem { Problem }
+import ./rules { assumed_by, assumes_only, has_no_conflict, is_chain, is_legal }
 
 pub type Outcome =
   | found(List<Step>)  // There are no steps if she already has the quantity.
@@ -17,10 +18,31 @@ const default_tries = 1000
 
 // Keeps to her assumptions if they're enough. Otherwise it adds some, none of which it could spare.
 pub fn find_chain(problem: Problem, goal: Goal, max_tries: Int = default_tries) -> Outcome {
+  claim if result is :found(found) { is_answer(problem, goal, found) }
+
+  // If any chain keeps to her assumptions, she gets one that does.
+  claim every other: List<Step> {
+    if is_within(problem, goal, other, problem.assumed) {
+      result is :found(found) and assumes_only(problem.book.value, found, problem.assumed)
+    }
+  }
+
   if derive_assuming(problem, goal, problem.assumed) is some(steps) { return :found(steps) }
 
   outcome = find_with_more_assumptions(problem, goal, max_tries)
   if outcome is :found(steps) { :found(assuming_less(problem, goal, steps)) } else { outcome }
+}
+
+pub spec fn is_answer(problem: Problem, goal: Goal, steps: [Step]) -> Bool {
+  is_chain(problem.book.value, problem.known, steps, goal.wanted)
+    and has_no_conflict(problem.book.value, problem.assumed, steps)
+}
+
+// A chain that assumes only what's granted, and uses no formula that she skipped.
+spec fn is_within(problem: Problem, goal: Goal, steps: [Step], granted: Set<AssumptionId>) -> Bool {
+  is_chain(problem.book.value, problem.known, steps, goal.wanted)
+    and assumes_only(problem.book.value, steps, granted)
+    and every step in steps { not goal.skipped.has(step.formula) }
 }
 
 // Returns what the steps assume that she hasn't.
@@ -29,22 +51,41 @@ pub fn added_assumptions(problem: Problem, steps: [Step]) -> List<AssumptionId> 
 }
 
 fn derive_assuming(problem: Problem, goal: Goal, granted: Set<AssumptionId>) -> List<Step>? {
-  var allowed = List<FormulaId>()
-  for id: FormulaId, formula in problem.book.formulas {
-    if formula.assumes.all(one => granted.has(one)) and not goal.skipped.has(id) {
-      allowed.push(id)
+  claim if result is some(found) { is_within(problem, goal, found, granted) }
+  claim if result is none {
+    every other: List<Step> { not is_within(problem, goal, other, granted) }
+  }
+
+  allowed = allowed_formulas(problem, goal, granted)
+  chain.derive(problem.book.value, problem.known, allowed, goal.wanted)
+}
+
+fn allowed_formulas(problem: Problem, goal: Goal, granted: Set<AssumptionId>) -> List<FormulaId> {
+  claim every step: Step {
+    if is_legal(problem.book.value, step) {
+      result.has(step.formula)
+        == (not goal.skipped.has(step.formula)
+          and every id in assumed_by(problem.book.value, step) { granted.has(id) })
     }
   }
 
-  chain.derive(problem.book.value, problem.known, allowed, goal.wanted)
+  problem.book.formula_ids().filter(id => {
+    problem.book.formulas[id].assumes.all(one => granted.has(one)) and not goal.skipped.has(id)
+  })
 }
 
 // Begins by granting everything that her picks leave open. Whenever that gives a chain with a
 // conflict, it splits the search in two: without one of the pair, and without all of its rivals.
 fn find_with_more_assumptions(problem: Problem, goal: Goal, max_tries: Int) -> Outcome {
+  claim if result is :found(found) { is_answer(problem, goal, found) }
+
   book = problem.book.value
   var pending: List<Set<AssumptionId>> = [left_open(problem)]
   for _ in 0..max_tries {
+    invariant every set in pending {
+      every id in set { not problem.rules_out(id) }
+    }
+
     granted = pending.pop() else break
     steps = derive_assuming(problem, goal, granted) else continue
     (disputed, _) = book.find_conflict(chain.assumptions_of(book, steps)) else return :found(steps)
@@ -56,6 +97,8 @@ fn find_with_more_assumptions(problem: Problem, goal: Goal, max_tries: Int) -> O
 }
 
 fn left_open(problem: Problem) -> Set<AssumptionId> {
+  claim every id in result { not problem.rules_out(id) }
+
   var open = Set<AssumptionId>()
   for id: AssumptionId, _ in problem.book.assumptions {
     if not problem.rules_out(id) { open.add(id) }
@@ -66,10 +109,20 @@ fn left_open(problem: Problem) -> Set<AssumptionId> {
 
 // Tries to do without each added assumption in turn.
 fn assuming_less(problem: Problem, goal: Goal, steps: [Step]) -> List<Step> {
+  proved require is_answer(problem, goal, steps)
+  claim is_answer(problem, goal, result)
+
   added = added_assumptions(problem, steps)
   var best = copy steps, granted = copy problem.assumed
   granted.extend(added)
   for spare in added {
+    invariant is_answer(problem, goal, best)
+    invariant every a in granted {
+      every b in granted { not problem.book.conflicts(a, b) }
+    }
+
+    invariant every id in problem.assumed { granted.has(id) }
+
     fewer = granted.filter(id => id != spare)
     best = derive_assuming(problem, goal, fewer) else continue
     granted = fewer

@@ -48,8 +48,7 @@ pub fn narrowed(problem: Problem) -> List<FormulaId> {
 }
 
 pub fn whole_book(problem: Problem) -> List<FormulaId> {
-  var ids = List<FormulaId>()
-  for id: FormulaId, _ in problem.book.formulas { ids.push(id) }
+  var ids = problem.book.formula_ids()
   ids.sort_by_int(id => Int(standing(problem, problem.book.formulas[id])))
   ids
 }
