@@ -1,0 +1,37 @@
+import ./worlds { Law, Thing, World, mechanics }
+
+test "a formula says what it gives, or what stands in the way" {
+  problem = mechanics(["mass", "height", "weight"], ["no friction"])
+  for (name, expected) in [
+    ("Potential energy", "gives potential energy"),
+    ("Weight", "checks what you have"),
+    ("Momentum", "needs momentum or speed"),
+    ("Average power", "needs 2 of power, work, time"),
+    ("Height of a drop", "gives time, assuming free fall and starts from rest"),
+    ("Sliding friction", "ruled out by no friction"),
+    ("Pendulum, misprinted", "flagged: doesn't balance"),
+  ] {
+    formula = problem.book.formulas.first_where(one => one.name == name) else panic("{name}")
+    expect status(problem, formula) == expected
+  }
+}
+
+test "a quantity that cancels is never offered as the answer" {
+  law = Law { solved: [:a, :b], canceled: :c, assumes: [], is_flawed: false }
+  cases: List<(List<Thing>, Text)> = [
+    ([:a, :b], "needs c"),
+    ([:a], "needs c"),
+    ([], "needs 2 more quantities"),
+  ]
+
+  for (known, expected) in cases {
+    problem = World { laws: [law], clashes: [], known, assumed: [] }.problem()
+    expect status(problem, problem.book.formulas[0]) == expected
+  }
+}
+
+test "a definition has the unit, and a constant's value" {
+  book = mechanics([]).book
+  gravity = book.quantities[worlds.quantity(book.value, "gravity")]
+  expect definition(gravity).starts_with("g is gravity (9.81 m/s²). The acceleration")
+}
