@@ -1,0 +1,91 @@
+// The home screen: what she has and assumes on the left, and the formulas that fit on the right.
+import extra/term_ui as ui
+import extra/tui { Run, Style }
+import ./app { App, Pane, Topic }
+import ./book { Formula }
+import ./problem { Problem }
+import ./shortlist { Standing }
+import ./wording
+
+const faint = Style { dim: true }
+const picked = Style { color: :green, bold: true }
+
+// The marks say as much as the colors, for a terminal that has none.
+table badge(standing: Standing) -> (Str, Style) {
+  :gives_new  => ("✓", Style { color: :green })
+  :all_known  => ("=", Style { color: :green })
+  :lacks_one  => ("+", Style { color: :yellow })
+  :lacks_more => ("·", Style { dim: true })
+  :ruled_out  => ("×", Style { dim: true })
+  :flagged    => ("!", Style { color: :red, bold: true })
+}
+
+pub fn show(edit app: App) {
+  ui.autofocus(app.pane.name)
+  ui.row(height: :fill, () => {
+    ui.column(width: :weighted(2), () => {
+      have = "I have ({app.problem.known.size})"
+      ui.panel(have, height: :weighted(3), () => pane_list(edit app, :quantities))
+      assume = "I assume ({app.problem.assumed.size})"
+      ui.panel(assume, height: :weighted(2), () => pane_list(edit app, :assumptions))
+    })
+
+    ui.panel(formulas_title(app), width: :weighted(3), () => pane_list(edit app, :formulas))
+  })
+
+  if app.pane is not :formulas and ui.is_pressed(:char(' '), help: "pick") { app.toggle_selected() }
+  toggle = if app.shows_whole_book() { "narrow" } else { "all" }
+  if app.problem.has_picks() and ui.is_pressed(:char('a'), help: toggle) { app.toggle_whole_book() }
+  if ui.is_pressed(:char('c'), help: "clear") { app.clear_picks() }
+}
+
+fn formulas_title(app: App) -> Text {
+  problem = app.problem
+  if app.shows_whole_book() {
+    return "All {problem.book.formulas.size.with_noun("formula", "formulas")}"
+  }
+
+  standings = problem.book.formulas.map(formula => shortlist.standing(problem, formula))
+  usable = standings.count(standing => standing.is_usable())
+  "{usable} usable now, {standings.count(standing => standing is :lacks_one)} lacking one thing"
+}
+
+fn pane_list(edit app: App, pane: Pane) {
+  rows = app.rows(pane)
+  if rows.is_empty() { ui.label("Nothing fits.", style: faint) }
+  app.cursors[Int(pane)] =
+    ui.list(pane.name, rows.size, app.cursors[Int(pane)], at => draw_row(app.problem, rows[at]))
+  if ui.has_focus(pane.name) { app.pane = pane }
+}
+
+fn draw_row(problem: Problem, topic: Topic) {
+  match topic {
+    :quantity(id) => {
+      quantity = problem.book.quantities[id]
+      draw_choice("{quantity.symbol.pad_end(2)} {quantity.name}", problem.known.has(id))
+    }
+    :assumption(id) if problem.rules_out(id) =>
+      ui.label("[-] {problem.book.assumptions[id].name}", style: faint)
+    :assumption(id) => draw_choice(problem.book.assumptions[id].name, problem.assumed.has(id))
+    :formula(id) => draw_formula(problem, problem.book.formulas[id])
+  }
+}
+
+fn draw_choice(title: Str, is_picked: Bool) {
+  if is_picked { ui.label("[x] {title}", style: picked) } else { ui.label("[ ] {title}") }
+}
+
+fn draw_formula(problem: Problem, formula: Formula) {
+  (mark, style) = badge(shortlist.standing(problem, formula))
+  runs: List<Run> = [
+    Run { text: "{mark} ", style },
+    Run { text: formula.equation.text, style: Style { bold: true } },
+    Run { text: "  {formula.name}", style: faint },
+  ]
+
+  ui.styled_text(runs, wraps: false)
+  ui.row(
+    padding: (2, 0),
+    () => ui.text(wording.status(problem, formula), style: style, width: :fill),
+  )
+}
