@@ -1,13 +1,12 @@
 // The state of the interface, and what the student can do to it. It knows nothing about the screen.
-import ./book { AssumptionId, Book, FormulaId, QuantityId }
+import ./book { AssumptionId, Book, QuantityId }
+import ./page { Topic }
 import ./problem { Problem }
 import ./shortlist
 import ./wording
 
 // The three lists on the home screen.
 pub type Pane = quantities | assumptions | formulas
-
-pub type Topic = quantity(QuantityId) | assumption(AssumptionId) | formula(FormulaId)
 
 pub type App {
   pub readonly problem: Problem,

@@ -1,8 +1,9 @@
 // The home screen: what she has and assumes on the left, and the formulas that fit on the right.
 import extra/term_ui as ui
 import extra/tui { Run, Style }
-import ./app { App, Pane, Topic }
+import ./app { App, Pane }
 import ./book { Formula }
+import ./page { Topic }
 import ./problem { Problem }
 import ./shortlist { Standing }
 import ./wording

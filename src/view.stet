@@ -1,9 +1,10 @@
 // The frame around every screen: the book's title, a line about what's selected, and the keys.
 import extra/term_ui as ui
 import extra/tui { Style }
-import ./app { App, Topic }
+import ./app { App }
 import ./book { Book }
 import ./home
+import ./page { Topic }
 import ./wording
 
 // This runs again after every key, so the state changes only inside a handler.

@@ -1,0 +1,136 @@
+// Writes the page for a quantity, an assumption or a formula. Every symbol and name is a link.
+import ./book { AssumptionId, Book, Formula, FormulaId, QuantityId }
+import ./page { Page, Span, Tone, Topic }
+import ./problem { Problem }
+import ./wording
+
+pub fn write(problem: Problem, topic: Topic) -> Page {
+  match topic {
+    :quantity(id) => quantity_page(problem, id)
+    :assumption(id) => assumption_page(problem, id)
+    :formula(id) => formula_page(problem, problem.book.formulas[id])
+  }
+}
+
+fn quantity_page(problem: Problem, id: QuantityId) -> Page {
+  book = problem.book.value
+  quantity = book.quantities[id]
+  var page = Page.new("{quantity.symbol}: {quantity.name}")
+  page.add_text(quantity.meaning)
+  page.add_text("Unit: {wording.unit(quantity)} ({quantity.dimension.describe()})")
+  if quantity.value is some(value) { page.add_text("Value: {value}") }
+
+  var namesakes = List<Span>()
+  for other: QuantityId, one in book.quantities {
+    if other != id and one.symbol == quantity.symbol { namesakes.push(quantity_link(book, other)) }
+  }
+
+  if not namesakes.is_empty() {
+    page.add([plain("{quantity.symbol} is also used for ")] + listed(namesakes) + [plain(".")])
+  }
+
+  add_formulas(edit page, problem, "Appears in", formula => formula.quantities.has(id))
+  page
+}
+
+fn assumption_page(problem: Problem, id: AssumptionId) -> Page {
+  book = problem.book.value
+  var page = Page.new(book.assumptions[id].name)
+  page.add_text(book.assumptions[id].meaning)
+  page.add_text(if problem.assumed.has(id) { "You assume this." } else { "You don't assume this." })
+
+  var rivals = List<Span>()
+  for other: AssumptionId, _ in book.assumptions {
+    if book.conflicts(id, other) { rivals.push(assumption_link(book, other)) }
+  }
+
+  if not rivals.is_empty() {
+    page.add([plain("It conflicts with ")] + listed(rivals) + [plain(".")])
+  }
+
+  add_formulas(edit page, problem, "Assumed by", formula => formula.assumes.has(id))
+  page
+}
+
+fn formula_page(problem: Problem, formula: Formula) -> Page {
+  book = problem.book.value
+  var page = Page.new(formula.name)
+  page.add(equation_spans(formula))
+  if formula.flaw is some(flaw) {
+    page.add_text("Flagged, and left out of chains: {flaw.describe()}.", :alarm)
+  } else {
+    page.add_text(wording.status(problem, formula), :faint)
+  }
+
+  if formula.note is some(note) { page.add_text(note) }
+
+  page.add_heading("Symbols")
+  for letter, id in formula.meanings {
+    have = if problem.known.has(id) { ", which you have" } else { "" }
+    remark = plain(" ({wording.unit(book.quantities[id])}){have}")
+    page.add([plain("{letter} is "), quantity_link(book, id), remark], indent: 2)
+  }
+
+  if not formula.assumes.is_empty() { page.add_heading("Assumes") }
+  for id in formula.assumes {
+    picked = if problem.assumed.has(id) { ", which you assume" } else { "" }
+    page.add([assumption_link(book, id), plain(picked)], indent: 2)
+  }
+
+  page
+}
+
+fn add_formulas(edit page: Page, problem: Problem, heading: Str, belongs: fn(Formula) -> Bool) {
+  book = problem.book.value
+  ids = book.formula_ids().filter(id => belongs(book.formulas[id]))
+  page.add_heading("{heading} {ids.size.with_noun("formula", "formulas")}")
+  for id in ids {
+    formula = book.formulas[id]
+    page.add(formula_spans(book, id), indent: 2)
+    tone: Tone = if formula.flaw is none { :faint } else { :alarm }
+    page.add_text(wording.status(problem, formula), tone, indent: 4)
+  }
+}
+
+fn formula_spans(book: Book, id: FormulaId) -> List<Span> {
+  formula = book.formulas[id]
+  equation_spans(formula) + [plain("   "), Span { text: formula.name, link: :formula(id) }]
+}
+
+// Each symbol links to what it means in this formula, whatever else has that letter.
+fn equation_spans(formula: Formula) -> List<Span> {
+  text = formula.equation.text
+  var spans = List<Span>(), done = 0
+  for mention in formula.equation.mentions {
+    meant = formula.meanings.get(mention.letter) else panic("every letter has a meaning")
+    spans.push(Span { text: text[done..mention.start], tone: :strong })
+    spans.push(Span { text: mention.letter, tone: :strong, link: :quantity(meant) })
+    done = mention.end
+  }
+
+  spans + [Span { text: text[done..], tone: :strong }]
+}
+
+fn quantity_link(book: Book, id: QuantityId) -> Span {
+  Span { text: book.quantities[id].name, link: :quantity(id) }
+}
+
+fn assumption_link(book: Book, id: AssumptionId) -> Span {
+  Span { text: book.assumptions[id].name, link: :assumption(id) }
+}
+
+fn plain(text: Str) -> Span { Span { text } }
+
+// Joins links as in "a, b and c".
+fn listed(links: [Span]) -> List<Span> {
+  var spans = List<Span>()
+  for at, link in links {
+    if at > 0 {
+      spans.push(plain(if at + 1 == links.size { " and " } else { ", " }))
+    }
+
+    spans.push(link)
+  }
+
+  spans
+}

@@ -1,0 +1,80 @@
+import ./worlds { assumption, mechanics, quantity }
+
+// Returns a page's lines, with each link in brackets.
+fn Page.written(self) -> List<Text> {
+  @lines.map(line => {
+    line.spans.map(span => if span.link is none { span.text } else { "[{span.text}]" }).join("")
+  })
+}
+
+fn about_formula(problem: Problem, name: Str) -> Page {
+  id = problem.book.formula_ids().first_where(id => problem.book.formulas[id].name == name)
+  write(problem, :formula(id else panic("no formula is {name}")))
+}
+
+fn about_quantity(problem: Problem, name: Str) -> List<Text> {
+  write(problem, :quantity(quantity(problem.book.value, name))).written()
+}
+
+test "a quantity's page has its meaning, its unit and its own appearances" {
+  expect about_quantity(mechanics(["tension"]), "tension") == [
+    "The pull along a string or a spring.",
+    "Unit: N (length·mass·time⁻²)",
+    "T is also used for [period].",
+    "",
+    "Appears in 2 formulas",
+    "[T] = [k] [x]   [Hooke's law]",
+    "needs spring constant or stretch, assuming mass on a spring",
+    "[c] = √([T] / [μ])   [Wave on a string]",
+    "needs wave speed or mass per length, assuming wave on a string",
+  ]
+}
+
+test "a symbol links to what it means in that formula" {
+  problem = mechanics([])
+  for (formula, meant) in [("Hooke's law", "tension"), ("Pendulum", "period")] {
+    expect about_formula(problem, formula).links[0].topic
+      == :quantity(quantity(problem.book.value, meant))
+  }
+}
+
+test "every symbol in the book is a link, and its equation is unchanged" {
+  problem = mechanics([])
+  for formula in problem.book.formulas {
+    spans = about_formula(problem, formula.name).lines[0].spans
+    expect spans.map(span => span.text).join("") == formula.equation.text
+    for span in spans {
+      if span.link is some(:quantity(id)) {
+        expect problem.book.quantities[id].symbol == span.text
+      } else {
+        expect not span.text.words().any(word => formula.meanings.has(word))
+      }
+    }
+  }
+}
+
+test "a flagged formula's page says why" {
+  problem = mechanics(["pendulum length"], ["small pendulum"])
+  expect about_formula(problem, "Pendulum, misprinted").written() == [
+    "[T] = 2 π √([g] / [L])",
+    "Flagged, and left out of chains: the left side is time, but the right is time⁻¹.",
+    "This one is wrong on purpose, to show how a misprint is flagged.",
+    "",
+    "Symbols",
+    "T is [period] (s)",
+    "g is [gravity] (m/s²), which you have",
+    "L is [pendulum length] (m), which you have",
+    "",
+    "Assumes",
+    "[small pendulum], which you assume",
+  ]
+}
+
+test "an assumption's page has its conflicts, whichever side declared them" {
+  problem = mechanics([])
+  lines = write(problem, :assumption(assumption(problem.book.value, "wave on a string"))).written()
+  expect lines[2] == "It conflicts with [small pendulum] and [mass on a spring]."
+  expect write(problem, :assumption(assumption(problem.book.value, "small pendulum")))
+    .written()[2]
+    .contains("[wave on a string]")
+}
