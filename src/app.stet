@@ -1,6 +1,7 @@
 // The state of the interface, and what the student can do to it. It knows nothing about the screen.
 import ./book { AssumptionId, Book, QuantityId }
-import ./page { Topic }
+import ./page { Page, Topic }
+import ./pages
 import ./problem { Problem }
 import ./shortlist
 import ./wording
@@ -8,12 +9,21 @@ import ./wording
 // The three lists on the home screen.
 pub type Pane = quantities | assumptions | formulas
 
+// The selected link on a page, and the first row that's on the screen.
+pub data Place { link: Size = 0, top: Size = 0 }
+
+// A page that she has opened, and her place on the screen that she opened it from.
+data Visit { topic: Topic, return_to: Place }
+
 pub type App {
   pub readonly problem: Problem,
   pub pane: Pane = :quantities,
   pub cursors: [Size; 3] = [0; 3],  // The selected row of each pane.
   pub notice: Text = "",            // It's shown until the next key.
   wants_whole_book: Bool = false,
+  trail: List<Visit> = [],
+  pub readonly page: Frozen<Page>? = none,  // The last visit's. It's none on the home screen.
+  pub place: Place = Place {},
 }
 
 pub fn App.new(take book: Book) -> App { App { problem: Problem.new(Frozen.of(book)) } }
@@ -34,7 +44,33 @@ pub fn App.rows(self, pane: Pane) -> List<Topic> {
   }
 }
 
-pub fn App.selected(self) -> Topic? { @rows(@pane).get(@cursors[Int(@pane)]) }
+pub fn App.selected(self) -> Topic? {
+  if @page is some(open) { return open.links.get(@place.link)?.topic }
+  @rows(@pane).get(@cursors[Int(@pane)])
+}
+
+pub fn App.open_selected(edit self) {
+  topic = @selected() else return
+  @trail.push(Visit { topic, return_to: @place })
+  @place = Place {}
+  @write_page()
+}
+
+pub fn App.go_back(edit self) {
+  @place = (@trail.pop() else return).return_to
+  @write_page()
+}
+
+pub fn App.go_home(edit self) {
+  @trail.clear()
+  @write_page()
+}
+
+// A page depends on her picks, so it's written again whenever they may have changed.
+fn App.write_page(edit self) {
+  @page = @trail.last().map(visit => Frozen.of(pages.write(@problem, visit.topic)))
+  if @page is some(open) and @place.link >= open.links.size { @place = Place {} }
+}
 
 pub fn App.toggle_whole_book(edit self) {
   @wants_whole_book = not @wants_whole_book
@@ -57,9 +93,16 @@ pub fn App.toggle_selected(edit self) {
   }
 
   @cursors[Int(Pane.formulas)] = 0
+  @write_page()
+
+  // The page may have changed shape, and a second press should undo the first.
+  if @page is some(open) and @selected() != topic {
+    @place = Place { link: open.links.find_where(link => link.topic == topic) else 0 }
+  }
 }
 
 pub fn App.clear_picks(edit self) {
   @problem = Problem.new(@problem.book)
   @cursors[Int(Pane.formulas)] = 0
+  @write_page()
 }

@@ -34,7 +34,6 @@ pub fn show(edit app: App) {
     ui.panel(formulas_title(app), width: :weighted(3), () => pane_list(edit app, :formulas))
   })
 
-  if app.pane is not :formulas and ui.is_pressed(:char(' '), help: "pick") { app.toggle_selected() }
   toggle = if app.shows_whole_book() { "narrow" } else { "all" }
   if app.problem.has_picks() and ui.is_pressed(:char('a'), help: toggle) { app.toggle_whole_book() }
   if ui.is_pressed(:char('c'), help: "clear") { app.clear_picks() }

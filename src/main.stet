@@ -25,8 +25,9 @@ type Unreadable { message: Text }
 // How long the program has to finish after a signal such as SIGTERM.
 const time_to_stop = 5s
 
-// No key needs Alt, and a quick second key after Esc shouldn't be lost.
-const screen_options = ui.Options { uses_alt: false }
+// No key needs Alt, and a quick second key after Esc shouldn't be lost. Leaving the mouse to
+// the terminal lets her copy a formula.
+const screen_options = ui.Options { uses_alt: false, uses_mouse: false }
 
 fn load_book(file: cli.File?) -> Book {
   path = file?.path() else return sample.load()

@@ -5,6 +5,7 @@ import ./app { App }
 import ./book { Book }
 import ./home
 import ./page { Topic }
+import ./page_view
 import ./wording
 
 // This runs again after every key, so the state changes only inside a handler.
@@ -15,7 +16,12 @@ pub fn show(edit app: App) {
   })
 
   title_bar(app.problem.book.value)
-  home.show(edit app)
+  if copy app.page is some(open) {
+    page_view.show(edit app, open.value)
+  } else {
+    home.show(edit app)
+  }
+
   ui.column(height: :fixed(2), padding: (1, 0), () => {
     if not app.notice.is_empty() {
       ui.text(app.notice, style: Style { color: :yellow, bold: true })
@@ -24,8 +30,21 @@ pub fn show(edit app: App) {
     }
   })
 
-  if ui.is_pressed(:char('q'), help: "quit") { ui.quit() }
+  handle_keys(edit app)
   ui.key_help()
+}
+
+fn handle_keys(edit app: App) {
+  selected = app.selected()
+  can_pick = selected is some(:quantity(_) | :assumption(_))
+  if can_pick and ui.is_pressed(:char(' '), help: "pick") { app.toggle_selected() }
+  if selected is not none and ui.is_pressed(:enter, help: "open") { app.open_selected() }
+  if app.page is not none {
+    if ui.is_pressed(:escape, help: "back") or ui.is_pressed(:backspace) { app.go_back() }
+    if ui.is_pressed(:char('h'), help: "home") { app.go_home() }
+  }
+
+  if ui.is_pressed(:char('q'), help: "quit") { ui.quit() }
 }
 
 fn title_bar(book: Book) {

@@ -2,18 +2,23 @@
 import ./sample
 
 const down = "\x1b[B"
+const right = "\x1b[C"
+const page_down = "\x1b[6~"
+const escape = "\x1b"
 const end = "\x1b[F"
 
 fn render(edit session: ui.Session, edit app: App) -> tui.Frame {
   session.render((edit provider) => with ui.View = edit provider { show(edit app) })
 }
 
-// Returns the text on the screen after these keys are typed.
-fn screen_after(keys: Str) -> Text {
-  var app = App.new(sample.load()), session = ui.Session.new((80, 24))
+fn frame_after(keys: Str, size: (Int, Int) = (80, 24)) -> tui.Frame {
+  var app = App.new(sample.load()), session = ui.Session.new(size)
   session.send_keys(keys, uses_alt: false)
-  render(edit session, edit app).text()
+  render(edit session, edit app)
 }
+
+fn screen_after(keys: Str) -> Text { frame_after(keys).text() }
+fn selection_after(keys: Str) -> Text { ui.highlighted_text(frame_after(keys)) }
 
 // Picks mass, height and time, and then no friction.
 const student = " {down} {down} \t "
@@ -46,4 +51,44 @@ test "an unbalanced formula is flagged, with the reason" {
   screen = screen_after("\t\t{end}")
   expect screen.contains("! 1 formula flagged") and screen.contains("! T = 2 π √(g / L)")
   expect screen.contains("the left side is time, but the right is time⁻¹")
+}
+
+// Opens the first usable formula, which is W = m g.
+const weight_formula = "{student}\t\r"
+
+test "each symbol in a formula leads to its own page" {
+  expect selection_after(weight_formula) == "W"
+  expect screen_after(weight_formula).contains("W is weight (N). The pull of gravity")
+  expect screen_after("{weight_formula}\r").contains("W is also used for work.")
+  expect screen_after("{weight_formula}{right}{right}\r").contains("Value: 9.81")
+}
+
+test "going back returns to the same place, and h goes all the way" {
+  expect screen_after("{weight_formula}{right}\r{down}\x7f") == screen_after(weight_formula + right)
+  expect selection_after("{weight_formula}{right}\r{down}{escape}") == "m"
+  expect screen_after("{weight_formula}\r\rh") == screen_after("{student}\t")
+}
+
+test "a pick on one page shows on those before it" {
+  expect screen_after("{weight_formula} ").contains("checks what you have")
+  expect screen_after("{weight_formula}  ") == screen_after(weight_formula)
+  expect screen_after("{weight_formula}\r{down} {escape}").contains("checks what you have")
+}
+
+test "a long page scrolls to its end" {
+  expect screen_after("\r").contains("↓")
+    and not screen_after("\r").contains("Bouncing on a spring")
+  expect screen_after("\r" + each(end, page_down, down.repeat(30))).contains("Bouncing on a spring")
+}
+
+test "the cursor is shown at every link that it moves to" {
+  size = each((80, 24), (30, 10))
+  for presses in 1..40 {
+    expect not ui.highlighted_text(frame_after("\r" + right.repeat(presses), size)).is_empty()
+  }
+}
+
+test "on a small screen, Down shows the text before the first link and after the last" {
+  expect frame_after("\r{down}", (30, 10)).text().contains("Unit: kg")
+  expect not frame_after("\r" + down.repeat(30), (30, 10)).text().contains("↓")
 }
