@@ -1,5 +1,5 @@
 // The state of the interface, and what the student can do to it. It knows nothing about the screen.
-import ./book { AssumptionId, Book, QuantityId }
+import ./book { AssumptionId, Book, FormulaId, QuantityId }
 import ./page { Page, Topic }
 import ./pages
 import ./problem { Problem }
@@ -13,7 +13,7 @@ pub type Pane = quantities | assumptions | formulas
 pub data Place { link: Size = 0, top: Size = 0 }
 
 // A page that she has opened, and her place on the screen that she opened it from.
-data Visit { topic: Topic, return_to: Place }
+data Visit { topic: Topic, return_to: Place, routes_seen: List<FormulaId> = [] }
 
 pub type App {
   pub readonly problem: Problem,
@@ -56,6 +56,21 @@ pub fn App.open_selected(edit self) {
   @write_page()
 }
 
+pub fn App.can_change_chain(self) -> Bool { @page?.chain_end is not none }
+
+// Shows a chain that ends with another formula. After the last, it goes back to the first.
+pub fn App.next_chain(edit self) {
+  shown = @page?.chain_end else return
+  @trail[@trail.size - 1].routes_seen.push(shown)
+  @place = Place {}
+  @write_page()
+  if @can_change_chain() { return }
+
+  @trail[@trail.size - 1].routes_seen.clear()
+  @write_page()
+  @notice = "No other chain was found, so this is the first one."
+}
+
 pub fn App.go_back(edit self) {
   @place = (@trail.pop() else return).return_to
   @write_page()
@@ -68,7 +83,8 @@ pub fn App.go_home(edit self) {
 
 // A page depends on her picks, so it's written again whenever they may have changed.
 fn App.write_page(edit self) {
-  @page = @trail.last().map(visit => Frozen.of(pages.write(@problem, visit.topic)))
+  @page =
+    @trail.last().map(visit => Frozen.of(pages.write(@problem, visit.topic, visit.routes_seen)))
   if @page is some(open) and @place.link >= open.links.size { @place = Place {} }
 }
 
@@ -92,8 +108,7 @@ pub fn App.toggle_selected(edit self) {
     :formula(_) => return
   }
 
-  @cursors[Int(Pane.formulas)] = 0
-  @write_page()
+  @after_picking()
 
   // The page may have changed shape, and a second press should undo the first.
   if @page is some(open) and @selected() != topic {
@@ -103,6 +118,12 @@ pub fn App.toggle_selected(edit self) {
 
 pub fn App.clear_picks(edit self) {
   @problem = Problem.new(@problem.book)
+  @after_picking()
+}
+
+// Every list and chain starts again, since the best one may now be another.
+fn App.after_picking(edit self) {
   @cursors[Int(Pane.formulas)] = 0
+  for edit visit in @trail { visit.routes_seen.clear() }
   @write_page()
 }

@@ -16,6 +16,7 @@ pub type Page {
   pub readonly title: Text,
   pub readonly lines: List<Line> = [],
   pub readonly links: List<Link> = [],
+  pub chain_end: FormulaId? = none,  // The last formula of the chain that it shows, if any.
 }
 
 pub type Direction = left | right | up | down | first | last

@@ -43,6 +43,8 @@ pub fn show(edit app: App, page: Page) {
 fn lay_out(page: Page, selected: Link?, columns: Int) -> Layout {
   var layout = Layout {}
   for number, line in page.lines {
+    if line.spans.is_empty() { layout.rows.push(Row { indent: 0, runs: [] }) }
+
     var runs = List<Run>(), link_starts = Deque<Int>(), written = 0
     for at, span in line.spans {
       is_selected = selected is some(link) and link.line == number and link.span == at

@@ -1,19 +1,23 @@
 // Writes the page for a quantity, an assumption or a formula. Every symbol and name is a link.
 import ./book { AssumptionId, Book, Formula, FormulaId, QuantityId }
+import ./chain { Step }
 import ./page { Page, Span, Tone, Topic }
 import ./problem { Problem }
+import ./search { Goal, Outcome }
 import ./wording
 
-pub fn write(problem: Problem, topic: Topic) -> Page {
+// `routes_seen` has the last formula of each chain that she has already been shown on this page.
+pub fn write(problem: Problem, topic: Topic, routes_seen: [FormulaId] = []) -> Page {
   match topic {
-    :quantity(id) => quantity_page(problem, id)
+    :quantity(id) => quantity_page(problem, Goal { wanted: id, skipped: routes_seen })
     :assumption(id) => assumption_page(problem, id)
     :formula(id) => formula_page(problem, problem.book.formulas[id])
   }
 }
 
-fn quantity_page(problem: Problem, id: QuantityId) -> Page {
+fn quantity_page(problem: Problem, goal: Goal) -> Page {
   book = problem.book.value
+  id = goal.wanted
   quantity = book.quantities[id]
   var page = Page.new("{quantity.symbol}: {quantity.name}")
   page.add_text(quantity.meaning)
@@ -29,8 +33,57 @@ fn quantity_page(problem: Problem, id: QuantityId) -> Page {
     page.add([plain("{quantity.symbol} is also used for ")] + listed(namesakes) + [plain(".")])
   }
 
+  add_outcome(edit page, problem, goal, search.find_chain(problem, goal))
   add_formulas(edit page, problem, "Appears in", formula => formula.quantities.has(id))
   page
+}
+
+fn add_outcome(edit page: Page, problem: Problem, goal: Goal, outcome: Outcome) {
+  name = problem.book.quantities[goal.wanted].name
+  match outcome {
+    :found([]) => page.add_heading("You have {name} already")
+    :found(steps) => {
+      which = if goal.skipped.is_empty() { "A" } else { "Another" }
+      page.add_heading("{which} chain to {name}, in {steps.size.with_noun("step", "steps")}")
+      add_chain(edit page, problem, steps)
+    }
+    :no_chain => {
+      page.add_heading("No chain leads to {name}")
+      page.add_text("The formulas below say what else you'd need.", indent: 2)
+    }
+    :gave_up => {
+      page.add_heading("No chain to {name} was found")
+      page.add_text(
+        "Your assumptions aren't enough, and there are too many others to try. Pick some more.",
+        indent: 2,
+      )
+    }
+  }
+}
+
+fn add_chain(edit page: Page, problem: Problem, steps: [Step]) {
+  book = problem.book.value
+  added = search.added_assumptions(problem, steps).map(id => assumption_link(book, id))
+  if not added.is_empty() {
+    page.add(
+      [Span { text: "Only if you can also assume ", tone: :caution }] + listed(added),
+      indent: 2,
+    )
+  }
+
+  // Inputs are named in words, since one letter can mean two things in the course of a chain.
+  for at, step in steps {
+    formula = book.formulas[step.formula]
+    page.add([plain("{at + 1}. ")] + formula_spans(book, step.formula), indent: 2)
+
+    inputs = formula.quantities.filter(id => id != step.gives).map(id => quantity_link(book, id))
+    assumed = formula.assumes.map(id => assumption_link(book, id))
+    var spans: List<Span> = [plain("gives "), quantity_link(book, step.gives)]
+    if not inputs.is_empty() { spans += [plain(" from ")] + listed(inputs) }
+    if not assumed.is_empty() { spans += [plain(", assuming ")] + listed(assumed) }
+    page.add(spans, indent: 5)
+    page.chain_end = step.formula
+  }
 }
 
 fn assumption_page(problem: Problem, id: AssumptionId) -> Page {

@@ -22,6 +22,8 @@ test "a quantity's page has its meaning, its unit and its own appearances" {
     "Unit: N (length·mass·time⁻²)",
     "T is also used for [period].",
     "",
+    "You have tension already",
+    "",
     "Appears in 2 formulas",
     "[T] = [k] [x]   [Hooke's law]",
     "needs spring constant or stretch, assuming mass on a spring",
@@ -77,4 +79,25 @@ test "an assumption's page has its conflicts, whichever side declared them" {
   expect write(problem, :assumption(assumption(problem.book.value, "small pendulum")))
     .written()[2]
     .contains("[wave on a string]")
+}
+
+test "a chain names each step's inputs, and warns of what it assumes beyond her picks" {
+  lines = about_quantity(mechanics(["mass", "height"], ["no friction"]), "momentum")
+  expect lines[4..10] == [
+    "A chain to momentum, in 2 steps",
+    "Only if you can also assume [starts from rest]",
+    "1. [v] = √(2 [g] [h])   [Speed after a descent from rest]",
+    "gives [speed] from [gravity] and [height], assuming [no friction] and [starts from rest]",
+    "2. [p] = [m] [v]   [Momentum]",
+    "gives [momentum] from [mass] and [speed]",
+  ]
+}
+
+test "it says when there's no chain, and when it couldn't tell" {
+  problem = mechanics(["mass"])
+  expect about_quantity(problem, "speed").has("No chain leads to speed")
+
+  var page = Page.new("")
+  add_outcome(edit page, problem, Goal { wanted: quantity(problem.book.value, "speed") }, :gave_up)
+  expect page.written()[2].contains("too many others to try")
 }

@@ -1,4 +1,3 @@
-import ./reader
 import ./worlds { Idea, Thing, World, mechanics, quantity }
 
 // Describes a chain as its formulas, and then what it assumes beyond her picks.

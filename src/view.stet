@@ -39,6 +39,7 @@ fn handle_keys(edit app: App) {
   can_pick = selected is some(:quantity(_) | :assumption(_))
   if can_pick and ui.is_pressed(:char(' '), help: "pick") { app.toggle_selected() }
   if selected is not none and ui.is_pressed(:enter, help: "open") { app.open_selected() }
+  if app.can_change_chain() and ui.is_pressed(:char('n'), help: "next chain") { app.next_chain() }
   if app.page is not none {
     if ui.is_pressed(:escape, help: "back") or ui.is_pressed(:backspace) { app.go_back() }
     if ui.is_pressed(:char('h'), help: "home") { app.go_home() }

@@ -92,3 +92,24 @@ test "on a small screen, Down shows the text before the first link and after the
   expect frame_after("\r{down}", (30, 10)).text().contains("Unit: kg")
   expect not frame_after("\r" + down.repeat(30), (30, 10)).text().contains("↓")
 }
+
+// Goes back to the quantities, and opens speed.
+const speed_page = "{student}\t\t{down}\r"
+
+test "opening the wanted quantity shows a chain, and Space accepts its assumption" {
+  expect screen_after(speed_page).lines()[4].replace("│", "").is_blank()
+  expect screen_after(speed_page).contains("1. v = √(2 g h)")
+  expect screen_after(speed_page).contains("Only if you can also assume starts from rest")
+  expect not screen_after("{speed_page} ").contains("Only if")
+  expect screen_after("{speed_page} h").contains("[x] starts from rest")
+}
+
+test "n shows each other chain, and then the first again" {
+  expect screen_after("{speed_page}n").contains("Another chain to speed")
+  expect not screen_after("{speed_page}n").contains("1. v = √(2 g h)")
+  presses = List.filled_by(20, count => count).first_where(count => {
+    screen_after(speed_page + "n".repeat(count)).contains("No other chain was found")
+  })
+
+  expect screen_after(speed_page + "n".repeat(presses else 1) + "x") == screen_after(speed_page)
+}
