@@ -15,11 +15,15 @@ pub data Place { link: Size = 0, top: Size = 0 }
 // A page that she has opened, and her place on the screen that she opened it from.
 data Visit { topic: Topic, return_to: Place, routes_seen: List<FormulaId> = [] }
 
+// What she has typed to find something, and the match that's selected.
+pub data Query { typed: Text = "", selected: Size = 0 }
+
 pub type App {
   pub readonly problem: Problem,
   pub pane: Pane = :quantities,
   pub cursors: [Size; 3] = [0; 3],  // The selected row of each pane.
   pub notice: Text = "",            // It's shown until the next key.
+  pub query: Query? = none,
   wants_whole_book: Bool = false,
   trail: List<Visit> = [],
   pub readonly page: Frozen<Page>? = none,  // The last visit's. It's none on the home screen.
@@ -49,8 +53,18 @@ pub fn App.selected(self) -> Topic? {
   @rows(@pane).get(@cursors[Int(@pane)])
 }
 
-pub fn App.open_selected(edit self) {
-  topic = @selected() else return
+pub fn App.open_selected(edit self) { @open(@selected() else return) }
+
+// Moves to a topic's row, ready to pick it. A formula's row may be narrowed away, so that's opened.
+pub fn App.jump_to(edit self, topic: Topic) {
+  match topic {
+    :quantity(id) => (@pane, @cursors[Int(Pane.quantities)]) = (:quantities, Int(id))
+    :assumption(id) => (@pane, @cursors[Int(Pane.assumptions)]) = (:assumptions, Int(id))
+    :formula(_) => @open(topic)
+  }
+}
+
+fn App.open(edit self, topic: Topic) {
   @trail.push(Visit { topic, return_to: @place })
   @place = Place {}
   @write_page()

@@ -1,8 +1,9 @@
 // The home screen: what she has and assumes on the left, and the formulas that fit on the right.
 import extra/term_ui as ui
 import extra/tui { Run, Style }
-import ./app { App, Pane }
+import ./app { App, Pane, Query }
 import ./book { Formula }
+import ./finder
 import ./page { Topic }
 import ./problem { Problem }
 import ./shortlist { Standing }
@@ -37,6 +38,30 @@ pub fn show(edit app: App) {
   toggle = if app.shows_whole_book() { "narrow" } else { "all" }
   if app.problem.has_picks() and ui.is_pressed(:char('a'), help: toggle) { app.toggle_whole_book() }
   if ui.is_pressed(:char('c'), help: "clear") { app.clear_picks() }
+  if ui.is_pressed(:char('/'), help: "find") { app.query = Query {} }
+  if app.query is not none { find_dialog(edit app) }
+}
+
+fn find_dialog(edit app: App) {
+  ui.dialog("find", "Find", height: :fixed(14), () => {
+    edit query = app.query else return
+    is_chosen = ui.text_input("typed", edit query.typed, placeholder: "A name or a symbol")
+    if ui.has_changed("query", query.typed) { query.selected = 0 }
+
+    matches = finder.find(app.problem.book.value, query.typed)
+    if matches.is_empty() { ui.label("Nothing has that name.", style: faint) }
+    query.selected = ui.list("matches", matches.size, query.selected, takes_focus: false, at => {
+      ui.label(matches[at].title)
+    })
+
+    if is_chosen and matches.get(query.selected) is some(chosen) {
+      app.query = none
+      app.jump_to(chosen.topic)
+      ui.focus(app.pane.name)
+    }
+
+    if ui.is_pressed(:escape, help: "close") { app.query = none }
+  })
 }
 
 fn formulas_title(app: App) -> Text {

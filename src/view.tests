@@ -113,3 +113,16 @@ test "n shows each other chain, and then the first again" {
 
   expect screen_after(speed_page + "n".repeat(presses else 1) + "x") == screen_after(speed_page)
 }
+
+test "/ finds a row to pick, in either list" {
+  expect screen_after("/tension\r ").contains("[x] T  tension")
+  expect screen_after("/T{down}\r ").contains("[x] T  tension")
+  expect screen_after("/orbit\r ").contains("[x] in orbit")
+  expect screen_after("/orbit\r /mass\r ").contains("[x] m  mass")
+}
+
+test "/ opens a formula, and takes no letter for a command" {
+  expect screen_after("/kepler\r").contains("T is period (s)")
+  expect screen_after("/quack\r").contains("Nothing has that name.")
+  expect screen_after("{student}/qca {escape}") == screen_after(student)
+}
