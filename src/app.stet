@@ -24,6 +24,7 @@ pub type App {
   pub cursors: [Size; 3] = [0; 3],  // The selected row of each pane.
   pub notice: Text = "",            // It's shown until the next key.
   pub query: Query? = none,
+  pub shows_help: Bool = false,
   wants_whole_book: Bool = false,
   trail: List<Visit> = [],
   pub readonly page: Frozen<Page>? = none,  // The last visit's. It's none on the home screen.

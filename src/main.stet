@@ -9,6 +9,7 @@ import terminal
 import extra/term_ui as ui
 import ./app { App }
 import ./book { Book }
+import ./help
 import ./reader
 import ./sample
 import ./view
@@ -57,6 +58,7 @@ fn main() -> u8 {
   }
 
   var app = App.new(loaded)
+  app.notice = help.welcome
   ending = run_on_screen(edit app) catch e {
     return io.report(1, "formulas: can't use the terminal: {e}")
   }

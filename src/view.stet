@@ -3,6 +3,7 @@ import extra/term_ui as ui
 import extra/tui { Style }
 import ./app { App }
 import ./book { Book }
+import ./help
 import ./home
 import ./page { Topic }
 import ./page_view
@@ -32,6 +33,7 @@ pub fn show(edit app: App) {
 
   handle_keys(edit app)
   ui.key_help()
+  if app.shows_help and help.show() { app.shows_help = false }
 }
 
 fn handle_keys(edit app: App) {
@@ -45,6 +47,7 @@ fn handle_keys(edit app: App) {
     if ui.is_pressed(:char('h'), help: "home") { app.go_home() }
   }
 
+  if ui.is_pressed(:char('?'), help: "help") { app.shows_help = true }
   if ui.is_pressed(:char('q'), help: "quit") { ui.quit() }
 }
 

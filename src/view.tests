@@ -1,5 +1,6 @@
 // A Session runs the view with no terminal.
 import ./sample
+import ./worlds
 
 const down = "\x1b[B"
 const right = "\x1b[C"
@@ -125,4 +126,32 @@ test "/ opens a formula, and takes no letter for a command" {
   expect screen_after("/kepler\r").contains("T is period (s)")
   expect screen_after("/quack\r").contains("Nothing has that name.")
   expect screen_after("{student}/qca {escape}") == screen_after(student)
+}
+
+test "? explains the keys, on any screen" {
+  before = each("", speed_page)
+  expect screen_after("{before}?").contains("Show another chain")
+  expect screen_after("{before}? {escape}") == screen_after(before)
+}
+
+test "no keys break it, whatever the book and the screen" (
+  seed: u64?,
+  choices: List<u8>,
+  columns: u8,
+  rows: u8,
+) {
+  book = if seed is some(number) {
+    worlds.generate(number).problem().book.value
+  } else {
+    sample.load()
+  }
+
+  var app = App.new(book), session = ui.Session.new((columns % 100, rows % 30))
+  _ = render(edit session, edit app)
+  for choice in choices.first_items(40) {
+    events = session.active_events()
+    session.send_event(events[choice % events.size])
+    _ = render(edit session, edit app)
+    expect app.page is none or app.selected() is not none or app.page?.links.is_empty() == true
+  }
 }

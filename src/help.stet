@@ -1,0 +1,51 @@
+// The dialog that explains the keys and the marks.
+import extra/term_ui as ui
+import extra/tui { Style }
+
+pub const welcome = "Pick what you have with Space, and Tab to what you assume. "
+  + "Then press Enter on the quantity you want, to see a chain that leads to it."
+
+const keys = [
+  ("Arrows", "Move, in a list or among a page's links"),
+  ("Tab", "Go to the next list"),
+  ("Space", "Pick or drop a quantity or an assumption"),
+  ("Enter", "Open a page. A quantity's has a chain to it"),
+  ("n", "Show another chain"),
+  ("Esc, h", "Go back a page, or back to the lists"),
+  ("/", "Find something by its name or symbol"),
+  ("a", "List all the formulas, or only those that fit"),
+  ("c", "Clear your picks"),
+]
+
+const marks = [
+  ("✓ =", "Usable now: it gives something new, or is a check"),
+  ("+ ·", "It lacks one input or assumption, or more"),
+  ("× [-]", "Ruled out by something you assume"),
+  ("!", "Flagged: its length, mass and time don't balance"),
+]
+
+// Returns true when it's closed.
+pub fn show() -> Bool {
+  var is_closed = false
+  ui.dialog("help", "Help", width: :fixed(66), () => {
+    ui.scroll("text", height: :fit, () => {
+      explain(keys)
+      ui.separator()
+      explain(marks)
+    })
+
+    is_closed = ui.is_pressed(:escape, help: "close") or ui.is_pressed(:char('?'))
+    if ui.is_pressed(:char('q'), help: "quit") { ui.quit() }
+  })
+
+  is_closed
+}
+
+fn explain(entries: [(Str, Str)]) {
+  for (sign, meaning) in entries {
+    ui.row(() => {
+      ui.label(sign, style: Style { bold: true }, width: :fixed(8))
+      ui.text(meaning, width: :fill)
+    })
+  }
+}
