@@ -1,0 +1,70 @@
+#!/usr/bin/env python3
+"""Drives the built program on books far larger and more tangled than a department's."""
+import fcntl
+import os
+import pty
+import select
+import struct
+import subprocess
+import termios
+import time
+
+
+def quantity(name):
+    return f"quantity: {name}\nsymbol: {name}\nunit: m\nmeaning: A length.\n"
+
+
+def formula(equation, assumes=None):
+    return f"formula: Law\nequation: {equation}\n" + (f"assumes: {assumes}\n" if assumes else "")
+
+
+def play(title, book, turns):
+    """Types each turn's keys, and waits for the text that should follow."""
+    with open("book", "w") as file:
+        file.write(book)
+    ours, theirs = pty.openpty()
+    fcntl.ioctl(theirs, termios.TIOCSWINSZ, struct.pack("HHHH", 24, 80, 0, 0))
+    child = subprocess.Popen(
+        [os.environ["PROGRAM"], "book"], stdin=theirs, stdout=theirs, start_new_session=True
+    )
+    try:
+        for keys, expected in turns:
+            start, output = time.monotonic(), b""
+            os.write(ours, keys.encode())
+            while expected.encode() not in output:
+                assert select.select([ours], [], [], 30)[0], f"no {expected!r} in {output!r}"
+                output += os.read(ours, 1 << 16)
+            print(f"{title}: {expected!r} after {time.monotonic() - start:.2f} s")
+        os.write(ours, b"q")
+        deadline = time.monotonic() + 30
+        while child.poll() is None and time.monotonic() < deadline:
+            if select.select([ours], [], [], 0.05)[0]:
+                os.read(ours, 1 << 16)
+        assert child.poll() == 0
+    finally:
+        child.kill()
+
+
+# One long chain, written backwards, and a quantity that appears in 4,000 other formulas.
+size = 1000
+book = "".join(quantity(f"x{n}") + quantity(f"y{n}") for n in range(size + 1))
+book += "".join(formula(f"x{n + 1} = 2 x{n}") for n in reversed(range(size)))
+book += "".join(formula(f"y0 = y{n % size + 1} + {n} x{n % size}") for n in range(4 * size))
+play("large", book, [
+    ("", "5,000 formulas"),
+    (" ", "1 usable now"),
+    (f"/x{size}\r\r", "1,000 steps"),
+    ("h/y0\r\r", "Appears in 4,000 formulas"),
+    ("\x1b[F", "3999"),
+])
+
+# Twelve steps that each need one of eleven assumptions to themselves. That's impossible, and
+# finding so by search would take millions of tries.
+steps, ways = 12, 11
+book = "".join(quantity(f"x{n}") for n in range(steps + 1))
+for step in range(steps):
+    for way in range(ways):
+        rivals = ", ".join(f"a{other}_{way}" for other in range(steps) if other != step)
+        book += f"assumption: a{step}_{way}\nmeaning: -\nconflicts: {rivals}\n"
+        book += formula(f"x{step + 1} = x{step}", f"a{step}_{way}")
+play("tangled", book, [("", "132 formulas"), (f" /x{steps}\r\r", "too many others to try")])
