@@ -22,6 +22,14 @@ pub fn unpicked(problem: Problem, formula: Formula) -> List<AssumptionId> {
 }
 
 pub fn standing(problem: Problem, formula: Formula) -> Standing {
+  claim (result is :flagged) == (formula.flaw is not none)
+
+  // What's called usable needs no assumption that she hasn't picked, and has one unknown at most.
+  claim if result is :gives_new | :all_known {
+    every id in formula.assumes { problem.assumed.has(id) }
+      and formula.quantities.count(id => not problem.known.has(id)) <= 1
+  }
+
   if formula.flaw is not none { :flagged } else { standing_if_balanced(problem, formula) }
 }
 
