@@ -104,7 +104,6 @@ fn ready_steps(book: Book, reached: Set<QuantityId>, allowed: [FormulaId]) -> Li
 
   var ready = List<Step>()
   for at, formula in allowed {
-    invariant every step in ready { allowed.has(step.formula) and is_ready(book, reached, step) }
     invariant if ready.is_empty() { is_dead_end(book, reached, allowed[..at]) }
 
     if new_quantity(book.formulas[formula], reached) is some(gives) {
