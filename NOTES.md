@@ -17,3 +17,21 @@
 4. Two quantities that share a letter are never mistaken for each other.
 5. If what I have and what I assume lead to the quantity I want, I'm shown a chain.
 6. The list has every formula that I can use now or that lacks one input, and calls no other usable.
+
+## Other rules
+- The whole book is listed until something other than a constant is picked.
+- A formula whose quantities are all known counts as usable, as a check. One that her assumptions
+  rule out isn't in the narrowed list. A flagged one is at its end, if it would otherwise have fit.
+- Picking an assumption drops any that conflict with it, and says so. No assumption implies another.
+- A chain is direct and has no unused step, but isn't always the shortest. It could spare none of
+  the assumptions that it adds, though another chain may add fewer.
+- Each chain that `n` shows ends with a different formula. After the last comes the first.
+- The search for added assumptions stops after 1,000 tries, and then says that it couldn't tell.
+- A formula never gives a quantity that's a factor of the whole equation, like m in
+  `m g h = ½ m v²`, but it still needs it as an input. A term that's on both sides isn't noticed.
+- Only length, mass and time are balanced. Amperes, kelvins, moles and angles count as pure numbers,
+  and a written 0 matches anything.
+- A formula is also flagged if its powers can't be worked out, as in `V^γ`. Write a ratio, such as
+  `(V / V0)^γ`.
+- Names in a book ignore case, and symbols don't. An equation may nest 100 deep.
+- Picks aren't saved between runs.
