@@ -1,3 +1,5 @@
+import ./terms { Letter, Term }
+
 const letters = Map.of_pairs<Text, Dimension>([
   ("x", dimension.of(1, 0, 0)),
   ("m", dimension.of(0, 1, 0)),
@@ -52,62 +54,63 @@ test "a factor of the whole equation cancels, and nothing else does" {
   }
 }
 
-// The model knows nothing of powers. It evaluates each term, changes the size of the metre, the
-// kilogram and the second, and sees whether all the terms change by the same factor.
-table Letter | metre: Int | kilogram: Int | second: Int {
-  x          | 1          | 0             | 0
-  m          | 0          | 1             | 0
-  t          | 0          | 0             | 1
-  v          | 1          | 0             | -1
-  g          | 1          | 0             | -2
+test "only a number that is zero matches anything" {
+  expect verdict("x = " + each("0", "0.00", "-0", "0 - 0", "(0 + 0) + x")) == "balanced"
+  expect verdict("x = " + each("½", "0.01", "10", "0 + 1", "1 - 0", "0 + t", "x + ½")) != "balanced"
 }
 
-type Term = letter(Letter) | times(Term, Term) | over(Term, Term) | root(Term) | squared(Term)
-
-fn Term.written(self) -> Text {
-  match self {
-    :letter(letter) => letter.name
-    :times(a, b) => "({a.written()}) ({b.written()})"
-    :over(a, b) => "({a.written()}) / ({b.written()})"
-    :root(a) => "sqrt({a.written()})"
-    :squared(a) => "({a.written()})^2"
-  }
-}
-
-// The logarithm of the factor, if the three units shrink by 2, 3 and 5.
-fn Term.growth(self) -> F64 {
-  match self {
-    :letter(letter) =>
-      (2.0.powi(letter.metre) * 3.0.powi(letter.kilogram) * 5.0.powi(letter.second)).ln()
-    :times(a, b) => a.growth() + b.growth()
-    :over(a, b) => a.growth() - b.growth()
-    :root(a) => a.growth() / 2.0
-    :squared(a) => a.growth() * 2.0
-  }
-}
-
-fn agrees_with_model(left: Term, first: Term, second: Term) -> Bool {
-  survives = [first, second].all(term => (term.growth() - left.growth()).abs() < 1e-9)
-  (verdict("{left.written()} = {first.written()} + {second.written()}") == "balanced") == survives
+fn agrees_with_model(left: Term, right: Term) -> Bool {
+  (verdict("{left.written()} = {right.written()}") == "balanced")
+    == terms.survives(left, right, :units)
 }
 
 test "an equation balances just when it survives a change of units" (a: Term, b: Term, c: Term) {
-  expect agrees_with_model(a, b, c) and agrees_with_model(a, a, b)
-  expect agrees_with_model(a, :over(:times(b, a), b), :root(:squared(a)))
+  expect agrees_with_model(a, :plus(b, c)) and agrees_with_model(a, :plus(a, b))
+  expect agrees_with_model(a, :plus(:over(:times(b, a), b), :root(:raised(a, :two))))
 }
 
 test "the same holds for every small equation" {
-  var terms: List<Term> = []
+  var small: List<Term> = []
   for a in Letter.all {
-    terms.push(:letter(a))
+    small.push(:letter(a))
     for b in Letter.all {
       product = Term.times(:letter(a), :letter(b))
       quotient = Term.over(:letter(a), :letter(b))
-      terms.append([product, quotient, :root(product), :root(quotient)])
+      small.append([product, quotient, :root(product), :root(quotient)])
     }
   }
 
-  for left in terms {
-    for right in terms { expect agrees_with_model(left, right, right) }
+  for left in small {
+    for right in small { expect agrees_with_model(left, :plus(right, right)) }
+  }
+}
+
+test "and for every operation on letters and numbers, on either side" {
+  a = each(terms.atoms())
+  for b in terms.atoms() {
+    for term in a.operations(b) {
+      for other in [term, a, :letter(:n), :letter(:v), :number(:zero)] {
+        expect agrees_with_model(term, other) and agrees_with_model(other, term)
+      }
+    }
+  }
+}
+
+test "and for every operation inside another" {
+  start = each(Term.letter(:x), :letter(:m), :letter(:t), :letter(:n), :number(:zero))
+  for inner in start.operations(:letter(:t)) {
+    for outer in inner.operations(start) {
+      for other in [outer, inner, start, :letter(:n)] { expect agrees_with_model(other, outer) }
+    }
+  }
+}
+
+test "a letter cancels just when the equation survives doubling it" (a: Term, b: Term, by: Letter) {
+  // The product keeps the left side from being a lone letter, as in `v = 0`.
+  left = Term.times(:letter(by), a)
+  right = each(b, :times(b, :letter(by)), :times(a, b))
+  equation = expression.parse_equation("{left.written()} = {right.written()}")
+  for letter in Letter.all.filter(letter => equation.letters().has(letter.name)) {
+    expect cancels(equation, letter.name) == terms.survives(left, right, :doubling(letter))
   }
 }

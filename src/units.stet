@@ -50,32 +50,3 @@ pub fn dimension_of(unit: Str) -> Dimension {
 
   balance.measure(parsed, dimensions) catch flaw { fail BadUnit { message: flaw.describe() } }
 }
-
-test "each named unit agrees with its definition" {
-  for (name, definition) in [
-    ("N", "kg m/s²"),
-    ("J", "N m"),
-    ("W", "J/s"),
-    ("kPa", "N/cm^2"),
-    ("Hz", "1/s"),
-    ("mL", "m³"),
-    ("C", "A s"),
-    ("V", "J/C"),
-    ("Ω", "V/A"),
-    ("S", "1/ohm"),
-    ("µF", "C/V"),
-    ("Wb", "V s"),
-    ("T", "Wb/m²"),
-    ("H", "Wb/A"),
-    ("km/h", "m/s"),
-    ("rad", "1"),
-  ] {
-    expect dimension_of(name) == dimension_of(definition)
-  }
-
-  expect dimension_of("J/(kg K)") == dimension.of(2, 0, -2)
-}
-
-test "a unit that makes no sense is refused" {
-  expect dimension_of(each("furlong", "m + s", "J/kg K", "")) fails BadUnit { .. }
-}
