@@ -22,6 +22,32 @@ pub data Mention { letter: Text, start: Size, end: Size }
 
 pub data Equation { text: Text, left: Expression, right: Expression, mentions: List<Mention> }
 
+pub spec fn uses_letter(expression: Expression, letter: Text) -> Bool {
+  match expression {
+    :number(_) | :pi => false
+    :symbol(own) => own == letter
+    :negated(inner) | :inverse(inner) | :call(_, inner) => uses_letter(inner, letter)
+    :sum(parts) | :product(parts) => any part in parts { uses_letter(part, letter) }
+    :power(base, exponent) => uses_letter(base, letter) or uses_letter(exponent, letter)
+  }
+}
+
+pub spec fn has_letter(equation: Equation, letter: Text) -> Bool {
+  uses_letter(equation.left, letter) or uses_letter(equation.right, letter)
+}
+
+pub spec fn is_mentioned(mentions: [Mention], letter: Text) -> Bool {
+  any mention in mentions { mention.letter == letter }
+}
+
+// Reading these expressions added their letters to the mentions, and no others.
+spec fn are_noted(before: [Mention], parts: [Expression], after: [Mention]) -> Bool {
+  every letter: Text {
+    is_mentioned(after, letter)
+      == (is_mentioned(before, letter) or any part in parts { uses_letter(part, letter) })
+  }
+}
+
 pub data SyntaxError { message: Text }
 
 type Parser { input: Scanner, mentions: List<Mention> = [] }
@@ -29,6 +55,13 @@ type Parser { input: Scanner, mentions: List<Mention> = [] }
 const digits = ascii_set("0123456789")
 
 pub fn parse_equation(text: Str) -> Equation {
+  // However deep a symbol is in either side, it's among the mentions.
+  claim if succeeds {
+    every letter: Text {
+      is_mentioned(result.mentions, letter) == has_letter(result, letter)
+    }
+  }
+
   var parser = Parser { input: scan.new(text) }
   left = parser.outermost_sum()
   if not parser.input.eat_token("=") { fail parser.expected("=") }
@@ -54,10 +87,14 @@ pub fn is_symbol(text: Str) -> Bool {
 
 // Returns the symbols in the order that they first appear.
 pub fn Equation.letters(self) -> List<Text> {
+  claim every letter: Text { result.has(letter) == is_mentioned(@mentions, letter) }
+
   Set.of(@mentions.map(mention => mention.letter)).into_list()
 }
 
 fn Parser.outermost_sum(edit self) -> Expression {
+  claim if succeeds { are_noted(old @mentions, [result], @mentions) }
+
   @sum() catch TooDeep {} { fail SyntaxError { message: "it's nested too deeply" } }
 }
 
@@ -66,8 +103,12 @@ fn Parser.finish(edit self) {
 }
 
 fn Parser.sum(edit self) -> Expression {
+  claim if succeeds { are_noted(old @mentions, [result], @mentions) }
+
   var terms: List<Expression> = [if @eat_minus() { :negated(@product()) } else { @product() }]
   loop {
+    invariant are_noted(old @mentions, terms, @mentions)
+
     if @input.eat_token("+") {
       terms.push(@product())
     } else if @eat_minus() {
@@ -79,8 +120,12 @@ fn Parser.sum(edit self) -> Expression {
 }
 
 fn Parser.product(edit self) -> Expression {
+  claim if succeeds { are_noted(old @mentions, [result], @mentions) }
+
   var factors: List<Expression> = [@power()]
   loop {
+    invariant are_noted(old @mentions, factors, @mentions)
+
     if ["*", "·", "×"].any(sign => @input.eat_token(sign)) {
       factors.push(@power())
     } else if @input.eat_token("/") {
@@ -101,6 +146,7 @@ fn Parser.product(edit self) -> Expression {
 
 fn Parser.power(edit self) -> Expression {
   max_depth 100  // Every kind of nesting passes through here.
+  claim if succeeds { are_noted(old @mentions, [result], @mentions) }
 
   base = @atom()
   if @input.eat_token("^") {
@@ -122,6 +168,8 @@ fn Parser.power(edit self) -> Expression {
 }
 
 fn Parser.atom(edit self) -> Expression {
+  claim if succeeds { are_noted(old @mentions, [result], @mentions) }
+
   if not @starts_factor() { fail @expected("a symbol or a number") }
   if @peek() == '(' { return @bracketed() }
   if @input.eat("½") { return :number("0.5") }
@@ -141,6 +189,8 @@ fn Parser.atom(edit self) -> Expression {
 }
 
 fn Parser.bracketed(edit self) -> Expression {
+  claim if succeeds { are_noted(old @mentions, [result], @mentions) }
+
   if not @input.eat_token("(") { fail @expected("(") }
   inner = @sum()
   if not @input.eat_token(")") { fail @expected(")") }
