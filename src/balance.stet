@@ -1,5 +1,9 @@
 // Checks that an equation's powers of length, mass and time balance.
 import ./dimension { Dimension, pure_number }
+import ./exact {
+  are_alike, are_equal, balances, is_arithmetic, is_written_zero, makes_sense, powers, powers_of,
+  value,
+}
 import ./expression { Equation, Expression, Function }
 import ./fraction { Fraction }
 
@@ -28,6 +32,9 @@ pub fn Flaw.describe(self) -> Text {
 
 // `dimensions` has to have every symbol in the equation.
 pub fn find_flaw(equation: Equation, dimensions: Map<Text, Dimension>) -> Flaw? {
+  // Whatever doesn't balance is flagged. That nothing else is flagged is only tested.
+  claim if result is none { balances(equation, dimensions) }
+
   left = measure(equation.left, dimensions) catch flaw { return flaw }
   right = measure(equation.right, dimensions) catch flaw { return flaw }
   if left == right or is_zero(equation.left) or is_zero(equation.right) { return none }
@@ -45,12 +52,25 @@ pub fn cancels(equation: Equation, letter: Str) -> Bool {
   find_flaw(equation, dimensions) is none
 }
 
+spec fn has_dimension(
+  expression: Expression,
+  dimensions: Map<Text, Dimension>,
+  found: Dimension,
+) -> Bool {
+  makes_sense(expression, dimensions)
+    and are_alike(powers_of(found), powers(expression, dimensions))
+}
+
 // Returns an expression's dimension, or fails with a Flaw.
 pub fn measure(expression: Expression, dimensions: Map<Text, Dimension>) -> Dimension {
+  claim if succeeds { has_dimension(expression, dimensions, result) }
+
   dimension_of(expression, dimensions) catch fraction.TooLarge {} { fail Flaw.too_large }
 }
 
 fn dimension_of(expression: Expression, dimensions: Map<Text, Dimension>) -> Dimension {
+  claim if succeeds { has_dimension(expression, dimensions, result) }
+
   match expression {
     :number(_) | :pi => pure_number
     :symbol(letter) => dimensions.get(letter) else panic("every symbol has a dimension")
@@ -64,7 +84,13 @@ fn dimension_of(expression: Expression, dimensions: Map<Text, Dimension>) -> Dim
     }
     :product(factors) => {
       var total = pure_number
-      for factor in factors { total = total.times(dimension_of(factor, dimensions)) }
+      for at, factor in factors {
+        invariant are_alike(powers_of(total), exact.powers_of_product(factors, at, dimensions))
+        invariant every done in factors[..at] { makes_sense(done, dimensions) }
+
+        total = total.times(dimension_of(factor, dimensions))
+      }
+
       total
     }
     :sum(terms) => dimension_of_sum(terms, dimensions)
@@ -73,8 +99,23 @@ fn dimension_of(expression: Expression, dimensions: Map<Text, Dimension>) -> Dim
 }
 
 fn dimension_of_sum(terms: [Expression], dimensions: Map<Text, Dimension>) -> Dimension {
+  claim if succeeds {
+    are_alike(powers_of(result), exact.powers_of_sum(terms, terms.size, dimensions))
+      and every term in terms {
+        is_written_zero(term) or has_dimension(term, dimensions, result)
+      }
+  }
+
   var shared: Dimension? = none
-  for term in terms {
+  for at, term in terms {
+    invariant are_alike(
+      powers_of(shared else pure_number),
+      exact.powers_of_sum(terms, at, dimensions),
+    )
+    invariant every done in terms[..at] {
+      is_written_zero(done) or (shared is some(first) and has_dimension(done, dimensions, first))
+    }
+
     if is_zero(term) { continue }
     found = dimension_of(term, dimensions)
     if shared is some(first) and first != found { fail Flaw.terms_differ(first, found) }
@@ -89,6 +130,8 @@ fn dimension_of_power(
   exponent: Expression,
   dimensions: Map<Text, Dimension>,
 ) -> Dimension {
+  claim if succeeds { has_dimension(:power(base, exponent), dimensions, result) }
+
   above = dimension_of(exponent, dimensions)
   if above != pure_number { fail Flaw.exponent_has_dimension(above) }
 
@@ -99,6 +142,8 @@ fn dimension_of_power(
 
 // A zero that's written out matches any dimension, as in `F - m a = 0`.
 fn is_zero(expression: Expression) -> Bool {
+  claim result == is_written_zero(expression)
+
   match expression {
     :number(digits) => digits.bytes.all(digit => digit is '0' | '.')
     :negated(inner) => is_zero(inner)
@@ -109,18 +154,34 @@ fn is_zero(expression: Expression) -> Bool {
 
 // Works out an exponent that is arithmetic on numbers alone.
 fn value_of(exponent: Expression) -> Fraction? {
+  claim if succeeds and result is some(found) {
+    is_arithmetic(exponent) and are_equal(found.exactly(), value(exponent))
+  }
+
   match exponent {
     :number(digits) => fraction.from_decimal(digits)
     :negated(inner) => (try value_of(inner)).negated()
     :inverse(inner) => (try value_of(inner)).reciprocal()
     :sum(terms) => {
       var total = fraction.zero
-      for term in terms { total = total.plus(try value_of(term)) }
+      for at, term in terms {
+        invariant are_equal(total.exactly(), exact.value_of_sum(terms, at))
+        invariant every done in terms[..at] { is_arithmetic(done) }
+
+        total = total.plus(try value_of(term))
+      }
+
       total
     }
     :product(factors) => {
       var total = fraction.one
-      for factor in factors { total = total.times(try value_of(factor)) }
+      for at, factor in factors {
+        invariant are_equal(total.exactly(), exact.value_of_product(factors, at))
+        invariant every done in factors[..at] { is_arithmetic(done) }
+
+        total = total.times(try value_of(factor))
+      }
+
       total
     }
     :pi | :symbol(_) | :power(_, _) | :call(_, _) => none

@@ -1,4 +1,5 @@
 // Powers of length, mass and time.
+import ./exact { are_alike, combined, powers_of, scaled }
 import ./fraction { Fraction }
 
 pub data Dimension {
@@ -18,6 +19,10 @@ pub fn of(length: i8, mass: i8, time: i8) -> Dimension {
 }
 
 pub fn Dimension.times(self, other: Dimension) -> Dimension {
+  claim if succeeds {
+    are_alike(powers_of(result), combined(powers_of(self), powers_of(other)))
+  }
+
   Dimension {
     length: @length.plus(other.length),
     mass: @mass.plus(other.mass),
@@ -26,6 +31,10 @@ pub fn Dimension.times(self, other: Dimension) -> Dimension {
 }
 
 pub fn Dimension.raised_to(self, power: Fraction) -> Dimension {
+  claim if succeeds {
+    are_alike(powers_of(result), scaled(powers_of(self), power.exactly()))
+  }
+
   Dimension { length: @length.times(power), mass: @mass.times(power), time: @time.times(power) }
 }
 

@@ -1,10 +1,13 @@
 // Exact fractions, for the powers in a dimension. A square root makes halves of them.
+import ./exact { Ratio, added, are_equal, inverted, multiplied }
 
 // Two products of these add up without overflow.
 type Part = Int where -(1 << 31) < it < 1 << 31
 
 // It's always in its lowest terms, so `==` compares values.
 pub type Fraction { top: Part, bottom: Part } where bottom > 0
+
+pub spec fn Fraction.exactly(self) -> Ratio { Ratio { top: @top, bottom: @bottom } }
 
 // The answer has a numerator or a denominator of 2^31 or more.
 pub data TooLarge {}
@@ -17,6 +20,7 @@ pub fn whole(number: Part) -> Fraction { Fraction { top: number, bottom: 1 } }
 
 fn reduce(top: Int, bottom: Int) -> Fraction {
   require bottom > 0
+  claim if succeeds { result.top * bottom == top * result.bottom }
 
   divisor = top.gcd(bottom)
   Fraction {
@@ -40,10 +44,18 @@ fn without_end_zeros(digits: Str) -> Str {
 }
 
 pub fn Fraction.plus(self, other: Fraction) -> Fraction {
+  claim if succeeds {
+    are_equal(result.exactly(), added(@exactly(), other.exactly()))
+  }
+
   reduce(@top * other.bottom + other.top * @bottom, @bottom * other.bottom)
 }
 
 pub fn Fraction.times(self, other: Fraction) -> Fraction {
+  claim if succeeds {
+    are_equal(result.exactly(), multiplied(@exactly(), other.exactly()))
+  }
+
   reduce(@top * other.top, @bottom * other.bottom)
 }
 
@@ -51,6 +63,10 @@ pub fn Fraction.negated(self) -> Fraction { Fraction { top: -@top, bottom: @bott
 
 // Returns none for zero.
 pub fn Fraction.reciprocal(self) -> Fraction? {
+  claim if result is some(found) {
+    @top != 0 and are_equal(found.exactly(), inverted(@exactly()))
+  }
+
   if @top == 0 { return none }
   Fraction { top: @bottom * @top.sign(), bottom: @top.abs() }
 }
