@@ -88,6 +88,7 @@ pub fn is_symbol(text: Str) -> Bool {
 // Returns the symbols in the order that they first appear.
 pub fn Equation.letters(self) -> List<Text> {
   claim every letter: Text { result.has(letter) == is_mentioned(@mentions, letter) }
+  claim result.all_distinct(letter => letter)
 
   Set.of(@mentions.map(mention => mention.letter)).into_list()
 }

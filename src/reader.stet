@@ -5,6 +5,7 @@ import ./book { Assumption, AssumptionId, Book, Formula, Quantity, QuantityId }
 import ./dimension { Dimension }
 import ./entries { BookError, Entry, Field }
 import ./expression { Equation }
+import ./reading { is_well_read, matches_its_equation }
 import ./units
 
 type Reader {
@@ -13,9 +14,12 @@ type Reader {
   assumption_names: Map<Text, AssumptionId> = Map(),
   symbols: Map<Text, List<QuantityId>> = Map(),
 }
+  claim every _, id in @assumption_names { 0 <= Int(id) < @book.assumptions.size }
 
 // An unbalanced formula is kept, with its flaw. Any other mistake fails with a BookError.
 pub fn read_book(text: Str) -> Book {
+  claim if succeeds { is_well_read(result) }
+
   all = entries.parse(text)
   var reader = Reader {}
 
@@ -78,6 +82,11 @@ fn Reader.add_conflicts(edit self, entry: Entry) {
 }
 
 fn Reader.read_formula(self, entry: Entry) -> Formula {
+  claim if succeeds { matches_its_equation(@book.quantities, result) }
+  claim if succeeds {
+    every id in result.assumes { 0 <= Int(id) < @book.assumptions.size }
+  }
+
   written = entry.required("equation")
   equation = expression.parse_equation(written.text) catch e { fail written.error(e.message) }
   if equation.mentions.is_empty() { fail written.error("it has no symbols") }
@@ -85,7 +94,29 @@ fn Reader.read_formula(self, entry: Entry) -> Formula {
   stated = @read_where(entry, equation)
   var meanings = Map<Text, QuantityId>(), dimensions = Map<Text, Dimension>()
   var quantities = List<QuantityId>(), solves_for = List<QuantityId>()
-  for letter in equation.letters() {
+  letters = equation.letters()
+  for at, letter in letters {
+    invariant every one: Text { meanings.has(one) == letters[..at].has(one) }
+    invariant every one, id in meanings {
+      quantities.has(id)
+        and @book.quantities.get(Int(id)) is some(meant)
+        and dimensions.get(one) == meant.dimension
+        and if balance.cancels(equation, one) returns is_canceled {
+          solves_for.has(id) != is_canceled
+        }
+    }
+
+    invariant every id in quantities {
+      any _, meant in meanings { meant == id }
+    }
+
+    invariant every one, id in meanings {
+      every other, meant in meanings { (other == one) == (meant == id) }
+    }
+
+    invariant quantities.all_distinct(id => id)
+    invariant every id in solves_for { quantities.has(id) }
+
     id = stated.get(letter) else @only_quantity_written(letter, written)
     quantity = @book.quantities[id]
     if quantities.has(id) {

@@ -62,6 +62,23 @@ test "a formula can rename one of two quantities that share a letter" {
   expect formula.solves_for == formula.quantities[1..] and formula.flaw is none
 }
 
+test "a long formula keeps every quantity, however deep its letter is" {
+  letters = List.filled_by(each(1, 5, 40), at => "q{at}")
+  var text = "", nested = "1"
+  for letter in letters {
+    text.add("quantity: {letter}\nsymbol: {letter}\nunit: 1\nmeaning: -\n")
+  }
+
+  for at, letter in reverse letters {
+    nested = letter + [" + {nested}", " / ({nested})", " exp(-({nested}))", "^({nested})"][at % 4]
+  }
+
+  book = read_book("{text}formula: F\nequation: 2 = {nested}")
+  formula = book.formulas[0]
+  expect formula.quantities.map(id => book.quantities[id].name) == letters
+  expect formula.solves_for == formula.quantities and formula.flaw is none
+}
+
 test "a mistake in a formula is refused, with its line" {
   for (lines, expected) in [
     ("note: Hi", "21: this formula needs a line that begins `equation:`"),
