@@ -55,6 +55,8 @@ type Parser { input: Scanner, mentions: List<Mention> = [] }
 const digits = ascii_set("0123456789")
 
 pub fn parse_equation(text: Str) -> Equation {
+  claim if succeeds { result.text == text }
+
   // However deep a symbol is in either side, it's among the mentions.
   claim if succeeds {
     every letter: Text {

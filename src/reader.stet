@@ -5,7 +5,10 @@ import ./book { Assumption, AssumptionId, Book, Formula, Quantity, QuantityId }
 import ./dimension { Dimension }
 import ./entries { BookError, Entry, Field }
 import ./expression { Equation }
-import ./reading { is_well_read, matches_its_equation }
+import ./reading {
+  are_called, follows_entries, has_conflicts_of, is_read_from, is_recorded, gives_meaning, is_about,
+  is_called, is_meant, is_only_one_written, is_well_read, matches_its_equation,
+}
 import ./units
 
 type Reader {
@@ -14,11 +17,28 @@ type Reader {
   assumption_names: Map<Text, AssumptionId> = Map(),
   symbols: Map<Text, List<QuantityId>> = Map(),
 }
-  claim every _, id in @assumption_names { 0 <= Int(id) < @book.assumptions.size }
+  // The three maps agree with the book, and `symbols` leaves out no quantity.
+  claim every key, id in @quantity_names {
+    @book.quantities.get(Int(id)) is some(quantity) and unicode.name_key(quantity.name) == key
+  }
+  claim every key, id in @assumption_names {
+    @book.assumptions.get(Int(id)) is some(assumption) and unicode.name_key(assumption.name) == key
+  }
+  claim every letter, ids in @symbols {
+    every id in ids {
+      @book.quantities.get(Int(id)) is some(quantity) and quantity.symbol == letter
+    }
+  }
+  claim every at, quantity in @book.quantities {
+    @symbols.get(quantity.symbol) is some(ids) and any id in ids { Int(id) == at }
+  }
 
 // An unbalanced formula is kept, with its flaw. Any other mistake fails with a BookError.
 pub fn read_book(text: Str) -> Book {
   claim if succeeds { is_well_read(result) }
+  claim if succeeds {
+    if entries.parse(text) returns found { follows_entries(result, found) }
+  }
 
   all = entries.parse(text)
   var reader = Reader {}
@@ -33,12 +53,22 @@ pub fn read_book(text: Str) -> Book {
     }
   }
 
-  for entry in all {
+  for at, entry in all {
+    invariant every done in all[..at] {
+      if done.kind is :assumption { has_conflicts_of(reader.book, done) }
+    }
+
     if entry.kind is :assumption { reader.add_conflicts(entry) }
   }
 
-  for entry in all {
-    if entry.kind is :formula { reader.book.formulas.push(reader.read_formula(entry)) }
+  written = all.filter(entry => entry.kind is :formula)
+  for at, entry in written {
+    invariant reader.book.formulas.size == at
+    invariant every done, formula in reader.book.formulas {
+      is_read_from(reader.book.quantities, reader.book.assumptions, formula, written[done])
+    }
+
+    reader.book.formulas.push(reader.read_formula(entry))
   }
 
   if reader.book.formulas.is_empty() { fail BookError { line: 1, message: "it has no formulas" } }
@@ -73,8 +103,14 @@ fn Reader.add_assumption(edit self, entry: Entry) {
 }
 
 fn Reader.add_conflicts(edit self, entry: Entry) {
+  claim if succeeds { has_conflicts_of(@book, entry) }
+  claim every pair in old @book.conflicting_pairs { @book.conflicting_pairs.has(pair) }
+
   id = @assumption_named(entry.name)
-  for name in entry.items("conflicts") {
+  names = entry.items("conflicts")
+  for at, name in names {
+    invariant every done in names[..at] { is_recorded(@book, entry.name, done) }
+
     rival = @assumption_named(name)
     if rival == id { fail name.error("an assumption can't conflict with itself") }
     @book.conflicting_pairs.add((id, rival))
@@ -83,6 +119,10 @@ fn Reader.add_conflicts(edit self, entry: Entry) {
 
 fn Reader.read_formula(self, entry: Entry) -> Formula {
   claim if succeeds { matches_its_equation(@book.quantities, result) }
+  claim if succeeds {
+    is_read_from(@book.quantities, @book.assumptions, result, entry)
+  }
+
   claim if succeeds {
     every id in result.assumes { 0 <= Int(id) < @book.assumptions.size }
   }
@@ -114,6 +154,10 @@ fn Reader.read_formula(self, entry: Entry) -> Formula {
       every other, meant in meanings { (other == one) == (meant == id) }
     }
 
+    invariant every one, id in meanings {
+      is_meant(@book.quantities, entry.items("where"), one, id)
+    }
+
     invariant quantities.all_distinct(id => id)
     invariant every id in solves_for { quantities.has(id) }
 
@@ -143,8 +187,13 @@ fn Reader.read_formula(self, entry: Entry) -> Formula {
 
 // Reads a line such as `where: T = period, W = work`.
 fn Reader.read_where(self, entry: Entry, equation: Equation) -> Map<Text, QuantityId> {
+  claim if succeeds { are_stated(@book.quantities, entry.items("where"), result) }
+
   var stated = Map<Text, QuantityId>()
-  for item in entry.items("where") {
+  items = entry.items("where")
+  for at, item in items {
+    invariant are_stated(@book.quantities, items[..at], stated)
+
     (before, some(after)) =
       item.text.cut('=') else fail item.error("expected a letter, = and the name of a quantity")
 
@@ -158,8 +207,21 @@ fn Reader.read_where(self, entry: Entry, equation: Equation) -> Map<Text, Quanti
   stated
 }
 
+spec fn are_stated(quantities: [Quantity], items: [Field], stated: Map<Text, QuantityId>) -> Bool {
+  every letter: Text {
+    stated.has(letter) == (any item in items { is_about(item, letter) })
+  }
+    and every letter, id in stated {
+      every item in items {
+        if is_about(item, letter) { gives_meaning(quantities, item, id) }
+      }
+    }
+}
+
 // It never guesses between quantities that share a letter, even if only one would balance.
 fn Reader.only_quantity_written(self, letter: Str, equation: Field) -> QuantityId {
+  claim if succeeds { is_only_one_written(@book.quantities, letter, result) }
+
   sharers = @symbols.get(letter) else fail equation.error(
     "no quantity has the symbol {letter}. A product needs spaces, as in `m g`"
   )
@@ -172,8 +234,15 @@ fn Reader.only_quantity_written(self, letter: Str, equation: Field) -> QuantityI
 }
 
 fn Reader.read_assumes(self, entry: Entry) -> List<AssumptionId> {
+  claim if succeeds {
+    are_called(@book.assumptions, result, entry.items("assumes"))
+  }
+
   var assumes = List<AssumptionId>()
-  for name in entry.items("assumes") {
+  names = entry.items("assumes")
+  for at, name in names {
+    invariant are_called(@book.assumptions, assumes, names[..at])
+
     assumes.push_unique(@assumption_named(name))
     if @book.find_conflict(assumes) is some((rival, _)) {
       fail name.error("{name.text} conflicts with {@book.assumptions[rival].name}")
@@ -184,6 +253,8 @@ fn Reader.read_assumes(self, entry: Entry) -> List<AssumptionId> {
 }
 
 fn Reader.assumption_named(self, name: Field) -> AssumptionId {
+  claim if succeeds { is_called(@book.assumptions, result, name) }
+
   @assumption_names.get(unicode.name_key(name.text))
     else fail name.error("no assumption is called {name.text}")
 }

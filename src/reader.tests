@@ -45,6 +45,26 @@ test "a conflict goes both ways" {
   expect book.conflicts(smooth, rough) and book.conflicts(rough, smooth)
 }
 
+test "long lists of conflicts, assumptions and meanings are kept whole" {
+  count = each(3, 12)
+  ids = List.filled_by(count, at => at)
+  all_named = ids.map(at => "a{at}").join(", ")
+  var text = "assumption: odd one\nmeaning: -\nconflicts: {all_named}\n"
+  for at in ids {
+    text.add("assumption: a{at}\nmeaning: -\nquantity: q{at}\nsymbol: x\nunit: m\nmeaning: -\n")
+  }
+
+  text.add("formula: F\nequation: 0 = {ids.map(at => "x{at}").join(" + ")}\n")
+  text.add("where: {ids.map(at => "x{at} = q{count - 1 - at}").join(", ")}\n")
+  book = read_book("{text}assumes: {all_named}")
+  formula = book.formulas[0]
+  expect formula.quantities.map(id => Int(id)) == ids.reversed()
+  expect formula.assumes.map(id => Int(id) - 1) == ids
+  expect formula.assumes.all(id => book.conflicts(id, AssumptionId.at(book.assumptions, 0)))
+  expect book.conflicting_pairs.size == count
+  expect read_book("{text}formula: G\nequation: x = 0") fails BookError { .. }
+}
+
 test "a shared letter is never guessed" {
   expect complaint("formula: F\nequation: f = 1 / T")
     == "22: T could be period or tension, so add a line such as `where: T = period`"

@@ -1,8 +1,10 @@
 // What it means for a book to have been read correctly, for claims to use. None of this runs.
+import unicode
 import ./balance
-import ./book { Book, Formula, Quantity, QuantityId }
+import ./book { Assumption, AssumptionId, Book, Formula, Quantity, QuantityId }
 import ./chain { Step }
 import ./dimension { Dimension }
+import ./entries { Entry, Field }
 import ./exact { balances }
 import ./expression { has_letter }
 import ./rules { can_be_followed, has_after }
@@ -52,6 +54,90 @@ pub spec fn is_well_read(book: Book) -> Bool {
     matches_its_equation(book.quantities, formula)
       and every id in formula.assumes { 0 <= Int(id) < book.assumptions.size }
   }
+}
+
+// No other quantity in the book has this symbol.
+pub spec fn is_only_one_written(quantities: [Quantity], letter: Str, id: QuantityId) -> Bool {
+  0 <= Int(id) < quantities.size
+    and every at, quantity in quantities { (quantity.symbol == letter) == (at == Int(id)) }
+}
+
+// An item of a `where:` line, such as "T = period", is about this letter.
+pub spec fn is_about(item: Field, letter: Str) -> Bool {
+  unicode.trim(item.text.cut('=').0) == letter
+}
+
+// The name after its = is this quantity's.
+pub spec fn gives_meaning(quantities: [Quantity], item: Field, id: QuantityId) -> Bool {
+  item.text.cut('=').1 is some(name)
+    and quantities.get(Int(id)) is some(quantity)
+    and unicode.name_key(name) == unicode.name_key(quantity.name)
+}
+
+// A letter means what `where:` says. If that says nothing, only one quantity can be meant.
+pub spec fn is_meant(quantities: [Quantity], stated: [Field], letter: Str, id: QuantityId) -> Bool {
+  every item in stated {
+    if is_about(item, letter) { gives_meaning(quantities, item, id) }
+  }
+    and (any item in stated { is_about(item, letter) }
+      or is_only_one_written(quantities, letter, id))
+}
+
+pub spec fn is_called(assumptions: [Assumption], id: AssumptionId, name: Field) -> Bool {
+  assumptions.get(Int(id)) is some(assumption)
+    and unicode.name_key(assumption.name) == unicode.name_key(name.text)
+}
+
+// These are just the assumptions that the names call for.
+pub spec fn are_called(assumptions: [Assumption], ids: [AssumptionId], names: [Field]) -> Bool {
+  every name in names {
+    any id in ids { is_called(assumptions, id, name) }
+  }
+    and every id in ids {
+      any name in names { is_called(assumptions, id, name) }
+    }
+}
+
+pub spec fn is_recorded(book: Book, name: Field, rival: Field) -> Bool {
+  any a: AssumptionId {
+    is_called(book.assumptions, a, name) and any b: AssumptionId {
+      is_called(book.assumptions, b, rival) and book.conflicting_pairs.has((a, b))
+    }
+  }
+}
+
+pub spec fn has_conflicts_of(book: Book, entry: Entry) -> Bool {
+  if entry.items("conflicts") returns rivals {
+    every rival in rivals { is_recorded(book, entry.name, rival) }
+  }
+}
+
+// The formula's letters mean what the entry says, and it assumes what the entry does.
+pub spec fn is_read_from(
+  quantities: [Quantity],
+  assumptions: [Assumption],
+  formula: Formula,
+  entry: Entry,
+) -> Bool {
+  opaque
+  entry.fields.get("equation") is some(written)
+    and formula.equation.text == written.text
+    and if entry.items("where") returns stated {
+      every letter, id in formula.meanings { is_meant(quantities, stated, letter, id) }
+    }
+    and if entry.items("assumes") returns names { are_called(assumptions, formula.assumes, names) }
+}
+
+// The book has every conflict that's declared, and just the formulas that are written.
+pub spec fn follows_entries(book: Book, all: [Entry]) -> Bool {
+  written = all.filter(entry => entry.kind is :formula)
+  every entry in all {
+    if entry.kind is :assumption { has_conflicts_of(book, entry) }
+  }
+    and book.formulas.size == written.size
+    and every at, formula in book.formulas {
+      is_read_from(book.quantities, book.assumptions, formula, written[at])
+    }
 }
 
 // What a chain's claims come to, in terms of the equations themselves. Each step's equation
