@@ -3,6 +3,7 @@ import ./book { AssumptionId, Book, FormulaId, QuantityId }
 import ./page { Page, Topic }
 import ./pages
 import ./problem { Problem }
+import ./reading { is_well_read }
 import ./shortlist
 import ./wording
 
@@ -31,7 +32,11 @@ pub type App {
   pub place: Place = Place {},
 }
 
-pub fn App.new(take book: Book) -> App { App { problem: Problem.new(Frozen.of(book)) } }
+pub fn App.new(take book: Book) -> App {
+  proved require is_well_read(book)
+
+  App { problem: Problem.new(Frozen.of(book)) }
+}
 
 // There's nothing to narrow the book by until she has picked something.
 pub fn App.shows_whole_book(self) -> Bool { @wants_whole_book or not @problem.has_picks() }

@@ -1,11 +1,14 @@
 // What a student has picked from a book: the quantities she has, and what she assumes.
 import ./book { AssumptionId, Book, QuantityId }
+import ./reading { is_well_read }
 
 pub type Problem {
   pub readonly book: Frozen<Book>,
   pub readonly known: Set<QuantityId>,
   pub readonly assumed: Set<AssumptionId>,
 }
+  // So whatever is proved of reading a book holds of the one that's searched.
+  claim is_well_read(@book.value)
   // Her own assumptions never conflict.
   claim every a in @assumed {
     every b in @assumed { not @book.conflicts(a, b) }
@@ -13,6 +16,8 @@ pub type Problem {
 
 // She starts with the book's constants.
 pub fn Problem.new(book: Frozen<Book>) -> Problem {
+  proved require is_well_read(book.value)
+
   var known = Set<QuantityId>()
   for id: QuantityId, quantity in book.quantities {
     if quantity.value is not none { known.add(id) }

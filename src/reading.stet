@@ -44,6 +44,7 @@ pub spec fn is_balanced(quantities: [Quantity], formula: Formula) -> Bool {
 }
 
 pub spec fn matches_its_equation(quantities: [Quantity], formula: Formula) -> Bool {
+  opaque
   lists_its_quantities(formula)
     and lists_its_answers(formula)
     and if formula.flaw is none { is_balanced(quantities, formula) }

@@ -1,4 +1,6 @@
 // Finds a chain whose assumptions can all hold together, and with the student's.
+part search_proofs
+
 import ./book { AssumptionId, FormulaId, QuantityId }
 import ./chain { Step }
 import ./problem { Problem }
@@ -27,6 +29,11 @@ pub fn find_chain(problem: Problem, goal: Goal, max_tries: Int = default_tries) 
     }
   }
 
+  // It says that there's no chain only if no further assumptions would give one.
+  claim if result is :no_chain {
+    every other: List<Step> { not would_do(problem, goal, other) }
+  }
+
   if derive_assuming(problem, goal, problem.assumed) is some(steps) { return :found(steps) }
 
   outcome = find_with_more_assumptions(problem, goal, max_tries)
@@ -36,6 +43,12 @@ pub fn find_chain(problem: Problem, goal: Goal, max_tries: Int = default_tries) 
 pub spec fn is_answer(problem: Problem, goal: Goal, steps: [Step]) -> Bool {
   is_chain(problem.book.value, problem.known, steps, goal.wanted)
     and has_no_conflict(problem.book.value, problem.assumed, steps)
+}
+
+// A chain that could be shown, whatever it assumes beyond her picks.
+pub spec fn would_do(problem: Problem, goal: Goal, steps: [Step]) -> Bool {
+  opaque
+  is_answer(problem, goal, steps) and every step in steps { not goal.skipped.has(step.formula) }
 }
 
 // A chain that assumes only what's granted, and uses no formula that she skipped.
@@ -78,19 +91,35 @@ fn allowed_formulas(problem: Problem, goal: Goal, granted: Set<AssumptionId>) ->
 // conflict, it splits the search in two: without one of the pair, and without all of its rivals.
 fn find_with_more_assumptions(problem: Problem, goal: Goal, max_tries: Int) -> Outcome {
   claim if result is :found(found) { is_answer(problem, goal, found) }
+  claim if result is :no_chain {
+    every other: List<Step> { not would_do(problem, goal, other) }
+  }
 
   book = problem.book.value
   var pending: List<Set<AssumptionId>> = [left_open(problem)]
+  proof starts_with_every_chain(problem, goal, pending)
   for _ in 0..max_tries {
     invariant every set in pending {
       every id in set { not problem.rules_out(id) }
     }
 
+    invariant has_every_chain(problem, goal, pending)
+
+    spec before = pending
     granted = pending.pop() else break
-    steps = derive_assuming(problem, goal, granted) else continue
-    (disputed, _) = book.find_conflict(chain.assumptions_of(book, steps)) else return :found(steps)
+    steps = derive_assuming(problem, goal, granted) else {
+      proof dead_end_loses_no_chain(problem, goal, before, pending)
+      continue
+    }
+
+    (disputed, _) = book.find_conflict(chain.assumptions_of(book, steps)) else {
+      proof agrees_with_picks(problem, steps, granted)
+      return :found(steps)
+    }
+
     pending.push(granted.filter(id => id != disputed))
     pending.push(granted.filter(id => not book.conflicts(disputed, id)))
+    proof split_loses_no_chain(problem, goal, before, disputed, pending)
   }
 
   if pending.is_empty() { :no_chain } else { :gave_up }
@@ -98,6 +127,9 @@ fn find_with_more_assumptions(problem: Problem, goal: Goal, max_tries: Int) -> O
 
 fn left_open(problem: Problem) -> Set<AssumptionId> {
   claim every id in result { not problem.rules_out(id) }
+  claim every id: AssumptionId {
+    if 0 <= Int(id) < problem.book.assumptions.size and not problem.rules_out(id) { result.has(id) }
+  }
 
   var open = Set<AssumptionId>()
   for id: AssumptionId, _ in problem.book.assumptions {
@@ -125,6 +157,7 @@ fn assuming_less(problem: Problem, goal: Goal, steps: [Step]) -> List<Step> {
 
     fewer = granted.filter(id => id != spare)
     best = derive_assuming(problem, goal, fewer) else continue
+    proof stays_consistent(problem, best, fewer)
     granted = fewer
   }
 

@@ -1,0 +1,89 @@
+// The lemmas that search.stet's proofs use.
+part of search
+
+// Each chain that would do keeps to one of the sets of assumptions that are still to be tried.
+spec fn has_every_chain(problem: Problem, goal: Goal, pending: [Set<AssumptionId>]) -> Bool {
+  opaque
+  every other: List<Step> {
+    if would_do(problem, goal, other) {
+      any at in 0..pending.size { assumes_only(problem.book.value, other, pending[at]) }
+    }
+  }
+}
+
+proof fn starts_with_every_chain(problem: Problem, goal: Goal, pending: [Set<AssumptionId>]) {
+  require pending.size == 1
+  require every id: AssumptionId {
+    if 0 <= Int(id) < problem.book.assumptions.size and not problem.rules_out(id) {
+      pending[0].has(id)
+    }
+  }
+
+  claim has_every_chain(problem, goal, pending)
+
+  prove every other: List<Step> {
+    if would_do(problem, goal, other) { assumes_only(problem.book.value, other, pending[0]) }
+  }
+}
+
+proof fn dead_end_loses_no_chain(
+  problem: Problem,
+  goal: Goal,
+  before: [Set<AssumptionId>],
+  after: [Set<AssumptionId>],
+) {
+  require has_every_chain(problem, goal, before), before.size == after.size + 1
+  require every at in 0..after.size { identical(after[at], before[at]) }
+  require every other: List<Step> { not is_within(problem, goal, other, before[after.size]) }
+  claim has_every_chain(problem, goal, after)
+}
+
+// A chain either does without the disputed assumption, or else without all of its rivals.
+proof fn split_loses_no_chain(
+  problem: Problem,
+  goal: Goal,
+  before: [Set<AssumptionId>],
+  disputed: AssumptionId,
+  after: [Set<AssumptionId>],
+) {
+  require has_every_chain(problem, goal, before), before.size > 0, after.size == before.size + 1
+  require every at in 0..before.size - 1 { identical(after[at], before[at]) }
+  require every id in before[before.size - 1] {
+    (id == disputed or after[before.size - 1].has(id))
+      and (problem.book.conflicts(disputed, id) or after[before.size].has(id))
+  }
+
+  claim has_every_chain(problem, goal, after)
+
+  last = before.size - 1
+  prove every other: List<Step> {
+    if would_do(problem, goal, other) and assumes_only(problem.book.value, other, before[last]) {
+      assumes_only(problem.book.value, other, after[last])
+        or assumes_only(problem.book.value, other, after[last + 1])
+    }
+  }
+}
+
+proof fn agrees_with_picks(problem: Problem, steps: [Step], granted: Set<AssumptionId>) {
+  require assumes_only(problem.book.value, steps, granted)
+  require every id in granted { not problem.rules_out(id) }
+  require every step in steps {
+    every other in steps {
+      every a in assumed_by(problem.book.value, step) {
+        every b in assumed_by(problem.book.value, other) { not problem.book.conflicts(a, b) }
+      }
+    }
+  }
+
+  claim has_no_conflict(problem.book.value, problem.assumed, steps)
+}
+
+proof fn stays_consistent(problem: Problem, steps: [Step], granted: Set<AssumptionId>) {
+  require assumes_only(problem.book.value, steps, granted),
+    every id in problem.assumed { granted.has(id) }
+  require every a in granted {
+    every b in granted { not problem.book.conflicts(a, b) }
+  }
+
+  claim has_no_conflict(problem.book.value, problem.assumed, steps)
+}
