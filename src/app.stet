@@ -4,7 +4,7 @@ import ./page { Page, Topic }
 import ./pages
 import ./problem { Problem }
 import ./reading { is_well_read }
-import ./shortlist
+import ./shortlist { is_within_a_pick }
 import ./wording
 
 // The three lists on the home screen.
@@ -42,6 +42,14 @@ pub fn App.new(take book: Book) -> App {
 pub fn App.shows_whole_book(self) -> Bool { @wants_whole_book or not @problem.has_picks() }
 
 pub fn App.rows(self, pane: Pane) -> List<Topic> {
+  claim if pane is :formulas {
+    every id: FormulaId {
+      result.has(:formula(id))
+        == (@problem.book.formulas.get(Int(id)) is some(formula)
+          and (@shows_whole_book() or is_within_a_pick(@problem, formula)))
+    }
+  }
+
   book = @problem.book.value
   match pane {
     :quantities =>

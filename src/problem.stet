@@ -17,6 +17,10 @@ pub type Problem {
 // She starts with the book's constants.
 pub fn Problem.new(book: Frozen<Book>) -> Problem {
   proved require is_well_read(book.value)
+  claim result.assumed.is_empty()
+  claim every id: QuantityId {
+    result.known.has(id) == (book.quantities.get(Int(id)) is some(one) and one.value is not none)
+  }
 
   var known = Set<QuantityId>()
   for id: QuantityId, quantity in book.quantities {
@@ -32,6 +36,11 @@ pub fn Problem.has_picks(self) -> Bool {
 }
 
 pub fn Problem.toggle_quantity(edit self, id: QuantityId) {
+  // It picks or drops no other quantity, even one with the same letter.
+  claim every other: QuantityId {
+    (@known.has(other) != (old @known).has(other)) == (other == id)
+  }
+
   if not @known.swap_remove(id) { @known.add(id) }
 }
 

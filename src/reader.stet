@@ -6,8 +6,9 @@ import ./dimension { Dimension }
 import ./entries { BookError, Entry, Field }
 import ./expression { Equation }
 import ./reading {
-  are_called, follows_entries, has_conflicts_of, is_read_from, is_recorded, gives_meaning, is_about,
-  is_called, is_meant, is_only_one_written, is_well_read, matches_its_equation,
+  are_called, follows_entries, has_conflicts_of, has_no_repeats, is_read_from, is_recorded,
+  gives_meaning, is_about, is_called, is_meant, is_only_one_written, is_well_read,
+  matches_its_equation,
 }
 import ./units
 
@@ -118,7 +119,10 @@ fn Reader.add_conflicts(edit self, entry: Entry) {
 }
 
 fn Reader.read_formula(self, entry: Entry) -> Formula {
-  claim if succeeds { matches_its_equation(@book.quantities, result) }
+  claim if succeeds {
+    matches_its_equation(@book.quantities, result) and has_no_repeats(result)
+  }
+
   claim if succeeds {
     is_read_from(@book.quantities, @book.assumptions, result, entry)
   }
@@ -234,6 +238,7 @@ fn Reader.only_quantity_written(self, letter: Str, equation: Field) -> QuantityI
 }
 
 fn Reader.read_assumes(self, entry: Entry) -> List<AssumptionId> {
+  claim if succeeds { result.all_distinct(id => id) }
   claim if succeeds {
     are_called(@book.assumptions, result, entry.items("assumes"))
   }

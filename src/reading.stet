@@ -21,7 +21,6 @@ pub spec fn lists_its_quantities(formula: Formula) -> Bool {
     and every letter, id in formula.meanings {
       every other, meant in formula.meanings { (other == letter) == (meant == id) }
     }
-    and formula.quantities.all_distinct(id => id)
 }
 
 // It can be solved for just those of its quantities that don't cancel.
@@ -50,9 +49,14 @@ pub spec fn matches_its_equation(quantities: [Quantity], formula: Formula) -> Bo
     and if formula.flaw is none { is_balanced(quantities, formula) }
 }
 
+pub spec fn has_no_repeats(formula: Formula) -> Bool {
+  formula.quantities.all_distinct(id => id) and formula.assumes.all_distinct(id => id)
+}
+
 pub spec fn is_well_read(book: Book) -> Bool {
   every formula in book.formulas {
     matches_its_equation(book.quantities, formula)
+      and has_no_repeats(formula)
       and every id in formula.assumes { 0 <= Int(id) < book.assumptions.size }
   }
 }

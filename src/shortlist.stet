@@ -1,6 +1,7 @@
 // Narrows the book to the formulas that a student can use now, or nearly can.
 import ./book { AssumptionId, Formula, FormulaId, QuantityId }
 import ./problem { Problem }
+import ./reading { has_no_repeats }
 
 // The list is in this order.
 pub type Standing =
@@ -12,6 +13,38 @@ pub type Standing =
   | flagged
 
 pub fn Standing.is_usable(self) -> Bool { self is :gives_new | :all_known }
+
+// She could use the formula once she had also picked `gained` and `granted`, if those aren't none.
+// Either it would give the one quantity that's left, or she would have them all.
+spec fn works_with(
+  problem: Problem,
+  formula: Formula,
+  gained: QuantityId?,
+  granted: AssumptionId?,
+) -> Bool {
+  every id in formula.assumes {
+    (problem.assumed.has(id) or granted == id) and not problem.rules_out(id)
+  }
+    and every id in formula.quantities {
+      problem.known.has(id)
+        or gained == id
+        or (formula.solves_for.has(id) and every other in formula.quantities {
+          other == id or problem.known.has(other) or gained == other
+        })
+    }
+}
+
+pub spec fn works_now(problem: Problem, formula: Formula) -> Bool {
+  works_with(problem, formula, none, none)
+}
+
+// It works now, or would after one more pick.
+pub spec fn is_within_a_pick(problem: Problem, formula: Formula) -> Bool {
+  opaque
+  works_now(problem, formula)
+    or any id in formula.quantities { works_with(problem, formula, id, none) }
+    or any id in formula.assumes { works_with(problem, formula, none, id) }
+}
 
 pub fn unknowns(problem: Problem, formula: Formula) -> List<QuantityId> {
   formula.quantities.filter(id => not problem.known.has(id))
@@ -30,10 +63,24 @@ pub fn standing(problem: Problem, formula: Formula) -> Standing {
       and formula.quantities.count(id => not problem.known.has(id)) <= 1
   }
 
+  claim if has_no_repeats(formula) and formula.flaw is none {
+    result.is_usable() == works_now(problem, formula)
+      and (result is :lacks_one)
+        == (is_within_a_pick(problem, formula) and not works_now(problem, formula))
+  }
+
   if formula.flaw is not none { :flagged } else { standing_if_balanced(problem, formula) }
 }
 
 fn standing_if_balanced(problem: Problem, formula: Formula) -> Standing {
+  claim if has_no_repeats(formula) {
+    (result is :gives_new | :all_known) == works_now(problem, formula)
+  }
+
+  claim if has_no_repeats(formula) {
+    (result is :gives_new | :all_known | :lacks_one) == is_within_a_pick(problem, formula)
+  }
+
   if formula.assumes.any(id => problem.rules_out(id)) { return :ruled_out }
 
   // One of the unknown quantities can be the answer, and the rest are missing inputs.
@@ -52,10 +99,21 @@ fn is_listed(problem: Problem, formula: Formula) -> Bool {
 }
 
 pub fn narrowed(problem: Problem) -> List<FormulaId> {
+  // The list has just the formulas that work now or lack one input.
+  claim every id: FormulaId {
+    result.has(id)
+      == (problem.book.formulas.get(Int(id)) is some(formula)
+        and is_within_a_pick(problem, formula))
+  }
+
   whole_book(problem).filter(id => is_listed(problem, problem.book.formulas[id]))
 }
 
 pub fn whole_book(problem: Problem) -> List<FormulaId> {
+  claim every id: FormulaId {
+    result.has(id) == (0 <= Int(id) < problem.book.formulas.size)
+  }
+
   var ids = problem.book.formula_ids()
   ids.sort_by_int(id => Int(standing(problem, problem.book.formulas[id])))
   ids
