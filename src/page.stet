@@ -24,6 +24,8 @@ pub type Direction = left | right | up | down | first | last
 pub fn Page.new(title: Str) -> Page { Page { title } }
 
 pub fn Page.add(edit self, take spans: List<Span>, indent: Size = 0) {
+  claim identical(@lines, old @lines + [Line { indent, spans: old spans }])
+
   for at, span in spans {
     if span.link is some(topic) { @links.push(Link { line: @lines.size, span: at, topic }) }
   }

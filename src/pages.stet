@@ -4,6 +4,9 @@ import ./chain { Step }
 import ./page { Page, Span, Tone, Topic }
 import ./problem { Problem }
 import ./search { Goal, Outcome }
+import ./shown {
+  explains, links_its_symbols, links_to_formula, reports, shows_chain, shows_steps, warns,
+}
 import ./wording
 
 // `routes_seen` has the last formula of each chain that she has already been shown on this page.
@@ -16,6 +19,13 @@ pub fn write(problem: Problem, topic: Topic, routes_seen: [FormulaId] = []) -> P
 }
 
 fn quantity_page(problem: Problem, goal: Goal) -> Page {
+  // The page reports what the search found, so the search's claims hold of what she reads.
+  claim if search.find_chain(problem, goal) returns outcome {
+    any from in 0..=result.lines.size {
+      any to in from..=result.lines.size { reports(problem, goal, result.lines[from..to], outcome) }
+    }
+  }
+
   book = problem.book.value
   id = goal.wanted
   quantity = book.quantities[id]
@@ -33,12 +43,23 @@ fn quantity_page(problem: Problem, goal: Goal) -> Page {
     page.add([plain("{quantity.symbol} is also used for ")] + listed(namesakes) + [plain(".")])
   }
 
+  spec start = page.lines.size
   add_outcome(edit page, problem, goal, search.find_chain(problem, goal))
+  spec section = page.lines[start..]
   add_formulas(edit page, problem, "Appears in", formula => formula.quantities.has(id))
+  prove identical(page.lines[start..start + section.size], section)
   page
 }
 
+spec fn only_adds(before: Page, after: Page) -> Bool {
+  before.lines.size <= after.lines.size
+    and identical(after.lines[..before.lines.size], before.lines[..])
+}
+
 fn add_outcome(edit page: Page, problem: Problem, goal: Goal, outcome: Outcome) {
+  claim only_adds(old page, page)
+  claim reports(problem, goal, page.lines[old page.lines.size..], outcome)
+
   name = problem.book.quantities[goal.wanted].name
   match outcome {
     :found([]) => page.add_heading("You have {name} already")
@@ -62,6 +83,19 @@ fn add_outcome(edit page: Page, problem: Problem, goal: Goal, outcome: Outcome) 
 }
 
 fn add_chain(edit page: Page, problem: Problem, steps: [Step]) {
+  claim only_adds(old page, page)
+  claim shows_chain(problem, page.lines[old page.lines.size..], steps)
+
+  add_warning(edit page, problem, steps)
+  spec warning = page.lines[old page.lines.size..]
+  add_steps(edit page, problem.book.value, steps)
+  prove identical(page.lines[old page.lines.size..][..warning.size], warning)
+}
+
+fn add_warning(edit page: Page, problem: Problem, steps: [Step]) {
+  claim only_adds(old page, page)
+  claim warns(problem, page.lines[old page.lines.size..], steps)
+
   book = problem.book.value
   added = search.added_assumptions(problem, steps).map(id => assumption_link(book, id))
   if not added.is_empty() {
@@ -70,20 +104,43 @@ fn add_chain(edit page: Page, problem: Problem, steps: [Step]) {
       indent: 2,
     )
   }
+}
 
-  // Inputs are named in words, since one letter can mean two things in the course of a chain.
+fn add_steps(edit page: Page, book: Book, steps: [Step]) {
+  claim only_adds(old page, page)
+  claim shows_steps(book, page.lines[old page.lines.size..], steps)
+
+  spec start = page.lines.size
   for at, step in steps {
-    formula = book.formulas[step.formula]
-    page.add([plain("{at + 1}. ")] + formula_spans(book, step.formula), indent: 2)
+    invariant only_adds(old page, page) and page.lines.size == start + 2 * at
+    invariant every done in 0..at {
+      links_to_formula(page.lines[start + 2 * done].spans, steps[done])
+        and explains(book, page.lines[start + 2 * done + 1].spans, steps[done])
+    }
 
-    inputs = formula.quantities.filter(id => id != step.gives).map(id => quantity_link(book, id))
-    assumed = formula.assumes.map(id => assumption_link(book, id))
-    var spans: List<Span> = [plain("gives "), quantity_link(book, step.gives)]
-    if not inputs.is_empty() { spans += [plain(" from ")] + listed(inputs) }
-    if not assumed.is_empty() { spans += [plain(", assuming ")] + listed(assumed) }
-    page.add(spans, indent: 5)
+    page.add(numbered(book, at + 1, step), indent: 2)
+    page.add(explanation(book, step), indent: 5)
     page.chain_end = step.formula
   }
+}
+
+fn numbered(book: Book, number: Int, step: Step) -> List<Span> {
+  claim links_to_formula(result, step)
+
+  [plain("{number}. ")] + formula_spans(book, step.formula)
+}
+
+// Inputs are named in words, since one letter can mean two things in the course of a chain.
+fn explanation(book: Book, step: Step) -> List<Span> {
+  claim explains(book, result, step)
+
+  formula = book.formulas[step.formula]
+  inputs = formula.quantities.filter(id => id != step.gives).map(id => quantity_link(book, id))
+  assumed = formula.assumes.map(id => assumption_link(book, id))
+  var spans: List<Span> = [plain("gives "), quantity_link(book, step.gives)]
+  if not inputs.is_empty() { spans += [plain(" from ")] + listed(inputs) }
+  if not assumed.is_empty() { spans += [plain(", assuming ")] + listed(assumed) }
+  spans
 }
 
 fn assumption_page(problem: Problem, id: AssumptionId) -> Page {
@@ -134,10 +191,14 @@ fn formula_page(problem: Problem, formula: Formula) -> Page {
 }
 
 fn add_formulas(edit page: Page, problem: Problem, heading: Str, belongs: fn(Formula) -> Bool) {
+  claim only_adds(old page, page)
+
   book = problem.book.value
   ids = book.formula_ids().filter(id => belongs(book.formulas[id]))
   page.add_heading("{heading} {ids.size.with_noun("formula", "formulas")}")
   for id in ids {
+    invariant only_adds(old page, page)
+
     formula = book.formulas[id]
     page.add(formula_spans(book, id), indent: 2)
     tone: Tone = if formula.flaw is none { :faint } else { :alarm }
@@ -152,6 +213,8 @@ fn formula_spans(book: Book, id: FormulaId) -> List<Span> {
 
 // Each symbol links to what it means in this formula, whatever else has that letter.
 fn equation_spans(formula: Formula) -> List<Span> {
+  claim links_its_symbols(formula, result)
+
   text = formula.equation.text
   var spans = List<Span>(), done = 0
   for mention in formula.equation.mentions {
@@ -176,6 +239,8 @@ fn plain(text: Str) -> Span { Span { text } }
 
 // Joins links as in "a, b and c".
 fn listed(links: [Span]) -> List<Span> {
+  claim every link in links { result.has(link) }
+
   var spans = List<Span>()
   for at, link in links {
     if at > 0 {

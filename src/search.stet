@@ -60,6 +60,12 @@ spec fn is_within(problem: Problem, goal: Goal, steps: [Step], granted: Set<Assu
 
 // Returns what the steps assume that she hasn't.
 pub fn added_assumptions(problem: Problem, steps: [Step]) -> List<AssumptionId> {
+  claim every id: AssumptionId {
+    result.has(id)
+      == (not problem.assumed.has(id)
+        and any step in steps { assumed_by(problem.book.value, step).has(id) })
+  }
+
   chain.assumptions_of(problem.book.value, steps).filter(id => not problem.assumed.has(id))
 }
 

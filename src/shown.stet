@@ -1,0 +1,89 @@
+// What a page has to say about a chain, for claims to use. None of this runs.
+import ./book { AssumptionId, Book, Formula, QuantityId }
+import ./chain { Step }
+import ./page { Line, Span }
+import ./problem { Problem }
+import ./rules { assumed_by, inputs }
+import ./search { Goal, Outcome }
+
+pub spec fn opens_with(spans: [Span], text: Str) -> Bool {
+  spans.size > 0 and spans[0].text == text
+}
+
+pub spec fn names_assumption(book: Book, spans: [Span], id: AssumptionId) -> Bool {
+  book.assumptions.get(Int(id)) is some(assumption) and any span in spans {
+    span.link == :assumption(id) and span.text == assumption.name
+  }
+}
+
+pub spec fn names_quantity(book: Book, spans: [Span], id: QuantityId) -> Bool {
+  book.quantities.get(Int(id)) is some(quantity)
+    and any span in spans { span.link == :quantity(id) and span.text == quantity.name }
+}
+
+// A step's second line says what it gives, and names all of its inputs and assumptions.
+pub spec fn explains(book: Book, spans: [Span], step: Step) -> Bool {
+  opaque
+  opens_with(spans, "gives ")
+    and spans.size > 1
+    and names_quantity(book, spans[1..2], step.gives)
+    and every id in inputs(book, step) { names_quantity(book, spans, id) }
+    and every id in assumed_by(book, step) { names_assumption(book, spans, id) }
+}
+
+pub spec fn links_to_formula(spans: [Span], step: Step) -> Bool {
+  opaque
+  any span in spans { span.link == :formula(step.formula) }
+}
+
+// Each step has two lines, in the chain's order.
+pub spec fn shows_steps(book: Book, lines: [Line], steps: [Step]) -> Bool {
+  opaque
+  lines.size == 2 * steps.size and every at, step in steps {
+    links_to_formula(lines[2 * at].spans, step) and explains(book, lines[2 * at + 1].spans, step)
+  }
+}
+
+// Whatever the steps assume, she either picked it or is warned of it, in the one line above them.
+pub spec fn warns(problem: Problem, lines: [Line], steps: [Step]) -> Bool {
+  opaque
+  lines.size <= 1 and every step in steps {
+    every id in assumed_by(problem.book.value, step) {
+      problem.assumed.has(id)
+        or (lines.size == 1
+          and opens_with(lines[0].spans, "Only if you can also assume ")
+          and names_assumption(problem.book.value, lines[0].spans, id))
+    }
+  }
+}
+
+pub spec fn shows_chain(problem: Problem, lines: [Line], steps: [Step]) -> Bool {
+  opaque
+  first = lines.size - 2 * steps.size
+  first >= 0
+    and warns(problem, lines[..first], steps)
+    and shows_steps(problem.book.value, lines[first..], steps)
+}
+
+// These lines are a blank one, a heading, and then any chain.
+pub spec fn reports(problem: Problem, goal: Goal, lines: [Line], outcome: Outcome) -> Bool {
+  opaque
+  lines.size >= 2
+    and problem.book.quantities.get(Int(goal.wanted)) is some(wanted)
+    and match outcome {
+      :found([]) => opens_with(lines[1].spans, "You have {wanted.name} already")
+      :found(steps) => shows_chain(problem, lines[2..], steps)
+      :no_chain => opens_with(lines[1].spans, "No chain leads to {wanted.name}")
+      :gave_up => opens_with(lines[1].spans, "No chain to {wanted.name} was found")
+    }
+}
+
+// Each symbol is a link to what it stands for in this formula.
+pub spec fn links_its_symbols(formula: Formula, spans: [Span]) -> Bool {
+  spans.size == 2 * formula.equation.mentions.size + 1
+    and every at, mention in formula.equation.mentions {
+      formula.meanings.get(mention.letter) is some(meant)
+        and spans[2 * at + 1].text == mention.letter
+        and spans[2 * at + 1].link == :quantity(meant)
+    }
+}
