@@ -31,9 +31,22 @@ pub type App {
   pub readonly page: Frozen<Page>? = none,  // The last visit's. It's none on the home screen.
   pub place: Place = Place {},
 }
+  // The open page never goes stale, so it can't show a chain from picks that she has dropped.
+  claim every method {
+    if is_fresh(old @page, old @problem, old @trail) { is_fresh(@page, @problem, @trail) }
+  }
+
+spec fn is_fresh(page: Frozen<Page>?, problem: Problem, trail: [Visit]) -> Bool {
+  visit = trail.last() else return page is none
+  page is some(open)
+    and if pages.write(problem, visit.topic, visit.routes_seen) returns written {
+      open.value == written
+    }
+}
 
 pub fn App.new(take book: Book) -> App {
   proved require is_well_read(book)
+  claim is_fresh(result.page, result.problem, result.trail)
 
   App { problem: Problem.new(Frozen.of(book)) }
 }

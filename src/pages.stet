@@ -5,12 +5,20 @@ import ./page { Page, Span, Tone, Topic }
 import ./problem { Problem }
 import ./search { Goal, Outcome }
 import ./shown {
-  explains, links_its_symbols, links_to_formula, reports, shows_chain, shows_steps, warns,
+  explains, has_report, links_its_symbols, links_to_formula, reports, shows_chain, shows_steps,
+  warns,
 }
 import ./wording
 
 // `routes_seen` has the last formula of each chain that she has already been shown on this page.
 pub fn write(problem: Problem, topic: Topic, routes_seen: [FormulaId] = []) -> Page {
+  // A quantity's page reports what the search found, so the search's claims hold of what she reads.
+  claim if topic is :quantity(wanted) {
+    if search.find_chain(problem, Goal { wanted, skipped: routes_seen }) returns outcome {
+      has_report(problem, Goal { wanted, skipped: routes_seen }, result, outcome)
+    }
+  }
+
   match topic {
     :quantity(id) => quantity_page(problem, Goal { wanted: id, skipped: routes_seen })
     :assumption(id) => assumption_page(problem, id)
@@ -19,11 +27,8 @@ pub fn write(problem: Problem, topic: Topic, routes_seen: [FormulaId] = []) -> P
 }
 
 fn quantity_page(problem: Problem, goal: Goal) -> Page {
-  // The page reports what the search found, so the search's claims hold of what she reads.
   claim if search.find_chain(problem, goal) returns outcome {
-    any from in 0..=result.lines.size {
-      any to in from..=result.lines.size { reports(problem, goal, result.lines[from..to], outcome) }
-    }
+    has_report(problem, goal, result, outcome)
   }
 
   book = problem.book.value

@@ -1,7 +1,7 @@
 // What a page has to say about a chain, for claims to use. None of this runs.
 import ./book { AssumptionId, Book, Formula, QuantityId }
 import ./chain { Step }
-import ./page { Line, Span }
+import ./page { Line, Page, Span }
 import ./problem { Problem }
 import ./rules { assumed_by, inputs }
 import ./search { Goal, Outcome }
@@ -76,6 +76,12 @@ pub spec fn reports(problem: Problem, goal: Goal, lines: [Line], outcome: Outcom
       :no_chain => opens_with(lines[1].spans, "No chain leads to {wanted.name}")
       :gave_up => opens_with(lines[1].spans, "No chain to {wanted.name} was found")
     }
+}
+
+pub spec fn has_report(problem: Problem, goal: Goal, page: Page, outcome: Outcome) -> Bool {
+  any from in 0..=page.lines.size {
+    any to in from..=page.lines.size { reports(problem, goal, page.lines[from..to], outcome) }
+  }
 }
 
 // Each symbol is a link to what it stands for in this formula.
