@@ -93,6 +93,11 @@ test "a chain names each step's inputs, and warns of what it assumes beyond her 
   ]
 }
 
+test "the warning names every assumption that a chain adds" {
+  expect about_quantity(mechanics(["mass", "height"]), "momentum")[5]
+    == "Only if you can also assume [no friction] and [starts from rest]"
+}
+
 test "it says when there's no chain, and when it couldn't tell" {
   problem = mechanics(["mass"])
   expect about_quantity(problem, "speed").has("No chain leads to speed")

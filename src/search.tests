@@ -1,4 +1,4 @@
-import ./worlds { Idea, Thing, World, mechanics, quantity }
+import ./worlds { Thing, World, mechanics, quantity }
 
 // Describes a chain as its formulas, and then what it assumes beyond her picks.
 fn route(problem: Problem, wanted: Str, max_tries: Int = default_tries) -> Text {
@@ -57,23 +57,13 @@ test "the first way to a quantity is given up if it blocks a later step" {
   expect route(world.problem(), "c") == "Law, Law +y +z"
 }
 
-// Tries all sixteen sets of ideas.
-fn is_reachable_somehow(world: World, wanted: Thing) -> Bool {
-  for bits in 0..16 {
-    ideas = Idea.all.filter(idea => (bits >> Int(idea)) % 2 == 1) + world.assumed
-    if world.is_consistent(ideas) and world.reaches(wanted, ideas) { return true }
-  }
-
-  false
-}
-
 test "it agrees with trying every set of assumptions" (seed: u64) {
   world = worlds.generate(seed)
   problem = world.problem()
   for wanted in Thing.all {
     outcome = find_chain(problem, Goal { wanted: quantity(problem.book.value, wanted.name) })
     :found(steps) = outcome else {
-      expect outcome is :no_chain and not is_reachable_somehow(world, wanted)
+      expect outcome is :no_chain and not world.reaches_somehow(wanted)
       continue
     }
 

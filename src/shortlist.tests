@@ -1,4 +1,4 @@
-import ./worlds { Law, World, mechanics }
+import ./worlds { mechanics }
 
 fn listed(problem: Problem, wanted: Standing) -> List<Text> {
   narrowed(problem)
@@ -26,31 +26,14 @@ test "a misprint is listed as flagged, and not as usable" {
   expect listed(problem, :flagged) == ["Pendulum, misprinted"]
 }
 
-fn is_usable_in_model(world: World, law: Law) -> Bool {
-  law.assumes.all(idea => world.assumed.has(idea))
-    and law.solved.any(answer => law.things().all(one => one == answer or world.known.has(one)))
-}
-
-// Tries each single thing that she could pick next.
-fn is_close_in_model(world: World, law: Law) -> Bool {
-  worlds.Thing.all.any(
-    one => is_usable_in_model(World { ..world, known: world.known + [one] }, law)
-  )
-    or worlds.Idea.all.any(one => {
-      more = World { ..world, assumed: world.assumed + [one] }
-      world.is_consistent(more.assumed) and is_usable_in_model(more, law)
-    })
-}
-
 test "the list has just the formulas that are at most one pick from usable" (seed: u64) {
   world = worlds.generate(seed)
   problem = world.problem()
   list = narrowed(problem)
   for id: FormulaId, formula in problem.book.formulas {
     law = world.laws[Int(id)]
-    expect list.count(other => other == id) == if is_close_in_model(world, law) { 1 } else { 0 }
-    expect standing(problem, formula).is_usable()
-      == (is_usable_in_model(world, law) and not law.is_flawed)
+    expect list.count(other => other == id) == if world.is_close(law) { 1 } else { 0 }
+    expect standing(problem, formula).is_usable() == (world.can_use(law) and not law.is_flawed)
     expect (standing(problem, formula) is :flagged) == law.is_flawed
   }
 

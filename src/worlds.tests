@@ -131,6 +131,30 @@ pub fn World.reaches(self, wanted: Thing, ideas: [Idea]) -> Bool {
   have.has(wanted)
 }
 
+// Tries all sixteen sets of ideas.
+pub fn World.reaches_somehow(self, wanted: Thing) -> Bool {
+  for bits in 0..16 {
+    ideas = Idea.all.filter(idea => (bits >> Int(idea)) % 2 == 1) + @assumed
+    if @is_consistent(ideas) and @reaches(wanted, ideas) { return true }
+  }
+
+  false
+}
+
+pub fn World.can_use(self, law: Law) -> Bool {
+  law.assumes.all(idea => @assumed.has(idea))
+    and law.solved.any(answer => law.things().all(one => one == answer or @known.has(one)))
+}
+
+// Tries each single thing that she could pick next.
+pub fn World.is_close(self, law: Law) -> Bool {
+  Thing.all.any(one => World { ..self, known: @known + [one] }.can_use(law))
+    or Idea.all.any(one => {
+      more = World { ..self, assumed: @assumed + [one] }
+      @is_consistent(more.assumed) and more.can_use(law)
+    })
+}
+
 // Follows the steps as a student would. Each has to be possible, new, and of use to a later one.
 pub fn World.accepts(self, book: Book, steps: [Step], wanted: Thing) -> Bool {
   var have = copy @known

@@ -1,0 +1,167 @@
+// A student wanders through generated books. After each thing that she does, the rules are checked
+// on the text of the screen, against the model in worlds.tests.
+import random
+import extra/term_ui as ui
+import ./app { App, Place }
+import ./page { Topic }
+import ./view
+import ./worlds { Idea, Law, Thing, World }
+
+// It's large enough that nothing wraps or scrolls.
+fn screen(app: App) -> List<Text> {
+  var shown = copy app, session = ui.Session.new((150, 50))
+  frame = session.render((edit provider) => with ui.View = edit provider { view.show(edit shown) })
+  frame.text()
+    .lines()
+    .map(line => line.trim_suffix("│").split_text("│").last() else "")
+    .map(line => "{line.trim()}")
+}
+
+fn things_in(text: Str) -> List<Thing> {
+  text.replace(",", " ").words().list().filter_map(word => Thing.from_name(word))
+}
+
+fn ideas_in(text: Str) -> List<Idea> {
+  text.replace(",", " ").words().list().filter_map(word => Idea.from_name(word))
+}
+
+fn are_same<T: Equal>(a: [T], b: [T]) -> Bool {
+  a.all(one => b.has(one)) and b.all(one => a.has(one))
+}
+
+fn check_list(world: World, lines: [Text]) {
+  usable = world.laws.filter(law => not law.is_flawed and world.can_use(law))
+  lacking =
+    world.laws.filter(law => not law.is_flawed and world.is_close(law) and not world.can_use(law))
+  flagged = world.laws.filter(law => law.is_flawed and world.is_close(law))
+  rows = lines.filter(line => line.ends_with("  Law"))
+  expect rows.size == usable.size + lacking.size + flagged.size
+  expect lines.any(line => line.contains("{usable.size} usable now, {lacking.size} lacking"))
+
+  new = usable.filter(law => law.things().any(thing => not world.known.has(thing)))
+  checks = usable.filter(law => not new.has(law))
+  for (mark, laws) in [("✓", new), ("=", checks), ("+", lacking), ("!", flagged)] {
+    marked = rows.filter(row => row.starts_with(mark))
+    expect marked.size == laws.size
+    for at, row in marked { expect are_same(things_in(row), laws[at].things()) }
+  }
+}
+
+fn check_page(world: World, wanted: Thing, lines: [Text]) {
+  heading = lines.find_where(line => line.contains("chain to {wanted.name}, in "))
+  expect lines.has("You have {wanted.name} already") == world.known.has(wanted)
+  expect lines.has("No chain leads to {wanted.name}") == not world.reaches_somehow(wanted)
+  expect (heading is not none) == (world.reaches_somehow(wanted) and not world.known.has(wanted))
+
+  start = heading else return
+  chain = lines[start + 1..].split_where(line => line.is_empty())[0]
+  warned = if chain[0].starts_with("Only if you can also assume") { ideas_in(chain[0]) } else { [] }
+  if lines[start].starts_with("A chain") {
+    expect warned.is_empty() == world.reaches(wanted, world.assumed)
+  }
+
+  var have = copy world.known, needed = List<Idea>()
+  for step in chain[if warned.is_empty() { 0 } else { 1 }..].chunks(2) {
+    named = things_in(step[1])
+    expect named[1..].all(input => have.has(input)) and are_same(things_in(step[0]), named)
+    expect world.laws.any(law => is_described(law, named, ideas_in(step[1])))
+    have.push(named[0])
+    needed += ideas_in(step[1])
+  }
+
+  expect have.last() == wanted and world.is_consistent(needed + world.assumed)
+  expect are_same(warned, needed.filter(idea => not world.assumed.has(idea)))
+}
+
+fn is_described(law: Law, named: [Thing], assumed: [Idea]) -> Bool {
+  not law.is_flawed
+    and law.solved.has(named[0])
+    and are_same(law.things(), named)
+    and are_same(law.assumes, assumed)
+}
+
+fn name_of(app: App, topic: Topic) -> Text {
+  match topic {
+    :quantity(id) => app.problem.book.quantities[id].name
+    :assumption(id) => app.problem.book.assumptions[id].name
+    :formula(_) => "Law"
+  }
+}
+
+fn toggle(edit world: World, name: Str) {
+  if Thing.from_name(name) is some(thing) {
+    others = world.known.filter(one => one != thing)
+    world.known = if world.known.has(thing) { others } else { others + [thing] }
+  }
+
+  if Idea.from_name(name) is some(idea) {
+    others = world.assumed.filter(one => one != idea and not world.clash(one, idea))
+    world.assumed = if world.assumed.has(idea) { others } else { others + [idea] }
+  }
+}
+
+// Moves to any link on the page, or any row that can be picked on the home screen.
+fn select(edit app: App, edit rng: random.Rng) {
+  if app.page is some(open) {
+    app.place = Place { link: rng.below(max(open.links.size, 1)) }
+  } else {
+    rows = app.rows(:quantities) + app.rows(:assumptions)
+    app.jump_to(rows[rng.below(rows.size)])
+  }
+}
+
+type Action = pick | open | next_chain | back | home
+
+test "whatever she does, the screen keeps the rules" (seed: u64) {
+  var world = worlds.generate(seed), rng = random.new(seed +% 1), trail = List<Text>()
+  var app = App.new(world.problem().book.value)
+  for topic in app.rows(:quantities) + app.rows(:assumptions) {
+    name = name_of(app, topic)
+    if world.known.any(one => one.name == name) or world.assumed.any(one => one.name == name) {
+      app.jump_to(topic)
+      app.toggle_selected()
+    }
+  }
+
+  for _ in 0..20 {
+    select(edit app, edit rng)
+    name = if app.selected() is some(topic) { name_of(app, topic) } else { "" }
+    match [
+      Action.pick,
+      :pick,
+      :open,
+      :open,
+      :open,
+      :next_chain,
+      :next_chain,
+      :back,
+      :home,
+    ][rng.below(9)] {
+      // The metre is there only to unbalance a law, and the model takes it as known.
+      :pick => if name != "metre" {
+        app.toggle_selected()
+        toggle(edit world, name)
+      }
+      :open => {
+        app.open_selected()
+        if name != "" { trail.push(name) }
+      }
+      :next_chain => app.next_chain()
+      :back => {
+        app.go_back()
+        _ = trail.pop()
+      }
+      :home => {
+        app.go_home()
+        trail.clear()
+      }
+    }
+
+    app.place = Place {}
+    if trail.last() is some(open) {
+      if Thing.from_name(open) is some(wanted) { check_page(world, wanted, screen(app)) }
+    } else if not (world.known.is_empty() and world.assumed.is_empty()) {
+      check_list(world, screen(app))
+    }
+  }
+}
