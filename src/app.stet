@@ -35,6 +35,23 @@ pub type App {
   claim every method {
     if is_fresh(old @page, old @problem, old @trail) { is_fresh(@page, @problem, @trail) }
   }
+  // Only a page that still has a chain leaves out formulas, so "No chain leads to" is about them
+  // all.
+  claim every method {
+    if is_fresh(old @page, old @problem, old @trail)
+        and skips_only_for_chains(old @problem, old @trail) {
+      skips_only_for_chains(@problem, @trail)
+    }
+  }
+
+spec fn skips_only_for_chains(problem: Problem, trail: [Visit]) -> Bool {
+  every visit in trail {
+    visit.routes_seen.is_empty()
+      or if pages.write(problem, visit.topic, visit.routes_seen) returns written {
+        written.chain_end is not none
+      }
+  }
+}
 
 spec fn is_fresh(page: Frozen<Page>?, problem: Problem, trail: [Visit]) -> Bool {
   visit = trail.last() else return page is none
@@ -46,7 +63,7 @@ spec fn is_fresh(page: Frozen<Page>?, problem: Problem, trail: [Visit]) -> Bool 
 
 pub fn App.new(take book: Book) -> App {
   proved require is_well_read(book)
-  claim is_fresh(result.page, result.problem, result.trail)
+  claim is_fresh(result.page, result.problem, result.trail) and result.trail.is_empty()
 
   App { problem: Problem.new(Frozen.of(book)) }
 }
@@ -164,6 +181,8 @@ pub fn App.clear_picks(edit self) {
 
 // Every list and chain starts again, since the best one may now be another.
 fn App.after_picking(edit self) {
+  claim every visit in @trail { visit.routes_seen.is_empty() }
+
   @cursors[Int(Pane.formulas)] = 0
   for edit visit in @trail { visit.routes_seen.clear() }
   @write_page()

@@ -5,8 +5,7 @@ import ./page { Page, Span, Tone, Topic }
 import ./problem { Problem }
 import ./search { Goal, Outcome }
 import ./shown {
-  explains, has_report, links_its_symbols, links_to_formula, reports, shows_chain, shows_steps,
-  warns,
+  explains, has_report, links_its_symbols, reports, shows_chain, shows_formula, shows_steps, warns,
 }
 import ./wording
 
@@ -64,6 +63,8 @@ spec fn only_adds(before: Page, after: Page) -> Bool {
 fn add_outcome(edit page: Page, problem: Problem, goal: Goal, outcome: Outcome) {
   claim only_adds(old page, page)
   claim reports(problem, goal, page.lines[old page.lines.size..], outcome)
+  claim (page.chain_end is not none)
+    == (old page.chain_end is not none or (outcome is :found(found) and not found.is_empty()))
 
   name = problem.book.quantities[goal.wanted].name
   match outcome {
@@ -90,6 +91,7 @@ fn add_outcome(edit page: Page, problem: Problem, goal: Goal, outcome: Outcome) 
 fn add_chain(edit page: Page, problem: Problem, steps: [Step]) {
   claim only_adds(old page, page)
   claim shows_chain(problem, page.lines[old page.lines.size..], steps)
+  claim (page.chain_end is not none) == (old page.chain_end is not none or not steps.is_empty())
 
   add_warning(edit page, problem, steps)
   spec warning = page.lines[old page.lines.size..]
@@ -114,12 +116,13 @@ fn add_warning(edit page: Page, problem: Problem, steps: [Step]) {
 fn add_steps(edit page: Page, book: Book, steps: [Step]) {
   claim only_adds(old page, page)
   claim shows_steps(book, page.lines[old page.lines.size..], steps)
+  claim (page.chain_end is not none) == (old page.chain_end is not none or not steps.is_empty())
 
   spec start = page.lines.size
   for at, step in steps {
     invariant only_adds(old page, page) and page.lines.size == start + 2 * at
     invariant every done in 0..at {
-      links_to_formula(page.lines[start + 2 * done].spans, steps[done])
+      shows_formula(book, page.lines[start + 2 * done].spans, steps[done])
         and explains(book, page.lines[start + 2 * done + 1].spans, steps[done])
     }
 
@@ -130,7 +133,7 @@ fn add_steps(edit page: Page, book: Book, steps: [Step]) {
 }
 
 fn numbered(book: Book, number: Int, step: Step) -> List<Span> {
-  claim links_to_formula(result, step)
+  claim shows_formula(book, result, step)
 
   [plain("{number}. ")] + formula_spans(book, step.formula)
 }

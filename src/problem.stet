@@ -47,6 +47,10 @@ pub fn Problem.toggle_quantity(edit self, id: QuantityId) {
 // Picking an assumption drops those that conflict with it.
 pub fn Problem.toggle_assumption(edit self, id: AssumptionId) {
   claim @assumed.has(id) != (old @assumed).has(id)
+  claim every other: AssumptionId {
+    other == id
+      or @assumed.has(other) == ((old @assumed).has(other) and not @book.conflicts(id, other))
+  }
 
   if @assumed.swap_remove(id) { return }
   @assumed = @assumed.filter(other => not @book.conflicts(id, other))

@@ -31,16 +31,20 @@ pub spec fn explains(book: Book, spans: [Span], step: Step) -> Bool {
     and every id in assumed_by(book, step) { names_assumption(book, spans, id) }
 }
 
-pub spec fn links_to_formula(spans: [Span], step: Step) -> Bool {
+// A step's first line has its number, its formula's equation, a gap and a link to the formula.
+pub spec fn shows_formula(book: Book, spans: [Span], step: Step) -> Bool {
   opaque
-  any span in spans { span.link == :formula(step.formula) }
+  book.formulas.get(Int(step.formula)) is some(formula)
+    and spans.size >= 3
+    and links_its_symbols(formula, spans[1..spans.size - 2])
+    and spans[spans.size - 1].link == :formula(step.formula)
 }
 
 // Each step has two lines, in the chain's order.
 pub spec fn shows_steps(book: Book, lines: [Line], steps: [Step]) -> Bool {
   opaque
   lines.size == 2 * steps.size and every at, step in steps {
-    links_to_formula(lines[2 * at].spans, step) and explains(book, lines[2 * at + 1].spans, step)
+    shows_formula(book, lines[2 * at].spans, step) and explains(book, lines[2 * at + 1].spans, step)
   }
 }
 
@@ -81,7 +85,7 @@ pub spec fn reports(problem: Problem, goal: Goal, lines: [Line], outcome: Outcom
 pub spec fn has_report(problem: Problem, goal: Goal, page: Page, outcome: Outcome) -> Bool {
   any from in 0..=page.lines.size {
     any to in from..=page.lines.size { reports(problem, goal, page.lines[from..to], outcome) }
-  }
+  } and (page.chain_end is not none) == (outcome is :found(steps) and not steps.is_empty())
 }
 
 // Each symbol is a link to what it stands for in this formula.
