@@ -70,6 +70,11 @@ test "entries keep their fields and their line numbers" {
   expect entries[0].required("equation") fails BookError { line: 3, .. }
 }
 
+test "a # begins a comment only at the start of a line" {
+  entry = parse("formula: F\n  # assumes: x\n  assumes: case #2")[0]
+  expect entry.required("assumes").text == "case #2"
+}
+
 test "a line that would be lost is refused" {
   expect parse("unit: m") fails BookError { line: 1, .. }
   last = each("F = m a", "note:", "assume: x", "unit: m", "equation: b = c")

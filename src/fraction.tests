@@ -4,6 +4,12 @@ test "decimals are read exactly" {
   expect from_decimal("1.25") == reduce(5, 4)
 }
 
+// The proof of balancing trusts this.
+test "so is any decimal, with or without spare zeros" (before: u8, after: u16) {
+  text = "{each("", "00")}{before}.{after.zero_pad(5)}{each("", "000")}"
+  expect from_decimal(text) == reduce(Int(before) * 100_000 + after, 100_000)
+}
+
 test "a result that doesn't fit is refused, and not rounded" {
   expect from_decimal("99999999999999999999") fails TooLarge {}
   expect from_decimal("0.0000000000000000000001") fails TooLarge {}

@@ -57,6 +57,22 @@ test "the first way to a quantity is given up if it blocks a later step" {
   expect route(world.problem(), "c") == "Law, Law +y +z"
 }
 
+test "and a later step is done another way if the first can't be" {
+  (kept, dropped) = each((worlds.Idea.x, worlds.Idea.z), (:z, :x))
+  world = World {
+    laws: [
+      worlds.Law { solved: [:a, :b], canceled: none, assumes: [kept], is_flawed: false },
+      worlds.Law { solved: [:b, :c], canceled: none, assumes: [dropped], is_flawed: false },
+      worlds.Law { solved: [:b, :c], canceled: none, assumes: [:y], is_flawed: false },
+    ],
+    clashes: [(:z, :x)],
+    known: [:a],
+    assumed: [],
+  }
+
+  expect route(world.problem(), "c") == "Law, Law +{kept.name} +y"
+}
+
 test "it agrees with trying every set of assumptions" (seed: u64) {
   world = worlds.generate(seed)
   problem = world.problem()

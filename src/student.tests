@@ -53,6 +53,9 @@ fn check_page(world: World, wanted: Thing, lines: [Text]) {
   expect lines.has("No chain leads to {wanted.name}") == not world.reaches_somehow(wanted)
   expect (heading is not none) == (world.reaches_somehow(wanted) and not world.known.has(wanted))
 
+  appearances = world.laws.count(law => law.things().has(wanted))
+  expect lines.any(line => line.starts_with("Appears in {appearances} formula"))
+
   start = heading else return
   chain = lines[start + 1..].split_where(line => line.is_empty())[0]
   warned = if chain[0].starts_with("Only if you can also assume") { ideas_in(chain[0]) } else { [] }
@@ -112,7 +115,7 @@ fn select(edit app: App, edit rng: random.Rng) {
 
 type Action = pick | open | next_chain | back | home
 
-test "whatever she does, the screen keeps the rules" (seed: u64) {
+fn wander(seed: u64) {
   var world = worlds.generate(seed), rng = random.new(seed +% 1), trail = List<Text>()
   var app = App.new(world.problem().book.value)
   for topic in app.rows(:quantities) + app.rows(:assumptions) {
@@ -165,3 +168,8 @@ test "whatever she does, the screen keeps the rules" (seed: u64) {
     }
   }
 }
+
+test "whatever she does, the screen keeps the rules" (seed: u64) { wander(seed) }
+
+// A quick run gives a slow test few inputs, so these make sure that every mark and heading is seen.
+test "and so it does in the first twenty books" { wander(u64(each(0..20))) }

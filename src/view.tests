@@ -105,6 +105,29 @@ test "opening the wanted quantity shows a chain, and Space accepts its assumptio
   expect screen_after("{speed_page} h").contains("[x] starts from rest")
 }
 
+test "a pick starts the chains again, so none that she has passed is lost" {
+  expect screen_after("{speed_page}n  ").contains("A chain to speed")
+  expect screen_after("{speed_page}n  ").contains("1. v = √(2 g h)")
+}
+
+test "a narrow screen cuts no word from a chain or its warning" {
+  var app = App.new(sample.load()), session = ui.Session.new((each(24, 31, 45), 250))
+  session.send_keys(speed_page, uses_alt: false)
+  drawn = render(edit session, edit app).text().replace("│", "").words().list().join("")
+  open = app.page else panic("a page is open")
+  written = open.lines.flat_map(line => line.spans.map(span => span.text)).join("")
+  expect written.contains("Only if") and drawn.contains(written.replace(" ", ""))
+}
+
+test "a formula's letters are explained by what they mean there" {
+  expect screen_after("/Hooke\r").contains("T is tension (N)")
+  book = sample.load()
+  for (name, legend) in [("Hooke's law", "T is tension, "), ("Pendulum", "T is period, ")] {
+    id = book.formula_ids().first_where(id => book.formulas[id].name == name) else panic("{name}")
+    expect summary(book, :formula(id)).starts_with("{name}: {legend}")
+  }
+}
+
 test "n shows each other chain, and then the first again" {
   expect screen_after("{speed_page}n").contains("Another chain to speed")
   expect not screen_after("{speed_page}n").contains("1. v = √(2 g h)")
