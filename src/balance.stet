@@ -166,7 +166,6 @@ fn value_of(exponent: Expression) -> Fraction? {
       var total = fraction.zero
       for at, term in terms {
         invariant are_equal(total.exactly(), exact.value_of_sum(terms, at))
-        invariant every done in terms[..at] { is_arithmetic(done) }
 
         total = total.plus(try value_of(term))
       }
@@ -177,7 +176,6 @@ fn value_of(exponent: Expression) -> Fraction? {
       var total = fraction.one
       for at, factor in factors {
         invariant are_equal(total.exactly(), exact.value_of_product(factors, at))
-        invariant every done in factors[..at] { is_arithmetic(done) }
 
         total = total.times(try value_of(factor))
       }

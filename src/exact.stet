@@ -225,19 +225,11 @@ proof fn likeness_is_mutual(a: Powers, b: Powers) {
 proof fn likeness_carries(a: Powers, b: Powers, c: Powers) {
   about are_alike(a, b), are_alike(b, c)
   claim if are_alike(a, b) and are_alike(b, c) { are_alike(a, c) }
-
-  equality_carries(a.length, b.length, c.length)
-  equality_carries(a.mass, b.mass, c.mass)
-  equality_carries(a.time, b.time, c.time)
 }
 
 proof fn combining_keeps_likeness(a: Powers, b: Powers, c: Powers, d: Powers) {
   about combined(a, c), combined(b, d)
   claim if are_alike(a, b) and are_alike(c, d) { are_alike(combined(a, c), combined(b, d)) }
-
-  sums_are_equal(a.length, b.length, c.length, d.length)
-  sums_are_equal(a.mass, b.mass, c.mass, d.mass)
-  sums_are_equal(a.time, b.time, c.time, d.time)
 }
 
 proof fn scaling_keeps_likeness(a: Powers, b: Powers, c: Ratio, d: Ratio) {

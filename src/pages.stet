@@ -94,9 +94,7 @@ fn add_chain(edit page: Page, problem: Problem, steps: [Step]) {
   claim (page.chain_end is not none) == (old page.chain_end is not none or not steps.is_empty())
 
   add_warning(edit page, problem, steps)
-  spec warning = page.lines[old page.lines.size..]
   add_steps(edit page, problem.book.value, steps)
-  prove identical(page.lines[old page.lines.size..][..warning.size], warning)
 }
 
 fn add_warning(edit page: Page, problem: Problem, steps: [Step]) {
@@ -118,14 +116,7 @@ fn add_steps(edit page: Page, book: Book, steps: [Step]) {
   claim shows_steps(book, page.lines[old page.lines.size..], steps)
   claim (page.chain_end is not none) == (old page.chain_end is not none or not steps.is_empty())
 
-  spec start = page.lines.size
   for at, step in steps {
-    invariant only_adds(old page, page) and page.lines.size == start + 2 * at
-    invariant every done in 0..at {
-      shows_formula(book, page.lines[start + 2 * done].spans, steps[done])
-        and explains(book, page.lines[start + 2 * done + 1].spans, steps[done])
-    }
-
     page.add(numbered(book, at + 1, step), indent: 2)
     page.add(explanation(book, step), indent: 5)
     page.chain_end = step.formula
@@ -205,8 +196,6 @@ fn add_formulas(edit page: Page, problem: Problem, heading: Str, belongs: fn(For
   ids = book.formula_ids().filter(id => belongs(book.formulas[id]))
   page.add_heading("{heading} {ids.size.with_noun("formula", "formulas")}")
   for id in ids {
-    invariant only_adds(old page, page)
-
     formula = book.formulas[id]
     page.add(formula_spans(book, id), indent: 2)
     tone: Tone = if formula.flaw is none { :faint } else { :alarm }

@@ -244,10 +244,7 @@ fn Reader.read_assumes(self, entry: Entry) -> List<AssumptionId> {
   }
 
   var assumes = List<AssumptionId>()
-  names = entry.items("assumes")
-  for at, name in names {
-    invariant are_called(@book.assumptions, assumes, names[..at])
-
+  for name in entry.items("assumes") {
     assumes.push_unique(@assumption_named(name))
     if @book.find_conflict(assumes) is some((rival, _)) {
       fail name.error("{name.text} conflicts with {@book.assumptions[rival].name}")

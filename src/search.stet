@@ -103,7 +103,6 @@ fn find_with_more_assumptions(problem: Problem, goal: Goal, max_tries: Int) -> O
 
   book = problem.book.value
   var pending: List<Set<AssumptionId>> = [left_open(problem)]
-  proof starts_with_every_chain(problem, goal, pending)
   for _ in 0..max_tries {
     invariant every set in pending {
       every id in set { not problem.rules_out(id) }

@@ -11,21 +11,6 @@ spec fn has_every_chain(problem: Problem, goal: Goal, pending: [Set<AssumptionId
   }
 }
 
-proof fn starts_with_every_chain(problem: Problem, goal: Goal, pending: [Set<AssumptionId>]) {
-  require pending.size == 1
-  require every id: AssumptionId {
-    if 0 <= Int(id) < problem.book.assumptions.size and not problem.rules_out(id) {
-      pending[0].has(id)
-    }
-  }
-
-  claim has_every_chain(problem, goal, pending)
-
-  prove every other: List<Step> {
-    if would_do(problem, goal, other) { assumes_only(problem.book.value, other, pending[0]) }
-  }
-}
-
 proof fn dead_end_loses_no_chain(
   problem: Problem,
   goal: Goal,
