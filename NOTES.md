@@ -28,7 +28,8 @@
 - Each chain that `n` shows ends with a different formula. After the last comes the first.
 - The search for added assumptions stops after 1,000 tries, and then says that it couldn't tell.
 - A formula never gives a quantity that's a factor of the whole equation, like m in
-  `m g h = ½ m v²`, but it still needs it as an input. A term that's on both sides isn't noticed.
+  `m g h = ½ m v²`, but it still needs it as an input. So `2 v = 0` gives nothing, though a plain
+  `v = 0` gives v. A term that's on both sides isn't noticed, and nor is a factor like `sin(θ)`.
 - Only length, mass and time are balanced. Amperes, kelvins, moles and angles count as pure numbers,
   and a written 0 matches anything.
 - A formula is also flagged if its powers can't be worked out, as in `V^γ`. Write a ratio, such as

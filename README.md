@@ -63,22 +63,49 @@ A formula that doesn't balance is flagged, and the rest of the book works. Any o
 reported with its line, and the program exits with 2.
 
 ## What's proved, and what's tested
-Proved of the search, for every book once it has been read, and every set of picks:
-- Each step of a chain uses only quantities that you picked or that an earlier step gave, and the
-  last step gives the one you want.
+The proofs cover every book that's accepted, and every set of picks. They start from a book's
+entries and end at the lines of a page or the rows of the list. They don't rule out a crash, or show
+that a good book is accepted.
+
+Proved of reading a book:
+- No formula or declared conflict is dropped, and a formula assumes just what its entry says.
+- A letter means what `where` says, or else the only quantity that has that symbol. No two letters
+  in a formula mean the same quantity.
+- A formula's quantities are just those that its equation has symbols for.
+- A formula that isn't flagged balances, given its quantities' dimensions. Its two sides agree, so
+  do the terms of each sum, and exponents and the arguments of functions like `sin` and `exp` are
+  pure numbers. Only a written zero is let off.
+
+Proved of chains:
+- Every symbol in a step's equation, apart from the one that it gives, is a quantity that you picked
+  or that an earlier step gave. The last step gives the one you want.
 - No chain has a flagged formula, or assumptions that conflict with each other or with yours. Your
   own never conflict either.
-- If some chain needs no assumptions but yours, you get one that needs no others.
-- A formula that's called usable isn't flagged, needs no assumption that you haven't picked, and has
-  at most one quantity that you lack.
+- If some chain needs no assumptions but yours, the first one that you get needs no others.
+- When the search says that no chain leads to a quantity, no further assumptions would give one. It
+  may instead give up, and the page then says that.
+
+Proved of the pages and the list:
+- A quantity's page has the search's answer, for your picks as they are now. Its steps are in order,
+  each names its answer, inputs and assumptions, and each symbol links to what it means there.
+- "Only if you can also assume" names everything that the chain assumes and you haven't picked.
+- The narrowed list has just the formulas that you could use now or after one more pick, including
+  flagged ones that would otherwise fit. One counts as usable exactly when it isn't flagged and
+  needs no more picks.
 
 Only tested:
-- Reading a book. That includes telling apart quantities that share a letter, deciding which formulas
-  to flag, and deciding which quantities a formula can give. Flagging is compared with a numerical
-  change of units.
-- That the list has just the formulas that it should, and that a chain is found when it needs more
-  assumptions than yours. Both are compared with brute force on small generated books.
-- The screens, the links and the keys, and a book of 5,000 formulas.
+- Splitting the text into entries and lists, copying a quantity's symbol and unit from its entry,
+  refusing a name that's used twice, and that an equation is parsed with the right structure.
+- Each unit's dimension, which is compared with its definition, and reading a decimal exponent's
+  digits.
+- That a formula that balances isn't flagged, and which quantities cancel and so can't be found from
+  it. Both are compared with a numerical model, on every kind of expression. The proofs that a chain
+  is found are about the formulas and answers that these two leave.
+- That the search doesn't give up early, and that a chain has no spare step or assumption. These are
+  compared with brute force on small generated books.
+- The rest of each page, the order of the list, its marks, drawing and the keys. A simulated student
+  wanders through generated books, and the rules are checked on the text of her screen.
+- A book of 5,000 formulas.
 
 Nothing checks a book's physics beyond its dimensions, so a wrong factor of 2 or an undeclared
 conflict gets through.

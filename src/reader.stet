@@ -6,9 +6,8 @@ import ./dimension { Dimension }
 import ./entries { BookError, Entry, Field }
 import ./expression { Equation }
 import ./reading {
-  are_called, follows_entries, has_conflicts_of, has_no_repeats, is_read_from, is_recorded,
-  gives_meaning, is_about, is_called, is_meant, is_only_one_written, is_well_read,
-  matches_its_equation,
+  are_called, follows_entries, gives_meaning, has_conflicts_of, has_no_repeats, is_about, is_called,
+  is_meant, is_only_one_written, is_read_from, is_recorded, is_well_read, matches_its_equation,
 }
 import ./units
 
