@@ -30,6 +30,15 @@ test "a pendulum's period isn't fed to a spring" {
     == "Frequency and period, Angular frequency, Bouncing on a spring +mass on a spring"
 }
 
+test "a mass on a spring isn't treated as if it fell" {
+  expect route(mechanics(["height"], ["mass on a spring"]), "speed") == "no chain"
+}
+
+test "a body at a steady speed isn't given a smooth slope's acceleration" {
+  problem = mechanics(["slope angle"], ["steady speed", "down a slope"])
+  expect route(problem, "acceleration") == "no chain"
+}
+
 test "a search that's cut short doesn't say that there's no chain" {
   expect route(mechanics(["pendulum length", "mass"]), "spring constant", max_tries: 1) == "gave up"
 }
