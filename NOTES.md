@@ -8,6 +8,9 @@
   isn't usable now, and is listed if that's the one thing it lacks.
 - **May a formula be rearranged?** Today it may, so `F = m a` gives any of the three from the other
   two. The program names the formula to rearrange, and does no algebra or arithmetic.
+- **Can three assumptions conflict, when no two do?** Today a conflict is between two. A smooth slope
+  allows no steady speed, so the built-in book sets "no friction" against "steady speed", and a
+  student can't pick both for a puck on level ice. The alternative is a wider book format.
 - **What does a department's book look like?** The spec gives no format, so README.md defines one.
 
 ## Rules that must always hold

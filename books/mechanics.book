@@ -204,7 +204,8 @@ quantity: gravitational constant
 
 assumption: no friction
   meaning: Nothing rubs or drags, and only gravity changes the body's speed.
-  conflicts: sliding friction
+  # It could hold with a steady speed on the level, but a chain would then use both down a slope.
+  conflicts: sliding friction, steady speed, mass on a spring
 
 assumption: sliding friction
   meaning: The body slides against a steady friction force, and nothing drives it but gravity.

@@ -4,7 +4,6 @@ const situations = [
   ("a sledge on ice", "no friction, starts from rest, constant acceleration, down a slope"),
   ("a crate on a ramp", "sliding friction, starts from rest, constant acceleration, down a slope"),
   ("a crate on a gentler ramp", "sliding friction, steady speed, down a slope"),
-  ("a puck on a rink", "no friction, steady speed"),
   ("a satellite", "no friction, steady circle, in orbit"),
   ("a released pendulum", "no friction, starts from rest, small pendulum"),
   ("a released spring", "starts from rest, mass on a spring"),
