@@ -54,6 +54,22 @@ test "a factor of the whole equation cancels, and nothing else does" {
   }
 }
 
+fn canceled_in(text: Str) -> Text {
+  equation = expression.parse_equation(text)
+  equation.letters().filter(letter => cancels(equation, letter)).join(" ")
+}
+
+test "so does a letter that's only in a factor or a term of both sides" {
+  expect canceled_in("½ (m + M) v² = (m + M) g h") == "m M"
+  expect canceled_in("m g h + M g h = ½ m v² + ½ M v²") == "m M"
+  expect canceled_in("a sin(θ) = g sin(θ)") == "θ"
+  expect canceled_in("K + m g h = K + ½ m v²") == "K m"
+}
+
+test "a letter that alone makes its side zero doesn't cancel" {
+  expect canceled_in(each("2 v = 0", "-v = 0", "0 = ½ v²")) == ""
+}
+
 test "only a number that is zero matches anything" {
   expect verdict("x = " + each("0", "0.00", "-0", "0 - 0", "(0 + 0) + x")) == "balanced"
   expect verdict("x = " + each("½", "0.01", "10", "0 + 1", "1 - 0", "0 + t", "x + ½")) != "balanced"
