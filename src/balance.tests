@@ -130,3 +130,42 @@ test "a letter cancels just when the equation survives doubling it" (a: Term, b:
     expect cancels(equation, letter.name) == terms.survives(left, right, :doubling(letter))
   }
 }
+
+fn answers_in(text: Str) -> List<Text> {
+  equation = expression.parse_equation(text)
+  equation.letters().filter(letter => not cancels(equation, letter)).sorted()
+}
+
+test "whatever is done to both sides of y = z, it gives y and z and no more" (a: Term, b: Term) {
+  // The w keeps a factor from being zero.
+  (factor, term) = ("({a.written()} + w)", "({b.written()})")
+  for text in [
+    "y + {term} = {term} + z",
+    "{factor} y = z {factor}",
+    "y / {factor} = z / {factor}",
+    "y {factor} / {factor} = z",
+    "{factor} y - {factor} z = 0",
+    "{term} + {factor} y = {factor} z + {term}",
+    "{term} y + w y = z w + z {term}",
+    "{term} y + w y = (w + {term}) z",
+    "sqrt({factor} y) = sqrt({factor}) sqrt(z)",
+    "({factor} y)² = {factor} {factor} z^2",
+  ] {
+    expect answers_in(text) == ["y", "z"]
+  }
+}
+
+test "a letter that's written once can be found, whatever is done to it" {
+  other = each(Term.letter(:t), :number(:half), :number(:ten))
+  for inner in Term.letter(:x).operations(other) {
+    for outer in inner.operations(other) {
+      // A power of 0 loses its base, and 1/0 is no power at all.
+      if outer.written().contains("^0") or outer.written().contains("^(1/0)") { continue }
+      expect answers_in("y = {outer.written()}").has("x")
+
+      // Of two letters whose product is zero, there's no telling which is.
+      zeroed = "{outer.written()} = 0"
+      if expression.parse_equation(zeroed).letters() == ["x"] { expect answers_in(zeroed) == ["x"] }
+    }
+  }
+}
