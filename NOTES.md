@@ -8,6 +8,8 @@
   isn't usable now, and is listed if that's the one thing it lacks.
 - **May a formula be rearranged?** Today it may, so `F = m a` gives any of the three from the other
   two. The program names the formula to rearrange, and does no algebra or arithmetic.
+- **Is a quantity that cancels still an input?** Today it is, so `m g h = ½ m v²` gives no speed
+  until she has a mass. A book can get round that by listing the formula without it.
 - **Can three assumptions conflict, when no two do?** Today a conflict is between two. A smooth slope
   allows no steady speed, so the built-in book sets "no friction" against "steady speed", and a
   student can't pick both for a puck on level ice. The alternative is a wider book format.
@@ -30,9 +32,10 @@
   the assumptions that it adds, though another chain may add fewer.
 - Each chain that `n` shows ends with a different formula. After the last comes the first.
 - The search for added assumptions stops after 1,000 tries, and then says that it couldn't tell.
-- A formula never gives a quantity that's a factor of the whole equation, like m in
-  `m g h = ½ m v²`, but it still needs it as an input. So `2 v = 0` gives nothing, though a plain
-  `v = 0` gives v. A term that's on both sides isn't noticed, and nor is a factor like `sin(θ)`.
+- A formula never gives a quantity that's only in a factor or a term of both sides, like m in
+  `m g h = ½ m v²` or θ in `a sin(θ) = g sin(θ)`. Identities such as sin² + cos² = 1 aren't known,
+  and nor is what cancels inside a function on each side, as in `sin(a + c) = sin(b + c)`.
+- `2 v = 0` gives v, but a product or a quotient of letters, as in `m a = 0`, gives none of them.
 - Only length, mass and time are balanced. Amperes, kelvins, moles and angles count as pure numbers,
   and a written 0 matches anything.
 - A formula is also flagged if its powers can't be worked out, as in `V^γ`. Write a ratio, such as

@@ -6,6 +6,7 @@ import ./exact {
 }
 import ./expression { Equation, Expression, Function }
 import ./fraction { Fraction }
+import ./trials
 
 // Why a formula can't be trusted.
 pub type Flaw =
@@ -41,12 +42,19 @@ pub fn find_flaw(equation: Equation, dimensions: Map<Text, Dimension>) -> Flaw? 
   :sides_differ(left, right)
 }
 
-// Whether a symbol is a factor of the whole equation, as m is in `m g h = ½ m v²`, so that the
-// equation says nothing about it. Then it would balance if only that symbol had a dimension.
+// Whether the equation says nothing about a symbol, so that it can't be found from it.
 pub fn cancels(equation: Equation, letter: Str) -> Bool {
-  if equation.left == :symbol(letter) and is_zero(equation.right) { return false }
-  if equation.right == :symbol(letter) and is_zero(equation.left) { return false }
+  if trials.drops_out(equation, letter) { return true }
 
+  // The v of `2 v = 0` is a factor, but nothing else there could be zero.
+  is_alone = equation.mentions.all(mention => mention.letter == letter)
+  if is_alone and (is_zero(equation.left) or is_zero(equation.right)) { return false }
+  is_factor(equation, letter)
+}
+
+// Whether a symbol is a factor of the whole equation, as m is in `m v = √(2 m² g h)`. Then it would
+// balance if only that symbol had a dimension.
+fn is_factor(equation: Equation, letter: Str) -> Bool {
   var dimensions = Map.of(equation.mentions, mention => (mention.letter, pure_number))
   dimensions[letter] = dimension.of(1, 0, 0)
   find_flaw(equation, dimensions) is none

@@ -39,18 +39,19 @@ test "each kind of flaw is explained" {
   expect verdict("x = (x^99999)^99999") == "its powers are too large to check"
 }
 
-test "a factor of the whole equation cancels, and nothing else does" {
+test "a factor of the whole equation cancels" {
   for (text, canceled) in [
     ("m g x = ½ m v²", "m"),
     ("m g x - ½ m v² = 0", "m"),
     ("g = m g n / m", "g m"),
+    ("m v = √(2 m² g x)", "m"),
+    ("m g = 0", "m g"),
     ("x = v t + ½ g t²", ""),
     ("n = sin(v t / x)", ""),
     ("v = 0", ""),
     ("0 = v", ""),
   ] {
-    equation = expression.parse_equation(text)
-    expect equation.letters().filter(letter => cancels(equation, letter)).join(" ") == canceled
+    expect canceled_in(text) == canceled
   }
 }
 
@@ -121,13 +122,16 @@ test "and for every operation inside another" {
   }
 }
 
-test "a letter cancels just when the equation survives doubling it" (a: Term, b: Term, by: Letter) {
-  // The product keeps the left side from being a lone letter, as in `v = 0`.
+test "a letter is a factor just when the equation survives doubling it" (
+  a: Term,
+  b: Term,
+  by: Letter,
+) {
   left = Term.times(:letter(by), a)
   right = each(b, :times(b, :letter(by)), :times(a, b))
   equation = expression.parse_equation("{left.written()} = {right.written()}")
   for letter in Letter.all.filter(letter => equation.letters().has(letter.name)) {
-    expect cancels(equation, letter.name) == terms.survives(left, right, :doubling(letter))
+    expect is_factor(equation, letter.name) == terms.survives(left, right, :doubling(letter))
   }
 }
 

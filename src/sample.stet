@@ -15,6 +15,10 @@ test "only the deliberate misprint is flagged" {
   expect flagged.map(formula => formula.name) == ["Pendulum, misprinted"]
 }
 
+test "each formula can be solved for all of its quantities" {
+  expect load().formulas.all(formula => formula.solves_for == formula.quantities)
+}
+
 test "everything that can be picked is used by a formula" {
   book = load()
   for id: QuantityId, _ in book.quantities {
