@@ -15,3 +15,7 @@ test "a name is found by any part of it, in either case" {
 test "a shared letter finds each of its quantities" {
   expect titles("T")[..3] == ["T  period", "T  tension", "h  height"]
 }
+
+test "the micro sign that a keyboard types finds the book's mu" {
+  expect titles("\u{b5}") == ["μ  friction coefficient", "μ  mass per length"]
+}

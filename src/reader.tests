@@ -70,6 +70,15 @@ test "a shared letter is never guessed" {
     == "22: T could be period or tension, so add a line such as `where: T = period`"
 }
 
+fn pure_quantity(name: Str, symbol: Str) -> Text {
+  "quantity: {name}\nsymbol: {symbol}\nunit: 1\nmeaning: -\n"
+}
+
+test "nor is it when one quantity has the Greek mu, and the other the micro sign" {
+  both = pure_quantity("grip", "\u{3bc}") + pure_quantity("refractive index", "\u{b5}")
+  expect complaint("{both}formula: F\nequation: \u{b5} = 1").contains("grip or refractive index")
+}
+
 test "a formula is balanced by what its letters mean there" {
   expect with_formula("equation: f = 1 / T\nwhere: T = tension").formulas[0].flaw is not none
 }
