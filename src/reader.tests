@@ -1,3 +1,6 @@
+import ./finder
+import ./page
+
 // It has 20 lines, so what a test adds begins on line 21.
 const names = """
   title: Circles
@@ -77,6 +80,36 @@ fn pure_quantity(name: Str, symbol: Str) -> Text {
 test "nor is it when one quantity has the Greek mu, and the other the micro sign" {
   both = pure_quantity("grip", "\u{3bc}") + pure_quantity("refractive index", "\u{b5}")
   expect complaint("{both}formula: F\nequation: \u{b5} = 1").contains("grip or refractive index")
+}
+
+// Each letter up to the ohm and ångström signs that can be typed in a second way, with that way.
+fn spellings() -> List<(Text, Text)> {
+  var pairs: List<(Text, Text)> = [("\u{3bc}", "\u{b5}")]
+  for code in 0..0x2200 {
+    letter = Char.of(u32(code)) else continue
+    other = unicode.nfd("{letter}")
+    is_one_letter = unicode.is_letter(letter) and unicode.nfc(other).char_count() == 1
+    if is_one_letter and other != "{letter}" { pairs.push(("{letter}", other)) }
+  }
+
+  pairs
+}
+
+test "two ways to type a letter are one letter, wherever they're written" {
+  for (one, other) in spellings() {
+    first = pure_quantity("first", one)
+    second = pure_quantity("second", other)
+    expect read_book("{first}formula: F\nequation: {other} = 1").formulas[0].solves_for.size == 1
+
+    shared = "{first}{second}formula: F\nequation: {one} = 1"
+    expect read_book(shared) fails BookError { line: 10, .. }
+    book = read_book("{shared}\nwhere: {other} = second")
+    expect book.formulas[0].quantities.map(id => book.quantities[id].name) == ["second"]
+    for typed in [one, other] {
+      expect finder.find(book, typed).first_items(2).map(found => found.topic)
+        == [0, 1].map(at => page.Topic.quantity(QuantityId.at(book.quantities, at)))
+    }
+  }
 }
 
 test "a formula is balanced by what its letters mean there" {
