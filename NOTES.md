@@ -41,4 +41,5 @@
 - A formula is also flagged if its powers can't be worked out, as in `V^γ`. Write a ratio, such as
   `(V / V0)^γ`.
 - Names in a book ignore case, and symbols don't. An equation may nest 100 deep.
+- Two ways to type one letter, such as the micro sign and the Greek mu, are the same letter.
 - Picks aren't saved between runs.

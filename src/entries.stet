@@ -30,10 +30,15 @@ pub fn Entry.items(self, key: Str) -> List<Field> {
   field.text.split(',').map(item => Field { text: unicode.trim(item), line: field.line })
 }
 
+// Spells each letter one way, so that a letter that quantities share is seen to be shared.
+// Unicode's own form for that keeps the micro sign apart from mu, and its looser one would turn v²
+// into v2.
+pub fn standard_spelling(text: Str) -> Text { unicode.nfc(text).replace("\u{b5}", "\u{3bc}") }
+
 pub fn parse(text: Str) -> List<Entry> {
   var entries = List<Entry>()
   for index, padded in text.trim_prefix("\u{feff}").lines() {
-    line = unicode.trim(padded)
+    line = standard_spelling(unicode.trim(padded))
     if line.is_empty() or line.starts_with("#") { continue }
 
     (before, after) = line.cut(':')
