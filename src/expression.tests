@@ -31,6 +31,10 @@ test "a product after a division is refused, unless it follows a plain fraction"
   expect complaint("K = 1/2 m v^2") == "none" and complaint("c = Q / m * T") == "none"
 }
 
+test "so is one with a dot, and a fraction that runs into a letter" {
+  expect complaint(each("h = U / m·g", "f = 1/2L √(T / μ)")).contains("ambiguous")
+}
+
 test "a mistake says what was expected" {
   expect complaint("v") == "expected = but found the end"
   expect complaint("v = ") == "expected a symbol or a number but found the end"

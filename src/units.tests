@@ -57,6 +57,10 @@ test "units combine" {
   expect dimension_of("J/(kg K)") == dimension.of(2, 0, -2)
 }
 
+test "a unit with a product after its slash is refused" {
+  expect dimension_of(each("m³/kg·s²", "kg/m*s")) fails BadUnit { .. }
+}
+
 test "a unit that makes no sense is refused" {
   expect dimension_of(each("furlong", "m + s", "J/kg K", "")) fails BadUnit { .. }
 }
