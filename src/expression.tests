@@ -35,6 +35,17 @@ test "so is one with a dot, and a fraction that runs into a letter" {
   expect complaint(each("h = U / m·g", "f = 1/2L √(T / μ)")).contains("ambiguous")
 }
 
+test "what's written close up to a divisor is never put above the line" {
+  above = each("1", "a", "2 a", "a²")
+  below = each("2", "0.5", "b", "b²", "(b + c)", "√(b)")
+  next = each("c", "π", "(c + d)", "√(c)", "sin(c)")
+
+  // A dot after a plain fraction, as in `1/2·m`, is as clear as a space.
+  sign = if above == "1" and below is "2" | "0.5" { "" } else { each("", "·") }
+  found = parse("{above}/{below}{sign}{next}") catch _ { return }
+  expect found is :product([.., :inverse(_)])
+}
+
 test "a mistake says what was expected" {
   expect complaint("v") == "expected = but found the end"
   expect complaint("v = ") == "expected a symbol or a number but found the end"

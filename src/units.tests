@@ -61,6 +61,14 @@ test "a unit with a product after its slash is refused" {
   expect dimension_of(each("m³/kg·s²", "kg/m*s")) fails BadUnit { .. }
 }
 
+test "a unit that's accepted means the same whether or not its slash takes all that follows" {
+  above = each("1", "kg", "N m²", "(m/s)")
+  below = each("s", "m^2", "kg²", "(N s)")
+  rest = each(" ", "·", " · ", "*", " * ", "×", " × ") + each("s", "m⁻¹", "(kg m)", "K")
+  found = dimension_of("{above}/{below}{rest}") catch _ { return }
+  expect found == dimension_of("{above}/({below}{rest})")
+}
+
 test "a unit that makes no sense is refused" {
   expect dimension_of(each("furlong", "m + s", "J/kg K", "")) fails BadUnit { .. }
 }
