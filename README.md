@@ -55,9 +55,11 @@ A book is a UTF-8 text file of entries, in any order. A line that begins with `#
 - A formula has to say in `where` what it means by a letter that quantities share. `where` can also
   give a quantity another letter for that one formula.
 - Equations have `+ - * / ^`, brackets, `pi`, and `sqrt abs sin cos tan asin acos atan exp ln log`,
-  or `− · × ½ ² ⁻¹ √ π`. A space multiplies, so write `m g`, since `mg` is one symbol. `a / b c` is
-  refused as ambiguous, apart from a plain fraction as in `1/2 m v^2`.
-- Units are written the same way, from SI units and prefixes. A pure number's unit is `1`.
+  or `− · × ½ ² ⁻¹ √ π`. A space multiplies, so write `m g`, since `mg` is one symbol. `a / b c`,
+  `a / b·c` and `1/2L` are refused as ambiguous. A plain fraction and a space, as in `1/2 m v^2`, is
+  fine, and `a / b * c` means `a c / b`.
+- Units are written the same way, from SI units and prefixes, but a product after a slash always
+  needs brackets, as in `J/(kg K)`. A pure number's unit is `1`.
 
 A formula that doesn't balance is flagged, and the rest of the book works. Any other mistake is
 reported with its line, and the program exits with 2.

@@ -133,10 +133,7 @@ fn Parser.product(edit self) -> Expression {
       factors.push(@power())
     } else if @input.eat_token("/") {
       factors.push(:inverse(@power()))
-
-      // People disagree about `a / b c`, so guessing could flag a good formula or pass a bad one.
-      // Everyone reads `1/2 m` the same way.
-      if @starts_factor() and factors is not [:number(_), :inverse(:number(_))] {
+      if @could_extend_divisor(factors is [:number(_), :inverse(:number(_))]) {
         fail SyntaxError { message: "`a / b c` is ambiguous, so write `a / (b c)` or `a c / b`" }
       }
     } else if @starts_factor() {
@@ -145,6 +142,13 @@ fn Parser.product(edit self) -> Expression {
       return if factors is [only] { only } else { :product(factors) }
     }
   }
+}
+
+// People disagree about `a / b c` and `a / b·c`, so guessing could flag a good formula or pass a
+// bad one. Everyone reads `1/2 m` the same way, but not `1/2L`.
+fn Parser.could_extend_divisor(edit self, is_plain_fraction: Bool) -> Bool {
+  if not is_plain_fraction { return @starts_factor() or @peek() == '·' }
+  @starts_factor() and @input.text_since(0).bytes.last() is some(before) and not before.is_space()
 }
 
 fn Parser.power(edit self) -> Expression {

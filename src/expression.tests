@@ -33,6 +33,7 @@ test "a product after a division is refused, unless it follows a plain fraction"
 
 test "so is one with a dot, and a fraction that runs into a letter" {
   expect complaint(each("h = U / m·g", "f = 1/2L √(T / μ)")).contains("ambiguous")
+  expect complaint(each("K = 1/2·m·v²", "a = F·t / (m·t)", "v = s / t × 2")) == "none"
 }
 
 test "what's written close up to a divisor is never put above the line" {
@@ -42,6 +43,7 @@ test "what's written close up to a divisor is never put above the line" {
 
   // A dot after a plain fraction, as in `1/2·m`, is as clear as a space.
   sign = if above == "1" and below is "2" | "0.5" { "" } else { each("", "·") }
+  expect parse("{above}/({below}{sign}{next})") is :product([.., :inverse(_)])
   found = parse("{above}/{below}{sign}{next}") catch _ { return }
   expect found is :product([.., :inverse(_)])
 }

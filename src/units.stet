@@ -40,7 +40,9 @@ fn every_unit() -> Map<Text, Dimension> {
 }
 
 pub fn dimension_of(unit: Str) -> Dimension {
-  (parsed, names) = expression.parse_with_letters(unit) catch e {
+  // In a unit, every sign is as close as a dot, so `kg/m*s` is as ambiguous as `kg/m·s`.
+  dotted = unit.replace("*", "·").replace("×", "·")
+  (parsed, names) = expression.parse_with_letters(dotted) catch e {
     fail BadUnit { message: e.message }
   }
 

@@ -61,12 +61,12 @@ test "a unit with a product after its slash is refused" {
   expect dimension_of(each("m³/kg·s²", "kg/m*s")) fails BadUnit { .. }
 }
 
-test "a unit that's accepted means the same whether or not its slash takes all that follows" {
+test "however that product is written, it needs brackets" {
   above = each("1", "kg", "N m²", "(m/s)")
   below = each("s", "m^2", "kg²", "(N s)")
   rest = each(" ", "·", " · ", "*", " * ", "×", " × ") + each("s", "m⁻¹", "(kg m)", "K")
-  found = dimension_of("{above}/{below}{rest}") catch _ { return }
-  expect found == dimension_of("{above}/({below}{rest})")
+  expect dimension_of("{above}/{below}{rest}") fails BadUnit { .. }
+  expect dimension_of("{above}/({below}{rest})") == dimension_of("{above} ({below}{rest})⁻¹")
 }
 
 test "a unit that makes no sense is refused" {
