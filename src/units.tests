@@ -51,6 +51,12 @@ test "a prefix never changes a dimension, or makes the name of another unit" {
   }
 }
 
+test "the units of optics, nuclear physics and weather are known" {
+  for (unit, alike) in [("THz", "Hz"), ("fm", "m"), ("Gy", "J/kg"), ("hPa", "Pa"), ("°C", "K")] {
+    expect dimension_of(unit) == dimension_of(alike)
+  }
+}
+
 test "units combine" {
   expect dimension_of("kPa") == dimension_of("N/cm^2")
   expect dimension_of("km/h") == dimension_of("m/s")
