@@ -51,6 +51,17 @@ test "a prefix never changes a dimension, or makes the name of another unit" {
   }
 }
 
+// These are from the SI Brochure: its base units, its 22 named units and its 24 prefixes.
+const si_units = "s m g A K mol cd " + "rad sr Hz N Pa J W C V F Ω S Wb T H °C lm lx Bq Gy Sv kat"
+const si_prefixes = "q r y z a f p n μ m c d da h k M G T P E Z Y R Q"
+
+test "every SI unit is known, and has the same dimension with every SI prefix" {
+  for name in si_units.words() {
+    bare = dimension_of(name)
+    for prefix in si_prefixes.words() { expect dimension_of("{prefix}{name}") == bare }
+  }
+}
+
 test "the units of optics, nuclear physics and weather are known" {
   for (unit, alike) in [("THz", "Hz"), ("fm", "m"), ("Gy", "J/kg"), ("hPa", "Pa"), ("°C", "K")] {
     expect dimension_of(unit) == dimension_of(alike)
