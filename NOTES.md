@@ -38,6 +38,8 @@
 - `2 v = 0` gives v, but a product or a quotient of letters, as in `m a = 0`, gives none of them.
 - Only length, mass and time are balanced. Amperes, kelvins, moles and angles count as pure numbers,
   and a written 0 matches anything.
+- A unit is read as SI reads it, so `ms⁻¹` is per millisecond, `Tm` is a terametre and `C` is a
+  coulomb. `°C` takes no prefix.
 - A formula is also flagged if its powers can't be worked out, as in `V^γ`. Write a ratio, such as
   `(V / V0)^γ`.
 - Names in a book ignore case, and symbols don't. An equation may nest 100 deep.

@@ -8,6 +8,9 @@ const definitions = [
   ("K", "1"),
   ("mol", "1"),
   ("cd", "1"),
+  ("lm", "cd sr"),
+  ("lx", "lm/m²"),
+  ("au", "149.6 Gm"),
   ("g", "kg / 1000"),
   ("u", "1.66 kg / 10^27"),
   ("min", "60 s"),
@@ -15,15 +18,19 @@ const definitions = [
   ("L", "m³ / 1000"),
   ("Hz", "1/s"),
   ("Bq", "1/s"),
+  ("kat", "mol/s"),
   ("N", "kg m/s²"),
   ("Pa", "N/m²"),
   ("bar", "100 kPa"),
   ("atm", "101325 Pa"),
   ("J", "N m"),
+  ("Gy", "J/kg"),
+  ("Sv", "J/kg"),
   ("W", "J/s"),
   ("C", "A s"),
   ("V", "J/C"),
   ("eV", "1.6 C V / 10^19"),
+  ("Eh", "27.2 eV"),
   ("Ω", "V/A"),
   ("ohm", "Ω"),
   ("S", "1/ohm"),
@@ -51,8 +58,8 @@ test "a prefix never changes a dimension, or makes the name of another unit" {
   }
 }
 
-// These are from the SI Brochure: its base units, its 22 named units and its 24 prefixes.
-const si_units = "s m g A K mol cd " + "rad sr Hz N Pa J W C V F Ω S Wb T H °C lm lx Bq Gy Sv kat"
+// These are from the SI Brochure: its base units, its named units but °C, and its prefixes.
+const si_units = "s m g A K mol cd " + "rad sr Hz N Pa J W C V F Ω S Wb T H lm lx Bq Gy Sv kat"
 const si_prefixes = "q r y z a f p n μ m c d da h k M G T P E Z Y R Q"
 
 test "every SI unit is known, and has the same dimension with every SI prefix" {
@@ -71,6 +78,8 @@ test "the units of optics, nuclear physics and weather are known" {
 test "units combine" {
   expect dimension_of("kPa") == dimension_of("N/cm^2")
   expect dimension_of("km/h") == dimension_of("m/s")
+  expect dimension_of("W/(m °C)") == dimension_of("W/(m K)")
+  expect dimension_of("W/(m°C)") fails BadUnit { .. }
   expect dimension_of("J/(kg K)") == dimension.of(2, 0, -2)
 }
 
