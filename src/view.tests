@@ -76,6 +76,21 @@ test "a pick on one page shows on those before it" {
   expect screen_after("{weight_formula}\r{down} {escape}").contains("checks what you have")
 }
 
+// Picks mass, height and no friction.
+const descent = " {down} \t "
+
+test "a second Space puts back a quantity that the first took off the page" {
+  on_height = "{descent}/momentum\r\r{down}{down}{right}{right}"
+  expect selection_after(on_height) == "h"
+  expect screen_after("{on_height}  ").contains("A chain to momentum")
+}
+
+test "going back returns to the same link, even if a pick has changed the chain above it" {
+  on_speed = "{descent}/speed\r\r{down}{down}{down}{right}"
+  expect selection_after(on_speed) == "v"
+  expect selection_after("{on_speed}\r {escape}") == "v"
+}
+
 test "a long page scrolls to its end" {
   expect screen_after("\r").contains("↓")
     and not screen_after("\r").contains("Bouncing on a spring")
