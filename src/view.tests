@@ -91,6 +91,30 @@ test "going back returns to the same link, even if a pick has changed the chain 
   expect selection_after("{on_speed}\r {escape}") == "v"
 }
 
+fn after_keys(app: App, keys: Str, size: (Int, Int)) -> (App, tui.Frame) {
+  var after = copy app, session = ui.Session.new(size)
+  session.send_keys(keys, uses_alt: false)
+  frame = render(edit session, edit after)
+  (after, frame)
+}
+
+test "no pick changes what's selected, and the cursor shows it whenever the page has it" {
+  size = each((80, 24), (40, 12))
+  opening = each("/speed\r\r", "/speed\r\rn", "/momentum\r\r", "/power\r\r", "/Kinetic\r\r")
+  var app = after_keys(App.new(sample.load()), descent + opening, size).0
+  for _ in 0..(app.page?.links.size else 0) {
+    for keys in [" ", "  ", "\r {escape}", "\r{right}{right} {escape}", " \r{escape}"] {
+      (after, frame) = after_keys(app, keys, size)
+      expect after.selected() == app.selected()
+      is_linked = after.page?.links.any(link => link.topic == app.selected()) == true
+      expect ui.highlighted_text(frame).is_empty() != is_linked
+    }
+
+    expect after_keys(app, "  ", size).0.problem.known == app.problem.known
+    app = after_keys(app, right, size).0
+  }
+}
+
 test "a long page scrolls to its end" {
   expect screen_after("\r").contains("↓")
     and not screen_after("\r").contains("Bouncing on a spring")
