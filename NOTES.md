@@ -44,4 +44,7 @@
   `(V / V0)^γ`.
 - Names in a book ignore case, and symbols don't. An equation may nest 100 deep.
 - Two ways to type one letter, such as the micro sign and the Greek mu, are the same letter.
+- A pick never changes what's selected. If it takes that off the page, no link is highlighted until
+  she moves, and Space picks or drops it again.
+- `a` stays in force until she presses it again, even after `c`.
 - Picks aren't saved between runs.

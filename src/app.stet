@@ -11,10 +11,19 @@ import ./wording
 pub type Pane = quantities | assumptions | formulas
 
 // The selected link on a page, and the first row that's on the screen.
-pub data Place { link: Size = 0, top: Size = 0 }
+pub data Place {
+  link: Size = 0,
+  top: Size = 0,
+  missing: Topic? = none,      // A pick took this off the page. It stays selected until she moves.
+  is_rewritten: Bool = false,  // The page was written again, so `top` may no longer show the link.
+}
 
-// A page that she has opened, and her place on the screen that she opened it from.
-data Visit { topic: Topic, return_to: Place, routes_seen: List<FormulaId> = [] }
+// Her place, in terms that outlast a pick. That rewrites the chain, which is near the top of a
+// page, so links are counted from the end.
+data Bookmark { selected: Topic, from_end: Int, top: Size }
+
+// A page that she has opened, and her place on any page that she opened it from.
+data Visit { topic: Topic, return_to: Bookmark?, routes_seen: List<FormulaId> = [] }
 
 // What she has typed to find something, and the match that's selected.
 pub data Query { typed: Text = "", selected: Size = 0 }
@@ -93,7 +102,10 @@ pub fn App.rows(self, pane: Pane) -> List<Topic> {
 }
 
 pub fn App.selected(self) -> Topic? {
-  if @page is some(open) { return open.links.get(@place.link)?.topic }
+  if @page is some(open) {
+    return @place.missing else open.links.get(@place.link)?.topic
+  }
+
   @rows(@pane).get(@cursors[Int(@pane)])
 }
 
@@ -109,7 +121,7 @@ pub fn App.jump_to(edit self, topic: Topic) {
 }
 
 fn App.open(edit self, topic: Topic) {
-  @trail.push(Visit { topic, return_to: @place })
+  @trail.push(Visit { topic, return_to: @bookmark() })
   @place = Place {}
   @write_page()
 }
@@ -130,8 +142,9 @@ pub fn App.next_chain(edit self) {
 }
 
 pub fn App.go_back(edit self) {
-  @place = (@trail.pop() else return).return_to
+  left = @trail.pop() else return
   @write_page()
+  @return_to(left.return_to)
 }
 
 pub fn App.go_home(edit self) {
@@ -143,7 +156,23 @@ pub fn App.go_home(edit self) {
 fn App.write_page(edit self) {
   @page =
     @trail.last().map(visit => Frozen.of(pages.write(@problem, visit.topic, visit.routes_seen)))
-  if @page is some(open) and @place.link >= open.links.size { @place = Place {} }
+}
+
+// Returns none on the home screen, whose lists have cursors of their own.
+fn App.bookmark(self) -> Bookmark? {
+  open = try @page
+  Bookmark { selected: try @selected(), from_end: open.links.size - @place.link, top: @place.top }
+}
+
+// Selects what she had selected, at the nearest link to it.
+fn App.return_to(edit self, bookmark: Bookmark?) {
+  (some(open), some(mark)) = (@page, bookmark) else return
+  expected = open.links.size - mark.from_end
+  positions = List.filled_by(open.links.size, at => at)
+  nearest = positions.min_by(at => (open.links[at].topic != mark.selected, (at - expected).abs()))
+  link = nearest else 0
+  missing = if open.links.get(link)?.topic == mark.selected { none } else { mark.selected }
+  @place = Place { link, top: mark.top, missing, is_rewritten: true }
 }
 
 pub fn App.toggle_whole_book(edit self) {
@@ -154,6 +183,7 @@ pub fn App.toggle_whole_book(edit self) {
 // Picks the selected quantity or assumption, or drops it.
 pub fn App.toggle_selected(edit self) {
   topic = @selected() else return
+  bookmark = @bookmark()
   match topic {
     :quantity(id) => @problem.toggle_quantity(id)
     :assumption(id) => {
@@ -167,11 +197,7 @@ pub fn App.toggle_selected(edit self) {
   }
 
   @after_picking()
-
-  // The page may have changed shape, and a second press should undo the first.
-  if @page is some(open) and @selected() != topic {
-    @place = Place { link: open.links.find_where(link => link.topic == topic) else 0 }
-  }
+  @return_to(bookmark)
 }
 
 pub fn App.clear_picks(edit self) {

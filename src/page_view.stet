@@ -29,7 +29,9 @@ table key_for(direction: Direction) -> tui.Key {
 
 pub fn show(edit app: App, page: Page) {
   ui.panel(page.title, height: :fill, padding: (1, 0), () => ui.with_size((columns, height) => {
-    layout = lay_out(page, page.links.get(app.place.link), columns - 1)
+    cursor = if app.place.missing is none { page.links.get(app.place.link) } else { none }
+    layout = lay_out(page, cursor, columns - 1)
+    if app.place.is_rewritten { bring_into_view(edit app.place, layout, height) }
     for direction in Direction.all {
       if ui.is_pressed(key_for(direction)) { move(edit app.place, page, layout, height, direction) }
     }
@@ -78,7 +80,16 @@ fn span_style(span: Span, is_selected: Bool) -> Style {
 // The top row that shows the end of the page.
 fn Layout.last_top(self, height: Size) -> Size { max(@rows.size - height, 0) }
 
+// Scrolls no further than it takes to show the cursor.
+fn bring_into_view(edit place: Place, layout: Layout, height: Size) {
+  place.is_rewritten = false
+  row = layout.link_rows.get(place.link) else return
+  place.top = min(max(place.top, row + 1 - height), row)
+}
+
 fn move(edit place: Place, page: Page, layout: Layout, height: Size, direction: Direction) {
+  place.missing = none
+
   // If she's heading for a cursor that's off the screen, she reads the text on the way.
   is_approaching = layout.link_rows.get(place.link) is some(current)
     and ((direction is :down and current >= place.top + height)
@@ -97,6 +108,7 @@ fn move(edit place: Place, page: Page, layout: Layout, height: Size, direction: 
 
 // Scrolls, and brings the cursor along if it would be left off the screen.
 fn scroll(edit place: Place, layout: Layout, height: Size, rows: Int) {
+  place.missing = none
   last_top = layout.last_top(height)
   top = (min(place.top, last_top) + rows).clamp(0, last_top)
   place.top = top

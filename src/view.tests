@@ -83,6 +83,8 @@ test "a second Space puts back a quantity that the first took off the page" {
   on_height = "{descent}/momentum\r\r{down}{down}{right}{right}"
   expect selection_after(on_height) == "h"
   expect screen_after("{on_height}  ").contains("A chain to momentum")
+  expect screen_after("{on_height} ").contains("h is height")
+  expect not selection_after("{on_height} " + each(right, down, page_down)).is_empty()
 }
 
 test "going back returns to the same link, even if a pick has changed the chain above it" {
