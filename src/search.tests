@@ -1,3 +1,4 @@
+import ./reader
 import ./worlds { Thing, World, mechanics, quantity }
 
 // Describes a chain as its formulas, and then what it assumes beyond her picks.
@@ -41,6 +42,31 @@ test "a body at a steady speed isn't given a smooth slope's acceleration" {
 
 test "a search that's cut short doesn't say that there's no chain" {
   expect route(mechanics(["pendulum length", "mass"]), "spring constant", max_tries: 1) == "gave up"
+}
+
+// A line of steps. Each needs one of several ways to itself, and there's one way too few.
+fn crowded(steps: Int) -> Problem {
+  var text = ""
+  for step in 0..=steps {
+    text.add("quantity: x{step}\nsymbol: x{step}\nunit: m\nmeaning: -\n")
+  }
+
+  for step in 0..steps {
+    for way in 1..steps {
+      others = List.filled_by(steps, other => other).filter(other => other != step)
+      text.add("assumption: {step} by {way}\nmeaning: -\n")
+      text.add("conflicts: {others.map(other => "{other} by {way}").join(",")}\n")
+      text.add("formula: Step\nequation: x{step + 1} = x{step}\nassumes: {step} by {way}\n")
+    }
+  }
+
+  worlds.pick(reader.read_book(text), ["x0"], [])
+}
+
+test "it makes hundreds of tries before it gives up, but not thousands" {
+  // These take between 200 and 300, and between 1,000 and 1,500.
+  expect route(crowded(5), "x5") == "no chain"
+  expect route(crowded(6), "x6") == "gave up"
 }
 
 test "the sample book needs few tries" {
