@@ -10,6 +10,9 @@
   two. The program names the formula to rearrange, and does no algebra or arithmetic.
 - **Is a quantity that cancels still an input?** Today it is, so `m g h = ½ m v²` gives no speed
   until she has a mass. A book can get round that by listing the formula without it.
+- **Should `P V^γ = P0 V0^γ` be flagged?** It balances for any γ, but today it's flagged as if it
+  didn't, since a side's powers can't be worked out. A book has to write a ratio, as in `(V / V0)^γ`.
+  The alternative is to allow letters in powers.
 - **Can three assumptions conflict, when no two do?** Today a conflict is between two. A smooth slope
   allows no steady speed, so the built-in book sets "no friction" against "steady speed", and a
   student can't pick both for a puck on level ice. The alternative is a wider book format.
@@ -40,8 +43,7 @@
   and a written 0 matches anything.
 - A unit is read as SI reads it, so `ms⁻¹` is per millisecond, `Tm` is a terametre and `C` is a
   coulomb. `°C` takes no prefix.
-- A formula is also flagged if its powers can't be worked out, as in `V^γ`. Write a ratio, such as
-  `(V / V0)^γ`.
+- A formula is also flagged if its powers can't be worked out, as in `V^γ`.
 - Names in a book ignore case, and symbols don't. An equation may nest 100 deep.
 - Two ways to type one letter, such as the micro sign and the Greek mu, are the same letter.
 - A pick never changes what's selected. If it takes that off the page, no link is highlighted until

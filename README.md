@@ -98,11 +98,13 @@ Proved of the pages and the list:
 Only tested:
 - Splitting the text into entries and lists, copying a quantity's symbol and unit from its entry,
   refusing a name that's used twice, and that an equation is parsed with the right structure.
+- That two ways to type a letter count as one, and that no conflict is added to those declared.
 - Each unit's dimension, which is compared with its definition, and reading a decimal exponent's
   digits.
 - That a formula that balances isn't flagged, and which quantities cancel and so can't be found from
-  it. Both are compared with a numerical model, on every kind of expression. The proofs that a chain
-  is found are about the formulas and answers that these two leave.
+  it. Both are tried on every kind of expression, against a numerical model or a known answer. The
+  proofs take these two as given. So it isn't proved that a step's equation can really be solved for
+  what it gives, and "no chain" is about the formulas and answers that they leave.
 - That the search doesn't give up early, and that a chain has no spare step or assumption. These are
   compared with brute force on small generated books.
 - The rest of each page, the order of the list, its marks, drawing and the keys. A simulated student
@@ -110,4 +112,5 @@ Only tested:
 - A book of 5,000 formulas.
 
 Nothing checks a book's physics beyond its dimensions, so a wrong factor of 2 or an undeclared
-conflict gets through.
+conflict gets through. For the built-in book alone, a test asks for a real situation in which each
+allowed set of assumptions holds.
