@@ -11,11 +11,11 @@
 - **Is a quantity that cancels still an input?** Today it is, so `m g h = ½ m v²` gives no speed
   until she has a mass. A book can get round that by listing the formula without it.
 - **Should `P V^γ = P0 V0^γ` be flagged?** It balances for any γ, but today it's flagged as if it
-  didn't, since a side's powers can't be worked out. A book has to write a ratio, as in `(V / V0)^γ`.
-  The alternative is to allow letters in powers.
-- **Can three assumptions conflict, when no two do?** Today a conflict is between two. A smooth slope
-  allows no steady speed, so the built-in book sets "no friction" against "steady speed", and a
-  student can't pick both for a puck on level ice. The alternative is a wider book format.
+  didn't, since a side's powers can't be worked out. A book has to write a ratio, as in
+  `(V / V0)^γ`. The alternative is to allow letters in powers.
+- **Can three assumptions conflict, when no two do?** Today a conflict is between two. A smooth
+  slope allows no steady speed, so the built-in book sets "no friction" against "steady speed", and
+  a student can't pick both for a puck on level ice. The alternative is a wider book format.
 - **What does a department's book look like?** The spec gives no format, so README.md defines one.
 
 ## Rules that must always hold
