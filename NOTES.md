@@ -1,22 +1,7 @@
 # Notes
 
 ## Open questions
-- **May a chain assume something that the student didn't pick?** The spec only forbids conflicts.
-  Today a chain keeps to her picks if it can. If it can't, it may add assumptions that conflict with
-  nothing else, and says so above its first step.
-- **Is an assumption an "input"?** Today it is. A formula that needs an assumption she hasn't picked
-  isn't usable now, and is listed if that's the one thing it lacks.
-- **May a formula be rearranged?** Today it may, so `F = m a` gives any of the three from the other
-  two. The program names the formula to rearrange, and does no algebra or arithmetic.
-- **Is a quantity that cancels still an input?** Today it is, so `m g h = ½ m v²` gives no speed
-  until she has a mass. A book can get round that by listing the formula without it.
-- **Should `P V^γ = P0 V0^γ` be flagged?** It balances for any γ, but today it's flagged as if it
-  didn't, since a side's powers can't be worked out. A book has to write a ratio, as in
-  `(V / V0)^γ`. The alternative is to allow letters in powers.
-- **Can three assumptions conflict, when no two do?** Today a conflict is between two. A smooth
-  slope allows no steady speed, so the built-in book sets "no friction" against "steady speed", and
-  a student can't pick both for a puck on level ice. The alternative is a wider book format.
-- **What does a department's book look like?** The spec gives no format, so README.md defines one.
+None.
 
 ## Rules that must always hold
 1. A chain never uses a quantity before I know it, and it ends at the one I want.
@@ -28,17 +13,22 @@
 
 ## Other rules
 - The whole book is listed until something other than a constant is picked.
+- An assumption is an input. A formula that needs one she hasn't picked isn't usable now, and is
+  listed if that's the one thing it lacks.
+- A formula may be rearranged, so `F = m a` gives any of the three from the other two.
 - A formula whose quantities are all known counts as usable, as a check. One that her assumptions
   rule out isn't in the narrowed list. A flagged one is at its end, if it would otherwise have fit.
 - Picking an assumption drops any that conflict with it, and says so. No assumption implies another.
+- A conflict is between two assumptions. A smooth slope allows no steady speed, so the built-in book
+  sets "no friction" against "steady speed", even for a puck on level ice.
+- A chain keeps to her picks if it can. If it can't, it may add assumptions, and says so above its
+  first step.
 - A chain is direct and has no unused step, but isn't always the shortest. It could spare none of
   the assumptions that it adds, though another chain may add fewer.
 - Each chain that `n` shows ends with a different formula. After the last comes the first.
 - The search for added assumptions stops after 1,000 tries, and then says that it couldn't tell.
-- A formula never gives a quantity that's only in a factor or a term of both sides, like m in
-  `m g h = ½ m v²` or θ in `a sin(θ) = g sin(θ)`. Identities such as sin² + cos² = 1 aren't known,
-  and nor is what cancels inside a function on each side, as in `sin(a + c) = sin(b + c)`.
-- `2 v = 0` gives v, but a product or a quotient of letters, as in `m a = 0`, gives none of them.
+- A formula never gives a quantity that's only in a factor or a term of both sides, like θ in
+  `a sin(θ) = g sin(θ)`. `2 v = 0` gives v.
 - Only length, mass and time are balanced. Amperes, kelvins, moles and angles count as pure numbers,
   and a written 0 matches anything.
 - A unit is read as SI reads it, so `ms⁻¹` is per millisecond, `Tm` is a terametre and `C` is a

@@ -64,6 +64,15 @@ A book is a UTF-8 text file of entries, in any order. A line that begins with `#
 A formula that doesn't balance is flagged, and the rest of the book works. Any other mistake is
 reported with its line, and the program exits with 2.
 
+The program does no algebra, so write each formula in its simplest form:
+- A quantity that cancels is still needed. `m g h = ½ m v²` gives no speed until the student has a
+  mass, so write `g h = ½ v²`.
+- `m a = 0` gives nothing, and nor does any other product or quotient of letters that equals zero.
+  Write the one that's zero, as in `a = 0`.
+- What cancels inside a function, or by an identity, isn't seen. A chain could offer to find c from
+  `sin(a + c) = sin(b + c)`, or θ from `y = x (sin(θ)² + cos(θ)²)`. Cancel it yourself, and write
+  `a = b` or `y = x`.
+
 ## What's proved, and what's tested
 The proofs cover every book that's accepted, and every set of picks. They start from a book's
 entries and end at the lines of a page or the rows of the list. They don't rule out a crash, or show

@@ -140,6 +140,21 @@ fn answers_in(text: Str) -> List<Text> {
   equation.letters().filter(letter => not cancels(equation, letter)).sorted()
 }
 
+test "each limit that README.md gives has its way round" {
+  for (text, answers) in [
+    ("m g h = ½ m v²", "g h v"),
+    ("g h = ½ v²", "g h v"),
+    ("m a = 0", ""),
+    ("a = 0", "a"),
+    ("sin(a + c) = sin(b + c)", "a b c"),
+    ("a = b", "a b"),
+    ("y = x (sin(θ)² + cos(θ)²)", "x y θ"),
+    ("y = x", "x y"),
+  ] {
+    expect answers_in(text).join(" ") == answers
+  }
+}
+
 test "whatever is done to both sides of y = z, it gives y and z and no more" (a: Term, b: Term) {
   // The w keeps a factor from being zero.
   (factor, term) = ("({a.written()} + w)", "({b.written()})")
