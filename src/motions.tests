@@ -10,7 +10,7 @@ pub type Readings = Map<Text, F64>
 
 // No number here is round, so that a wrong formula doesn't hold by luck.
 const mass = 1.7
-const gravity = 9.81
+pub const gravity = 9.81
 const gravitational_constant = 6.674e-11
 
 pub const zero: Vector = vec3(0.0, 0.0, 0.0)

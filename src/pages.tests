@@ -98,6 +98,26 @@ test "the warning names every assumption that a chain adds" {
     == "Only if you can also assume [no friction] and [starts from rest]"
 }
 
+// Returns the warning and the equations of the chain on a page, or else the heading that's there.
+fn Page.chain(self) -> List<Text> {
+  section = @written().split_where(line => line.is_empty())[1]
+  if @chain_end is none { return [section[0]] }
+  section[1..]
+    .filter(line => not line.starts_with("gives "))
+    .map(line => line.cut_text("   ").0.replace("[", "").replace("]", ""))
+}
+
+fn chain_to(problem: Problem, name: Str) -> List<Text> {
+  write(problem, :quantity(quantity(problem.book.value, name))).chain()
+}
+
+test "a distance from rest, and the normal force on a slope" {
+  speeding = mechanics(["acceleration", "time"], ["constant acceleration", "starts from rest"])
+  expect chain_to(speeding, "distance") == ["1. s = ½ a t²"]
+  expect chain_to(mechanics(["weight", "slope angle"], ["down a slope"]), "normal force")
+    == ["1. N = W cos(θ)"]
+}
+
 test "it says when there's no chain, and when it couldn't tell" {
   problem = mechanics(["mass"])
   expect about_quantity(problem, "speed").has("No chain leads to speed")

@@ -40,6 +40,10 @@ test "a body at a steady speed isn't given a smooth slope's acceleration" {
   expect route(problem, "acceleration") == "no chain"
 }
 
+test "a body at a steady speed isn't given a circle's acceleration" {
+  expect route(mechanics(["speed", "radius"], ["steady speed"]), "acceleration") == "no chain"
+}
+
 test "a search that's cut short doesn't say that there's no chain" {
   expect route(mechanics(["pendulum length", "mass"]), "spring constant", max_tries: 1) == "gave up"
 }
