@@ -27,6 +27,7 @@ pub data Formula {
   quantities: List<QuantityId>,
   solves_for: List<QuantityId>,  // Its quantities, apart from any that cancel out.
   assumes: List<AssumptionId>,
+  unless: List<AssumptionId>,  // It doesn't hold if any of these does.
   flaw: Flaw?,
 }
 

@@ -8,7 +8,7 @@ pub table Kind | fields: Str {
   title        | ""
   quantity     | "symbol unit meaning value"
   assumption   | "meaning conflicts"
-  formula      | "equation where assumes note"
+  formula      | "equation where assumes unless note"
 }
 
 // What follows a colon, and the number of its line.

@@ -2,6 +2,7 @@
 import sockets { FakeSignals }
 import system { FakeDisk, FakeEnv, FakeLog, FakeStdin, FakeStdout }
 import unix { FakeTerminal }
+import ./worlds
 
 with Env = FakeEnv.new(),
   Fs, Disk, FileInfo, FileControl = FakeDisk.new(),
@@ -40,6 +41,15 @@ test "a book that's missing or wrong is reported, and the screen isn't touched" 
     "formulas: ours: no such file or folder",
     "formulas: ours:2: expected a symbol or a number but found the end",
   ]
+}
+
+test "so is a formula that's ruled out by what it assumes" {
+  run_as_written()
+  Env.arguments = ["ours"]
+  Fs.files["ours"] = concat([worlds.hot_book(), "unless: hot"])
+  expect main() == 2
+  expect Log.lines
+    == ["formulas: ours:18: this formula assumes hot, so it can't have that in `unless:`"]
 }
 
 test "Ctrl-C isn't a success" {

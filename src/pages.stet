@@ -180,13 +180,17 @@ fn formula_page(problem: Problem, formula: Formula) -> Page {
     page.add([plain("{letter} is "), quantity_link(book, id), remark], indent: 2)
   }
 
-  if not formula.assumes.is_empty() { page.add_heading("Assumes") }
-  for id in formula.assumes {
-    picked = if problem.assumed.has(id) { ", which you assume" } else { "" }
-    page.add([assumption_link(book, id), plain(picked)], indent: 2)
-  }
-
+  add_assumptions(edit page, problem, "Assumes", formula.assumes)
+  add_assumptions(edit page, problem, "Doesn't hold if you assume", formula.unless)
   page
+}
+
+fn add_assumptions(edit page: Page, problem: Problem, heading: Str, ids: [AssumptionId]) {
+  if not ids.is_empty() { page.add_heading(heading) }
+  for id in ids {
+    picked = if problem.assumed.has(id) { ", which you assume" } else { "" }
+    page.add([assumption_link(problem.book.value, id), plain(picked)], indent: 2)
+  }
 }
 
 fn add_formulas(edit page: Page, problem: Problem, heading: Str, belongs: fn(Formula) -> Bool) {

@@ -1,4 +1,4 @@
-import ./worlds { assumption, mechanics, quantity }
+import ./worlds { assumption, heated, mechanics, quantity }
 
 // Returns a page's lines, with each link in brackets.
 fn Page.written(self) -> List<Text> {
@@ -70,6 +70,13 @@ test "a flagged formula's page says why" {
     "Assumes",
     "[small pendulum], which you assume",
   ]
+}
+
+test "a formula's page says what rules it out, whether or not she assumes that" {
+  expect about_formula(heated([]), "Cool law").written().last_items(2)
+    == ["Doesn't hold if you assume", "[hot]"]
+  expect about_formula(heated([], ["hot"]), "Cool law").written().last_items(2)
+    == ["Doesn't hold if you assume", "[hot], which you assume"]
 }
 
 test "an assumption's page has its conflicts, whichever side declared them" {

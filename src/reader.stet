@@ -176,10 +176,12 @@ fn Reader.read_formula(self, entry: Entry) -> Formula {
     if not balance.cancels(equation, letter) { solves_for.push(id) }
   }
 
+  assumes = @read_assumes(entry)
   Formula {
     name: entry.name.text,
     note: entry.optional("note"),
-    assumes: @read_assumes(entry),
+    unless: @read_unless(entry, assumes),
+    assumes,
     flaw: balance.find_flaw(equation, dimensions),
     equation,
     meanings,
@@ -251,6 +253,26 @@ fn Reader.read_assumes(self, entry: Entry) -> List<AssumptionId> {
   }
 
   assumes
+}
+
+fn Reader.read_unless(self, entry: Entry, assumes: [AssumptionId]) -> List<AssumptionId> {
+  claim if succeeds {
+    every id in result { not assumes.has(id) }
+  }
+
+  claim if succeeds { are_called(@book.assumptions, result, entry.items("unless")) }
+
+  var unless = List<AssumptionId>()
+  for name in entry.items("unless") {
+    id = @assumption_named(name)
+    if assumes.has(id) {
+      fail entry.name.error("this formula assumes {name.text}, so it can't have that in `unless:`")
+    }
+
+    unless.push_unique(id)
+  }
+
+  unless
 }
 
 fn Reader.assumption_named(self, name: Field) -> AssumptionId {

@@ -41,6 +41,12 @@ test "a book is read" {
   expect formula.note == "Hi" and formula.flaw is none and formula.solves_for == formula.quantities
 }
 
+test "a formula can be ruled out by any assumptions, even ones that conflict" {
+  book = with_formula("equation: f = 0\nunless: Rough, smooth, rough")
+  expect book.formulas[0].unless.map(id => book.assumptions[id].name) == ["rough", "smooth"]
+  expect book.formulas[0].assumes.is_empty()
+}
+
 test "a conflict goes both ways" {
   book = with_formula("equation: f = 0")
   smooth = AssumptionId.at(book.assumptions, 0)
@@ -154,6 +160,11 @@ test "a mistake in a formula is refused, with its line" {
     ("equation: T = 0\nwhere: T = period, T = tension", "23: T is given two meanings"),
     ("equation: f = 0\nassumes: icy", "23: no assumption is called icy"),
     ("equation: f = 0\nassumes: smooth, rough", "23: rough conflicts with smooth"),
+    ("equation: f = 0\nunless: rough, icy", "23: no assumption is called icy"),
+    (
+      "equation: f = 0\nunless: rough, Smooth\nassumes: smooth",
+      "21: this formula assumes Smooth, so it can't have that in `unless:`",
+    ),
   ] {
     expect complaint("formula: F\n{lines}") == expected
   }

@@ -49,8 +49,11 @@ pub spec fn matches_its_equation(quantities: [Quantity], formula: Formula) -> Bo
     and if formula.flaw is none { is_balanced(quantities, formula) }
 }
 
+// It lists nothing twice, and nothing that it assumes also rules it out.
 pub spec fn has_no_repeats(formula: Formula) -> Bool {
-  formula.quantities.all_distinct(id => id) and formula.assumes.all_distinct(id => id)
+  formula.quantities.all_distinct(id => id)
+    and formula.assumes.all_distinct(id => id)
+    and every id in formula.unless { not formula.assumes.has(id) }
 }
 
 pub spec fn is_well_read(book: Book) -> Bool {
@@ -117,7 +120,7 @@ pub spec fn has_conflicts_of(book: Book, entry: Entry) -> Bool {
   }
 }
 
-// The formula's letters mean what the entry says, and it assumes what the entry does.
+// The formula's letters mean what the entry says, and so do its `assumes` and its `unless`.
 pub spec fn is_read_from(
   quantities: [Quantity],
   assumptions: [Assumption],
@@ -131,6 +134,7 @@ pub spec fn is_read_from(
       every letter, id in formula.meanings { is_meant(quantities, stated, letter, id) }
     }
     and if entry.items("assumes") returns names { are_called(assumptions, formula.assumes, names) }
+    and if entry.items("unless") returns names { are_called(assumptions, formula.unless, names) }
 }
 
 // The book has every conflict that's declared, and just the formulas that are written.

@@ -30,6 +30,18 @@ pub fn mechanics(known: [Str], assumed: [Str] = []) -> Problem {
   pick(sample.load(), known, assumed)
 }
 
+// `y = x` doesn't hold when it's hot, and `z = y`, which begins on line 18, assumes that it is.
+pub fn hot_book() -> Text {
+  ["x", "y", "z"].map(name => "quantity: {name}\nsymbol: {name}\nunit: m\nmeaning: -\n").join("")
+    + "assumption: hot\nmeaning: -\n"
+    + "formula: Cool law\nequation: y = x\nunless: hot\n"
+    + "formula: Hot law\nequation: z = y\nassumes: hot\n"
+}
+
+pub fn heated(known: [Str], assumed: [Str] = []) -> Problem {
+  pick(reader.read_book(hot_book()), known, assumed)
+}
+
 pub type Thing = a | b | c | d | e | f
 pub type Idea = w | x | y | z
 
