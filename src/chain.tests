@@ -42,7 +42,9 @@ test "a quantity doesn't stand in for another with its letter" {
 }
 
 test "it finds sound steps just when a plain search gets there" (seed: u64) {
-  world = worlds.generate(seed)
+  // What rules a formula out is the search's business.
+  var world = worlds.generate(seed)
+  for edit law in world.laws { law.unless = [] }
   problem = world.problem()
   book = problem.book.value
   allowed = book.formula_ids()

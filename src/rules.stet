@@ -49,6 +49,27 @@ pub spec fn assumes_only(book: Book, steps: [Step], granted: Set<AssumptionId>) 
   }
 }
 
+pub spec fn ruled_out_by(book: Book, step: Step) -> [AssumptionId] {
+  formula = book.formulas.get(Int(step.formula)) else return []
+  formula.unless
+}
+
+// None of these assumptions rules out a step's formula.
+pub spec fn survives(book: Book, steps: [Step], held: Set<AssumptionId>) -> Bool {
+  every step in steps {
+    every id in ruled_out_by(book, step) { not held.has(id) }
+  }
+}
+
+// No step's formula is ruled out by what she picked, or by what any step assumes, earlier or later.
+pub spec fn has_nothing_ruled_out(book: Book, picked: Set<AssumptionId>, steps: [Step]) -> Bool {
+  every step in steps {
+    every id in ruled_out_by(book, step) {
+      not picked.has(id) and every other in steps { not assumed_by(book, other).has(id) }
+    }
+  }
+}
+
 pub spec fn clash(book: Book, a: AssumptionId, b: AssumptionId) -> Bool {
   a != b and book.conflicting_pairs.has((a, b))
 }

@@ -1,10 +1,13 @@
-// Finds a chain whose assumptions can all hold together, and with the student's.
+// Finds a chain whose formulas and assumptions can all hold together, and with the student's.
 part search_proofs
 
-import ./book { AssumptionId, FormulaId, QuantityId }
+import ./book { AssumptionId, Book, FormulaId, QuantityId }
 import ./chain { Step }
 import ./problem { Problem }
-import ./rules { assumed_by, assumes_only, has_no_conflict, is_chain, is_legal }
+import ./rules {
+  assumed_by, assumes_only, has_no_conflict, has_nothing_ruled_out, is_chain, is_legal,
+  ruled_out_by, survives,
+}
 
 pub type Outcome =
   | found(List<Step>)  // There are no steps if she already has the quantity.
@@ -13,6 +16,13 @@ pub type Outcome =
 
 // `skipped` has formulas to do without, for when she asks for another chain.
 pub data Goal { wanted: QuantityId, skipped: List<FormulaId> = [] }
+
+// A chain may assume what's `granted`, and may have no formula that's ruled out by what's `held`.
+data Terms { granted: Set<AssumptionId>, held: Set<AssumptionId> }
+
+fn her_terms(problem: Problem) -> Terms {
+  Terms { granted: problem.assumed, held: problem.assumed }
+}
 
 // Choosing assumptions that don't conflict is as hard as satisfiability, so a tangled book could
 // freeze the screen for good. The sample book needs a few tries.
@@ -24,7 +34,7 @@ pub fn find_chain(problem: Problem, goal: Goal, max_tries: Int = default_tries) 
 
   // If any chain keeps to her assumptions, she gets one that does.
   claim every other: List<Step> {
-    if is_within(problem, goal, other, problem.assumed) {
+    if is_within(problem, goal, other, her_terms(problem)) {
       result is :found(found) and assumes_only(problem.book.value, found, problem.assumed)
     }
   }
@@ -34,15 +44,20 @@ pub fn find_chain(problem: Problem, goal: Goal, max_tries: Int = default_tries) 
     every other: List<Step> { not would_do(problem, goal, other) }
   }
 
-  if derive_assuming(problem, goal, problem.assumed) is some(steps) { return :found(steps) }
+  if derive_within(problem, goal, her_terms(problem)) is some(steps) { return :found(steps) }
 
-  outcome = find_with_more_assumptions(problem, goal, max_tries)
-  if outcome is :found(steps) { :found(assuming_less(problem, goal, steps)) } else { outcome }
+  outcome = find_among(problem, goal, left_open(problem), max_tries)
+  if outcome is :found(steps) {
+    :found(assuming_less(problem, goal, steps, max_tries))
+  } else {
+    outcome
+  }
 }
 
 pub spec fn is_answer(problem: Problem, goal: Goal, steps: [Step]) -> Bool {
   is_chain(problem.book.value, problem.known, steps, goal.wanted)
     and has_no_conflict(problem.book.value, problem.assumed, steps)
+    and has_nothing_ruled_out(problem.book.value, problem.assumed, steps)
 }
 
 // A chain that could be shown, whatever it assumes beyond her picks.
@@ -51,10 +66,14 @@ pub spec fn would_do(problem: Problem, goal: Goal, steps: [Step]) -> Bool {
   is_answer(problem, goal, steps) and every step in steps { not goal.skipped.has(step.formula) }
 }
 
-// A chain that assumes only what's granted, and uses no formula that she skipped.
-spec fn is_within(problem: Problem, goal: Goal, steps: [Step], granted: Set<AssumptionId>) -> Bool {
+spec fn keeps_to(book: Book, steps: [Step], terms: Terms) -> Bool {
+  assumes_only(book, steps, terms.granted) and survives(book, steps, terms.held)
+}
+
+// A chain that keeps to the terms, and uses no formula that she skipped.
+spec fn is_within(problem: Problem, goal: Goal, steps: [Step], terms: Terms) -> Bool {
   is_chain(problem.book.value, problem.known, steps, goal.wanted)
-    and assumes_only(problem.book.value, steps, granted)
+    and keeps_to(problem.book.value, steps, terms)
     and every step in steps { not goal.skipped.has(step.formula) }
 }
 
@@ -69,65 +88,90 @@ pub fn added_assumptions(problem: Problem, steps: [Step]) -> List<AssumptionId> 
   chain.assumptions_of(problem.book.value, steps).filter(id => not problem.assumed.has(id))
 }
 
-fn derive_assuming(problem: Problem, goal: Goal, granted: Set<AssumptionId>) -> List<Step>? {
-  claim if result is some(found) { is_within(problem, goal, found, granted) }
+fn derive_within(problem: Problem, goal: Goal, terms: Terms) -> List<Step>? {
+  claim if result is some(found) { is_within(problem, goal, found, terms) }
   claim if result is none {
-    every other: List<Step> { not is_within(problem, goal, other, granted) }
+    every other: List<Step> { not is_within(problem, goal, other, terms) }
   }
 
-  allowed = allowed_formulas(problem, goal, granted)
+  allowed = allowed_formulas(problem, goal, terms)
   chain.derive(problem.book.value, problem.known, allowed, goal.wanted)
 }
 
-fn allowed_formulas(problem: Problem, goal: Goal, granted: Set<AssumptionId>) -> List<FormulaId> {
+fn allowed_formulas(problem: Problem, goal: Goal, terms: Terms) -> List<FormulaId> {
   claim every step: Step {
     if is_legal(problem.book.value, step) {
       result.has(step.formula)
         == (not goal.skipped.has(step.formula)
-          and every id in assumed_by(problem.book.value, step) { granted.has(id) })
+          and every id in assumed_by(problem.book.value, step) { terms.granted.has(id) }
+          and every id in ruled_out_by(problem.book.value, step) { not terms.held.has(id) })
     }
   }
 
   problem.book.formula_ids().filter(id => {
-    problem.book.formulas[id].assumes.all(one => granted.has(one)) and not goal.skipped.has(id)
+    formula = problem.book.formulas[id]
+    formula.assumes.all(one => terms.granted.has(one))
+      and formula.unless.all(one => not terms.held.has(one))
+      and not goal.skipped.has(id)
   })
 }
 
-// Begins by granting everything that her picks leave open. Whenever that gives a chain with a
-// conflict, it splits the search in two: without one of the pair, and without all of its rivals.
-fn find_with_more_assumptions(problem: Problem, goal: Goal, max_tries: Int) -> Outcome {
+// Begins by granting all of `open`. Whenever that gives a chain with a disputed assumption, it
+// splits the search in two: without that assumption, and without all that it rules out.
+fn find_among(problem: Problem, goal: Goal, open: Set<AssumptionId>, max_tries: Int) -> Outcome {
+  proved require every id in open { not problem.rules_out(id) }
   claim if result is :found(found) { is_answer(problem, goal, found) }
   claim if result is :no_chain {
-    every other: List<Step> { not would_do(problem, goal, other) }
+    every other: List<Step> {
+      not (would_do(problem, goal, other) and assumes_only(problem.book.value, other, open))
+    }
   }
 
   book = problem.book.value
-  var pending: List<Set<AssumptionId>> = [left_open(problem)]
+  var pending: List<Terms> = [Terms { granted: open, held: problem.assumed }]
   for _ in 0..max_tries {
-    invariant every set in pending {
-      every id in set { not problem.rules_out(id) }
+    invariant every one in pending {
+      every id in one.granted { not problem.rules_out(id) }
+        and every id in problem.assumed { one.held.has(id) }
     }
 
-    invariant has_every_chain(problem, goal, pending)
+    invariant has_every_chain(problem, goal, open, pending)
 
     spec before = pending
-    granted = pending.pop() else break
-    steps = derive_assuming(problem, goal, granted) else {
-      proof dead_end_loses_no_chain(problem, goal, before, pending)
+    terms = pending.pop() else break
+    steps = derive_within(problem, goal, terms) else {
+      proof dead_end_loses_no_chain(problem, goal, open, before, pending)
       continue
     }
 
-    (disputed, _) = book.find_conflict(chain.assumptions_of(book, steps)) else {
-      proof agrees_with_picks(problem, steps, granted)
+    disputed = find_dispute(book, steps) else {
+      proof agrees_with_picks(problem, steps, terms.granted)
       return :found(steps)
     }
 
-    pending.push(granted.filter(id => id != disputed))
-    pending.push(granted.filter(id => not book.conflicts(disputed, id)))
-    proof split_loses_no_chain(problem, goal, before, disputed, pending)
+    pending.push(Terms { granted: terms.granted.filter(id => id != disputed), held: terms.held })
+    pending.push(Terms {
+      granted: terms.granted.filter(id => not book.conflicts(disputed, id)),
+      held: terms.held.union(Set.of([disputed])),
+    })
+
+    proof split_loses_no_chain(problem, goal, open, before, disputed, pending)
   }
 
   if pending.is_empty() { :no_chain } else { :gave_up }
+}
+
+// Returns one of the steps' assumptions that conflicts with another, or that rules out a step.
+fn find_dispute(book: Book, steps: [Step]) -> AssumptionId? {
+  assumed = chain.assumptions_of(book, steps)
+  if book.find_conflict(assumed) is some((disputed, _)) { return disputed }
+  for step in steps {
+    for id in book.formulas[step.formula].unless {
+      if assumed.has(id) { return id }
+    }
+  }
+
+  none
 }
 
 fn left_open(problem: Problem) -> Set<AssumptionId> {
@@ -144,8 +188,9 @@ fn left_open(problem: Problem) -> Set<AssumptionId> {
   open
 }
 
-// Tries to do without each added assumption in turn.
-fn assuming_less(problem: Problem, goal: Goal, steps: [Step]) -> List<Step> {
+// Tries to do without each added assumption in turn. Each time that takes a search, since a formula
+// may come back only once several of the others are gone too. Those searches share `max_tries`.
+fn assuming_less(problem: Problem, goal: Goal, steps: [Step], max_tries: Int) -> List<Step> {
   proved require is_answer(problem, goal, steps)
   claim is_answer(problem, goal, result)
 
@@ -154,16 +199,12 @@ fn assuming_less(problem: Problem, goal: Goal, steps: [Step]) -> List<Step> {
   granted.extend(added)
   for spare in added {
     invariant is_answer(problem, goal, best)
-    invariant every a in granted {
-      every b in granted { not problem.book.conflicts(a, b) }
-    }
-
-    invariant every id in problem.assumed { granted.has(id) }
+    invariant every id in granted { not problem.rules_out(id) }
 
     fewer = granted.filter(id => id != spare)
-    best = derive_assuming(problem, goal, fewer) else continue
-    proof stays_consistent(problem, best, fewer)
-    granted = fewer
+    if find_among(problem, goal, fewer, max_tries.ceil_div(added.size)) is :found(leaner) {
+      (best, granted) = (leaner, fewer)
+    }
   }
 
   best

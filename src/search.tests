@@ -1,5 +1,5 @@
 import ./reader
-import ./worlds { Thing, World, mechanics, quantity }
+import ./worlds { Idea, Thing, World, heated, mechanics, quantity }
 
 // Describes a chain as its formulas, and then what it assumes beyond her picks.
 fn route(problem: Problem, wanted: Str, max_tries: Int = default_tries) -> Text {
@@ -112,6 +112,34 @@ test "and a later step is done another way if the first can't be" {
   expect route(world.problem(), "c") == "Law, Law +{kept.name} +y"
 }
 
+test "a formula isn't chained with an assumption that rules it out, in either order" {
+  expect route(heated(["x"]), "y") == "Cool law"
+  expect route(heated(["x"], ["hot"]), "y") == "no chain"
+  expect route(heated(["x"]), "z") == "no chain" and route(heated(["z"]), "x") == "no chain"
+  expect route(heated(["y"]), "z") == "Hot law +hot"
+}
+
+fn law(solved: [Thing], assumes: [Idea], unless: [Idea] = []) -> worlds.Law {
+  worlds.Law { solved, canceled: none, assumes, is_flawed: false, unless }
+}
+
+fn from_a(laws: [worlds.Law]) -> Problem {
+  World { laws, clashes: [], known: [:a], assumed: [] }.problem()
+}
+
+test "either the formula or the assumption gives way, whichever has another way round" {
+  clashing = [law([:a, :b], [], unless: [:x]), law([:b, :c], [:x])]
+  expect route(from_a(clashing + [law([:a, :b], [:y])]), "c") == "Law, Law +y +x"
+  expect route(from_a(clashing + [law([:b, :c], [:y])]), "c") == "Law, Law +y"
+}
+
+test "two assumptions are spared, even if neither could be alone" {
+  problem =
+    from_a([law([:a, :b], [:x, :y]), law([:a, :b], [], unless: [:x, :y]), law([:b, :c], [:z])])
+
+  expect route(problem, "c") == "Law, Law +z"
+}
+
 test "it agrees with trying every set of assumptions" (seed: u64) {
   world = worlds.generate(seed)
   problem = world.problem()
@@ -124,8 +152,9 @@ test "it agrees with trying every set of assumptions" (seed: u64) {
 
     ideas = steps.flat_map(step => world.laws[Int(step.formula)].assumes) + world.assumed
     expect world.accepts(problem.book.value, steps, wanted) and world.is_consistent(ideas)
+    expect steps.all(step => world.laws[Int(step.formula)].holds_with(ideas))
     for added in ideas.filter(idea => not world.assumed.has(idea)) {
-      expect not world.reaches(wanted, ideas.filter(idea => idea != added))
+      expect not world.reaches_somehow(wanted, ideas.filter(idea => idea != added))
     }
   }
 }

@@ -64,10 +64,11 @@ fn check_page(world: World, wanted: Thing, lines: [Text]) {
   }
 
   var have = copy world.known, needed = List<Idea>()
+  holding = world.laws.filter(law => law.holds_with(world.assumed + warned))
   for step in chain[if warned.is_empty() { 0 } else { 1 }..].chunks(2) {
     named = things_in(step[1])
     expect named[1..].all(input => have.has(input)) and are_same(things_in(step[0]), named)
-    expect world.laws.any(law => is_described(law, named, ideas_in(step[1])))
+    expect holding.any(law => is_described(law, named, ideas_in(step[1])))
     have.push(named[0])
     needed += ideas_in(step[1])
   }

@@ -46,7 +46,13 @@ pub type Thing = a | b | c | d | e | f
 pub type Idea = w | x | y | z
 
 // A formula that ties `solved` together. `canceled` is in it too, but can't be found from it.
-pub data Law { solved: List<Thing>, canceled: Thing?, assumes: List<Idea>, is_flawed: Bool }
+pub data Law {
+  solved: List<Thing>,
+  canceled: Thing?,
+  assumes: List<Idea>,
+  is_flawed: Bool,
+  unless: List<Idea> = [],
+}
 
 pub data World {
   laws: List<Law>,
@@ -61,6 +67,11 @@ pub fn World.clash(self, a: Idea, b: Idea) -> Bool {
 
 pub fn World.is_consistent(self, ideas: [Idea]) -> Bool {
   ideas.all(a => ideas.all(b => not @clash(a, b)))
+}
+
+// Whether a law holds when just these ideas are assumed.
+pub fn Law.holds_with(self, ideas: [Idea]) -> Bool {
+  @assumes.all(idea => ideas.has(idea)) and not @unless.any(idea => ideas.has(idea))
 }
 
 pub fn Law.things(self) -> List<Thing> {
@@ -88,6 +99,11 @@ pub fn generate(seed: u64) -> World {
   known_count = rng.below(4)
   world.known = draw(edit rng, Thing.all, known_count)
   world.assumed = draw_consistent(edit rng, world)
+  for edit law in world.laws {
+    count = [0, 0, 1, 2][rng.below(4)]
+    law.unless = draw(edit rng, Idea.all, count).filter(idea => not law.assumes.has(idea))
+  }
+
   world
 }
 
@@ -124,17 +140,21 @@ pub fn World.problem(self) -> Problem {
     if not law.assumes.is_empty() {
       text.add("assumes: {law.assumes.map(idea => idea.name).join(",")}\n")
     }
+
+    if not law.unless.is_empty() {
+      text.add("unless: {law.unless.map(idea => idea.name).join(",")}\n")
+    }
   }
 
   pick(reader.read_book(text), @known.map(thing => thing.name), @assumed.map(idea => idea.name))
 }
 
-// Whether `wanted` follows from what's known, if these ideas may be assumed.
+// Whether `wanted` follows from what's known, if just these ideas are assumed.
 pub fn World.reaches(self, wanted: Thing, ideas: [Idea]) -> Bool {
   var have = copy @known
   for _ in Thing.all {
     for law in @laws {
-      if law.is_flawed or not law.assumes.all(idea => ideas.has(idea)) { continue }
+      if law.is_flawed or not law.holds_with(ideas) { continue }
       missing = law.things().filter(thing => not have.has(thing))
       if missing is [only] and law.solved.has(only) { have.push(only) }
     }
@@ -143,10 +163,10 @@ pub fn World.reaches(self, wanted: Thing, ideas: [Idea]) -> Bool {
   have.has(wanted)
 }
 
-// Tries all sixteen sets of ideas.
-pub fn World.reaches_somehow(self, wanted: Thing) -> Bool {
+// Tries every set of the ideas that are open, along with her own.
+pub fn World.reaches_somehow(self, wanted: Thing, open: [Idea] = Idea.all) -> Bool {
   for bits in 0..16 {
-    ideas = Idea.all.filter(idea => (bits >> Int(idea)) % 2 == 1) + @assumed
+    ideas = open.filter(idea => (bits >> Int(idea)) % 2 == 1) + @assumed
     if @is_consistent(ideas) and @reaches(wanted, ideas) { return true }
   }
 
