@@ -5,10 +5,12 @@ None.
 
 ## Rules that must always hold
 1. A chain never uses a quantity before I know it, and it ends at the one I want.
-2. A chain never combines conflicting assumptions, its own or mine.
+2. A chain never combines conflicting assumptions, or has a formula together with an assumption that
+   rules it out, whether they're its own or mine.
 3. A formula whose powers of length, mass and time don't balance is flagged, and is in no chain.
 4. Two quantities that share a letter are never mistaken for each other.
-5. If what I have and what I assume lead to the quantity I want, I'm shown a chain.
+5. If what I have and what I assume lead to the quantity I want, I'm shown a chain. "No chain" means
+   that no allowed set of assumptions would give one.
 6. The list has every formula that I can use now or that lacks one input, and calls no other usable.
 
 ## Other rules
@@ -26,7 +28,9 @@ None.
 - A chain is direct and has no unused step, but isn't always the shortest. It could spare none of
   the assumptions that it adds, though another chain may add fewer.
 - Each chain that `n` shows ends with a different formula. After the last comes the first.
-- The search for added assumptions stops after 1,000 tries, and then says that it couldn't tell.
+- The search for added assumptions stops after 1,000 tries, and then says that it couldn't tell. It
+  has about as many again to find which it could spare, and keeps any that it couldn't decide.
+- A formula that's ruled out by what it assumes is refused with the line where it begins.
 - A formula never gives a quantity that's only in a factor or a term of both sides, like θ in
   `a sin(θ) = g sin(θ)`. `2 v = 0` gives v.
 - Only length, mass and time are balanced. Amperes, kelvins, moles and angles count as pure numbers,

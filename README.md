@@ -43,15 +43,21 @@ A book is a UTF-8 text file of entries, in any order. A line that begins with `#
       conflicts: full circle
     assumption: full circle
       meaning: The bob goes over the top.
+    assumption: in orbit
+      meaning: The pendulum is aboard a satellite.
 
     formula: Pendulum
       equation: T = 2 pi sqrt(L / g)
       where: T = period
       assumes: small swings
+      unless: in orbit
       note: The mass of the bob doesn't matter.
 
-- `value`, `conflicts`, `where`, `assumes` and `note` are optional. Lists have commas between their
-  items. A quantity with a `value` is a constant, and starts out picked.
+- `value`, `conflicts`, `where`, `assumes`, `unless` and `note` are optional. Lists have commas
+  between their items. A quantity with a `value` is a constant, and starts out picked.
+- `unless` lists assumptions that rule a formula out. It's left out once the student picks any of
+  them, and of any chain that assumes one. Otherwise it needs no pick and brings no warning. A
+  formula can't have the same assumption in `assumes` and in `unless`.
 - A formula has to say in `where` what it means by a letter that quantities share. `where` can also
   give a quantity another letter for that one formula.
 - Equations have `+ - * / ^`, brackets, `pi`, and `sqrt abs sin cos tan asin acos atan exp ln log`,

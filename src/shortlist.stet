@@ -25,6 +25,7 @@ spec fn works_with(
   every id in formula.assumes {
     (problem.assumed.has(id) or granted == id) and not problem.rules_out(id)
   }
+    and every id in formula.unless { not problem.assumed.has(id) and granted != id }
     and every id in formula.quantities {
       problem.known.has(id)
         or gained == id
@@ -57,9 +58,11 @@ pub fn unpicked(problem: Problem, formula: Formula) -> List<AssumptionId> {
 pub fn standing(problem: Problem, formula: Formula) -> Standing {
   claim (result is :flagged) == (formula.flaw is not none)
 
-  // What's called usable needs no assumption that she hasn't picked, and has one unknown at most.
+  // What's called usable needs no assumption that she hasn't picked, isn't ruled out by one that
+  // she has, and has one unknown at most.
   claim if result is :gives_new | :all_known {
     every id in formula.assumes { problem.assumed.has(id) }
+      and every id in formula.unless { not problem.assumed.has(id) }
       and formula.quantities.count(id => not problem.known.has(id)) <= 1
   }
 
@@ -82,6 +85,7 @@ fn standing_if_balanced(problem: Problem, formula: Formula) -> Standing {
   }
 
   if formula.assumes.any(id => problem.rules_out(id)) { return :ruled_out }
+  if formula.unless.any(id => problem.assumed.has(id)) { return :ruled_out }
 
   // One of the unknown quantities can be the answer, and the rest are missing inputs.
   unknown = unknowns(problem, formula)

@@ -9,6 +9,7 @@ pub fn status(problem: Problem, formula: Formula) -> Text {
   if formula.flaw is not none { return "flagged: doesn't balance" }
 
   rivals = formula.assumes.flat_map(id => problem.rivals(id))
+    + formula.unless.filter(id => problem.assumed.has(id))
   if rivals.first() is some(rival) { return "ruled out by {book.assumptions[rival].name}" }
 
   unknown = shortlist.unknowns(problem, formula)

@@ -16,6 +16,25 @@ test "a formula says what it gives, or what stands in the way" {
   }
 }
 
+test "it's said to be ruled out just when its standing is, and by something that does it" (
+  seed: u64,
+) {
+  world = worlds.generate(seed)
+  problem = world.problem()
+  for at, formula in problem.book.formulas {
+    law = world.laws[at]
+    culprits = world.assumed.filter(idea => {
+      not law.is_flawed and (law.unless.has(idea) or law.assumes.any(one => world.clash(one, idea)))
+    })
+
+    expect (shortlist.standing(problem, formula) is :ruled_out) == not culprits.is_empty()
+    expect match status(problem, formula).strip_prefix("ruled out by ") {
+      some(named) => culprits.any(idea => idea.name == named)
+      none => culprits.is_empty()
+    }
+  }
+}
+
 test "a quantity that cancels is never offered as the answer" {
   law = Law { solved: [:a, :b], canceled: :c, assumes: [], is_flawed: false }
   cases: List<(List<Thing>, Text)> = [

@@ -174,7 +174,7 @@ pub fn World.reaches_somehow(self, wanted: Thing, open: [Idea] = Idea.all) -> Bo
 }
 
 pub fn World.can_use(self, law: Law) -> Bool {
-  law.assumes.all(idea => @assumed.has(idea))
+  law.holds_with(@assumed)
     and law.solved.any(answer => law.things().all(one => one == answer or @known.has(one)))
 }
 
