@@ -125,6 +125,39 @@ test "a distance from rest, and the normal force on a slope" {
     == ["1. N = W cos(θ)"]
 }
 
+// Returns each chain that n would show, in order.
+fn chains_to(problem: Problem, name: Str) -> List<List<Text>> {
+  topic = Topic.quantity(quantity(problem.book.value, name))
+  var seen = List<FormulaId>(), chains = List<List<Text>>()
+  loop {
+    shown = write(problem, topic, seen)
+    seen.push(shown.chain_end else return chains)
+    chains.push(shown.chain())
+  }
+}
+
+test "a satellite isn't weighed as if it stood on the ground" {
+  expect chains_to(mechanics(["mass", "radius", "central mass"], ["in orbit"]), "weight")
+    == [["1. W = G M m / r²"]]
+  expect chain_to(mechanics(["mass"], ["in orbit"]), "weight") == ["No chain leads to weight"]
+  expect chain_to(mechanics(["mass"]), "weight") == ["1. W = m g"]
+}
+
+test "nor is it when the chain adds the orbit, at a later step or an earlier one" {
+  warning = "Only if you can also assume in orbit"
+  expect chain_to(mechanics(["weight", "radius", "central mass"]), "kinetic energy")
+    == [warning, "1. v = √(G M / r)", "2. W = G M m / r²", "3. K = ½ m v²"]
+  expect chains_to(mechanics(["momentum", "radius", "central mass"]), "weight")
+    == [[warning, "1. v = √(G M / r)", "2. p = m v", "3. W = G M m / r²"]]
+}
+
+test "a satellite doesn't gain speed as a falling stone does" {
+  known = ["initial speed", "height"]
+  expect chain_to(mechanics(known, ["no friction", "in orbit"]), "speed")
+    == ["No chain leads to speed"]
+  expect chain_to(mechanics(known, ["no friction"]), "speed") == ["1. v² = u² + 2 g h"]
+}
+
 test "it says when there's no chain, and when it couldn't tell" {
   problem = mechanics(["mass"])
   expect about_quantity(problem, "speed").has("No chain leads to speed")

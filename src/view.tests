@@ -42,6 +42,30 @@ test "a shows the whole book, and c starts again" {
   expect not screen_after("{student}c").contains("[x]")
 }
 
+test "weight on the ground is ruled out while she assumes an orbit" {
+  expect screen_after(" ").contains("✓ W = m g  Weight")
+  expect not frame_after(" /orbit\r ", (80, 120)).text().contains("W = m g")
+  expect screen_after(" /orbit\r  ") == screen_after(" /orbit\r")
+
+  name = each(
+    "Weight",
+    "Potential energy",
+    "Speed after a descent",
+    "Pressure at a depth",
+    "Archimedes' principle",
+  )
+  rows = frame_after(" /orbit\r a", (120, 120)).text().lines().map(row => "{row}")
+  at = rows.find_where(row => row.contains("  {name}  ")) else panic("{name} is listed")
+  expect rows[at].contains("× ") and rows[at + 1].contains("ruled out by in orbit")
+
+  book = sample.load()
+  id = book.formula_ids().first_where(id => book.formulas[id].name == name) else panic("{name}")
+  var app = after_keys(App.new(book), each("", "/orbit\r "), (80, 24)).0
+  app.jump_to(:formula(id))
+  below = after_keys(app, "", (80, 24)).1.text().cut_text("Doesn't hold if you assume").1
+  expect below?.contains("in orbit") == true
+}
+
 test "she's told when a pick drops another, until the next key" {
   notice = "Dropped no friction, which can't hold with sliding friction."
   expect screen_after("{student}{down} ").contains(notice)
