@@ -21,6 +21,7 @@ pub type Setting =
   | pendulum                                   // The body hangs from the origin on a string.
   | tethered                                   // It's on level ice, and tied to the origin.
   | spring(stiffness: F64, slack_length: F64)  // It hangs from the origin on a spring.
+  | orbit(central_mass: F64)                   // It's far above a planet at the origin.
 
 pub data Motion {
   setting: Setting,
@@ -35,16 +36,22 @@ data State { position: Vector, velocity: Vector }
 
 fn unit(vector: Vector) -> Vector { vector.normalize() else panic("it has a direction") }
 
-fn weight() -> Vector { vec3(0.0, 0.0, -mass * gravity) }
+fn Motion.weight(self, state: State) -> Vector {
+  :orbit(central_mass) = @setting else return vec3(0.0, 0.0, -mass * gravity)
+  pull = gravitational_constant * central_mass * mass / state.position.length_squared()
+  unit(state.position).scale(-pull)
+}
 
 // All the forces but those of a surface, a string or a spring.
-fn Motion.load(self, state: State) -> Vector { weight() + @push - state.velocity.scale(@drag) }
+fn Motion.load(self, state: State) -> Vector {
+  @weight(state) + @push - state.velocity.scale(@drag)
+}
 
 // A surface or a string pushes or pulls just hard enough to keep the body on its path. Returns that
 // force, or a spring's, which is square to the surface or else towards the origin.
 fn Motion.support(self, state: State) -> F64 {
   match @setting {
-    :open_air => 0.0
+    :open_air | :orbit(_) => 0.0
     :surface(drop, _) => -@load(state).dot(unit(vec3(drop, 0.0, 1.0)))
     :pendulum | :tethered => (
       @load(state).dot(state.position) + mass * state.velocity.length_squared()
@@ -56,11 +63,11 @@ fn Motion.support(self, state: State) -> F64 {
 fn Motion.net_force(self, state: State) -> Vector {
   support = @support(state)
   @load(state) + match @setting {
-    :open_air => zero
+    :open_air | :orbit(_) => zero
     :surface(drop, grip) =>
       (unit(vec3(drop, 0.0, 1.0)) - unit(vec3(1.0, 0.0, -drop)).scale(grip)).scale(support)
     :pendulum | :spring(_, _) => unit(state.position).scale(-support)
-    :tethered => unit(state.position).scale(-support) - weight()
+    :tethered => unit(state.position).scale(-support) - @weight(state)
   }
 }
 
@@ -129,18 +136,19 @@ pub fn Motion.measure(self) -> Readings {
     ("initial speed", @launch.length()),
     ("speed", end.velocity.length()),
     ("distance", @total(path, state => state.velocity.length())),
-    ("height", @start.z - end.position.z),
     ("net force", force),
     ("acceleration", force / mass),
-    ("weight", weight().length()),
+    ("weight", @weight(end).length()),
     ("work", work),
     ("power", work / @duration),
     ("kinetic energy", mass * end.velocity.length_squared() / 2.0),
-    ("potential energy", @total(path, state => weight().dot(state.velocity))),
+    ("potential energy", @total(path, state => @weight(state).dot(state.velocity))),
     ("momentum", mass * end.velocity.length()),
     ("impulse", end.size_of((end.velocity - @launch).scale(mass))),
   ])
 
+  // In orbit there's no one way that's down.
+  if @setting is not :orbit(_) { readings["height"] = @start.z - end.position.z }
   for (name, value) in @measure_setting(end) { readings[name] = value }
   readings
 }
@@ -158,6 +166,11 @@ fn Motion.measure_setting(self, end: State) -> List<(Text, F64)> {
     ]
     :pendulum => [("pendulum length", reach), ("tension", support), ("period", @period(end))]
     :tethered => [("radius", reach), ("tension", support), ("period", @period(end))]
+    :orbit(central_mass) => [
+      ("radius", reach),
+      ("central mass", central_mass),
+      ("period", @period(end)),
+    ]
     :spring(stiffness, slack_length) => [
       ("spring constant", stiffness),
       ("stretch", reach - slack_length),

@@ -70,6 +70,7 @@ fn fault(book: Book, formula: Formula, situation: Situation) -> Text? {
 
 fn is_allowed(book: Book, formula: Formula, situation: Situation) -> Bool {
   formula.assumes.all(id => situation.holding.has(book.assumptions[id].name))
+    and not formula.unless.any(id => situation.holding.has(book.assumptions[id].name))
 }
 
 // Describes the first situation in which the book allows the formula and it isn't true.

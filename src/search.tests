@@ -1,3 +1,4 @@
+import random
 import ./reader
 import ./worlds { Idea, Thing, World, heated, mechanics, quantity }
 
@@ -42,6 +43,32 @@ test "a body at a steady speed isn't given a smooth slope's acceleration" {
 
 test "a body at a steady speed isn't given a circle's acceleration" {
   expect route(mechanics(["speed", "radius"], ["steady speed"]), "acceleration") == "no chain"
+}
+
+test "whatever she picks, no built-in chain has g in orbit" (seed: u64) {
+  var rng = random.new(seed), problem = mechanics(["radius", "central mass"])
+  book = problem.book.value
+  (gravity, orbit) = (quantity(book, "gravity"), worlds.assumption(book, "in orbit"))
+  for _ in 0..rng.below(8) {
+    problem.toggle_quantity(QuantityId.at(book.quantities, rng.below(book.quantities.size)))
+  }
+
+  for _ in 0..rng.below(3) {
+    problem.toggle_assumption(AssumptionId.at(book.assumptions, rng.below(book.assumptions.size)))
+  }
+
+  for wanted: QuantityId, _ in book.quantities {
+    var goal = Goal { wanted }
+    while find_chain(problem, goal) is :found(steps) and steps.last() is some(last) {
+      if problem.assumed.has(orbit) or added_assumptions(problem, steps).has(orbit) {
+        expect not steps.any(step => book.formulas[step.formula].quantities.has(gravity))
+      }
+
+      goal.skipped.push(last.formula)
+    }
+
+    expect find_chain(problem, goal) is not :gave_up
+  }
 }
 
 test "a search that's cut short doesn't say that there's no chain" {

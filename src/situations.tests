@@ -100,6 +100,18 @@ fn repeating() -> List<Body> {
     ),
     body("a released spring", "starts from rest, mass on a spring", swinging(spring, below, zero)),
     body("a struck spring", "mass on a spring", swinging(spring, below, downward)),
+    // It's at two Earth radii, where any other speed wouldn't give a circle.
+    body(
+      "a satellite",
+      "no friction, steady circle, in orbit",
+      Motion {
+        setting: :orbit(5.972e24),
+        start: vec3(0.0, 12_742e3, 0.0),
+        launch: vec3(5592.863246, 0.0, 0.0),
+        duration: 2900.0,
+      },
+      displaced: 0.00062,
+    ),
   ]
 }
 
@@ -169,6 +181,9 @@ pub fn all() -> List<Situation> {
     alone = Situation { name: one.name, holding, readings: one.motion.measure() }
     var dry: List<Situation> = [alone.with_wave("ripples", 0.23)]
     if not alone.readings.has("tension") { dry.push(alone.with_string()) }
-    dry + dry.map(situation => situation.with_liquid(one.displaced, gravity))
+
+    // A tank in orbit falls along with its liquid.
+    felt = if one.motion.setting is :orbit(_) { 0.0 } else { gravity }
+    dry + dry.map(situation => situation.with_liquid(one.displaced, felt))
   })
 }
