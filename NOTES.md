@@ -12,6 +12,8 @@ None.
 5. If what I have and what I assume lead to the quantity I want, I'm shown a chain. "No chain" means
    that no allowed set of assumptions would give one.
 6. The list has every formula that I can use now or that lacks one input, and calls no other usable.
+7. Each built-in formula that isn't flagged is true wherever the book allows it. So none that has g
+   goes with "in orbit".
 
 ## Other rules
 - The whole book is listed until something other than a constant is picked.

@@ -309,6 +309,7 @@ formula: Newton's second law
 formula: Weight
   equation: W = m g
   where: W = weight
+  unless: in orbit
 
 formula: Sliding friction
   equation: f = μ N
@@ -347,6 +348,7 @@ formula: Kinetic energy
 formula: Potential energy
   equation: U = m g h
   where: h = height
+  unless: in orbit
 
 formula: Energy is conserved
   equation: K = U
@@ -356,6 +358,7 @@ formula: Speed after a descent
   equation: v² = u² + 2 g h
   where: h = height
   assumes: no friction
+  unless: in orbit
 
 formula: Speed after a descent from rest
   equation: v = √(2 g h)
@@ -426,6 +429,11 @@ formula: Kepler's third law
   where: T = period
   assumes: in orbit
 
+formula: Weight in orbit
+  equation: W = G M m / r²
+  where: W = weight
+  assumes: in orbit
+
 formula: Pendulum
   equation: T = 2 π √(L / g)
   where: T = period
@@ -465,7 +473,9 @@ formula: Pressure at a depth
   equation: p = ρ g h
   where: p = pressure, h = depth
   assumes: still liquid
+  unless: in orbit
 
 formula: Archimedes' principle
   equation: B = ρ V g
   assumes: still liquid
+  unless: in orbit

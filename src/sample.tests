@@ -1,3 +1,5 @@
+import ./worlds
+
 // Things that a body can really do, each with all the assumptions that are true of it.
 const situations = [
   ("a dropped stone", "no friction, starts from rest, constant acceleration, free fall"),
@@ -26,6 +28,14 @@ fn can_happen(names: [Text]) -> Bool {
   situations.any(((_, holding)) => {
     names.all(name => surroundings.has(name) or holding.split_text(", ").has(name))
   })
+}
+
+test "no formula that has g goes with an orbit" {
+  book = load()
+  (gravity, orbit) = (worlds.quantity(book, "gravity"), worlds.assumption(book, "in orbit"))
+  for formula in book.formulas.filter(one => one.quantities.has(gravity)) {
+    expect formula.unless.has(orbit) or formula.assumes.any(id => book.conflicts(id, orbit))
+  }
 }
 
 test "whatever a chain may assume at once is true of some real situation" {
