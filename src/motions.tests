@@ -159,7 +159,7 @@ fn Motion.measure_setting(self, end: State) -> List<(Text, F64)> {
   match @setting {
     :open_air => []
     :surface(drop, grip) => [
-      ("slope angle", drop.atan()),
+      ("slope angle", drop.abs().atan()),
       ("normal force", support),
       ("friction coefficient", grip),
       ("friction force", grip * support),

@@ -1,9 +1,10 @@
 // Checks the built-in book against what's measured in simulated situations.
 import math { pi }
 import ./book { Book, Formula }
-import ./expression { Expression }
+import ./expression { Equation, Expression, Function }
 import ./sample
 import ./situations { Situation }
+import ./worlds
 
 fn value(expression: Expression, letters: Map<Text, F64>) -> F64 {
   match expression {
@@ -25,7 +26,7 @@ fn product_of(factors: [F64]) -> F64 {
   total
 }
 
-table applied(function: expression.Function, x: F64) -> F64 {
+table applied(function: Function, x: F64) -> F64 {
   :sqrt | _ => x.sqrt()
   :abs  | _ => x.abs()
   :sin  | _ => x.sin()
@@ -89,4 +90,71 @@ fn trusted(book: Book) -> List<Formula> { book.formulas.filter(formula => formul
 test "each built-in formula that isn't flagged is true wherever the book allows it" {
   (book, all) = (sample.load(), situations.all())
   expect trusted(book).filter_map(formula => refutation(book, formula, all)) == []
+}
+
+// Everything that one slip makes of an expression. A number or a letter is doubled, a minus or a
+// slash is lost, or a function becomes another.
+fn slips(expression: Expression) -> List<Expression> {
+  match expression {
+    :number(_) if value(expression, Map()) == 0.0 => []
+    :number(_) | :pi | :symbol(_) => [:product([:number("2"), expression])]
+    :negated(inner) => [inner] + slips(inner).map(slip => Expression.negated(slip))
+    :inverse(inner) => [inner] + slips(inner).map(slip => Expression.inverse(slip))
+    :sum(terms) => slips_among(terms).map(parts => Expression.sum(parts))
+    :product(factors) => slips_among(factors).map(parts => Expression.product(parts))
+    :power(base, exponent) =>
+      slips_among([base, exponent]).map(parts => Expression.power(parts[0], parts[1]))
+    :call(function, argument) => slips(argument).map(slip => Expression.call(function, slip))
+      + Function.all
+        .filter(other => other != function)
+        .map(other => Expression.call(other, argument))
+  }
+}
+
+fn slips_among(parts: [Expression]) -> List<List<Expression>> {
+  var all = List<List<Expression>>()
+  for at, part in parts {
+    for slip in slips(part) { all.push(parts[..at] + [slip] + parts[at + 1..]) }
+  }
+
+  all
+}
+
+// If one of these fails for a new formula, situations.tests needs a situation that tells it apart.
+test "a slip in any built-in equation would be caught" {
+  (book, all) = (sample.load(), situations.all())
+  var missed = List<Text>()
+  for formula in trusted(book) {
+    for sides in slips_among([formula.equation.left, formula.equation.right]) {
+      equation = Equation { ..formula.equation, left: sides[0], right: sides[1] }
+      if refutation(book, Formula { ..formula, equation }, all) is none {
+        missed.push("{formula.name}, as {sides[0]} = {sides[1]}")
+      }
+    }
+  }
+
+  expect missed == []
+}
+
+test "and so would leaving out any one of a formula's assumptions, or of those that rule it out" {
+  (book, all) = (sample.load(), situations.all())
+  var missed = List<Text>()
+  for formula in trusted(book) {
+    for lost in formula.assumes + formula.unless {
+      assumes = formula.assumes.filter(id => id != lost)
+      unless = formula.unless.filter(id => id != lost)
+      if refutation(book, Formula { ..formula, assumes, unless }, all) is none {
+        missed.push("{formula.name}, without {book.assumptions[lost].name}")
+      }
+    }
+  }
+
+  expect missed == []
+}
+
+test "a situation names only the book's assumptions, and none that conflict" {
+  book = sample.load()
+  for situation in situations.all() {
+    expect book.find_conflict(situation.holding.map(name => worlds.assumption(book, name))) is none
+  }
 }

@@ -1,18 +1,5 @@
+import ./situations
 import ./worlds
-
-// Things that a body can really do, each with all the assumptions that are true of it.
-const situations = [
-  ("a dropped stone", "no friction, starts from rest, constant acceleration, free fall"),
-  ("a sledge on ice", "no friction, starts from rest, constant acceleration, down a slope"),
-  ("a crate on a ramp", "sliding friction, starts from rest, constant acceleration, down a slope"),
-  ("a crate on a gentler ramp", "sliding friction, steady speed, down a slope"),
-  ("a satellite", "no friction, steady circle, in orbit"),
-  ("a released pendulum", "no friction, starts from rest, small pendulum"),
-  ("a released spring", "starts from rest, mass on a spring"),
-]
-
-// These aren't about the body, so they can hold whatever it does.
-const surroundings = ["wave on a string", "still liquid"]
 
 // Returns every set of the book's assumptions that has no declared conflict.
 fn combinations(book: Book) -> List<List<AssumptionId>> {
@@ -22,12 +9,6 @@ fn combinations(book: Book) -> List<List<AssumptionId>> {
   }
 
   sets
-}
-
-fn can_happen(names: [Text]) -> Bool {
-  situations.any(((_, holding)) => {
-    names.all(name => surroundings.has(name) or holding.split_text(", ").has(name))
-  })
 }
 
 test "no formula that has g goes with an orbit" {
@@ -41,5 +22,7 @@ test "no formula that has g goes with an orbit" {
 test "whatever a chain may assume at once is true of some real situation" {
   book = load()
   allowed = combinations(book).map(set => set.map(id => book.assumptions[id].name))
-  expect allowed.filter(names => not can_happen(names)) == []
+  real = situations.all().map(situation => Set.of(situation.holding))
+  expect allowed.filter(names => not real.any(holding => names.all(name => holding.has(name))))
+    == []
 }

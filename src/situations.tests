@@ -66,6 +66,11 @@ fn on_surfaces() -> List<Body> {
     body("a crate pushed downhill", "starts from rest, {even}", sliding(0.6, 0.2, 0.0, push: 5.9)),
     body("a sledge with a sail", "down a slope", sliding(0.6, 0.0, 2.3, drag: 3.1)),
     body("a crate on the floor", "sliding friction, constant acceleration", sliding(0.0, 0.2, 2.3)),
+    body(
+      "a crate shoved uphill",
+      "sliding friction, constant acceleration",
+      sliding(-0.15, 0.2, 2.3),
+    ),
     body("a towed sledge", "steady speed", sliding(0.0, 0.0, 2.3, push: 2.3 * 3.1, drag: 3.1)),
   ]
 }
