@@ -9,7 +9,7 @@ pub type Vector = Vec3<F64>
 pub type Readings = Map<Text, F64>
 
 // No number here is round, so that a wrong formula doesn't hold by luck.
-const mass = 1.7
+pub const mass = 1.7
 pub const gravity = 9.81
 const gravitational_constant = 6.674e-11
 
@@ -19,7 +19,7 @@ pub type Setting =
   | open_air
   | surface(drop: F64, grip: F64)              // It drops this far for each metre forward.
   | pendulum                                   // The body hangs from the origin on a string.
-  | tethered                                   // It's on level ice, and tied to the origin.
+  | tethered(grip: F64)                        // It's on a level floor, and tied to the origin.
   | spring(stiffness: F64, slack_length: F64)  // It hangs from the origin on a spring.
   | orbit(central_mass: F64)                   // It's far above a planet at the origin.
 
@@ -53,7 +53,7 @@ fn Motion.support(self, state: State) -> F64 {
   match @setting {
     :open_air | :orbit(_) => 0.0
     :surface(drop, _) => -@load(state).dot(unit(vec3(drop, 0.0, 1.0)))
-    :pendulum | :tethered => (
+    :pendulum | :tethered(_) => (
       @load(state).dot(state.position) + mass * state.velocity.length_squared()
     ) / state.position.length()
     :spring(stiffness, slack_length) => stiffness * (state.position.length() - slack_length)
@@ -67,7 +67,9 @@ fn Motion.net_force(self, state: State) -> Vector {
     :surface(drop, grip) =>
       (unit(vec3(drop, 0.0, 1.0)) - unit(vec3(1.0, 0.0, -drop)).scale(grip)).scale(support)
     :pendulum | :spring(_, _) => unit(state.position).scale(-support)
-    :tethered => unit(state.position).scale(-support) - @weight(state)
+    :tethered(grip) => unit(state.position).scale(-support)
+      - @weight(state)
+      - unit(state.velocity).scale(grip * mass * gravity)
   }
 }
 
@@ -158,14 +160,11 @@ fn Motion.measure_setting(self, end: State) -> List<(Text, F64)> {
   reach = end.position.length()
   match @setting {
     :open_air => []
-    :surface(drop, grip) => [
-      ("slope angle", drop.abs().atan()),
-      ("normal force", support),
-      ("friction coefficient", grip),
-      ("friction force", grip * support),
-    ]
+    :surface(drop, grip) => [("slope angle", drop.abs().atan())] + contact(support, grip)
     :pendulum => [("pendulum length", reach), ("tension", support), ("period", @period(end))]
-    :tethered => [("radius", reach), ("tension", support), ("period", @period(end))]
+    :tethered(grip) => [("radius", reach), ("tension", support)]
+      + contact(mass * gravity, grip)
+      + if grip == 0.0 { [("period", @period(end))] } else { [] }
     :orbit(central_mass) => [
       ("radius", reach),
       ("central mass", central_mass),
@@ -179,6 +178,14 @@ fn Motion.measure_setting(self, end: State) -> List<(Text, F64)> {
       ("period", @period(end)),
     ]
   }
+}
+
+fn contact(normal_force: F64, grip: F64) -> List<(Text, F64)> {
+  [
+    ("normal force", normal_force),
+    ("friction coefficient", grip),
+    ("friction force", grip * normal_force),
+  ]
 }
 
 test "it gets the answers that are known" {

@@ -2,7 +2,7 @@
 // what would be measured there. A new quantity or assumption in the book needs a place here.
 import math { tau }
 import vectors { vec3 }
-import ./motions { Motion, Readings, Setting, Vector, gravity, zero }
+import ./motions { Motion, Readings, Setting, Vector, gravity, mass, zero }
 
 pub data Situation { name: Text, holding: List<Text>, readings: Readings }
 
@@ -18,7 +18,7 @@ const downward = vec3(0.0, 0.0, -2.3)
 
 fn flying(launch: Vector, drag: F64 = 0.0) -> Motion { Motion { setting: :open_air, launch, drag } }
 
-fn falling() -> List<Body> {
+fn unattached() -> List<Body> {
   volume = 0.00062
   lift = vec3(0.0, 0.0, buoyant_force(volume, gravity))
   [
@@ -31,6 +31,11 @@ fn falling() -> List<Body> {
     body("a stone thrown at an angle", "no friction", flying(forward + downward)),
     body("a dropped cushion", "starts from rest", flying(zero, drag: 3.1)),
     body("a thrown cushion", "", flying(forward, drag: 3.1)),
+    body("a hoisted bucket", "steady speed", Motion {
+      setting: :open_air,
+      launch: downward.scale(-1.0),
+      push: vec3(0.0, 0.0, mass * gravity),
+    }),
     body(
       "a sinking stone",
       "starts from rest, constant acceleration",
@@ -64,7 +69,12 @@ fn on_surfaces() -> List<Body> {
       sliding(0.2, 0.2, 2.3),
     ),
     body("a crate pushed downhill", "starts from rest, {even}", sliding(0.6, 0.2, 0.0, push: 5.9)),
-    body("a sledge with a sail", "down a slope", sliding(0.6, 0.0, 2.3, drag: 3.1)),
+    body(
+      "a released sledge with a sail",
+      "starts from rest, down a slope",
+      sliding(0.6, 0.0, 0.0, drag: 3.1),
+    ),
+    body("a shoved sledge with a sail", "down a slope", sliding(0.6, 0.0, 2.3, drag: 3.1)),
     body("a crate on the floor", "sliding friction, constant acceleration", sliding(0.0, 0.2, 2.3)),
     body(
       "a crate shoved uphill",
@@ -75,19 +85,22 @@ fn on_surfaces() -> List<Body> {
   ]
 }
 
+// It goes on until a swing or a bounce has turned back and picked up speed again. At the turn
+// itself the energies are no larger than the simulation's error.
 fn swinging(setting: Setting, start: Vector, launch: Vector) -> Motion {
-  Motion { setting, start, launch }
+  Motion { setting, start, launch, duration: 1.5 }
 }
 
-fn repeating() -> List<Body> {
+fn turning() -> List<Body> {
   spring = Setting.spring(19.0, 0.3)
-  below = vec3(0.0, 0.0, -0.9)
+  (below, aside) = (vec3(0.0, 0.0, -0.9), vec3(0.0, 0.9, 0.0))
   [
     body(
       "a puck on a string",
       "no friction, steady circle",
-      swinging(:tethered, vec3(0.0, 0.9, 0.0), forward),
+      swinging(:tethered(0.0), aside, forward),
     ),
+    body("a brick on a string", "sliding friction", swinging(:tethered(0.1), aside, forward)),
     body(
       "a released pendulum",
       "no friction, starts from rest, small pendulum",
@@ -181,7 +194,7 @@ fn Situation.with_liquid(self, displaced: F64, felt: F64) -> Situation {
 // Each body is in each of the surroundings. There's always some wave, since the book gives its
 // speed and its period without assuming one.
 pub fn all() -> List<Situation> {
-  (falling() + on_surfaces() + repeating()).flat_map(one => {
+  (unattached() + on_surfaces() + turning()).flat_map(one => {
     holding = one.holding.split_text(", ").filter(name => name != "").map(name => "{name}")
     alone = Situation { name: one.name, holding, readings: one.motion.measure() }
     var dry: List<Situation> = [alone.with_wave("ripples", 0.23)]
