@@ -228,7 +228,7 @@ assumption: free fall
   conflicts: down a slope, steady circle, in orbit, small pendulum, mass on a spring
 
 assumption: down a slope
-  meaning: The body slides down a straight slope.
+  meaning: The body slides down a straight slope. Only gravity presses it on, and nothing lifts it.
   conflicts: steady circle, in orbit, small pendulum, mass on a spring
 
 assumption: steady circle
@@ -240,11 +240,11 @@ assumption: in orbit
   conflicts: small pendulum, mass on a spring
 
 assumption: small pendulum
-  meaning: The body swings through a small angle on a light string.
+  meaning: The body swings through a small angle on a light string. Nothing damps, drives or lifts it.
   conflicts: mass on a spring
 
 assumption: mass on a spring
-  meaning: The body is fixed to a light spring that obeys Hooke's law.
+  meaning: The body is fixed to a light spring that obeys Hooke's law. Nothing damps or drives its bouncing.
 
 assumption: wave on a string
   meaning: A small wave travels along a taut, even string.
