@@ -88,8 +88,16 @@ pub fn Term.is_zero(self) -> Bool {
   }
 }
 
-// Either the three units shrink by 2, 3 and 5, or one letter doubles.
-pub type Change = units | doubling(Letter)
+pub type Change =
+  | units                  // The three units shrink by 2, 3 and 5.
+  | units_with_power(F64)  // So they do, and each exponent that isn't known has this value.
+  | doubling(Letter)
+
+// What an exponent that isn't known makes of its base's growth.
+fn Change.raise(self, base: F64) -> F64? {
+  if is_still(base) { return 0.0 }
+  if self is :units_with_power(power) { base * power } else { none }
+}
 
 // The logarithm of the factor that a term changes by, or none if it doesn't just change by a
 // factor.
@@ -116,11 +124,11 @@ pub fn Term.growth(self, change: Change) -> F64? {
     :applied(_, a) => if is_still(try a.growth(change)) { 0.0 } else { none }
     :raised(a, exponent) => {
       base = try a.growth(change)
-      if is_still(base) { 0.0 } else { base * (try exponent.value) }
+      if exponent.value is some(power) { base * power } else { change.raise(base) }
     }
     :to_the_n_times(a, b) => {
       exponent = try Term.times(:letter(:n), b).growth(change)
-      if is_still(try a.growth(change)) and is_still(exponent) { 0.0 } else { none }
+      if is_still(exponent) { change.raise(try a.growth(change)) } else { none }
     }
   }
 }
