@@ -67,8 +67,10 @@ A book is a UTF-8 text file of entries, in any order. A line that begins with `#
 - Units are written the same way, from SI units and prefixes, but a product after a slash always
   needs brackets, as in `J/(kg K)`. A pure number's unit is `1`.
 
-A formula that doesn't balance is flagged, and the rest of the book works. Any other mistake is
-reported with its line, and the program exits with 2.
+A formula that doesn't balance is flagged and left out of chains, and the rest of the book works. So
+is one whose powers can't be worked out, which is shown as "can't be checked". `P V^γ = P0 V0^γ` is
+one of those, so write a ratio, as in `P / P0 = (V0 / V)^γ`. Any other mistake is reported with its
+line, and the program exits with 2.
 
 The program does no algebra, so write each formula in its simplest form:
 - A quantity that cancels is still needed. `m g h = ½ m v²` gives no speed until the student has a

@@ -14,8 +14,18 @@ pub type Flaw =
   | terms_differ(Dimension, Dimension)
   | argument_has_dimension(Function, Dimension)
   | exponent_has_dimension(Dimension)
+  | letter_in_power(Dimension)
   | unknown_power(Dimension)
   | too_large
+
+// A formula whose powers can't be worked out may well be true, so it isn't called wrong.
+pub fn Flaw.verdict(self) -> Str {
+  match self {
+    :sides_differ(_, _) | :terms_differ(_, _) => "doesn't balance"
+    :argument_has_dimension(_, _) | :exponent_has_dimension(_) => "doesn't balance"
+    :letter_in_power(_) | :unknown_power(_) | :too_large => "can't be checked"
+  }
+}
 
 pub fn Flaw.describe(self) -> Text {
   match self {
@@ -26,7 +36,8 @@ pub fn Flaw.describe(self) -> Text {
     :argument_has_dimension(function, found) =>
       "{function.name} needs a pure number, but is given {found.describe()}"
     :exponent_has_dimension(found) => "an exponent is {found.describe()}, and not a pure number"
-    :unknown_power(base) => "{base.describe()} is raised to a power that isn't a plain fraction"
+    :letter_in_power(base) | :unknown_power(base) =>
+      "{base.describe()} is raised to a power that isn't a plain fraction"
     :too_large => "its powers are too large to check"
   }
 }
@@ -145,6 +156,7 @@ fn dimension_of_power(
 
   below = dimension_of(base, dimensions)
   if below == pure_number { return pure_number }
+  if exponent.has_symbol() { fail Flaw.letter_in_power(below) }
   below.raised_to(value_of(exponent) else fail Flaw.unknown_power(below))
 }
 

@@ -48,6 +48,16 @@ spec fn are_noted(before: [Mention], parts: [Expression], after: [Mention]) -> B
   }
 }
 
+pub fn Expression.has_symbol(self) -> Bool {
+  match self {
+    :number(_) | :pi => false
+    :symbol(_) => true
+    :negated(inner) | :inverse(inner) | :call(_, inner) => inner.has_symbol()
+    :sum(parts) | :product(parts) => parts.any(part => part.has_symbol())
+    :power(base, exponent) => base.has_symbol() or exponent.has_symbol()
+  }
+}
+
 pub data SyntaxError { message: Text }
 
 type Parser { input: Scanner, mentions: List<Mention> = [] }

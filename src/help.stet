@@ -22,6 +22,7 @@ const marks = [
   ("+ ·", "It lacks one input or assumption, or more"),
   ("× [-]", "Ruled out by something you assume"),
   ("!", "Flagged: its length, mass and time don't balance"),
+  ("!", "Or it can't be checked, as its powers aren't known"),
 ]
 
 // Returns true when it's closed.

@@ -167,6 +167,9 @@ fn formula_page(problem: Problem, formula: Formula) -> Page {
   page.add(equation_spans(formula))
   if formula.flaw is some(flaw) {
     page.add_text("Flagged, and left out of chains: {flaw.describe()}.", :alarm)
+    if flaw is :letter_in_power(_) {
+      page.add_text("It can't be checked like this, so write a ratio, as in (V / V0)^γ.")
+    }
   } else {
     page.add_text(wording.status(problem, formula), :faint)
   }

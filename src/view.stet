@@ -67,7 +67,7 @@ fn summary(book: Book, topic: Topic) -> Text {
     :assumption(id) => book.assumptions[id].meaning
     :formula(id) => {
       formula = book.formulas[id]
-      if formula.flaw is some(flaw) { return "It doesn't balance: {flaw.describe()}." }
+      if formula.flaw is some(flaw) { return "It {flaw.verdict()}: {flaw.describe()}." }
 
       var legend = List<Text>()
       for letter, meant in formula.meanings {

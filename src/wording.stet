@@ -6,7 +6,7 @@ import ./shortlist
 // Says what a formula would do for her, or what stands in the way.
 pub fn status(problem: Problem, formula: Formula) -> Text {
   book = problem.book.value
-  if formula.flaw is not none { return "flagged: doesn't balance" }
+  if formula.flaw is some(flaw) { return "flagged: {flaw.verdict()}" }
 
   rivals = formula.assumes.flat_map(id => problem.rivals(id))
     + formula.unless.filter(id => problem.assumed.has(id))
