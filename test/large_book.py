@@ -14,8 +14,10 @@ def quantity(name):
     return f"quantity: {name}\nsymbol: {name}\nunit: m\nmeaning: A length.\n"
 
 
-def formula(equation, assumes=None):
-    return f"formula: Law\nequation: {equation}\n" + (f"assumes: {assumes}\n" if assumes else "")
+def formula(equation, assumes=None, unless=None):
+    text = f"formula: Law\nequation: {equation}\n"
+    text += f"assumes: {assumes}\n" if assumes else ""
+    return text + (f"unless: {unless}\n" if unless else "")
 
 
 def play(title, book, turns):
@@ -57,6 +59,14 @@ play("large", book, [
     ("h/y0\r\r", "Appears in 4,000 formulas"),
     ("\x1b[F", "3999"),
 ])
+
+# Each step has four ways that don't hold when it's hot and one that does. Only heat goes further.
+book = "".join(quantity(f"x{n}") for n in range(size + 1)) + "assumption: hot\nmeaning: -\n"
+for n in range(size - 1):
+    book += "".join(formula(f"x{n + 1} = {way} x{n}", unless="hot") for way in range(2, 6))
+    book += formula(f"x{n + 1} = 77 x{n}")
+book += formula(f"x{size} = x{size - 1}", assumes="hot")
+play("ruled out", book, [("", "4,996 formulas"), (f" /x{size}\r\r", "= 77")])
 
 # Twelve steps that each need one of eleven assumptions to themselves. That's impossible, and
 # finding so by search would take millions of tries.
