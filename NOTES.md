@@ -40,8 +40,8 @@ None.
 - A unit is read as SI reads it, so `ms⁻¹` is per millisecond, `Tm` is a terametre and `C` is a
   coulomb. `°C` takes no prefix.
 - A formula "can't be checked" if a quantity with a dimension has a power that isn't a plain
-  fraction, as in `V^γ` or `V^pi`, or if its powers are too large. If it has several flaws, the first
-  that's found is the one that's shown.
+  fraction, as in `V^γ` or `V^pi`, or if its powers are too large. If it has several flaws, the
+  first that's found is the one that's shown.
 - Names in a book ignore case, and symbols don't. An equation may nest 100 deep.
 - Two ways to type one letter, such as the micro sign and the Greek mu, are the same letter.
 - A pick never changes what's selected. If it takes that off the page, no link is highlighted until

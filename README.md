@@ -87,7 +87,8 @@ entries and end at the lines of a page or the rows of the list. They don't rule 
 that a good book is accepted.
 
 Proved of reading a book:
-- No formula or declared conflict is dropped, and a formula assumes just what its entry says.
+- No formula or declared conflict is dropped, and a formula's `assumes` and `unless` are just what
+  its entry says. They have no assumption in common.
 - A letter means what `where` says, or else the only quantity that has that symbol. No two letters
   in a formula mean the same quantity.
 - A formula's quantities are just those that its equation has symbols for.
@@ -100,17 +101,19 @@ Proved of chains:
   or that an earlier step gave. The last step gives the one you want.
 - No chain has a flagged formula, or assumptions that conflict with each other or with yours. Your
   own never conflict either.
+- No chain has a formula together with an assumption in its `unless`, whether you picked that or any
+  of the chain's steps assumes it.
 - If some chain needs no assumptions but yours, the first one that you get needs no others.
-- When the search says that no chain leads to a quantity, no further assumptions would give one. It
-  may instead give up, and the page then says that.
+- When the search says that no chain leads to a quantity, no allowed set of assumptions would give
+  one. It may instead give up, and the page then says that.
 
 Proved of the pages and the list:
 - A quantity's page has the search's answer, for your picks as they are now. Its steps are in order,
   each names its answer, inputs and assumptions, and each symbol links to what it means there.
 - "Only if you can also assume" names everything that the chain assumes and you haven't picked.
 - The narrowed list has just the formulas that you could use now or after one more pick, including
-  flagged ones that would otherwise fit. One counts as usable exactly when it isn't flagged and
-  needs no more picks.
+  flagged ones that would otherwise fit. It has none that your assumptions rule out. One counts as
+  usable exactly when it isn't flagged or ruled out, and needs no more picks.
 
 Only tested:
 - Splitting the text into entries and lists, copying a quantity's symbol and unit from its entry,
@@ -122,12 +125,18 @@ Only tested:
   it. Both are tried on every kind of expression, against a numerical model or a known answer. The
   proofs take these two as given. So it isn't proved that a step's equation can really be solved for
   what it gives, and "no chain" is about the formulas and answers that they leave.
+- Whether a flag says "doesn't balance" or "can't be checked", and when a ratio is suggested.
 - That the search doesn't give up early, and that a chain has no spare step or assumption. These are
   compared with brute force on small generated books.
 - The rest of each page, the order of the list, its marks, drawing and the keys. A simulated student
   wanders through generated books, and the rules are checked on the text of her screen.
 - A book of 5,000 formulas.
+- The built-in book's physics. Over two dozen motions are simulated and measured, such as a sliding
+  crate, a pendulum and a satellite, along with waves and liquids. Every formula that isn't flagged
+  has to hold, to a part in a million, in each one that the book allows it in. Doubling any of its
+  numbers or letters, swapping a function or leaving out an assumption has to make it fail in one.
+  Each allowed set of assumptions has to be true of one, too.
 
-Nothing checks a book's physics beyond its dimensions, so a wrong factor of 2 or an undeclared
-conflict gets through. For the built-in book alone, a test asks for a real situation in which each
-allowed set of assumptions holds.
+Those motions are a sample, so a built-in formula could still be false of one that's unlike them
+all. Nothing checks any other book's physics beyond its dimensions, so there a wrong factor of 2 or
+an undeclared conflict gets through.
