@@ -135,14 +135,12 @@ fn find_among(problem: Problem, goal: Goal, open: Set<AssumptionId>, max_tries: 
         and every id in problem.assumed { one.held.has(id) }
     }
 
+    // So there's no chain once nothing is left to try.
     invariant has_every_chain(problem, goal, open, pending)
 
     spec before = pending
     terms = pending.pop() else break
-    steps = derive_within(problem, goal, terms) else {
-      proof dead_end_loses_no_chain(problem, goal, open, before, pending)
-      continue
-    }
+    steps = derive_within(problem, goal, terms) else continue
 
     disputed = find_dispute(book, steps) else {
       proof agrees_with_picks(problem, steps, terms.granted)

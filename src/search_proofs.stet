@@ -17,19 +17,6 @@ spec fn has_every_chain(
   }
 }
 
-proof fn dead_end_loses_no_chain(
-  problem: Problem,
-  goal: Goal,
-  open: Set<AssumptionId>,
-  before: [Terms],
-  after: [Terms],
-) {
-  require has_every_chain(problem, goal, open, before), before.size == after.size + 1
-  require every at in 0..after.size { identical(after[at], before[at]) }
-  require every other: List<Step> { not is_within(problem, goal, other, before[after.size]) }
-  claim has_every_chain(problem, goal, open, after)
-}
-
 // A chain either does without the disputed assumption, or else without all of its rivals and all
 // the formulas that it rules out.
 proof fn split_loses_no_chain(
