@@ -20,10 +20,6 @@ pub data Goal { wanted: QuantityId, skipped: List<FormulaId> = [] }
 // A chain may assume what's `granted`, and may have no formula that's ruled out by what's `held`.
 data Terms { granted: Set<AssumptionId>, held: Set<AssumptionId> }
 
-fn her_terms(problem: Problem) -> Terms {
-  Terms { granted: problem.assumed, held: problem.assumed }
-}
-
 // Choosing assumptions that don't conflict is as hard as satisfiability, so a tangled book could
 // freeze the screen for good. The sample book needs a few tries.
 const default_tries = 1000
@@ -34,7 +30,7 @@ pub fn find_chain(problem: Problem, goal: Goal, max_tries: Int = default_tries) 
 
   // If any chain keeps to her assumptions, she gets one that does.
   claim every other: List<Step> {
-    if is_within(problem, goal, other, her_terms(problem)) {
+    if would_do(problem, goal, other) and assumes_only(problem.book.value, other, problem.assumed) {
       result is :found(found) and assumes_only(problem.book.value, found, problem.assumed)
     }
   }
@@ -44,7 +40,8 @@ pub fn find_chain(problem: Problem, goal: Goal, max_tries: Int = default_tries) 
     every other: List<Step> { not would_do(problem, goal, other) }
   }
 
-  if derive_within(problem, goal, her_terms(problem)) is some(steps) { return :found(steps) }
+  hers = Terms { granted: problem.assumed, held: problem.assumed }
+  if derive_within(problem, goal, hers) is some(steps) { return :found(steps) }
 
   outcome = find_among(problem, goal, left_open(problem), max_tries)
   if outcome is :found(steps) {
