@@ -1,7 +1,8 @@
 # Notes
 
 ## Open questions
-None.
+- Should an empty entry leave a constant with no number at all? For now it removes what she typed,
+  so the book's value comes back, as it does when she drops the constant and picks it again.
 
 ## Rules that must always hold
 1. A chain never uses a quantity before I know it, and it ends at the one I want.
@@ -14,6 +15,11 @@ None.
 6. The list has every formula that I can use now or that lacks one input, and calls no other usable.
 7. Each built-in formula that isn't flagged is true wherever the book allows it. So none that has g
    goes with "in orbit".
+8. Every number that a step shows fits its equation, given my numbers as they are now and the
+   earlier steps' results. None is stale or guessed, or mixes the results of two earlier values.
+9. No value in range is silently left out, so "no value fits" means that none does.
+10. The same problem in other units, mine or the book's, has the same answer.
+11. Numbers never change which formulas are listed, or which chains are shown.
 
 ## Other rules
 - The whole book is listed until something other than a constant is picked.
@@ -47,4 +53,18 @@ None.
 - A pick never changes what's selected. If it takes that off the page, no link is highlighted until
   she moves, and Space picks or drops it again.
 - `a` stays in force until she presses it again, even after `c`.
-- Picks aren't saved between runs.
+- Picks and numbers aren't saved between runs.
+- The box for a number opens empty. A refused number stays in it, with the reason.
+- A number for a quantity that she already has keeps the chain that `n` had reached.
+- Numbers are shown in the book's unit, whatever she typed. A half rounds away from zero, and a
+  power of ten is used from a million up and below 0.0001. Two values that round alike are both shown.
+- A typed unit can't be a sum, and can't run on from the number's digits, so `2 kg + 3 g` and
+  `1 500 kg` are refused.
+- A quantity whose unit is plain °C takes no number or range, even in K. `J/(kg °C)` is fine.
+- A constant's value is read as a typed number is. One that's outside its own range is refused.
+- A step that needs one with no number repeats that step's reason. If only some earlier values leave
+  a step unsettled or too hard, it shows what the others give, and says so.
+- Nothing fits an equation that divides by zero, has 0⁰, or raises a negative number to a power that
+  isn't whole.
+- The 1% change that makes a check agree may be to a constant, and may leave the quantity's range.
+- A check's sides are in the unit of a quantity that's a whole term of it, or else in SI units.
