@@ -301,6 +301,14 @@ formula: Height of a drop
   where: h = height
   assumes: free fall, starts from rest
 
+formula: Starting from rest
+  equation: u = 0
+  assumes: starts from rest
+
+formula: No acceleration
+  equation: a = 0
+  assumes: steady speed
+
 # Forces
 
 formula: Newton's second law

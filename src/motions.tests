@@ -124,11 +124,16 @@ fn State.size_of(self, vector: Vector) -> F64 {
   if is_against { -vector.length() } else { vector.length() }
 }
 
+// Forces that cancel leave the last digit or two of the weight, which no scale would read.
+fn without_rounding(force: F64) -> F64 {
+  if force.abs() < 1e-14 * mass * gravity { 0.0 } else { force }
+}
+
 pub fn Motion.measure(self) -> Readings {
   var path: List<State> = [State { position: @start, velocity: @launch }]
   for at in 0..steps { path.push(@after(path[at])) }
   end = path[steps]
-  force = end.size_of(@net_force(end))
+  force = without_rounding(end.size_of(@net_force(end)))
   work = @total(path, state => @net_force(state).dot(state.velocity))
   var readings: Readings = Map.of_pairs([
     ("mass", mass),

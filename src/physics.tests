@@ -120,12 +120,21 @@ fn slips_among(parts: [Expression]) -> List<List<Expression>> {
   all
 }
 
+// `2 u = 0` says just what `u = 0` does, so there the slip is to lose the zero.
+fn slips_in(equation: Equation) -> List<List<Expression>> {
+  if equation.left is :symbol(_) and equation.right == :number("0") {
+    return [[equation.left, :number("1")]]
+  }
+
+  slips_among([equation.left, equation.right])
+}
+
 // If one of these fails for a new formula, situations.tests needs a situation that tells it apart.
 test "a slip in any built-in equation would be caught" {
   (book, all) = (sample.load(), situations.all())
   var missed = List<Text>()
   for formula in trusted(book) {
-    for sides in slips_among([formula.equation.left, formula.equation.right]) {
+    for sides in slips_in(formula.equation) {
       equation = Equation { ..formula.equation, left: sides[0], right: sides[1] }
       if refutation(book, Formula { ..formula, equation }, all) is none {
         missed.push("{formula.name}, as {sides[0]} = {sides[1]}")

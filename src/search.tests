@@ -36,13 +36,24 @@ test "a mass on a spring isn't treated as if it fell" {
   expect route(mechanics(["height"], ["mass on a spring"]), "speed") == "no chain"
 }
 
+fn expect_only_zero_acceleration(problem: Problem) {
+  book = problem.book.value
+  skipped = book.formula_ids().filter(id => book.formulas[id].equation.text == "a = 0")
+  expect route(problem, "acceleration") == "No acceleration"
+  expect find_chain(problem, Goal { wanted: quantity(book, "acceleration"), skipped }) is :no_chain
+}
+
 test "a body at a steady speed isn't given a smooth slope's acceleration" {
-  problem = mechanics(["slope angle"], ["steady speed", "down a slope"])
-  expect route(problem, "acceleration") == "no chain"
+  expect_only_zero_acceleration(mechanics(["slope angle"], ["steady speed", "down a slope"]))
 }
 
 test "a body at a steady speed isn't given a circle's acceleration" {
-  expect route(mechanics(["speed", "radius"], ["steady speed"]), "acceleration") == "no chain"
+  expect_only_zero_acceleration(mechanics(["speed", "radius"], ["steady speed"]))
+}
+
+test "a car that starts from rest isn't taken to be falling" {
+  car = mechanics(["speed", "distance"], ["constant acceleration", "starts from rest"])
+  expect route(car, "acceleration") == "Starting from rest, Speed after a distance"
 }
 
 test "whatever she picks, no built-in chain has g in orbit" (seed: u64) {

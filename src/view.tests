@@ -25,7 +25,7 @@ fn selection_after(keys: Str) -> Text { ui.highlighted_text(frame_after(keys)) }
 const student = " {down} {down} \t "
 
 test "the whole book is listed until something is picked" {
-  expect screen_after("").contains("All 48 formulas")
+  expect screen_after("").contains("All 50 formulas")
   expect screen_after("").contains("m is mass (kg). How much matter")
 }
 
@@ -37,7 +37,7 @@ test "picks narrow the list, with what's usable first" {
 }
 
 test "a shows the whole book, and c starts again" {
-  expect screen_after("{student}a").contains("All 48 formulas")
+  expect screen_after("{student}a").contains("All 50 formulas")
   expect screen_after("{student}aa").contains("2 usable now")
   expect not screen_after("{student}c").contains("[x]")
 }
