@@ -77,8 +77,11 @@ pub const superscript_digits = ['⁰', '¹', '²', '³', '⁴', '⁵', '⁶', '�
 pub fn Fraction.as_exponent(self) -> Text {
   if self == one { return "" }
   if @bottom != 1 { return "^({@top}/{@bottom})" }
+  superscript(@top)
+}
 
-  var text = if @top < 0 { "⁻" } else { "" }
-  for digit in "{@top.abs()}".bytes { text.push_char(superscript_digits[digit - '0']) }
+pub fn superscript(number: Int) -> Text {
+  var text = if number < 0 { "⁻" } else { "" }
+  for digit in "{number.abs()}".bytes { text.push_char(superscript_digits[digit - '0']) }
   text
 }
