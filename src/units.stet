@@ -1,7 +1,9 @@
-// Works out a dimension from a unit, such as `kg m/s²` or `J/(kg K)`.
+// Works out the dimension and the size of a unit, such as `kg m/s²` or `J/(kg K)`.
 import ./balance
 import ./dimension { Dimension }
-import ./expression
+import ./evaluation
+import ./expression { Expression }
+import ./real { Real }
 
 pub data BadUnit { message: Text }
 
@@ -25,26 +27,74 @@ const named_units: List<(Text, Dimension)> = [
   ("T", dimension.of(0, 1, -2)),
 ]
 
-// There are two mus: the micro sign, and the Greek letter.
-const prefixes = "q r y z a f p n µ μ m c d da h k M G T P E Z Y R Q"
+// Any other unit is 1 in SI units. The values of u and Eh are CODATA's, from 2022.
+const sizes: List<(Text, Text)> = [
+  ("deg", "π / 180"),
+  ("au", "149597870700"),
+  ("L", "0.001"),
+  ("g", "0.001"),
+  ("u", "1.66053906892 × 10⁻²⁷"),
+  ("min", "60"),
+  ("h", "3600"),
+  ("bar", "100000"),
+  ("atm", "101325"),
+  ("eV", "1.602176634 × 10⁻¹⁹"),
+  ("Eh", "4.359744722206 × 10⁻¹⁸"),
+]
 
-const dimensions = every_unit()
+// Each has its power of ten. There are two mus: the micro sign, and the Greek letter.
+const prefixes: List<(Text, Int)> = [
+  ("q", -30),
+  ("r", -27),
+  ("y", -24),
+  ("z", -21),
+  ("a", -18),
+  ("f", -15),
+  ("p", -12),
+  ("n", -9),
+  ("\u{b5}", -6),
+  ("μ", -6),
+  ("m", -3),
+  ("c", -2),
+  ("d", -1),
+  ("da", 1),
+  ("h", 2),
+  ("k", 3),
+  ("M", 6),
+  ("G", 9),
+  ("T", 12),
+  ("P", 15),
+  ("E", 18),
+  ("Z", 21),
+  ("Y", 24),
+  ("R", 27),
+  ("Q", 30),
+]
 
-fn every_unit() -> Map<Text, Dimension> {
-  var all = Map<Text, Dimension>()
+// A named unit, times the power of ten of any prefix.
+data Prefixed { name: Text, power: Int, dimension: Dimension }
+
+const known_units = every_unit()
+const dimensions = Map.of(known_units.entry_list(), entry => (entry.key, entry.value.dimension))
+
+fn every_unit() -> Map<Text, Prefixed> {
+  var all = Map<Text, Prefixed>()
   for (names, measured) in named_units {
     for name in names.words() {
-      all[name] = measured
-      for prefix in prefixes.words() { _ = all.get_or_insert("{prefix}{name}", measured) }
+      all[name] = Prefixed { name, power: 0, dimension: measured }
+      for (prefix, power) in prefixes {
+        _ = all.get_or_insert("{prefix}{name}", Prefixed { name, power, dimension: measured })
+      }
     }
   }
 
   // It takes no prefix, since the m of `W/(m°C)` is a metre.
-  all["degC"] = dimension.pure_number
+  all["degC"] = Prefixed { name: "degC", power: 0, dimension: dimension.pure_number }
   all
 }
 
-pub fn dimension_of(unit: Str) -> Dimension {
+// Returns a unit as an expression, and the names in it.
+pub fn parse(unit: Str) -> (Expression, List<Text>) {
   // In a unit, every sign is as close as a dot, so `kg/m*s` is as ambiguous as `kg/m·s`.
   dotted = unit.replace("*", "·").replace("×", "·")
   (parsed, names) = expression.parse_with_letters(dotted.replace("°C", "degC")) catch e {
@@ -55,5 +105,40 @@ pub fn dimension_of(unit: Str) -> Dimension {
     fail BadUnit { message: "{unknown} isn't a unit that I know, so write it in SI units" }
   }
 
+  (parsed, names)
+}
+
+pub fn dimension_of(unit: Str) -> Dimension {
+  (parsed, _) = parse(unit)
   balance.measure(parsed, dimensions) catch flaw { fail BadUnit { message: flaw.describe() } }
+}
+
+// Returns how much one of the unit is in SI units, which is more than zero.
+pub fn size_of(unit: Str) -> Real {
+  (parsed, names) = parse(unit)
+  if is_plain_celsius(parsed, names) {
+    fail BadUnit { message: "°C could be a temperature or a difference, so use K" }
+  }
+
+  no_size = BadUnit { message: "{unit} isn't a unit that anything can be measured in" }
+  size = evaluation.value(parsed, Map.of(names, name => (name, size_of_name(name)))) catch _ {
+    fail no_size
+  }
+
+  if size.sign() <= 0 or parsed is :sum(_) { fail no_size }
+  size
+}
+
+// In `J/(kg °C)` or `1/°C`, it can only be a difference.
+fn is_plain_celsius(parsed: Expression, names: [Text]) -> Bool {
+  stand_in = dimension.of(1, 0, 0)
+  names.all(name => name == "degC")
+    and (balance.measure(parsed, Map.of_pairs([("degC", stand_in)])) catch _ { none }) == stand_in
+}
+
+fn size_of_name(word: Str) -> Real {
+  unit = known_units.get(word) else panic("it was checked as it was parsed")
+  size = sizes.first_where(((name, _)) => name == unit.name)?.1 else "1"
+  evaluation.value(expression.parse_with_letters(size).0, Map())
+    .times(real.power_of_ten(unit.power))
 }

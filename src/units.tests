@@ -98,3 +98,37 @@ test "however that product is written, it needs brackets" {
 test "a unit that makes no sense is refused" {
   expect dimension_of(each("furlong", "m + s", "J/kg K", "")) fails BadUnit { .. }
 }
+
+test "each named unit is the size of its definition" {
+  expect size_of(each("m", "kg", "s", "1")).equals(real.one)
+  for (name, definition) in definitions {
+    // The definitions of these have only three or four figures.
+    tolerance = if name is "au" | "u" | "eV" | "Eh" { 0.002 } else { 0.0 }
+    expect size_of(name).over(size_of(definition)).minus(real.one).abs().to_float() <= tolerance
+  }
+}
+
+test "and those four have the published values" {
+  expect ["au", "u", "eV"].map(name => size_of(name).to_float())
+    == [1.495978707e11, 1.66053906892e-27, 1.602176634e-19]
+  expect size_of("Eh/eV").to_float().to_fixed(9) == "27.211386246"
+}
+
+test "each prefix is its power of ten" {
+  powers = List.filled_by(61, at => at - 30).filter(n => n != 0 and (n.abs() < 3 or n % 3 == 0))
+  for at, prefix in si_prefixes.words().list() {
+    expect size_of("{prefix}m").equals(real.power_of_ten(powers[at]))
+    expect size_of("{prefix}g²").equals(real.power_of_ten(2 * (powers[at] - 3)))
+  }
+
+  expect size_of("\u{b5}s").equals(size_of("μs"))
+}
+
+test "plain °C has no size, but a unit that's per °C has" {
+  expect size_of(each("°C", "degC", "(°C)", "°C^1", "1 °C")) fails BadUnit { .. }
+  expect size_of(each("J/(kg °C)", "1/°C", "°C⁻¹", "°C/m", "°C/mol")).equals(real.one)
+}
+
+test "nor has a unit that's zero, negative, undefined or a sum" {
+  expect size_of(each("0", "-m", "m/0", "m + m")) fails BadUnit { .. }
+}
