@@ -3,6 +3,7 @@
 import ./balance { Flaw }
 import ./dimension { Dimension }
 import ./expression { Equation }
+import ./real { Real }
 
 pub type QuantityId = index of Book.quantities
 pub type AssumptionId = index of Book.assumptions
@@ -13,6 +14,7 @@ pub data Quantity {
   symbol: Text,
   unit: Text,
   dimension: Dimension,
+  unit_size: Real?,  // in SI units. Plain °C has none, so its quantity never has a number.
   meaning: Text,
   value: Text?,  // Only a constant has one.
 }

@@ -171,11 +171,7 @@ fn Parser.power(edit self) -> Expression {
   }
 
   is_negative = @input.eat("⁻")
-  var exponent = ""
-  for raised in @input.eat_chars_while(char => fraction.superscript_digits.has(char)).chars {
-    exponent.add_int(fraction.superscript_digits.find(raised) else panic("it's a raised digit"))
-  }
-
+  exponent = fraction.eat_raised_digits(edit @input)
   if exponent.is_empty() {
     if is_negative { fail @expected("a raised digit") }
     return base

@@ -7,6 +7,7 @@ pub data Undefined {}
 
 pub const pi = compute_pi()
 pub const right_angle = pi.over(whole(2))
+pub const degree = pi.over(whole(180))
 pub const full_turn = pi.plus(pi)
 
 const ln_2 = ln_near_one(whole(2))

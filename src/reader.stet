@@ -86,6 +86,7 @@ fn Reader.add_quantity(edit self, entry: Entry) {
     symbol: symbol.text,
     unit: unit.text,
     dimension: units.dimension_of(unit.text) catch e { fail unit.error(e.message) },
+    unit_size: units.size_of(unit.text) catch units.BadUnit { .. } { none },
     meaning: entry.required("meaning").text,
     value: entry.optional("value"),
   })

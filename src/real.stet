@@ -79,12 +79,15 @@ pub fn Real.times_two_to(self, power: Int) -> Real { checked(@digits, @exponent 
 
 pub fn Real.raised_to(self, power: Int) -> Real {
   if power < 0 { return one.over(@raised_to(-power)) }
-  if power <= 1 {
-    return if power == 0 { one } else { self }
+
+  var total = one, square = copy self, left = power
+  while left > 0 {
+    if left % 2 == 1 { total = total.times(square) }
+    left /= 2
+    if left > 0 { square = square.times(square) }
   }
 
-  rest = @times(self).raised_to(power / 2)
-  if power % 2 == 1 { @times(rest) } else { rest }
+  total
 }
 
 pub fn Real.sqrt(self) -> Real {

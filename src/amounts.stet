@@ -1,0 +1,154 @@
+// Reads a quantity's number as it's typed, such as `72 km/h`, and writes it in the book's unit. In
+// between, every number is in SI units, so no answer depends on anyone's choice of unit.
+import scan { Scanner }
+import unicode
+import ./book { Quantity }
+import ./entries
+import ./expression { Expression }
+import ./figures
+import ./fraction
+import ./functions
+import ./real { Overflow, Real }
+import ./units
+
+pub data Refusal { reason: Text }
+
+const digits = ascii_set("0123456789")
+
+pub fn read(quantity: Quantity, typed: Str) -> Real {
+  number = read_in_si(quantity, entries.standard_spelling(unicode.trim(typed))) catch e {
+    fail match e {
+      Refusal(refusal) => refusal
+      units.BadUnit(bad) => Refusal { reason: bad.message }
+      Overflow(_) => beyond_limits()
+    }
+  }
+
+  size = number.abs().to_float()
+  if not number.is_zero() and not (F64.smallest_normal() <= size <= F64.max_value()) {
+    fail beyond_limits()
+  }
+
+  number
+}
+
+fn beyond_limits() -> Refusal {
+  Refusal { reason: "that's too large or too small, as numbers run from about 10⁻³⁰⁸ to 10³⁰⁸" }
+}
+
+fn read_in_si(quantity: Quantity, text: Str) -> Real {
+  own_size = units.size_of(quantity.unit)
+  var input = scan.new(text)
+  number = read_number(edit input)
+  unit = unicode.trim(text[input.offset()..])
+  if unit.is_empty() { number.times(own_size) } else { number.times(size_of_typed(quantity, unit)) }
+}
+
+fn unreadable() -> Refusal {
+  Refusal { reason: "that isn't a number such as 2.5, 1.5e3, 3 × 10⁸ or 72 km/h" }
+}
+
+fn read_number(edit input: Scanner) -> Real {
+  is_negative = eat_sign(edit input)
+  size = eat_power_of_ten(edit input, [""]) else {
+    leading = read_decimal(edit input)
+    scale = eat_e(edit input) else eat_power_of_ten(edit input, ["×", "x", "*", "·"]) else real.one
+    leading.times(scale)
+  }
+
+  if is_negative { size.negated() } else { size }
+}
+
+// Returns true for a minus.
+fn eat_sign(edit input: Scanner) -> Bool {
+  not input.eat("+") and (input.eat("-") or input.eat("−"))
+}
+
+fn read_decimal(edit input: Scanner) -> Real {
+  start = input.offset()
+  input.skip_while(digits)
+  if input.eat(".") { input.skip_while(digits) }
+  written = input.text_since(start)
+  if written is "" | "." { fail unreadable() }
+  real.from_decimal(written)
+}
+
+// Reads `e-3`, but leaves `eV`.
+fn eat_e(edit input: Scanner) -> Real? {
+  var ahead = input
+  if not (ahead.eat("e") or ahead.eat("E")) { return none }
+  scale = try eat_exponent(edit ahead)
+  input = ahead
+  scale
+}
+
+// Reads one of the signs, and then `10^-3`, `10^(-3)` or `10⁻³`.
+fn eat_power_of_ten(edit input: Scanner, signs: [Str]) -> Real? {
+  var ahead = input
+  if not signs.any(sign => ahead.eat_token(sign)) or not ahead.eat_token("10") { return none }
+
+  scale = try if ahead.eat_token("^") {
+    is_bracketed = ahead.eat_token("(")
+    found = eat_exponent(edit ahead)
+    if is_bracketed and not ahead.eat_token(")") { none } else { found }
+  } else {
+    is_negative = ahead.eat("⁻")
+    ten_to(is_negative, fraction.eat_raised_digits(edit ahead))
+  }
+
+  input = ahead
+  scale
+}
+
+fn eat_exponent(edit input: Scanner) -> Real? {
+  is_negative = eat_sign(edit input)
+  ten_to(is_negative, input.eat_while(digits))
+}
+
+fn ten_to(is_negative: Bool, written: Str) -> Real? {
+  if written.is_empty() { return none }
+  power = written.parse_digits(10) else fail Overflow {}
+  real.power_of_ten(if is_negative { -power } else { power })
+}
+
+fn size_of_typed(quantity: Quantity, typed: Str) -> Real {
+  // `°C` stays as it is, and `°F` or `°K` becomes a name that no unit has.
+  unit = typed.replace("°", "deg")
+  first = unit.char_list()[0]
+  if not (unicode.is_letter(first) or first is '0'..='9' | '(' | '√') { fail unreadable() }
+  if first != '(' and has_stray_number(units.parse(unit).0) { fail unreadable() }
+
+  size = units.size_of(unit)
+  measured = units.dimension_of(unit)
+  if measured != quantity.dimension {
+    needed = quantity.dimension.describe()
+    fail Refusal { reason: "{typed} is {measured.describe()}, but this has to be {needed}" }
+  }
+
+  size
+}
+
+// Nobody who types `1 500 kg`, `1 1/2` or `1 min 30` means them to be multiplied.
+fn has_stray_number(unit: Expression) -> Bool {
+  match unit {
+    :number(written) => written != "1"
+    :product(factors) if factors is [:number("1"), :inverse(below), ..] => below is :number(_)
+    :product(factors) => factors.any(factor => factor is :number(_))
+    else => false
+  }
+}
+
+// Returns text such as "19.81 m/s" or "0.3987 rad (22.84°)".
+pub fn write(quantity: Quantity, number: Real) -> Text {
+  size = quantity.unit_size else panic("a quantity has a number only if its unit has a size")
+  written = figures_in(number, size)
+  match quantity.unit {
+    "1" => written
+    "rad" => "{written} rad ({figures_in(number, functions.degree)}°)"
+    else => "{written} {quantity.unit}"
+  }
+}
+
+pub fn figures_in(number: Real, unit_size: Real) -> Text {
+  figures.write(number.over(unit_size)) catch Overflow {} { "too extreme to write" }
+}
