@@ -7,6 +7,7 @@ quantity: mass
   symbol: m
   unit: kg
   meaning: How much matter the body has, which is how hard it is to speed up.
+  least: 0
 
 quantity: height
   symbol: h
@@ -17,21 +18,25 @@ quantity: time
   symbol: t
   unit: s
   meaning: How long the motion lasts.
+  least: 0
 
 quantity: speed
   symbol: v
   unit: m/s
   meaning: How fast the body is moving at the end.
+  least: 0
 
 quantity: initial speed
   symbol: u
   unit: m/s
   meaning: How fast the body is moving at the start.
+  least: 0
 
 quantity: distance
   symbol: s
   unit: m
   meaning: How far the body travels along its path.
+  least: 0
 
 quantity: acceleration
   symbol: a
@@ -47,26 +52,32 @@ quantity: weight
   symbol: W
   unit: N
   meaning: The pull of gravity on the body.
+  least: 0
 
 quantity: normal force
   symbol: N
   unit: N
   meaning: The push of a surface on the body, at right angles to that surface.
+  least: 0
 
 quantity: friction force
   symbol: f
   unit: N
   meaning: The force with which a surface resists sliding.
+  least: 0
 
 quantity: friction coefficient
   symbol: μ
   unit: 1
   meaning: How rough two surfaces are as they slide over each other.
+  least: 0
 
 quantity: slope angle
   symbol: θ
   unit: rad
   meaning: The angle between a slope and the horizontal.
+  least: 0
+  greatest: 90°
 
 quantity: work
   symbol: W
@@ -77,6 +88,7 @@ quantity: kinetic energy
   symbol: K
   unit: J
   meaning: The energy of the body's motion at the end.
+  least: 0
 
 quantity: potential energy
   symbol: U
@@ -92,6 +104,7 @@ quantity: momentum
   symbol: p
   unit: kg m/s
   meaning: How much motion the body has at the end.
+  least: 0
 
 quantity: impulse
   symbol: J
@@ -102,31 +115,37 @@ quantity: radius
   symbol: r
   unit: m
   meaning: The distance from the body to the centre of its circle.
+  least: 0
 
 quantity: period
   symbol: T
   unit: s
   meaning: The time for one full turn, swing or vibration.
+  least: 0
 
 quantity: frequency
   symbol: f
   unit: Hz
   meaning: How many turns, swings or vibrations there are in a second.
+  least: 0
 
 quantity: angular frequency
   symbol: ω
   unit: rad/s
   meaning: The frequency, counted in radians and not in turns.
+  least: 0
 
 quantity: pendulum length
   symbol: L
   unit: m
   meaning: The distance from a pendulum's pivot to its bob.
+  least: 0
 
 quantity: spring constant
   symbol: k
   unit: N/m
   meaning: How stiff a spring is.
+  least: 0
 
 quantity: stretch
   symbol: x
@@ -137,6 +156,7 @@ quantity: spring energy
   symbol: E
   unit: J
   meaning: The energy that is stored in a stretched spring.
+  least: 0
 
 quantity: tension
   symbol: T
@@ -147,58 +167,69 @@ quantity: wave speed
   symbol: c
   unit: m/s
   meaning: How fast the crests of a wave travel.
+  least: 0
 
 quantity: wavelength
   symbol: λ
   unit: m
   meaning: The distance from one crest of a wave to the next.
+  least: 0
 
 quantity: mass per length
   symbol: μ
   unit: kg/m
   meaning: The mass of each metre of a string.
+  least: 0
 
 quantity: pressure
   symbol: p
   unit: Pa
   meaning: The force of a liquid on each square metre, above that of the air.
+  least: 0
 
 quantity: liquid density
   symbol: ρ
   unit: kg/m³
   meaning: The mass of each cubic metre of a liquid.
+  least: 0
 
 quantity: depth
   symbol: h
   unit: m
   meaning: How far a point is below the surface of a liquid.
+  least: 0
 
 quantity: displaced volume
   symbol: V
   unit: m³
   meaning: The volume of liquid that the body pushes aside.
+  least: 0
 
 quantity: buoyant force
   symbol: B
   unit: N
   meaning: The upward push of a liquid on the body.
+  least: 0
 
 quantity: central mass
   symbol: M
   unit: kg
   meaning: The mass of the planet or star that the body orbits.
+  least: 0
 
 quantity: gravity
   symbol: g
   unit: m/s²
   meaning: The acceleration of a body that falls freely near the Earth's surface.
   value: 9.81
+  least: 0
 
 quantity: gravitational constant
   symbol: G
   unit: N m²/kg²
   meaning: How strongly any two masses attract each other.
   value: 6.674 × 10⁻¹¹
+  least: 0
 
 # Assumptions
 

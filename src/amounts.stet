@@ -15,6 +15,21 @@ pub data Refusal { reason: Text }
 
 const digits = ascii_set("0123456789")
 
+pub fn read_in_range(quantity: Quantity, typed: Str) -> Real {
+  claim if succeeds { quantity.range.has(result) }
+
+  number = read(quantity, typed)
+  check_range(quantity, number)
+  number
+}
+
+pub fn check_range(quantity: Quantity, number: Real) {
+  if quantity.range.has(number) { return }
+  fail Refusal {
+    reason: "{write(quantity, number)} is out of range, as it has to be {write_range(quantity)}",
+  }
+}
+
 pub fn read(quantity: Quantity, typed: Str) -> Real {
   number = read_in_si(quantity, entries.standard_spelling(unicode.trim(typed))) catch e {
     fail match e {
@@ -146,6 +161,15 @@ pub fn write(quantity: Quantity, number: Real) -> Text {
     "1" => written
     "rad" => "{written} rad ({figures_in(number, functions.degree)}°)"
     else => "{written} {quantity.unit}"
+  }
+}
+
+pub fn write_range(quantity: Quantity) -> Text {
+  match (quantity.range.least, quantity.range.greatest) {
+    (some(least), some(greatest)) => "from {write(quantity, least)} to {write(quantity, greatest)}"
+    (some(least), none) => "at least {write(quantity, least)}"
+    (none, some(greatest)) => "at most {write(quantity, greatest)}"
+    (none, none) => "any number"
   }
 }
 

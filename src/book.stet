@@ -3,6 +3,7 @@
 import ./balance { Flaw }
 import ./dimension { Dimension }
 import ./expression { Equation }
+import ./range { Range }
 import ./real { Real }
 
 pub type QuantityId = index of Book.quantities
@@ -16,7 +17,9 @@ pub data Quantity {
   dimension: Dimension,
   unit_size: Real?,  // in SI units. Plain °C has none, so its quantity never has a number.
   meaning: Text,
-  value: Text?,  // Only a constant has one.
+  value: Text?,          // Only a constant has one.
+  number: Real? = none,  // Its value in SI units, if that's a number.
+  range: Range = Range {},
 }
 
 pub data Assumption { name: Text, meaning: Text }

@@ -6,7 +6,7 @@ pub data BookError { line: Int, message: Text }
 
 pub table Kind | fields: Str {
   title        | ""
-  quantity     | "symbol unit meaning value"
+  quantity     | "symbol unit meaning value least greatest"
   assumption   | "meaning conflicts"
   formula      | "equation where assumes unless note"
 }

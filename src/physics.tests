@@ -1,5 +1,6 @@
 // Checks the built-in book against what's measured in simulated situations.
 import math { pi }
+import ./amounts
 import ./book { Book, Formula }
 import ./expression { Equation, Expression, Function }
 import ./sample
@@ -90,6 +91,16 @@ fn trusted(book: Book) -> List<Formula> { book.formulas.filter(formula => formul
 test "each built-in formula that isn't flagged is true wherever the book allows it" {
   (book, all) = (sample.load(), situations.all())
   expect trusted(book).filter_map(formula => refutation(book, formula, all)) == []
+}
+
+test "and all that's measured there is in its quantity's range" {
+  book = sample.load()
+  for situation in situations.all() {
+    for name, reading in situation.readings {
+      quantity = book.quantities[worlds.quantity(book, name)]
+      expect quantity.range.has(amounts.read(quantity, "{reading}"))
+    }
+  }
 }
 
 // Everything that one slip makes of an expression. A number or a letter is doubled, a minus or a

@@ -1,5 +1,6 @@
 // Makes a Book from its text. README.md describes the format.
 import unicode
+import ./amounts
 import ./balance
 import ./book { Assumption, AssumptionId, Book, Formula, Quantity, QuantityId }
 import ./dimension { Dimension }
@@ -9,6 +10,7 @@ import ./reading {
   are_called, follows_entries, gives_meaning, has_conflicts_of, has_no_repeats, is_about, is_called,
   is_meant, is_only_one_written, is_read_from, is_recorded, is_well_read, matches_its_equation,
 }
+import ./real { Real }
 import ./units
 
 type Reader {
@@ -77,11 +79,20 @@ pub fn read_book(text: Str) -> Book {
 
 fn Reader.add_quantity(edit self, entry: Entry) {
   key = new_key(@quantity_names, entry.name)
+  quantity = read_quantity(entry)
+  @book.quantities.push(quantity)
+
+  id = QuantityId.at(@book.quantities, @book.quantities.size - 1)
+  @quantity_names[key] = id
+  @symbols.get_or_insert(quantity.symbol, []).push(id)
+}
+
+fn read_quantity(entry: Entry) -> Quantity {
   symbol = entry.required("symbol")
   if not expression.is_symbol(symbol.text) { fail symbol.error("{symbol.text} can't be a symbol") }
 
   unit = entry.required("unit")
-  @book.quantities.push(Quantity {
+  var quantity = Quantity {
     name: entry.name.text,
     symbol: symbol.text,
     unit: unit.text,
@@ -89,11 +100,26 @@ fn Reader.add_quantity(edit self, entry: Entry) {
     unit_size: units.size_of(unit.text) catch units.BadUnit { .. } { none },
     meaning: entry.required("meaning").text,
     value: entry.optional("value"),
-  })
+  }
 
-  id = QuantityId.at(@book.quantities, @book.quantities.size - 1)
-  @quantity_names[key] = id
-  @symbols.get_or_insert(symbol.text, []).push(id)
+  // The least is set first, so a greatest that's below it is out of range.
+  quantity.range.least = read_bound(quantity, entry, "least")
+  quantity.range.greatest = read_bound(quantity, entry, "greatest")
+  quantity.number = read_value(quantity, entry)
+  quantity
+}
+
+fn read_bound(quantity: Quantity, entry: Entry, key: Str) -> Real? {
+  field = try entry.fields.get(key)
+  amounts.read_in_range(quantity, field.text) catch e { fail field.error(e.reason) }
+}
+
+// A value needn't be a number, as in `value: about 340`.
+fn read_value(quantity: Quantity, entry: Entry) -> Real? {
+  field = try entry.fields.get("value")
+  number = amounts.read(quantity, field.text) catch _ { return none }
+  amounts.check_range(quantity, number) catch e { fail field.error(e.reason) }
+  number
 }
 
 fn Reader.add_assumption(edit self, entry: Entry) {

@@ -188,6 +188,51 @@ test "so is any other mistake" {
   }
 }
 
+// What's added begins on line 25.
+const length = "quantity: length\nsymbol: x\nunit: cm\nmeaning: -\n"
+
+fn read_length(lines: Str) -> Quantity {
+  read_book("{length}{lines}\nformula: F\nequation: x = 0").quantities[0]
+}
+
+test "a range has either end or both, in any unit, and its ends are in it" {
+  for (lines, allowed) in [
+    ("", "-1 0 10 30 31"),
+    ("least: 10", "10 30 31"),
+    ("greatest: 0.3 m", "-1 0 10 30"),
+    ("greatest: 300 mm\nleast: 0", "0 10 30"),
+    ("least: 0.1 m\ngreatest: 10", "10"),
+  ] {
+    quantity = read_length(lines)
+    accepted = "-1 0 10 30 31".words().filter(typed => {
+      _ = amounts.read_in_range(quantity, typed) catch _ { return false }
+      true
+    })
+
+    expect accepted.join(" ") == allowed
+  }
+}
+
+test "a bad range is refused, with its line" {
+  for (lines, expected) in [
+    ("least: low", "25: that isn't a number such as 2.5, 1.5e3, 3 × 10⁸ or 72 km/h"),
+    ("least: 0\ngreatest: 5 s", "26: s is time, but this has to be length"),
+    ("least: 1 m\ngreatest: 5", "26: 5 cm is out of range, as it has to be at least 100 cm"),
+    ("value: 7\ngreatest: 5", "25: 7 cm is out of range, as it has to be at most 5 cm"),
+  ] {
+    expect complaint(length + lines) == expected
+  }
+}
+
+test "a constant's value needn't be a number, and a unit needn't have a size" {
+  expect read_length("value: 2.5e2").number?.to_float() == 2.5
+  odd = read_length("value: " + each("about 3", "1e999", "3 kg", "1/137"))
+  expect odd.value is not none and odd.number is none
+
+  text = length.replace("cm", each("°C", "0", "m/0")) + "value: 20\nformula: F\nequation: x = 0"
+  expect read_book(text).quantities[0].number is none
+}
+
 test "a damaged book is read or refused" (position: u16, byte: u8?) {
   var bytes = concat([names, "\nformula: F\nequation: f² = (2 / T)^2\nwhere: T = period"])
   at = position % bytes.size

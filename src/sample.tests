@@ -1,3 +1,4 @@
+import ./amounts
 import ./situations
 import ./worlds
 
@@ -25,4 +26,13 @@ test "whatever a chain may assume at once is true of some real situation" {
   real = situations.all().map(situation => Set.of(situation.holding))
   expect allowed.filter(names => not real.any(holding => names.all(name => holding.has(name))))
     == []
+}
+
+test "only nine quantities may be negative, and only the slope angle has a greatest value" {
+  all = load().quantities
+  expect all.filter(one => one.range.least is none).map(one => one.name).join(", ")
+    == "height, acceleration, net force, work, potential energy, power, impulse, stretch, tension"
+  expect all.all(one => one.range.least?.is_zero() != false)
+  expect all.filter(one => one.range.greatest is not none).map(one => amounts.write_range(one))
+    == ["from 0 rad (0°) to 1.571 rad (90°)"]
 }
