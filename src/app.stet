@@ -1,5 +1,8 @@
 // The state of the interface, and what the student can do to it. It knows nothing about the screen.
+import unicode
+import ./amounts
 import ./book { AssumptionId, Book, FormulaId, QuantityId }
+import ./numbers { Numbers, are_all_picked }
 import ./page { Page, Topic }
 import ./pages
 import ./problem { Problem }
@@ -28,53 +31,68 @@ data Visit { topic: Topic, return_to: Bookmark?, routes_seen: List<FormulaId> = 
 // What she has typed to find something, and the match that's selected.
 pub data Query { typed: Text = "", selected: Size = 0 }
 
+// The number that she's typing, and why it was refused, if it was.
+pub data Prompt { quantity: QuantityId, typed: Text = "", refusal: Text = "" }
+
 pub type App {
   pub readonly problem: Problem,
+  pub readonly numbers: Numbers,
   pub pane: Pane = :quantities,
   pub cursors: [Size; 3] = [0; 3],  // The selected row of each pane.
   pub notice: Text = "",            // It's shown until the next key.
   pub query: Query? = none,
+  pub prompt: Prompt? = none,
   pub shows_help: Bool = false,
   wants_whole_book: Bool = false,
   trail: List<Visit> = [],
   pub readonly page: Frozen<Page>? = none,  // The last visit's. It's none on the home screen.
   pub place: Place = Place {},
 }
-  // The open page never goes stale, so it can't show a chain from picks that she has dropped.
+  // The open page never goes stale, so it can't show a chain from picks that she has dropped, or an
+  // answer from numbers that she has changed.
   claim every method {
-    if is_fresh(old @page, old @problem, old @trail) { is_fresh(@page, @problem, @trail) }
+    if is_fresh(old @page, old @problem, old @numbers, old @trail) {
+      is_fresh(@page, @problem, @numbers, @trail)
+    }
   }
   // Only a page that still has a chain leaves out formulas, so "No chain leads to" is about them
   // all.
   claim every method {
-    if is_fresh(old @page, old @problem, old @trail)
+    if is_fresh(old @page, old @problem, old @numbers, old @trail)
         and skips_only_for_chains(old @problem, old @trail) {
       skips_only_for_chains(@problem, @trail)
     }
   }
+  // A quantity that she has dropped has no number.
+  claim every method {
+    if are_all_picked(old @numbers, old @problem) { are_all_picked(@numbers, @problem) }
+  }
 
 spec fn skips_only_for_chains(problem: Problem, trail: [Visit]) -> Bool {
   every visit in trail {
-    visit.routes_seen.is_empty()
-      or if pages.write(problem, visit.topic, visit.routes_seen) returns written {
+    visit.routes_seen.is_empty() or every given: Numbers {
+      if pages.write(problem, given, visit.topic, visit.routes_seen) returns written {
         written.chain_end is not none
       }
+    }
   }
 }
 
-spec fn is_fresh(page: Frozen<Page>?, problem: Problem, trail: [Visit]) -> Bool {
+spec fn is_fresh(page: Frozen<Page>?, problem: Problem, given: Numbers, trail: [Visit]) -> Bool {
   visit = trail.last() else return page is none
   page is some(open)
-    and if pages.write(problem, visit.topic, visit.routes_seen) returns written {
+    and if pages.write(problem, given, visit.topic, visit.routes_seen) returns written {
       open.value == written
     }
 }
 
 pub fn App.new(take book: Book) -> App {
   proved require is_well_read(book)
-  claim is_fresh(result.page, result.problem, result.trail) and result.trail.is_empty()
+  claim is_fresh(result.page, result.problem, result.numbers, result.trail)
+  claim result.trail.is_empty() and are_all_picked(result.numbers, result.problem)
 
-  App { problem: Problem.new(Frozen.of(book)) }
+  problem = Problem.new(Frozen.of(book))
+  App { numbers: numbers.from_book(problem), problem }
 }
 
 // There's nothing to narrow the book by until she has picked something.
@@ -152,10 +170,10 @@ pub fn App.go_home(edit self) {
   @write_page()
 }
 
-// A page depends on her picks, so it's written again whenever they may have changed.
+// A page depends on her picks and numbers, so it's written again whenever they may have changed.
 fn App.write_page(edit self) {
-  @page =
-    @trail.last().map(visit => Frozen.of(pages.write(@problem, visit.topic, visit.routes_seen)))
+  @page = @trail.last()
+    .map(visit => Frozen.of(pages.write(@problem, @numbers, visit.topic, visit.routes_seen)))
 }
 
 // Returns none on the home screen, whose lists have cursors of their own.
@@ -185,7 +203,10 @@ pub fn App.toggle_selected(edit self) {
   topic = @selected() else return
   bookmark = @bookmark()
   match topic {
-    :quantity(id) => @problem.toggle_quantity(id)
+    :quantity(id) => {
+      @problem.toggle_quantity(id)
+      numbers.forget_typed(edit @numbers, @problem, id)
+    }
     :assumption(id) => {
       dropped = wording.assumption_names(@problem.book.value, @problem.rivals(id))
       @problem.toggle_assumption(id)
@@ -200,8 +221,39 @@ pub fn App.toggle_selected(edit self) {
   @return_to(bookmark)
 }
 
+pub fn App.ask_for_number(edit self) {
+  if @selected() is some(:quantity(id)) { @prompt = Prompt { quantity: id } }
+}
+
+// Keeps the number in the prompt and picks its quantity, or else leaves the prompt open with the
+// reason.
+pub fn App.enter_number(edit self) {
+  Prompt { quantity: id, typed, .. } = @prompt else return
+  bookmark = @bookmark()
+  if unicode.trim(typed).is_empty() {
+    numbers.forget_typed(edit @numbers, @problem, id)
+  } else {
+    @numbers[id] = amounts.read_in_range(@problem.book.quantities[id], typed) catch e {
+      @prompt = Prompt { quantity: id, typed, refusal: e.reason }
+      return
+    }
+  }
+
+  // Only a new pick starts the chains again.
+  if @numbers.has(id) and not @problem.known.has(id) {
+    @problem.toggle_quantity(id)
+    @after_picking()
+  } else {
+    @write_page()
+  }
+
+  @prompt = none
+  @return_to(bookmark)
+}
+
 pub fn App.clear_picks(edit self) {
   @problem = Problem.new(@problem.book)
+  @numbers = numbers.from_book(@problem)
   @after_picking()
 }
 

@@ -5,7 +5,7 @@ import ./functions
 import ./real { Real, one, whole, zero }
 
 // Each letter's number, in SI units.
-pub type Numbers = Map<Text, Real>
+pub type Letters = Map<Text, Real>
 
 // What's left of an expression when all its letters but one have numbers. Every Term inside another
 // has the unknown in it.
@@ -18,28 +18,28 @@ pub type Term =
   | power_of_negative(Real, Term)  // It has a value only where the exponent is whole.
   | call(Function, Term)
 
-// `numbers` has to have every letter in the expression.
-pub fn value(expression: Expression, numbers: Numbers) -> Real {
-  :known(number) = reduce(expression, numbers) else panic("every letter has a number")
+// `letters` has to have every letter in the expression.
+pub fn value(expression: Expression, letters: Letters) -> Real {
+  :known(number) = reduce(expression, letters) else panic("every letter has a number")
   number
 }
 
 // Returns the left side minus the right. The unknown is the letter that has no number.
-pub fn difference(equation: Equation, numbers: Numbers) -> Term {
-  sum_of([reduce(equation.left, numbers), negative_of(reduce(equation.right, numbers))])
+pub fn difference(equation: Equation, letters: Letters) -> Term {
+  sum_of([reduce(equation.left, letters), negative_of(reduce(equation.right, letters))])
 }
 
-fn reduce(expression: Expression, numbers: Numbers) -> Term {
+fn reduce(expression: Expression, letters: Letters) -> Term {
   match expression {
     :number(digits) => :known(real.from_decimal(digits))
     :pi => :known(functions.pi)
-    :symbol(letter) => if numbers.get(letter) is some(number) { :known(number) } else { :unknown }
-    :negated(inner) => negative_of(reduce(inner, numbers))
-    :inverse(inner) => power_of(reduce(inner, numbers), :known(whole(-1)))
-    :sum(terms) => sum_of(terms.map(term => reduce(term, numbers)))
-    :product(factors) => product_of(factors.map(factor => reduce(factor, numbers)))
-    :power(base, exponent) => power_of(reduce(base, numbers), reduce(exponent, numbers))
-    :call(function, argument) => match reduce(argument, numbers) {
+    :symbol(letter) => if letters.get(letter) is some(number) { :known(number) } else { :unknown }
+    :negated(inner) => negative_of(reduce(inner, letters))
+    :inverse(inner) => power_of(reduce(inner, letters), :known(whole(-1)))
+    :sum(terms) => sum_of(terms.map(term => reduce(term, letters)))
+    :product(factors) => product_of(factors.map(factor => reduce(factor, letters)))
+    :power(base, exponent) => power_of(reduce(base, letters), reduce(exponent, letters))
+    :call(function, argument) => match reduce(argument, letters) {
       :known(number) => :known(functions.apply(function, number))
       varying => :call(function, varying)
     }
@@ -113,8 +113,8 @@ test "a letter's number can be put in first or last" {
   )
 
   equation = expression.parse_equation(text)
-  numbers: Numbers = Map.of_pairs([("y", zero), ("a", zero)])
-  expect difference(equation, numbers).at(whole(3))?.negated().to_float() == expected
+  letters: Letters = Map.of_pairs([("y", zero), ("a", zero)])
+  expect difference(equation, letters).at(whole(3))?.negated().to_float() == expected
   expect value(equation.right, Map.of_pairs([("x", whole(3)), ("a", zero)])).to_float() == expected
 }
 

@@ -1,9 +1,12 @@
 // The home screen: what she has and assumes on the left, and the formulas that fit on the right.
+import unicode
 import extra/term_ui as ui
 import extra/tui { Run, Style }
+import ./amounts
 import ./app { App, Pane, Query }
 import ./book { Formula }
 import ./finder
+import ./numbers { Numbers }
 import ./page { Topic }
 import ./problem { Problem }
 import ./shortlist { Standing }
@@ -78,16 +81,22 @@ fn formulas_title(app: App) -> Text {
 fn pane_list(edit app: App, pane: Pane) {
   rows = app.rows(pane)
   if rows.is_empty() { ui.label("Nothing fits.", style: faint) }
-  app.cursors[Int(pane)] =
-    ui.list(pane.name, rows.size, app.cursors[Int(pane)], at => draw_row(app.problem, rows[at]))
+  ui.with_size((columns, _) => {
+    app.cursors[Int(pane)] = ui.list(pane.name, rows.size, app.cursors[Int(pane)], at => {
+      draw_row(app.problem, app.numbers, rows[at], columns - 1)  // The scroll bar has the last.
+    })
+  })
+
   if ui.has_focus(pane.name) { app.pane = pane }
 }
 
-fn draw_row(problem: Problem, topic: Topic) {
+fn draw_row(problem: Problem, given: Numbers, topic: Topic, columns: Int) {
   match topic {
     :quantity(id) => {
       quantity = problem.book.quantities[id]
-      draw_choice("{quantity.symbol.pad_end(2)} {quantity.name}", problem.known.has(id))
+      title = "{quantity.symbol.pad_end(2)} {quantity.name}"
+      number = given.get(id) else return draw_choice(title, problem.known.has(id))
+      draw_numbered(title, amounts.write(quantity, number), columns)
     }
     :assumption(id) if problem.rules_out(id) =>
       ui.label("[-] {problem.book.assumptions[id].name}", style: faint)
@@ -98,6 +107,14 @@ fn draw_row(problem: Problem, topic: Topic) {
 
 fn draw_choice(title: Str, is_picked: Bool) {
   if is_picked { ui.label("[x] {title}", style: picked) } else { ui.label("[ ] {title}") }
+}
+
+// A number that doesn't fit goes below the name, since one that's cut short could be misread.
+fn draw_numbered(title: Str, amount: Str, columns: Int) {
+  whole = "[x] {title} = {amount}"
+  if unicode.display_width(whole) <= columns { return ui.label(whole, style: picked) }
+  draw_choice(title, true)
+  ui.text("  = {amount}", style: picked)
 }
 
 fn draw_formula(problem: Problem, formula: Formula) {

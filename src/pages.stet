@@ -1,6 +1,7 @@
 // Writes the page for a quantity, an assumption or a formula. Every symbol and name is a link.
 import ./book { AssumptionId, Book, Formula, FormulaId, QuantityId }
 import ./chain { Step }
+import ./numbers { Numbers }
 import ./page { Page, Span, Tone, Topic }
 import ./problem { Problem }
 import ./search { Goal, Outcome }
@@ -10,7 +11,12 @@ import ./shown {
 import ./wording
 
 // `routes_seen` has the last formula of each chain that she has already been shown on this page.
-pub fn write(problem: Problem, topic: Topic, routes_seen: [FormulaId] = []) -> Page {
+pub fn write(
+  problem: Problem,
+  given: Numbers,
+  topic: Topic,
+  routes_seen: [FormulaId] = [],
+) -> Page {
   // A quantity's page reports what the search found, so the search's claims hold of what she reads.
   claim if topic is :quantity(wanted) {
     if search.find_chain(problem, Goal { wanted, skipped: routes_seen }) returns outcome {
@@ -19,13 +25,13 @@ pub fn write(problem: Problem, topic: Topic, routes_seen: [FormulaId] = []) -> P
   }
 
   match topic {
-    :quantity(id) => quantity_page(problem, Goal { wanted: id, skipped: routes_seen })
+    :quantity(id) => quantity_page(problem, given, Goal { wanted: id, skipped: routes_seen })
     :assumption(id) => assumption_page(problem, id)
     :formula(id) => formula_page(problem, problem.book.formulas[id])
   }
 }
 
-fn quantity_page(problem: Problem, goal: Goal) -> Page {
+fn quantity_page(problem: Problem, given: Numbers, goal: Goal) -> Page {
   claim if search.find_chain(problem, goal) returns outcome {
     has_report(problem, goal, result, outcome)
   }
@@ -37,6 +43,9 @@ fn quantity_page(problem: Problem, goal: Goal) -> Page {
   page.add_text(quantity.meaning)
   page.add_text("Unit: {wording.unit(quantity)} ({quantity.dimension.describe()})")
   if quantity.value is some(value) { page.add_text("Value: {value}") }
+  if wording.own_number(quantity, given.get(id)) is some(own) {
+    page.add_text("Your number: {own}")
+  }
 
   var namesakes = List<Span>()
   for other: QuantityId, one in book.quantities {

@@ -9,11 +9,12 @@ fn Page.written(self) -> List<Text> {
 
 fn about_formula(problem: Problem, name: Str) -> Page {
   id = problem.book.formula_ids().first_where(id => problem.book.formulas[id].name == name)
-  write(problem, :formula(id else panic("no formula is {name}")))
+  write(problem, numbers.from_book(problem), :formula(id else panic("no formula is {name}")))
 }
 
 fn about_quantity(problem: Problem, name: Str) -> List<Text> {
-  write(problem, :quantity(quantity(problem.book.value, name))).written()
+  write(problem, numbers.from_book(problem), :quantity(quantity(problem.book.value, name)))
+    .written()
 }
 
 test "a quantity's page has its meaning, its unit and its own appearances" {
@@ -81,9 +82,17 @@ test "a formula's page says what rules it out, whether or not she assumes that" 
 
 test "an assumption's page has its conflicts, whichever side declared them" {
   problem = mechanics([])
-  lines = write(problem, :assumption(assumption(problem.book.value, "wave on a string"))).written()
+  lines = write(
+    problem,
+    numbers.from_book(problem),
+    :assumption(assumption(problem.book.value, "wave on a string")),
+  ).written()
   expect lines[2] == "It conflicts with [small pendulum] and [mass on a spring]."
-  expect write(problem, :assumption(assumption(problem.book.value, "small pendulum")))
+  expect write(
+    problem,
+    numbers.from_book(problem),
+    :assumption(assumption(problem.book.value, "small pendulum")),
+  )
     .written()[2]
     .contains("[wave on a string]")
 }
@@ -115,7 +124,7 @@ fn Page.chain(self) -> List<Text> {
 }
 
 fn chain_to(problem: Problem, name: Str) -> List<Text> {
-  write(problem, :quantity(quantity(problem.book.value, name))).chain()
+  write(problem, numbers.from_book(problem), :quantity(quantity(problem.book.value, name))).chain()
 }
 
 test "a distance from rest, and the normal force on a slope" {
@@ -130,7 +139,7 @@ fn chains_to(problem: Problem, name: Str) -> List<List<Text>> {
   topic = Topic.quantity(quantity(problem.book.value, name))
   var seen = List<FormulaId>(), chains = List<List<Text>>()
   loop {
-    shown = write(problem, topic, seen)
+    shown = write(problem, numbers.from_book(problem), topic, seen)
     seen.push(shown.chain_end else return chains)
     chains.push(shown.chain())
   }

@@ -5,6 +5,8 @@ import ./app { App }
 import ./book { Book }
 import ./help
 import ./home
+import ./number_box
+import ./numbers { Numbers }
 import ./page { Topic }
 import ./page_view
 import ./wording
@@ -27,12 +29,13 @@ pub fn show(edit app: App) {
     if not app.notice.is_empty() {
       ui.text(app.notice, style: Style { color: :yellow, bold: true })
     } else if app.selected() is some(topic) {
-      ui.text(summary(app.problem.book.value, topic))
+      ui.text(summary(app.problem.book.value, app.numbers, topic))
     }
   })
 
   handle_keys(edit app)
   ui.key_help()
+  number_box.show(edit app)
   if app.shows_help and help.show() { app.shows_help = false }
 }
 
@@ -40,6 +43,13 @@ fn handle_keys(edit app: App) {
   selected = app.selected()
   can_pick = selected is some(:quantity(_) | :assumption(_))
   if can_pick and ui.is_pressed(:char(' '), help: "pick") { app.toggle_selected() }
+
+  // A page's keys already fill 80 columns.
+  hint = if app.page is none { "number" } else { "" }
+  if selected is some(:quantity(_)) and ui.is_pressed(:char('='), help: hint) {
+    app.ask_for_number()
+  }
+
   if selected is not none and ui.is_pressed(:enter, help: "open") { app.open_selected() }
   if app.can_change_chain() and ui.is_pressed(:char('n'), help: "next chain") { app.next_chain() }
   if app.page is not none {
@@ -61,9 +71,9 @@ fn title_bar(book: Book) {
   })
 }
 
-fn summary(book: Book, topic: Topic) -> Text {
+fn summary(book: Book, given: Numbers, topic: Topic) -> Text {
   match topic {
-    :quantity(id) => wording.definition(book.quantities[id])
+    :quantity(id) => wording.definition(book.quantities[id], given.get(id))
     :assumption(id) => book.assumptions[id].meaning
     :formula(id) => {
       formula = book.formulas[id]

@@ -189,7 +189,7 @@ test "a formula's letters are explained by what they mean there" {
   book = sample.load()
   for (name, legend) in [("Hooke's law", "T is tension, "), ("Pendulum", "T is period, ")] {
     id = book.formula_ids().first_where(id => book.formulas[id].name == name) else panic("{name}")
-    expect summary(book, :formula(id)).starts_with("{name}: {legend}")
+    expect summary(book, Map(), :formula(id)).starts_with("{name}: {legend}")
   }
 }
 

@@ -1,6 +1,8 @@
 // The phrases that both the home screen and the pages use.
+import ./amounts
 import ./book { AssumptionId, Book, Formula, Quantity, QuantityId }
 import ./problem { Problem }
+import ./real { Real }
 import ./shortlist
 
 // Says what a formula would do for her, or what stands in the way.
@@ -40,8 +42,15 @@ pub fn unit(quantity: Quantity) -> Text {
   if quantity.unit == "1" { "no unit" } else { quantity.unit }
 }
 
+// Writes a quantity's number, unless that's just what the book says.
+pub fn own_number(quantity: Quantity, given: Real?) -> Text? {
+  number = try given
+  if quantity.number?.equals(number) == true { none } else { amounts.write(quantity, number) }
+}
+
 // Returns text such as "v is speed (m/s). How fast the body is moving."
-pub fn definition(quantity: Quantity) -> Text {
+pub fn definition(quantity: Quantity, given: Real?) -> Text {
   value = if quantity.value is some(number) { "{number} " } else { "" }
-  "{quantity.symbol} is {quantity.name} ({value}{unit(quantity)}). {quantity.meaning}"
+  amount = own_number(quantity, given) else "{value}{unit(quantity)}"
+  "{quantity.symbol} is {quantity.name} ({amount}). {quantity.meaning}"
 }

@@ -52,5 +52,6 @@ test "a quantity that cancels is never offered as the answer" {
 test "a definition has the unit, and a constant's value" {
   book = mechanics([]).book
   gravity = book.quantities[worlds.quantity(book.value, "gravity")]
-  expect definition(gravity).starts_with("g is gravity (9.81 m/s²). The acceleration")
+  expect definition(gravity, gravity.number)
+    .starts_with("g is gravity (9.81 m/s²). The acceleration")
 }
