@@ -45,7 +45,6 @@ pub fn power(base: Real, exponent: Real) -> Real {
     return zero
   }
 
-  if exponent.to_int() is some(count) { return base.raised_to(count) }
   if base.sign() > 0 { return positive_power(base, exponent) }
   if not exponent.is_whole() { fail Undefined {} }
   size = positive_power(base.abs(), exponent)
@@ -53,6 +52,8 @@ pub fn power(base: Real, exponent: Real) -> Real {
 }
 
 pub fn positive_power(base: Real, exponent: Real) -> Real {
+  if exponent.to_int() is some(count) { return base.raised_to(count) }
+
   // A square root is far quicker than a logarithm.
   if exponent.times_two_to(1).to_int() is some(halves) { return base.sqrt().raised_to(halves) }
   exp(ln(base).times(exponent))

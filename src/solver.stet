@@ -1,0 +1,202 @@
+// Finds every value of an equation's unknown that fits, by undoing its operations from the outside
+// in. Nothing is searched for, so no value can be passed over.
+import ./evaluation { Letters, Term }
+import ./expression { Equation, Function }
+import ./functions { Undefined, full_turn, pi, right_angle }
+import ./range { Range }
+import ./real { Overflow, Real, one, whole, zero }
+import ./spans
+
+pub const max_values = 8
+
+// On the way to the unknown, a few candidates may yet turn out to be just out of range.
+const max_candidates = 8 * max_values
+
+pub type Solution =
+  | values(List<Real>)  // from the smallest up. There are none if no value fits.
+  | unsettled           // A whole stretch of values fits.
+  | too_hard            // Or there are more than `max_values`.
+
+type TooHard {}
+
+// The equation holds wherever it's defined, as `0 t = 0` does.
+type AlwaysHolds {}
+
+// The unknown is the one letter that has no number.
+pub fn solve(equation: Equation, letters: Letters, range: Range) -> Solution {
+  claim if result is :values(found) {
+    found.size <= max_values and every value in found { range.has(value) }
+  }
+
+  term = evaluation.difference(equation, letters) catch e {
+    return match e {
+      Undefined(_) => :values([])
+      Overflow(_) => :too_hard
+    }
+  }
+
+  found = zeros(term, range) catch e {
+    return match e {
+      AlwaysHolds(_) => :unsettled
+      TooHard(_) | Overflow(_) => :too_hard
+    }
+  }
+
+  allowed = found.filter(value => range.has(value))
+  if allowed.size > max_values { :too_hard } else { :values(allowed) }
+}
+
+// Fails with AlwaysHolds only if that leaves a whole stretch of values in range.
+fn zeros(term: Term, range: Range) -> List<Real> {
+  sources(term, [zero], range) catch AlwaysHolds {} {
+    ends = [range.least, range.greatest, zero].filter_map(end => end)
+    if is_defined_between(term, ends, range) { fail AlwaysHolds {} }
+
+    // It may still be defined somewhere, if only at a point, as `0 √(−x²)` is.
+    points = real.in_order(ends + edges(term, range))
+    if is_defined_between(term, points, range) { fail AlwaysHolds {} }
+    points.filter(point => term.at(point) is not none)
+  }
+}
+
+// Returns the values of the unknown at which the term is one of `wanted`, from the smallest up. It
+// has all that are in range, and may have others.
+fn sources(term: Term, wanted: [Real], range: Range) -> List<Real> {
+  targets = worth_trying(term, wanted, range)
+  if targets.is_empty() { return [] }
+
+  match term {
+    :unknown => targets
+    :known(number) => sources_of_constant(number, targets)
+    :product(factor, _) if factor.is_zero() => sources_of_constant(zero, targets)
+    :power(_, exponent) if exponent.is_zero() => sources_of_constant(one, targets)
+    :sum(added, [inner]) => sources(inner, targets.map(target => target.minus(added)), range)
+    :product(factor, [inner]) => sources(inner, targets.map(target => target.over(factor)), range)
+    :sum(_, _) | :product(_, _) => fail TooHard {}
+    :power(base, exponent) =>
+      sources(base, targets.flat_map(target => bases(target, exponent)), range)
+    :power_of_negative(base, inner) =>
+      sources(inner, targets.flat_map(target => exponents(base, target, inner, range)), range)
+    :call(function, inner) => {
+      first = targets.flat_map(target => arguments(function, target))
+      period = if function is :tan { pi } else { full_turn }
+      all = if function is :sin | :cos | :tan {
+        repeated(first, period, inner, range)
+      } else {
+        first
+      }
+
+      sources(inner, all, range)
+    }
+  }
+}
+
+// Each operation may double the targets, so once there are many, it drops those out of reach.
+fn worth_trying(term: Term, wanted: [Real], range: Range) -> List<Real> {
+  if wanted.size <= max_values { return real.in_order(wanted) }
+  span = spans.of(term, range) else return []
+  targets = real.in_order(wanted.filter(target => span.has(target)))
+  if targets.size > max_candidates { fail TooHard {} }
+  targets
+}
+
+fn sources_of_constant(number: Real, targets: [Real]) -> List<Real> {
+  if targets.any(target => target.equals(number)) { fail AlwaysHolds {} }
+  []
+}
+
+// Returns what gives the target when it's raised to a power other than zero.
+fn bases(target: Real, exponent: Real) -> List<Real> {
+  if target.is_zero() {
+    return if exponent.sign() > 0 { [zero] } else { [] }
+  }
+
+  root = functions.positive_power(target.abs(), one.over(exponent))
+  is_odd = exponent.is_whole() and not functions.is_even(exponent)
+  if target.sign() < 0 {
+    return if is_odd { [root.negated()] } else { [] }
+  }
+
+  if functions.is_even(exponent) { [root.negated(), root] } else { [root] }
+}
+
+// Returns the whole powers of a negative base that give the target.
+fn exponents(base: Real, target: Real, inner: Term, range: Range) -> List<Real> {
+  if target.is_zero() { return [] }
+  if base.abs().equals(one) {
+    first = if target.sign() > 0 { zero } else { one }
+    return if target.abs().equals(one) { repeated([first], whole(2), inner, range) } else { [] }
+  }
+
+  power = functions.ln(target.abs()).over(functions.ln(base.abs()))
+  if power.is_whole() and functions.is_even(power) == (target.sign() > 0) { [power] } else { [] }
+}
+
+// Returns what the function turns into y. If it repeats, these are from one period.
+fn arguments(function: Function, y: Real) -> List<Real> {
+  match function {
+    :sqrt | :abs if y.sign() < 0 => []
+    :sin | :cos if y.abs().compare(one) > 0 => []
+    :asin if y.abs().compare(right_angle) > 0 => []
+    :acos if y.sign() < 0 or y.compare(pi) > 0 => []
+    :atan if y.abs().compare(right_angle) >= 0 => []
+    :exp if y.sign() <= 0 => []
+    :sqrt => [y.times(y)]
+    :abs => [y.negated(), y]
+    :sin => [functions.asin(y), pi.minus(functions.asin(y))]
+    :cos => [functions.acos(y).negated(), functions.acos(y)]
+    :tan => [functions.atan(y)]
+    :asin => [functions.sin(y)]
+    :acos => [functions.cos(y)]
+    :atan => [functions.sin(y).over(functions.cos(y))]
+    :exp => [functions.ln(y)]
+    :ln => [functions.exp(y)]
+    :log => [functions.positive_power(whole(10), y)]
+  }
+}
+
+// Moves each start by every whole number of periods that could leave it within the term's reach.
+fn repeated(starts: [Real], period: Real, term: Term, range: Range) -> List<Real> {
+  span = spans.of(term, range) else return []
+  starts.flat_map(start => {
+    first = ((span.low - start.to_float()) / period.to_float()).floor()
+    last = ((span.high - start.to_float()) / period.to_float()).ceil()
+    if not (last - first <= F64(max_candidates)) { fail TooHard {} }
+
+    (some(from), some(to)) = (first.to_int(), last.to_int()) else fail TooHard {}
+    List.filled_by(to - from + 1, at => start.plus(period.times(whole(from + at))))
+  })
+}
+
+// Tries one value between each two points, and one beyond each end. They're irrational, so they
+// miss a lone pole.
+fn is_defined_between(term: Term, points: [Real], range: Range) -> Bool {
+  sorted = real.in_order(points)
+  reach = sorted[0].abs().plus(sorted[sorted.size - 1].abs()).plus(one)
+  stops = [sorted[0].minus(reach)] + sorted + [sorted[sorted.size - 1].plus(reach)]
+  for at in 1..stops.size {
+    sample = stops[at - 1].plus(stops[at].minus(stops[at - 1]).over(pi))
+    if range.has(sample) and term.at(sample) is not none { return true }
+  }
+
+  false
+}
+
+// Returns the values of the unknown at which the term may begin or cease to be defined.
+fn edges(term: Term, range: Range) -> List<Real> {
+  match term {
+    :known(_) | :unknown => []
+    :sum(_, parts) | :product(_, parts) => parts.flat_map(part => edges(part, range))
+    :power(inner, exponent) if exponent.is_whole() and exponent.sign() > 0 => edges(inner, range)
+    :power(inner, _) | :call(:sqrt | :ln | :log, inner) => edges_and_sources(inner, [zero], range)
+    :call(:asin | :acos, inner) => edges_and_sources(inner, [one.negated(), one], range)
+    :call(:tan, inner) => edges_and_sources(inner, repeated([right_angle], pi, inner, range), range)
+    :call(:abs | :sin | :cos | :atan | :exp, inner) => edges(inner, range)
+    :power_of_negative(_, inner) =>
+      edges_and_sources(inner, repeated([zero], one, inner, range), range)
+  }
+}
+
+fn edges_and_sources(term: Term, targets: [Real], range: Range) -> List<Real> {
+  edges(term, range) + (sources(term, targets, range) catch AlwaysHolds {} { [] })
+}

@@ -1,0 +1,167 @@
+import random
+import ./figures
+
+fn number(text: Str) -> Real {
+  evaluation.value(expression.parse_with_letters(text).0, Map())
+}
+
+// Solves for x. A range is written as "0..90", and either end may be left out.
+fn answer(equation: Str, ends: Str = "..") -> Text {
+  (low, high) = ends.cut_text("..")
+  range = Range {
+    least: if low == "" { none } else { number(low) },
+    greatest: if high is some(text) and text != "" { number(text) } else { none },
+  }
+
+  match solve(expression.parse_equation(equation), Map(), range) {
+    :values(found) => found.map(value => figures.write(value)).join(" ")
+    :unsettled => "unsettled"
+    :too_hard => "too hard"
+  }
+}
+
+fn expect_answers(cases: [(Str, Str, Str)]) {
+  for (equation, ends, expected) in cases {
+    expect (equation, answer(equation, ends)) == (equation, expected)
+  }
+}
+
+test "a letter that appears once is found through any operation" {
+  expect_answers([
+    ("7 = 1 − 3 x", "..", "−2"),
+    ("2 = ½ 100 x²", "..", "−0.2 0.2"),
+    ("2 = ½ 100 x²", "0..", "0.2"),
+    ("−8 = x³", "..", "−2"),
+    ("4 = x^(2/3)", "..", "8"),
+    ("16 = 1 / x⁴", "..", "−0.5 0.5"),
+    ("3 = abs(abs(x) − 4)", "..", "−7 −1 1 7"),
+    ("1 = 8 exp(−x ln(2))", "..", "3"),
+    ("1024 = 2^x", "..", "10"),
+    ("−3 = log(x)", "..", "0.001"),
+    ("−8 = (−2)^x", "..", "3"),
+    ("−1 = (−1)^x", "0..6", "1 3 5"),
+    ("10^300 = √(x)", "..", "1 × 10⁶⁰⁰"),
+  ])
+}
+
+test "no value fits where the equation is undefined, or can't reach" {
+  for equation in [
+    "−1 = x²", "−1 = √(x)", "0 = 1 / x", "1 = 0 x", "0 = exp(x)", "x = 1 / 0", "0 x = √(−1)",
+    "2 = sin(x)", "0.9 = sin(sin(x))", "π / 2 = atan(x)", "2 = asin(x)", "−1 = acos(x)",
+    "8 = (−2)^x", "2 = 1^x", "−2 = x^(1/3)",
+  ] {
+    expect (equation, answer(equation)) == (equation, "")
+  }
+}
+
+test "rounding never loses an answer, doubles one, or stands in for 0" {
+  expect_answers([
+    ("x² = 0.3² − 2 × 0.9 × 0.05", "..", "0"),
+    ("x = cos(π / 2)", "..", "0"),
+    ("0.1 + 0.2 = 0.3 + x", "0..", "0"),
+    ("0.1 + 0.2 = 0.3 sin(x)", "0..π", "1.571"),
+    ("0.3 = 0.1 x", "0..3", "3"),
+    ("1.000000000000000000003 = 1 + x", "..", "3 × 10⁻²¹"),
+    ("1 = x − 10^200", "..", "1 × 10²⁰⁰"),
+  ])
+}
+
+test "an angle has every turn that's in range, up to eight values" {
+  expect_answers([
+    ("½ = sin(π x / 180)", "0..720", "30 150 390 510"),
+    ("1 = tan(π x / 180)", "−360..0", "−315 −135"),
+    ("0 = sin(π x)", "0..7", "0 1 2 3 4 5 6 7"),
+    ("0 = sin(π x)", "0..8", "too hard"),
+    ("0 = sin(π x)", "0..", "too hard"),
+    ("1 = cos(2 π x)", "10^6..10^6 + 0.5", "1 × 10⁶"),
+    ("0 = sin(2 π / (1 + x²))", "..", "−1 0 1"),
+    ("0 = sin(2 π / (1 + 1 / x))", "0..", "1"),
+    ("0 = sin(π / x)", "0.3..", "0.3333 0.5 1"),
+    ("0 = sin(2 π √(1 − x²))", "..", "−1 −0.866 0 0.866 1"),
+    ("0 = sin(1000 π sin(x))", "0..0.0025", "0 0.001 0.002"),
+  ])
+}
+
+test "an equation that always holds settles only what it's defined for" {
+  expect_answers([
+    ("0 = 0 x", "0..", "unsettled"),
+    ("0 = 0 / x", "0..", "unsettled"),
+    ("0 = 0 tan(x)", "..", "unsettled"),
+    ("1 = x^0", "..", "unsettled"),
+    ("1 = 1^x", "..", "unsettled"),
+    ("0 = sin(0 x)", "..", "unsettled"),
+    ("0 = 0 √(1 / (x − 500))", "..", "unsettled"),
+    ("0 = 0 asin(x − 500)", "..", "unsettled"),
+    ("0 = 0 x", "3..3", "3"),
+    ("0 = 0 √(x − 5)", "0..5", "5"),
+    ("0 = 0 √(x − 5)", "0..4", ""),
+    ("0 = 0^x", "..0", ""),
+    ("0 = 0 (−2)^x", "0..2", "0 1 2"),
+  ])
+}
+
+test "the deepest equation is answered at once" {
+  expect answer("0 = " + "sin(9 ".repeat(99) + "x" + ")".repeat(99), "0..1") == "too hard"
+  expect answer("0 = " + "abs(1 − ".repeat(99) + "x" + ")".repeat(99), "0..4") == "1 3"
+}
+
+// Wraps x in a few operations. Its numbers are odd, so that no root is also a pole or a turn.
+fn nested(edit rng: random.Rng) -> Text {
+  var text = "x"
+  for _ in 0..1 + rng.below(4) {
+    c = ["0.37", "1.13", "2.71", "(−0.59)", "(−1.93)"][rng.below(5)]
+    text = match rng.below(8) {
+      0 => "{c} + ({text})"
+      1 => "{c} ({text})"
+      2 => "{c} / ({text})"
+      3 => "({text})^{["2", "3", "(−2)", "1.5"][rng.below(4)]}"
+      4 => "1.7^({text})"
+      else => "{Function.all[rng.below(Function.all.size)].name}({text})"
+    }
+  }
+
+  text
+}
+
+// Works out y from some x, and expects to get that x back, among others that all give the same y.
+fn expect_round_trip(right: Str, x: Real, range: Range) -> Solution? {
+  equation = expression.parse_equation("y = {right}")
+  y = evaluation.value(equation.right, Map.of_pairs([("x", x)])) catch _ { return none }
+  if y.order().abs() > 100 { return none }  // So large a power would use up the trusted digits.
+
+  solution = solve(equation, Map.of_pairs([("y", y)]), range)
+  if solution is :values(found) {
+    expect found.count(value => value.equals(x)) == 1
+    for value in found {
+      expect evaluation.value(equation.right, Map.of_pairs([("x", value)])).equals(y)
+    }
+  }
+
+  solution
+}
+
+test "whatever x gave y is found again, however it's wrapped" (seed: u64) {
+  var rng = random.new(seed)
+  right = nested(edit rng)
+  x = whole(rng.below(6001) - 3000).over(whole(1001))
+  solution = expect_round_trip(right, x, Range { least: whole(-3), greatest: whole(3) })
+  if not ["sin", "cos", "tan"].any(wave => right.replace("a{wave}", "").contains(wave)) {
+    expect solution is none | some(:values(_))
+  }
+}
+
+test "a term's span has every value that it takes" (seed: u64) {
+  var rng = random.new(seed)
+  term = evaluation.difference(expression.parse_equation("{nested(edit rng)} = 0"), Map())
+  (low, width) = (rng.below(9) - 4, rng.below(5))
+  range = Range {
+    least: if rng.below(4) == 0 { none } else { whole(low) },
+    greatest: if rng.below(4) == 0 { none } else { whole(low + width) },
+  }
+
+  for eighths in 0..=8 {
+    x = whole(8 * low + eighths * width).over(whole(8))
+    value = (term.at(x) catch Overflow {} { none }) else continue
+    expect spans.of(term, range)?.has(value) == true
+  }
+}
