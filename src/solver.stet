@@ -3,6 +3,7 @@
 import ./evaluation { Letters, Term }
 import ./expression { Equation, Function }
 import ./functions { Undefined, full_turn, pi, right_angle }
+import ./quadratic { AlwaysHolds, TooHard }
 import ./range { Range }
 import ./real { Overflow, Real, one, whole, zero }
 import ./spans
@@ -16,11 +17,6 @@ pub type Solution =
   | values(List<Real>)  // from the smallest up. There are none if no value fits.
   | unsettled           // A whole stretch of values fits.
   | too_hard            // Or there are more than `max_values`.
-
-type TooHard {}
-
-// The equation holds wherever it's defined, as `0 t = 0` does.
-type AlwaysHolds {}
 
 // The unknown is the one letter that has no number.
 pub fn solve(equation: Equation, letters: Letters, range: Range) -> Solution {
@@ -72,7 +68,7 @@ fn sources(term: Term, wanted: [Real], range: Range) -> List<Real> {
     :power(_, exponent) if exponent.is_zero() => sources_of_constant(one, targets)
     :sum(added, [inner]) => sources(inner, targets.map(target => target.minus(added)), range)
     :product(factor, [inner]) => sources(inner, targets.map(target => target.over(factor)), range)
-    :sum(_, _) | :product(_, _) => fail TooHard {}
+    :sum(_, _) | :product(_, _) => sources_of_quadratic(term, targets, range)
     :power(base, exponent) =>
       sources(base, targets.flat_map(target => bases(target, exponent)), range)
     :power_of_negative(base, inner) =>
@@ -103,6 +99,18 @@ fn worth_trying(term: Term, wanted: [Real], range: Range) -> List<Real> {
 fn sources_of_constant(number: Real, targets: [Real]) -> List<Real> {
   if targets.any(target => target.equals(number)) { fail AlwaysHolds {} }
   []
+}
+
+fn sources_of_quadratic(term: Term, targets: [Real], range: Range) -> List<Real> {
+  variable = quadratic.variable_in(term)
+  roots = quadratic.solve(term, variable, targets)
+  found = match variable {
+    :part(part) => sources(part, roots, range)
+    :angle(angle) => sources(angle, repeated(roots, full_turn, angle, range), range)
+  }
+
+  // Multiplying out loses what the term divides by.
+  found.filter(value => range.has(value) and term.at(value) is not none)
 }
 
 // Returns what gives the target when it's raised to a power other than zero.

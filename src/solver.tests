@@ -100,6 +100,62 @@ test "an equation that always holds settles only what it's defined for" {
   ])
 }
 
+test "a quadratic is solved however it's written" {
+  expect_answers([
+    ("30 = 20 x + ½ (−5) x²", "0..", "2 6"),
+    ("40 = 20 x + ½ (−5) x²", "0..", "4"),
+    ("50 = 20 x + ½ (−5) x²", "0..", ""),
+    ("0.05 = 0.3 x + ½ (−0.9) x²", "0..", "0.3333"),
+    ("6 = 3 x + ½ 0 x²", "..", "2"),
+    ("0 = 0 x + ½ 0 x²", "0..", "unsettled"),
+    ("x x = 3 x", "..", "0 3"),
+    ("(x − 1) (x + 2) = 4", "..", "−3 2"),
+    ("(x + 1)³ = x³ + 7", "..", "−2 1"),
+    ("x² + 1 = 10^100 x", "..", "1 × 10⁻¹⁰⁰ 1 × 10¹⁰⁰"),
+    ("3 = √(x² + 8 x)", "..", "−9 1"),
+    ("0.1 x + 0.2 x = 0.3 x", "..", "unsettled"),
+    ("0.1 x + 0.2 x = 0.3 x + 1", "..", ""),
+  ])
+}
+
+test "so is one that's left by clearing fractions, or that's in a function of the unknown" {
+  expect_answers([
+    ("x + 1 / x = 2.5", "..", "0.5 2"),
+    ("1 / x + 1 / (9 − x) = ½", "..", "3 6"),
+    ("81 / x² = 1 / (10 − x)²", "..", "9 11.25"),
+    ("1 / x + 1 / x² = 6", "..", "−0.3333 0.5"),
+    ("(x² − 1) / (x − 1) = 2", "..", ""),
+    ("x / x = 1", "0..0", ""),
+    ("1 / (x − x) = 1", "..", ""),
+    ("exp(x) + 1 / exp(x) = 2", "..", "0"),
+    ("abs(x)² + 2 = 3 abs(x)", "..", "−2 −1 1 2"),
+  ])
+}
+
+test "and so is a sum of the sine and the cosine of one angle" {
+  expect_answers([
+    ("2 = 9.81 (sin(x) − 0.2 cos(x))", "0..π / 2", "0.3987"),
+    ("9.81 = 9.81 (sin(x) − 0.2 cos(x))", "0..π / 2", "1.571"),
+    ("−1.962 = 9.81 (sin(x) − 0.2 cos(x))", "0..π / 2", "0"),
+    ("9.81 = 9.81 (sin(x) − 0 cos(x))", "0..π / 2", "1.571"),
+    ("0 = 0 (sin(x) − 0.2 cos(x))", "0..π / 2", "unsettled"),
+    ("sin(x) + cos(x) = −1", "0..2 π", "3.142 4.712"),
+    ("sin(x) + cos(x) = √(2)", "0..2 π", "0.7854"),
+    ("sin(x)² + cos(x)² = 1", "..", "unsettled"),
+    ("sin(x) / cos(x) = 0", "0..4", "0 3.142"),
+  ])
+}
+
+test "anything harder is said to be, and not guessed at" {
+  expect answer(each("x³ + x = 2", "x = cos(x)", "x^x = 4", "x^100 + x = 2")) == "too hard"
+}
+
+test "a quadratic has just the roots that it was made from" (p: i8, q: i8, scale: i8) {
+  (a, b, c) = ("0.7 × 10^({scale})", "({Int(p) + Int(q)} / 3)", "({Int(p) * Int(q)} / 9)")
+  roots = real.in_order([p, q].map(root => whole(root).over(whole(3))))
+  expect answer("{a} x² + {a} {c} = {a} {b} x") == roots.map(root => figures.write(root)).join(" ")
+}
+
 test "the deepest equation is answered at once" {
   expect answer("0 = " + "sin(9 ".repeat(99) + "x" + ")".repeat(99), "0..1") == "too hard"
   expect answer("0 = " + "abs(1 − ".repeat(99) + "x" + ")".repeat(99), "0..4") == "1 3"
