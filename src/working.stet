@@ -1,0 +1,169 @@
+// Takes her numbers through a chain. Where a step gives several values, each starts a branch, and a
+// later step only ever combines the results of one branch.
+import ./book { Book, QuantityId }
+import ./chain { Step }
+import ./evaluation { Letters }
+import ./numbers { Numbers }
+import ./real { Real }
+import ./solver { max_values }
+
+pub type Cause = no_fit | unsettled | too_hard | unusable_unit
+
+// Why a branch has no number, and the quantity at which it stopped.
+pub data Gap { cause: Cause, quantity: QuantityId }
+
+pub data Worked {
+  values: List<Real> = [],         // from the smallest up
+  lacking: List<QuantityId> = [],  // The picks that it rests on that have no number.
+  gap: Gap? = none,                // Why it has no values, or why there may be others.
+}
+
+// What one branch has for a quantity. A value is kept as its position among its step's.
+type Cell = value(Size) | gap(Gap)
+
+// The branches of some results that depend on each other, with a row for each. Results that don't
+// are in separate tables, so their branches don't multiply until a step needs both.
+data Table { columns: List<QuantityId> = [], rows: List<List<Cell>> = [[]] }
+
+// Twelve unrelated inputs with two values each come to this. Thirty would freeze the screen.
+const max_branches = 4096
+
+type Sheet { done: Map<QuantityId, Worked> = Map(), tables: List<Table> = [] }
+
+// Returns what each step gives.
+pub fn work_out(book: Book, given: Numbers, steps: [Step]) -> List<Worked> {
+  claim result.size == steps.size
+
+  var last_use = Map<QuantityId, Int>(), sheet = Sheet {}, all = List<Worked>()
+  for at, step in steps {
+    for id in book.formulas[step.formula].quantities { last_use[id] = at }
+  }
+
+  for at, step in steps {
+    worked = sheet.work(book, given, step, id => last_use.get(id) != at)
+    sheet.done[step.gives] = worked
+    all.push(worked)
+  }
+
+  all
+}
+
+fn Sheet.work(
+  edit self,
+  book: Book,
+  given: Numbers,
+  step: Step,
+  is_needed_later: fn(QuantityId) -> Bool,
+) -> Worked {
+  inputs = book.formulas[step.formula].quantities.filter(id => id != step.gives)
+  lacking = Set.of(inputs.flat_map(id => @lacking_for(given, id))).into_list()
+  if not lacking.is_empty() { return Worked { lacking } }
+
+  used = @tables.filter(one => one.columns.any(id => inputs.has(id)))
+  branches = joined(used) else return @give_up(step)
+  outcomes = branches.rows.map(row => @solve(book, given, step, branches.columns, row))
+  values = real.in_order(outcomes.flat_map(outcome => outcome.values))
+  if values.size > max_values { return @give_up(step) }
+
+  @tables.retain(one => not one.columns.any(id => inputs.has(id)))
+  kept = branches.extended(step.gives, outcomes, values).only(is_needed_later)
+  if not kept.columns.is_empty() { @tables.push(kept) }
+
+  gaps = Set.of(outcomes.filter_map(outcome => outcome.gap)).into_list()
+  Worked { values, gap: gap_to_report(step, gaps, values) }
+}
+
+fn Sheet.lacking_for(self, given: Numbers, id: QuantityId) -> List<QuantityId> {
+  if @done.get(id) is some(earlier) { return earlier.lacking }
+  if given.has(id) { [] } else { [id] }
+}
+
+fn Sheet.give_up(edit self, step: Step) -> Worked {
+  gap = Gap { cause: :too_hard, quantity: step.gives }
+  @tables.push(Table { columns: [step.gives], rows: [[:gap(gap)]] })
+  Worked { gap }
+}
+
+// Works out a step in one branch, which gives either values or a gap.
+fn Sheet.solve(
+  self,
+  book: Book,
+  given: Numbers,
+  step: Step,
+  columns: [QuantityId],
+  row: [Cell],
+) -> Worked {
+  formula = book.formulas[step.formula]
+  var letters: Letters = Map(), gaps = List<Gap>()
+  for letter, id in formula.meanings {
+    if id == step.gives { continue }
+    match columns.find(id).map(at => row[at]) {
+      some(:value(at)) => letters[letter] = (@done.get(id) else panic("it's done")).values[at]
+      some(:gap(gap)) => gaps.push(gap)
+      none => letters[letter] = given.get(id) else panic("no pick lacks its number")
+    }
+  }
+
+  // A branch that nothing fits is over, whatever else it leaves open.
+  if gaps.min_by(one => one.cause is not :no_fit) is some(gap) { return Worked { gap } }
+
+  quantity = book.quantities[step.gives]
+  cause: Cause = if quantity.unit_size is none {
+    :unusable_unit
+  } else {
+    match solver.solve(formula.equation, letters, quantity.range) {
+      :values([]) => :no_fit
+      :values(values) => return Worked { values }
+      :unsettled => :unsettled
+      :too_hard => :too_hard
+    }
+  }
+
+  Worked { gap: Gap { cause, quantity: step.gives } }
+}
+
+// "No value fits" has to be true of every branch, and a branch that's left open is always reported.
+fn gap_to_report(step: Step, gaps: [Gap], values: [Real]) -> Gap? {
+  claim (result is some(gap) and gap.cause is :no_fit)
+    == (values.is_empty() and every one in gaps { one.cause is :no_fit })
+  claim if result is none {
+    not values.is_empty() and every one in gaps { one.cause is :no_fit }
+  }
+
+  if gaps.first_where(gap => gap.cause is not :no_fit) is some(open) { return open }
+  if not values.is_empty() { return none }
+  if gaps is [only] { only } else { Gap { cause: :no_fit, quantity: step.gives } }
+}
+
+// Returns every combination of the tables' branches, unless there are too many.
+fn joined(tables: [Table]) -> Table? {
+  var all = Table {}
+  for one in tables {
+    if all.rows.size * one.rows.size > max_branches { return none }
+    rows = all.rows.flat_map(left => one.rows.map(right => left + right))
+    all = Table { columns: all.columns + one.columns, rows }
+  }
+
+  all
+}
+
+// Adds a step's column. A row splits into one for each value that its outcome has.
+fn Table.extended(self, id: QuantityId, outcomes: [Worked], values: [Real]) -> Table {
+  var rows = List<List<Cell>>()
+  for at, row in @rows {
+    if outcomes[at].gap is some(gap) { rows.push(row + [Cell.gap(gap)]) }
+    for value in outcomes[at].values {
+      position = values.find_where(one => one.equals(value)) else panic("they're all there")
+      rows.push(row + [Cell.value(position)])
+    }
+  }
+
+  Table { columns: @columns + [id], rows }
+}
+
+// Drops the other columns, and merges the branches that only they told apart.
+fn Table.only(self, is_kept: fn(QuantityId) -> Bool) -> Table {
+  kept = List.filled_by(@columns.size, at => at).filter(at => is_kept(@columns[at]))
+  rows = Set.of(@rows.map(row => kept.map(at => row[at]))).into_list()
+  Table { columns: kept.map(at => @columns[at]), rows }
+}
