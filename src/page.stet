@@ -4,7 +4,7 @@ import ./book { AssumptionId, FormulaId, QuantityId }
 // Anything that has a page.
 pub type Topic = quantity(QuantityId) | assumption(AssumptionId) | formula(FormulaId)
 
-pub type Tone = plain | strong | faint | heading | caution | alarm
+pub type Tone = plain | strong | faint | heading | result | caution | alarm
 
 pub data Span { text: Text, tone: Tone = :plain, link: Topic? = none }
 pub data Line { indent: Size, spans: List<Span> }

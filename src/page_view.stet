@@ -14,6 +14,7 @@ table tone_style(tone: Tone) -> Style {
   :strong  => Style { bold: true }
   :faint   => Style { dim: true }
   :heading => Style { color: :magenta, bold: true }
+  :result  => Style { color: :green, bold: true }
   :caution => Style { color: :yellow, bold: true }
   :alarm   => Style { color: :red, bold: true }
 }

@@ -6,9 +6,11 @@ import ./page { Page, Span, Tone, Topic }
 import ./problem { Problem }
 import ./search { Goal, Outcome }
 import ./shown {
-  explains, has_report, links_its_symbols, reports, shows_chain, shows_formula, shows_steps, warns,
+  explains, has_report, links_its_symbols, reports, shows_chain, shows_formula, shows_steps, tells,
+  warns,
 }
 import ./wording
+import ./working { Worked }
 
 // `routes_seen` has the last formula of each chain that she has already been shown on this page.
 pub fn write(
@@ -20,7 +22,7 @@ pub fn write(
   // A quantity's page reports what the search found, so the search's claims hold of what she reads.
   claim if topic is :quantity(wanted) {
     if search.find_chain(problem, Goal { wanted, skipped: routes_seen }) returns outcome {
-      has_report(problem, Goal { wanted, skipped: routes_seen }, result, outcome)
+      has_report(problem, given, Goal { wanted, skipped: routes_seen }, result, outcome)
     }
   }
 
@@ -33,7 +35,7 @@ pub fn write(
 
 fn quantity_page(problem: Problem, given: Numbers, goal: Goal) -> Page {
   claim if search.find_chain(problem, goal) returns outcome {
-    has_report(problem, goal, result, outcome)
+    has_report(problem, given, goal, result, outcome)
   }
 
   book = problem.book.value
@@ -57,7 +59,7 @@ fn quantity_page(problem: Problem, given: Numbers, goal: Goal) -> Page {
   }
 
   spec start = page.lines.size
-  add_outcome(edit page, problem, goal, search.find_chain(problem, goal))
+  add_outcome(edit page, problem, given, goal, search.find_chain(problem, goal))
   spec section = page.lines[start..]
   add_formulas(edit page, problem, "Appears in", formula => formula.quantities.has(id))
   prove identical(page.lines[start..start + section.size], section)
@@ -69,9 +71,9 @@ spec fn only_adds(before: Page, after: Page) -> Bool {
     and identical(after.lines[..before.lines.size], before.lines[..])
 }
 
-fn add_outcome(edit page: Page, problem: Problem, goal: Goal, outcome: Outcome) {
+fn add_outcome(edit page: Page, problem: Problem, given: Numbers, goal: Goal, outcome: Outcome) {
   claim only_adds(old page, page)
-  claim reports(problem, goal, page.lines[old page.lines.size..], outcome)
+  claim reports(problem, given, goal, page.lines[old page.lines.size..], outcome)
   claim (page.chain_end is not none)
     == (old page.chain_end is not none or (outcome is :found(found) and not found.is_empty()))
 
@@ -81,7 +83,7 @@ fn add_outcome(edit page: Page, problem: Problem, goal: Goal, outcome: Outcome) 
     :found(steps) => {
       which = if goal.skipped.is_empty() { "A" } else { "Another" }
       page.add_heading("{which} chain to {name}, in {steps.size.with_noun("step", "steps")}")
-      add_chain(edit page, problem, steps)
+      add_chain(edit page, problem, given, steps)
     }
     :no_chain => {
       page.add_heading("No chain leads to {name}")
@@ -97,13 +99,18 @@ fn add_outcome(edit page: Page, problem: Problem, goal: Goal, outcome: Outcome) 
   }
 }
 
-fn add_chain(edit page: Page, problem: Problem, steps: [Step]) {
+fn add_chain(edit page: Page, problem: Problem, given: Numbers, steps: [Step]) {
+  require not steps.is_empty()
   claim only_adds(old page, page)
-  claim shows_chain(problem, page.lines[old page.lines.size..], steps)
-  claim (page.chain_end is not none) == (old page.chain_end is not none or not steps.is_empty())
+  claim shows_chain(problem, given, page.lines[old page.lines.size..], steps)
+  claim page.chain_end is not none
 
+  book = problem.book.value
+  worked = working.work_out(book, given, steps)
   add_warning(edit page, problem, steps)
-  add_steps(edit page, problem.book.value, steps)
+  last = steps.size - 1
+  page.add([plain("Answer: "), finding(book, steps[last], worked[last])], indent: 2)
+  add_steps(edit page, book, steps, worked)
 }
 
 fn add_warning(edit page: Page, problem: Problem, steps: [Step]) {
@@ -120,14 +127,16 @@ fn add_warning(edit page: Page, problem: Problem, steps: [Step]) {
   }
 }
 
-fn add_steps(edit page: Page, book: Book, steps: [Step]) {
+fn add_steps(edit page: Page, book: Book, steps: [Step], worked: [Worked]) {
+  require worked.size == steps.size
   claim only_adds(old page, page)
-  claim shows_steps(book, page.lines[old page.lines.size..], steps)
+  claim shows_steps(book, page.lines[old page.lines.size..], steps, worked)
   claim (page.chain_end is not none) == (old page.chain_end is not none or not steps.is_empty())
 
   for at, step in steps {
     page.add(numbered(book, at + 1, step), indent: 2)
     page.add(explanation(book, step), indent: 5)
+    page.add([finding(book, step, worked[at])], indent: 5)
     page.chain_end = step.formula
   }
 }
@@ -149,6 +158,13 @@ fn explanation(book: Book, step: Step) -> List<Span> {
   if not inputs.is_empty() { spans += [plain(" from ")] + listed(inputs) }
   if not assumed.is_empty() { spans += [plain(", assuming ")] + listed(assumed) }
   spans
+}
+
+fn finding(book: Book, step: Step, worked: Worked) -> Span {
+  claim tells(book, result, step, worked)
+
+  tone: Tone = if worked.values.is_empty() { :faint } else { :result }
+  Span { text: wording.finding(book, step.gives, worked), tone }
 }
 
 fn assumption_page(problem: Problem, id: AssumptionId) -> Page {

@@ -99,13 +99,16 @@ test "an assumption's page has its conflicts, whichever side declared them" {
 
 test "a chain names each step's inputs, and warns of what it assumes beyond her picks" {
   lines = about_quantity(mechanics(["mass", "height"], ["no friction"]), "momentum")
-  expect lines[4..10] == [
+  expect lines[4..13] == [
     "A chain to momentum, in 2 steps",
     "Only if you can also assume [starts from rest]",
+    "Answer: momentum has no number, since mass and height lack one",
     "1. [v] = √(2 [g] [h])   [Speed after a descent from rest]",
     "gives [speed] from [gravity] and [height], assuming [no friction] and [starts from rest]",
+    "speed has no number, since height lacks one",
     "2. [p] = [m] [v]   [Momentum]",
     "gives [momentum] from [mass] and [speed]",
+    "momentum has no number, since mass and height lack one",
   ]
 }
 
@@ -119,7 +122,7 @@ fn Page.chain(self) -> List<Text> {
   section = @written().split_where(line => line.is_empty())[1]
   if @chain_end is none { return [section[0]] }
   section[1..]
-    .filter(line => not line.starts_with("gives "))
+    .filter(line => not line.starts_with("gives ") and not line.contains(" has no number"))
     .map(line => line.cut_text("   ").0.replace("[", "").replace("]", ""))
 }
 
@@ -172,6 +175,12 @@ test "it says when there's no chain, and when it couldn't tell" {
   expect about_quantity(problem, "speed").has("No chain leads to speed")
 
   var page = Page.new("")
-  add_outcome(edit page, problem, Goal { wanted: quantity(problem.book.value, "speed") }, :gave_up)
+  add_outcome(
+    edit page,
+    problem,
+    Map(),
+    Goal { wanted: quantity(problem.book.value, "speed") },
+    :gave_up,
+  )
   expect page.written()[2].contains("too many others to try")
 }

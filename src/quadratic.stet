@@ -82,7 +82,7 @@ fn expand(term: Term, variable: Variable) -> Ratio {
   }
 }
 
-fn Ratio.plus(self, other: Ratio) -> Ratio {
+fn Ratio.plus(take self, other: Ratio) -> Ratio {
   if plus(@bottom, times([whole(-1)], other.bottom)).is_empty() {
     return Ratio { top: plus(@top, other.top), bottom: @bottom }
   }

@@ -1,10 +1,13 @@
 // What a page has to say about a chain, for claims to use. None of this runs.
 import ./book { AssumptionId, Book, Formula, QuantityId }
 import ./chain { Step }
+import ./numbers { Numbers }
 import ./page { Line, Page, Span }
 import ./problem { Problem }
 import ./rules { assumed_by, inputs }
 import ./search { Goal, Outcome }
+import ./wording
+import ./working { Worked }
 
 pub spec fn opens_with(spans: [Span], text: Str) -> Bool {
   spans.size > 0 and spans[0].text == text
@@ -40,11 +43,20 @@ pub spec fn shows_formula(book: Book, spans: [Span], step: Step) -> Bool {
     and spans[spans.size - 1].link == :formula(step.formula)
 }
 
-// Each step has two lines, in the chain's order.
-pub spec fn shows_steps(book: Book, lines: [Line], steps: [Step]) -> Bool {
+// It's the wording of what was worked out for this step.
+pub spec fn tells(book: Book, span: Span, step: Step, worked: Worked) -> Bool {
   opaque
-  lines.size == 2 * steps.size and every at, step in steps {
-    shows_formula(book, lines[2 * at].spans, step) and explains(book, lines[2 * at + 1].spans, step)
+  if wording.finding(book, step.gives, worked) returns text { span.text == text }
+}
+
+// Each step has three lines, in the chain's order.
+pub spec fn shows_steps(book: Book, lines: [Line], steps: [Step], worked: [Worked]) -> Bool {
+  opaque
+  lines.size == 3 * steps.size and worked.size == steps.size and every at, step in steps {
+    shows_formula(book, lines[3 * at].spans, step)
+      and explains(book, lines[3 * at + 1].spans, step)
+      and lines[3 * at + 2].spans.size == 1
+      and tells(book, lines[3 * at + 2].spans[0], step, worked[at])
   }
 }
 
@@ -61,30 +73,51 @@ pub spec fn warns(problem: Problem, lines: [Line], steps: [Step]) -> Bool {
   }
 }
 
-pub spec fn shows_chain(problem: Problem, lines: [Line], steps: [Step]) -> Bool {
+// It has any warning, the answer and the steps, all worked out from these numbers.
+pub spec fn shows_chain(problem: Problem, given: Numbers, lines: [Line], steps: [Step]) -> Bool {
   opaque
-  first = lines.size - 2 * steps.size
-  first >= 0
-    and warns(problem, lines[..first], steps)
-    and shows_steps(problem.book.value, lines[first..], steps)
+  book = problem.book.value
+  (first, last) = (lines.size - 3 * steps.size, steps.size - 1)
+  first >= 1
+    and last >= 0
+    and warns(problem, lines[..first - 1], steps)
+    and if working.work_out(book, given, steps) returns worked {
+      lines[first - 1].spans.size == 2
+        and tells(book, lines[first - 1].spans[1], steps[last], worked[last])
+        and shows_steps(book, lines[first..], steps, worked)
+    }
 }
 
 // These lines are a blank one, a heading, and then any chain.
-pub spec fn reports(problem: Problem, goal: Goal, lines: [Line], outcome: Outcome) -> Bool {
+pub spec fn reports(
+  problem: Problem,
+  given: Numbers,
+  goal: Goal,
+  lines: [Line],
+  outcome: Outcome,
+) -> Bool {
   opaque
   lines.size >= 2
     and problem.book.quantities.get(Int(goal.wanted)) is some(wanted)
     and match outcome {
       :found([]) => opens_with(lines[1].spans, "You have {wanted.name} already")
-      :found(steps) => shows_chain(problem, lines[2..], steps)
+      :found(steps) => shows_chain(problem, given, lines[2..], steps)
       :no_chain => opens_with(lines[1].spans, "No chain leads to {wanted.name}")
       :gave_up => opens_with(lines[1].spans, "No chain to {wanted.name} was found")
     }
 }
 
-pub spec fn has_report(problem: Problem, goal: Goal, page: Page, outcome: Outcome) -> Bool {
+pub spec fn has_report(
+  problem: Problem,
+  given: Numbers,
+  goal: Goal,
+  page: Page,
+  outcome: Outcome,
+) -> Bool {
   any from in 0..=page.lines.size {
-    any to in from..=page.lines.size { reports(problem, goal, page.lines[from..to], outcome) }
+    any to in from..=page.lines.size {
+      reports(problem, given, goal, page.lines[from..to], outcome)
+    }
   } and (page.chain_end is not none) == (outcome is :found(steps) and not steps.is_empty())
 }
 

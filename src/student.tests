@@ -65,7 +65,9 @@ fn check_page(world: World, wanted: Thing, lines: [Text]) {
 
   var have = copy world.known, needed = List<Idea>()
   holding = world.laws.filter(law => law.holds_with(world.assumed + warned))
-  for step in chain[if warned.is_empty() { 0 } else { 1 }..].chunks(2) {
+  answer = if warned.is_empty() { 0 } else { 1 }
+  expect chain[answer] == "Answer: {chain[chain.size - 1]}"
+  for step in chain[answer + 1..].chunks(3) {
     named = things_in(step[1])
     expect named[1..].all(input => have.has(input)) and are_same(things_in(step[0]), named)
     expect holding.any(law => is_described(law, named, ideas_in(step[1])))

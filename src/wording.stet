@@ -4,6 +4,7 @@ import ./book { AssumptionId, Book, Formula, Quantity, QuantityId }
 import ./problem { Problem }
 import ./real { Real }
 import ./shortlist
+import ./working { Gap, Worked }
 
 // Says what a formula would do for her, or what stands in the way.
 pub fn status(problem: Problem, formula: Formula) -> Text {
@@ -53,4 +54,39 @@ pub fn definition(quantity: Quantity, given: Real?) -> Text {
   value = if quantity.value is some(number) { "{number} " } else { "" }
   amount = own_number(quantity, given) else "{value}{unit(quantity)}"
   "{quantity.symbol} is {quantity.name} ({amount}). {quantity.meaning}"
+}
+
+// Says what a step gives, as in "time is 2 s or 6 s", or why it has no number.
+pub fn finding(book: Book, id: QuantityId, worked: Worked) -> Text {
+  quantity = book.quantities[id]
+  if not worked.lacking.is_empty() {
+    verb = if worked.lacking.size == 1 { "lacks" } else { "lack" }
+    names = in_a_list(quantity_names(book, worked.lacking))
+    return "{quantity.name} has no number, since {names} {verb} one"
+  }
+
+  values = worked.values.map(value => amounts.write(quantity, value)).join(" or ")
+  gap = worked.gap else return "{quantity.name} is {values}"
+  if values.is_empty() {
+    return "{quantity.name} has no number, since {reason(book, id, gap)}"
+  }
+
+  "{quantity.name} is {values}, but in another case {reason(book, id, gap)}"
+}
+
+fn reason(book: Book, id: QuantityId, gap: Gap) -> Text {
+  stopped = book.quantities[gap.quantity]
+  name = if gap.quantity == id { "it" } else { stopped.name[..] }
+  match gap.cause {
+    :no_fit => if gap.quantity == id { "no value fits" } else { "no value fits {name}" }
+    :unsettled => "these numbers don't settle {name}"
+    :too_hard => "{name} can't be worked out"
+    :unusable_unit => "{name} can't be worked out in {stopped.unit}"
+  }
+}
+
+// Joins names as in "a, b and c".
+fn in_a_list(names: [Text]) -> Text {
+  last = names[names.size - 1]
+  if names.size == 1 { last } else { "{names[..names.size - 1].join(", ")} and {last}" }
 }
