@@ -5,6 +5,7 @@ import extra/tui { Run, Style }
 import ./amounts
 import ./app { App, Pane, Query }
 import ./book { Formula }
+import ./checks
 import ./finder
 import ./numbers { Numbers }
 import ./page { Topic }
@@ -13,6 +14,7 @@ import ./shortlist { Standing }
 import ./wording
 
 const faint = Style { dim: true }
+const alarming = Style { color: :red, bold: true }
 const picked = Style { color: :green, bold: true }
 
 // The marks say as much as the colors, for a terminal that has none.
@@ -22,7 +24,7 @@ table badge(standing: Standing) -> (Str, Style) {
   :lacks_one  => ("+", Style { color: :yellow })
   :lacks_more => ("·", Style { dim: true })
   :ruled_out  => ("×", Style { dim: true })
-  :flagged    => ("!", Style { color: :red, bold: true })
+  :flagged    => ("!", alarming)
 }
 
 pub fn show(edit app: App) {
@@ -101,7 +103,7 @@ fn draw_row(problem: Problem, given: Numbers, topic: Topic, columns: Int) {
     :assumption(id) if problem.rules_out(id) =>
       ui.label("[-] {problem.book.assumptions[id].name}", style: faint)
     :assumption(id) => draw_choice(problem.book.assumptions[id].name, problem.assumed.has(id))
-    :formula(id) => draw_formula(problem, problem.book.formulas[id])
+    :formula(id) => draw_formula(problem, given, problem.book.formulas[id])
   }
 }
 
@@ -117,8 +119,9 @@ fn draw_numbered(title: Str, amount: Str, columns: Int) {
   ui.text("  = {amount}", style: picked)
 }
 
-fn draw_formula(problem: Problem, formula: Formula) {
-  (mark, style) = badge(shortlist.standing(problem, formula))
+fn draw_formula(problem: Problem, given: Numbers, formula: Formula) {
+  (mark, usual) = badge(shortlist.standing(problem, formula))
+  style = if checks.verdict(problem, given, formula) == :disagrees { alarming } else { usual }
   runs: List<Run> = [
     Run { text: "{mark} ", style },
     Run { text: formula.equation.text, style: Style { bold: true } },
@@ -128,6 +131,6 @@ fn draw_formula(problem: Problem, formula: Formula) {
   ui.styled_text(runs, wraps: false)
   ui.row(
     padding: (2, 0),
-    () => ui.text(wording.status(problem, formula), style: style, width: :fill),
+    () => ui.text(wording.status(problem, given, formula), style: style, width: :fill),
   )
 }

@@ -1,6 +1,7 @@
 // Writes the page for a quantity, an assumption or a formula. Every symbol and name is a link.
 import ./book { AssumptionId, Book, Formula, FormulaId, QuantityId }
 import ./chain { Step }
+import ./checks
 import ./numbers { Numbers }
 import ./page { Page, Span, Tone, Topic }
 import ./problem { Problem }
@@ -28,8 +29,8 @@ pub fn write(
 
   match topic {
     :quantity(id) => quantity_page(problem, given, Goal { wanted: id, skipped: routes_seen })
-    :assumption(id) => assumption_page(problem, id)
-    :formula(id) => formula_page(problem, problem.book.formulas[id])
+    :assumption(id) => assumption_page(problem, given, id)
+    :formula(id) => formula_page(problem, given, problem.book.formulas[id])
   }
 }
 
@@ -61,7 +62,7 @@ fn quantity_page(problem: Problem, given: Numbers, goal: Goal) -> Page {
   spec start = page.lines.size
   add_outcome(edit page, problem, given, goal, search.find_chain(problem, goal))
   spec section = page.lines[start..]
-  add_formulas(edit page, problem, "Appears in", formula => formula.quantities.has(id))
+  add_formulas(edit page, problem, given, "Appears in", formula => formula.quantities.has(id))
   prove identical(page.lines[start..start + section.size], section)
   page
 }
@@ -167,7 +168,7 @@ fn finding(book: Book, step: Step, worked: Worked) -> Span {
   Span { text: wording.finding(book, step.gives, worked), tone }
 }
 
-fn assumption_page(problem: Problem, id: AssumptionId) -> Page {
+fn assumption_page(problem: Problem, given: Numbers, id: AssumptionId) -> Page {
   book = problem.book.value
   var page = Page.new(book.assumptions[id].name)
   page.add_text(book.assumptions[id].meaning)
@@ -182,11 +183,11 @@ fn assumption_page(problem: Problem, id: AssumptionId) -> Page {
     page.add([plain("It conflicts with ")] + listed(rivals) + [plain(".")])
   }
 
-  add_formulas(edit page, problem, "Assumed by", formula => formula.assumes.has(id))
+  add_formulas(edit page, problem, given, "Assumed by", formula => formula.assumes.has(id))
   page
 }
 
-fn formula_page(problem: Problem, formula: Formula) -> Page {
+fn formula_page(problem: Problem, given: Numbers, formula: Formula) -> Page {
   book = problem.book.value
   var page = Page.new(formula.name)
   page.add(equation_spans(formula))
@@ -195,8 +196,11 @@ fn formula_page(problem: Problem, formula: Formula) -> Page {
     if flaw is :letter_in_power(_) {
       page.add_text("It can't be checked like this, so write a ratio, as in (V / V0)^γ.")
     }
+  } else if checks.verdict(problem, given, formula) == :disagrees {
+    page.add_text(wording.status(problem, given, formula), :alarm)
+    page.add_text(wording.sides(book, given, formula))
   } else {
-    page.add_text(wording.status(problem, formula), :faint)
+    page.add_text(wording.status(problem, given, formula), :faint)
   }
 
   if formula.note is some(note) { page.add_text(note) }
@@ -221,7 +225,13 @@ fn add_assumptions(edit page: Page, problem: Problem, heading: Str, ids: [Assump
   }
 }
 
-fn add_formulas(edit page: Page, problem: Problem, heading: Str, belongs: fn(Formula) -> Bool) {
+fn add_formulas(
+  edit page: Page,
+  problem: Problem,
+  given: Numbers,
+  heading: Str,
+  belongs: fn(Formula) -> Bool,
+) {
   claim only_adds(old page, page)
 
   book = problem.book.value
@@ -231,7 +241,7 @@ fn add_formulas(edit page: Page, problem: Problem, heading: Str, belongs: fn(For
     formula = book.formulas[id]
     page.add(formula_spans(book, id), indent: 2)
     tone: Tone = if formula.flaw is none { :faint } else { :alarm }
-    page.add_text(wording.status(problem, formula), tone, indent: 4)
+    page.add_text(wording.status(problem, given, formula), tone, indent: 4)
   }
 }
 

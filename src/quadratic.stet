@@ -4,7 +4,6 @@ import ./evaluation { Term }
 import ./functions
 import ./real { Real, one, whole, zero }
 
-// The equation is too hard, or has too many values.
 pub data TooHard {}
 
 // The equation holds wherever it's defined, as `0 t = 0` does.

@@ -16,7 +16,10 @@ const max_candidates = 8 * max_values
 pub type Solution =
   | values(List<Real>)  // from the smallest up. There are none if no value fits.
   | unsettled           // A whole stretch of values fits.
-  | too_hard            // Or there are more than `max_values`.
+  | too_many            // There are more than `max_values`.
+  | too_hard
+
+type TooMany {}
 
 // The unknown is the one letter that has no number.
 pub fn solve(equation: Equation, letters: Letters, range: Range) -> Solution {
@@ -34,12 +37,13 @@ pub fn solve(equation: Equation, letters: Letters, range: Range) -> Solution {
   found = zeros(term, range) catch e {
     return match e {
       AlwaysHolds(_) => :unsettled
+      TooMany(_) => :too_many
       TooHard(_) | Overflow(_) => :too_hard
     }
   }
 
   allowed = found.filter(value => range.has(value))
-  if allowed.size > max_values { :too_hard } else { :values(allowed) }
+  if allowed.size > max_values { :too_many } else { :values(allowed) }
 }
 
 // Fails with AlwaysHolds only if that leaves a whole stretch of values in range.
@@ -92,7 +96,7 @@ fn worth_trying(term: Term, wanted: [Real], range: Range) -> List<Real> {
   if wanted.size <= max_values { return real.in_order(wanted) }
   span = spans.of(term, range) else return []
   targets = real.in_order(wanted.filter(target => span.has(target)))
-  if targets.size > max_candidates { fail TooHard {} }
+  if targets.size > max_candidates { fail TooMany {} }
   targets
 }
 
@@ -169,7 +173,7 @@ fn repeated(starts: [Real], period: Real, term: Term, range: Range) -> List<Real
   starts.flat_map(start => {
     first = ((span.low - start.to_float()) / period.to_float()).floor()
     last = ((span.high - start.to_float()) / period.to_float()).ceil()
-    if not (last - first <= F64(max_candidates)) { fail TooHard {} }
+    if not (last - first <= F64(max_candidates)) { fail TooMany {} }
 
     (some(from), some(to)) = (first.to_int(), last.to_int()) else fail TooHard {}
     List.filled_by(to - from + 1, at => start.plus(period.times(whole(from + at))))

@@ -16,6 +16,7 @@ fn answer(equation: Str, ends: Str = "..") -> Text {
   match solve(expression.parse_equation(equation), Map(), range) {
     :values(found) => found.map(value => figures.write(value)).join(" ")
     :unsettled => "unsettled"
+    :too_many => "too many"
     :too_hard => "too hard"
   }
 }
@@ -71,8 +72,8 @@ test "an angle has every turn that's in range, up to eight values" {
     ("½ = sin(π x / 180)", "0..720", "30 150 390 510"),
     ("1 = tan(π x / 180)", "−360..0", "−315 −135"),
     ("0 = sin(π x)", "0..7", "0 1 2 3 4 5 6 7"),
-    ("0 = sin(π x)", "0..8", "too hard"),
-    ("0 = sin(π x)", "0..", "too hard"),
+    ("0 = sin(π x)", "0..8", "too many"),
+    ("0 = sin(π x)", "0..", "too many"),
     ("1 = cos(2 π x)", "10^6..10^6 + 0.5", "1 × 10⁶"),
     ("0 = sin(2 π / (1 + x²))", "..", "−1 0 1"),
     ("0 = sin(2 π / (1 + 1 / x))", "0..", "1"),
@@ -157,7 +158,7 @@ test "a quadratic has just the roots that it was made from" (p: i8, q: i8, scale
 }
 
 test "the deepest equation is answered at once" {
-  expect answer("0 = " + "sin(9 ".repeat(99) + "x" + ")".repeat(99), "0..1") == "too hard"
+  expect answer("0 = " + "sin(9 ".repeat(99) + "x" + ")".repeat(99), "0..1") == "too many"
   expect answer("0 = " + "abs(1 − ".repeat(99) + "x" + ")".repeat(99), "0..4") == "1 3"
 }
 

@@ -1,15 +1,21 @@
 // The phrases that both the home screen and the pages use.
 import ./amounts
 import ./book { AssumptionId, Book, Formula, Quantity, QuantityId }
+import ./checks
+import ./expression { Expression }
+import ./numbers { Numbers }
 import ./problem { Problem }
 import ./real { Real }
 import ./shortlist
 import ./working { Gap, Worked }
 
 // Says what a formula would do for her, or what stands in the way.
-pub fn status(problem: Problem, formula: Formula) -> Text {
+pub fn status(problem: Problem, given: Numbers, formula: Formula) -> Text {
   book = problem.book.value
   if formula.flaw is some(flaw) { return "flagged: {flaw.verdict()}" }
+  if checks.verdict(problem, given, formula) is some(verdict) {
+    return "{verdict.name} with your numbers"
+  }
 
   rivals = formula.assumes.flat_map(id => problem.rivals(id))
     + formula.unless.filter(id => problem.assumed.has(id))
@@ -29,6 +35,35 @@ pub fn status(problem: Problem, formula: Formula) -> Text {
 
   unpicked = shortlist.unpicked(problem, formula)
   if unpicked.is_empty() { gain } else { "{gain}, assuming {assumption_names(book, unpicked)}" }
+}
+
+// Says what each side of a formula comes to with her numbers.
+pub fn sides(book: Book, given: Numbers, formula: Formula) -> Text {
+  (left, right) = (formula.equation.left, formula.equation.right)
+  letter = lone_letter(left) else lone_letter(right)
+  model =
+    letter.map(one => book.quantities[formula.meanings.get(one) else panic("it has a meaning")])
+  said = [left, right].map(side => {
+    value = checks.side_value(formula, given, side) else return "has no value"
+    "is "
+      + if model is some(like) {
+        amounts.write(like, value)
+      } else {
+        amounts.figures_in(value, real.one)
+      }
+  })
+
+  "The left side {said[0]}, and the right {said[1]}{if model is none { ", in SI units" } else { "" }}."
+}
+
+// Returns a letter that's a whole term of the side, and so has the side's unit.
+fn lone_letter(side: Expression) -> Text? {
+  match side {
+    :symbol(letter) => letter
+    :negated(inner) => lone_letter(inner)
+    :sum(terms) => terms.filter_map(term => lone_letter(term)).first()
+    else => none
+  }
 }
 
 fn quantity_names(book: Book, ids: [QuantityId]) -> List<Text> {

@@ -12,7 +12,7 @@ test "a formula says what it gives, or what stands in the way" {
     ("Pendulum, misprinted", "flagged: doesn't balance"),
   ] {
     formula = problem.book.formulas.first_where(one => one.name == name) else panic("{name}")
-    expect status(problem, formula) == expected
+    expect status(problem, Map(), formula) == expected
   }
 }
 
@@ -28,7 +28,7 @@ test "it's said to be ruled out just when its standing is, and by something that
     })
 
     expect (shortlist.standing(problem, formula) is :ruled_out) == not culprits.is_empty()
-    expect match status(problem, formula).strip_prefix("ruled out by ") {
+    expect match status(problem, Map(), formula).strip_prefix("ruled out by ") {
       some(named) => culprits.any(idea => idea.name == named)
       none => culprits.is_empty()
     }
@@ -45,7 +45,7 @@ test "a quantity that cancels is never offered as the answer" {
 
   for (known, expected) in cases {
     problem = World { laws: [law], clashes: [], known, assumed: [] }.problem()
-    expect status(problem, problem.book.formulas[0]) == expected
+    expect status(problem, Map(), problem.book.formulas[0]) == expected
   }
 }
 

@@ -115,7 +115,7 @@ fn Sheet.solve(
       :values([]) => :no_fit
       :values(values) => return Worked { values }
       :unsettled => :unsettled
-      :too_hard => :too_hard
+      :too_many | :too_hard => :too_hard
     }
   }
 

@@ -1,0 +1,96 @@
+import ./app { App }
+import ./typing { give, given, press, press_on }
+
+// Takes numbers such as "x = 2, y = 4".
+fn agrees(equation: Str, values: Str) -> Bool {
+  var letters: Letters = Map()
+  for item in values.split_text(", ") {
+    parsed = expression.parse_equation(item)
+    letters[parsed.mentions[0].letter] = evaluation.value(parsed.right, Map())
+  }
+
+  is_nearly_exact(expression.parse_equation(equation), letters)
+}
+
+test "a change of just 1% to any one number is enough, and no more is allowed" {
+  expect agrees("y = 100", each("y = 100", "y = 100 / 1.01", "y = 100 / 0.99"))
+  expect not agrees("y = 100", each("y = 99.0099", "y = 101.0102", "y = −100", "y = 0"))
+  expect agrees("y = −x³", "x = −10, y = 1030.301")
+  expect not agrees("y = −x³", "x = −10, y = 1030.302")
+  expect not agrees("y = a b", "y = 1.015, a = 1, b = 1")
+}
+
+test "it's the numbers that have to be close, and not the sides" {
+  expect agrees("d = a − b", "d = 5, a = 1000, b = 1000")
+  expect agrees("0 = a − b", "a = 1, b = 1.01") and not agrees("u = 0", "u = 10⁻³⁰")
+  expect agrees("u = 0", "u = 0") and agrees("y = 1 / (x − 1)", "x = 1, y = 500")
+  expect not agrees("y = 1 / x", "x = 0, y = 500")
+}
+
+test "a value counts even if the curve only touches it, or has many near" {
+  expect agrees("1 = sin(x)", "x = 1.56") and not agrees("1 = sin(x)", "x = 1.55")
+  expect agrees("0.999 = sin(x)", "x = 10^6") and not agrees("1.001 = sin(x)", "x = 10^6")
+}
+
+test "an equation that's too hard to solve is still checked" {
+  expect agrees("x = cos(x)", "x = 0.735") and not agrees("x = cos(x)", "x = 0.73")
+  expect agrees("x / √(1 − x²) = 10^6", "x = 0.995")
+  expect not agrees("x = tan(x) + 1.5", "x = 1.57")  // That's a pole, and not a root.
+
+  // At a walking pace the two terms are the same to 17 digits.
+  energy = "K = m c² / √(1 − v² / c²) − m c²"
+  expect agrees(energy, "K = 1, m = 2, v = 1, c = 3 × 10⁸")
+  expect not agrees(energy, "K = 1.03, m = 2, v = 1, c = 3 × 10⁸")
+}
+
+// Returns the row below a formula's in the list.
+fn status_in(screen: Str, equation: Str) -> Text {
+  rows = screen.lines()
+  rows[(rows.find_where(row => row.contains(equation)) else panic("{screen}")) + 1]
+}
+
+fn formula_page(edit app: App, equation: Str) -> Text {
+  book = app.problem.book
+  app.go_home()
+  app.jump_to(
+    :formula(
+      book.formula_ids().first_where(id => book.formulas[id].equation.text == equation)
+        else panic("{equation}")
+    )
+  )
+  press(edit app, "")
+}
+
+test "a drop agrees with one time and not with another, and then its page has both sides" {
+  var app = given("height = 20, time = 2, free fall, starts from rest")
+  expect status_in(press(edit app, ""), "= h = ½ g t²").contains("  agrees with your numbers")
+  expect not formula_page(edit app, "h = ½ g t²").contains("left side")
+
+  screen = press_on(edit app, "time", "=4\r")
+  expect status_in(screen, "= h = ½ g t²").contains("  disagrees with your numbers")
+  expect formula_page(edit app, "h = ½ g t²")
+    .contains("The left side is 20 m, and the right is 78.48 m.")
+}
+
+test "only a check with all of its numbers has a verdict" {
+  var app = given(
+    each(
+      "height = 20, time, free fall, starts from rest",
+      "height = 20, time = 4, free fall",
+      "height = 20, time = 4, in orbit",
+    )
+  )
+  expect not formula_page(edit app, "h = ½ g t²").contains("agrees")
+
+  app = given("period = 2, pendulum length = 5, small pendulum")
+  expect not formula_page(edit app, "T = 2 π √(g / L)").contains("agrees")
+}
+
+test "sides with no quantity's unit are in SI units, and one may have no value" {
+  var app = given("speed = 36 km/h, initial speed = 0, height = 20, no friction")
+  expect formula_page(edit app, "v² = u² + 2 g h")
+    .contains("The left side is 100, and the right is 392.4, in SI units.")
+
+  give(edit app, "frequency = 2, period = 0")
+  expect formula_page(edit app, "f = 1 / T").contains("is 2 Hz, and the right has no value.")
+}
