@@ -1,5 +1,6 @@
 import ./app { App }
 import ./typing { give, given, press, press_on }
+import ./worlds
 
 // Takes numbers such as "x = 2, y = 4".
 fn agrees(equation: Str, values: Str) -> Bool {
@@ -93,4 +94,41 @@ test "sides with no quantity's unit are in SI units, and one may have no value" 
 
   give(edit app, "frequency = 2, period = 0")
   expect formula_page(edit app, "f = 1 / T").contains("is 2 Hz, and the right has no value.")
+}
+
+test "a chain that assumes a start from rest says that her initial speed disagrees" {
+  var app = given("initial speed = 5, height = 20, no friction")
+  var screen = press_on(edit app, "speed", "\r")
+  expect screen.contains("Answer: speed is 20.43 m/s") and not screen.contains("disagrees")
+
+  screen = press(edit app, "n")
+  rows = screen.lines().map(row => "{row.replace("│", "").trim()}")
+  at = rows.find("Only if you can also assume starts from rest") else panic("{screen}")
+  expect rows[at + 1..at + 4] == [
+    "Answer: speed is 19.81 m/s",
+    "u = 0 disagrees with your numbers   Starting from rest",
+    "1. v = √(2 g h)   Speed after a descent from rest",
+  ]
+
+  expect not app.problem.assumed.has(worlds.assumption(app.problem.book.value, "starts from rest"))
+}
+
+// Returns the formulas that the first chain to a quantity says disagree.
+fn objections_to(picks: Str, wanted: Str) -> List<Text> {
+  var app = given(picks)
+  press_on(edit app, wanted, "\r")
+    .lines()
+    .filter(row => row.contains(" disagrees with your numbers   "))
+    .map(row => "{row.cut_text(" disagrees").0.replace("│", "").trim()}")
+}
+
+test "it names what disagrees already, even if the chain has no number" {
+  expect objections_to("mass = 2, weight = 5, height", "potential energy") == ["W = m g"]
+  expect objections_to("mass = 2, weight = 19.6, height", "potential energy") == []
+}
+
+test "but not a formula that the chain's assumptions would rule out" {
+  orbit = "mass = 2, weight = 4.91, radius = 12742 km, central mass"
+  expect objections_to(orbit, "speed") == []
+  expect objections_to("{orbit} = 6e23", "speed") == ["W = G M m / r²"]
 }

@@ -7,8 +7,8 @@ import ./page { Page, Span, Tone, Topic }
 import ./problem { Problem }
 import ./search { Goal, Outcome }
 import ./shown {
-  explains, has_report, links_its_symbols, reports, shows_chain, shows_formula, shows_steps, tells,
-  warns,
+  explains, has_report, links_its_symbols, names_formulas, reports, shows_chain, shows_formula,
+  shows_steps, tells, warns,
 }
 import ./wording
 import ./working { Worked }
@@ -111,7 +111,20 @@ fn add_chain(edit page: Page, problem: Problem, given: Numbers, steps: [Step]) {
   add_warning(edit page, problem, steps)
   last = steps.size - 1
   page.add([plain("Answer: "), finding(book, steps[last], worked[last])], indent: 2)
+  add_objections(edit page, book, checks.objections(problem, given, steps))
   add_steps(edit page, book, steps, worked)
+}
+
+fn add_objections(edit page: Page, book: Book, ids: [FormulaId]) {
+  claim only_adds(old page, page)
+  claim names_formulas(page.lines[old page.lines.size..], ids)
+
+  for id in ids {
+    formula = book.formulas[id]
+    verdict = Span { text: " disagrees with your numbers   ", tone: :alarm }
+    name = Span { text: formula.name, link: :formula(id) }
+    page.add(equation_spans(formula) + [verdict, name], indent: 2)
+  }
 }
 
 fn add_warning(edit page: Page, problem: Problem, steps: [Step]) {

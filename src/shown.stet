@@ -1,6 +1,7 @@
 // What a page has to say about a chain, for claims to use. None of this runs.
-import ./book { AssumptionId, Book, Formula, QuantityId }
+import ./book { AssumptionId, Book, Formula, FormulaId, QuantityId }
 import ./chain { Step }
+import ./checks
 import ./numbers { Numbers }
 import ./page { Line, Page, Span }
 import ./problem { Problem }
@@ -73,19 +74,31 @@ pub spec fn warns(problem: Problem, lines: [Line], steps: [Step]) -> Bool {
   }
 }
 
-// It has any warning, the answer and the steps, all worked out from these numbers.
+// Each formula has a line, which ends with a link to it.
+pub spec fn names_formulas(lines: [Line], ids: [FormulaId]) -> Bool {
+  opaque
+  lines.size == ids.size and every at, id in ids {
+    lines[at].spans.last() is some(span) and span.link == :formula(id)
+  }
+}
+
+// It has any warning, the answer, any formulas that disagree and the steps, all from these numbers.
 pub spec fn shows_chain(problem: Problem, given: Numbers, lines: [Line], steps: [Step]) -> Bool {
   opaque
   book = problem.book.value
-  (first, last) = (lines.size - 3 * steps.size, steps.size - 1)
-  first >= 1
-    and last >= 0
-    and warns(problem, lines[..first - 1], steps)
-    and if working.work_out(book, given, steps) returns worked {
-      lines[first - 1].spans.size == 2
-        and tells(book, lines[first - 1].spans[1], steps[last], worked[last])
+  if working.work_out(book, given, steps) returns worked {
+    if checks.objections(problem, given, steps) returns objections {
+      (first, last) = (lines.size - 3 * steps.size, steps.size - 1)
+      answer = first - objections.size - 1
+      answer >= 0
+        and last >= 0
+        and warns(problem, lines[..answer], steps)
+        and lines[answer].spans.size == 2
+        and tells(book, lines[answer].spans[1], steps[last], worked[last])
+        and names_formulas(lines[answer + 1..first], objections)
         and shows_steps(book, lines[first..], steps, worked)
     }
+  }
 }
 
 // These lines are a blank one, a heading, and then any chain.
