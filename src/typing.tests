@@ -123,3 +123,14 @@ test "a number can be typed on a page, and keeps her selection and her chain" {
   expect app.selected() == :quantity(height) and app.page?.chain_end == chain_end
   expect app.numbers.get(height)?.to_float() == 20.0
 }
+
+test "the help covers numbers, and all of it fits the screen" {
+  screen = screen_after(each("", "\r") + "?")
+  for words in [
+    "Move, in a list", "72 km/h", "range", "°C", "eight", "1% or less", "make disagree",
+  ] {
+    expect screen.contains(words)
+  }
+
+  expect screen.contains("escape close") and not screen.contains("┃") and not screen.contains("…")
+}
