@@ -228,6 +228,17 @@ pub fn App.ask_for_number(edit self) {
 // Keeps the number in the prompt and picks its quantity, or else leaves the prompt open with the
 // reason.
 pub fn App.enter_number(edit self) {
+  // A refusal changes no pick, number or page.
+  claim if @prompt is not none { identical(self, App { ..old self, prompt: @prompt }) }
+
+  // It touches no other quantity, and no assumption.
+  claim identical(@problem.assumed, old @problem.assumed)
+  claim every other: QuantityId {
+    old @prompt?.quantity == other
+      or (identical(@numbers.get(other), (old @numbers).get(other))
+        and @problem.known.has(other) == (old @problem).known.has(other))
+  }
+
   Prompt { quantity: id, typed, .. } = @prompt else return
   bookmark = @bookmark()
   if unicode.trim(typed).is_empty() {

@@ -16,6 +16,12 @@ pub type Verdict = agrees | disagrees
 
 // Returns none unless the formula is marked as a check, and has all of its numbers.
 pub fn verdict(problem: Problem, given: Numbers, formula: Formula) -> Verdict? {
+  claim if result is not none {
+    formula.flaw is none
+      and every id in formula.assumes { problem.assumed.has(id) }
+      and every id in formula.unless { not problem.assumed.has(id) }
+  }
+
   letters = try letters_of(formula, given)
   if shortlist.standing(problem, formula) is not :all_known { return none }
 
