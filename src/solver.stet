@@ -94,8 +94,8 @@ fn sources(term: Term, wanted: [Real], range: Range) -> List<Real> {
 // Each operation may double the targets, so once there are many, it drops those out of reach.
 fn worth_trying(term: Term, wanted: [Real], range: Range) -> List<Real> {
   if wanted.size <= max_values { return real.in_order(wanted) }
-  span = spans.of(term, range) else return []
-  targets = real.in_order(wanted.filter(target => span.has(target)))
+  reach = spans.of(term, range)
+  targets = real.in_order(wanted.filter(target => reach.any(span => span.has(target))))
   if targets.size > max_candidates { fail TooMany {} }
   targets
 }
@@ -169,15 +169,19 @@ fn arguments(function: Function, y: Real) -> List<Real> {
 
 // Moves each start by every whole number of periods that could leave it within the term's reach.
 fn repeated(starts: [Real], period: Real, term: Term, range: Range) -> List<Real> {
-  span = spans.of(term, range) else return []
-  starts.flat_map(start => {
-    first = ((span.low - start.to_float()) / period.to_float()).floor()
-    last = ((span.high - start.to_float()) / period.to_float()).ceil()
-    if not (last - first <= F64(max_candidates)) { fail TooMany {} }
+  var all = List<Real>()
+  for span in spans.of(term, range) {
+    for start in starts {
+      first = ((span.low - start.to_float()) / period.to_float()).floor()
+      last = ((span.high - start.to_float()) / period.to_float()).ceil()
+      if not (last - first <= F64(max_candidates)) { fail TooMany {} }
 
-    (some(from), some(to)) = (first.to_int(), last.to_int()) else fail TooHard {}
-    List.filled_by(to - from + 1, at => start.plus(period.times(whole(from + at))))
-  })
+      (some(from), some(to)) = (first.to_int(), last.to_int()) else fail TooHard {}
+      for turns in from..=to { all.push(start.plus(period.times(whole(turns)))) }
+    }
+  }
+
+  all
 }
 
 // Tries one value between each two points, and one beyond each end. They're irrational, so they

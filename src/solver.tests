@@ -83,6 +83,16 @@ test "an angle has every turn that's in range, up to eight values" {
   ])
 }
 
+test "a pole on the way to an angle doesn't make its values seem endless" {
+  expect_answers([
+    ("½ = sin(1 / tan(x))", "1..2", "1.088"),
+    ("1 = sin(π / (1 + 1 / x))", "−0.1..2", "1"),
+    ("0 = sin(1000 atan(1 / x))", "−0.004..0.004", "−0.003142 0.003142"),
+    ("0 = sin(π (−2)^x / 4)", "0..3", "2 3"),
+    ("0 = sin(1 / x)", "−1..1", "too many"),
+  ])
+}
+
 test "an equation that always holds settles only what it's defined for" {
   expect_answers([
     ("0 = 0 x", "0..", "unsettled"),
@@ -219,6 +229,6 @@ test "a term's span has every value that it takes" (seed: u64) {
   for eighths in 0..=8 {
     x = whole(8 * low + eighths * width).over(whole(8))
     value = (term.at(x) catch Overflow {} { none }) else continue
-    expect spans.of(term, range)?.has(value) == true
+    expect spans.of(term, range).any(span => span.has(value))
   }
 }

@@ -17,33 +17,48 @@ const unit_circle = Span { low: -1.0, high: 1.0 }
 
 pub fn Span.has(self, number: Real) -> Bool { @low <= number.to_float() <= @high }
 
-// Returns none if the term is undefined throughout.
-pub fn of(term: Term, range: Range) -> Span? {
-  match term {
-    :known(number) => exactly(number)
-    :unknown =>
-      around([range.least?.to_float() else -infinity, range.greatest?.to_float() else infinity])
-    :sum(first, terms) => {
-      var total = exactly(first)
-      for inner in terms {
-        added = try of(inner, range)
-        total = around([total.low + added.low, total.high + added.high])
-      }
+// Returns spans that don't overlap. A pole leaves a gap, as 1/x does between −1 and 1 if x is too.
+pub fn of(term: Term, range: Range) -> List<Span> {
+  merged(match term {
+    :known(number) => [exactly(number)]
+    :unknown => [
+      around([range.least?.to_float() else -infinity, range.greatest?.to_float() else infinity]),
+    ]
+    :sum(first, terms) => combined(first, terms, range, (a, b) => a.plus(b))
+    :product(first, _) if first.is_zero() => [exactly(first)]
+    :product(first, factors) => combined(first, factors, range, (a, b) => a.times(b))
+    :power(base, exponent) => of(base, range).flat_map(span => span.raised_to(exponent))
+    :power_of_negative(base, exponent) => of(exponent, range).flat_map(span => {
+      size = span.times(exactly(functions.ln(base.abs()))).map(x => x.exp())
+      [size.negated(), size]
+    })
+    :call(function, argument) => of(argument, range).flat_map(span => span.through(function))
+  })
+}
 
-      total
+fn merged(spans: [Span]) -> List<Span> {
+  var apart = List<Span>()
+  for span in spans.sorted_by(one => one.low) {
+    if apart.last() is some(last) and span.low <= last.high {
+      apart[apart.size - 1] = Span { low: last.low, high: max(last.high, span.high) }
+    } else {
+      apart.push(span)
     }
-    :product(first, factors) => {
-      var total = exactly(first)
-      for inner in factors { total = total.times(try of(inner, range)) }
-      if first.is_zero() { exactly(first) } else { total }
-    }
-    :power(base, exponent) => (try of(base, range)).raised_to(exponent)
-    :power_of_negative(_, exponent) => {
-      _ = try of(exponent, range)
-      everything
-    }
-    :call(function, argument) => (try of(argument, range)).through(function)
   }
+
+  apart
+}
+
+// Only the last part's gaps are kept, since they would multiply with the others'.
+fn combined(first: Real, parts: [Term], range: Range, by: fn(Span, Span) -> Span) -> List<Span> {
+  var total: List<Span> = [exactly(first)]
+  for part in parts {
+    if total.is_empty() { break }
+    so_far = Span { low: total[0].low, high: total[total.size - 1].high }
+    total = merged(of(part, range).map(span => by(so_far, span)))
+  }
+
+  total
 }
 
 fn exactly(number: Real) -> Span {
@@ -66,19 +81,15 @@ fn below(number: F64) -> F64 {
   (number * (1.0 - 1e-12.copysign(number))).nextafter(-infinity)
 }
 
-fn Span.within(self, limits: Span) -> Span? {
-  if @high < limits.low or limits.high < @low { return none }
-  Span {
-    low: if @low <= limits.low { limits.low } else { @low },
-    high: if @high <= limits.low { limits.low } else { min(@high, limits.high) },
-  }
+// Returns the part of it that's within the limits, if there is one.
+fn Span.within(self, limits: Span) -> List<Span> {
+  if @high < limits.low or limits.high < @low { return [] }
+  low = if @low <= limits.low { limits.low } else { @low }
+  [Span { low, high: if @high <= limits.low { limits.low } else { min(@high, limits.high) } }]
 }
 
 fn Span.negated(self) -> Span { Span { low: -@high, high: -@low } }
-
-fn Span.joined(self, other: Span?) -> Span {
-  if other is some(more) { around([@low, @high, more.low, more.high]) } else { self }
-}
+fn Span.plus(self, other: Span) -> Span { around([@low + other.low, @high + other.high]) }
 
 fn Span.times(self, other: Span) -> Span {
   corners = [@low * other.low, @low * other.high, @high * other.low, @high * other.high]
@@ -89,29 +100,35 @@ fn Span.times(self, other: Span) -> Span {
 // The function has to rise or fall all the way.
 fn Span.map(self, monotone: fn(F64) -> F64) -> Span { around([monotone(@low), monotone(@high)]) }
 
-fn Span.raised_to(self, exponent: Real) -> Span? {
-  power = exponent.to_float()
-  positive = @within(not_negative)?.map(x => x.pow(power))
-  if not exponent.is_whole() or @low >= 0.0 { return positive }
-
-  size = (try @negated().within(not_negative)).map(x => x.pow(power))
-  negative = if functions.is_even(exponent) { size } else { size.negated() }
-  negative.joined(if @high > 0.0 { positive } else { none })
+fn Span.map_within(self, limits: Span, monotone: fn(F64) -> F64) -> List<Span> {
+  @within(limits).map(part => part.map(monotone))
 }
 
-fn Span.through(self, function: Function) -> Span? {
+fn Span.raised_to(self, exponent: Real) -> List<Span> {
+  power = exponent.to_float()
+  positive = @map_within(not_negative, x => x.pow(power))
+  if not exponent.is_whole() or @low >= 0.0 { return positive }
+
+  sizes = @negated().map_within(not_negative, x => x.pow(power))
+  negative = if functions.is_even(exponent) { sizes } else { sizes.map(size => size.negated()) }
+  if @high > 0.0 { negative + positive } else { negative }
+}
+
+fn Span.through(self, function: Function) -> List<Span> {
   match function {
-    :sqrt => (try @within(not_negative)).map(x => x.sqrt())
-    :abs => if @low < 0.0 < @high { around([0.0, -@low, @high]) } else { @map(x => x.abs()) }
-    :sin => @of_wave(pi / 2.0, x => x.sin_full_range())
-    :cos => @of_wave(0.0, x => x.cos_full_range())
-    :tan => if @meets(pi / 2.0, pi) { everything } else { @map(x => x.tan()) }
-    :asin => (try @within(unit_circle)).map(x => x.asin())
-    :acos => (try @within(unit_circle)).map(x => x.acos())
-    :atan => @map(x => x.atan())
-    :exp => @map(x => x.exp())
-    :ln => (try @within(not_negative)).map(x => x.ln())
-    :log => (try @within(not_negative)).map(x => x.log10())
+    :sqrt => @map_within(not_negative, x => x.sqrt())
+    :abs => @within(not_negative) + @negated().within(not_negative)
+    :sin => [@of_wave(pi / 2.0, x => x.sin_full_range())]
+    :cos => [@of_wave(0.0, x => x.cos_full_range())]
+    :tan if not @meets(pi / 2.0, pi) => [@map(x => x.tan())]
+    :tan if @high - @low < pi => [around([-infinity, @high.tan()]), around([@low.tan(), infinity])]
+    :tan => [everything]
+    :asin => @map_within(unit_circle, x => x.asin())
+    :acos => @map_within(unit_circle, x => x.acos())
+    :atan => [@map(x => x.atan())]
+    :exp => [@map(x => x.exp())]
+    :ln => @map_within(not_negative, x => x.ln())
+    :log => @map_within(not_negative, x => x.log10())
   }
 }
 
