@@ -57,13 +57,14 @@
 - The box for a number opens empty. A refused number stays in it, with the reason.
 - A number for a quantity that she already has keeps the chain that `n` had reached.
 - Numbers are shown in the book's unit, whatever she typed. A half rounds away from zero, and a
-  power of ten is used from a million up and below 0.0001. Two values that round alike are both shown.
-- A typed unit can't be a sum, and can't run on from the number's digits, so `2 kg + 3 g` and
-  `1 500 kg` are refused.
+  power of ten is used from a million up and below 0.0001. Values that round alike are all shown.
+- A typed unit can't be a sum, or have a bare number as a factor unless it's in brackets. So
+  `2 kg + 3 g`, `1 500 kg` and `1 min 30` are refused, and `2 (1000 kg)` isn't.
 - A quantity whose unit is plain °C takes no number or range, even in K. `J/(kg °C)` is fine.
 - A constant's value is read as a typed number is. One that's outside its own range is refused.
 - A step that needs one with no number repeats that step's reason. If only some earlier values leave
   a step unsettled or too hard, it shows what the others give, and says so.
+- A step says which picks lack a number even if she has typed none.
 - Nothing fits an equation that divides by zero, has 0⁰, or raises a negative number to a power that
   isn't whole.
 - The 1% change that makes a check agree may be to a constant, and may leave the quantity's range.

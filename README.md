@@ -2,7 +2,7 @@
 
 A full-screen terminal program for physics students. Pick the quantities you have and what you can
 assume, and a formula book narrows to what's usable now or lacks one thing. Open the quantity you
-want to see a chain of formulas that leads to it. You do the algebra and the arithmetic.
+want to see a chain of formulas that leads to it. Type your numbers, and it works the chain out.
 
     stet build
     tmp/main                         # with the built-in book of first-year mechanics
@@ -14,6 +14,36 @@ it holds only if the body starts from rest. Press `n` for another.
 
 On a page, every symbol and name is a link. The arrows move among them, Enter follows one, Space
 picks it and Esc goes back. `?` lists all the keys, and `q` quits.
+
+## Numbers
+Press `=` on a quantity, in the list or on a page, and type its number, such as `2.5`, `1.5e3`,
+`6.674 × 10⁻¹¹`, `72 km/h` or `30°`. You may use ° or any unit that a book may, and no unit means the
+book's. Enter keeps the number and picks the quantity, and Esc changes nothing. What's unreadable,
+out of range or of the wrong dimension is refused with the reason.
+
+An empty entry removes only what you typed. So a constant goes back to its book's value, as it does
+after `c`, or if you drop it and pick it again.
+
+**Use K for temperatures.** Plain °C could be a temperature or a difference, so nothing is typed or
+worked out in it. A unit such as `J/(kg °C)` is fine.
+
+Each step of a chain shows every value in range that fits, to four figures, and the answer stands
+above the first step. Each value goes through the later steps by itself. A step with no number says
+which of your picks lack one, that no value fits, that your numbers don't settle it, or that it
+can't be worked out. That last means one of these:
+- **It has more than eight values,** or its inputs' values go together in more than 4,096 ways.
+- **It's too hard.** A letter can be found if it appears once, if multiplying out leaves a quadratic
+  in it or in one function of it, or if it's only in `a sin(θ) + b cos(θ)`. A cubic is too hard, and
+  so is `x = cos(x)`.
+- A number on the way is absurd, like `exp(10^18)` or the sine of 10⁷⁸.
+
+A formula that's marked `=` is a check. Once it has all of its numbers, it agrees if changing one of
+them by 1% or less would make it exact. Otherwise it disagrees, and its page shows both sides. A
+chain's page names any formula that would disagree if you picked the chain's assumptions too.
+
+A typed number may run from about 10⁻³⁰⁸ to 10³⁰⁸. The arithmetic keeps 300 digits, and takes two
+numbers as equal if their first 154 or so are. So rounding never shows, but a term that's 10¹⁵⁴
+times smaller than the one that it's added to can be lost.
 
 ## Writing a book
 A book is a UTF-8 text file of entries, in any order. A line that begins with `#` is a comment.
@@ -32,6 +62,8 @@ A book is a UTF-8 text file of entries, in any order. A line that begins with `#
       symbol: L
       unit: m
       meaning: The distance from the pivot to the bob.
+      least: 0
+      greatest: 5000 cm
     quantity: gravity
       symbol: g
       unit: m/s^2
@@ -53,8 +85,11 @@ A book is a UTF-8 text file of entries, in any order. A line that begins with `#
       unless: in orbit
       note: The mass of the bob doesn't matter.
 
-- `value`, `conflicts`, `where`, `assumes`, `unless` and `note` are optional. Lists have commas
-  between their items. A quantity with a `value` is a constant, and starts out picked.
+- `value`, `least`, `greatest`, `conflicts`, `where`, `assumes`, `unless` and `note` are optional.
+  Lists have commas between their items. A quantity with a `value` is a constant, and starts out
+  picked, with that number if it is one.
+- `least` and `greatest` give a quantity's range, and are themselves allowed. They're written as a
+  student's numbers are, as in `greatest: 90°`. Give an angle both, or its values never end.
 - `unless` lists assumptions that rule a formula out. It's left out once the student picks any of
   them, and of any chain that assumes one. Otherwise it needs no pick and brings no warning. A
   formula can't have the same assumption in `assumes` and in `unless`.
@@ -72,7 +107,7 @@ is one whose powers can't be worked out, which is shown as "can't be checked". `
 one of those, so write a ratio, as in `P / P0 = (V0 / V)^γ`. Any other mistake is reported with its
 line, and the program exits with 2.
 
-The program does no algebra, so write each formula in its simplest form:
+Chains are found without any algebra, so write each formula in its simplest form:
 - A quantity that cancels is still needed. `m g h = ½ m v²` gives no speed until the student has a
   mass, so write `g h = ½ v²`.
 - `m a = 0` gives nothing, and nor does any other product or quotient of letters that equals zero.
@@ -115,6 +150,16 @@ Proved of the pages and the list:
   flagged ones that would otherwise fit. It has none that your assumptions rule out. One counts as
   usable exactly when it isn't flagged or ruled out, and needs no more picks.
 
+Proved of numbers:
+- A chain's page has the answer, each step's result and the formulas that disagree, as they're
+  worked out from your numbers as they are now. Working them out correctly is only tested.
+- Numbers don't change which formulas are listed, or the chain that the search gives a page.
+- A quantity that isn't picked has no number. A refused entry changes no pick, number or page, and
+  an accepted one touches no other quantity or assumption.
+- A formula that's flagged, ruled out or short of an assumption neither agrees nor disagrees.
+
+It's checked on every call that a typed number or a solved value is in its range.
+
 Only tested:
 - Splitting the text into entries and lists, copying a quantity's symbol and unit from its entry,
   refusing a name that's used twice, and that an equation is parsed with the right structure.
@@ -130,7 +175,14 @@ Only tested:
   compared with brute force on small generated books.
 - The rest of each page, the order of the list, its marks, drawing and the keys. A simulated student
   wanders through generated books, and the rules are checked on the text of her screen.
-- A book of 5,000 formulas.
+- Reading a number and a range, each unit's size, and the rounding of what's shown.
+- The arithmetic and its functions, against floats and against identities.
+- That a step's values fit its equation, and that none is left out. Generated equations have to give
+  back the value that they were made from, and each built-in formula the values that were measured
+  in the motions below. Keeping values apart is compared with a model on generated chains.
+- Whether a check agrees. For a letter that's too hard to solve for, it looks for a change of sign
+  among nine points, so it could miss two roots that are within 0.25% of each other.
+- A book of 5,000 formulas, a worked chain of 1,000 steps, and 4,000 checks at once.
 - The built-in book's physics. Over two dozen motions are simulated and measured, such as a sliding
   crate, a pendulum and a satellite, along with waves and liquids. Every formula that isn't flagged
   has to hold, to a part in a million, in each one that the book allows it in. Doubling any of its
