@@ -16,11 +16,7 @@ pub fn from_book(problem: Problem) -> Numbers {
   claim are_all_picked(result, problem)
 
   var numbers: Numbers = Map()
-  for id in problem.known {
-    invariant are_all_picked(numbers, problem)
-
-    forget_typed(edit numbers, problem, id)
-  }
+  for id in problem.known { forget_typed(edit numbers, problem, id) }
 
   numbers
 }
