@@ -32,9 +32,9 @@ above the first step. Each value goes through the later steps by itself. A step 
 which of your picks lack one, that no value fits, that your numbers don't settle it, or that it
 can't be worked out. That last means one of these:
 - **It has more than eight values,** or its inputs' values go together in more than 4,096 ways.
-- **It's too hard.** A letter can be found if it appears once, if multiplying out leaves a quadratic
-  in it or in one function of it, or if it's only in `a sin(θ) + b cos(θ)`. A cubic is too hard, and
-  so is `x = cos(x)`.
+- **It's too hard.** A letter can be found if it appears once, or only in `a sin(θ) + b cos(θ)`, or
+  if clearing the fractions leaves a quadratic. That may be in a whole power of the letter, or in a
+  function that it's always inside. `x³ + x = y`, `x + √(x) = y` and `x = cos(x)` are too hard.
 - A number on the way is absurd, like `exp(10^18)` or the sine of 10⁷⁸.
 
 A formula that's marked `=` is a check. Once it has all of its numbers, it agrees if changing one of

@@ -59,6 +59,21 @@ pub fn positive_power(base: Real, exponent: Real) -> Real {
   exp(ln(base).times(exponent))
 }
 
+// Returns what gives the target when it's raised to a power other than zero.
+pub fn bases(target: Real, exponent: Real) -> List<Real> {
+  if target.is_zero() {
+    return if exponent.sign() > 0 { [zero] } else { [] }
+  }
+
+  root = positive_power(target.abs(), one.over(exponent))
+  is_odd = exponent.is_whole() and not is_even(exponent)
+  if target.sign() < 0 {
+    return if is_odd { [root.negated()] } else { [] }
+  }
+
+  if is_even(exponent) { [root.negated(), root] } else { [root] }
+}
+
 pub fn is_even(number: Real) -> Bool { number.times_two_to(-1).is_whole() }
 
 fn is_negligible(term: Real, total: Real) -> Bool {

@@ -81,15 +81,13 @@ fn expand(term: Term, variable: Variable) -> Ratio {
   }
 }
 
+// It uses the lowest common denominator, or a quadratic could come out as something higher.
 fn Ratio.plus(take self, other: Ratio) -> Ratio {
-  if plus(@bottom, times([whole(-1)], other.bottom)).is_empty() {
-    return Ratio { top: plus(@top, other.top), bottom: @bottom }
-  }
+  if @bottom.is_empty() or other.bottom.is_empty() { return Ratio { top: [one], bottom: [] } }
 
-  Ratio {
-    top: plus(times(@top, other.bottom), times(other.top, @bottom)),
-    bottom: times(@bottom, other.bottom),
-  }
+  shared = common_factor(@bottom, other.bottom)
+  (ours, theirs) = (divide(@bottom, shared).0, divide(other.bottom, shared).0)
+  Ratio { top: plus(times(@top, theirs), times(other.top, ours)), bottom: times(@bottom, theirs) }
 }
 
 fn Ratio.times(self, other: Ratio) -> Ratio {
@@ -125,6 +123,29 @@ fn times(a: [Real], b: [Real]) -> Polynomial {
   trimmed(total)
 }
 
+// Returns the quotient and the remainder.
+fn divide(dividend: [Real], divisor: [Real]) -> (Polynomial, Polynomial) {
+  var quotient = List.filled(dividend.size, zero), rest = copy dividend
+  while rest.size >= divisor.size {
+    shift = rest.size - divisor.size
+    quotient[shift] = rest[rest.size - 1].over(divisor[divisor.size - 1])
+    for at, coefficient in divisor {
+      rest[shift + at] = rest[shift + at].minus(quotient[shift].times(coefficient))
+    }
+
+    rest = trimmed(rest[..rest.size - 1])
+  }
+
+  (trimmed(quotient), rest)
+}
+
+// This is Euclid's algorithm.
+fn common_factor(a: [Real], b: [Real]) -> Polynomial {
+  var larger = copy a, smaller = copy b
+  while not smaller.is_empty() { (larger, smaller) = (smaller, divide(larger, smaller).1) }
+  larger
+}
+
 fn roots(polynomial: [Real]) -> List<Real> {
   match polynomial {
     [] => fail AlwaysHolds {}
@@ -140,6 +161,18 @@ fn roots(polynomial: [Real]) -> List<Real> {
       pivot = b.plus(spread).over(whole(-2))
       [pivot.over(a), c.over(pivot)]
     }
-    else => fail TooHard {}
+    else => roots_in_a_power(polynomial)
   }
+}
+
+// x⁴ − 5 x² + 4 is a quadratic in x².
+fn roots_in_a_power(polynomial: [Real]) -> List<Real> {
+  var power = 0
+  for at, coefficient in polynomial {
+    if not coefficient.is_zero() { power = power.gcd(at) }
+  }
+
+  if power <= 1 { fail TooHard {} }
+  lower = polynomial.chunks(power).map(chunk => chunk[0])
+  roots(lower).flat_map(root => functions.bases(root, whole(power)))
 }

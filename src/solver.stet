@@ -74,7 +74,7 @@ fn sources(term: Term, wanted: [Real], range: Range) -> List<Real> {
     :product(factor, [inner]) => sources(inner, targets.map(target => target.over(factor)), range)
     :sum(_, _) | :product(_, _) => sources_of_quadratic(term, targets, range)
     :power(base, exponent) =>
-      sources(base, targets.flat_map(target => bases(target, exponent)), range)
+      sources(base, targets.flat_map(target => functions.bases(target, exponent)), range)
     :power_of_negative(base, inner) =>
       sources(inner, targets.flat_map(target => exponents(base, target, inner, range)), range)
     :call(function, inner) => {
@@ -115,21 +115,6 @@ fn sources_of_quadratic(term: Term, targets: [Real], range: Range) -> List<Real>
 
   // Multiplying out loses what the term divides by.
   found.filter(value => range.has(value) and term.at(value) is not none)
-}
-
-// Returns what gives the target when it's raised to a power other than zero.
-fn bases(target: Real, exponent: Real) -> List<Real> {
-  if target.is_zero() {
-    return if exponent.sign() > 0 { [zero] } else { [] }
-  }
-
-  root = functions.positive_power(target.abs(), one.over(exponent))
-  is_odd = exponent.is_whole() and not functions.is_even(exponent)
-  if target.sign() < 0 {
-    return if is_odd { [root.negated()] } else { [] }
-  }
-
-  if functions.is_even(exponent) { [root.negated(), root] } else { [root] }
 }
 
 // Returns the whole powers of a negative base that give the target.

@@ -135,6 +135,10 @@ test "so is one that's left by clearing fractions, or that's in a function of th
     ("1 / x + 1 / (9 − x) = ½", "..", "3 6"),
     ("81 / x² = 1 / (10 − x)²", "..", "9 11.25"),
     ("1 / x + 1 / x² = 6", "..", "−0.3333 0.5"),
+    ("110 / (1 + x) + 121 / (1 + x)² = 200", "0..", "0.1"),
+    ("1 / (x² − 1) + 1 / (3 x − 3) = 2 / 3", "..", "−1.5 2"),
+    ("x⁴ + 4 = 5 x²", "..", "−2 −1 1 2"),
+    ("4 (1 / x^12 − 1 / x⁶) = −1", "0..", "1.122"),
     ("(x² − 1) / (x − 1) = 2", "..", ""),
     ("x / x = 1", "0..0", ""),
     ("1 / (x − x) = 1", "..", ""),
@@ -165,6 +169,22 @@ test "a quadratic has just the roots that it was made from" (p: i8, q: i8, scale
   (a, b, c) = ("0.7 × 10^({scale})", "({Int(p) + Int(q)} / 3)", "({Int(p) * Int(q)} / 9)")
   roots = real.in_order([p, q].map(root => whole(root).over(whole(3))))
   expect answer("{a} x² + {a} {c} = {a} {b} x") == roots.map(root => figures.write(root)).join(" ")
+}
+
+test "whatever x gave y is found again, if the sum is of two simple terms" (seed: u64) {
+  var rng = random.new(seed)
+  families: List<List<Text>> = [
+    ["x", "x²", "(x + 0.3)²"],
+    ["1 / (x + 0.3)", "1 / (x + 0.3)²", "x / (2 x + 0.6)"],
+    ["x", "1 / (x − 1.1)", "x / (x + 0.7)"],
+    ["sin(x)", "cos(x)"],
+  ]
+
+  family = families[rng.below(4)]
+  right = "0.37 {family[rng.below(family.size)]} − 1.13 {family[rng.below(family.size)]}"
+  x = whole(rng.below(6001) - 3000).over(whole(1001))
+  solution = expect_round_trip(right, x, Range { least: whole(-3), greatest: whole(3) })
+  expect solution is some(:values(_))
 }
 
 test "the deepest equation is answered at once" {
