@@ -187,6 +187,11 @@ test "whatever x gave y is found again, if the sum is of two simple terms" (seed
   expect solution is some(:values(_))
 }
 
+test "a term that's 10¹⁵⁰ times smaller than its neighbor still counts, as README.md says" {
+  expect answer("x = (1 + 10^-150) − 1") == "1 × 10⁻¹⁵⁰"
+  expect answer("x = (1 + 10^-160) − 1") == "0"
+}
+
 test "the deepest equation is answered at once" {
   expect answer("0 = " + "sin(9 ".repeat(99) + "x" + ")".repeat(99), "0..1") == "too many"
   expect answer("0 = " + "abs(1 − ".repeat(99) + "x" + ")".repeat(99), "0..4") == "1 3"
