@@ -154,8 +154,8 @@ Proved of numbers:
 - A chain's page has the answer, each step's result and the formulas that disagree, as they're
   worked out from your numbers as they are now. Working them out correctly is only tested.
 - Numbers don't change which formulas are listed, or the chain that the search gives a page.
-- A quantity that isn't picked has no number. A refused entry changes no pick, number or page, and
-  an accepted one touches no other quantity or assumption.
+- A quantity that isn't picked has no number. An entry that stays in its box, as a refused one does,
+  changes no pick, number or page. No entry touches another quantity or an assumption.
 - A formula that's flagged, ruled out or short of an assumption neither agrees nor disagrees.
 
 It's checked on every call that a typed number or a solved value is in its range.

@@ -83,10 +83,16 @@ play("tangled", book, [("", "132 formulas"), (f" /x{steps}\r\r", "too many other
 book = "".join(quantity(f"x{n}") for n in range(size + 1))
 book += "quantity: r\nsymbol: r\nunit: km\nmeaning: -\nvalue: 1\n"
 book += "".join(formula(f"x{n + 1}^2 = (r sin(asin(x{n} / r)))^2") for n in range(size))
-play("worked", book, [("", "1,000 formulas"), ("=250 cm\r", "2.5 m"), (f"/x{size}\r\r", "−2.5 m or 2.5 m")])
+play("worked", book, [
+    ("", "1,000 formulas"),
+    ("=250 cm\r", "2.5 m"),
+    (f"/x{size}\r\r", "−2.5 m or 2.5 m"),
+])
 
 # Constants make 4,000 checks, all of which disagree, so each is solved for each of its letters.
-book = quantity("x") + quantity("z") + "".join(quantity(f"y{n}") + f"value: {n + 1}\n" for n in range(size))
-book += "".join(formula(f"x = y{n % size} sin(y{(n + 1) % size} / y{n % size}) + {n} y{(n + 2) % size}") for n in range(4 * size))
-book += formula("z = 3 x")
+book = quantity("x") + quantity("z") + formula("z = 3 x")
+book += "".join(quantity(f"y{n}") + f"value: {n + 1}\n" for n in range(size))
+for n in range(4 * size):
+    a, b, c = (f"y{(n + step) % size}" for step in range(3))
+    book += formula(f"x = {a} sin({b} / {a}) + {n} {c}")
 play("checked", book, [("", "4,001 formulas"), ("=-7\r", "disagrees"), ("/z\r\r", "−21 m")])
