@@ -4,15 +4,15 @@ import ./reader
 import ./typing { give, given, press, press_on, right }
 import ./worlds
 
-fn page_of(edit app: App, name: Str) -> Text { press_on(edit app, name, "\r") }
+pub fn page_of(edit app: App, name: Str) -> Text { press_on(edit app, name, "\r") }
 
 // Returns the rest of the row that begins with "Answer: ".
-fn answer_on(screen: Str) -> Text {
+pub fn answer_on(screen: Str) -> Text {
   row = screen.lines().first_where(line => line.contains("Answer: ")) else panic("{screen}")
   (row.cut_text("Answer: ").1 else "").replace("│", "").replace("↓", "").trim()
 }
 
-fn answer(edit app: App, name: Str) -> Text { answer_on(page_of(edit app, name)) }
+pub fn answer(edit app: App, name: Str) -> Text { answer_on(page_of(edit app, name)) }
 
 test "a fall, on the Earth and on the Moon" {
   var app = given("mass = 2, height = 2000 cm, no friction, starts from rest")
