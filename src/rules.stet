@@ -85,3 +85,32 @@ pub spec fn has_no_conflict(book: Book, picked: Set<AssumptionId>, steps: [Step]
     }
   }
 }
+
+// She picked this assumption, or one of the steps adds it.
+pub spec fn is_assumed(
+  book: Book,
+  picked: Set<AssumptionId>,
+  steps: [Step],
+  id: AssumptionId,
+) -> Bool {
+  picked.has(id) or any step in steps { assumed_by(book, step).has(id) }
+}
+
+// The formula gives its only quantity, and holds under what she and the steps assume.
+pub spec fn fixes(book: Book, picked: Set<AssumptionId>, steps: [Step], fixer: Step) -> Bool {
+  is_legal(book, fixer)
+    and inputs(book, fixer).is_empty()
+    and every id in assumed_by(book, fixer) { is_assumed(book, picked, steps, id) }
+    and every id in ruled_out_by(book, fixer) { not is_assumed(book, picked, steps, id) }
+}
+
+// If any formula in the book fixes what a step gives, then the step's own does.
+pub spec fn keeps_what_is_fixed(book: Book, picked: Set<AssumptionId>, steps: [Step]) -> Bool {
+  every step in steps {
+    every fixer: Step {
+      if fixer.gives == step.gives and fixes(book, picked, steps, fixer) {
+        fixes(book, picked, steps, step)
+      }
+    }
+  }
+}

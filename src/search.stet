@@ -6,7 +6,7 @@ import ./chain { Step }
 import ./problem { Problem }
 import ./rules {
   assumed_by, assumes_only, has_no_conflict, has_nothing_ruled_out, is_chain, is_legal,
-  ruled_out_by, survives,
+  keeps_what_is_fixed, ruled_out_by, survives,
 }
 
 pub type Outcome =
@@ -27,6 +27,11 @@ const default_tries = 1000
 // Keeps to her assumptions if they're enough. Otherwise it adds some, none of which it could spare.
 pub fn find_chain(problem: Problem, goal: Goal, max_tries: Int = default_tries) -> Outcome {
   claim if result is :found(found) { is_answer(problem, goal, found) }
+
+  // No chain works a quantity out in another way when its assumptions, or hers, fix it.
+  claim if result is :found(found) {
+    keeps_what_is_fixed(problem.book.value, problem.assumed, found)
+  }
 
   // If any chain keeps to her assumptions, she gets one that does.
   claim every other: List<Step> {

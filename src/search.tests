@@ -196,3 +196,65 @@ test "it agrees with trying every set of assumptions" (seed: u64) {
     }
   }
 }
+
+// Returns each chain that n would show, in order.
+fn every_chain(problem: Problem, wanted: QuantityId) -> List<List<Step>> {
+  var goal = Goal { wanted }, chains = List<List<Step>>()
+  while find_chain(problem, goal) is :found(steps) and steps.last() is some(last) {
+    expect not goal.skipped.has(last.formula)
+    goal.skipped.push(last.formula)
+    chains.push(steps)
+  }
+
+  chains
+}
+
+fn check_fixed_things(world: World) {
+  problem = world.problem()
+  book = problem.book.value
+  for wanted in Thing.all.filter(thing => not world.known.has(thing)) {
+    chains = every_chain(problem, quantity(book, wanted.name))
+    expect chains.is_empty() == not world.reaches_somehow(wanted)
+    for at, steps in chains {
+      laws = steps.map(step => world.laws[Int(step.formula)])
+      ideas = laws.flat_map(one => one.assumes) + world.assumed
+      expect world.accepts(book, steps, wanted) and world.is_consistent(ideas)
+      expect laws.all(one => one.holds_with(ideas))
+      if at == 0 {
+        expect ideas.all(idea => world.assumed.has(idea)) == world.reaches(wanted, world.assumed)
+      }
+
+      for number, step in steps {
+        thing = Thing.from_name(book.quantities[step.gives].name) else panic("it's a thing")
+        expect laws[number].fixes(thing, ideas) == world.is_fixed(thing, ideas)
+      }
+    }
+  }
+}
+
+test "no chain works out what's fixed, and no quantity loses its chain" (seed: u64) {
+  check_fixed_things(worlds.generate_with_fixers(seed))
+}
+
+test "whatever she picks, a body at rest has no other speed to start with" (seed: u64) {
+  var rng = random.new(seed), problem = mechanics([])
+  book = problem.book.value
+  for _ in 0..rng.below(8) {
+    problem.toggle_quantity(QuantityId.at(book.quantities, rng.below(14)))
+  }
+
+  for _ in 0..rng.below(4) {
+    problem.toggle_assumption(AssumptionId.at(book.assumptions, rng.below(7)))
+  }
+
+  (initial, rest) = (quantity(book, "initial speed"), worlds.assumption(book, "starts from rest"))
+  for wanted: QuantityId, _ in book.quantities {
+    for steps in every_chain(problem, wanted) {
+      if problem.assumed.has(rest) or added_assumptions(problem, steps).has(rest) {
+        for step in steps.filter(step => step.gives == initial) {
+          expect book.formulas[step.formula].equation.text == "u = 0"
+        }
+      }
+    }
+  }
+}

@@ -71,6 +71,7 @@ fn check_page(world: World, wanted: Thing, lines: [Text]) {
     named = things_in(step[1])
     expect named[1..].all(input => have.has(input)) and are_same(things_in(step[0]), named)
     expect holding.any(law => is_described(law, named, ideas_in(step[1])))
+    expect named.size == 1 or not world.is_fixed(named[0], world.assumed + warned)
     have.push(named[0])
     needed += ideas_in(step[1])
   }

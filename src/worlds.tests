@@ -78,6 +78,14 @@ pub fn Law.things(self) -> List<Thing> {
   Thing.all.filter(thing => @solved.has(thing) or @canceled == thing)
 }
 
+pub fn Law.fixes(self, thing: Thing, ideas: [Idea]) -> Bool {
+  not @is_flawed and @solved == [thing] and @canceled is none and @holds_with(ideas)
+}
+
+pub fn World.is_fixed(self, thing: Thing, ideas: [Idea]) -> Bool {
+  @laws.any(law => law.fixes(thing, ideas))
+}
+
 // Stet's own generated lists are mostly too long or too short for chains to form.
 pub fn generate(seed: u64) -> World {
   var rng = random.new(seed), world = World { laws: [], clashes: [], known: [], assumed: [] }
@@ -102,6 +110,27 @@ pub fn generate(seed: u64) -> World {
   for edit law in world.laws {
     count = [0, 0, 1, 2][rng.below(4)]
     law.unless = draw(edit rng, Idea.all, count).filter(idea => not law.assumes.has(idea))
+  }
+
+  world
+}
+
+// Adds laws of one thing each, at any place in the book. They often share their thing.
+pub fn generate_with_fixers(seed: u64) -> World {
+  var rng = random.new(seed +% 1), world = generate(seed)
+  for _ in 0..1 + rng.below(4) {
+    assumes = draw_consistent(edit rng, world)
+    count = rng.below(3)
+    unless = draw(edit rng, Idea.all, count).filter(idea => not assumes.has(idea))
+    law = Law {
+      solved: [Thing.all[rng.below(3)]],
+      canceled: none,
+      assumes,
+      is_flawed: false,
+      unless,
+    }
+
+    world.laws.insert(rng.below(world.laws.size + 1), law)
   }
 
   world
