@@ -123,7 +123,7 @@ fn new_quantity(formula: Formula, reached: Set<QuantityId>) -> QuantityId? {
 }
 
 // Keeps only the steps that `wanted` depends on.
-fn without_detours(
+pub fn without_detours(
   book: Book,
   steps: [Step],
   wanted: QuantityId,

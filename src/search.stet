@@ -1,8 +1,9 @@
 // Finds a chain whose formulas and assumptions can all hold together, and with the student's.
 part search_proofs
 
-import ./book { AssumptionId, Book, FormulaId, QuantityId }
+import ./book { AssumptionId, Book, Formula, FormulaId, QuantityId }
 import ./chain { Step }
+import ./fixing { mend, overruling }
 import ./problem { Problem }
 import ./rules {
   assumed_by, assumes_only, has_no_conflict, has_nothing_ruled_out, is_chain, is_legal,
@@ -17,8 +18,9 @@ pub type Outcome =
 // `skipped` has formulas to do without, for when she asks for another chain.
 pub data Goal { wanted: QuantityId, skipped: List<FormulaId> = [] }
 
-// A chain may assume what's `granted`, and may have no formula that's ruled out by what's `held`.
-data Terms { granted: Set<AssumptionId>, held: Set<AssumptionId> }
+// A chain may assume what's `granted`, and may have no formula that's `barred`, or that's ruled out
+// by what's `held`.
+data Terms { granted: Set<AssumptionId>, held: Set<AssumptionId>, barred: Set<FormulaId> = Set() }
 
 // Choosing assumptions that don't conflict is as hard as satisfiability, so a tangled book could
 // freeze the screen for good. The sample book needs a few tries.
@@ -46,11 +48,14 @@ pub fn find_chain(problem: Problem, goal: Goal, max_tries: Int = default_tries) 
   }
 
   hers = Terms { granted: problem.assumed, held: problem.assumed }
-  if derive_within(problem, goal, hers) is some(steps) { return :found(steps) }
+  if derive_within(problem, goal, hers) is some(steps) {
+    mended = mend(problem, goal, steps)
+    if overruling(problem, mended) is none { return :found(mended) }
+  }
 
   outcome = find_among(problem, goal, left_open(problem), max_tries)
   if outcome is :found(steps) {
-    :found(assuming_less(problem, goal, steps, max_tries))
+    :found(mend(problem, goal, assuming_less(problem, goal, steps, max_tries)))
   } else {
     outcome
   }
@@ -115,11 +120,13 @@ fn allowed_formulas(problem: Problem, goal: Goal, terms: Terms) -> List<FormulaI
     formula.assumes.all(one => terms.granted.has(one))
       and formula.unless.all(one => not terms.held.has(one))
       and not goal.skipped.has(id)
+      and not terms.barred.has(id)
   })
 }
 
 // Begins by granting all of `open`. Whenever that gives a chain with a disputed assumption, it
-// splits the search in two: without that assumption, and without all that it rules out.
+// splits the search in two: without that assumption, and without all that it rules out. It does the
+// same for the assumptions of a formula that she skipped, if that fixes what she wants.
 fn find_among(problem: Problem, goal: Goal, open: Set<AssumptionId>, max_tries: Int) -> Outcome {
   proved require every id in open { not problem.rules_out(id) }
   claim if result is :found(found) { is_answer(problem, goal, found) }
@@ -130,7 +137,7 @@ fn find_among(problem: Problem, goal: Goal, open: Set<AssumptionId>, max_tries: 
   }
 
   book = problem.book.value
-  var pending: List<Terms> = [Terms { granted: open, held: problem.assumed }]
+  var pending: List<Terms> = [Terms { granted: open, held: problem.assumed }], is_thorough = true
   for _ in 0..max_tries {
     invariant every one in pending {
       every id in one.granted { not problem.rules_out(id) }
@@ -144,21 +151,61 @@ fn find_among(problem: Problem, goal: Goal, open: Set<AssumptionId>, max_tries: 
     terms = pending.pop() else break
     steps = derive_within(problem, goal, terms) else continue
 
-    disputed = find_dispute(book, steps) else {
-      proof agrees_with_picks(problem, steps, terms.granted)
-      return :found(steps)
+    if find_dispute(book, steps) is some(disputed) {
+      pending += split(book, terms, disputed)
+      proof split_loses_no_chain(problem, goal, open, before, disputed, pending)
+      continue
     }
 
-    pending.push(Terms { granted: terms.granted.filter(id => id != disputed), held: terms.held })
-    pending.push(Terms {
-      granted: terms.granted.filter(id => not book.conflicts(disputed, id)),
-      held: terms.held.union(Set.of([disputed])),
-    })
+    proof agrees_with_picks(problem, steps, terms.granted)
 
-    proof split_loses_no_chain(problem, goal, open, before, disputed, pending)
+    fixer = overruling(problem, mend(problem, goal, steps)) else return :found(steps)
+    formula = book.formulas[fixer.formula]
+    if undecided(terms, formula) is some(id) {
+      pending += split(book, terms, id)
+    } else if can_be_ruled_out(problem, goal, terms, formula) {
+      // A longer way round might do that, but there are too many. Only other endings are tried.
+      pending.push(terms.barring([steps[steps.size - 1].formula]))
+      is_thorough = false
+    } else {
+      // It fixes what she wants in every chain on these terms, so only another fixer will do.
+      others =
+        book.formula_ids().filter(id => book.formulas[id].quantities.any(one => one != goal.wanted))
+      pending.push(terms.barring(others))
+    }
   }
 
-  if pending.is_empty() { :no_chain } else { :gave_up }
+  if pending.is_empty() and is_thorough { :no_chain } else { :gave_up }
+}
+
+// Returns the terms of the chains that do without an assumption, and of those that have it.
+fn split(book: Book, terms: Terms, disputed: AssumptionId) -> List<Terms> {
+  [
+    Terms { ..terms, granted: terms.granted.filter(id => id != disputed) },
+    Terms {
+      ..terms,
+      granted: terms.granted.filter(id => not book.conflicts(disputed, id)),
+      held: terms.held.union(Set.of([disputed])),
+    },
+  ]
+}
+
+fn Terms.barring(self, formulas: [FormulaId]) -> Terms {
+  Terms { ..self, barred: @barred.union(Set.of(formulas)) }
+}
+
+// Returns an assumption that decides whether the formula holds, and that the terms leave open.
+fn undecided(terms: Terms, formula: Formula) -> AssumptionId? {
+  (formula.assumes + formula.unless).first_where(
+    id => terms.granted.has(id) and not terms.held.has(id)
+  )
+}
+
+// Whether the terms allow a step that assumes something which rules the formula out.
+fn can_be_ruled_out(problem: Problem, goal: Goal, terms: Terms, formula: Formula) -> Bool {
+  allowed_formulas(problem, goal, terms).any(id => {
+    problem.book.formulas[id].assumes.any(one => formula.unless.has(one))
+  })
 }
 
 // Returns one of the steps' assumptions that conflicts with another, or that rules out a step.

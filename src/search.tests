@@ -215,6 +215,11 @@ fn check_fixed_things(world: World) {
   for wanted in Thing.all.filter(thing => not world.known.has(thing)) {
     chains = every_chain(problem, quantity(book, wanted.name))
     expect chains.is_empty() == not world.reaches_somehow(wanted)
+    for at, one in world.laws {
+      is_shown = chains.any(steps => Int(steps[steps.size - 1].formula) == at)
+      expect is_shown or not world.can_end_with(one, wanted)
+    }
+
     for at, steps in chains {
       laws = steps.map(step => world.laws[Int(step.formula)])
       ideas = laws.flat_map(one => one.assumes) + world.assumed
@@ -222,6 +227,10 @@ fn check_fixed_things(world: World) {
       expect laws.all(one => one.holds_with(ideas))
       if at == 0 {
         expect ideas.all(idea => world.assumed.has(idea)) == world.reaches(wanted, world.assumed)
+      }
+
+      for added in ideas.filter(idea => at == 0 and not world.assumed.has(idea)) {
+        expect not world.reaches_somehow(wanted, ideas.filter(idea => idea != added))
       }
 
       for number, step in steps {
@@ -234,6 +243,63 @@ fn check_fixed_things(world: World) {
 
 test "no chain works out what's fixed, and no quantity loses its chain" (seed: u64) {
   check_fixed_things(worlds.generate_with_fixers(seed))
+}
+
+// Describes each chain from a as its laws' positions, and then what it adds.
+fn routes(laws: [worlds.Law], wanted: Str, assumed: [Idea] = []) -> List<Text> {
+  problem = World { laws, clashes: [], known: [:a], assumed }.problem()
+  book = problem.book.value
+  every_chain(problem, quantity(book, wanted)).map(steps => {
+    steps.map(step => "{Int(step.formula)}").join(" ")
+      + added_assumptions(problem, steps).map(id => " +{book.assumptions[id].name}").join("")
+  })
+}
+
+test "a formula that's flagged, is ruled out or has another quantity fixes nothing" {
+  fixer = each(
+    worlds.Law { ..law([:b], []), is_flawed: true },
+    law([:b], [], unless: [:x]),
+    worlds.Law { ..law([:b], []), canceled: :a },
+  )
+  expect routes([law([:a, :b], []), fixer], "b", assumed: [:x])[0] == "0"
+  expect routes([law([:a, :b], [:x]), fixer], "b").has("0 +x")
+}
+
+test "a step that's dropped may take an assumption with it, and so fix something else" {
+  laws = [
+    law([:a, :b], [:x]),
+    law([:a, :c], []),
+    law([:b, :c, :d], [:y]),
+    law([:b], [:y]),
+    law([:c], [:y], unless: [:x]),
+  ]
+
+  problem = from_a(laws)
+  book = problem.book.value
+  goal = Goal { wanted: quantity(book, "d") }
+  steps = chain.derive(book, problem.known, book.formula_ids(), goal.wanted) else panic("no chain")
+  expect steps.map(step => Int(step.formula)) == [0, 1, 2]
+  expect mend(problem, goal, steps).map(step => Int(step.formula)) == [3, 4, 2]
+}
+
+test "after a fixing formula, n shows the others that fix it, and no other way" {
+  laws = [law([:a, :b], []), law([:b], [:x]), law([:b], [:x]), law([:b], [:x, :y])]
+  expect routes(laws, "b", assumed: [:x]) == ["1", "2", "3 +y"]
+  expect routes(laws, "b") == ["0", "1 +x", "2 +x", "3 +x +y"]
+}
+
+test "or it takes a route without the assumption that fixes it" {
+  laws = [law([:c], [:x]), law([:a, :b], [:x]), law([:a, :b], [:y]), law([:b, :c], [])]
+  expect routes(laws, "c") == ["0 +x", "2 3 +y"]
+}
+
+test "or one with an assumption that rules the fixing formula out" {
+  fixed = [law([:c], [], unless: [:x]), law([:a, :c], [])]
+  expect routes(fixed, "c") == ["0"]
+  expect routes(fixed + [law([:a, :c], [:x])], "c") == ["0", "2 +x"]
+
+  by_way_of_b = [law([:b, :c], []), law([:a, :b], [], unless: [:x]), law([:a, :b], [:x])]
+  expect routes(fixed[..] + by_way_of_b, "c") == ["0", "4 2 +x"]
 }
 
 test "whatever she picks, a body at rest has no other speed to start with" (seed: u64) {

@@ -202,6 +202,26 @@ pub fn World.reaches_somehow(self, wanted: Thing, open: [Idea] = Idea.all) -> Bo
   false
 }
 
+// Whether some chain to `wanted` could end with this law. One that needs an earlier step to rule
+// out a fixing law isn't counted.
+pub fn World.can_end_with(self, law: Law, wanted: Thing) -> Bool {
+  if law.is_flawed or not law.solved.has(wanted) { return false }
+  earlier = World { ..self, laws: @laws.filter(one => not one.things().has(wanted)) }
+  for bits in 0..16 {
+    ideas = Idea.all.filter(idea => (bits >> Int(idea)) % 2 == 1) + @assumed
+    if not @is_consistent(ideas) or not law.holds_with(ideas) { continue }
+    if not law.things().all(one => one == wanted or earlier.reaches(one, ideas)) { continue }
+    may_be_fixed = @laws.any(one => {
+      one.fixes(wanted, one.assumes + law.assumes + @assumed)
+        and one.assumes.all(idea => ideas.has(idea))
+    })
+
+    if law.fixes(wanted, ideas) or not may_be_fixed { return true }
+  }
+
+  false
+}
+
 pub fn World.can_use(self, law: Law) -> Bool {
   law.holds_with(@assumed)
     and law.solved.any(answer => law.things().all(one => one == answer or @known.has(one)))

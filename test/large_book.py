@@ -96,3 +96,24 @@ for n in range(4 * size):
     a, b, c = (f"y{(n + step) % size}" for step in range(3))
     book += formula(f"x = {a} sin({b} / {a}) + {n} {c}")
 play("checked", book, [("", "4,001 formulas"), ("=-7\r", "disagrees"), ("/z\r\r", "−21 m")])
+
+# Each step of a long chain has an input that "zeroed" fixes, by a formula that comes last. The end
+# of the chain leads in 1,000 ways to each of two quantities. "zeroed" fixes one, and the other is
+# fixed unless it's hot.
+book = "".join(quantity(f"x{n}") + quantity(f"y{n}") for n in range(size + 1)) + quantity("z")
+book += "assumption: zeroed\nmeaning: -\nassumption: hot\nmeaning: -\n"
+book += "".join(formula(f"y{n} = x0") for n in range(size))
+book += "".join(formula(f"x{n + 1} = x{n} + y{n}", assumes="zeroed") for n in range(size))
+book += "".join(formula(f"y{n} = 0", assumes="zeroed") for n in range(size))
+book += "".join(formula(f"y{size} = {n + 1} x0 x{size} / x{size}") for n in range(size))
+book += "".join(formula(f"z = {n + 1} x0 x{size} / x{size}") for n in range(size))
+book += formula(f"y{size} = 0", assumes="zeroed") + formula("z = 0", unless="hot")
+play("fixed", book, [
+    ("", "5,002 formulas"),
+    ("=7\r", "7 m"),
+    (f"/x{size}\r\r", f"x{size} is 7 m"),
+    (f"h/y{size}\r\r", f"y{size} is 0 m"),
+    ("n", "No other chain"),
+    ("h/z\r\r", "z is 0 m"),
+    ("n", "No other chain"),
+])
