@@ -1,41 +1,108 @@
 // A formula such as `u = 0` fixes its only quantity, and a chain mustn't work that out another way.
 // What's fixed depends on what the whole chain assumes, so a chain is found first and then mended.
-import ./book { FormulaId }
+import ./book { AssumptionId, Book, Formula, FormulaId, QuantityId }
 import ./chain { Step }
 import ./problem { Problem }
-import ./search { Goal }
+import ./rules { clash, fixes, is_assumed, is_chain, keeps_what_is_fixed }
+import ./search { Goal, is_answer }
 
 // Returns a step for each formula that fixes a quantity, given what she and these steps assume.
 fn fixers(problem: Problem, steps: [Step]) -> List<Step> {
+  claim every fixer: Step {
+    result.has(fixer) == fixes(problem.book.value, problem.assumed, steps, fixer)
+  }
+
   book = problem.book.value
   assumed = problem.assumed.union(Set.of(chain.assumptions_of(book, steps)))
+  prove every id: AssumptionId {
+    assumed.has(id) == is_assumed(book, problem.assumed, steps, id)
+  }
+
   var found = List<Step>()
   for id: FormulaId, formula in book.formulas {
-    if formula.flaw is none
-        and formula.quantities is [gives]
-        and formula.solves_for.has(gives)
-        and formula.assumes.all(one => assumed.has(one))
-        and not formula.unless.any(one => assumed.has(one)) {
-      found.push(Step { formula: id, gives })
+    invariant every fixer: Step {
+      found.has(fixer)
+        == (Int(fixer.formula) < Int(id) and fixes(book, problem.assumed, steps, fixer))
     }
+
+    if fixed_by(formula, assumed) is some(gives) { found.push(Step { formula: id, gives }) }
   }
 
   found
 }
 
+fn fixed_by(formula: Formula, assumed: Set<AssumptionId>) -> QuantityId? {
+  holds = formula.flaw is none
+    and formula.assumes.all(id => assumed.has(id))
+    and not formula.unless.any(id => assumed.has(id))
+  if holds and formula.quantities is [only] and formula.solves_for.has(only) { only } else { none }
+}
+
 // Gives each fixed quantity by a formula that fixes it, and drops the steps that this leaves
 // unused. It doesn't end the chain with a formula that she skipped.
 pub fn mend(problem: Problem, goal: Goal, steps: [Step]) -> List<Step> {
+  proved require is_answer(problem, goal, steps)
+  claim is_answer(problem, goal, result)
+  claim assumes_no_more(problem, result, steps)
+
+  // Only a formula that she skipped, and that fixes what she wants, can be left out.
+  claim every step in result {
+    every fixer: Step {
+      if fixer.gives == step.gives and fixes(problem.book.value, problem.assumed, result, fixer) {
+        fixes(problem.book.value, problem.assumed, result, step)
+          or (fixer.gives == goal.wanted and goal.skipped.has(fixer.formula))
+      }
+    }
+  }
+
   book = problem.book.value
   var mended = copy steps
 
   // A step that goes may take an assumption with it, and so bring back a formula that it ruled out.
   loop {
+    invariant is_answer(problem, goal, mended) and assumes_no_more(problem, mended, steps)
+
     all = fixers(problem, mended)
     usable = all.filter(one => one.gives != goal.wanted or not goal.skipped.has(one.formula))
     next = mended.map(step => replacement(step, all, usable))
     if next == mended { return mended }
+    spec before = mended
     mended = chain.without_detours(book, next, goal.wanted, proof_only(problem.known))
+    prove every step in mended {
+      before.has(step) or fixes(book, problem.assumed, before, step)
+    }
+
+    proof stays_an_answer(problem, goal, before, mended)
+  }
+}
+
+pub spec fn assumes_no_more(problem: Problem, steps: [Step], than: [Step]) -> Bool {
+  every id: AssumptionId {
+    if is_assumed(problem.book.value, problem.assumed, steps, id) {
+      is_assumed(problem.book.value, problem.assumed, than, id)
+    }
+  }
+}
+
+// A fixing formula assumes nothing new, and nothing that's assumed rules it out.
+proof fn stays_an_answer(problem: Problem, goal: Goal, before: [Step], after: [Step]) {
+  require is_answer(problem, goal, before),
+    is_chain(problem.book.value, problem.known, after, goal.wanted)
+  require every step in after {
+    before.has(step) or fixes(problem.book.value, problem.assumed, before, step)
+  }
+
+  claim is_answer(problem, goal, after) and assumes_no_more(problem, after, before)
+
+  book = problem.book.value
+  prove assumes_no_more(problem, after, before)
+  prove every a: AssumptionId {
+    every b: AssumptionId {
+      if is_assumed(book, problem.assumed, before, a)
+          and is_assumed(book, problem.assumed, before, b) {
+        not clash(book, a, b)
+      }
+    }
   }
 }
 
@@ -45,6 +112,16 @@ fn replacement(step: Step, all: [Step], usable: [Step]) -> Step {
 
 // Returns a formula that fixes a quantity which the steps work out in another way.
 pub fn overruling(problem: Problem, steps: [Step]) -> Step? {
+  claim if result is none {
+    keeps_what_is_fixed(problem.book.value, problem.assumed, steps)
+  }
+
+  claim if result is some(fixer) {
+    fixes(problem.book.value, problem.assumed, steps, fixer) and any step in steps {
+      step.gives == fixer.gives and not fixes(problem.book.value, problem.assumed, steps, step)
+    }
+  }
+
   all = fixers(problem, steps)
   worked_out = steps.filter(step => not all.has(step))
   all.first_where(one => worked_out.any(step => step.gives == one.gives))

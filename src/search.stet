@@ -6,8 +6,8 @@ import ./chain { Step }
 import ./fixing { mend, overruling }
 import ./problem { Problem }
 import ./rules {
-  assumed_by, assumes_only, has_no_conflict, has_nothing_ruled_out, is_chain, is_legal,
-  keeps_what_is_fixed, ruled_out_by, survives,
+  assumed_by, assumes_only, fixes, inputs, is_assumed, has_no_conflict, has_nothing_ruled_out,
+  is_chain, is_legal, keeps_what_is_fixed, ruled_out_by, survives,
 }
 
 pub type Outcome =
@@ -50,7 +50,16 @@ pub fn find_chain(problem: Problem, goal: Goal, max_tries: Int = default_tries) 
   hers = Terms { granted: problem.assumed, held: problem.assumed }
   if derive_within(problem, goal, hers) is some(steps) {
     mended = mend(problem, goal, steps)
-    if overruling(problem, mended) is none { return :found(mended) }
+    prove every id: AssumptionId {
+      is_assumed(problem.book.value, problem.assumed, mended, id) == problem.assumed.has(id)
+    }
+
+    prove assumes_only(problem.book.value, mended, problem.assumed)
+    if overruling(problem, mended) is some(fixer) {
+      proof none_keeps_to_hers(problem, goal, mended, fixer)
+    } else {
+      return :found(mended)
+    }
   }
 
   outcome = find_among(problem, goal, left_open(problem), max_tries)
@@ -67,14 +76,33 @@ pub spec fn is_answer(problem: Problem, goal: Goal, steps: [Step]) -> Bool {
     and has_nothing_ruled_out(problem.book.value, problem.assumed, steps)
 }
 
-// A chain that could be shown, whatever it assumes beyond her picks.
+// A chain that could be shown once it was mended, whatever it assumes beyond her picks. If a
+// formula that she skipped fixes what she wants, then only another that fixes it would do.
 pub spec fn would_do(problem: Problem, goal: Goal, steps: [Step]) -> Bool {
   opaque
-  is_answer(problem, goal, steps) and every step in steps { not goal.skipped.has(step.formula) }
+  is_answer(problem, goal, steps)
+    and every step in steps { not goal.skipped.has(step.formula) }
+    and every fixer: Step {
+      if fixer.gives == goal.wanted
+          and goal.skipped.has(fixer.formula)
+          and fixes(problem.book.value, problem.assumed, steps, fixer) {
+        steps is [only] and inputs(problem.book.value, only).is_empty()
+      }
+    }
+}
+
+// Mending it gives a chain that can be shown.
+spec fn can_be_mended(problem: Problem, goal: Goal, steps: [Step]) -> Bool {
+  is_answer(problem, goal, steps)
+    and if mend(problem, goal, steps) returns mended {
+      keeps_what_is_fixed(problem.book.value, problem.assumed, mended)
+    }
 }
 
 spec fn keeps_to(book: Book, steps: [Step], terms: Terms) -> Bool {
-  assumes_only(book, steps, terms.granted) and survives(book, steps, terms.held)
+  assumes_only(book, steps, terms.granted)
+    and survives(book, steps, terms.held)
+    and every step in steps { not terms.barred.has(step.formula) }
 }
 
 // A chain that keeps to the terms, and uses no formula that she skipped.
@@ -110,6 +138,7 @@ fn allowed_formulas(problem: Problem, goal: Goal, terms: Terms) -> List<FormulaI
     if is_legal(problem.book.value, step) {
       result.has(step.formula)
         == (not goal.skipped.has(step.formula)
+          and not terms.barred.has(step.formula)
           and every id in assumed_by(problem.book.value, step) { terms.granted.has(id) }
           and every id in ruled_out_by(problem.book.value, step) { not terms.held.has(id) })
     }
@@ -129,7 +158,7 @@ fn allowed_formulas(problem: Problem, goal: Goal, terms: Terms) -> List<FormulaI
 // same for the assumptions of a formula that she skipped, if that fixes what she wants.
 fn find_among(problem: Problem, goal: Goal, open: Set<AssumptionId>, max_tries: Int) -> Outcome {
   proved require every id in open { not problem.rules_out(id) }
-  claim if result is :found(found) { is_answer(problem, goal, found) }
+  claim if result is :found(found) { can_be_mended(problem, goal, found) }
   claim if result is :no_chain {
     every other: List<Step> {
       not (would_do(problem, goal, other) and assumes_only(problem.book.value, other, open))
@@ -145,7 +174,7 @@ fn find_among(problem: Problem, goal: Goal, open: Set<AssumptionId>, max_tries: 
     }
 
     // So there's no chain once nothing is left to try.
-    invariant has_every_chain(problem, goal, open, pending)
+    invariant if is_thorough { has_every_chain(problem, goal, open, pending) }
 
     spec before = pending
     terms = pending.pop() else break
@@ -163,6 +192,7 @@ fn find_among(problem: Problem, goal: Goal, open: Set<AssumptionId>, max_tries: 
     formula = book.formulas[fixer.formula]
     if undecided(terms, formula) is some(id) {
       pending += split(book, terms, id)
+      proof split_loses_no_chain(problem, goal, open, before, id, pending)
     } else if can_be_ruled_out(problem, goal, terms, formula) {
       // A longer way round might do that, but there are too many. Only other endings are tried.
       pending.push(terms.barring([steps[steps.size - 1].formula]))
@@ -172,6 +202,17 @@ fn find_among(problem: Problem, goal: Goal, open: Set<AssumptionId>, max_tries: 
       others =
         book.formula_ids().filter(id => book.formulas[id].quantities.any(one => one != goal.wanted))
       pending.push(terms.barring(others))
+      prove every id in formula.assumes { terms.held.has(id) }
+      prove every id in formula.unless { not problem.assumed.has(id) }
+      prove every other: List<Step> {
+        if would_do(problem, goal, other) and keeps_to(book, other, terms) {
+          every step in other {
+            every id in formula.unless { not assumed_by(book, step).has(id) }
+          }
+        }
+      }
+
+      proof barring_loses_no_chain(problem, goal, open, before, fixer, pending)
     }
   }
 
@@ -203,6 +244,14 @@ fn undecided(terms: Terms, formula: Formula) -> AssumptionId? {
 
 // Whether the terms allow a step that assumes something which rules the formula out.
 fn can_be_ruled_out(problem: Problem, goal: Goal, terms: Terms, formula: Formula) -> Bool {
+  claim result or every other: List<Step> {
+    if is_within(problem, goal, other, terms) {
+      every step in other {
+        every id in formula.unless { not assumed_by(problem.book.value, step).has(id) }
+      }
+    }
+  }
+
   allowed_formulas(problem, goal, terms).any(id => {
     problem.book.formulas[id].assumes.any(one => formula.unless.has(one))
   })
@@ -210,6 +259,17 @@ fn can_be_ruled_out(problem: Problem, goal: Goal, terms: Terms, formula: Formula
 
 // Returns one of the steps' assumptions that conflicts with another, or that rules out a step.
 fn find_dispute(book: Book, steps: [Step]) -> AssumptionId? {
+  claim if result is none {
+    every step in steps {
+      every other in steps {
+        every a in assumed_by(book, step) {
+          not ruled_out_by(book, other).has(a)
+            and every b in assumed_by(book, other) { not book.conflicts(a, b) }
+        }
+      }
+    }
+  }
+
   assumed = chain.assumptions_of(book, steps)
   if book.find_conflict(assumed) is some((disputed, _)) { return disputed }
   for step in steps {
@@ -238,14 +298,14 @@ fn left_open(problem: Problem) -> Set<AssumptionId> {
 // Tries to do without each added assumption in turn. Each time that takes a search, since a formula
 // may come back only once several of the others are gone too. Those searches share `max_tries`.
 fn assuming_less(problem: Problem, goal: Goal, steps: [Step], max_tries: Int) -> List<Step> {
-  proved require is_answer(problem, goal, steps)
-  claim is_answer(problem, goal, result)
+  proved require can_be_mended(problem, goal, steps)
+  claim can_be_mended(problem, goal, result)
 
   added = added_assumptions(problem, steps)
   var best = copy steps, granted = copy problem.assumed
   granted.extend(added)
   for spare in added {
-    invariant is_answer(problem, goal, best)
+    invariant can_be_mended(problem, goal, best)
     invariant every id in granted { not problem.rules_out(id) }
 
     fewer = granted.filter(id => id != spare)

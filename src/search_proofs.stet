@@ -1,7 +1,13 @@
 // The lemmas that search.stet's proofs use.
 part of search
 
-// Each chain that would do, and that assumes only what's open, keeps to one of the terms that are
+// The chain keeps to the terms, and assumes all that they hold.
+spec fn belongs_to(problem: Problem, steps: [Step], terms: Terms) -> Bool {
+  keeps_to(problem.book.value, steps, terms)
+    and every id in terms.held { is_assumed(problem.book.value, problem.assumed, steps, id) }
+}
+
+// Each chain that would do, and that assumes only what's open, belongs to one of the terms that are
 // still to be tried.
 spec fn has_every_chain(
   problem: Problem,
@@ -12,7 +18,7 @@ spec fn has_every_chain(
   opaque
   every other: List<Step> {
     if would_do(problem, goal, other) and assumes_only(problem.book.value, other, open) {
-      any at in 0..pending.size { keeps_to(problem.book.value, other, pending[at]) }
+      any at in 0..pending.size { belongs_to(problem, other, pending[at]) }
     }
   }
 }
@@ -27,9 +33,7 @@ proof fn split_loses_no_chain(
   disputed: AssumptionId,
   after: [Terms],
 ) {
-  require has_every_chain(problem, goal, open, before),
-    before.size > 0,
-    after.size == before.size + 1
+  require before.size > 0, after.size == before.size + 1
   require every at in 0..before.size - 1 { identical(after[at], before[at]) }
   require every id in before[before.size - 1].granted {
     (id == disputed or after[before.size - 1].granted.has(id))
@@ -41,13 +45,81 @@ proof fn split_loses_no_chain(
     id == disputed or before[before.size - 1].held.has(id)
   }
 
-  claim has_every_chain(problem, goal, open, after)
+  require identical(after[before.size - 1].barred, before[before.size - 1].barred)
+  require identical(after[before.size].barred, before[before.size - 1].barred)
+  claim if has_every_chain(problem, goal, open, before) {
+    has_every_chain(problem, goal, open, after)
+  }
 
   last = before.size - 1
   prove every other: List<Step> {
-    if would_do(problem, goal, other) and keeps_to(problem.book.value, other, before[last]) {
-      keeps_to(problem.book.value, other, after[last])
-        or keeps_to(problem.book.value, other, after[last + 1])
+    if would_do(problem, goal, other) and belongs_to(problem, other, before[last]) {
+      belongs_to(problem, other, after[last]) or belongs_to(problem, other, after[last + 1])
+    }
+  }
+}
+
+// If a formula that she skipped holds in every chain on these terms, and fixes what she wants, then
+// no chain that would do has any other quantity.
+proof fn barring_loses_no_chain(
+  problem: Problem,
+  goal: Goal,
+  open: Set<AssumptionId>,
+  before: [Terms],
+  fixer: Step,
+  after: [Terms],
+) {
+  require before.size > 0, after.size == before.size
+  require every at in 0..before.size - 1 { identical(after[at], before[at]) }
+  require identical(after[before.size - 1].granted, before[before.size - 1].granted)
+  require identical(after[before.size - 1].held, before[before.size - 1].held)
+  require every id in after[before.size - 1].barred {
+    before[before.size - 1].barred.has(id)
+      or not inputs(problem.book.value, Step { formula: id, gives: goal.wanted }).is_empty()
+  }
+
+  require fixer.gives == goal.wanted, goal.skipped.has(fixer.formula)
+  require every other: List<Step> {
+    if would_do(problem, goal, other) and belongs_to(problem, other, before[before.size - 1]) {
+      fixes(problem.book.value, problem.assumed, other, fixer)
+    }
+  }
+
+  claim if has_every_chain(problem, goal, open, before) {
+    has_every_chain(problem, goal, open, after)
+  }
+
+  last = before.size - 1
+  prove every other: List<Step> {
+    if would_do(problem, goal, other) and belongs_to(problem, other, before[last]) {
+      belongs_to(problem, other, after[last])
+    }
+  }
+}
+
+// If her own assumptions fix what she wants, by formulas that she has all skipped, no chain is
+// left.
+proof fn none_keeps_to_hers(problem: Problem, goal: Goal, mended: [Step], fixer: Step) {
+  require assumes_only(problem.book.value, mended, problem.assumed)
+  require fixes(problem.book.value, problem.assumed, mended, fixer), fixer.gives == goal.wanted
+  require every one: Step {
+    if one.gives == goal.wanted and fixes(problem.book.value, problem.assumed, mended, one) {
+      goal.skipped.has(one.formula)
+    }
+  }
+
+  claim every other: List<Step> {
+    not (would_do(problem, goal, other)
+      and assumes_only(problem.book.value, other, problem.assumed))
+  }
+
+  book = problem.book.value
+  prove every other: List<Step> {
+    if would_do(problem, goal, other)
+        and not other.is_empty()
+        and assumes_only(book, other, problem.assumed) {
+      fixes(book, problem.assumed, other, fixer)
+        and fixes(book, problem.assumed, mended, other[other.size - 1])
     }
   }
 }
