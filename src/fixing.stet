@@ -1,6 +1,6 @@
 // A formula such as `u = 0` fixes its only quantity, and a chain mustn't work that out another way.
 // What's fixed depends on what the whole chain assumes, so a chain is found first and then mended.
-import ./book { AssumptionId, Book, Formula, FormulaId, QuantityId }
+import ./book { AssumptionId, Formula, FormulaId, QuantityId }
 import ./chain { Step }
 import ./problem { Problem }
 import ./rules { clash, fixes, is_assumed, is_chain, keeps_what_is_fixed }
@@ -45,7 +45,7 @@ pub fn mend(problem: Problem, goal: Goal, steps: [Step]) -> List<Step> {
   claim is_answer(problem, goal, result)
   claim assumes_no_more(problem, result, steps)
 
-  // Only a formula that she skipped, and that fixes what she wants, can be left out.
+  // Only a formula that she skipped, and that fixes what she wants, can still overrule a step.
   claim every step in result {
     every fixer: Step {
       if fixer.gives == step.gives and fixes(problem.book.value, problem.assumed, result, fixer) {
@@ -64,14 +64,15 @@ pub fn mend(problem: Problem, goal: Goal, steps: [Step]) -> List<Step> {
 
     all = fixers(problem, mended)
     usable = all.filter(one => one.gives != goal.wanted or not goal.skipped.has(one.formula))
-    next = mended.map(step => replacement(step, all, usable))
+    next = mended.map(step => {
+      if all.has(step) { return step }
+      usable.first_where(one => one.gives == step.gives) else step
+    })
+
     if next == mended { return mended }
+
     spec before = mended
     mended = chain.without_detours(book, next, goal.wanted, proof_only(problem.known))
-    prove every step in mended {
-      before.has(step) or fixes(book, problem.assumed, before, step)
-    }
-
     proof stays_an_answer(problem, goal, before, mended)
   }
 }
@@ -95,7 +96,6 @@ proof fn stays_an_answer(problem: Problem, goal: Goal, before: [Step], after: [S
   claim is_answer(problem, goal, after) and assumes_no_more(problem, after, before)
 
   book = problem.book.value
-  prove assumes_no_more(problem, after, before)
   prove every a: AssumptionId {
     every b: AssumptionId {
       if is_assumed(book, problem.assumed, before, a)
@@ -104,10 +104,6 @@ proof fn stays_an_answer(problem: Problem, goal: Goal, before: [Step], after: [S
       }
     }
   }
-}
-
-fn replacement(step: Step, all: [Step], usable: [Step]) -> Step {
-  if all.has(step) { step } else { usable.first_where(one => one.gives == step.gives) else step }
 }
 
 // Returns a formula that fixes a quantity which the steps work out in another way.

@@ -6,7 +6,7 @@ import ./chain { Step }
 import ./fixing { mend, overruling }
 import ./problem { Problem }
 import ./rules {
-  assumed_by, assumes_only, fixes, inputs, is_assumed, has_no_conflict, has_nothing_ruled_out,
+  assumed_by, assumes_only, fixes, has_no_conflict, has_nothing_ruled_out, inputs, is_assumed,
   is_chain, is_legal, keeps_what_is_fixed, ruled_out_by, survives,
 }
 

@@ -88,13 +88,6 @@ proof fn barring_loses_no_chain(
   claim if has_every_chain(problem, goal, open, before) {
     has_every_chain(problem, goal, open, after)
   }
-
-  last = before.size - 1
-  prove every other: List<Step> {
-    if would_do(problem, goal, other) and belongs_to(problem, other, before[last]) {
-      belongs_to(problem, other, after[last])
-    }
-  }
 }
 
 // If her own assumptions fix what she wants, by formulas that she has all skipped, no chain is
@@ -111,16 +104,6 @@ proof fn none_keeps_to_hers(problem: Problem, goal: Goal, mended: [Step], fixer:
   claim every other: List<Step> {
     not (would_do(problem, goal, other)
       and assumes_only(problem.book.value, other, problem.assumed))
-  }
-
-  book = problem.book.value
-  prove every other: List<Step> {
-    if would_do(problem, goal, other)
-        and not other.is_empty()
-        and assumes_only(book, other, problem.assumed) {
-      fixes(book, problem.assumed, other, fixer)
-        and fixes(book, problem.assumed, mended, other[other.size - 1])
-    }
   }
 }
 
