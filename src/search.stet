@@ -13,7 +13,7 @@ import ./rules {
 pub type Outcome =
   | found(List<Step>)  // There are no steps if she already has the quantity.
   | no_chain
-  | gave_up  // Her own assumptions aren't enough, and there were too many others to try.
+  | gave_up  // Her own assumptions aren't enough, and there was too much else to try.
 
 // `skipped` has formulas to do without, for when she asks for another chain.
 pub data Goal { wanted: QuantityId, skipped: List<FormulaId> = [] }
@@ -194,7 +194,8 @@ fn find_among(problem: Problem, goal: Goal, open: Set<AssumptionId>, max_tries: 
       pending += split(book, terms, id)
       proof split_loses_no_chain(problem, goal, open, before, id, pending)
     } else if can_be_ruled_out(problem, goal, terms, formula) {
-      // A longer way round might do that, but there are too many. Only other endings are tried.
+      // Another route to the same last formula might rule it out. There can be too many of those to
+      // try, so this goes on to other endings, and can no longer say that there's no chain.
       pending.push(terms.barring([steps[steps.size - 1].formula]))
       is_thorough = false
     } else {
@@ -237,9 +238,11 @@ fn Terms.barring(self, formulas: [FormulaId]) -> Terms {
 
 // Returns an assumption that decides whether the formula holds, and that the terms leave open.
 fn undecided(terms: Terms, formula: Formula) -> AssumptionId? {
-  (formula.assumes + formula.unless).first_where(
-    id => terms.granted.has(id) and not terms.held.has(id)
-  )
+  // One is enough to rule it out, and trying the others with that one would double the tries for
+  // each.
+  is_ruled_out = formula.unless.any(id => terms.held.has(id))
+  deciding = if is_ruled_out { formula.assumes } else { formula.assumes + formula.unless }
+  deciding.first_where(id => terms.granted.has(id) and not terms.held.has(id))
 }
 
 // Whether the terms allow a step that assumes something which rules the formula out.

@@ -302,6 +302,18 @@ test "or one with an assumption that rules the fixing formula out" {
   expect routes(fixed[..] + by_way_of_b, "c") == ["0", "4 2 +x"]
 }
 
+test "a fixing formula that many assumptions rule out takes few tries" {
+  names = List.filled_by(20, at => "case {at}")
+  text = ["p", "q"].map(name => "quantity: {name}\nsymbol: {name}\nunit: 1\nmeaning: -\n").join("")
+    + names.map(name => "assumption: {name}\nmeaning: -\n").join("")
+    + "formula: Zero\nequation: q = 0\nunless: {names.join(",")}\n"
+    + "formula: Copy\nequation: q = p\n"
+  problem = worlds.pick(reader.read_book(text), ["p"], [])
+  book = problem.book.value
+  goal = Goal { wanted: quantity(book, "q"), skipped: book.formula_ids()[..1] }
+  expect find_chain(problem, goal, max_tries: 100) is :no_chain
+}
+
 test "whatever she picks, a body at rest has no other speed to start with" (seed: u64) {
   var rng = random.new(seed), problem = mechanics([])
   book = problem.book.value
