@@ -1,8 +1,10 @@
 # Notes
 
 ## Open questions
-- Should an empty entry leave a constant with no number at all? For now it removes what she typed,
-  so the book's value comes back, as it does when she drops the constant and picks it again.
+- Should `n` take a detour just to rule out a fixing formula? Say that `q = 0` holds unless it's
+  hot, and that `q = r` could get r either by a formula that assumes hot or by one that holds
+  anyway. For now it tries only the route that it finds first when it's hot, so it may not show
+  `q = r`. No built-in fixing formula has an `unless`.
 
 ## Rules that must always hold
 1. A chain never uses a quantity before I know it, and it ends at the one I want.
@@ -20,6 +22,8 @@
 9. No value in range is silently left out, so "no value fits" means that none does.
 10. The same problem in other units, mine or the book's, has the same answer.
 11. Numbers never change which formulas are listed, or which chains are shown.
+12. No chain works a quantity out in another way when its assumptions, or mine, fix it.
+13. Fixing costs no quantity its chain. If any route keeps to my assumptions, its first chain does.
 
 ## Other rules
 - The whole book is listed until something other than a constant is picked.
@@ -35,7 +39,8 @@
   first step.
 - A chain is direct and has no unused step, but isn't always the shortest. It could spare none of
   the assumptions that it adds, though another chain may add fewer.
-- Each chain that `n` shows ends with a different formula. After the last comes the first.
+- Each chain that `n` shows ends with a different formula. After the last comes the first. So
+  if several formulas fix a quantity, it shows each of them.
 - The search for added assumptions stops after 1,000 tries, and then says that it couldn't tell. It
   has about as many again to find which it could spare, and keeps any that it couldn't decide.
 - A formula that's ruled out by what it assumes is refused with the line where it begins.

@@ -15,6 +15,16 @@ it holds only if the body starts from rest. Press `n` for another.
 On a page, every symbol and name is a link. The arrows move among them, Enter follows one, Space
 picks it and Esc goes back. `?` lists all the keys, and `q` quits.
 
+## Fixed quantities
+A formula *fixes* a quantity if that's its only one and it can give it, as `u = 0` does. It mustn't
+be flagged or ruled out, and each of its assumptions must be one that you picked or that the chain
+adds. A step that gives a fixed quantity always uses a formula that fixes it, in the chains that `n`
+shows too. So a stone that starts from rest has an initial speed of 0, however your height and time
+were rounded.
+
+A quantity that you picked is still yours, with your number, even if a formula would fix it. The
+formula is then a check, and a chain's page says so if it disagrees.
+
 ## Numbers
 Press `=` on a quantity, in the list or on a page, and type its number, such as `2.5`, `1.5e3`,
 `6.674 × 10⁻¹¹`, `72 km/h` or `30°`. You may use ° or any unit that a book may, and no unit means the
@@ -138,9 +148,12 @@ Proved of chains:
   own never conflict either.
 - No chain has a formula together with an assumption in its `unless`, whether you picked that or any
   of the chain's steps assumes it.
+- If your assumptions and a chain's fix what one of its steps gives, that step's formula fixes it.
 - If some chain needs no assumptions but yours, the first one that you get needs no others.
 - When the search says that no chain leads to a quantity, no allowed set of assumptions would give
   one. It may instead give up, and the page then says that.
+- Those last two count even a chain that works out a fixed quantity in another way. So the rule
+  about fixing never leaves you with "no chain", or takes a first chain outside your assumptions.
 
 Proved of the pages and the list:
 - A quantity's page has the search's answer, for your picks as they are now. Its steps are in order,
@@ -172,7 +185,9 @@ Only tested:
   what it gives, and "no chain" is about the formulas and answers that they leave.
 - Whether a flag says "doesn't balance" or "can't be checked", and when a ratio is suggested.
 - That the search doesn't give up early, and that a chain has no spare step or assumption. These are
-  compared with brute force on small generated books.
+  compared with brute force on small generated books. So is that no step gives a quantity that you
+  picked, and that `n` reaches each formula that could end a chain. It may miss one that needs an
+  earlier step's assumption to rule out a fixing formula.
 - The rest of each page, the order of the list, its marks, drawing and the keys. A simulated student
   wanders through generated books, and the rules are checked on the text of her screen.
 - Reading a number and a range, each unit's size, and the rounding of what's shown.
@@ -182,7 +197,8 @@ Only tested:
   in the motions below. Keeping values apart is compared with a model on generated chains.
 - Whether a check agrees. For a letter that's too hard to solve for, it looks for a change of sign
   among nine points, so it could miss two roots that are within 0.25% of each other.
-- A book of 5,000 formulas, a worked chain of 1,000 steps, and 4,000 checks at once.
+- A book of 5,000 formulas, a worked chain of 1,000 steps, one with 1,000 fixed quantities, and
+  4,000 checks at once.
 - The built-in book's physics. Over two dozen motions are simulated and measured, such as a sliding
   crate, a pendulum and a satellite, along with waves and liquids. Every formula that isn't flagged
   has to hold, to a part in a million, in each one that the book allows it in. Doubling any of its
