@@ -1,10 +1,10 @@
 # Notes
 
 ## Open questions
-- Should `n` take a detour just to rule out a fixing formula? Say that `q = 0` holds unless it's
-  hot, and that `q = r` could get r either by a formula that assumes hot or by one that holds
-  anyway. For now it tries only the route that it finds first when it's hot, so it may not show
-  `q = r`. No built-in fixing formula has an `unless`.
+- Should a book be refused if `implies` makes an assumption impossible, as when it implies two that
+  conflict? The ticket lists only unknown names and circles. For now it's refused, as one that
+  conflicts with itself always was, since picking it would break rule 2. So is a formula whose
+  assumptions imply a conflict, or something in its `unless`.
 
 ## Rules that must always hold
 1. A chain never uses a quantity before I know it, and it ends at the one I want.
@@ -24,23 +24,34 @@
 11. Numbers never change which formulas are listed, or which chains are shown.
 12. No chain works a quantity out in another way when its assumptions, or mine, fix it.
 13. Fixing costs no quantity its chain. If any route keeps to my assumptions, its first chain does.
+14. Whenever an assumption holds, whether I picked it or a chain adds it, so does all that it implies,
+    directly or in turn. The rules above count those too. It never goes the other way.
+15. I get the same list, first chains and checks as if I had also picked all that my picks imply.
+16. An assumption is marked as assumed exactly when I've picked it, or one of my picks implies it.
+17. A book with no `implies` works as it did before there was such a line.
 
 ## Other rules
 - The whole book is listed until something other than a constant is picked.
-- An assumption is an input. A formula that needs one she hasn't picked isn't usable now, and is
-  listed if that's the one thing it lacks.
+- An assumption is an input. A formula that needs one she doesn't assume isn't usable now, and is
+  listed if that's the one thing it lacks. One that another of its own implies isn't counted or
+  named as lacking. Two others count as two, even if some third assumption implies both.
 - A formula may be rearranged, so `F = m a` gives any of the three from the other two.
 - A formula whose quantities are all known counts as usable, as a check. One that her assumptions
   rule out isn't in the narrowed list. A flagged one is at its end, if it would otherwise have fit.
-- Picking an assumption drops any that conflict with it, and says so. No assumption implies another.
+- Picking an assumption drops any picks that conflict with it, and says so. What only they implied
+  goes with them.
+- An assumption conflicts with all that the ones it implies do, and its page lists those too.
 - A conflict is between two assumptions. A smooth slope allows no steady speed, so the built-in book
   sets "no friction" against "steady speed", even for a puck on level ice.
 - A chain keeps to her picks if it can. If it can't, it may add assumptions, and says so above its
-  first step.
+  first step. That warning leaves out what her picks imply, and what another in it implies. Each
+  step still names all that its formula's `assumes` does.
 - A chain is direct and has no unused step, but isn't always the shortest. It could spare none of
-  the assumptions that it adds, though another chain may add fewer.
+  the assumptions that it adds, though another chain may add fewer. What they imply counts as added,
+  so it doesn't add "free fall" where "no friction" would do.
 - Each chain that `n` shows ends with a different formula. After the last comes the first. So
-  if several formulas fix a quantity, it shows each of them.
+  if several formulas fix a quantity, it shows each of them. It needn't take a detour just to rule
+  out a fixing formula.
 - The search for added assumptions stops after 1,000 tries, and then says that it couldn't tell. It
   has about as many again to find which it could spare, and keeps any that it couldn't decide.
 - A formula that's ruled out by what it assumes is refused with the line where it begins.
