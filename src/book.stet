@@ -3,6 +3,7 @@
 import ./balance { Flaw }
 import ./dimension { Dimension }
 import ./expression { Equation }
+import ./implications { Implications }
 import ./range { Range }
 import ./real { Real }
 
@@ -42,6 +43,7 @@ pub data Book {
   assumptions: List<Assumption> = [],
   formulas: List<Formula> = [],
   conflicting_pairs: Set<(AssumptionId, AssumptionId)> = Set(),
+  implications: Implications = Implications.new(),
 }
 
 pub fn Book.formula_ids(self) -> List<FormulaId> {

@@ -7,7 +7,7 @@ pub data BookError { line: Int, message: Text }
 pub table Kind | fields: Str {
   title        | ""
   quantity     | "symbol unit meaning value least greatest"
-  assumption   | "meaning conflicts"
+  assumption   | "meaning conflicts implies"
   formula      | "equation where assumes unless note"
 }
 

@@ -52,6 +52,19 @@ test "so is a formula that's ruled out by what it assumes" {
     == ["formulas: ours:18: this formula assumes hot, so it can't have that in `unless:`"]
 }
 
+test "so is an assumption that implies an unknown one, or itself" {
+  run_as_written()
+  (name, message) = each(
+    ("fourth", "no assumption is called fourth"),
+    ("third", "an assumption can't imply itself"),
+    ("first", "third would imply itself, by way of first"),
+  )
+
+  Env.arguments = ["ours"]
+  Fs.files["ours"] = concat([worlds.ladder_book("implies: {name}")])
+  expect main() == 2 and Log.lines == ["formulas: ours:17: {message}"]
+}
+
 test "Ctrl-C isn't a success" {
   run_as_written()
   Stdin.after(1s, "\x03")

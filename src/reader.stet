@@ -55,6 +55,10 @@ pub fn read_book(text: Str) -> Book {
     }
   }
 
+  for entry in all {
+    if entry.kind is :assumption { reader.add_implications(entry) }
+  }
+
   for at, entry in all {
     invariant every done in all[..at] {
       if done.kind is :assumption { has_conflicts_of(reader.book, done) }
@@ -127,6 +131,19 @@ fn Reader.add_assumption(edit self, entry: Entry) {
   meaning = entry.required("meaning")
   @book.assumptions.push(Assumption { name: entry.name.text, meaning: meaning.text })
   @assumption_names[key] = AssumptionId.at(@book.assumptions, @book.assumptions.size - 1)
+}
+
+fn Reader.add_implications(edit self, entry: Entry) {
+  id = @assumption_named(entry.name)
+  for name in entry.items("implies") {
+    implied = @assumption_named(name)
+    if implied == id { fail name.error("an assumption can't imply itself") }
+    if @book.implications.has(implied, id) {
+      fail name.error("{entry.name.text} would imply itself, by way of {name.text}")
+    }
+
+    @book.implications.add(id, implied)
+  }
 }
 
 fn Reader.add_conflicts(edit self, entry: Entry) {

@@ -1,5 +1,6 @@
 import ./finder
 import ./page
+import ./worlds
 
 // It has 20 lines, so what a test adds begins on line 21.
 const names = """
@@ -52,6 +53,29 @@ test "a conflict goes both ways" {
   smooth = AssumptionId.at(book.assumptions, 0)
   rough = AssumptionId.at(book.assumptions, 1)
   expect book.conflicts(smooth, rough) and book.conflicts(rough, smooth)
+}
+
+test "an assumption implies those that it names and what they imply, in any order of entries" {
+  written = [
+    "assumption: a\nmeaning: -\nimplies: B, smooth, b\n",
+    "assumption: b\nmeaning: -\nimplies: c\n",
+    "assumption: c\nmeaning: -\nimplies: d, smooth\n",
+    "assumption: d\nmeaning: -\n",
+  ]
+
+  order = each([0, 1, 2, 3], [3, 2, 1, 0], [2, 0, 3, 1])
+  book = with_formula("equation: f = 0\n{order.map(at => written[at]).join("")}")
+  for (name, named, implied) in [
+    ("a", "b smooth", "a b c d smooth"),
+    ("b", "c", "b c d smooth"),
+    ("d", "", "d"),
+    ("smooth", "", "smooth"),
+  ] {
+    id = worlds.assumption(book, name)
+    all = book.implications.with_implied([id])
+    expect book.implications.named_by(id).map(one => book.assumptions[one].name).join(" ") == named
+    expect all.map(one => book.assumptions[one].name).sorted().join(" ") == implied
+  }
 }
 
 test "long lists of conflicts, assumptions and meanings are kept whole" {

@@ -42,6 +42,15 @@ pub fn heated(known: [Str], assumed: [Str] = []) -> Problem {
   pick(reader.read_book(hot_book()), known, assumed)
 }
 
+// "first" implies "second", which implies "third". What's added to "third" begins on line 17.
+pub fn ladder_book(third: Str = "") -> Text {
+  ["p", "q"].map(name => "quantity: {name}\nsymbol: {name}\nunit: 1\nmeaning: -\n").join("")
+    + "assumption: first\nmeaning: -\nimplies: second\n"
+    + "assumption: second\nmeaning: -\nimplies: third\n"
+    + "assumption: third\nmeaning: -\n{third}\n"
+    + "formula: Double\nequation: q = 2 p\nassumes: third\n"
+}
+
 pub type Thing = a | b | c | d | e | f
 pub type Idea = w | x | y | z
 
