@@ -42,6 +42,7 @@ pub data Book {
   quantities: List<Quantity> = [],
   assumptions: List<Assumption> = [],
   formulas: List<Formula> = [],
+  // Those that are declared, and those that follow from what's implied.
   conflicting_pairs: Set<(AssumptionId, AssumptionId)> = Set(),
   implications: Implications = Implications.new(),
 }

@@ -55,6 +55,7 @@ pub fn read_book(text: Str) -> Book {
     }
   }
 
+  // These come before the conflicts, which depend on them.
   for entry in all {
     if entry.kind is :assumption { reader.add_implications(entry) }
   }
@@ -157,7 +158,23 @@ fn Reader.add_conflicts(edit self, entry: Entry) {
 
     rival = @assumption_named(name)
     if rival == id { fail name.error("an assumption can't conflict with itself") }
-    @book.conflicting_pairs.add((id, rival))
+    @add_conflict(id, rival, name)
+  }
+}
+
+// Whatever implies one side of a conflict can't hold with whatever implies the other.
+fn Reader.add_conflict(edit self, id: AssumptionId, rival: AssumptionId, name: Field) {
+  rivals = @book.implications.with_implying(rival)
+  for a in @book.implications.with_implying(id) {
+    for b in rivals {
+      if a == b {
+        fail name.error(
+          "{@book.assumptions[a].name} would conflict with itself, by what it implies"
+        )
+      }
+
+      @book.conflicting_pairs.add((a, b))
+    }
   }
 }
 

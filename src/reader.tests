@@ -78,6 +78,39 @@ test "an assumption implies those that it names and what they imply, in any orde
   }
 }
 
+// "icy" implies "smooth" by way of "wet", and "sandy" implies "rough". It ends on line 29.
+const surfaces = "assumption: icy\nmeaning: -\nimplies: wet\n"
+  + "assumption: wet\nmeaning: -\nimplies: smooth\n"
+  + "assumption: sandy\nmeaning: -\nimplies: rough\n"
+
+test "an assumption conflicts with all that those it implies do, and not the other way round" {
+  book = with_formula("equation: f = 0\n{surfaces}assumption: hot\nmeaning: -\nconflicts: wet")
+  for (name, expected) in [
+    ("icy", "rough sandy hot"),
+    ("smooth", "rough sandy"),
+    ("sandy", "smooth icy wet"),
+    ("hot", "icy wet"),
+  ] {
+    rivals = book.assumptions.filter(one => {
+      book.conflicts(worlds.assumption(book, name), worlds.assumption(book, one.name))
+    })
+
+    expect rivals.map(one => one.name).join(" ") == expected
+  }
+}
+
+test "an assumption or a formula that could never hold, by what's implied, is refused" {
+  impossible = "a would conflict with itself, by what it implies"
+  for (lines, expected) in [
+    ("assumption: a\nmeaning: -\nimplies: icy, sandy", "17: {impossible}"),
+    ("assumption: a\nmeaning: -\nimplies: icy\nconflicts: smooth", "33: {impossible}"),
+    ("conflicts: a\nassumption: a\nmeaning: -\nimplies: sandy", "30: {impossible}"),
+    ("formula: F\nequation: f = 0\nassumes: icy, sandy", "32: sandy conflicts with icy"),
+  ] {
+    expect complaint(surfaces + lines) == expected
+  }
+}
+
 test "long lists of conflicts, assumptions and meanings are kept whole" {
   count = each(3, 12)
   ids = List.filled_by(count, at => at)
