@@ -232,6 +232,7 @@ pub fn App.enter_number(edit self) {
   claim if @prompt is not none { identical(self, App { ..old self, prompt: @prompt }) }
 
   // It touches no other quantity, and no assumption.
+  claim identical(@problem.picked, old @problem.picked)
   claim identical(@problem.assumed, old @problem.assumed)
   claim every other: QuantityId {
     old @prompt?.quantity == other

@@ -6,8 +6,7 @@ pub const welcome = "Pick what you have with Space, or = for a number, and Tab t
   + "Then press Enter on the quantity you want, to see a chain that leads to it."
 
 const keys = [
-  ("Arrows", "Move, in a list or among a page's links"),
-  ("Tab", "Go to the next list"),
+  ("Arrows", "Move, in a list or among a page's links. Tab goes to the next list"),
   ("Space", "Pick or drop a quantity or an assumption"),
   ("=", "Type a number, like 1.5e3, 72 km/h or 30°, or nothing to remove it"),
   ("Enter", "Open a page. A quantity's has a chain to it"),
@@ -21,6 +20,7 @@ const keys = [
 const marks = [
   ("✓ =", "Usable now: it gives something new, or is a check"),
   ("+ ·", "It lacks one input or assumption, or more"),
+  ("[x] [~]", "You picked it, or one of your picks implies it"),
   ("× [-]", "Ruled out by something you assume"),
   ("!", "Flagged: length, mass and time don't balance, or can't be checked"),
 ]

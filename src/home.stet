@@ -4,7 +4,7 @@ import extra/term_ui as ui
 import extra/tui { Run, Style }
 import ./amounts
 import ./app { App, Pane, Query }
-import ./book { Formula }
+import ./book { AssumptionId, Formula }
 import ./checks
 import ./finder
 import ./numbers { Numbers }
@@ -25,6 +25,24 @@ table badge(standing: Standing) -> (Str, Style) {
   :lacks_more => ("·", Style { dim: true })
   :ruled_out  => ("×", Style { dim: true })
   :flagged    => ("!", alarming)
+}
+
+table Mark  | box: Str | style: Style {
+  picked    | "[x]"    | picked
+  implied   | "[~]"    | Style { color: :green }
+  ruled_out | "[-]"    | faint
+  open      | "[ ]"    | Style {}
+}
+
+fn mark_of(problem: Problem, id: AssumptionId) -> Mark {
+  // It's marked as assumed exactly when she has picked it, or one of her picks implies it.
+  claim (result is :picked) == problem.picked.has(id)
+  claim (result is :picked | :implied)
+    == (any pick in problem.picked { pick == id or problem.book.implications.has(pick, id) })
+
+  if problem.picked.has(id) { return :picked }
+  if problem.assumed.has(id) { return :implied }
+  if problem.rules_out(id) { :ruled_out } else { :open }
 }
 
 pub fn show(edit app: App) {
@@ -100,9 +118,10 @@ fn draw_row(problem: Problem, given: Numbers, topic: Topic, columns: Int) {
       number = given.get(id) else return draw_choice(title, problem.known.has(id))
       draw_numbered(title, amounts.write(quantity, number), columns)
     }
-    :assumption(id) if problem.rules_out(id) =>
-      ui.label("[-] {problem.book.assumptions[id].name}", style: faint)
-    :assumption(id) => draw_choice(problem.book.assumptions[id].name, problem.assumed.has(id))
+    :assumption(id) => {
+      mark = mark_of(problem, id)
+      ui.label("{mark.box} {problem.book.assumptions[id].name}", style: mark.style)
+    }
     :formula(id) => draw_formula(problem, given, problem.book.formulas[id])
   }
 }

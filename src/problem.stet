@@ -5,10 +5,15 @@ import ./reading { is_well_read }
 pub type Problem {
   pub readonly book: Frozen<Book>,
   pub readonly known: Set<QuantityId>,
+  pub readonly picked: Set<AssumptionId>,
   pub readonly assumed: Set<AssumptionId>,
 }
   // So whatever is proved of reading a book holds of the one that's searched.
   claim is_well_read(@book.value)
+  // She assumes just what she has picked, and what that implies.
+  claim every id: AssumptionId {
+    @assumed.has(id) == (any pick in @picked { @book.implications.covers(pick, id) })
+  }
   // Her own assumptions never conflict.
   claim every a in @assumed {
     every b in @assumed { not @book.conflicts(a, b) }
@@ -17,7 +22,7 @@ pub type Problem {
 // She starts with the book's constants.
 pub fn Problem.new(book: Frozen<Book>) -> Problem {
   proved require is_well_read(book.value)
-  claim result.assumed.is_empty()
+  claim result.picked.is_empty() and result.assumed.is_empty()
   claim every id: QuantityId {
     result.known.has(id) == (book.quantities.get(Int(id)) is some(one) and one.value is not none)
   }
@@ -27,7 +32,7 @@ pub fn Problem.new(book: Frozen<Book>) -> Problem {
     if quantity.value is not none { known.add(id) }
   }
 
-  Problem { book, known, assumed: Set() }
+  Problem { book, known, picked: Set(), assumed: Set() }
 }
 
 // Whether she has picked anything but constants.
@@ -44,24 +49,30 @@ pub fn Problem.toggle_quantity(edit self, id: QuantityId) {
   if not @known.swap_remove(id) { @known.add(id) }
 }
 
-// Picking an assumption drops those that conflict with it.
+// Picking an assumption drops the picks that conflict with it.
 pub fn Problem.toggle_assumption(edit self, id: AssumptionId) {
-  claim @assumed.has(id) != (old @assumed).has(id)
+  claim @picked.has(id) != (old @picked).has(id)
   claim every other: AssumptionId {
     other == id
-      or @assumed.has(other) == ((old @assumed).has(other) and not @book.conflicts(id, other))
+      or @picked.has(other) == ((old @picked).has(other) and not @book.conflicts(id, other))
   }
 
-  if @assumed.swap_remove(id) { return }
-  @assumed = @assumed.filter(other => not @book.conflicts(id, other))
-  @assumed.add(id)
+  if not @picked.swap_remove(id) {
+    @picked = @picked.filter(other => not @book.conflicts(id, other))
+    @picked.add(id)
+  }
+
+  @assumed = @book.implications.with_implied(@picked.keys())
 }
 
-// Returns the assumptions of hers that rule this one out.
+// Returns the picks of hers that rule this assumption out.
 pub fn Problem.rivals(self, id: AssumptionId) -> List<AssumptionId> {
-  @assumed.keys().filter(picked => @book.conflicts(id, picked))
+  @picked.keys().filter(pick => @book.conflicts(id, pick))
 }
 
+// A pick has all the conflicts of what it implies, so only the picks need looking at.
 pub fn Problem.rules_out(self, id: AssumptionId) -> Bool {
-  @assumed.any(picked => @book.conflicts(id, picked))
+  claim result == (any one in @assumed { @book.conflicts(id, one) })
+
+  @picked.any(pick => @book.conflicts(id, pick))
 }

@@ -124,10 +124,11 @@ test "a number can be typed on a page, and keeps her selection and her chain" {
   expect app.numbers.get(height)?.to_float() == 20.0
 }
 
-test "the help covers numbers, and all of it fits the screen" {
+test "the help covers numbers and marks, and all of it fits the screen" {
   screen = screen_after(each("", "\r") + "?")
   for words in [
-    "Move, in a list", "72 km/h", "range", "°C", "eight", "1% or less", "make disagree",
+    "Move, in a list", "72 km/h", "range", "°C", "eight", "1% or less", "make disagree", "[~]",
+    "next list",
   ] {
     expect screen.contains(words)
   }
