@@ -33,7 +33,8 @@ pub data Formula {
   quantities: List<QuantityId>,
   solves_for: List<QuantityId>,  // Its quantities, apart from any that cancel out.
   assumes: List<AssumptionId>,
-  unless: List<AssumptionId>,  // It doesn't hold if any of these does.
+  rests_on: List<AssumptionId>,  // What it assumes, and then all that those imply.
+  unless: List<AssumptionId>,    // It doesn't hold if any of these does.
   flaw: Flaw?,
 }
 

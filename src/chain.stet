@@ -155,7 +155,7 @@ pub fn without_detours(
   kept
 }
 
-// Returns everything that the steps assume, once each.
+// Returns everything that the steps assume or imply, once each.
 pub fn assumptions_of(book: Book, steps: [Step]) -> List<AssumptionId> {
   claim every step in steps {
     every id in assumed_by(book, step) { result.has(id) }
@@ -165,10 +165,7 @@ pub fn assumptions_of(book: Book, steps: [Step]) -> List<AssumptionId> {
     any step in steps { assumed_by(book, step).has(id) }
   }
 
-  var all = List<AssumptionId>()
-  for step in steps {
-    for id in book.formulas[step.formula].assumes { all.push_unique(id) }
-  }
-
-  all
+  var all = Set<AssumptionId>()
+  for step in steps { all.extend(book.formulas[step.formula].rests_on) }
+  all.into_list()
 }

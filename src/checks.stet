@@ -32,7 +32,7 @@ pub fn verdict(problem: Problem, given: Numbers, formula: Formula) -> Verdict? {
 // Returns the formulas that would disagree with her numbers if she picked what the steps assume.
 pub fn objections(problem: Problem, given: Numbers, steps: [Step]) -> List<FormulaId> {
   var supposed = copy problem
-  for id in search.added_assumptions(problem, steps) { supposed.toggle_assumption(id) }
+  for id in search.picks_needed(problem, steps) { supposed.toggle_assumption(id) }
 
   book = problem.book.value
   book.formula_ids().filter(id => verdict(supposed, given, book.formulas[id]) == :disagrees)

@@ -33,7 +33,7 @@ fn fixers(problem: Problem, steps: [Step]) -> List<Step> {
 
 fn fixed_by(formula: Formula, assumed: Set<AssumptionId>) -> QuantityId? {
   holds = formula.flaw is none
-    and formula.assumes.all(id => assumed.has(id))
+    and formula.rests_on.all(id => assumed.has(id))
     and not formula.unless.any(id => assumed.has(id))
   if holds and formula.quantities is [only] and formula.solves_for.has(only) { only } else { none }
 }

@@ -84,6 +84,27 @@ pub fn Implications.with_implying(self, id: AssumptionId) -> List<AssumptionId> 
   [id] + @implied.keys().filter(one => @has(one, id))
 }
 
+// Leaves out each of these that another of them implies.
+pub fn Implications.strongest(self, ids: [AssumptionId]) -> List<AssumptionId> {
+  claim every id: AssumptionId {
+    result.has(id) == (ids.has(id) and every other in ids { not @has(other, id) })
+  }
+
+  // Nothing is lost by that.
+  claim every id in ids {
+    any one in result { @covers(one, id) }
+  }
+
+  var kept = List<AssumptionId>()
+  for id in ids {
+    if kept.any(one => @covers(one, id)) { continue }
+    kept.retain(one => not @has(id, one))
+    kept.push(id)
+  }
+
+  kept
+}
+
 pub fn Implications.add(edit self, from: AssumptionId, to: AssumptionId) {
   proved require not @covers(to, from)
   claim every a: AssumptionId {

@@ -71,3 +71,54 @@ test "what's implied rules a formula out, and makes another a check" {
   expect screen.contains("= q = 2 p") and screen.contains("disagrees with your numbers")
   expect screen.contains("× q = p") and screen.contains("ruled out by third")
 }
+
+// Adds r, and a formula that gives it from q and assumes "first".
+const onward = "quantity: r\nsymbol: r\nunit: 1\nmeaning: -\n"
+  + "formula: Onward\nequation: r = q + 1\nassumes: first\n"
+
+// Returns what a page's warning names.
+fn warning_on(screen: Str) -> Text {
+  rest = screen.cut_text("Only if you can also assume ").1 else return ""
+  rest.cut_text("│").0.trim()
+}
+
+test "a warning leaves out what her picks imply, and what another in it implies" {
+  for (picks, for_q, for_r) in [
+    ("p = 3", "third", "first"),
+    ("p = 3, second", "", "first"),
+    ("p = 3, first", "", ""),
+  ] {
+    var app = with_book(ladder_book() + onward, picks)
+    expect warning_on(page_of(edit app, "q")) == for_q
+    screen = page_of(edit app, "r")
+    expect warning_on(screen) == for_r and answer_on(screen) == "r is 7"
+    expect screen.contains("gives q from p, assuming third")
+  }
+}
+
+test "a chain adds no more than it has to, though that would imply the rest" {
+  strong = "formula: Triple\nequation: q = 3 p\nassumes: first\n"
+  var app = with_book(strong + ladder_book(), "p = 3")
+  expect warning_on(page_of(edit app, "q")) == "third"
+  expect warning_on(press(edit app, "n")) == "first"
+}
+
+test "what a chain's assumption implies can't conflict with another step, or rule it out" {
+  book = ladder_book().replace("assumes: third", each("assumes: rival", "unless: third"))
+  var app = with_book(book + rival + onward, "p = 3")
+  expect answer_on(page_of(edit app, "q")) == "q is 6"
+  expect page_of(edit app, "r").contains("No chain leads to r")
+}
+
+test "it fixes a quantity too" {
+  book = ladder_book().replace("assumes: third", "") + onward
+  var app = with_book(book + "formula: Zero\nequation: q = 0\nassumes: third\n", "p = 3")
+  expect_plain_answer(edit app, "q", "6")
+  screen = page_of(edit app, "r")
+  expect answer_on(screen) == "r is 1" and warning_on(screen) == "first"
+}
+
+test "and it sets a formula against her numbers" {
+  var app = with_book(ladder_book() + onward, "p = 3, q = 5")
+  expect page_of(edit app, "r").contains("q = 2 p disagrees with your numbers")
+}

@@ -132,7 +132,7 @@ fn add_warning(edit page: Page, problem: Problem, steps: [Step]) {
   claim warns(problem, page.lines[old page.lines.size..], steps)
 
   book = problem.book.value
-  added = search.added_assumptions(problem, steps).map(id => assumption_link(book, id))
+  added = search.picks_needed(problem, steps).map(id => assumption_link(book, id))
   if not added.is_empty() {
     page.add(
       [Span { text: "Only if you can also assume ", tone: :caution }] + listed(added),
@@ -292,6 +292,7 @@ fn plain(text: Str) -> Span { Span { text } }
 // Joins links as in "a, b and c".
 fn listed(links: [Span]) -> List<Span> {
   claim every link in links { result.has(link) }
+  claim every span in result { span.link is none or links.has(span) }
 
   var spans = List<Span>()
   for at, link in links {

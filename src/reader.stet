@@ -238,11 +238,13 @@ fn Reader.read_formula(self, entry: Entry) -> Formula {
   }
 
   assumes = @read_assumes(entry)
+  rests_on = @book.implications.with_implied(assumes).into_list()
   Formula {
     name: entry.name.text,
     note: entry.optional("note"),
     unless: @read_unless(entry, assumes),
     assumes,
+    rests_on,
     flaw: balance.find_flaw(equation, dimensions),
     equation,
     meanings,
@@ -318,7 +320,9 @@ fn Reader.read_assumes(self, entry: Entry) -> List<AssumptionId> {
 
 fn Reader.read_unless(self, entry: Entry, assumes: [AssumptionId]) -> List<AssumptionId> {
   claim if succeeds {
-    every id in result { not assumes.has(id) }
+    every id in result {
+      every one in assumes { not @book.implications.covers(one, id) }
+    }
   }
 
   claim if succeeds { are_called(@book.assumptions, result, entry.items("unless")) }
@@ -328,6 +332,13 @@ fn Reader.read_unless(self, entry: Entry, assumes: [AssumptionId]) -> List<Assum
     id = @assumption_named(name)
     if assumes.has(id) {
       fail entry.name.error("this formula assumes {name.text}, so it can't have that in `unless:`")
+    }
+
+    if assumes.first_where(one => @book.implications.has(one, id)) is some(one) {
+      fail entry.name.error(
+        "this formula assumes {@book.assumptions[one].name}, which implies {name.text}, "
+          + "so it can't have that in `unless:`"
+      )
     }
 
     unless.push_unique(id)

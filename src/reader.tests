@@ -106,6 +106,11 @@ test "an assumption or a formula that could never hold, by what's implied, is re
     ("assumption: a\nmeaning: -\nimplies: icy\nconflicts: smooth", "33: {impossible}"),
     ("conflicts: a\nassumption: a\nmeaning: -\nimplies: sandy", "30: {impossible}"),
     ("formula: F\nequation: f = 0\nassumes: icy, sandy", "32: sandy conflicts with icy"),
+    (
+      "formula: F\nequation: f = 0\nassumes: icy\nunless: smooth",
+      "30: this formula assumes icy, which implies smooth, so it can't have that in `unless:`",
+    ),
+    ("formula: F\nequation: f = 0\nassumes: smooth\nunless: icy", "none"),
   ] {
     expect complaint(surfaces + lines) == expected
   }

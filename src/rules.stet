@@ -38,9 +38,16 @@ pub spec fn is_chain(
     and if steps.is_empty() { known.has(wanted) } else { steps[steps.size - 1].gives == wanted }
 }
 
-pub spec fn assumed_by(book: Book, step: Step) -> [AssumptionId] {
+// What the book's `assumes` line says of a step's formula.
+pub spec fn stated_by(book: Book, step: Step) -> [AssumptionId] {
   formula = book.formulas.get(Int(step.formula)) else return []
   formula.assumes
+}
+
+// The same, along with all that it implies.
+pub spec fn assumed_by(book: Book, step: Step) -> [AssumptionId] {
+  formula = book.formulas.get(Int(step.formula)) else return []
+  formula.rests_on
 }
 
 pub spec fn assumes_only(book: Book, steps: [Step], granted: Set<AssumptionId>) -> Bool {

@@ -112,7 +112,7 @@ spec fn is_within(problem: Problem, goal: Goal, steps: [Step], terms: Terms) -> 
     and every step in steps { not goal.skipped.has(step.formula) }
 }
 
-// Returns what the steps assume that she hasn't.
+// Returns what the steps assume or imply, and she doesn't.
 pub fn added_assumptions(problem: Problem, steps: [Step]) -> List<AssumptionId> {
   claim every id: AssumptionId {
     result.has(id)
@@ -121,6 +121,11 @@ pub fn added_assumptions(problem: Problem, steps: [Step]) -> List<AssumptionId> 
   }
 
   chain.assumptions_of(problem.book.value, steps).filter(id => not problem.assumed.has(id))
+}
+
+// Returns what she would have to pick for the steps to hold. The rest would then be implied.
+pub fn picks_needed(problem: Problem, steps: [Step]) -> List<AssumptionId> {
+  problem.book.implications.strongest(added_assumptions(problem, steps))
 }
 
 fn derive_within(problem: Problem, goal: Goal, terms: Terms) -> List<Step>? {
@@ -146,7 +151,7 @@ fn allowed_formulas(problem: Problem, goal: Goal, terms: Terms) -> List<FormulaI
 
   problem.book.formula_ids().filter(id => {
     formula = problem.book.formulas[id]
-    formula.assumes.all(one => terms.granted.has(one))
+    formula.rests_on.all(one => terms.granted.has(one))
       and formula.unless.all(one => not terms.held.has(one))
       and not goal.skipped.has(id)
       and not terms.barred.has(id)
@@ -256,7 +261,7 @@ fn can_be_ruled_out(problem: Problem, goal: Goal, terms: Terms, formula: Formula
   }
 
   allowed_formulas(problem, goal, terms).any(id => {
-    problem.book.formulas[id].assumes.any(one => formula.unless.has(one))
+    problem.book.formulas[id].rests_on.any(one => formula.unless.has(one))
   })
 }
 

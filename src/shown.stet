@@ -5,7 +5,7 @@ import ./checks
 import ./numbers { Numbers }
 import ./page { Line, Page, Span }
 import ./problem { Problem }
-import ./rules { assumed_by, inputs }
+import ./rules { assumed_by, inputs, stated_by }
 import ./search { Goal, Outcome }
 import ./wording
 import ./working { Worked }
@@ -32,7 +32,7 @@ pub spec fn explains(book: Book, spans: [Span], step: Step) -> Bool {
     and spans.size > 1
     and names_quantity(book, spans[1..2], step.gives)
     and every id in inputs(book, step) { names_quantity(book, spans, id) }
-    and every id in assumed_by(book, step) { names_assumption(book, spans, id) }
+    and every id in stated_by(book, step) { names_assumption(book, spans, id) }
 }
 
 // A step's first line has its number, its formula's equation, a gap and a link to the formula.
@@ -61,17 +61,37 @@ pub spec fn shows_steps(book: Book, lines: [Line], steps: [Step], worked: [Worke
   }
 }
 
-// Whatever the steps assume, she either picked it or is warned of it, in the one line above them.
+// The steps assume or imply this, and no pick of hers does.
+spec fn is_added(problem: Problem, steps: [Step], id: AssumptionId) -> Bool {
+  not problem.assumed.has(id) and any step in steps { assumed_by(problem.book.value, step).has(id) }
+}
+
+// It's added, and nothing else that's added implies it.
+pub spec fn needs_warning(problem: Problem, steps: [Step], id: AssumptionId) -> Bool {
+  is_added(problem, steps, id) and every other: AssumptionId {
+    if is_added(problem, steps, other) { not problem.book.implications.has(other, id) }
+  }
+}
+
+// The one line above the steps names all that they add, or something that implies it, and no more.
 pub spec fn warns(problem: Problem, lines: [Line], steps: [Step]) -> Bool {
   opaque
-  lines.size <= 1 and every step in steps {
-    every id in assumed_by(problem.book.value, step) {
-      problem.assumed.has(id)
-        or (lines.size == 1
+  book = problem.book.value
+  lines.size <= 1
+    and every id: AssumptionId {
+      if is_added(problem, steps, id) {
+        lines.size == 1
           and opens_with(lines[0].spans, "Only if you can also assume ")
-          and names_assumption(problem.book.value, lines[0].spans, id))
+          and any named: AssumptionId {
+            names_assumption(book, lines[0].spans, named) and book.implications.covers(named, id)
+          }
+      }
     }
-  }
+    and every line in lines {
+      every span in line.spans {
+        if span.link is some(:assumption(id)) { needs_warning(problem, steps, id) }
+      }
+    }
 }
 
 // Each formula has a line, which ends with a link to it.
