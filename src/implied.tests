@@ -122,3 +122,10 @@ test "and it sets a formula against her numbers" {
   var app = with_book(ladder_book() + onward, "p = 3, q = 5")
   expect page_of(edit app, "r").contains("q = 2 p disagrees with your numbers")
 }
+
+test "a formula lacks one thing if one of its assumptions implies the others" {
+  book = ladder_book().replace("assumes: third", "assumes: third, first, second")
+  var app = with_book(book, each("p = 3", "p = 3, third"))
+  screen = press(edit app, "")
+  expect screen.contains("+ q = 2 p") and screen.contains("gives q, assuming first  ")
+}

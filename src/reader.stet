@@ -180,7 +180,7 @@ fn Reader.add_conflict(edit self, id: AssumptionId, rival: AssumptionId, name: F
 
 fn Reader.read_formula(self, entry: Entry) -> Formula {
   claim if succeeds {
-    matches_its_equation(@book.quantities, result) and has_no_repeats(result)
+    matches_its_equation(@book.quantities, result) and has_no_repeats(@book.implications, result)
   }
 
   claim if succeeds {

@@ -7,6 +7,7 @@ import ./dimension { Dimension }
 import ./entries { Entry, Field }
 import ./exact { balances }
 import ./expression { has_letter }
+import ./implications { Implications }
 import ./rules { can_be_followed, has_after }
 
 // Each symbol in the equation stands for a quantity of its own, and the formula has no others.
@@ -49,17 +50,19 @@ pub spec fn matches_its_equation(quantities: [Quantity], formula: Formula) -> Bo
     and if formula.flaw is none { is_balanced(quantities, formula) }
 }
 
-// It lists nothing twice, and nothing that it assumes also rules it out.
-pub spec fn has_no_repeats(formula: Formula) -> Bool {
+// It lists nothing twice, and nothing that it assumes or implies also rules it out.
+pub spec fn has_no_repeats(implications: Implications, formula: Formula) -> Bool {
   formula.quantities.all_distinct(id => id)
     and formula.assumes.all_distinct(id => id)
-    and every id in formula.unless { not formula.assumes.has(id) }
+    and every id in formula.unless {
+      every one in formula.assumes { not implications.covers(one, id) }
+    }
 }
 
 pub spec fn is_well_read(book: Book) -> Bool {
   every formula in book.formulas {
     matches_its_equation(book.quantities, formula)
-      and has_no_repeats(formula)
+      and has_no_repeats(book.implications, formula)
       and every id in formula.assumes { 0 <= Int(id) < book.assumptions.size }
   }
 }

@@ -14,6 +14,10 @@ pub type Standing =
 
 pub fn Standing.is_usable(self) -> Bool { self is :gives_new | :all_known }
 
+spec fn holds_with(problem: Problem, granted: AssumptionId?, id: AssumptionId) -> Bool {
+  problem.assumed.has(id) or (granted is some(pick) and problem.book.implications.covers(pick, id))
+}
+
 // She could use the formula once she had also picked `gained` and `granted`, if those aren't none.
 // Either it would give the one quantity that's left, or she would have them all.
 spec fn works_with(
@@ -23,9 +27,9 @@ spec fn works_with(
   granted: AssumptionId?,
 ) -> Bool {
   every id in formula.assumes {
-    (problem.assumed.has(id) or granted == id) and not problem.rules_out(id)
+    holds_with(problem, granted, id) and not problem.rules_out(id)
   }
-    and every id in formula.unless { not problem.assumed.has(id) and granted != id }
+    and every id in formula.unless { not holds_with(problem, granted, id) }
     and every id in formula.quantities {
       problem.known.has(id)
         or gained == id
@@ -51,14 +55,15 @@ pub fn unknowns(problem: Problem, formula: Formula) -> List<QuantityId> {
   formula.quantities.filter(id => not problem.known.has(id))
 }
 
+// Returns the assumptions that she would have to pick. Any others would then be implied.
 pub fn unpicked(problem: Problem, formula: Formula) -> List<AssumptionId> {
-  formula.assumes.filter(id => not problem.assumed.has(id))
+  problem.book.implications.strongest(formula.assumes.filter(id => not problem.assumed.has(id)))
 }
 
 pub fn standing(problem: Problem, formula: Formula) -> Standing {
   claim (result is :flagged) == (formula.flaw is not none)
 
-  // What's called usable needs no assumption that she hasn't picked, isn't ruled out by one that
+  // What's called usable needs no assumption that she doesn't have, isn't ruled out by one that
   // she has, and has one unknown at most.
   claim if result is :gives_new | :all_known {
     every id in formula.assumes { problem.assumed.has(id) }
@@ -66,7 +71,7 @@ pub fn standing(problem: Problem, formula: Formula) -> Standing {
       and formula.quantities.count(id => not problem.known.has(id)) <= 1
   }
 
-  claim if has_no_repeats(formula) and formula.flaw is none {
+  claim if has_no_repeats(problem.book.implications, formula) and formula.flaw is none {
     result.is_usable() == works_now(problem, formula)
       and (result is :lacks_one)
         == (is_within_a_pick(problem, formula) and not works_now(problem, formula))
@@ -76,11 +81,11 @@ pub fn standing(problem: Problem, formula: Formula) -> Standing {
 }
 
 fn standing_if_balanced(problem: Problem, formula: Formula) -> Standing {
-  claim if has_no_repeats(formula) {
+  claim if has_no_repeats(problem.book.implications, formula) {
     (result is :gives_new | :all_known) == works_now(problem, formula)
   }
 
-  claim if has_no_repeats(formula) {
+  claim if has_no_repeats(problem.book.implications, formula) {
     (result is :gives_new | :all_known | :lacks_one) == is_within_a_pick(problem, formula)
   }
 
