@@ -129,3 +129,20 @@ test "a formula lacks one thing if one of its assumptions implies the others" {
   screen = press(edit app, "")
   expect screen.contains("+ q = 2 p") and screen.contains("gives q, assuming first  ")
 }
+
+test "an assumption's page links to those that it names, and says which picks imply it" {
+  var app = with_book(ladder_book(), "p = 3, first")
+  var screen = page_of(edit app, "first")
+  expect screen.contains("It implies second.") and not screen.contains("Your pick")
+  expect press(edit app, "\r").contains("It implies third.")
+
+  screen = page_of(edit app, "third")
+  expect screen.contains("You assume this.") and screen.contains("Your pick first implies it.")
+  expect not screen.contains("It implies")
+
+  give(edit app, "second, third")
+  expect page_of(edit app, "third").contains("Your picks first and second imply it.")
+  _ = press_on(edit app, "p", "c")
+  screen = page_of(edit app, "third")
+  expect screen.contains("You don't assume this.") and not screen.contains("Your pick")
+}

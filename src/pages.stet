@@ -187,6 +187,18 @@ fn assumption_page(problem: Problem, given: Numbers, id: AssumptionId) -> Page {
   page.add_text(book.assumptions[id].meaning)
   page.add_text(if problem.assumed.has(id) { "You assume this." } else { "You don't assume this." })
 
+  picks = problem.picked.keys().filter(pick => book.implications.has(pick, id))
+  if not picks.is_empty() {
+    (noun, verb) = if picks.size == 1 { ("pick", "implies") } else { ("picks", "imply") }
+    links = picks.map(pick => assumption_link(book, pick))
+    page.add([plain("Your {noun} ")] + listed(links) + [plain(" {verb} it.")])
+  }
+
+  implied = book.implications.named_by(id).map(other => assumption_link(book, other))
+  if not implied.is_empty() {
+    page.add([plain("It implies ")] + listed(implied) + [plain(".")])
+  }
+
   var rivals = List<Span>()
   for other: AssumptionId, _ in book.assumptions {
     if book.conflicts(id, other) { rivals.push(assumption_link(book, other)) }
