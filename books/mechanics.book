@@ -256,6 +256,7 @@ assumption: steady speed
 
 assumption: free fall
   meaning: The body falls straight down, and gravity is the only force on it.
+  implies: constant acceleration, no friction
   conflicts: down a slope, steady circle, in orbit, small pendulum, mass on a spring
 
 assumption: down a slope
@@ -268,6 +269,7 @@ assumption: steady circle
 
 assumption: in orbit
   meaning: The body is in a circular orbit around something far heavier.
+  implies: steady circle
   conflicts: small pendulum, mass on a spring
 
 assumption: small pendulum

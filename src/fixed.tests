@@ -15,25 +15,41 @@ fn expect_only_chain(edit app: App, name: Str, equation: Str, value: Str) {
   }
 }
 
+// Presses n on the page for speed, until the chain goes by way of the initial speed and the time.
+fn speed_from_time(edit app: App) -> Text {
+  var screen = page_of(edit app, "speed")
+  while not screen.contains("2. v = u + g t") {
+    screen = press(edit app, "n")
+    expect screen.contains("Another chain")
+  }
+
+  expect screen.contains("1. u = 0")
+  answer_on(screen)
+}
+
 test "a dropped stone starts from rest, though its time is rounded" {
   var app = given("mass = 2, height = 20, time = 2.02, free fall, starts from rest")
-  for (name, expected) in [("speed", "19.82 m/s"), ("kinetic energy", "392.7 J")] {
+  for (name, expected) in [("speed", "19.81 m/s"), ("kinetic energy", "392.4 J")] {
     screen = page_of(edit app, name)
     expect answer_on(screen) == "{name} is {expected}" and has_no_warning(screen)
   }
 
+  expect page_of(edit app, "speed").contains("1. v = √(2 g h)")
+  expect speed_from_time(edit app) == "speed is 19.82 m/s"
   expect_only_chain(edit app, "initial speed", "u = 0", "0 m/s")
 }
 
 test "and so it does with a rougher time, or a wrong one" {
   var app = given("mass = 2, height = 20, time = 2, free fall, starts from rest")
   expect answer(edit app, "initial speed") == "initial speed is 0 m/s"
-  expect answer(edit app, "speed") == "speed is 19.62 m/s"
+  expect answer(edit app, "speed") == "speed is 19.81 m/s"
+  expect speed_from_time(edit app) == "speed is 19.62 m/s"
 
   give(edit app, "time = 4")
   screen = page_of(edit app, "speed")
-  expect answer_on(screen) == "speed is 39.24 m/s"
+  expect answer_on(screen) == "speed is 19.81 m/s"
   expect screen.contains("h = ½ g t² disagrees with your numbers")
+  expect speed_from_time(edit app) == "speed is 39.24 m/s"
 }
 
 test "every whole height up to 50 m gets a speed, from its time to three figures" {

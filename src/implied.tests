@@ -2,7 +2,7 @@
 import ./answers { answer_on, page_of }
 import ./app { App }
 import ./reader
-import ./typing { give, press, press_on }
+import ./typing { give, given, press, press_on }
 import ./worlds { ladder_book }
 
 fn with_book(text: Str, picks: Str) -> App {
@@ -145,4 +145,34 @@ test "an assumption's page links to those that it names, and says which picks im
   _ = press_on(edit app, "p", "c")
   screen = page_of(edit app, "third")
   expect screen.contains("You don't assume this.") and not screen.contains("Your pick")
+}
+
+const in_a_fall = ["free fall", "constant acceleration", "no friction"]
+
+test "a free fall has a constant acceleration and no friction" {
+  var app = given("mass = 2, time = 3, free fall, starts from rest")
+  expect press(edit app, "").contains("I assume (4)") and marks(edit app, in_a_fall) == "[x][~][~]"
+  expect_plain_answer(edit app, "distance", "44.15 m")
+  expect_plain_answer(edit app, "impulse", "58.86 N s")
+
+  give(edit app, "no friction")
+  expect marks(edit app, in_a_fall) == "[x][~][x]"
+  give(edit app, "free fall")
+  expect press(edit app, "").contains("I assume (2)") and marks(edit app, in_a_fall) == "[ ][ ][x]"
+  screen = page_of(edit app, "distance")
+  expect answer_on(screen) == "distance is 44.15 m" and warning_on(screen) == "free fall"
+}
+
+const satellite = "central mass = 5.97e24, radius = 6771 km, mass = 1000"
+
+test "an orbit is a steady circle" {
+  var app = given("{satellite}, in orbit")
+  expect_plain_answer(edit app, "acceleration", "8.691 m/s²")
+  expect_plain_answer(edit app, "net force", "8691 N")
+}
+
+test "but a steady circle needn't be an orbit" {
+  var app = given("{satellite}, steady circle")
+  expect marks(edit app, ["in orbit"]) == "[ ]"
+  expect warning_on(page_of(edit app, "acceleration")) == "in orbit"
 }

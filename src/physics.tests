@@ -178,3 +178,11 @@ test "a situation names only the book's assumptions, and none that conflict" {
     expect book.find_conflict(situation.holding.map(name => worlds.assumption(book, name))) is none
   }
 }
+
+test "all that an assumption implies is true wherever it is" {
+  book = sample.load()
+  for situation in situations.all() {
+    holding = situation.holding.map(name => worlds.assumption(book, name))
+    expect book.implications.with_implied(holding) == Set.of(holding)
+  }
+}

@@ -17,7 +17,11 @@ test "a mass, a height and a time lead to a speed" {
   known = ["mass", "height", "time"]
   expect route(mechanics(known, ["no friction", "starts from rest"]), "speed")
     == "Speed after a descent from rest"
-  expect route(mechanics(known, ["free fall"]), "speed") == "Height of a fall, Speed of a fall"
+  for picks in [["free fall"][..], ["free fall", "no friction", "constant acceleration"]] {
+    expect route(mechanics(known, picks), "speed")
+      == "Acceleration of a fall, Height of a fall, Speed after a time"
+  }
+
   expect route(mechanics(known, ["no friction"]), "speed")
     == "Speed after a descent from rest +starts from rest"
 }
