@@ -1,7 +1,15 @@
 // One assumption implies another, and a student reads what follows off a screen of 80 by 24.
+import random
 import ./answers { answer_on, page_of }
 import ./app { App }
+import ./book { AssumptionId, QuantityId }
+import ./numbers { Numbers }
+import ./page { Topic }
+import ./pages
+import ./problem { Problem }
 import ./reader
+import ./real
+import ./shortlist
 import ./typing { give, given, press, press_on }
 import ./worlds { ladder_book }
 
@@ -175,4 +183,36 @@ test "but a steady circle needn't be an orbit" {
   var app = given("{satellite}, steady circle")
   expect marks(edit app, ["in orbit"]) == "[ ]"
   expect warning_on(page_of(edit app, "acceleration")) == "in orbit"
+}
+
+// The pages of the quantities and formulas have every first chain, status and check.
+fn expect_same_as_if_picked(problem: Problem) {
+  var spelled_out = copy problem, typed: Numbers = Map()
+  for id in problem.assumed.difference(problem.picked) { spelled_out.toggle_assumption(id) }
+  for id in problem.known { typed[id] = real.whole(1 + Int(id) % 2) }
+
+  expect spelled_out.picked == problem.assumed
+  expect shortlist.narrowed(spelled_out) == shortlist.narrowed(problem)
+
+  var topics = problem.book.formula_ids().map(id => Topic.formula(id))
+  for id: QuantityId, _ in problem.book.quantities { topics.push(:quantity(id)) }
+  for topic in topics {
+    expect pages.write(spelled_out, typed, topic) == pages.write(problem, typed, topic)
+  }
+}
+
+test "she gets the same list, chains and checks as if she had picked what's implied" (seed: u64) {
+  expect_same_as_if_picked(worlds.generate_with_implications(seed).problem())
+}
+
+test "and so she does in the built-in book" (seed: u64) {
+  var rng = random.new(seed), problem = worlds.mechanics([])
+  book = problem.book.value
+  for _ in 0..rng.below(6) {
+    problem.toggle_quantity(QuantityId.at(book.quantities, rng.below(21)))
+  }
+
+  problem.toggle_assumption(AssumptionId.at(book.assumptions, rng.below(book.assumptions.size)))
+  problem.toggle_assumption(worlds.assumption(book, ["free fall", "in orbit"][rng.below(2)]))
+  expect_same_as_if_picked(problem)
 }

@@ -116,6 +116,17 @@ test "an assumption or a formula that could never hold, by what's implied, is re
   }
 }
 
+test "a book with implications is accepted just when a plain model says that it makes sense" (
+  seed: u64,
+  from: worlds.Idea,
+  to: worlds.Idea,
+) {
+  var world = worlds.generate_with_implications(seed)
+  world.implies.push((from, to))
+  is_accepted = (read_book(world.book_text()).formulas.size == world.laws.size) catch _ { false }
+  expect is_accepted == world.makes_sense()
+}
+
 test "long lists of conflicts, assumptions and meanings are kept whole" {
   count = each(3, 12)
   ids = List.filled_by(count, at => at)

@@ -215,7 +215,7 @@ fn every_chain(problem: Problem, wanted: QuantityId) -> List<List<Step>> {
 
 fn check_fixed_things(world: World) {
   problem = world.problem()
-  book = problem.book.value
+  (book, hers) = (problem.book.value, world.holding())
   for wanted in Thing.all.filter(thing => not world.known.has(thing)) {
     chains = every_chain(problem, quantity(book, wanted.name))
     expect chains.is_empty() == not world.reaches_somehow(wanted)
@@ -226,14 +226,14 @@ fn check_fixed_things(world: World) {
 
     for at, steps in chains {
       laws = steps.map(step => world.laws[Int(step.formula)])
-      ideas = laws.flat_map(one => one.assumes) + world.assumed
+      ideas = world.holding(laws.flat_map(one => one.assumes))
       expect world.accepts(book, steps, wanted) and world.is_consistent(ideas)
       expect laws.all(one => one.holds_with(ideas))
       if at == 0 {
-        expect ideas.all(idea => world.assumed.has(idea)) == world.reaches(wanted, world.assumed)
+        expect ideas.all(idea => hers.has(idea)) == world.reaches(wanted, hers)
       }
 
-      for added in ideas.filter(idea => at == 0 and not world.assumed.has(idea)) {
+      for added in ideas.filter(idea => at == 0 and not hers.has(idea)) {
         expect not world.reaches_somehow(wanted, ideas.filter(idea => idea != added))
       }
 
@@ -247,6 +247,10 @@ fn check_fixed_things(world: World) {
 
 test "no chain works out what's fixed, and no quantity loses its chain" (seed: u64) {
   check_fixed_things(worlds.generate_with_fixers(seed))
+}
+
+test "and so it is when one assumption implies another" (seed: u64) {
+  check_fixed_things(worlds.generate_with_implications(seed))
 }
 
 // Describes each chain from a as its laws' positions, and then what it adds.

@@ -27,7 +27,7 @@ test "a misprint is listed as flagged, and not as usable" {
 }
 
 test "the list has just the formulas that are at most one pick from usable" (seed: u64) {
-  world = worlds.generate(seed)
+  world = each(worlds.generate(seed), worlds.generate_with_implications(seed))
   problem = world.problem()
   list = narrowed(problem)
   for id: FormulaId, formula in problem.book.formulas {

@@ -8,10 +8,14 @@ import ./view
 import ./worlds { Idea, Law, Thing, World }
 
 // It's large enough that nothing wraps or scrolls.
-fn screen(app: App) -> List<Text> {
+fn whole_screen(app: App) -> Text {
   var shown = copy app, session = ui.Session.new((150, 50))
-  frame = session.render((edit provider) => with ui.View = edit provider { view.show(edit shown) })
-  frame.text()
+  session.render((edit provider) => with ui.View = edit provider { view.show(edit shown) }).text()
+}
+
+// Returns the rows of the page, or of the list of formulas.
+fn screen(app: App) -> List<Text> {
+  whole_screen(app)
     .lines()
     .map(line => line.trim_suffix("│").split_text("│").last() else "")
     .map(line => "{line.trim()}")
@@ -47,6 +51,28 @@ fn check_list(world: World, lines: [Text]) {
   }
 }
 
+fn check_marks(world: World, text: Str) {
+  expect text.contains("I assume ({Idea.all.count(idea => world.holding().has(idea))})")
+  for idea in Idea.all {
+    expect text.contains("[x] {idea.name} ") == world.assumed.has(idea)
+    expect text.contains("[~] {idea.name} ")
+      == (world.holding().has(idea) and not world.assumed.has(idea))
+    expect text.contains("[-] {idea.name} ") == not world.is_consistent(world.assumed + [idea])
+  }
+}
+
+fn check_idea_page(world: World, idea: Idea, lines: [Text]) {
+  expect lines.has("You assume this.") == world.holding().has(idea)
+  for (opening, expected) in [
+    ("Your pick", world.assumed.filter(pick => world.implied_by([pick]).has(idea))),
+    ("It implies", Idea.all.filter(other => world.implies.has((idea, other)))),
+    ("It conflicts", Idea.all.filter(other => not world.is_consistent([idea, other]))),
+  ] {
+    said = lines.filter(line => line.starts_with(opening))
+    expect are_same(said.flat_map(line => ideas_in(line.trim_suffix("."))), expected)
+  }
+}
+
 fn check_page(world: World, wanted: Thing, lines: [Text]) {
   heading = lines.find_where(line => line.contains("chain to {wanted.name}, in "))
   expect lines.has("You have {wanted.name} already") == world.known.has(wanted)
@@ -60,24 +86,25 @@ fn check_page(world: World, wanted: Thing, lines: [Text]) {
   chain = lines[start + 1..].split_where(line => line.is_empty())[0]
   warned = if chain[0].starts_with("Only if you can also assume") { ideas_in(chain[0]) } else { [] }
   if lines[start].starts_with("A chain") {
-    expect warned.is_empty() == world.reaches(wanted, world.assumed)
+    expect warned.is_empty() == world.reaches(wanted, world.holding())
   }
 
   var have = copy world.known, needed = List<Idea>()
-  holding = world.laws.filter(law => law.holds_with(world.assumed + warned))
+  holding = world.laws.filter(law => law.holds_with(world.holding(warned)))
   answer = if warned.is_empty() { 0 } else { 1 }
   expect chain[answer] == "Answer: {chain[chain.size - 1]}"
   for step in chain[answer + 1..].chunks(3) {
     named = things_in(step[1])
     expect named[1..].all(input => have.has(input)) and are_same(things_in(step[0]), named)
     expect holding.any(law => is_described(law, named, ideas_in(step[1])))
-    expect named.size == 1 or not world.is_fixed(named[0], world.assumed + warned)
+    expect named.size == 1 or not world.is_fixed(named[0], world.holding(warned))
     have.push(named[0])
     needed += ideas_in(step[1])
   }
 
   expect have.last() == wanted and world.is_consistent(needed + world.assumed)
-  expect are_same(warned, needed.filter(idea => not world.assumed.has(idea)))
+  unsaid = world.holding() + world.implied_by(warned)
+  expect are_same(warned, needed.filter(idea => not unsaid.has(idea)))
 }
 
 fn is_described(law: Law, named: [Thing], assumed: [Idea]) -> Bool {
@@ -102,7 +129,7 @@ fn toggle(edit world: World, name: Str) {
   }
 
   if Idea.from_name(name) is some(idea) {
-    others = world.assumed.filter(one => one != idea and not world.clash(one, idea))
+    others = world.assumed.filter(one => one != idea and world.is_consistent([one, idea]))
     world.assumed = if world.assumed.has(idea) { others } else { others + [idea] }
   }
 }
@@ -119,8 +146,8 @@ fn select(edit app: App, edit rng: random.Rng) {
 
 type Action = pick | open | next_chain | back | home
 
-fn wander(seed: u64) {
-  var world = worlds.generate(seed), rng = random.new(seed +% 1), trail = List<Text>()
+fn wander(start: World, seed: u64) {
+  var world = copy start, rng = random.new(seed +% 1), trail = List<Text>()
   var app = App.new(world.problem().book.value)
   for topic in app.rows(:quantities) + app.rows(:assumptions) {
     name = name_of(app, topic)
@@ -167,13 +194,24 @@ fn wander(seed: u64) {
     app.place = Place {}
     if trail.last() is some(open) {
       if Thing.from_name(open) is some(wanted) { check_page(world, wanted, screen(app)) }
+      if Idea.from_name(open) is some(idea) { check_idea_page(world, idea, screen(app)) }
     } else if not (world.known.is_empty() and world.assumed.is_empty()) {
       check_list(world, screen(app))
+      check_marks(world, whole_screen(app))
     }
   }
 }
 
-test "whatever she does, the screen keeps the rules" (seed: u64) { wander(seed) }
+test "whatever she does, the screen keeps the rules" (seed: u64) {
+  wander(worlds.generate(seed), seed)
+}
+
+test "and so it does when one assumption implies another" (seed: u64) {
+  wander(worlds.generate_with_implications(seed), seed)
+}
 
 // A quick run gives a slow test few inputs, so these make sure that every mark and heading is seen.
-test "and so it does in the first twenty books" { wander(u64(each(0..20))) }
+test "and so it does in the first twenty books" {
+  seed = u64(each(0..20))
+  wander(each(worlds.generate(seed), worlds.generate_with_implications(seed)), seed)
+}

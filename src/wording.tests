@@ -19,12 +19,12 @@ test "a formula says what it gives, or what stands in the way" {
 test "it's said to be ruled out just when its standing is, and by something that does it" (
   seed: u64,
 ) {
-  world = worlds.generate(seed)
+  world = each(worlds.generate(seed), worlds.generate_with_implications(seed))
   problem = world.problem()
   for at, formula in problem.book.formulas {
     law = world.laws[at]
-    culprits = world.assumed.filter(idea => {
-      not law.is_flawed and (law.unless.has(idea) or law.assumes.any(one => world.clash(one, idea)))
+    culprits = world.holding().filter(idea => {
+      not law.is_flawed and (law.unless.has(idea) or not world.is_consistent(law.assumes + [idea]))
     })
 
     expect (shortlist.standing(problem, formula) is :ruled_out) == not culprits.is_empty()

@@ -67,7 +67,25 @@ pub data World {
   laws: List<Law>,
   clashes: List<(Idea, Idea)>,
   known: List<Thing>,
-  assumed: List<Idea>,
+  assumed: List<Idea>,  // just her picks
+  implies: List<(Idea, Idea)> = [],
+}
+
+// Returns the ideas that these imply, in one step or several.
+pub fn World.implied_by(self, ideas: [Idea]) -> List<Idea> {
+  var found = List<Idea>()
+  for _ in Idea.all {
+    for (from, to) in @implies {
+      if ideas.has(from) or found.has(from) { found.push_unique(to) }
+    }
+  }
+
+  found
+}
+
+// Returns all that holds if these ideas do, along with her picks.
+pub fn World.holding(self, ideas: [Idea] = []) -> List<Idea> {
+  ideas + @assumed + @implied_by(ideas + @assumed)
 }
 
 pub fn World.clash(self, a: Idea, b: Idea) -> Bool {
@@ -75,7 +93,16 @@ pub fn World.clash(self, a: Idea, b: Idea) -> Bool {
 }
 
 pub fn World.is_consistent(self, ideas: [Idea]) -> Bool {
-  ideas.all(a => ideas.all(b => not @clash(a, b)))
+  all = ideas + @implied_by(ideas)
+  all.all(a => all.all(b => not @clash(a, b)))
+}
+
+// Whether its book should be accepted.
+pub fn World.makes_sense(self) -> Bool {
+  Idea.all.all(idea => not @implied_by([idea]).has(idea) and @is_consistent([idea]))
+    and @laws.all(law => {
+      @is_consistent(law.assumes) and law.holds_with(law.assumes + @implied_by(law.assumes))
+    })
 }
 
 // Whether a law holds when just these ideas are assumed.
@@ -145,6 +172,19 @@ pub fn generate_with_fixers(seed: u64) -> World {
   world
 }
 
+// Adds whichever of a few implications leave the book and her picks making sense.
+pub fn generate_with_implications(seed: u64) -> World {
+  var rng = random.new(seed +% 2)
+  var world = if rng.below(2) == 0 { generate(seed) } else { generate_with_fixers(seed) }
+  for _ in 0..2 + rng.below(8) {
+    pair = draw(edit rng, Idea.all, 2)
+    next = World { ..world, implies: world.implies + [(pair[0], pair[1])] }
+    if next.makes_sense() and next.is_consistent(next.assumed) { world = next }
+  }
+
+  world
+}
+
 fn draw<T: Copy + Owned>(edit rng: random.Rng, all: [T], count: Int) -> List<T> {
   var items = copy all
   rng.shuffle(edit items)
@@ -157,8 +197,8 @@ fn draw_consistent(edit rng: random.Rng, world: World) -> List<Idea> {
   if world.is_consistent(ideas) { ideas } else { ideas[..1] }
 }
 
-// Writes the world as a book, in which every Thing has the same letter, and makes its picks.
-pub fn World.problem(self) -> Problem {
+// Writes the world as a book, in which every Thing has the same letter.
+pub fn World.book_text(self) -> Text {
   var text = "quantity: metre\nsymbol: l\nunit: m\nmeaning: -\nvalue: 1\n"
   for thing in Thing.all {
     text.add("quantity: {thing.name}\nsymbol: q\nunit: 1\nmeaning: -\n")
@@ -168,6 +208,8 @@ pub fn World.problem(self) -> Problem {
     text.add("assumption: {idea.name}\nmeaning: -\n")
     rivals = @clashes.filter(pair => pair.0 == idea).map(pair => pair.1.name)
     if not rivals.is_empty() { text.add("conflicts: {rivals.join(",")}\n") }
+    implied = @implies.filter(pair => pair.0 == idea).map(pair => pair.1.name)
+    if not implied.is_empty() { text.add("implies: {implied.join(",")}\n") }
   }
 
   for law in @laws {
@@ -184,7 +226,12 @@ pub fn World.problem(self) -> Problem {
     }
   }
 
-  pick(reader.read_book(text), @known.map(thing => thing.name), @assumed.map(idea => idea.name))
+  text
+}
+
+pub fn World.problem(self) -> Problem {
+  book = reader.read_book(@book_text())
+  pick(book, @known.map(thing => thing.name), @assumed.map(idea => idea.name))
 }
 
 // Whether `wanted` follows from what's known, if just these ideas are assumed.
@@ -204,7 +251,8 @@ pub fn World.reaches(self, wanted: Thing, ideas: [Idea]) -> Bool {
 // Tries every set of the ideas that are open, along with her own.
 pub fn World.reaches_somehow(self, wanted: Thing, open: [Idea] = Idea.all) -> Bool {
   for bits in 0..16 {
-    ideas = open.filter(idea => (bits >> Int(idea)) % 2 == 1) + @assumed
+    ideas = @holding(open.filter(idea => (bits >> Int(idea)) % 2 == 1))
+    if not ideas.all(idea => open.has(idea) or @holding().has(idea)) { continue }
     if @is_consistent(ideas) and @reaches(wanted, ideas) { return true }
   }
 
@@ -217,11 +265,11 @@ pub fn World.can_end_with(self, law: Law, wanted: Thing) -> Bool {
   if law.is_flawed or not law.solved.has(wanted) { return false }
   earlier = World { ..self, laws: @laws.filter(one => not one.things().has(wanted)) }
   for bits in 0..16 {
-    ideas = Idea.all.filter(idea => (bits >> Int(idea)) % 2 == 1) + @assumed
+    ideas = @holding(Idea.all.filter(idea => (bits >> Int(idea)) % 2 == 1))
     if not @is_consistent(ideas) or not law.holds_with(ideas) { continue }
     if not law.things().all(one => one == wanted or earlier.reaches(one, ideas)) { continue }
     may_be_fixed = @laws.any(one => {
-      one.fixes(wanted, one.assumes + law.assumes + @assumed)
+      one.fixes(wanted, @holding(one.assumes + law.assumes))
         and one.assumes.all(idea => ideas.has(idea))
     })
 
@@ -232,14 +280,14 @@ pub fn World.can_end_with(self, law: Law, wanted: Thing) -> Bool {
 }
 
 pub fn World.can_use(self, law: Law) -> Bool {
-  law.holds_with(@assumed)
+  law.holds_with(@holding())
     and law.solved.any(answer => law.things().all(one => one == answer or @known.has(one)))
 }
 
-// Tries each single thing that she could pick next.
+// Tries each single input that she could pick next.
 pub fn World.is_close(self, law: Law) -> Bool {
   Thing.all.any(one => World { ..self, known: @known + [one] }.can_use(law))
-    or Idea.all.any(one => {
+    or law.assumes.any(one => {
       more = World { ..self, assumed: @assumed + [one] }
       @is_consistent(more.assumed) and more.can_use(law)
     })
