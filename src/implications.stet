@@ -2,10 +2,9 @@
 // they're read, so nothing after that has to follow a trail of them.
 import ./book { AssumptionId }
 
-pub type Implications {
-  stated: Map<AssumptionId, Set<AssumptionId>> = Map(),
-  implied: Map<AssumptionId, Set<AssumptionId>> = Map(),
-}
+type Relation = Map<AssumptionId, Set<AssumptionId>>
+
+pub type Implications { stated: Relation = Map(), implied: Relation = Map() }
   // An assumption implies those that it names, whatever they imply in turn, and nothing else.
   claim every a: AssumptionId {
     every b: AssumptionId {
@@ -17,15 +16,11 @@ pub type Implications {
   // None implies itself.
   claim every a: AssumptionId { not relates(@implied, a, a) }
 
-spec fn relates(
-  pairs: Map<AssumptionId, Set<AssumptionId>>,
-  a: AssumptionId,
-  b: AssumptionId,
-) -> Bool {
+spec fn relates(pairs: Relation, a: AssumptionId, b: AssumptionId) -> Bool {
   pairs.get(a) is some(others) and others.has(b)
 }
 
-spec fn is_transitive(implied: Map<AssumptionId, Set<AssumptionId>>) -> Bool {
+spec fn is_transitive(implied: Relation) -> Bool {
   every a: AssumptionId {
     every b: AssumptionId {
       every c: AssumptionId {
@@ -35,20 +30,25 @@ spec fn is_transitive(implied: Map<AssumptionId, Set<AssumptionId>>) -> Bool {
   }
 }
 
-spec fn follows_from(
-  implied: Map<AssumptionId, Set<AssumptionId>>,
-  stated: Map<AssumptionId, Set<AssumptionId>>,
-) -> Bool {
+// `a` names `c`, or names one that implies it.
+spec fn leads_to(implied: Relation, stated: Relation, a: AssumptionId, c: AssumptionId) -> Bool {
+  any b: AssumptionId { relates(stated, a, b) and (b == c or relates(implied, b, c)) }
+}
+
+spec fn follows_from(implied: Relation, stated: Relation) -> Bool {
   every a: AssumptionId {
     every c: AssumptionId {
-      if relates(implied, a, c) {
-        any b: AssumptionId { relates(stated, a, b) and (b == c or relates(implied, b, c)) }
-      }
+      if relates(implied, a, c) { leads_to(implied, stated, a, c) }
     }
   }
 }
 
 pub fn Implications.new() -> Implications { Implications {} }
+
+// `a`'s own `implies` line names `b`.
+pub spec fn Implications.states(self, a: AssumptionId, b: AssumptionId) -> Bool {
+  relates(@stated, a, b)
+}
 
 // Whether `a` implies `b`, directly or in turn.
 pub fn Implications.has(self, a: AssumptionId, b: AssumptionId) -> Bool {
@@ -70,7 +70,11 @@ pub fn Implications.with_implied(self, ids: [AssumptionId]) -> Set<AssumptionId>
   }
 
   var all = Set.of(ids)
-  for one in ids {
+  for at, one in ids {
+    invariant every id: AssumptionId {
+      all.has(id) == (ids.has(id) or any done in ids[..at] { @has(done, id) })
+    }
+
     if @implied.get(one) is some(more) { all.add_all(more) }
   }
 
@@ -90,13 +94,25 @@ pub fn Implications.strongest(self, ids: [AssumptionId]) -> List<AssumptionId> {
     result.has(id) == (ids.has(id) and every other in ids { not @has(other, id) })
   }
 
+  claim result.all_distinct(id => id)
+
   // Nothing is lost by that.
   claim every id in ids {
     any one in result { @covers(one, id) }
   }
 
   var kept = List<AssumptionId>()
-  for id in ids {
+  for at, id in ids {
+    invariant every one in kept {
+      ids[..at].has(one) and every other in kept { not @has(other, one) }
+    }
+
+    invariant every done in ids[..at] {
+      any one in kept { @covers(one, done) }
+    }
+
+    invariant kept.all_distinct(one => one)
+
     if kept.any(one => @covers(one, id)) { continue }
     kept.retain(one => not @has(id, one))
     kept.push(id)
@@ -109,6 +125,12 @@ pub fn Implications.add(edit self, from: AssumptionId, to: AssumptionId) {
   proved require not @covers(to, from)
   claim every a: AssumptionId {
     every b: AssumptionId {
+      @states(a, b) == ((old self).states(a, b) or (a == from and b == to))
+    }
+  }
+
+  claim every a: AssumptionId {
+    every b: AssumptionId {
       @has(a, b)
         == ((old self).has(a, b) or ((old self).covers(a, from) and (old self).covers(to, b)))
     }
@@ -116,6 +138,58 @@ pub fn Implications.add(edit self, from: AssumptionId, to: AssumptionId) {
 
   gainers = @with_implying(from).filter(one => not @has(one, to))
   gained = @with_implied([to])
-  for one in gainers { @implied.get_or_insert(one, Set()).add_all(gained) }
+  for at, one in gainers {
+    invariant every a: AssumptionId {
+      every b: AssumptionId {
+        relates(@implied, a, b)
+          == (relates(old @implied, a, b) or (gainers[..at].has(a) and gained.has(b)))
+      }
+    }
+
+    @implied.get_or_insert(one, Set()).add_all(gained)
+  }
+
   @stated.get_or_insert(from, Set()).add(to)
+  proof still_follows(old self, @implied, @stated, from, to)
+}
+
+// A new pair either begins with the new line, or with a line that led to it before.
+proof fn still_follows(
+  before: Implications,
+  implied: Relation,
+  stated: Relation,
+  from: AssumptionId,
+  to: AssumptionId,
+) {
+  require every a: AssumptionId {
+    every b: AssumptionId {
+      relates(implied, a, b)
+        == (before.has(a, b) or (before.covers(a, from) and before.covers(to, b)))
+    }
+  }
+
+  require relates(stated, from, to)
+  require every a: AssumptionId {
+    every b: AssumptionId {
+      if before.states(a, b) { relates(stated, a, b) }
+    }
+  }
+
+  claim follows_from(implied, stated)
+
+  prove every a: AssumptionId {
+    every c: AssumptionId {
+      if before.has(a, c) { leads_to(implied, stated, a, c) }
+    }
+  }
+
+  prove every c: AssumptionId {
+    if before.covers(to, c) { leads_to(implied, stated, from, c) }
+  }
+
+  prove every a: AssumptionId {
+    every c: AssumptionId {
+      if before.has(a, from) and before.covers(to, c) { leads_to(implied, stated, a, c) }
+    }
+  }
 }

@@ -1,6 +1,6 @@
 // What a student has picked from a book: the quantities she has, and what she assumes.
 import ./book { AssumptionId, Book, QuantityId }
-import ./reading { is_well_read }
+import ./reading { inherits_conflicts, is_well_read }
 
 pub type Problem {
   pub readonly book: Frozen<Book>,
@@ -62,7 +62,12 @@ pub fn Problem.toggle_assumption(edit self, id: AssumptionId) {
     @picked.add(id)
   }
 
+  prove every a in @picked {
+    every b in @picked { not @book.conflicts(a, b) }
+  }
+
   @assumed = @book.implications.with_implied(@picked.keys())
+  proof implied_never_conflict(@book.value, @picked, @assumed)
 }
 
 // Returns the picks of hers that rule this assumption out.
@@ -75,4 +80,20 @@ pub fn Problem.rules_out(self, id: AssumptionId) -> Bool {
   claim result == (any one in @assumed { @book.conflicts(id, one) })
 
   @picked.any(pick => @book.conflicts(id, pick))
+}
+
+// If two of them conflicted, so would the picks that imply them.
+proof fn implied_never_conflict(book: Book, picked: Set<AssumptionId>, assumed: Set<AssumptionId>) {
+  require inherits_conflicts(book.implications, book.conflicting_pairs)
+  require every a in picked {
+    every b in picked { not book.conflicts(a, b) }
+  }
+
+  require every id in assumed {
+    any pick in picked { book.implications.covers(pick, id) }
+  }
+
+  claim every a in assumed {
+    every b in assumed { not book.conflicts(a, b) }
+  }
 }

@@ -7,8 +7,10 @@ import ./dimension { Dimension }
 import ./entries { BookError, Entry, Field }
 import ./expression { Equation }
 import ./reading {
-  are_called, follows_entries, gives_meaning, has_conflicts_of, has_no_repeats, is_about, is_called,
-  is_meant, is_only_one_written, is_read_from, is_recorded, is_well_read, matches_its_equation,
+  are_called, follows_entries, gives_meaning, has_conflicts_of, has_implications_of, has_no_repeats,
+  inherits_conflicts, inherits_one_more, declares, is_stated, lists_what_is_implied, stays_below,
+  is_about, is_called, is_meant, is_only_one_written, is_read_from, is_recorded, is_well_read,
+  matches_its_equation,
 }
 import ./real { Real }
 import ./units
@@ -56,7 +58,10 @@ pub fn read_book(text: Str) -> Book {
   }
 
   // These come before the conflicts, which depend on them.
-  for entry in all {
+  for at, entry in all {
+    invariant has_implications_of(reader.book.assumptions, reader.book.implications, all[..at])
+    invariant stays_below(reader.book.implications, reader.book.assumptions.size)
+
     if entry.kind is :assumption { reader.add_implications(entry) }
   }
 
@@ -64,6 +69,8 @@ pub fn read_book(text: Str) -> Book {
     invariant every done in all[..at] {
       if done.kind is :assumption { has_conflicts_of(reader.book, done) }
     }
+
+    invariant inherits_conflicts(reader.book.implications, reader.book.conflicting_pairs)
 
     if entry.kind is :assumption { reader.add_conflicts(entry) }
   }
@@ -135,8 +142,34 @@ fn Reader.add_assumption(edit self, entry: Entry) {
 }
 
 fn Reader.add_implications(edit self, entry: Entry) {
+  require entry.kind is :assumption
+  claim if succeeds {
+    every name in entry.items("implies") {
+      is_stated(@book.assumptions, @book.implications, entry.name, name)
+    }
+  }
+
+  claim every a: AssumptionId {
+    every b: AssumptionId {
+      if (old @book.implications).states(a, b) {
+        @book.implications.states(a, b)
+      } else {
+        not @book.implications.states(a, b) or declares(@book.assumptions, entry, a, b)
+      }
+    }
+  }
+
+  claim if stays_below(old @book.implications, @book.assumptions.size) {
+    stays_below(@book.implications, @book.assumptions.size)
+  }
+
   id = @assumption_named(entry.name)
-  for name in entry.items("implies") {
+  names = entry.items("implies")
+  for at, name in names {
+    invariant every done in names[..at] {
+      is_stated(@book.assumptions, @book.implications, entry.name, done)
+    }
+
     implied = @assumption_named(name)
     if implied == id { fail name.error("an assumption can't imply itself") }
     if @book.implications.has(implied, id) {
@@ -150,6 +183,9 @@ fn Reader.add_implications(edit self, entry: Entry) {
 fn Reader.add_conflicts(edit self, entry: Entry) {
   claim if succeeds { has_conflicts_of(@book, entry) }
   claim every pair in old @book.conflicting_pairs { @book.conflicting_pairs.has(pair) }
+  claim if succeeds and inherits_conflicts(@book.implications, old @book.conflicting_pairs) {
+    inherits_conflicts(@book.implications, @book.conflicting_pairs)
+  }
 
   id = @assumption_named(entry.name)
   names = entry.items("conflicts")
@@ -164,18 +200,37 @@ fn Reader.add_conflicts(edit self, entry: Entry) {
 
 // Whatever implies one side of a conflict can't hold with whatever implies the other.
 fn Reader.add_conflict(edit self, id: AssumptionId, rival: AssumptionId, name: Field) {
-  rivals = @book.implications.with_implying(rival)
-  for a in @book.implications.with_implying(id) {
-    for b in rivals {
-      if a == b {
-        fail name.error(
-          "{@book.assumptions[a].name} would conflict with itself, by what it implies"
-        )
-      }
-
-      @book.conflicting_pairs.add((a, b))
-    }
+  claim every pair in old @book.conflicting_pairs { @book.conflicting_pairs.has(pair) }
+  claim if succeeds { @book.conflicting_pairs.has((id, rival)) }
+  claim if succeeds and inherits_conflicts(@book.implications, old @book.conflicting_pairs) {
+    inherits_conflicts(@book.implications, @book.conflicting_pairs)
   }
+
+  rivals = @book.implications.with_implying(rival)
+  sides = @book.implications.with_implying(id)
+  for at, a in sides {
+    invariant every pair: (AssumptionId, AssumptionId) {
+      @book.conflicting_pairs.has(pair)
+        == ((old @book.conflicting_pairs).has(pair)
+          or (sides[..at].has(pair.0) and rivals.has(pair.1)))
+    }
+
+    invariant every done in sides[..at] { not rivals.has(done) }
+
+    if rivals.has(a) {
+      fail name.error("{@book.assumptions[a].name} would conflict with itself, by what it implies")
+    }
+
+    @book.conflicting_pairs.extend(rivals.map(b => (a, b)))
+  }
+
+  proof inherits_one_more(
+    @book.implications,
+    old @book.conflicting_pairs,
+    @book.conflicting_pairs,
+    id,
+    rival,
+  )
 }
 
 fn Reader.read_formula(self, entry: Entry) -> Formula {
@@ -187,8 +242,9 @@ fn Reader.read_formula(self, entry: Entry) -> Formula {
     is_read_from(@book.quantities, @book.assumptions, result, entry)
   }
 
-  claim if succeeds {
-    every id in result.assumes { 0 <= Int(id) < @book.assumptions.size }
+  claim if succeeds { lists_what_is_implied(@book.implications, result) }
+  claim if succeeds and stays_below(@book.implications, @book.assumptions.size) {
+    every id in result.rests_on { 0 <= Int(id) < @book.assumptions.size }
   }
 
   written = entry.required("equation")

@@ -59,11 +59,72 @@ pub spec fn has_no_repeats(implications: Implications, formula: Formula) -> Bool
     }
 }
 
+// It rests on just what it assumes, and what that implies.
+pub spec fn lists_what_is_implied(implications: Implications, formula: Formula) -> Bool {
+  every id: AssumptionId {
+    formula.rests_on.has(id) == (any one in formula.assumes { implications.covers(one, id) })
+  }
+}
+
+// All that's implied is one of the book's `count` assumptions.
+pub spec fn stays_below(implications: Implications, count: Int) -> Bool {
+  every a: AssumptionId {
+    every b: AssumptionId {
+      if implications.has(a, b) { 0 <= Int(b) < count }
+    }
+  }
+}
+
+// An assumption has all the conflicts of those that it implies, and none with itself.
+pub spec fn inherits_conflicts(
+  implications: Implications,
+  pairs: Set<(AssumptionId, AssumptionId)>,
+) -> Bool {
+  every pair in pairs {
+    every a: AssumptionId {
+      every b: AssumptionId {
+        if implications.covers(a, pair.0) and implications.covers(b, pair.1) {
+          a != b and pairs.has((a, b))
+        }
+      }
+    }
+  }
+}
+
+pub proof fn inherits_one_more(
+  implications: Implications,
+  before: Set<(AssumptionId, AssumptionId)>,
+  after: Set<(AssumptionId, AssumptionId)>,
+  id: AssumptionId,
+  rival: AssumptionId,
+) {
+  require every pair: (AssumptionId, AssumptionId) {
+    after.has(pair)
+      == (before.has(pair)
+        or (implications.covers(pair.0, id) and implications.covers(pair.1, rival)))
+  }
+
+  require every a: AssumptionId {
+    not (implications.covers(a, id) and implications.covers(a, rival))
+  }
+
+  claim if inherits_conflicts(implications, before) { inherits_conflicts(implications, after) }
+
+  prove every a: AssumptionId {
+    every b: AssumptionId {
+      every c: AssumptionId {
+        if implications.covers(a, b) and implications.covers(b, c) { implications.covers(a, c) }
+      }
+    }
+  }
+}
+
 pub spec fn is_well_read(book: Book) -> Bool {
-  every formula in book.formulas {
+  inherits_conflicts(book.implications, book.conflicting_pairs) and every formula in book.formulas {
     matches_its_equation(book.quantities, formula)
       and has_no_repeats(book.implications, formula)
-      and every id in formula.assumes { 0 <= Int(id) < book.assumptions.size }
+      and lists_what_is_implied(book.implications, formula)
+      and every id in formula.rests_on { 0 <= Int(id) < book.assumptions.size }
   }
 }
 
@@ -123,6 +184,56 @@ pub spec fn has_conflicts_of(book: Book, entry: Entry) -> Bool {
   }
 }
 
+// The entry is `a`'s, and its `implies` line names `b`.
+pub spec fn declares(
+  assumptions: [Assumption],
+  entry: Entry,
+  a: AssumptionId,
+  b: AssumptionId,
+) -> Bool {
+  entry.kind is :assumption
+    and is_called(assumptions, a, entry.name)
+    and if entry.items("implies") returns names {
+      any name in names { is_called(assumptions, b, name) }
+    }
+}
+
+pub spec fn is_stated(
+  assumptions: [Assumption],
+  implications: Implications,
+  name: Field,
+  implied: Field,
+) -> Bool {
+  any a: AssumptionId {
+    is_called(assumptions, a, name) and any b: AssumptionId {
+      is_called(assumptions, b, implied) and implications.states(a, b)
+    }
+  }
+}
+
+// Each implication that the entries declare is stated, and no other is.
+pub spec fn has_implications_of(
+  assumptions: [Assumption],
+  implications: Implications,
+  all: [Entry],
+) -> Bool {
+  opaque
+  every entry in all {
+    if entry.kind is :assumption {
+      if entry.items("implies") returns names {
+        every name in names { is_stated(assumptions, implications, entry.name, name) }
+      }
+    }
+  }
+    and every a: AssumptionId {
+      every b: AssumptionId {
+        if implications.states(a, b) {
+          any entry in all { declares(assumptions, entry, a, b) }
+        }
+      }
+    }
+}
+
 // The formula's letters mean what the entry says, and so do its `assumes` and its `unless`.
 pub spec fn is_read_from(
   quantities: [Quantity],
@@ -140,12 +251,14 @@ pub spec fn is_read_from(
     and if entry.items("unless") returns names { are_called(assumptions, formula.unless, names) }
 }
 
-// The book has every conflict that's declared, and just the formulas that are written.
+// The book has every conflict that's declared, and just the implications and formulas that are
+// written.
 pub spec fn follows_entries(book: Book, all: [Entry]) -> Bool {
   written = all.filter(entry => entry.kind is :formula)
   every entry in all {
     if entry.kind is :assumption { has_conflicts_of(book, entry) }
   }
+    and has_implications_of(book.assumptions, book.implications, all)
     and book.formulas.size == written.size
     and every at, formula in book.formulas {
       is_read_from(book.quantities, book.assumptions, formula, written[at])

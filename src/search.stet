@@ -7,7 +7,7 @@ import ./fixing { mend, overruling }
 import ./problem { Problem }
 import ./rules {
   assumed_by, assumes_only, fixes, has_no_conflict, has_nothing_ruled_out, inputs, is_assumed,
-  is_chain, is_legal, keeps_what_is_fixed, ruled_out_by, survives,
+  is_chain, is_legal, keeps_what_is_fixed, ruled_out_by, stated_by, survives,
 }
 
 pub type Outcome =
@@ -74,6 +74,25 @@ pub spec fn is_answer(problem: Problem, goal: Goal, steps: [Step]) -> Bool {
   is_chain(problem.book.value, problem.known, steps, goal.wanted)
     and has_no_conflict(problem.book.value, problem.assumed, steps)
     and has_nothing_ruled_out(problem.book.value, problem.assumed, steps)
+}
+
+// Whatever holds along a chain, whether she picked it or a step adds it, so does all that it
+// implies. So the claims about conflicts, `unless` and fixing cover those too.
+pub proof fn what_is_implied_holds(problem: Problem, steps: [Step]) {
+  claim every step in steps {
+    every id in stated_by(problem.book.value, step) {
+      is_assumed(problem.book.value, problem.assumed, steps, id)
+    }
+  }
+
+  claim every a: AssumptionId {
+    every b: AssumptionId {
+      if is_assumed(problem.book.value, problem.assumed, steps, a)
+          and problem.book.implications.has(a, b) {
+        is_assumed(problem.book.value, problem.assumed, steps, b)
+      }
+    }
+  }
 }
 
 // A chain that could be shown once it was mended, whatever it assumes beyond her picks. If a
@@ -209,6 +228,7 @@ fn find_among(problem: Problem, goal: Goal, open: Set<AssumptionId>, max_tries: 
         book.formula_ids().filter(id => book.formulas[id].quantities.any(one => one != goal.wanted))
       pending.push(terms.barring(others))
       prove every id in formula.assumes { terms.held.has(id) }
+      proof holds_what_it_rests_on(problem, fixer, terms)
       prove every id in formula.unless { not problem.assumed.has(id) }
       prove every other: List<Step> {
         if would_do(problem, goal, other) and keeps_to(book, other, terms) {

@@ -120,3 +120,17 @@ proof fn agrees_with_picks(problem: Problem, steps: [Step], granted: Set<Assumpt
 
   claim has_no_conflict(problem.book.value, problem.assumed, steps)
 }
+
+// If the terms hold what a formula's `assumes` names, their chains have all that those imply too.
+proof fn holds_what_it_rests_on(problem: Problem, step: Step, terms: Terms) {
+  require every id in stated_by(problem.book.value, step) { terms.held.has(id) }
+  claim every other: List<Step> {
+    if belongs_to(problem, other, terms) {
+      every id in assumed_by(problem.book.value, step) {
+        is_assumed(problem.book.value, problem.assumed, other, id)
+      }
+    }
+  } by {
+    what_is_implied_holds(problem, other)
+  }
+}

@@ -57,7 +57,27 @@ pub fn unknowns(problem: Problem, formula: Formula) -> List<QuantityId> {
 
 // Returns the assumptions that she would have to pick. Any others would then be implied.
 pub fn unpicked(problem: Problem, formula: Formula) -> List<AssumptionId> {
-  problem.book.implications.strongest(formula.assumes.filter(id => not problem.assumed.has(id)))
+  claim every id in result { formula.assumes.has(id) and not problem.assumed.has(id) }
+  claim result.is_empty() == (every id in formula.assumes { problem.assumed.has(id) })
+  claim if result.size == 1 {
+    every id in formula.assumes { holds_with(problem, result[0], id) }
+  }
+
+  claim if result.size > 1 {
+    every pick in formula.assumes {
+      not every id in formula.assumes { holds_with(problem, pick, id) }
+    }
+  }
+
+  picks =
+    problem.book.implications.strongest(formula.assumes.filter(id => not problem.assumed.has(id)))
+  prove if picks.size > 1 {
+    picks[0] != picks[1] and every pick in formula.assumes {
+      not holds_with(problem, pick, picks[0]) or not holds_with(problem, pick, picks[1])
+    }
+  }
+
+  picks
 }
 
 pub fn standing(problem: Problem, formula: Formula) -> Standing {
@@ -95,7 +115,26 @@ fn standing_if_balanced(problem: Problem, formula: Formula) -> Standing {
   // One of the unknown quantities can be the answer, and the rest are missing inputs.
   unknown = unknowns(problem, formula)
   answers = if unknown.any(id => formula.solves_for.has(id)) { 1 } else { 0 }
-  match unknown.size - answers + unpicked(problem, formula).size {
+  picks = unpicked(problem, formula)
+  prove if picks.size == 1 and has_no_repeats(problem.book.implications, formula) {
+    formula.assumes.has(picks[0])
+      and works_with(problem, formula, none, picks[0]) == (unknown.size == answers)
+  }
+
+  prove if picks.size > 0 {
+    every id: QuantityId? { not works_with(problem, formula, id, none) }
+  }
+
+  prove if has_no_repeats(problem.book.implications, formula)
+      and (picks.size > 1 or unknown.size > answers) {
+    every id in formula.assumes { not works_with(problem, formula, none, id) }
+  }
+
+  prove if has_no_repeats(problem.book.implications, formula) and unknown.size - answers > 1 {
+    every id in formula.quantities { not works_with(problem, formula, id, none) }
+  }
+
+  match unknown.size - answers + picks.size {
     0 => if unknown.is_empty() { :all_known } else { :gives_new }
     1 => :lacks_one
     else => :lacks_more
