@@ -117,3 +117,20 @@ play("fixed", book, [
     ("h/z\r\r", "z is 0 m"),
     ("n", "No other chain"),
 ])
+
+# Each of 1,000 assumptions implies the next, and the last conflicts with one more. Each step of a
+# long chain assumes one of them, and each is also one way to z, the strongest first.
+book = "".join(quantity(f"x{n}") for n in range(size + 1)) + quantity("z")
+book += "".join(f"assumption: a{n}\nmeaning: -\nimplies: a{n + 1}\n" for n in range(size - 1))
+book += f"assumption: a{size - 1}\nmeaning: -\nassumption: odd\nmeaning: -\nconflicts: a{size - 1}\n"
+book += "".join(formula(f"x{n + 1} = x{n}", assumes=f"a{n}") for n in range(size))
+book += "".join(formula(f"z = {n + 1} x0", assumes=f"a{n}") for n in range(size))
+play("implied", book, [
+    ("", "2,000 formulas"),
+    ("=7\r", "7 m"),
+    (f"/x{size}\r\r", f"x{size} is 7 m"),
+    ("h/z\r\r", "z is 7000 m"),
+    ("h/a0\r ", "[~] a1"),
+    ("/z\r\r", "z is 7 m"),
+    ("h/odd\r ", "Dropped a0"),
+])
