@@ -172,6 +172,8 @@ pub fn App.go_home(edit self) {
 
 // A page depends on her picks and numbers, so it's written again whenever they may have changed.
 fn App.write_page(edit self) {
+  claim is_fresh(@page, @problem, @numbers, @trail)
+
   @page = @trail.last()
     .map(visit => Frozen.of(pages.write(@problem, @numbers, visit.topic, visit.routes_seen)))
 }
@@ -272,6 +274,7 @@ pub fn App.clear_picks(edit self) {
 // Every list and chain starts again, since the best one may now be another.
 fn App.after_picking(edit self) {
   claim every visit in @trail { visit.routes_seen.is_empty() }
+  claim is_fresh(@page, @problem, @numbers, @trail)
 
   @cursors[Int(Pane.formulas)] = 0
   for edit visit in @trail { visit.routes_seen.clear() }

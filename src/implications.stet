@@ -21,6 +21,7 @@ spec fn relates(pairs: Relation, a: AssumptionId, b: AssumptionId) -> Bool {
 }
 
 spec fn is_transitive(implied: Relation) -> Bool {
+  opaque
   every a: AssumptionId {
     every b: AssumptionId {
       every c: AssumptionId {
@@ -36,6 +37,7 @@ spec fn leads_to(implied: Relation, stated: Relation, a: AssumptionId, c: Assump
 }
 
 spec fn follows_from(implied: Relation, stated: Relation) -> Bool {
+  opaque
   every a: AssumptionId {
     every c: AssumptionId {
       if relates(implied, a, c) { leads_to(implied, stated, a, c) }

@@ -7,8 +7,8 @@ import ./page { Page, Span, Tone, Topic }
 import ./problem { Problem }
 import ./search { Goal, Outcome }
 import ./shown {
-  explains, has_report, links_its_symbols, names_formulas, reports, shows_chain, shows_formula,
-  shows_steps, tells, warns,
+  explains, has_report, has_steps, links_its_symbols, names_formulas, reports, shows_chain,
+  shows_formula, shows_steps, tells, warns,
 }
 import ./wording
 import ./working { Worked }
@@ -27,6 +27,9 @@ pub fn write(
     }
   }
 
+  // Whether it has a chain doesn't depend on her numbers.
+  claim (result.chain_end is not none) == has_steps(problem, topic, routes_seen)
+
   match topic {
     :quantity(id) => quantity_page(problem, given, Goal { wanted: id, skipped: routes_seen })
     :assumption(id) => assumption_page(problem, given, id)
@@ -35,6 +38,7 @@ pub fn write(
 }
 
 fn quantity_page(problem: Problem, given: Numbers, goal: Goal) -> Page {
+  claim (result.chain_end is not none) == has_steps(problem, :quantity(goal.wanted), goal.skipped)
   claim if search.find_chain(problem, goal) returns outcome {
     has_report(problem, given, goal, result, outcome)
   }

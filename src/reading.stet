@@ -61,6 +61,7 @@ pub spec fn has_no_repeats(implications: Implications, formula: Formula) -> Bool
 
 // It rests on just what it assumes, and what that implies.
 pub spec fn lists_what_is_implied(implications: Implications, formula: Formula) -> Bool {
+  opaque
   every id: AssumptionId {
     formula.rests_on.has(id) == (any one in formula.assumes { implications.covers(one, id) })
   }
@@ -80,6 +81,7 @@ pub spec fn inherits_conflicts(
   implications: Implications,
   pairs: Set<(AssumptionId, AssumptionId)>,
 ) -> Bool {
+  opaque
   every pair in pairs {
     every a: AssumptionId {
       every b: AssumptionId {

@@ -227,6 +227,8 @@ fn find_among(problem: Problem, goal: Goal, open: Set<AssumptionId>, max_tries: 
       others =
         book.formula_ids().filter(id => book.formulas[id].quantities.any(one => one != goal.wanted))
       pending.push(terms.barring(others))
+      prove every id in formula.rests_on { terms.granted.has(id) or problem.assumed.has(id) }
+      prove every id in formula.assumes { formula.rests_on.has(id) }
       prove every id in formula.assumes { terms.held.has(id) }
       proof holds_what_it_rests_on(problem, fixer, terms)
       prove every id in formula.unless { not problem.assumed.has(id) }
@@ -263,6 +265,10 @@ fn Terms.barring(self, formulas: [FormulaId]) -> Terms {
 
 // Returns an assumption that decides whether the formula holds, and that the terms leave open.
 fn undecided(terms: Terms, formula: Formula) -> AssumptionId? {
+  claim if result is none {
+    every id in formula.assumes { terms.held.has(id) or not terms.granted.has(id) }
+  }
+
   // One is enough to rule it out, and trying the others with that one would double the tries for
   // each.
   is_ruled_out = formula.unless.any(id => terms.held.has(id))

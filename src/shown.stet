@@ -3,7 +3,7 @@ import ./book { AssumptionId, Book, Formula, FormulaId, QuantityId }
 import ./chain { Step }
 import ./checks
 import ./numbers { Numbers }
-import ./page { Line, Page, Span }
+import ./page { Line, Page, Span, Topic }
 import ./problem { Problem }
 import ./rules { assumed_by, inputs, stated_by }
 import ./search { Goal, Outcome }
@@ -152,6 +152,15 @@ pub spec fn has_report(
       reports(problem, given, goal, page.lines[from..to], outcome)
     }
   } and (page.chain_end is not none) == (outcome is :found(steps) and not steps.is_empty())
+}
+
+// The topic is a quantity, and the search finds steps that lead to it.
+pub spec fn has_steps(problem: Problem, topic: Topic, skipped: [FormulaId]) -> Bool {
+  opaque
+  topic is :quantity(wanted)
+    and if search.find_chain(problem, Goal { wanted, skipped }) returns outcome {
+      outcome is :found(steps) and not steps.is_empty()
+    }
 }
 
 // Each symbol is a link to what it stands for in this formula.
