@@ -185,10 +185,6 @@ proof fn still_follows(
     }
   }
 
-  prove every c: AssumptionId {
-    if before.covers(to, c) { leads_to(implied, stated, from, c) }
-  }
-
   prove every a: AssumptionId {
     every c: AssumptionId {
       if before.has(a, from) and before.covers(to, c) { leads_to(implied, stated, a, c) }

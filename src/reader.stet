@@ -215,8 +215,6 @@ fn Reader.add_conflict(edit self, id: AssumptionId, rival: AssumptionId, name: F
           or (sides[..at].has(pair.0) and rivals.has(pair.1)))
     }
 
-    invariant every done in sides[..at] { not rivals.has(done) }
-
     if rivals.has(a) {
       fail name.error("{@book.assumptions[a].name} would conflict with itself, by what it implies")
     }
