@@ -5,6 +5,10 @@
   conflict? The ticket lists only unknown names and circles. For now it's refused, as one that
   conflicts with itself always was, since picking it would break rule 2. So is a formula whose
   assumptions imply a conflict, or something in its `unless`.
+- Should a chain that has to add assumptions prefer weaker ones, even if it's longer? For now it
+  does, since it adds none that it could spare. So from a distance, a time and "starts from rest",
+  height takes four steps that assume "constant acceleration" and "no friction". `h = ½ g t²`, which
+  needs "free fall", is one of those that `n` shows.
 
 ## Rules that must always hold
 1. A chain never uses a quantity before I know it, and it ends at the one I want.
@@ -24,8 +28,8 @@
 11. Numbers never change which formulas are listed, or which chains are shown.
 12. No chain works a quantity out in another way when its assumptions, or mine, fix it.
 13. Fixing costs no quantity its chain. If any route keeps to my assumptions, its first chain does.
-14. Whenever an assumption holds, whether I picked it or a chain adds it, so does all that it implies,
-    directly or in turn. The rules above count those too. It never goes the other way.
+14. Whenever an assumption holds, whether I picked it or a chain adds it, so does all that it
+    implies, directly or in turn. The rules above count those too. It never goes the other way.
 15. I get the same list, first chains and checks as if I had also picked all that my picks imply.
 16. An assumption is marked as assumed exactly when I've picked it, or one of my picks implies it.
 17. A book with no `implies` works as it did before there was such a line.

@@ -15,12 +15,22 @@ it holds only if the body starts from rest. Press `n` for another.
 On a page, every symbol and name is a link. The arrows move among them, Enter follows one, Space
 picks it and Esc goes back. `?` lists all the keys, and `q` quits.
 
+## Implied assumptions
+One assumption may imply others. In the built-in book, "free fall" implies "constant acceleration"
+and "no friction", and "in orbit" implies "steady circle". What your picks imply is marked `[~]`,
+and counts just as if you had picked it. Space picks it in its own right, so that it stays when you
+drop the pick that implied it. An assumption's page says what it implies, and which of your picks
+imply it.
+
+An assumption that a chain adds brings all that it implies too. The chain's warning leaves out what
+your picks imply, and what another assumption in the warning implies.
+
 ## Fixed quantities
 A formula *fixes* a quantity if that's its only one and it can give it, as `u = 0` does. It mustn't
 be flagged or ruled out, and each of its assumptions must be one that you picked or that the chain
-adds. A step that gives a fixed quantity always uses a formula that fixes it, in the chains that `n`
-shows too. So a stone that starts from rest has an initial speed of 0, however your height and time
-were rounded.
+adds, or be implied by one. A step that gives a fixed quantity always uses a formula that fixes it,
+in the chains that `n` shows too. So a stone that starts from rest has an initial speed of 0,
+however your height and time were rounded.
 
 A quantity that you picked is still yours, with your number, even if a formula would fix it. The
 formula is then a check, and a chain's page says so if it disagrees.
@@ -83,6 +93,9 @@ A book is a UTF-8 text file of entries, in any order. A line that begins with `#
     assumption: small swings
       meaning: The angle stays below about 10 degrees.
       conflicts: full circle
+    assumption: clock
+      meaning: The pendulum keeps time in a longcase clock.
+      implies: small swings
     assumption: full circle
       meaning: The bob goes over the top.
     assumption: in orbit
@@ -95,14 +108,18 @@ A book is a UTF-8 text file of entries, in any order. A line that begins with `#
       unless: in orbit
       note: The mass of the bob doesn't matter.
 
-- `value`, `least`, `greatest`, `conflicts`, `where`, `assumes`, `unless` and `note` are optional.
-  Lists have commas between their items. A quantity with a `value` is a constant, and starts out
-  picked, with that number if it is one.
+- `value`, `least`, `greatest`, `conflicts`, `implies`, `where`, `assumes`, `unless` and `note` are
+  optional. Lists have commas between their items. A quantity with a `value` is a constant, and
+  starts out picked, with that number if it is one.
 - `least` and `greatest` give a quantity's range, and are themselves allowed. They're written as a
   student's numbers are, as in `greatest: 90°`. Give an angle both, or its values never end.
-- `unless` lists assumptions that rule a formula out. It's left out once the student picks any of
+- `implies` lists assumptions that hold whenever this one does, along with whatever they imply in
+  turn. It goes one way only. An assumption has all the conflicts of those that it implies, so
+  "clock" conflicts with "full circle". A book is refused if `implies` has an unknown name, or if an
+  assumption comes to imply itself or to conflict with itself.
+- `unless` lists assumptions that rule a formula out. It's left out once the student assumes any of
   them, and of any chain that assumes one. Otherwise it needs no pick and brings no warning. A
-  formula can't have the same assumption in `assumes` and in `unless`.
+  formula can't have in `unless` anything that its `assumes` names or implies.
 - A formula has to say in `where` what it means by a letter that quantities share. `where` can also
   give a quantity another letter for that one formula.
 - Equations have `+ - * / ^`, brackets, `pi`, and `sqrt abs sin cos tan asin acos atan exp ln log`,
@@ -133,7 +150,9 @@ that a good book is accepted.
 
 Proved of reading a book:
 - No formula or declared conflict is dropped, and a formula's `assumes` and `unless` are just what
-  its entry says. They have no assumption in common.
+  its entry says. Nothing in `unless` is named or implied by `assumes`.
+- An assumption implies just those that its `implies` line names, and whatever they imply in turn.
+  None implies itself, and each has all the conflicts of those that it implies.
 - A letter means what `where` says, or else the only quantity that has that symbol. No two letters
   in a formula mean the same quantity.
 - A formula's quantities are just those that its equation has symbols for.
@@ -141,13 +160,17 @@ Proved of reading a book:
   do the terms of each sum, and exponents and the arguments of functions like `sin` and `exp` are
   pure numbers. Only a written zero is let off.
 
+Proved of your assumptions:
+- You assume just what you picked and what that implies, and those never conflict. The mark that's
+  chosen for an assumption is `[x]` if you picked it, `[~]` if it's only implied, and else neither.
+- Whatever you or a step assumes, all that it implies is assumed too. Everything below counts that.
+
 Proved of chains:
 - Every symbol in a step's equation, apart from the one that it gives, is a quantity that you picked
   or that an earlier step gave. The last step gives the one you want.
-- No chain has a flagged formula, or assumptions that conflict with each other or with yours. Your
-  own never conflict either.
-- No chain has a formula together with an assumption in its `unless`, whether you picked that or any
-  of the chain's steps assumes it.
+- No chain has a flagged formula, or assumptions that conflict with each other or with yours.
+- No chain has a formula together with an assumption in its `unless`, whether you or any of the
+  chain's steps assumes it.
 - If your assumptions and a chain's fix what one of its steps gives, that step's formula fixes it.
 - If some chain needs no assumptions but yours, the first one that you get needs no others.
 - When the search says that no chain leads to a quantity, no allowed set of assumptions would give
@@ -158,10 +181,12 @@ Proved of chains:
 Proved of the pages and the list:
 - A quantity's page has the search's answer, for your picks as they are now. Its steps are in order,
   each names its answer, inputs and assumptions, and each symbol links to what it means there.
-- "Only if you can also assume" names everything that the chain assumes and you haven't picked.
-- The narrowed list has just the formulas that you could use now or after one more pick, including
-  flagged ones that would otherwise fit. It has none that your assumptions rule out. One counts as
-  usable exactly when it isn't flagged or ruled out, and needs no more picks.
+- "Only if you can also assume" names everything that the chain assumes and you don't, or something
+  that implies it. It names nothing else, and nothing that another in it implies.
+- The narrowed list has just the formulas that you could use now or after picking one more of their
+  own quantities or assumptions, including flagged ones that would otherwise fit. It has none that
+  your assumptions rule out. One counts as usable exactly when it isn't flagged or ruled out, and
+  needs no more picks.
 
 Proved of numbers:
 - A chain's page has the answer, each step's result and the formulas that disagree, as they're
@@ -176,7 +201,10 @@ It's checked on every call that a typed number or a solved value is in its range
 Only tested:
 - Splitting the text into entries and lists, copying a quantity's symbol and unit from its entry,
   refusing a name that's used twice, and that an equation is parsed with the right structure.
-- That two ways to type a letter count as one, and that no conflict is added to those declared.
+- That two ways to type a letter count as one, and that no conflict is added to those that are
+  declared or inherited.
+- That you get the very same list, first chains and checks as if you had picked what's implied. That
+  is tried on generated books and on the built-in one.
 - Each unit's dimension, which is compared with its definition, and reading a decimal exponent's
   digits.
 - That a formula that balances isn't flagged, and which quantities cancel and so can't be found from
@@ -188,8 +216,9 @@ Only tested:
   compared with brute force on small generated books. So is that no step gives a quantity that you
   picked, and that `n` reaches each formula that could end a chain. It may miss one that needs an
   earlier step's assumption to rule out a fixing formula.
-- The rest of each page, the order of the list, its marks, drawing and the keys. A simulated student
-  wanders through generated books, and the rules are checked on the text of her screen.
+- The rest of each page, the order of the list, its formulas' marks, drawing and the keys. A
+  simulated student wanders through generated books, and the rules are checked on the text of her
+  screen.
 - Reading a number and a range, each unit's size, and the rounding of what's shown.
 - The arithmetic and its functions, against floats and against identities.
 - That a step's values fit its equation, and that none is left out. Generated equations have to give
@@ -197,14 +226,15 @@ Only tested:
   in the motions below. Keeping values apart is compared with a model on generated chains.
 - Whether a check agrees. For a letter that's too hard to solve for, it looks for a change of sign
   among nine points, so it could miss two roots that are within 0.25% of each other.
-- A book of 5,000 formulas, a worked chain of 1,000 steps, one with 1,000 fixed quantities, and
-  4,000 checks at once.
+- A book of 5,000 formulas, a worked chain of 1,000 steps, one with 1,000 fixed quantities,
+  4,000 checks at once, and 1,000 assumptions that each imply the next.
 - The built-in book's physics. Over two dozen motions are simulated and measured, such as a sliding
   crate, a pendulum and a satellite, along with waves and liquids. Every formula that isn't flagged
   has to hold, to a part in a million, in each one that the book allows it in. Doubling any of its
   numbers or letters, swapping a function or leaving out an assumption has to make it fail in one.
-  Each allowed set of assumptions has to be true of one, too.
+  Each allowed set of assumptions has to be true of one, too, and what an assumption implies has to
+  be true wherever it is.
 
 Those motions are a sample, so a built-in formula could still be false of one that's unlike them
 all. Nothing checks any other book's physics beyond its dimensions, so there a wrong factor of 2 or
-an undeclared conflict gets through.
+an undeclared conflict or a false `implies` gets through.

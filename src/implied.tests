@@ -171,6 +171,18 @@ test "a free fall has a constant acceleration and no friction" {
   expect answer_on(screen) == "distance is 44.15 m" and warning_on(screen) == "free fall"
 }
 
+test "a chain that can do with part of a free fall comes first" {
+  var app = given("distance = 44.145, time = 3, starts from rest")
+  expect warning_on(page_of(edit app, "height")) == "constant acceleration and no friction"
+  var screen = ""
+  while not screen.contains("1. h = ½ g t²") {
+    screen = press(edit app, "n")
+    expect screen.contains("Another chain")
+  }
+
+  expect warning_on(screen) == "free fall" and answer_on(screen) == "height is 44.15 m"
+}
+
 const satellite = "central mass = 5.97e24, radius = 6771 km, mass = 1000"
 
 test "an orbit is a steady circle" {

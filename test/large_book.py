@@ -122,7 +122,8 @@ play("fixed", book, [
 # long chain assumes one of them, and each is also one way to z, the strongest first.
 book = "".join(quantity(f"x{n}") for n in range(size + 1)) + quantity("z")
 book += "".join(f"assumption: a{n}\nmeaning: -\nimplies: a{n + 1}\n" for n in range(size - 1))
-book += f"assumption: a{size - 1}\nmeaning: -\nassumption: odd\nmeaning: -\nconflicts: a{size - 1}\n"
+book += f"assumption: a{size - 1}\nmeaning: -\n"
+book += f"assumption: odd\nmeaning: -\nconflicts: a{size - 1}\n"
 book += "".join(formula(f"x{n + 1} = x{n}", assumes=f"a{n}") for n in range(size))
 book += "".join(formula(f"z = {n + 1} x0", assumes=f"a{n}") for n in range(size))
 play("implied", book, [
