@@ -158,12 +158,14 @@ Proved of reading a book:
 - A formula's quantities are just those that its equation has symbols for.
 - A formula that isn't flagged balances, given its quantities' dimensions. Its two sides agree, so
   do the terms of each sum, and exponents and the arguments of functions like `sin` and `exp` are
-  pure numbers. Only a written zero is let off.
+  pure numbers. Only a written zero is let off. Only length, mass and time count, so a slip in
+  amperes, kelvins, moles or angles isn't flagged.
 
 Proved of your assumptions:
-- You assume just what you picked and what that implies, and those never conflict. The mark that's
-  chosen for an assumption is `[x]` if you picked it, `[~]` if it's only implied, and else neither.
-- Whatever you or a step assumes, all that it implies is assumed too. Everything below counts that.
+- You assume just what you picked and what that implies, and those never conflict.
+- An assumption is given the mark `[x]` exactly when you picked it, and `[~]` exactly when it's only
+  implied.
+- Whatever you or a step assumes, all that it implies is assumed too, in every rule below.
 
 Proved of chains:
 - Every symbol in a step's equation, apart from the one that it gives, is a quantity that you picked
@@ -171,30 +173,30 @@ Proved of chains:
 - No chain has a flagged formula, or assumptions that conflict with each other or with yours.
 - No chain has a formula together with an assumption in its `unless`, whether you or any of the
   chain's steps assumes it.
-- If your assumptions and a chain's fix what one of its steps gives, that step's formula fixes it.
+- A step that gives a fixed quantity uses a formula that fixes it. That rule is never the reason for
+  "no chain", or for a first chain that needs more assumptions than yours.
 - If some chain needs no assumptions but yours, the first one that you get needs no others.
 - When the search says that no chain leads to a quantity, no allowed set of assumptions would give
   one. It may instead give up, and the page then says that.
-- Those last two count even a chain that works out a fixed quantity in another way. So the rule
-  about fixing never leaves you with "no chain", or takes a first chain outside your assumptions.
 
 Proved of the pages and the list:
 - A quantity's page has the search's answer, for your picks as they are now. Its steps are in order,
   each names its answer, inputs and assumptions, and each symbol links to what it means there.
-- "Only if you can also assume" names everything that the chain assumes and you don't, or something
-  that implies it. It names nothing else, and nothing that another in it implies.
+- "Only if you can also assume" names just the assumptions that the chain adds to yours, leaving out
+  any that another of them implies.
 - The narrowed list has just the formulas that you could use now or after picking one more of their
   own quantities or assumptions, including flagged ones that would otherwise fit. It has none that
   your assumptions rule out. One counts as usable exactly when it isn't flagged or ruled out, and
   needs no more picks.
 
 Proved of numbers:
-- A chain's page has the answer, each step's result and the formulas that disagree, as they're
-  worked out from your numbers as they are now. Working them out correctly is only tested.
+- A chain's page is never out of date. Its answer, its steps' results and the formulas that it says
+  disagree all come from your numbers as they are now. That they're right is only tested.
 - Numbers don't change which formulas are listed, or the chain that the search gives a page.
-- A quantity that isn't picked has no number. An entry that stays in its box, as a refused one does,
-  changes no pick, number or page. No entry touches another quantity or an assumption.
-- A formula that's flagged, ruled out or short of an assumption neither agrees nor disagrees.
+- A quantity that isn't picked has no number. While a refused number stays in its box, no pick,
+  number or page has changed. Typing a number never changes another quantity or an assumption.
+- A formula isn't used as a check if it's flagged, ruled out or short of an assumption. Beside a
+  chain's answer, the chain's assumptions count as yours too, and that part is only tested.
 
 It's checked on every call that a typed number or a solved value is in its range.
 
@@ -209,8 +211,8 @@ Only tested:
   digits.
 - That a formula that balances isn't flagged, and which quantities cancel and so can't be found from
   it. Both are tried on every kind of expression, against a numerical model or a known answer. The
-  proofs take these two as given. So it isn't proved that a step's equation can really be solved for
-  what it gives, and "no chain" is about the formulas and answers that they leave.
+  proofs take these two as given. A slip in either could make a page say "no chain" when there is
+  one, or show a step whose equation can't be solved for what it gives.
 - Whether a flag says "doesn't balance" or "can't be checked", and when a ratio is suggested.
 - That the search doesn't give up early, and that a chain has no spare step or assumption. These are
   compared with brute force on small generated books. So is that no step gives a quantity that you
