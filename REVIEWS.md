@@ -66,3 +66,65 @@ The written rules allow each of these, but each could mislead a student. The wor
 
 README.md's other gaps are as it says, and I saw no harm in them on numbers that a student would
 have: the lost term 10¹⁵⁴ times smaller, two close roots in a check, and what cancels in a function.
+
+## 2027-01-09, of 51871de
+This is a second look at the same code, so all of the above still stands. I found two more bugs. The
+built-in book shows neither.
+
+### What I tried
+All of it was on the built program, in a terminal.
+- 44 textbook formulas at their real sizes, from relativity, heat, circuits, optics and waves. I
+  solved each for each of its letters, and tried 750 checks, against 120-digit arithmetic. No value
+  or verdict was wrong. Only bug 2 was "too hard" where README.md plainly says that it isn't.
+- Formulas that could fool the test for what cancels, and chains in which several steps have two
+  values. The most that are allowed, 4,096 ways, took 3.5 s with a sine of each value.
+- 6,000 random moves among pages, at four sizes. The line below always described the highlighted
+  link, and following a link and going back always gave the same screen.
+- Names with wide, invisible, combining and right-to-left letters, and tabs. Pasted numbers with
+  line breaks and odd spaces in them. Numbers in the list, from 40 to 129 columns wide.
+- Signals, Ctrl-Z, a closed terminal, no terminal, a book that's replaced while it's open, and a
+  department's entries added to the built-in book.
+
+### Bugs
+**1. A formula with `(−1)^n` can say "no chain" when there's one, depending on the letter.** Give a
+book the lengths b and A, a pure number k, and a square wave's Fourier coefficient:
+
+    equation: b = 2 A (1 − (−1)^k) / (k π)
+
+Type `1` for A and `3` for k, and open b.
+- Right: b is 0.4244 m, in one step, and the formula is usable now. Nothing in it cancels, so
+  NOTES.md's rules 5 and 6 require that.
+- Seen: "No chain leads to" b, and the list says that the formula needs b itself. With `0.4244` for
+  b and `3` for k, no chain leads to A either, and the list has "0 usable now".
+- It's the same with m or N in place of k. With n, p or i, it gives b but not A. With j or l it gives
+  both, and so does `cos(k π)` in place of `(−1)^k`. `b = A (1 + (−1)^j) / 2` doesn't give A.
+
+**2. A quadratic "can't be worked out" if it has a fraction inside a fraction.** Give a book P in W,
+V in V, and r, R1 and R2 in Ω, and the power that a battery gives to two resistors in parallel:
+
+    equation: P = V² (R1 R2 / (R1 + R2)) / (r + R1 R2 / (R1 + R2))²
+
+Type `16` for P, `12` for V, `2` for r and `5` for R1, and open R2.
+- Right: 1.25 Ω or 20 Ω. README.md says that a letter can be found if clearing the fractions leaves
+  a quadratic, and here it leaves `P (r (R1 + R2) + R1 R2)² = V² R1 R2 (R1 + R2)`.
+- Seen: R2 "has no number, since it can't be worked out". The same formula, written as
+  `P = V² R1 R2 (R1 + R2) / (r (R1 + R2) + R1 R2)²`, gives both values.
+
+### For the owner to decide
+The written rules allow each of these, but each gives a wrong number with no warning. The worst are
+first.
+1. **Two steps' values are paired in every way, even if only some go together.** Give a book
+   `v = u + a t`, `v² = u² + 2 a s`, `s = u t + ½ a t²` and `F t = m (v − u)`, where only t has a
+   `least`, of 0. Type `10` for u, `-2` for a, `16` for s and `1` for m. The chain finds that v is −6
+   or 6 m/s and t is 2 or 8 s, and answers that F is "−8 N or −2 N or −0.5 N". Only −2 N can be, as
+   the book's own `v = u + a t` rules out the other two pairs.
+2. **A plain number beside an angle is in radians, even in a book that's in degrees.** With
+   `unit: deg` for γ and i, and `γ = 90 − i`, typing `30` for i gives "5127 deg". Typing `60` for γ
+   disagrees. The formula isn't flagged, an equation can't have `90°`, and README.md doesn't tell an
+   author that equations are worked in SI units.
+3. **A function's argument on the left side is multiplied.** With `I(θ) = I0 cos(θ)²`, `100` for I0
+   and `30°` for θ, I is 143.2 and not 75. `v(t) = u + a t` would be flagged, but an angle is a pure
+   number, so this isn't.
+4. **A satellite gets its weight on the ground unless she picks "in orbit".** In the built-in book,
+   type `5.97e24` for central mass, `42000 km` for radius and `1000` for mass. Weight is 9810 N, by
+   `W = m g`, since `unless` brings no warning. Only `n` shows the right 225.9 N.
