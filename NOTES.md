@@ -1,14 +1,7 @@
 # Notes
 
 ## Open questions
-- Should a book be refused if `implies` makes an assumption impossible, as when it implies two that
-  conflict? The ticket lists only unknown names and circles. For now it's refused, as one that
-  conflicts with itself always was, since picking it would break rule 2. So is a formula whose
-  assumptions imply a conflict, or something in its `unless`.
-- Should a chain that has to add assumptions prefer weaker ones, even if it's longer? For now it
-  does, since it adds none that it could spare. So from a distance, a time and "starts from rest",
-  height takes four steps that assume "constant acceleration" and "no friction". `h = ½ g t²`, which
-  needs "free fall", is one of those that `n` shows.
+There are none.
 
 ## Rules that must always hold
 1. A chain never uses a quantity before I know it, and it ends at the one I want.
@@ -52,13 +45,14 @@
   step still names all that its formula's `assumes` does.
 - A chain is direct and has no unused step, but isn't always the shortest. It could spare none of
   the assumptions that it adds, though another chain may add fewer. What they imply counts as added,
-  so it doesn't add "free fall" where "no friction" would do.
+  so it doesn't add "free fall" where "no friction" would do, even if that takes more steps.
 - Each chain that `n` shows ends with a different formula. After the last comes the first. So
   if several formulas fix a quantity, it shows each of them. It needn't take a detour just to rule
   out a fixing formula.
 - The search for added assumptions stops after 1,000 tries, and then says that it couldn't tell. It
   has about as many again to find which it could spare, and keeps any that it couldn't decide.
-- A formula that's ruled out by what it assumes is refused with the line where it begins.
+- A book is refused if `implies` makes an assumption or a formula impossible. A formula that's ruled
+  out by what it assumes is refused with the line where it begins.
 - A formula never gives a quantity that's only in a factor or a term of both sides, like θ in
   `a sin(θ) = g sin(θ)`. `2 v = 0` gives v.
 - Only length, mass and time are balanced. Amperes, kelvins, moles and angles count as pure numbers,
