@@ -1,0 +1,62 @@
+// A student types angles and hertz, for quantities that are measured in them and ones that aren't.
+import ./answers { answer }
+import ./app { App }
+import ./reader
+import ./typing { escape, given, press, press_on }
+
+// Types a number, and returns whether it's refused. If so, nothing may have changed.
+fn is_refused(edit app: App, name: Str, typed: Str) -> Bool {
+  (problem, numbers) = (copy app.problem, copy app.numbers)
+  if not press_on(edit app, name, "={typed}\r").contains("Refused: ") { return false }
+
+  _ = press(edit app, escape)
+  expect app.problem == problem and app.numbers == numbers
+  true
+}
+
+// The book's one quantity is x. `more` has any further lines of its entry.
+fn measured_in(unit: Str, more: Str = "") -> App {
+  text = "quantity: x\nsymbol: x\nunit: {unit}\nmeaning: -\n{more}formula: F\nequation: x = 0"
+  App.new(reader.read_book(text))
+}
+
+test "hertz aren't taken for radians a second, nor an angle for a pure number" {
+  (name, typed, reason) = each(
+    ("angular frequency", "10 Hz", "Hz counts cycles, but rad/s has an angle in it"),
+    ("angular frequency", "2 kHz", "kHz counts cycles, but rad/s has an angle in it"),
+    ("frequency", "10 rad/s", "rad/s has an angle in it, but this quantity has none"),
+    ("frequency", "90°/s", "°/s has an angle in it, but this quantity has none"),
+    ("friction coefficient", "30°", "° has an angle in it, but this quantity has none"),
+  )
+
+  var app = given("mass = 2")
+  expect is_refused(edit app, name, typed)
+  expect press_on(edit app, name, "={typed}\r").contains("Refused: {reason}.")
+}
+
+test "nor are degrees taken for kelvins" {
+  var app = measured_in("K")
+  expect is_refused(edit app, "x", "20°") and not is_refused(edit app, "x", "20 K")
+}
+
+test "an angle is still taken where there's one, and hertz where there's none" {
+  (picks, name, expected) = each(
+    ("angular frequency = 10 rad/s", "period", "0.6283 s"),
+    ("angular frequency = 10 s⁻¹", "period", "0.6283 s"),
+    ("angular frequency = 90°/s", "period", "4 s"),
+    ("frequency = 10 Hz", "period", "0.1 s"),
+    ("slope angle = 30°, distance = 2, down a slope", "height", "1 m"),
+    ("slope angle = 0.5, distance = 2, down a slope", "height", "0.9589 m"),
+  )
+
+  var app = given(picks)
+  expect answer(edit app, name) == "{name} is {expected}"
+}
+
+test "a book's own values and ranges may still mix them" {
+  var app = measured_in("1", "value: 30°\ngreatest: 90°\n")
+  expect press(edit app, "").contains("x = 0.5236") and is_refused(edit app, "x", "1.6")
+
+  app = measured_in("rad/s", "value: 50 Hz\nleast: 1 Hz\n")
+  expect press(edit app, "").contains("x = 50 rad/s") and is_refused(edit app, "x", "0.9")
+}
