@@ -1,4 +1,5 @@
 // A student types angles and hertz, for quantities that are measured in them and ones that aren't.
+import random
 import ./answers { answer }
 import ./app { App }
 import ./reader
@@ -59,4 +60,50 @@ test "a book's own values and ranges may still mix them" {
 
   app = measured_in("rad/s", "value: 50 Hz\nleast: 1 Hz\n")
   expect press(edit app, "").contains("x = 50 rad/s") and is_refused(edit app, "x", "0.9")
+}
+
+// A unit is one of these, which may have a prefix, in one of several shapes.
+table Kind    | names: Str {
+  angle       | "rad deg"
+  cycles      | "Hz"
+  rate        | "Bq kat"
+  pure_number | "K A mol sr"
+}
+
+fn spellings(kind: Kind) -> List<Text> {
+  kind.names.words().list().flat_map(name => ["", "m", "k", "da", "μ"].map(by => "{by}{name}"))
+}
+
+// Returns a unit that's per second, whatever the name is.
+fn per_second(kind: Kind, name: Str, shape: Int) -> Text {
+  shapes: List<Text> = if kind is :cycles | :rate {
+    [name, "{name}² s", "(K {name})", "1/({name} s²)"]
+  } else {
+    ["{name}/s", "{name}²/min", "({name}/{name}) s⁻¹", "1/({name} h)"]
+  }
+
+  shapes[shape]
+}
+
+test "only an angle where the book has none is refused, or hertz where it has one" (seed: u64) {
+  var rng = random.new(seed)
+  for own in Kind.all {
+    for typed in Kind.all {
+      units = [own, typed].map(kind => {
+        per_second(kind, rng.choice(spellings(kind)) else "", rng.below(4))
+      })
+
+      var app = measured_in(units[0])
+      unit = units[1].replace("deg", ["deg", "°"][rng.below(2)])
+      is_mixed_up = if own is :angle { typed is :cycles } else { typed is :angle }
+      expect (units, is_refused(edit app, "x", "3 {unit}")) == (units, is_mixed_up)
+    }
+  }
+}
+
+test "the degree of °C isn't an angle" {
+  (own, typed, expected) =
+    each(("1/K", "1/°C", false), ("1/°C", "1/°", true), ("rad/K", "°/°C", false))
+  var app = measured_in(own)
+  expect is_refused(edit app, "x", "3 {typed}") == expected
 }
