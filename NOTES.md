@@ -75,7 +75,8 @@ There are none.
 - A typed unit can't be a sum, or have a bare number as a factor unless it's in brackets. So
   `2 kg + 3 g`, `1 500 kg` and `1 min 30` are refused, and `2 (1000 kg)` isn't.
 - A quantity whose unit is plain °C takes no number or range, even in K. `J/(kg °C)` is fine.
-- A constant's value is read as a typed number is. One that's outside its own range is refused.
+- A constant's value is read as a typed number is, but may mix up angles and Hz. One that's outside
+  its own range is refused.
 - A step that needs one with no number repeats that step's reason. If only some earlier values leave
   a step unsettled or too hard, it shows what the others give, and says so.
 - A step says which picks lack a number even if she has typed none.

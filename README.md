@@ -41,6 +41,17 @@ Press `=` on a quantity, in the list or on a page, and type its number, such as 
 book's. Enter keeps the number and picks the quantity, and Esc changes nothing. What's unreadable,
 out of range or of the wrong dimension is refused with the reason.
 
+An angle is a pure number, so its dimension can't tell it from one. Instead, you can't type a unit
+with an angle in it (°, deg or rad) if the book's unit has none, or a unit with Hz in it if the
+book's has an angle. Prefixes make no difference. These mix-ups still get through:
+- A number with no unit, or a rate with neither an angle nor Hz. For an angular frequency, `10`,
+  `10 s⁻¹`, `10 Bq` and `600 1/min` are all 10 rad/s, even if you were counting turns.
+- Hz for an angular frequency whose book gives its unit as `1/s` or `Hz`.
+- An angle to the wrong power or in the wrong place, like `rad²` or `1/rad` for `rad`.
+- Kelvins, amperes, moles, candelas and steradians, for each other, an angle or a pure number.
+  `20 K` is taken for a friction coefficient, and `5 W` for a voltage.
+- Anything in a book's own `value`, `least` and `greatest`, which this rule doesn't cover.
+
 An empty entry removes only what you typed. So a constant goes back to its book's value, as it does
 after `c`, or if you drop it and pick it again.
 
@@ -221,7 +232,8 @@ Only tested:
 - The rest of each page, the order of the list, its formulas' marks, drawing and the keys. A
   simulated student wanders through generated books, and the rules are checked on the text of her
   screen.
-- Reading a number and a range, each unit's size, and the rounding of what's shown.
+- Reading a number and a range, each unit's size, refusing an angle or Hz in the wrong place, and
+  the rounding of what's shown.
 - The arithmetic and its functions, against floats and against identities.
 - That a step's values fit its equation, and that none is left out. Generated equations have to give
   back the value that they were made from, and each built-in formula the values that were measured

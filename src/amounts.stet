@@ -13,7 +13,36 @@ import ./units
 
 pub data Refusal { reason: Text }
 
+// A number in SI units, and the unit that it was written in, which may be empty.
+data Amount { number: Real, unit: Text }
+
 const digits = ascii_set("0123456789")
+
+// Reads what a student types, which is held to more than a book's own numbers are.
+pub fn read_typed(quantity: Quantity, typed: Str) -> Real {
+  claim if succeeds { quantity.range.has(result) }
+
+  amount = read_amount(quantity, typed)
+  if mix_up(quantity.unit, amount.unit) is some(reason) { fail Refusal { reason } }
+  check_range(quantity, amount.number)
+  amount.number
+}
+
+// An angle is a pure number, so dimensions alone would take 10 Hz for 10 rad/s.
+fn mix_up(own_unit: Str, typed_unit: Str) -> Text? {
+  names = units.names_in(in_words(typed_unit))
+  if has_angle(units.names_in(own_unit)) {
+    if names.has("Hz") {
+      return "{typed_unit} counts cycles, but {own_unit} has an angle in it"
+    }
+  } else if has_angle(names) {
+    return "{typed_unit} has an angle in it, but this quantity has none"
+  }
+
+  none
+}
+
+fn has_angle(names: [Text]) -> Bool { names.any(name => name is "rad" | "deg") }
 
 pub fn read_in_range(quantity: Quantity, typed: Str) -> Real {
   claim if succeeds { quantity.range.has(result) }
@@ -30,8 +59,10 @@ pub fn check_range(quantity: Quantity, number: Real) {
   }
 }
 
-pub fn read(quantity: Quantity, typed: Str) -> Real {
-  number = read_in_si(quantity, entries.standard_spelling(unicode.trim(typed))) catch e {
+pub fn read(quantity: Quantity, typed: Str) -> Real { read_amount(quantity, typed).number }
+
+fn read_amount(quantity: Quantity, typed: Str) -> Amount {
+  amount = read_in_si(quantity, entries.standard_spelling(unicode.trim(typed))) catch e {
     fail match e {
       Refusal(refusal) => refusal
       units.BadUnit(bad) => Refusal { reason: bad.message }
@@ -39,24 +70,25 @@ pub fn read(quantity: Quantity, typed: Str) -> Real {
     }
   }
 
-  size = number.abs().to_float()
-  if not number.is_zero() and not (F64.smallest_normal() <= size <= F64.max_value()) {
+  size = amount.number.abs().to_float()
+  if not amount.number.is_zero() and not (F64.smallest_normal() <= size <= F64.max_value()) {
     fail beyond_limits()
   }
 
-  number
+  amount
 }
 
 fn beyond_limits() -> Refusal {
   Refusal { reason: "that's too large or too small, as numbers run from about 10⁻³⁰⁸ to 10³⁰⁸" }
 }
 
-fn read_in_si(quantity: Quantity, text: Str) -> Real {
+fn read_in_si(quantity: Quantity, text: Str) -> Amount {
   own_size = units.size_of(quantity.unit)
   var input = scan.new(text)
   number = read_number(edit input)
   unit = unicode.trim(text[input.offset()..])
-  if unit.is_empty() { number.times(own_size) } else { number.times(size_of_typed(quantity, unit)) }
+  size = if unit.is_empty() { own_size } else { size_of_typed(quantity, unit) }
+  Amount { number: number.times(size), unit }
 }
 
 fn unreadable() -> Refusal {
@@ -126,9 +158,11 @@ fn ten_to(is_negative: Bool, written: Str) -> Real? {
   real.power_of_ten(if is_negative { -power } else { power })
 }
 
+// `°C` stays as it is, and `°F` or `°K` becomes a name that no unit has.
+fn in_words(unit: Str) -> Text { unit.replace("°", "deg") }
+
 fn size_of_typed(quantity: Quantity, typed: Str) -> Real {
-  // `°C` stays as it is, and `°F` or `°K` becomes a name that no unit has.
-  unit = typed.replace("°", "deg")
+  unit = in_words(typed)
   first = unit.char_list()[0]
   if not (unicode.is_letter(first) or first is '0'..='9' | '(' | '√') { fail unreadable() }
   if first != '(' and has_stray_number(units.parse(unit).0) { fail unreadable() }

@@ -62,5 +62,7 @@ test "nothing is typed in plain °C" {
 
 test "whatever she types is read or refused" (choices: List<u8>) {
   pieces = "1 0 10 . e - ^ ( ) × / ⁻ ³ ° C m km s pi sqrt ln 999".words().list() + [" "]
-  _ = echo("m", choices.first_items(12).map(choice => pieces[choice % pieces.size]).join(""))
+  typed = choices.first_items(12).map(choice => pieces[choice % pieces.size]).join("")
+  _ = echo("m", typed)
+  _ = read_typed(measured_in(each("m", "1", "rad")), typed) catch Refusal { .. } { real.zero }
 }

@@ -247,7 +247,7 @@ pub fn App.enter_number(edit self) {
   if unicode.trim(typed).is_empty() {
     numbers.forget_typed(edit @numbers, @problem, id)
   } else {
-    @numbers[id] = amounts.read_in_range(@problem.book.quantities[id], typed) catch e {
+    @numbers[id] = amounts.read_typed(@problem.book.quantities[id], typed) catch e {
       @prompt = Prompt { quantity: id, typed, refusal: e.reason }
       return
     }

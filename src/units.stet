@@ -108,6 +108,17 @@ pub fn parse(unit: Str) -> (Expression, List<Text>) {
   (parsed, names)
 }
 
+// Returns the named units in a unit, without their prefixes. The unit has to be empty or readable.
+pub fn names_in(unit: Str) -> List<Text> {
+  if unit.is_empty() { return [] }
+  (_, words) = parse(unit) catch _ { panic("the unit was read before") }
+  words.map(word => named(word).name)
+}
+
+fn named(word: Str) -> Prefixed {
+  known_units.get(word) else panic("it was checked as it was parsed")
+}
+
 pub fn dimension_of(unit: Str) -> Dimension {
   (parsed, _) = parse(unit)
   balance.measure(parsed, dimensions) catch flaw { fail BadUnit { message: flaw.describe() } }
@@ -137,7 +148,7 @@ fn is_plain_celsius(parsed: Expression, names: [Text]) -> Bool {
 }
 
 fn size_of_name(word: Str) -> Real {
-  unit = known_units.get(word) else panic("it was checked as it was parsed")
+  unit = named(word)
   size = sizes.first_where(((name, _)) => name == unit.name)?.1 else "1"
   evaluation.value(expression.parse_with_letters(size).0, Map())
     .times(real.power_of_ten(unit.power))
