@@ -90,7 +90,7 @@ test "a speed that never changes says nothing about the time" {
 }
 
 // Each quantity is written as "x cm", and is named by its letter.
-fn with_book(quantities: [Str], equations: [Str], picks: Str) -> App {
+pub fn with_book(quantities: [Str], equations: [Str], picks: Str) -> App {
   var text = ""
   for quantity in quantities {
     (name, unit) = quantity.cut(' ')
