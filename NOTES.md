@@ -26,6 +26,7 @@ There are none.
 15. I get the same list, first chains and checks as if I had also picked all that my picks imply.
 16. An assumption is marked as assumed exactly when I've picked it, or one of my picks implies it.
 17. A book with no `implies` works as it did before there was such a line.
+18. Which letters a book uses never changes what a formula gives.
 
 ## Other rules
 - The whole book is listed until something other than a constant is picked.
@@ -54,7 +55,8 @@ There are none.
 - A book is refused if `implies` makes an assumption or a formula impossible. A formula that's ruled
   out by what it assumes is refused with the line where it begins.
 - A formula never gives a quantity that's only in a factor or a term of both sides, like θ in
-  `a sin(θ) = g sin(θ)`. `2 v = 0` gives v.
+  `a sin(θ) = g sin(θ)`. `2 v = 0` gives v. A factor that's only sometimes zero, like `1 − (−1)^k`,
+  cancels nothing.
 - Only length, mass and time are balanced. Amperes, kelvins, moles and angles count as pure numbers,
   and a written 0 matches anything.
 - A unit is read as SI reads it, so `ms⁻¹` is per millisecond, `Tm` is a terametre and `C` is a

@@ -224,6 +224,7 @@ Only tested:
   it. Both are tried on every kind of expression, against a numerical model or a known answer. The
   proofs take these two as given. A slip in either could make a page say "no chain" when there is
   one, or show a step whose equation can't be solved for what it gives.
+- That a formula gives the same quantities with any other letters, and with powers like `(−1)^k`.
 - Whether a flag says "doesn't balance" or "can't be checked", and when a ratio is suggested.
 - That the search doesn't give up early, and that a chain has no spare step or assumption. These are
   compared with brute force on small generated books. So is that no step gives a quantity that you

@@ -16,55 +16,86 @@ type Changed = no_letter | only(Text) | every_letter
 // The value of the left side minus the right, and the values of each side and each of its terms.
 data Trial { difference: Residue, parts: List<Residue> }
 
-// Whether the letter is only in a term that both sides have, or in a factor that they share.
+// Whether the letter is only in a term that both sides have, or in a factor that they share. Either
+// has to show in every round.
 pub fn drops_out(equation: Equation, letter: Str) -> Bool {
-  usual = run(equation, :no_letter)
-  changed = run(equation, :only(letter))
-  if changed.difference == usual.difference { return true }
+  var matters = false, out_of_step = Set<Int>(), partial = Set<Int>()
+  for round in 0..rounds_for(equation) {
+    usual = run(equation, round, :no_letter)
+    changed = run(equation, round, :only(letter))
+    if changed.difference != usual.difference { matters = true }
 
-  // A shared factor changes a part in step with the whole. But a part that's in step whatever
-  // changes is all that there is to the equation, as in `2 v = 0`.
-  scrambled = run(equation, :every_letter)
-  for at, _ in usual.parts {
-    if is_in_step(usual, changed, at) and not is_in_step(usual, scrambled, at) { return true }
+    // A shared factor changes a part in step with the whole. But a part that's in step whatever
+    // changes is all that there is to the equation, as in `2 v = 0`.
+    out_of_step.extend(parts_out_of_step(usual, changed))
+    if matters and out_of_step.size == usual.parts.size { return false }
+    partial.extend(parts_out_of_step(usual, run(equation, round, :every_letter)))
   }
 
-  false
+  not matters or partial.any(at => not out_of_step.has(at))
 }
 
-fn is_in_step(before: Trial, after: Trial, at: Int) -> Bool {
-  times(before.parts[at], after.difference) == times(after.parts[at], before.difference)
+// `(−1)^k` has only two values, so `1 − (−1)^k` hides its neighbors in half of all rounds. Each
+// such exponent doubles the rounds that it takes to be as sure of seeing them, up to eight of them.
+fn rounds_for(equation: Equation) -> Int {
+  var exponents = List<Expression>()
+  for side in [equation.left, equation.right] { note_exponents(side, edit exponents) }
+  if exponents.is_empty() { 1 } else { 20 << min(exponents.size, 8) }
 }
 
-fn run(equation: Equation, changed: Changed) -> Trial {
-  left = value(equation.left, changed)
-  right = value(equation.right, changed)
+// Adds each different exponent that has a letter in it.
+fn note_exponents(expression: Expression, edit exponents: List<Expression>) {
+  match expression {
+    :number(_) | :pi | :symbol(_) => {}
+    :negated(inner) | :inverse(inner) | :call(_, inner) => note_exponents(inner, edit exponents)
+    :sum(parts) | :product(parts) => for part in parts { note_exponents(part, edit exponents) }
+    :power(base, exponent) => {
+      if exponent.has_symbol() { exponents.push_unique(exponent) }
+      for part in [base, exponent] { note_exponents(part, edit exponents) }
+    }
+  }
+}
+
+fn parts_out_of_step(before: Trial, after: Trial) -> List<Int> {
+  List.filled_by(before.parts.size, at => at).filter(at => {
+    times(before.parts[at], after.difference) != times(after.parts[at], before.difference)
+  })
+}
+
+fn run(equation: Equation, round: Int, changed: Changed) -> Trial {
+  // A letter's value comes from its place in the equation, so its name makes no difference.
+  var letters = Map<Text, Residue>()
+  for at, letter in equation.letters() {
+    is_changed = changed is :every_letter or changed == :only(letter)
+    letters[letter] = arbitrary("{round} {at} {is_changed}")
+  }
+
+  left = value(equation.left, letters)
+  right = value(equation.right, letters)
   var parts: List<Residue> = [left, right]
   for side in [equation.left, equation.right] {
-    if side is :sum(terms) { parts += terms.map(term => value(term, changed)) }
+    if side is :sum(terms) { parts += terms.map(term => value(term, letters)) }
   }
 
   Trial { difference: (left - right).floor_mod(prime), parts }
 }
 
-fn value(expression: Expression, changed: Changed) -> Residue {
+fn value(expression: Expression, letters: Map<Text, Residue>) -> Residue {
   match expression {
     :number(digits) => decimal(digits)
     :pi => arbitrary("pi")
-    :symbol(letter) => arbitrary(
-      if changed is :every_letter or changed == :only(letter) { "new {letter}" } else { letter }
-    )
-    :negated(inner) => (-value(inner, changed)).floor_mod(prime)
-    :inverse(inner) => inverse(value(inner, changed))
-    :sum(terms) => terms.sum(term => Int(value(term, changed))).floor_mod(prime)
+    :symbol(letter) => letters.get(letter) else panic("every letter has a value")
+    :negated(inner) => (-value(inner, letters)).floor_mod(prime)
+    :inverse(inner) => inverse(value(inner, letters))
+    :sum(terms) => terms.sum(term => Int(value(term, letters))).floor_mod(prime)
     :product(factors) => {
       var total: Residue = 1
-      for factor in factors { total = times(total, value(factor, changed)) }
+      for factor in factors { total = times(total, value(factor, letters)) }
       total
     }
-    :power(base, exponent) => raised(value(base, changed), value(exponent, changed))
-    :call(:sqrt, inner) => raised(value(inner, changed), inverse(2))
-    :call(function, inner) => arbitrary("{function.name}({value(inner, changed)})")
+    :power(base, exponent) => raised(value(base, letters), value(exponent, letters))
+    :call(:sqrt, inner) => raised(value(inner, letters), inverse(2))
+    :call(function, inner) => arbitrary("{function.name}({value(inner, letters)})")
   }
 }
 
