@@ -1,3 +1,4 @@
+import ./answers { answer, page_of, with_book }
 import ./app { App }
 import ./typing { give, given, press, press_on }
 import ./worlds
@@ -71,6 +72,20 @@ test "a drop agrees with one time and not with another, and then its page has bo
   expect status_in(screen, "= h = ½ g t²").contains("  disagrees with your numbers")
   expect formula_page(edit app, "h = ½ g t²")
     .contains("The left side is 20 m, and the right is 78.48 m.")
+}
+
+const two_slits = "I = cos(π (√(L² + (y + d/2)²) − √(L² + (y − d/2)²)) / λ)²"
+
+test "a dark fringe doesn't pass for a bright one" {
+  lengths = "L = 1, y = 1 mm, d = 0.1 mm, λ = 600 nm"
+  var app = with_book(["I", "L m", "y m", "d m", "λ m"], [two_slits], lengths)
+  expect answer(edit app, "I") == "I is 0.75"
+  for typed in ["0", "0.1", "0.5", "0.77", "1", "0.75", "0.753"] {
+    said = if typed is "0.75" | "0.753" { "agrees" } else { "disagrees" }
+    for screen in [press_on(edit app, "I", "={typed}\r"), page_of(edit app, "I")] {
+      expect screen.contains("  {said} with your numbers")
+    }
+  }
 }
 
 test "only a check with all of its numbers has a verdict" {
