@@ -19,6 +19,9 @@ pub type Solution =
   | too_many            // There are more than `max_values`.
   | too_hard
 
+// What a term inside another has to come to. With a period, any whole number of those may be added.
+pub data Layer { inner: Term, targets: List<Real>, period: Real? = none }
+
 type TooMany {}
 
 // The unknown is the one letter that has no number.
@@ -63,30 +66,48 @@ fn zeros(term: Term, range: Range) -> List<Real> {
 // has all that are in range, and may have others.
 fn sources(term: Term, wanted: [Real], range: Range) -> List<Real> {
   targets = worth_trying(term, wanted, range)
-  if targets.is_empty() { return [] }
+  if targets.is_empty() or term is :unknown { return targets }
 
+  Layer { inner, targets: first, period } = undo(term, targets)
+  all = if period is some(length) { repeated(first, length, inner, range) } else { first }
+  found = sources(inner, all, range)
+  if term is not (:sum(_, [_, _, ..]) | :product(_, [_, _, ..])) { return found }
+
+  // Multiplying out loses what the term divides by.
+  found.filter(value => range.has(value) and term.at(value) is not none)
+}
+
+// Undoes the term's outermost operation. Wherever the term is defined, it's one of the targets just
+// when the layer's inner term is one of the layer's.
+pub fn undo(term: Term, targets: [Real]) -> Layer {
   match term {
-    :unknown => targets
-    :known(number) => sources_of_constant(number, targets)
-    :product(factor, _) if factor.is_zero() => sources_of_constant(zero, targets)
-    :power(_, exponent) if exponent.is_zero() => sources_of_constant(one, targets)
-    :sum(added, [inner]) => sources(inner, targets.map(target => target.minus(added)), range)
-    :product(factor, [inner]) => sources(inner, targets.map(target => target.over(factor)), range)
-    :sum(_, _) | :product(_, _) => sources_of_quadratic(term, targets, range)
-    :power(base, exponent) =>
-      sources(base, targets.flat_map(target => functions.bases(target, exponent)), range)
-    :power_of_negative(base, inner) =>
-      sources(inner, targets.flat_map(target => exponents(base, target, inner, range)), range)
-    :call(function, inner) => {
-      first = targets.flat_map(target => arguments(function, target))
-      period = if function is :tan { pi } else { full_turn }
-      all = if function is :sin | :cos | :tan {
-        repeated(first, period, inner, range)
-      } else {
-        first
-      }
-
-      sources(inner, all, range)
+    :unknown => Layer { inner: term, targets }
+    :known(number) => undo_constant(number, targets)
+    :product(factor, _) if factor.is_zero() => undo_constant(zero, targets)
+    :power(_, exponent) if exponent.is_zero() => undo_constant(one, targets)
+    :sum(added, [inner]) => Layer { inner, targets: targets.map(target => target.minus(added)) }
+    :product(factor, [inner]) => Layer {
+      inner,
+      targets: targets.map(target => target.over(factor)),
+    }
+    :sum(_, _) | :product(_, _) => undo_quadratic(term, targets)
+    :power(inner, exponent) => Layer {
+      inner,
+      targets: targets.flat_map(target => functions.bases(target, exponent)),
+    }
+    :power_of_negative(base, inner) => Layer {
+      inner,
+      targets: targets.flat_map(target => exponents(base, target)),
+      period: if base.abs().equals(one) { whole(2) } else { none },
+    }
+    :call(function, inner) => Layer {
+      inner,
+      targets: targets.flat_map(target => arguments(function, target)),
+      period: match function {
+        :sin | :cos => full_turn
+        :tan => pi
+        else => none
+      },
     }
   }
 }
@@ -100,29 +121,27 @@ fn worth_trying(term: Term, wanted: [Real], range: Range) -> List<Real> {
   targets
 }
 
-fn sources_of_constant(number: Real, targets: [Real]) -> List<Real> {
+fn undo_constant(number: Real, targets: [Real]) -> Layer {
   if targets.any(target => target.equals(number)) { fail AlwaysHolds {} }
-  []
+  Layer { inner: :unknown, targets: [] }
 }
 
-fn sources_of_quadratic(term: Term, targets: [Real], range: Range) -> List<Real> {
+fn undo_quadratic(term: Term, targets: [Real]) -> Layer {
   variable = quadratic.variable_in(term)
   roots = quadratic.solve(term, variable, targets)
-  found = match variable {
-    :part(part) => sources(part, roots, range)
-    :angle(angle) => sources(angle, repeated(roots, full_turn, angle, range), range)
+  match variable {
+    :part(inner) => Layer { inner, targets: roots }
+    :angle(inner) => Layer { inner, targets: roots, period: full_turn }
   }
-
-  // Multiplying out loses what the term divides by.
-  found.filter(value => range.has(value) and term.at(value) is not none)
 }
 
-// Returns the whole powers of a negative base that give the target.
-fn exponents(base: Real, target: Real, inner: Term, range: Range) -> List<Real> {
+// Returns the whole powers of a negative base that give the target. For −1, they're from one
+// period.
+fn exponents(base: Real, target: Real) -> List<Real> {
   if target.is_zero() { return [] }
   if base.abs().equals(one) {
     first = if target.sign() > 0 { zero } else { one }
-    return if target.abs().equals(one) { repeated([first], whole(2), inner, range) } else { [] }
+    return if target.abs().equals(one) { [first] } else { [] }
   }
 
   power = functions.ln(target.abs()).over(functions.ln(base.abs()))
