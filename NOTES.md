@@ -27,6 +27,7 @@ There are none.
 16. An assumption is marked as assumed exactly when I've picked it, or one of my picks implies it.
 17. A book with no `implies` works as it did before there was such a line.
 18. Which letters a book uses never changes what a formula gives.
+19. A check agrees only if changing one number by 1% or less would make it exact.
 
 ## Other rules
 - The whole book is listed until something other than a constant is picked.

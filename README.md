@@ -239,8 +239,9 @@ Only tested:
 - That a step's values fit its equation, and that none is left out. Generated equations have to give
   back the value that they were made from, and each built-in formula the values that were measured
   in the motions below. Keeping values apart is compared with a model on generated chains.
-- Whether a check agrees. For a letter that's too hard to solve for, it looks for a change of sign
-  among nine points, so it could miss two roots that are within 0.25% of each other.
+- Whether a check agrees. It does so only once it has found a change that makes it exact. For a
+  letter that's too hard to solve for, or has too many values, it searches from nine points, so it
+  could miss two roots that are within 0.25% of each other.
 - A book of 5,000 formulas, a worked chain of 1,000 steps, one with 1,000 fixed quantities,
   4,000 checks at once, and 1,000 assumptions that each imply the next.
 - The built-in book's physics. Over two dozen motions are simulated and measured, such as a sliding

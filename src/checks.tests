@@ -40,6 +40,9 @@ test "an equation that's too hard to solve is still checked" {
   expect agrees("x / √(1 − x²) = 10^6", "x = 0.995")
   expect not agrees("x = tan(x) + 1.5", "x = 1.57")  // That's a pole, and not a root.
 
+  expect agrees("x − 1000 = x^−1000", "x = 1000")   // Its root is closer than any digit shows.
+  expect agrees("sin(x − 1) = x − 1", "x = 1.003")  // It's flat at its root.
+
   // At a walking pace the two terms are the same to 17 digits.
   energy = "K = m c² / √(1 − v² / c²) − m c²"
   expect agrees(energy, "K = 1, m = 2, v = 1, c = 3 × 10⁸")

@@ -16,7 +16,7 @@ const max_candidates = 8 * max_values
 pub type Solution =
   | values(List<Real>)  // from the smallest up. There are none if no value fits.
   | unsettled           // A whole stretch of values fits.
-  | too_many            // There are more than `max_values`.
+  | too_many            // Loose bounds allow more than `max_values`, but it may be that none fits.
   | too_hard
 
 // What a term inside another has to come to. With a period, any whole number of those may be added.
