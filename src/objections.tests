@@ -1,6 +1,8 @@
 // Which formulas a chain's page names beside its answer, as ones that its numbers can't meet.
+import random
 import ./answers { answer, page_of }
 import ./app { App }
+import ./reader
 import ./typing { give, given, press_on }
 
 // Returns the open page's lines between its answer and its first step, less the formulas' names.
@@ -85,4 +87,109 @@ test "the list doesn't count a chain's results" {
   var app = given("free fall, starts from rest, distance = 20, time = 4")
   _ = page_of(edit app, "acceleration")
   expect not press_on(edit app, "acceleration", "").contains("disagrees")
+}
+
+fn quantity(name: Str, more: Str = "") -> Text {
+  "quantity: {name}\nsymbol: {name}\nunit: 1\nmeaning: -\n{more}"
+}
+
+fn formula(equation: Str, more: Str = "") -> Text { "formula: Law\nequation: {equation}\n{more}" }
+
+// Each way has a value for every step, or none where that isn't settled.
+type Way = List<Int?>
+
+// A book whose one chain gives x0 to x5, and every way in which their values go together.
+data Model { text: Text = "", ways: List<Way> = [[]], unused: List<Int> = [] }
+
+fn Model.add_step(edit self, at: Int, edit rng: random.Rng) {
+  (i, j, shift) = (rng.below(max(at, 1)), rng.below(max(at, 1)), rng.below(3))
+  kind = if at == 0 { 0 } else { rng.below(5) }
+  equations = [
+    "(x{at} − {shift})² = 1",
+    "x{at} = x{i} − 2 x{j}",
+    "(x{at} − {shift})² = x{i}²",
+    "abs(x{at}) = x{i}",
+    "(x{i} − 1) x{at} = 2 x{i} − 2",
+  ]
+
+  @text += quantity("x{at}") + formula(equations[kind])
+  @unused = @unused.filter(one => kind == 0 or (one != i and (kind != 1 or one != j))) + [at]
+  @ways = @ways.flat_map(xs => {
+    next: List<Int?> = if kind == 0 {
+      [shift - 1, shift + 1]
+    } else {
+      match (kind, xs[i], xs[j]) {
+        (1, some(a), some(b)) => [a - 2 * b]
+        (2, some(a), _) => [shift - a, shift + a]
+        (3, some(a), _) => if a < 0 { [] } else { [-a, a] }
+        (4, some(a), _) if a != 1 => [2]
+        else => [none]
+      }
+    }
+
+    next.map(x => xs + [x])
+  })
+}
+
+// Whether xi + xj is within 1% of one of them from somewhere in least..=greatest.
+fn is_met(way: Way, i: Int, j: Int, least: Int, greatest: Int) -> Bool {
+  (some(a), some(b)) = (way[i], way[j]) else return true
+  100 * max(least - (a + b), a + b - greatest) <= max(a.abs(), b.abs())
+}
+
+test "a page names just the formulas that no way of its values can meet" (seed: u64) {
+  var rng = random.new(seed), model = Model {}, expected = List<Text>()
+  for at in 0..6 { model.add_step(at, edit rng) }
+
+  var text = model.text + quantity("z") + quantity("w", "least: 0\ngreatest: 1\n")
+  text += "assumption: added\nmeaning: -\nassumption: other\nmeaning: -\n"
+  text += formula("z = 1 + 0 ({model.unused.map(at => "x{at}").join(" + ")})", "assumes: added\n")
+  for _ in 0..12 {
+    (i, total, spare) = (rng.below(6), rng.below(7) - 3, rng.below(2))
+    j = (i + 1 + rng.below(5)) % 6
+    terms = ["", "assumes: added\n", "assumes: other\n", "unless: added\n"]
+    term = rng.below(4)
+
+    // With z in it, it's of no use to the chain.
+    equation = "x{i} + x{j} + 0 z = ({total}){" + w".repeat(spare)}"
+    text += formula(equation, terms[term])
+    if term < 2 and not model.ways.any(way => is_met(way, i, j, total, total + spare)) {
+      expected.push(
+        "{equation} {["disagrees with your numbers", "leaves w no value in range"][spare]}"
+      )
+    }
+  }
+
+  var app = App.new(reader.read_book(text))
+  if rng.below(2) == 0 { give(edit app, "w") }  // It lacks a number, whether or not it's picked.
+  has_number = answer(edit app, "z").starts_with("z is 1")
+  expect (text, named(app)) == (text, if has_number { expected } else { [] })
+}
+
+// Each leaves x a value just when a is within R of B. Any lines after that give x's range.
+const bands = [
+  ("a = B + x", "least: -R\ngreatest: R\n"),
+  ("a = B + R sin(x)", ""),
+  ("a = B + 2 R asin(x − 500) / π", ""),
+  ("(x − 7)² + (a − B)² = R²", ""),
+  ("x² − 6 x + 9 + (a − B)² = R²", "least: 0\n"),
+  ("x² + a² − 2 a B + B² = R²", ""),
+  ("exp(x) = R − abs(a − B)", ""),
+  ("1 / x² = R² − (a − B)²", "least: 0\n"),
+  ("√(x) = cos((a − B) / 100) − cos(R / 100)", ""),
+  ("(x − a)² = R² − (a − B)²", "greatest: 2000\n"),
+]
+
+test "any change of up to 1% may leave a value, and not only the largest" (seed: u64) {
+  var rng = random.new(seed)
+  (centre, radius) = (985.37 + F64(rng.below(30)), ["0.000001", "0.01", "1"][rng.below(3)])
+  is_near = (centre - 1000.0).abs() - (radius.to_float() else panic("it's a number")) <= 10.0
+  for (equation, range) in bands {
+    text =
+      quantity("a") + quantity("z") + quantity("x", range) + formula("z = a") + formula(equation)
+    var app = App.new(reader.read_book(text.replace("B", centre.to_fixed(2)).replace("R", radius)))
+    give(edit app, "a = 1000")
+    expect answer(edit app, "z") == "z is 1000"
+    expect (equation, centre, named(app).is_empty()) == (equation, centre, is_near)
+  }
 }
