@@ -1,6 +1,5 @@
 // Compares her numbers with a formula that has all of them.
-import ./book { Formula, FormulaId }
-import ./chain { Step }
+import ./book { Formula }
 import ./evaluation { Letters, Term }
 import ./expression { Equation, Expression }
 import ./functions { Undefined }
@@ -8,7 +7,6 @@ import ./numbers { Numbers }
 import ./problem { Problem }
 import ./real { Overflow, Real, whole }
 import ./roots
-import ./search
 import ./shortlist
 
 pub type Verdict = agrees | disagrees
@@ -26,15 +24,6 @@ pub fn verdict(problem: Problem, given: Numbers, formula: Formula) -> Verdict? {
 
   is_close = is_nearly_exact(formula.equation, letters) catch Overflow {} { return none }
   if is_close { :agrees } else { :disagrees }
-}
-
-// Returns the formulas that would disagree with her numbers if she picked what the steps assume.
-pub fn objections(problem: Problem, given: Numbers, steps: [Step]) -> List<FormulaId> {
-  var supposed = copy problem
-  for id in search.picks_needed(problem, steps) { supposed.toggle_assumption(id) }
-
-  book = problem.book.value
-  book.formula_ids().filter(id => verdict(supposed, given, book.formulas[id]) == :disagrees)
 }
 
 // Returns a side's value in SI units, or none if it has none.

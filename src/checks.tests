@@ -174,9 +174,10 @@ test "a chain that assumes a start from rest says that her initial speed disagre
   screen = press(edit app, "n")
   rows = screen.lines().map(row => "{row.replace("│", "").trim()}")
   at = rows.find("Only if you can also assume starts from rest") else panic("{screen}")
-  expect rows[at + 1..at + 4] == [
+  expect rows[at + 1..at + 5] == [
     "Answer: speed is 19.81 m/s",
     "u = 0 disagrees with your numbers   Starting from rest",
+    "v² = u² + 2 g h disagrees with your numbers   Speed after a descent",
     "1. v = √(2 g h)   Speed after a descent from rest",
   ]
 

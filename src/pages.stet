@@ -3,6 +3,7 @@ import ./book { AssumptionId, Book, Formula, FormulaId, QuantityId }
 import ./chain { Step }
 import ./checks
 import ./numbers { Numbers }
+import ./objections
 import ./page { Page, Span, Tone, Topic }
 import ./problem { Problem }
 import ./search { Goal, Outcome }
@@ -115,7 +116,7 @@ fn add_chain(edit page: Page, problem: Problem, given: Numbers, steps: [Step]) {
   add_warning(edit page, problem, steps)
   last = steps.size - 1
   page.add([plain("Answer: "), finding(book, steps[last], worked[last])], indent: 2)
-  add_objections(edit page, book, checks.objections(problem, given, steps))
+  add_objections(edit page, book, objections.find(problem, given, steps, worked))
   add_steps(edit page, book, steps, worked)
 }
 

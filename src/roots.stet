@@ -91,8 +91,8 @@ fn point_on(term: Term, x: Real) -> Point { Point { x, y: term.at(x) } }
 
 // A pole or a jump changes the sign too, so only a point at which the term is zero counts.
 fn root_between(term: Term, left: Point, right: Point, halvings: Int) -> Real? {
-  if left.y?.is_zero() == true { return left.x }
-  if right.y?.is_zero() == true { return right.x }
+  if left.y?.is_zero() == true { return copy left.x }
+  if right.y?.is_zero() == true { return copy right.x }
   if left.y?.sign() == right.y?.sign() or halvings == real.precision { return none }
 
   middle = point_on(term, left.x.plus(right.x).over(whole(2)))

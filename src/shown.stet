@@ -1,8 +1,8 @@
 // What a page has to say about a chain, for claims to use. None of this runs.
 import ./book { AssumptionId, Book, Formula, FormulaId, QuantityId }
 import ./chain { Step }
-import ./checks
 import ./numbers { Numbers }
+import ./objections
 import ./page { Line, Page, Span, Topic }
 import ./problem { Problem }
 import ./rules { assumed_by, inputs, stated_by }
@@ -107,15 +107,15 @@ pub spec fn shows_chain(problem: Problem, given: Numbers, lines: [Line], steps: 
   opaque
   book = problem.book.value
   if working.work_out(book, given, steps) returns worked {
-    if checks.objections(problem, given, steps) returns objections {
+    if objections.find(problem, given, steps, worked) returns found {
       (first, last) = (lines.size - 3 * steps.size, steps.size - 1)
-      answer = first - objections.size - 1
+      answer = first - found.size - 1
       answer >= 0
         and last >= 0
         and warns(problem, lines[..answer], steps)
         and lines[answer].spans.size == 2
         and tells(book, lines[answer].spans[1], steps[last], worked[last])
-        and names_formulas(lines[answer + 1..first], objections)
+        and names_formulas(lines[answer + 1..first], found)
         and shows_steps(book, lines[first..], steps, worked)
     }
   }

@@ -13,17 +13,18 @@ pub type Cause = no_fit | unsettled | too_hard | unusable_unit
 pub data Gap { cause: Cause, quantity: QuantityId }
 
 pub data Worked {
-  values: List<Real> = [],         // from the smallest up
+  values: List<Real> = [],  // from the smallest up
   lacking: List<QuantityId> = [],  // The picks that it rests on that have no number.
-  gap: Gap? = none,                // Why it has no values, or why there may be others.
+  gap: Gap? = none,  // Why it has no values, or why there may be others.
+  branches: Table = Table {},  // How its values go with the earlier results that it was found from.
 }
 
 // What one branch has for a quantity. A value is kept as its position among its step's.
-type Cell = value(Size) | gap(Gap)
+pub type Cell = value(Size) | gap(Gap)
 
 // The branches of some results that depend on each other, with a row for each. Results that don't
 // are in separate tables, so their branches don't multiply until a step needs both.
-data Table { columns: List<QuantityId> = [], rows: List<List<Cell>> = [[]] }
+pub data Table { columns: List<QuantityId> = [], rows: List<List<Cell>> = [[]] }
 
 // Twelve unrelated inputs with two values each come to this. Thirty would freeze the screen.
 const max_branches = 4096
@@ -66,11 +67,12 @@ fn Sheet.work(
   if values.size > max_values { return @give_up(step) }
 
   @tables.retain(one => not one.columns.any(id => inputs.has(id)))
-  kept = branches.extended(step.gives, outcomes, values).only(is_needed_later)
+  extended = branches.extended(step.gives, outcomes, values)
+  kept = extended.only(is_needed_later)
   if not kept.columns.is_empty() { @tables.push(kept) }
 
   gaps = Set.of(outcomes.filter_map(outcome => outcome.gap)).into_list()
-  Worked { values, gap: gap_to_report(step, gaps, values) }
+  Worked { values, gap: gap_to_report(step, gaps, values), branches: extended }
 }
 
 fn Sheet.lacking_for(self, given: Numbers, id: QuantityId) -> List<QuantityId> {
@@ -138,13 +140,36 @@ fn gap_to_report(step: Step, gaps: [Gap], values: [Real]) -> Gap? {
 // Returns every combination of the tables' branches, unless there are too many.
 fn joined(tables: [Table]) -> Table? {
   var all = Table {}
-  for one in tables {
-    if all.rows.size * one.rows.size > max_branches { return none }
-    rows = all.rows.flat_map(left => one.rows.map(right => left + right))
-    all = Table { columns: all.columns + one.columns, rows }
+  for one in tables { all = try all.joined_to(one) }
+  all
+}
+
+// Pairs the rows that have the same cells in any columns that both tables have. Returns none if
+// that makes the table grow to too many.
+pub fn Table.joined_to(self, other: Table) -> Table? {
+  var positions = Map<QuantityId, Size>()
+  for at, id in @columns { positions[id] = at }
+
+  all = List.filled_by(other.columns.size, at => at)
+  added = all.filter(at => not positions.has(other.columns[at]))
+  ours = other.columns.filter_map(id => positions.get(id))
+  theirs = all.filter(at => positions.has(other.columns[at]))
+  matches = other.rows.group_by(row => theirs.map(at => row[at]))
+
+  var rows = List<List<Cell>>()
+  for row in @rows {
+    found = matches.get(ours.map(at => row[at])) else continue
+    for one in found { rows.push(row + added.map(at => one[at])) }
+    if rows.size > max(max_branches, @rows.size) { return none }
   }
 
-  all
+  Table { columns: copy @columns + added.map(at => other.columns[at]), rows }
+}
+
+// Drops the branches in which nothing fits.
+pub fn Table.fitting(self) -> Table {
+  rows = @rows.filter(row => not row.any(cell => cell is :gap(Gap { cause: :no_fit, .. })))
+  Table { columns: @columns, rows }
 }
 
 // Adds a step's column. A row splits into one for each value that its outcome has.
@@ -162,7 +187,7 @@ fn Table.extended(self, id: QuantityId, outcomes: [Worked], values: [Real]) -> T
 }
 
 // Drops the other columns, and merges the branches that only they told apart.
-fn Table.only(self, is_kept: fn(QuantityId) -> Bool) -> Table {
+pub fn Table.only(self, is_kept: fn(QuantityId) -> Bool) -> Table {
   kept = List.filled_by(@columns.size, at => at).filter(at => is_kept(@columns[at]))
   rows = Set.of(@rows.map(row => kept.map(at => row[at]))).into_list()
   Table { columns: kept.map(at => @columns[at]), rows }
