@@ -28,6 +28,8 @@ There are none.
 17. A book with no `implies` works as it did before there was such a line.
 18. Which letters a book uses never changes what a formula gives.
 19. A check agrees only if changing one number by 1% or less would make it exact.
+20. An answer's page names every formula that its numbers can't meet, and no other. README.md says
+    what that means.
 
 ## Other rules
 - The whole book is listed until something other than a constant is picked.
@@ -85,5 +87,9 @@ There are none.
 - A step says which picks lack a number even if she has typed none.
 - Nothing fits an equation that divides by zero, has 0⁰, or raises a negative number to a power that
   isn't whole.
-- The 1% change that makes a check agree may be to a constant, and may leave the quantity's range.
+- The 1% change that makes a check agree, or leaves a quantity a value, may be to a constant or a
+  step's result, and may take that number out of its own range.
+- A chain's warnings are in the book's order. A pick with no number counts as a number that a formula
+  lacks, and so does a result that one of the ways leaves unsettled.
+- A formula that's too hard to solve for what it lacks is never named, even if no value would fit.
 - A check's sides are in the unit of a quantity that's a whole term of it, or else in SI units.

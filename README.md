@@ -69,8 +69,21 @@ can't be worked out. That last means one of these:
 - A number on the way is absurd, like `exp(10^18)` or the sine of 10⁷⁸.
 
 A formula that's marked `=` is a check. Once it has all of its numbers, it agrees if changing one of
-them by 1% or less would make it exact. Otherwise it disagrees, and its page shows both sides. A
-chain's page names any formula that would disagree if you picked the chain's assumptions too.
+them by 1% or less would make it exact. Otherwise it disagrees, and its page shows both sides.
+
+A chain's page warns you, below its answer, of each formula that its numbers can't meet. It counts
+the steps' results along with your numbers, and the chain's assumptions along with yours. A formula
+that's then usable is named if:
+- **It disagrees.** It has all of its numbers, and fails as a check would. So a free fall of 20 m in
+  4 s gives an acceleration of 2.5 m/s², and says that `a = g` disagrees.
+- **It leaves a quantity no value in range.** It lacks just that one number, and no change of 1% or
+  less to one of the others would help. So a car that brakes for longer than it takes to stop gets
+  a distance, and is told that `v = u + a t` leaves speed no value.
+
+If steps have several values, a formula is named only if it fails in every way that they go together
+through the whole chain. It isn't named if it's too hard to solve for what it lacks, or if the steps
+that link its quantities go together in more than 4,096 ways. A chain whose answer has no number
+names only the checks that would disagree if you picked its assumptions too.
 
 A typed number may run from about 10⁻³⁰⁸ to 10³⁰⁸. The arithmetic keeps 300 digits, and takes two
 numbers as equal if their first 154 or so are. So rounding never shows, but a term that's 10¹⁵⁴
@@ -201,13 +214,14 @@ Proved of the pages and the list:
   needs no more picks.
 
 Proved of numbers:
-- A chain's page is never out of date. Its answer, its steps' results and the formulas that it says
-  disagree all come from your numbers as they are now. That they're right is only tested.
+- A chain's page is never out of date. Its answer, its steps' results and the formulas that it warns
+  of all come from your numbers as they are now. That they're right is only tested.
 - Numbers don't change which formulas are listed, or the chain that the search gives a page.
 - A quantity that isn't picked has no number. While a refused number stays in its box, no pick,
   number or page has changed. Typing a number never changes another quantity or an assumption.
-- A formula isn't used as a check if it's flagged, ruled out or short of an assumption. Beside a
-  chain's answer, the chain's assumptions count as yours too, and that part is only tested.
+- A formula isn't used as a check if it's flagged, ruled out or short of an assumption. Nor is it
+  named beside a chain's answer. There the chain's assumptions count as yours too, and adding them
+  is only tested.
 
 It's checked on every call that a typed number or a solved value is in its range.
 
@@ -242,8 +256,12 @@ Only tested:
 - Whether a check agrees. It does so only once it has found a change that makes it exact. For a
   letter that's too hard to solve for, or has too many values, it searches from nine points, so it
   could miss two roots that are within 0.25% of each other.
+- Which formulas a chain's page warns of. That's compared with a model on generated chains. To see
+  whether a 1% change would leave a value, it tries the ends of the change and of the range, and the
+  points at which a part of the formula turns. It could miss a narrow band of changes elsewhere, most
+  likely if a letter is written twice, and then name a formula that it shouldn't.
 - A book of 5,000 formulas, a worked chain of 1,000 steps, one with 1,000 fixed quantities,
-  4,000 checks at once, and 1,000 assumptions that each imply the next.
+  4,000 checks or warnings at once, and 1,000 assumptions that each imply the next.
 - The built-in book's physics. Over two dozen motions are simulated and measured, such as a sliding
   crate, a pendulum and a satellite, along with waves and liquids. Every formula that isn't flagged
   has to hold, to a part in a million, in each one that the book allows it in. Doubling any of its

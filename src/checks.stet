@@ -3,9 +3,10 @@ import ./book { Formula }
 import ./evaluation { Letters, Term }
 import ./expression { Equation, Expression }
 import ./functions { Undefined }
+import ./leeway
 import ./numbers { Numbers }
 import ./problem { Problem }
-import ./real { Overflow, Real, whole }
+import ./real { Overflow, Real }
 import ./roots
 import ./shortlist
 
@@ -44,8 +45,7 @@ fn is_nearly_exact(equation: Equation, letters: Letters) -> Bool {
 
   for letter, number in letters {
     others = letters.filter((other, _) => other != letter)
-    leeway = number.abs().over(whole(100))
-    if roots.has_one(equation, others, number.minus(leeway), number.plus(leeway)) { return true }
+    if roots.has_one(equation, others, leeway.around(number)) { return true }
   }
 
   false

@@ -29,7 +29,7 @@ pub fn difference(equation: Equation, letters: Letters) -> Term {
   sum_of([reduce(equation.left, letters), negative_of(reduce(equation.right, letters))])
 }
 
-fn reduce(expression: Expression, letters: Letters) -> Term {
+pub fn reduce(expression: Expression, letters: Letters) -> Term {
   match expression {
     :number(digits) => :known(real.from_decimal(digits))
     :pi => :known(functions.pi)

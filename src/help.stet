@@ -30,7 +30,7 @@ const about_numbers = [
   ("", "range. Use K and not °C. A constant starts with the book's value"),
   ("Chains", "A step shows each value in range, up to eight, or why it has none"),
   ("Checks", "One agrees if changing a number by 1% or less would make it exact"),
-  ("", "A chain names any that its assumptions would make disagree"),
+  ("", "A chain names any that it would make disagree or go out of range"),
 ]
 
 // Returns true when it's closed.

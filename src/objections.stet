@@ -1,16 +1,24 @@
 // Finds the formulas that a chain's numbers can't meet, to name beside its answer.
-import ./book { Formula, FormulaId }
+import ./book { Formula, FormulaId, QuantityId }
 import ./chain { Step }
 import ./checks
+import ./evaluation { Letters }
+import ./leeway
 import ./numbers { Numbers }
 import ./problem { Problem }
+import ./real { Overflow }
 import ./search
 import ./shortlist
 import ./ways { Ways }
 import ./working { Worked }
 
+pub data Objection {
+  formula: FormulaId,
+  stranded: QuantityId? = none,  // It leaves this no value in range. If it's none, it disagrees.
+}
+
 // The chain's assumptions count as hers. So do its results, unless its answer has no number.
-pub fn find(problem: Problem, given: Numbers, steps: [Step], worked: [Worked]) -> List<FormulaId> {
+pub fn find(problem: Problem, given: Numbers, steps: [Step], worked: [Worked]) -> List<Objection> {
   var supposed = copy problem
   for id in search.picks_needed(problem, steps) { supposed.toggle_assumption(id) }
 
@@ -18,19 +26,50 @@ pub fn find(problem: Problem, given: Numbers, steps: [Step], worked: [Worked]) -
   if worked.last()?.values.is_empty() != false {
     return book.formula_ids()
       .filter(id => checks.verdict(supposed, given, book.formulas[id]) == :disagrees)
+      .map(formula => Objection { formula })
   }
 
   for step in steps { supposed.toggle_quantity(step.gives) }
   all = Ways.new(given, steps, worked)
   met = Set.of(steps.map(step => step.formula))
-  book.formula_ids()
-    .filter(id => not met.has(id) and always_fails(supposed, all, book.formulas[id]))
+  book.formula_ids().filter(id => not met.has(id)).filter_map(id => objection(supposed, all, id))
 }
 
-fn always_fails(supposed: Problem, all: Ways, formula: Formula) -> Bool {
-  if not shortlist.standing(supposed, formula).is_usable() { return false }
-  if not formula.quantities.all(id => all.has(id)) { return false }
+fn objection(supposed: Problem, all: Ways, id: FormulaId) -> Objection? {
+  // A formula is only held against her if it's trusted, and holds under what's supposed.
+  claim if result is some(found) {
+    supposed.book.formulas.get(Int(found.formula)) is some(named)
+      and named.flaw is none
+      and every one in named.assumes { supposed.assumed.has(one) }
+      and every one in named.unless { not supposed.assumed.has(one) }
+  }
 
-  own = all.of(formula.quantities) else return false
-  own.all(numbers => checks.verdict(supposed, numbers, formula) == :disagrees)
+  formula = supposed.book.formulas[id]
+  lacking = formula.quantities.filter(one => not all.has(one))
+  if lacking.size > 1 or not shortlist.standing(supposed, formula).is_usable() { return none }
+
+  own = try all.of(formula.quantities)
+  if not own.all(numbers => is_unmet(supposed, formula, numbers)) { return none }
+  Objection { formula: id, stranded: lacking.first() }
+}
+
+// Whether a usable formula fails with one way's numbers.
+fn is_unmet(supposed: Problem, formula: Formula, numbers: Numbers) -> Bool {
+  var letters: Letters = Map(), unknowns = List<(Text, QuantityId)>()
+  for letter, id in formula.meanings {
+    if numbers.get(id) is some(number) {
+      letters[letter] = number
+    } else {
+      unknowns.push((letter, id))
+    }
+  }
+
+  match unknowns {
+    [] => checks.verdict(supposed, numbers, formula) == :disagrees
+    [(letter, id)] => {
+      range = supposed.book.quantities[id].range
+      leeway.leaves_no_value(formula.equation, letters, letter, range) catch Overflow {} { false }
+    }
+    else => false
+  }
 }

@@ -4,6 +4,7 @@ import ./answers { answer, page_of }
 import ./app { App }
 import ./reader
 import ./typing { give, given, press_on }
+import ./worlds
 
 // Returns the open page's lines between its answer and its first step, less the formulas' names.
 pub fn named(app: App) -> List<Text> {
@@ -131,8 +132,10 @@ fn Model.add_step(edit self, at: Int, edit rng: random.Rng) {
   })
 }
 
-// Whether xi + xj is within 1% of one of them from somewhere in least..=greatest.
+// Whether a change of 1% to xi or xj puts their sum in least..=greatest. A way that leaves anything
+// open leaves z open, so a formula that also has w then lacks two numbers.
 fn is_met(way: Way, i: Int, j: Int, least: Int, greatest: Int) -> Bool {
+  if least < greatest and way.has(none) { return true }
   (some(a), some(b)) = (way[i], way[j]) else return true
   100 * max(least - (a + b), a + b - greatest) <= max(a.abs(), b.abs())
 }
@@ -192,4 +195,42 @@ test "any change of up to 1% may leave a value, and not only the largest" (seed:
     expect answer(edit app, "z") == "z is 1000"
     expect (equation, centre, named(app).is_empty()) == (equation, centre, is_near)
   }
+}
+
+// Returns what z's page names, in a book where `z = a` and x is at least 0.
+fn named_with(equation: Str, picks: Str, more: Str = "") -> List<Text> {
+  text = ["a", "b", "z"].map(name => quantity(name)).join("") + quantity("x", "least: 0\n")
+  var app = App.new(reader.read_book(text + formula("z = a") + formula(equation) + more))
+  give(edit app, picks)
+  _ = page_of(edit app, "z")
+  named(app)
+}
+
+test "only one number may change, and by no more than 1%" {
+  expect named_with("x = a + b − 202", "a = 100, b = 101") == []
+  expect named_with("x = a + b − 201.01", "a = 100, b = 100").size == 1
+  expect named_with("x = 1 / (a − b)", "a = 1, b = 1") == []
+  expect named_with("x = 1 / (a b)", "a = 1, b = 0").size == 1
+}
+
+test "a formula isn't named for being too hard to solve, or for having many values" {
+  equation = each("x³ + x = a", "x = cos(x) + a", "sin(x) = 1 / a", "(a − 2) x = b", "ln(x) = a^99")
+  expect named_with(equation, "a = 2, b = 0") == []
+  expect named_with("sin(x) = a", "a = 2") == ["sin(x) = a leaves x no value in range"]
+  expect named_with("exp(x / b) = 1 / a", "a = 2, b = 1e-23").size == 1
+}
+
+test "nor is one that's flagged, lacks two numbers, or can't give what it lacks" {
+  length = "quantity: L\nsymbol: L\nunit: m\nmeaning: -\nvalue: 1\n"
+  expect named_with(each("x = −a L", "x = −a − b²", "x + a = x + 1"), "a = 2", length) == []
+}
+
+test "the quantity that's left no value is a link" {
+  var app = given("{braking}, time = 8")
+  _ = page_of(edit app, "distance")
+  speed = worlds.quantity(app.problem.book.value, "speed")
+  expect app.page?.lines.any(line => {
+    line.spans.any(span => span.text == " leaves ")
+      and line.spans.any(span => span.text == "speed" and span.link == :quantity(speed))
+  }) == true
 }

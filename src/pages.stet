@@ -3,12 +3,12 @@ import ./book { AssumptionId, Book, Formula, FormulaId, QuantityId }
 import ./chain { Step }
 import ./checks
 import ./numbers { Numbers }
-import ./objections
+import ./objections { Objection }
 import ./page { Page, Span, Tone, Topic }
 import ./problem { Problem }
 import ./search { Goal, Outcome }
 import ./shown {
-  explains, has_report, has_steps, links_its_symbols, names_formulas, reports, shows_chain,
+  explains, has_report, has_steps, links_its_symbols, names_formulas, objects, reports, shows_chain,
   shows_formula, shows_steps, tells, warns,
 }
 import ./wording
@@ -120,16 +120,25 @@ fn add_chain(edit page: Page, problem: Problem, given: Numbers, steps: [Step]) {
   add_steps(edit page, book, steps, worked)
 }
 
-fn add_objections(edit page: Page, book: Book, ids: [FormulaId]) {
+fn add_objections(edit page: Page, book: Book, found: [Objection]) {
   claim only_adds(old page, page)
-  claim names_formulas(page.lines[old page.lines.size..], ids)
+  claim names_formulas(book, page.lines[old page.lines.size..], found)
 
-  for id in ids {
-    formula = book.formulas[id]
-    verdict = Span { text: " disagrees with your numbers   ", tone: :alarm }
-    name = Span { text: formula.name, link: :formula(id) }
-    page.add(equation_spans(formula) + [verdict, name], indent: 2)
+  for objection in found { page.add(objection_spans(book, objection), indent: 2) }
+}
+
+fn objection_spans(book: Book, objection: Objection) -> List<Span> {
+  claim objects(book, result, objection)
+
+  formula = book.formulas[objection.formula]
+  verdict: List<Span> = if objection.stranded is some(id) {
+    [alarm(" leaves "), quantity_link(book, id), alarm(" no value in range   ")]
+  } else {
+    [alarm(" disagrees with your numbers   ")]
   }
+
+  name = Span { text: formula.name, link: :formula(objection.formula) }
+  equation_spans(formula) + verdict + [name]
 }
 
 fn add_warning(edit page: Page, problem: Problem, steps: [Step]) {
@@ -305,6 +314,7 @@ fn assumption_link(book: Book, id: AssumptionId) -> Span {
 }
 
 fn plain(text: Str) -> Span { Span { text } }
+fn alarm(text: Str) -> Span { Span { text, tone: :alarm } }
 
 // Joins links as in "a, b and c".
 fn listed(links: [Span]) -> List<Span> {

@@ -5,13 +5,13 @@ import ./expression { Equation }
 import ./functions { Undefined }
 import ./quadratic { AlwaysHolds, TooHard }
 import ./range { Range }
-import ./real { Overflow, Real, whole, zero }
+import ./real { Overflow, Real, one, whole, zero }
 import ./solver { Layer }
 
 // `y` is none where the term is undefined.
 data Point { x: Real, y: Real? }
 
-const pieces = 8
+pub const pieces = 8
 
 // After this many halvings, a curve that still doubles back or breaks off is taken to have no root.
 const max_rough_halvings = 60
@@ -19,30 +19,31 @@ const max_rough_halvings = 60
 // Each secant adds over half as many digits again, so these are plenty to get them all.
 const max_secants = 24
 
-// Whether a value from `least` to `greatest` is found to fit. The unknown is the one letter that
-// has no number.
-pub fn has_one(equation: Equation, letters: Letters, least: Real, greatest: Real) -> Bool {
-  match solver.solve(equation, letters, Range { least, greatest }) {
+// Whether a value in range is found to fit. The unknown is the one letter that has no number.
+pub fn has_one(equation: Equation, letters: Letters, range: Range) -> Bool {
+  match solver.solve(equation, letters, range) {
     :values(found) => not found.is_empty()
     :unsettled => true
     :too_many | :too_hard => {
       term = evaluation.difference(equation, letters) catch Undefined {} { return false }
-      not find(term, [zero], least, greatest).is_empty()
+      not find(term, [zero], range).is_empty()
     }
   }
 }
 
-// Returns some values of the unknown at which the term is one of the targets.
-fn find(term: Term, targets: [Real], least: Real, greatest: Real) -> List<Real> {
-  range = Range { least, greatest }
-  candidates(term, targets, stops_between(least, greatest))
+// Returns some values in range at which the term is one of the targets.
+pub fn find(term: Term, targets: [Real], range: Range) -> List<Real> {
+  candidates(term, targets, stops_in(range, pieces))
     .filter(x => range.has(x) and term.at(x) is not none)
 }
 
-// Returns both ends, and some values that are evenly spaced between them.
-fn stops_between(least: Real, greatest: Real) -> List<Real> {
-  width = greatest.minus(least).over(whole(pieces))
-  List.filled_by(pieces + 1, at => least.plus(width.times(whole(at))))
+// Returns both ends, and the values that cut the range into equal pieces. If it has no end on one
+// side, an arbitrary one stands in.
+pub fn stops_in(range: Range, count: Size) -> List<Real> {
+  least = range.least else range.greatest.map(end => end.minus(end.abs()).minus(one)) else zero
+  greatest = range.greatest else least.plus(least.abs()).plus(one)
+  width = greatest.minus(least).over(whole(count))
+  List.filled_by(count + 1, at => least.plus(width.times(whole(at))))
 }
 
 // Undoes as much as the solver can, so that a curve that only touches its target still counts.

@@ -2,7 +2,7 @@
 import ./book { AssumptionId, Book, Formula, FormulaId, QuantityId }
 import ./chain { Step }
 import ./numbers { Numbers }
-import ./objections
+import ./objections { Objection }
 import ./page { Line, Page, Span, Topic }
 import ./problem { Problem }
 import ./rules { assumed_by, inputs, stated_by }
@@ -94,15 +94,27 @@ pub spec fn warns(problem: Problem, lines: [Line], steps: [Step]) -> Bool {
     }
 }
 
-// Each formula has a line, which ends with a link to it.
-pub spec fn names_formulas(lines: [Line], ids: [FormulaId]) -> Bool {
+// It ends with a link to the formula. Before that, it names any quantity that's left no value.
+pub spec fn objects(book: Book, spans: [Span], objection: Objection) -> Bool {
   opaque
-  lines.size == ids.size and every at, id in ids {
-    lines[at].spans.last() is some(span) and span.link == :formula(id)
-  }
+  last = spans.size - 1
+  last >= 1
+    and spans[last].link == :formula(objection.formula)
+    and if objection.stranded is some(id) {
+      last >= 2 and names_quantity(book, spans[last - 2..last - 1], id)
+    } else {
+      spans[last - 1].text == " disagrees with your numbers   "
+    }
 }
 
-// It has any warning, the answer, any formulas that disagree and the steps, all from these numbers.
+// Each objection has a line.
+pub spec fn names_formulas(book: Book, lines: [Line], found: [Objection]) -> Bool {
+  opaque
+  lines.size == found.size and every at, one in found { objects(book, lines[at].spans, one) }
+}
+
+// It has any warning, the answer, any formulas that can't be met and the steps, all from these
+// numbers.
 pub spec fn shows_chain(problem: Problem, given: Numbers, lines: [Line], steps: [Step]) -> Bool {
   opaque
   book = problem.book.value
@@ -115,7 +127,7 @@ pub spec fn shows_chain(problem: Problem, given: Numbers, lines: [Line], steps: 
         and warns(problem, lines[..answer], steps)
         and lines[answer].spans.size == 2
         and tells(book, lines[answer].spans[1], steps[last], worked[last])
-        and names_formulas(lines[answer + 1..first], found)
+        and names_formulas(book, lines[answer + 1..first], found)
         and shows_steps(book, lines[first..], steps, worked)
     }
   }

@@ -1,0 +1,83 @@
+// Says whether an equation leaves its one unknown a value, if any one of its numbers may change by
+// up to 1%.
+import ./evaluation { Letters }
+import ./expression { Equation, Expression }
+import ./range { Range }
+import ./real { Overflow, Real, one, whole }
+import ./roots
+import ./solver
+
+// Returns what a number may become.
+pub fn around(number: Real) -> Range {
+  slack = number.abs().over(whole(100))
+  Range { least: number.minus(slack), greatest: number.plus(slack) }
+}
+
+// It's false if the equation is too hard to solve.
+//
+// The pairs of a number and the unknown that fit make a curve. That may lie wholly inside the 1%,
+// as in `x² + (a − b)² = r²`, so this looks for it both ways: it fixes the number and solves for
+// the unknown, and then fixes the unknown and solves for the number.
+pub fn leaves_no_value(equation: Equation, letters: Letters, unknown: Str, range: Range) -> Bool {
+  if not has_no_value(equation, letters, range) { return false }
+
+  guesses = worth_trying(equation, letters, unknown, range)
+  for letter, number in letters {
+    var others = letters.filter((other, _) => other != letter)
+    others[unknown] = one  // Any number will do, to see where the letter's own parts turn.
+    for changed in worth_trying(equation, others, letter, around(number)) {
+      var nearby = copy letters
+      nearby[letter] = changed
+      if not has_no_value(equation, nearby, range) { return false }
+    }
+
+    for guess in guesses {
+      others[unknown] = guess
+      if roots.has_one(equation, others, around(number)) catch Overflow {} { false } {
+        return false
+      }
+    }
+  }
+
+  true
+}
+
+fn has_no_value(equation: Equation, letters: Letters, range: Range) -> Bool {
+  solver.solve(equation, letters, range) is :values([])
+}
+
+// Returns the values of the letter at which the equation may come nearest to holding. Those are its
+// ends and where a part turns. If it's written twice, the whole may also turn in between.
+fn worth_trying(equation: Equation, others: Letters, letter: Str, range: Range) -> List<Real> {
+  var turns = List<Real>()
+  for part in turning_parts(equation.left) + turning_parts(equation.right) {
+    term = evaluation.reduce(part, others) catch _ { continue }
+    if term is :known(_) { continue }
+    for level in -1..=1 {
+      turns += roots.find(term, [whole(level)], range) catch Overflow {} { [] }
+    }
+  }
+
+  is_repeated = equation.mentions.count(mention => mention.letter == letter) > 1
+  values = real.in_order(turns + roots.stops_in(range, if is_repeated { roots.pieces } else { 1 }))
+  if turns.is_empty() { return values }
+
+  // The equation may be undefined where it turns, so each stretch between or beyond is tried too.
+  reach = values[0].abs().plus(values[values.size - 1].abs()).plus(one)
+  between = List.filled_by(values.size - 1, at => values[at].plus(values[at + 1]).over(whole(2)))
+  values + between + [reach.negated(), reach].filter(value => range.has(value))
+}
+
+// Returns the parts at which an expression may turn back or break off, if they're −1, 0 or 1.
+fn turning_parts(expression: Expression) -> List<Expression> {
+  match expression {
+    :number(_) | :pi | :symbol(_) => []
+    :negated(inner) => turning_parts(inner)
+    :sum(parts) | :product(parts) => parts.flat_map(part => turning_parts(part))
+    :call(:sin | :cos, inner) => [copy expression] + turning_parts(inner)
+    :inverse(inner) | :call(_, inner) => [copy inner] + turning_parts(inner)
+    :power(base, exponent) if exponent.has_symbol() =>
+      [copy expression] + turning_parts(base) + turning_parts(exponent)
+    :power(base, _) => [copy base] + turning_parts(base)
+  }
+}
