@@ -21,20 +21,27 @@ const max_secants = 24
 
 // Whether a value in range is found to fit. The unknown is the one letter that has no number.
 pub fn has_one(equation: Equation, letters: Letters, range: Range) -> Bool {
-  match solver.solve(equation, letters, range) {
-    :values(found) => not found.is_empty()
-    :unsettled => true
-    :too_many | :too_hard => {
-      term = evaluation.difference(equation, letters) catch Undefined {} { return false }
-      not find(term, [zero], range).is_empty()
-    }
+  solution = solver.solve(equation, letters, range)
+  if solution is :values(found) { return not found.is_empty() }
+  if solution is :unsettled { return true }
+
+  // Among many turns, starting from the middle alone is far quicker, and is usually enough.
+  term = evaluation.difference(equation, letters) catch Undefined {} { return false }
+  if solution is :too_many {
+    middle = stops_in(range, 2)[1]
+    if not find_from(term, [zero], range, [middle]).is_empty() { return true }
   }
+
+  not find(term, [zero], range).is_empty()
 }
 
 // Returns some values in range at which the term is one of the targets.
 pub fn find(term: Term, targets: [Real], range: Range) -> List<Real> {
-  candidates(term, targets, stops_in(range, pieces))
-    .filter(x => range.has(x) and term.at(x) is not none)
+  find_from(term, targets, range, stops_in(range, pieces))
+}
+
+fn find_from(term: Term, targets: [Real], range: Range, starts: [Real]) -> List<Real> {
+  candidates(term, targets, range, starts).filter(x => range.has(x) and term.at(x) is not none)
 }
 
 // Returns both ends, and the values that cut the range into equal pieces. If it has no end on one
@@ -47,26 +54,26 @@ pub fn stops_in(range: Range, count: Size) -> List<Real> {
 }
 
 // Undoes as much as the solver can, so that a curve that only touches its target still counts.
-fn candidates(term: Term, targets: [Real], stops: [Real]) -> List<Real> {
+fn candidates(term: Term, targets: [Real], range: Range, starts: [Real]) -> List<Real> {
   if targets.is_empty() or term is :unknown { return targets }
 
   layer = solver.undo(term, targets) catch e {
     return match e {
-      AlwaysHolds(_) => copy stops
+      AlwaysHolds(_) => copy starts
       TooHard(_) | Overflow(_) =>
-        targets.filter_map(target => crossing(:sum(target.negated(), [copy term]), stops))
+        targets.filter_map(target => crossing(:sum(target.negated(), [copy term]), range))
     }
   }
 
-  candidates(layer.inner, likeliest(layer, stops), stops)
+  candidates(layer.inner, likeliest(layer, starts), range, starts)
 }
 
-// Of many targets, it keeps the nearest on each side of what the term is at each stop. An unbroken
+// Of many targets, it keeps the nearest on each side of what the term is at each start. An unbroken
 // curve can't reach any other without passing one of those.
-fn likeliest(layer: Layer, stops: [Real]) -> List<Real> {
+fn likeliest(layer: Layer, starts: [Real]) -> List<Real> {
   if layer.period is none and layer.targets.size <= solver.max_values { return layer.targets }
 
-  real.in_order(stops.filter_map(x => layer.inner.at(x)).flat_map(height => {
+  real.in_order(starts.filter_map(x => layer.inner.at(x)).flat_map(height => {
     near = real.in_order(layer.targets.flat_map(target => {
       period = layer.period else return [target]
       below = target.plus(period.times(height.minus(target).over(period).floor()))
@@ -79,8 +86,8 @@ fn likeliest(layer: Layer, stops: [Real]) -> List<Real> {
 }
 
 // This can miss a curve that crosses zero and comes back between two stops.
-fn crossing(term: Term, stops: [Real]) -> Real? {
-  points = stops.map(x => point_on(term, x))
+fn crossing(term: Term, range: Range) -> Real? {
+  points = stops_in(range, pieces).map(x => point_on(term, x))
   for at in 1..points.size {
     if root_between(term, points[at - 1], points[at], 0) is some(root) { return root }
   }
