@@ -1,5 +1,5 @@
 // Finds the formulas that a chain's numbers can't meet, to name beside its answer.
-import ./book { Formula, FormulaId, QuantityId }
+import ./book { AssumptionId, Book, Formula, FormulaId, QuantityId }
 import ./chain { Step }
 import ./checks
 import ./evaluation { Letters }
@@ -21,14 +21,33 @@ pub data Objection {
 pub fn find(problem: Problem, given: Numbers, steps: [Step], worked: [Worked]) -> List<Objection> {
   var supposed = copy problem
   for id in search.picks_needed(problem, steps) { supposed.toggle_assumption(id) }
+  find_supposing(supposed, given, steps, worked)
+}
+
+// The formula isn't flagged, ruled out or short of an assumption.
+spec fn holds(book: Book, assumed: Set<AssumptionId>, id: FormulaId) -> Bool {
+  book.formulas.get(Int(id)) is some(formula)
+    and formula.flaw is none
+    and every one in formula.assumes { assumed.has(one) }
+    and every one in formula.unless { not assumed.has(one) }
+}
+
+fn find_supposing(
+  problem: Problem,
+  given: Numbers,
+  steps: [Step],
+  worked: [Worked],
+) -> List<Objection> {
+  claim every one in result { holds(problem.book.value, problem.assumed, one.formula) }
 
   book = problem.book.value
   if worked.last()?.values.is_empty() != false {
     return book.formula_ids()
-      .filter(id => checks.verdict(supposed, given, book.formulas[id]) == :disagrees)
+      .filter(id => checks.verdict(problem, given, book.formulas[id]) == :disagrees)
       .map(formula => Objection { formula })
   }
 
+  var supposed = copy problem
   for step in steps { supposed.toggle_quantity(step.gives) }
   all = Ways.new(given, steps, worked)
   met = Set.of(steps.map(step => step.formula))
@@ -36,13 +55,7 @@ pub fn find(problem: Problem, given: Numbers, steps: [Step], worked: [Worked]) -
 }
 
 fn objection(supposed: Problem, all: Ways, id: FormulaId) -> Objection? {
-  // A formula is only held against her if it's trusted, and holds under what's supposed.
-  claim if result is some(found) {
-    supposed.book.formulas.get(Int(found.formula)) is some(named)
-      and named.flaw is none
-      and every one in named.assumes { supposed.assumed.has(one) }
-      and every one in named.unless { not supposed.assumed.has(one) }
-  }
+  claim if result is some(found) { holds(supposed.book.value, supposed.assumed, found.formula) }
 
   formula = supposed.book.formulas[id]
   lacking = formula.quantities.filter(one => not all.has(one))
