@@ -97,6 +97,20 @@ for n in range(4 * size):
     book += formula(f"x = {a} sin({b} / {a}) + {n} {c}")
 play("checked", book, [("", "4,001 formulas"), ("=-7\r", "disagrees"), ("/z\r\r", "−21 m")])
 
+# Each step of a long chain has two values, which go together in one of two ways. 4,000 formulas
+# each link two steps that are far apart, and leave w no value in either way.
+book = "".join(quantity(f"x{n}") for n in range(size + 1)) + quantity("w") + "least: 0\n"
+book += formula("x1^2 = x0^2") + "".join(formula(f"x{n + 1} = -x{n}") for n in range(1, size))
+for n in range(4 * size):
+    a = n % (size // 2) + 1
+    b = a + size // 2 - 2 * (n // (size // 2) + 1)
+    book += formula(f"w x0 + x{a} x{b} + 0 x{size}^2 = -x0^2")
+play("warned", book, [
+    ("", "5,000 formulas"),
+    ("=7\r", "7 m"),
+    (f"/x{size}\r\r", "no value in range"),
+])
+
 # Each step of a long chain has an input that "zeroed" fixes, by a formula that comes last. The end
 # of the chain leads in 1,000 ways to each of two quantities. "zeroed" fixes one, and the other is
 # fixed unless it's hot.
