@@ -93,13 +93,22 @@ fn check_page(world: World, wanted: Thing, lines: [Text]) {
   holding = world.laws.filter(law => law.holds_with(world.holding(warned)))
   answer = if warned.is_empty() { 0 } else { 1 }
   expect chain[answer] == "Answer: {chain[chain.size - 1]}"
-  for step in chain[answer + 1..].chunks(3) {
+  first = chain.find_where(line => line.starts_with("1. ")) else panic("it has a step")
+  for step in chain[first..].chunks(3) {
     named = things_in(step[1])
     expect named[1..].all(input => have.has(input)) and are_same(things_in(step[0]), named)
     expect holding.any(law => is_described(law, named, ideas_in(step[1])))
     expect named.size == 1 or not world.is_fixed(named[0], world.holding(warned))
     have.push(named[0])
     needed += ideas_in(step[1])
+  }
+
+  // Laws that fix things give numbers, though she types none, and other laws may not fit those.
+  for line in chain[answer + 1..first] {
+    expect line.contains(" disagrees with your numbers") or line.contains(" no value in range")
+    expect not chain[answer].contains("has no number")
+    expect things_in(line).all(thing => have.has(thing) or line.contains(" leaves {thing.name} "))
+    expect holding.any(law => not law.is_flawed and are_same(law.things(), things_in(line)))
   }
 
   expect have.last() == wanted and world.is_consistent(needed + world.assumed)
@@ -208,6 +217,11 @@ test "whatever she does, the screen keeps the rules" (seed: u64) {
 
 test "and so it does when one assumption implies another" (seed: u64) {
   wander(worlds.generate_with_implications(seed), seed)
+}
+
+test "and when a chain's numbers leave a law no value" {
+  seed: u64 = 12765867607007238103
+  wander(worlds.generate(seed), seed)
 }
 
 // A quick run gives a slow test few inputs, so these make sure that every mark and heading is seen.
