@@ -1,7 +1,9 @@
 # Notes
 
 ## Open questions
-There are none.
+- Should a chain's page name a formula that's too hard to solve for what it lacks, when no value
+  would in fact fit, as with `x³ + x = −5` and x at least 0? The ticket says not to name one for
+  being too hard, so for now none of those is named.
 
 ## Rules that must always hold
 1. A chain never uses a quantity before I know it, and it ends at the one I want.
@@ -89,7 +91,6 @@ There are none.
   isn't whole.
 - The 1% change that makes a check agree, or leaves a quantity a value, may be to a constant or a
   step's result, and may take that number out of its own range.
-- A chain's warnings are in the book's order. A pick with no number counts as a number that a formula
-  lacks, and so does a result that one of the ways leaves unsettled.
-- A formula that's too hard to solve for what it lacks is never named, even if no value would fit.
+- A chain's warnings are in the book's order. A formula lacks a number for a pick that has none, and
+  for a result in any way that leaves it unsettled.
 - A check's sides are in the unit of a quantity that's a whole term of it, or else in SI units.

@@ -258,8 +258,8 @@ Only tested:
   could miss two roots that are within 0.25% of each other.
 - Which formulas a chain's page warns of. That's compared with a model on generated chains. To see
   whether a 1% change would leave a value, it tries the ends of the change and of the range, and the
-  points at which a part of the formula turns. It could miss a narrow band of changes elsewhere, most
-  likely if a letter is written twice, and then name a formula that it shouldn't.
+  points at which a part of the formula turns. It could miss a narrow band of changes elsewhere,
+  most likely if a letter is written twice, and then name a formula that it shouldn't.
 - A book of 5,000 formulas, a worked chain of 1,000 steps, one with 1,000 fixed quantities,
   4,000 checks or warnings at once, and 1,000 assumptions that each imply the next.
 - The built-in book's physics. Over two dozen motions are simulated and measured, such as a sliding
