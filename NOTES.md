@@ -1,37 +1,30 @@
 # Notes
 
-## Open questions
-- Should a chain's page name a formula that's too hard to solve for what it lacks, when no value
-  would in fact fit, as with `x³ + x = −5` and x at least 0? The ticket says not to name one for
-  being too hard, so for now none of those is named.
-
 ## Rules that must always hold
 1. A chain never uses a quantity before I know it, and it ends at the one I want.
 2. A chain never combines conflicting assumptions, or has a formula together with an assumption that
    rules it out, whether they're its own or mine.
 3. A formula whose powers of length, mass and time don't balance is flagged, and is in no chain.
-4. Two quantities that share a letter are never mistaken for each other.
-5. If what I have and what I assume lead to the quantity I want, I'm shown a chain. "No chain" means
-   that no allowed set of assumptions would give one.
-6. The list has every formula that I can use now or that lacks one input, and calls no other usable.
-7. Each built-in formula that isn't flagged is true wherever the book allows it. So none that has g
+4. Which letters a book uses never changes what a formula gives, and two quantities that share one
+   are never mistaken for each other.
+5. If any route to the quantity I want keeps to my assumptions, I'm shown a chain, and the first one
+   keeps to them too. "No chain" means that no allowed set of assumptions would give one.
+6. No chain works a quantity out in another way when its assumptions, or mine, fix it. That costs no
+   quantity its chain.
+7. The list has every formula that I can use now or that lacks one input, and calls no other usable.
+8. Whatever an assumption implies, directly or in turn, counts just as if it were picked too. That's
+   so in every rule here, whether I picked it or a chain adds it, and never goes the other way. Just
+   my picks and what they imply are marked as assumed.
+9. Each built-in formula that isn't flagged is true wherever the book allows it. So none that has g
    goes with "in orbit".
-8. Every number that a step shows fits its equation, given my numbers as they are now and the
-   earlier steps' results. None is stale or guessed, or mixes the results of two earlier values.
-9. No value in range is silently left out, so "no value fits" means that none does.
-10. The same problem in other units, mine or the book's, has the same answer.
-11. Numbers never change which formulas are listed, or which chains are shown.
-12. No chain works a quantity out in another way when its assumptions, or mine, fix it.
-13. Fixing costs no quantity its chain. If any route keeps to my assumptions, its first chain does.
-14. Whenever an assumption holds, whether I picked it or a chain adds it, so does all that it
-    implies, directly or in turn. The rules above count those too. It never goes the other way.
-15. I get the same list, first chains and checks as if I had also picked all that my picks imply.
-16. An assumption is marked as assumed exactly when I've picked it, or one of my picks implies it.
-17. A book with no `implies` works as it did before there was such a line.
-18. Which letters a book uses never changes what a formula gives.
-19. A check agrees only if changing one number by 1% or less would make it exact.
-20. An answer's page names every formula that its numbers can't meet, and no other. README.md says
-    what that means.
+10. Every number that a step shows fits its equation, given my numbers as they are now and the
+    earlier steps' results. None is stale or guessed, or mixes the results of two earlier values. No
+    value in range is silently left out, so "no value fits" means that none does.
+11. The same problem in other units, mine or the book's, has the same answer.
+12. Numbers never change which formulas are listed, or which chains are shown.
+13. A check agrees only if changing one number by 1% or less would make it exact.
+14. An answer's page names every formula that its numbers can't meet, as README.md defines that, and
+    no other. A formula that's too hard to solve for what it lacks is never named.
 
 ## Other rules
 - The whole book is listed until something other than a constant is picked.
