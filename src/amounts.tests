@@ -1,13 +1,8 @@
-import ./reader
-
-fn measured_in(unit: Str) -> Quantity {
-  text = "quantity: x\nsymbol: x\nunit: {unit}\nmeaning: -\nformula: F\nequation: x = 0"
-  reader.read_book(text).quantities[0]
-}
+import ./books { measured_in }
 
 // Returns the number as it's shown, or why it's refused.
 fn echo(unit: Str, typed: Str) -> Text {
-  quantity = measured_in(unit)
+  quantity = measured_in(unit).quantities[0]
   write(quantity, read(quantity, typed) catch e { return "refused: {e.reason}" })
 }
 
@@ -64,5 +59,6 @@ test "whatever she types is read or refused" (choices: List<u8>) {
   pieces = "1 0 10 . e - ^ ( ) × / ⁻ ³ ° C m km s pi sqrt ln 999".words().list() + [" "]
   typed = choices.first_items(12).map(choice => pieces[choice % pieces.size]).join("")
   _ = echo("m", typed)
-  _ = read_typed(measured_in(each("m", "1", "rad")), typed) catch Refusal { .. } { real.zero }
+  quantity = measured_in(each("m", "1", "rad")).quantities[0]
+  _ = read_typed(quantity, typed) catch Refusal { .. } { real.zero }
 }

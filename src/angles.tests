@@ -2,7 +2,7 @@
 import random
 import ./answers { answer }
 import ./app { App }
-import ./reader
+import ./books { measured_in }
 import ./typing { escape, given, press, press_on }
 
 // Types a number, and returns whether it's refused. If so, nothing may have changed.
@@ -13,12 +13,6 @@ fn is_refused(edit app: App, name: Str, typed: Str) -> Bool {
   _ = press(edit app, escape)
   expect app.problem == problem and app.numbers == numbers
   true
-}
-
-// The book's one quantity is x. `more` has any further lines of its entry.
-fn measured_in(unit: Str, more: Str = "") -> App {
-  text = "quantity: x\nsymbol: x\nunit: {unit}\nmeaning: -\n{more}formula: F\nequation: x = 0"
-  App.new(reader.read_book(text))
 }
 
 test "hertz aren't taken for radians a second, nor an angle for a pure number" {
@@ -36,7 +30,7 @@ test "hertz aren't taken for radians a second, nor an angle for a pure number" {
 }
 
 test "nor are degrees taken for kelvins" {
-  var app = measured_in("K")
+  var app = App.new(measured_in("K"))
   expect is_refused(edit app, "x", "20°") and not is_refused(edit app, "x", "20 K")
 }
 
@@ -55,10 +49,10 @@ test "an angle is still taken where there's one, and hertz where there's none" {
 }
 
 test "a book's own values and ranges may still mix them" {
-  var app = measured_in("1", "value: 30°\ngreatest: 90°\n")
+  var app = App.new(measured_in("1", "value: 30°\ngreatest: 90°"))
   expect press(edit app, "").contains("x = 0.5236") and is_refused(edit app, "x", "1.6")
 
-  app = measured_in("rad/s", "value: 50 Hz\nleast: 1 Hz\n")
+  app = App.new(measured_in("rad/s", "value: 50 Hz\nleast: 1 Hz"))
   expect press(edit app, "").contains("x = 50 rad/s") and is_refused(edit app, "x", "0.9")
 }
 
@@ -93,7 +87,7 @@ test "only an angle where the book has none is refused, or hertz where it has on
         per_second(kind, rng.choice(spellings(kind)) else "", rng.below(4))
       })
 
-      var app = measured_in(units[0])
+      var app = App.new(measured_in(units[0]))
       unit = units[1].replace("deg", ["deg", "°"][rng.below(2)])
       is_mixed_up = if own is :angle { typed is :cycles } else { typed is :angle }
       expect (units, is_refused(edit app, "x", "3 {unit}")) == (units, is_mixed_up)
@@ -104,6 +98,6 @@ test "only an angle where the book has none is refused, or hertz where it has on
 test "the degree of °C isn't an angle" {
   (own, typed, expected) =
     each(("1/K", "1/°C", false), ("1/°C", "1/°", true), ("rad/K", "°/°C", false))
-  var app = measured_in(own)
+  var app = App.new(measured_in(own))
   expect is_refused(edit app, "x", "3 {typed}") == expected
 }

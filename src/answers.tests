@@ -1,8 +1,7 @@
 // A student types her numbers, and reads the answers off a screen of 80 by 24.
 import ./app { App }
-import ./reader
+import ./books
 import ./typing { give, given, press, press_on, right }
-import ./worlds
 
 pub fn page_of(edit app: App, name: Str) -> Text { press_on(edit app, name, "\r") }
 
@@ -39,7 +38,7 @@ test "a car that starts from rest" {
   expect answer_on(screen) == "net force has no number, since mass lacks one"
   expect screen.contains("initial speed is 0 m/s") and screen.contains("acceleration is 2 m/s²")
 
-  mass = worlds.quantity(app.problem.book.value, "mass")
+  mass = books.quantity(app.problem.book.value, "mass")
   while app.selected() != :quantity(mass) { _ = press(edit app, right) }
   expect answer_on(press(edit app, "=1200\r")) == "net force is 2400 N"
 }
@@ -89,16 +88,8 @@ test "a speed that never changes says nothing about the time" {
   expect answer_on(screen) == "time has no number, since these numbers don't settle it"
 }
 
-// Each quantity is written as "x cm", and is named by its letter.
-pub fn with_book(quantities: [Str], equations: [Str], picks: Str) -> App {
-  var text = ""
-  for quantity in quantities {
-    (name, unit) = quantity.cut(' ')
-    text.add("quantity: {name}\nsymbol: {name}\nunit: {unit else "1"}\nmeaning: -\n")
-  }
-
-  for equation in equations { text.add("formula: Law\nequation: {equation}\n") }
-  var app = App.new(reader.read_book(text))
+pub fn with_book(quantities: [Text], equations: [Text], picks: Str) -> App {
+  var app = App.new(books.book_of(quantities, equations))
   give(edit app, picks)
   app
 }
@@ -123,7 +114,7 @@ test "one value's results are never mixed with another's" {
 }
 
 test "the page says what can't be worked out, and what's left open" {
-  equations = ["x = cos(x) + p", "y = 2 x", "T = 3 p", "q² = p", "(q − 1) r = 2 q − 2"]
+  equations: List<Text> = ["x = cos(x) + p", "y = 2 x", "T = 3 p", "q² = p", "(q − 1) r = 2 q − 2"]
   var app = with_book(["p", "x", "y", "T °C", "q", "r"], equations, "p = 1")
   expect answer(edit app, "x") == "x has no number, since it can't be worked out"
   expect answer(edit app, "y") == "y has no number, since x can't be worked out"

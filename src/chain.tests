@@ -1,15 +1,10 @@
+import ./books { mechanics, quantity }
 import ./problem { Problem }
-import ./worlds { Thing, mechanics, quantity }
+import ./worlds { Thing }
 
 fn route(problem: Problem, formulas: [Str], wanted: Str) -> Text? {
   book = problem.book.value
-  allowed = formulas.map(name => {
-    FormulaId.at(
-      book.formulas,
-      book.formulas.find_where(one => one.name == name) else panic("{name}"),
-    )
-  })
-
+  allowed = formulas.map(name => books.formula(book, name))
   steps = try derive(book, problem.known, allowed, quantity(book, wanted))
   steps.map(step => book.quantities[step.gives].name).join(", ")
 }

@@ -1,8 +1,8 @@
 import random
 import ./answers { answer, page_of, with_book }
 import ./app { App }
+import ./books
 import ./typing { give, given, press, press_on }
-import ./worlds
 
 // Takes numbers such as "x = 2, y = 4".
 fn agrees(equation: Str, values: Str) -> Bool {
@@ -107,14 +107,8 @@ fn status_in(screen: Str, equation: Str) -> Text {
 }
 
 fn formula_page(edit app: App, equation: Str) -> Text {
-  book = app.problem.book
   app.go_home()
-  app.jump_to(
-    :formula(
-      book.formula_ids().first_where(id => book.formulas[id].equation.text == equation)
-        else panic("{equation}")
-    )
-  )
+  app.jump_to(:formula(books.formula(app.problem.book.value, equation)))
   press(edit app, "")
 }
 
@@ -181,7 +175,7 @@ test "a chain that assumes a start from rest says that her initial speed disagre
     "1. v = √(2 g h)   Speed after a descent from rest",
   ]
 
-  expect not app.problem.assumed.has(worlds.assumption(app.problem.book.value, "starts from rest"))
+  expect not app.problem.assumed.has(books.assumption(app.problem.book.value, "starts from rest"))
 }
 
 // Returns the formulas that the first chain to a quantity says disagree.

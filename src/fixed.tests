@@ -1,6 +1,7 @@
 // A student's assumptions fix a quantity, and she reads the answers off a screen of 80 by 24.
 import ./answers { answer, answer_on, page_of }
 import ./app { App }
+import ./books { assumption_entry, formula_entry, quantity_entries }
 import ./reader
 import ./typing { give, given, press, press_on }
 
@@ -94,13 +95,11 @@ test "an initial speed is worked out if nothing fixes it, and is hers if she pic
 }
 
 test "an assumption that a later step adds fixes a quantity too" {
-  book = ["p", "q", "z"]
-      .map(name => "quantity: {name}\nsymbol: {name}\nunit: 1\nmeaning: -\n")
-      .join("")
-    + "assumption: zeroed\nmeaning: -\n"
-    + "formula: Copy\nequation: q = p\n"
-    + "formula: Sum\nequation: z = q + p\nassumes: zeroed\n"
-    + "formula: Zero\nequation: q = 0\nassumes: zeroed\n"
+  book = quantity_entries(["p", "q", "z"])
+    + assumption_entry("zeroed")
+    + formula_entry("q = p")
+    + formula_entry("z = q + p", "assumes: zeroed")
+    + formula_entry("q = 0", "assumes: zeroed")
   var app = App.new(reader.read_book(book))
   give(edit app, "p = 3")
   var screen = page_of(edit app, "q")

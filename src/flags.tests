@@ -2,19 +2,9 @@
 import extra/term_ui as ui
 import ./app { App }
 import ./book { Book }
-import ./reader
+import ./books { book_of }
 import ./terms { Letter, Term }
 import ./view
-
-fn book_of(units: [(Str, Str)], equations: [Str]) -> Book {
-  var text = ""
-  for (letter, unit) in units {
-    text.add("quantity: {letter}\nsymbol: {letter}\nunit: {unit}\nmeaning: -\n")
-  }
-
-  for equation in equations { text.add("formula: Law\nequation: {equation}\n") }
-  reader.read_book(text)
-}
 
 // It's wide enough that no phrase is split.
 fn screen_after(book: Book, keys: Str) -> Text {
@@ -29,8 +19,8 @@ const to_page = "\t\t\r"
 
 const ratio = "(V / V0)^γ"
 
-fn gas_book(equations: [Str]) -> Book {
-  book_of([("P", "Pa"), ("P0", "Pa"), ("V", "m³"), ("V0", "m³"), ("γ", "1")], equations)
+fn gas_book(equations: [Text]) -> Book {
+  book_of(["P Pa", "P0 Pa", "V m³", "V0 m³", "γ"], equations)
 }
 
 test "a true law with a letter in a power can't be checked, and its page suggests a ratio" {
@@ -72,8 +62,8 @@ fn verdict(book: Book) -> Text {
 fn check_flag(a: Term, right: Term) {
   left = Term.times(:letter(:n), a)
   equation = "{left.written()} = {right.written()}"
-  units = Letter.all.map(one => "m^{one.metre} kg^{one.kilogram} s^{one.second}")
-  book = book_of(Letter.all.map(one => (one.name, units[Int(one)][..])), [equation])
+  letters = Letter.all.map(one => "{one.name} m^{one.metre} kg^{one.kilogram} s^{one.second}")
+  book = book_of(letters, [equation])
   said = verdict(book)
   has_letter_power = equation.contains("^(n ")
   has_other_power = equation.contains("^pi") or equation.contains("^(1/0)")

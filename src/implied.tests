@@ -3,6 +3,7 @@ import random
 import ./answers { answer_on, page_of }
 import ./app { App }
 import ./book { AssumptionId, QuantityId }
+import ./books { assumption_entry, formula_entry, ladder_book, quantity_entry }
 import ./numbers { Numbers }
 import ./page { Topic }
 import ./pages
@@ -11,7 +12,7 @@ import ./reader
 import ./real
 import ./shortlist
 import ./typing { give, given, press, press_on }
-import ./worlds { ladder_book }
+import ./worlds
 
 fn with_book(text: Str, picks: Str) -> App {
   var app = App.new(reader.read_book(text))
@@ -61,7 +62,7 @@ test "Space picks an implied assumption in its own right, and Space again takes 
   expect marks(edit app, rungs) == "[ ][x][~]"
 }
 
-const rival = "assumption: rival\nmeaning: -\nconflicts: third\n"
+const rival = assumption_entry("rival", "conflicts: third")
 
 test "a pick that conflicts with what's implied drops the pick that implied it" {
   var app = with_book(ladder_book() + rival, "first")
@@ -73,7 +74,7 @@ test "a pick that conflicts with what's implied drops the pick that implied it" 
 }
 
 test "what's implied rules a formula out, and makes another a check" {
-  book = ladder_book() + "formula: Same\nequation: q = p\nunless: third\n"
+  book = ladder_book() + formula_entry("q = p", "unless: third")
   var app = with_book(book, "p = 3, q = 3, first")
   screen = press(edit app, "a")
   expect screen.contains("= q = 2 p") and screen.contains("disagrees with your numbers")
@@ -81,8 +82,7 @@ test "what's implied rules a formula out, and makes another a check" {
 }
 
 // Adds r, and a formula that gives it from q and assumes "first".
-const onward = "quantity: r\nsymbol: r\nunit: 1\nmeaning: -\n"
-  + "formula: Onward\nequation: r = q + 1\nassumes: first\n"
+const onward = quantity_entry("r") + formula_entry("r = q + 1", "assumes: first")
 
 // Returns what a page's warning names.
 fn warning_on(screen: Str) -> Text {
@@ -105,7 +105,7 @@ test "a warning leaves out what her picks imply, and what another in it implies"
 }
 
 test "a chain adds no more than it has to, though that would imply the rest" {
-  strong = "formula: Triple\nequation: q = 3 p\nassumes: first\n"
+  strong = formula_entry("q = 3 p", "assumes: first")
   var app = with_book(strong + ladder_book(), "p = 3")
   expect warning_on(page_of(edit app, "q")) == "third"
   expect warning_on(press(edit app, "n")) == "first"
@@ -120,7 +120,7 @@ test "what a chain's assumption implies can't conflict with another step, or rul
 
 test "it fixes a quantity too" {
   book = ladder_book().replace("assumes: third", "") + onward
-  var app = with_book(book + "formula: Zero\nequation: q = 0\nassumes: third\n", "p = 3")
+  var app = with_book(book + formula_entry("q = 0", "assumes: third"), "p = 3")
   expect_plain_answer(edit app, "q", "6")
   screen = page_of(edit app, "r")
   expect answer_on(screen) == "r is 1" and warning_on(screen) == "first"
@@ -218,13 +218,13 @@ test "she gets the same list, chains and checks as if she had picked what's impl
 }
 
 test "and so she does in the built-in book" (seed: u64) {
-  var rng = random.new(seed), problem = worlds.mechanics([])
+  var rng = random.new(seed), problem = books.mechanics([])
   book = problem.book.value
   for _ in 0..rng.below(6) {
     problem.toggle_quantity(QuantityId.at(book.quantities, rng.below(21)))
   }
 
   problem.toggle_assumption(AssumptionId.at(book.assumptions, rng.below(book.assumptions.size)))
-  problem.toggle_assumption(worlds.assumption(book, ["free fall", "in orbit"][rng.below(2)]))
+  problem.toggle_assumption(books.assumption(book, ["free fall", "in orbit"][rng.below(2)]))
   expect_same_as_if_picked(problem)
 }

@@ -8,7 +8,8 @@ import ./typing { give, press }
 
 test "a square wave's coefficient is found, whatever its letter" {
   k = each("k", "m", "n", "N", "p", "i", "j")
-  (quantities, equation) = (["b m", "A m", k], "b = 2 A (1 − (−1)^{k}) / ({k} π)")
+  quantities: List<Text> = ["b m", "A m", k]
+  equation = "b = 2 A (1 − (−1)^{k}) / ({k} π)"
   var app = with_book(quantities, [equation], "A = 1, {k} = 3")
   screen = press(edit app, "")
   expect screen.contains("1 usable now") and screen.contains("gives b")

@@ -2,7 +2,7 @@
 import sockets { FakeSignals }
 import system { FakeDisk, FakeEnv, FakeLog, FakeStdin, FakeStdout }
 import unix { FakeTerminal }
-import ./worlds
+import ./books
 
 with Env = FakeEnv.new(),
   Fs, Disk, FileInfo, FileControl = FakeDisk.new(),
@@ -24,9 +24,8 @@ test "q quits, and the terminal is put back" {
 test "a department's book takes the sample's place" {
   run_as_written()
   Env.arguments = ["ours"]
-  Fs.files["ours"] = concat([
-    "title: Ours\nquantity: angle\nsymbol: x\nunit: rad\nmeaning: -\nformula: F\nequation: x = 1",
-  ])
+  Fs.files["ours"] =
+    concat(["title: Ours\n", books.quantity_entry("x", "rad"), books.formula_entry("x = 1")])
   Stdin.after(1s, "q")
   expect main() == 0 and Stdout.out.contains("Ours")
 }
@@ -46,7 +45,7 @@ test "a book that's missing or wrong is reported, and the screen isn't touched" 
 test "so is a formula that's ruled out by what it assumes" {
   run_as_written()
   Env.arguments = ["ours"]
-  Fs.files["ours"] = concat([worlds.hot_book(), "unless: hot"])
+  Fs.files["ours"] = concat([books.hot_book(), "unless: hot"])
   expect main() == 2
   expect Log.lines
     == ["formulas: ours:18: this formula assumes hot, so it can't have that in `unless:`"]
@@ -61,7 +60,7 @@ test "so is an assumption that implies an unknown one, or itself" {
   )
 
   Env.arguments = ["ours"]
-  Fs.files["ours"] = concat([worlds.ladder_book("implies: {name}")])
+  Fs.files["ours"] = concat([books.ladder_book("implies: {name}")])
   expect main() == 2 and Log.lines == ["formulas: ours:17: {message}"]
 }
 

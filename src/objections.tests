@@ -2,9 +2,9 @@
 import random
 import ./answers { answer, page_of }
 import ./app { App }
+import ./books { assumption_entry, formula_entry, quantity_entries, quantity_entry }
 import ./reader
 import ./typing { give, given, press_on }
-import ./worlds
 
 // Returns the open page's lines between its answer and its first step, less the formulas' names.
 pub fn named(app: App) -> List<Text> {
@@ -90,12 +90,6 @@ test "the list doesn't count a chain's results" {
   expect not press_on(edit app, "acceleration", "").contains("disagrees")
 }
 
-fn quantity(name: Str, more: Str = "") -> Text {
-  "quantity: {name}\nsymbol: {name}\nunit: 1\nmeaning: -\n{more}"
-}
-
-fn formula(equation: Str, more: Str = "") -> Text { "formula: Law\nequation: {equation}\n{more}" }
-
 // Each way has a value for every step, or none where that isn't settled.
 type Way = List<Int?>
 
@@ -113,7 +107,7 @@ fn Model.add_step(edit self, at: Int, edit rng: random.Rng) {
     "(x{i} − 1) x{at} = 2 x{i} − 2",
   ]
 
-  @text += quantity("x{at}") + formula(equations[kind])
+  @text += quantity_entry("x{at}") + formula_entry(equations[kind])
   @unused = @unused.filter(one => kind == 0 or (one != i and (kind != 1 or one != j))) + [at]
   @ways = @ways.flat_map(xs => {
     next: List<Int?> = if kind == 0 {
@@ -144,18 +138,21 @@ test "a page names just the formulas that no way of its values can meet" (seed: 
   var rng = random.new(seed), model = Model {}, expected = List<Text>()
   for at in 0..6 { model.add_step(at, edit rng) }
 
-  var text = model.text + quantity("z") + quantity("w", "least: 0\ngreatest: 1\n")
-  text += "assumption: added\nmeaning: -\nassumption: other\nmeaning: -\n"
-  text += formula("z = 1 + 0 ({model.unused.map(at => "x{at}").join(" + ")})", "assumes: added\n")
+  var text = model.text + quantity_entry("z") + quantity_entry("w", more: "least: 0\ngreatest: 1")
+  text += assumption_entry("added") + assumption_entry("other")
+  text += formula_entry(
+    "z = 1 + 0 ({model.unused.map(at => "x{at}").join(" + ")})",
+    "assumes: added",
+  )
   for _ in 0..12 {
     (i, total, spare) = (rng.below(6), rng.below(7) - 3, rng.below(2))
     j = (i + 1 + rng.below(5)) % 6
-    terms = ["", "assumes: added\n", "assumes: other\n", "unless: added\n"]
+    terms = ["", "assumes: added", "assumes: other", "unless: added"]
     term = rng.below(4)
 
     // With z in it, it's of no use to the chain.
     equation = "x{i} + x{j} + 0 z = ({total}){" + w".repeat(spare)}"
-    text += formula(equation, terms[term])
+    text += formula_entry(equation, terms[term])
     if term < 2 and not model.ways.any(way => is_met(way, i, j, total, total + spare)) {
       expected.push(
         "{equation} {["disagrees with your numbers", "leaves w no value in range"][spare]}"
@@ -171,16 +168,16 @@ test "a page names just the formulas that no way of its values can meet" (seed: 
 
 // Each leaves x a value just when a is within R of B. Any lines after that give x's range.
 const bands = [
-  ("a = B + x", "least: -R\ngreatest: R\n"),
+  ("a = B + x", "least: -R\ngreatest: R"),
   ("a = B + R sin(x)", ""),
   ("a = B + 2 R asin(x − 500) / π", ""),
   ("(x − 7)² + (a − B)² = R²", ""),
-  ("x² − 6 x + 9 + (a − B)² = R²", "least: 0\n"),
+  ("x² − 6 x + 9 + (a − B)² = R²", "least: 0"),
   ("x² + a² − 2 a B + B² = R²", ""),
   ("exp(x) = R − abs(a − B)", ""),
-  ("1 / x² = R² − (a − B)²", "least: 0\n"),
+  ("1 / x² = R² − (a − B)²", "least: 0"),
   ("√(x) = cos((a − B) / 100) − cos(R / 100)", ""),
-  ("(x − a)² = R² − (a − B)²", "greatest: 2000\n"),
+  ("(x − a)² = R² − (a − B)²", "greatest: 2000"),
 ]
 
 test "any change of up to 1% may leave a value, and not only the largest" (seed: u64) {
@@ -188,8 +185,10 @@ test "any change of up to 1% may leave a value, and not only the largest" (seed:
   (centre, radius) = (985.37 + F64(rng.below(30)), ["0.000001", "0.01", "1"][rng.below(3)])
   is_near = (centre - 1000.0).abs() - (radius.to_float() else panic("it's a number")) <= 10.0
   for (equation, range) in bands {
-    text =
-      quantity("a") + quantity("z") + quantity("x", range) + formula("z = a") + formula(equation)
+    text = quantity_entries(["a", "z"])
+      + quantity_entry("x", more: range)
+      + formula_entry("z = a")
+      + formula_entry(equation)
     var app = App.new(reader.read_book(text.replace("B", centre.to_fixed(2)).replace("R", radius)))
     give(edit app, "a = 1000")
     expect answer(edit app, "z") == "z is 1000"
@@ -199,8 +198,9 @@ test "any change of up to 1% may leave a value, and not only the largest" (seed:
 
 // Returns what z's page names, in a book where `z = a` and x is at least 0.
 fn named_with(equation: Str, picks: Str, more: Str = "") -> List<Text> {
-  text = ["a", "b", "z"].map(name => quantity(name)).join("") + quantity("x", "least: 0\n")
-  var app = App.new(reader.read_book(text + formula("z = a") + formula(equation) + more))
+  text = quantity_entries(["a", "b", "z"]) + quantity_entry("x", more: "least: 0")
+  var app =
+    App.new(reader.read_book(text + formula_entry("z = a") + formula_entry(equation) + more))
   give(edit app, picks)
   _ = page_of(edit app, "z")
   named(app)
@@ -221,14 +221,14 @@ test "a formula isn't named for being too hard to solve, or for having many valu
 }
 
 test "nor is one that's flagged, lacks two numbers, or can't give what it lacks" {
-  length = "quantity: L\nsymbol: L\nunit: m\nmeaning: -\nvalue: 1\n"
+  length = quantity_entry("L", "m", "value: 1")
   expect named_with(each("x = −a L", "x = −a − b²", "x + a = x + 1"), "a = 2", length) == []
 }
 
 test "the quantity that's left no value is a link" {
   var app = given("{braking}, time = 8")
   _ = page_of(edit app, "distance")
-  speed = worlds.quantity(app.problem.book.value, "speed")
+  speed = books.quantity(app.problem.book.value, "speed")
   expect app.page?.lines.any(line => {
     line.spans.any(span => span.text == " leaves ")
       and line.spans.any(span => span.text == "speed" and span.link == :quantity(speed))

@@ -1,4 +1,4 @@
-import ./worlds { assumption, heated, mechanics, quantity }
+import ./books { assumption, heated, mechanics, quantity }
 
 // Returns a page's lines, with each link in brackets.
 fn Page.written(self) -> List<Text> {
@@ -8,8 +8,7 @@ fn Page.written(self) -> List<Text> {
 }
 
 fn about_formula(problem: Problem, name: Str) -> Page {
-  id = problem.book.formula_ids().first_where(id => problem.book.formulas[id].name == name)
-  write(problem, numbers.from_book(problem), :formula(id else panic("no formula is {name}")))
+  write(problem, numbers.from_book(problem), :formula(books.formula(problem.book.value, name)))
 }
 
 fn about_quantity(problem: Problem, name: Str) -> List<Text> {

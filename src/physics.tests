@@ -2,10 +2,10 @@
 import math { pi }
 import ./amounts
 import ./book { Book, Formula }
+import ./books
 import ./expression { Equation, Expression, Function }
 import ./sample
 import ./situations { Situation }
-import ./worlds
 
 fn value(expression: Expression, letters: Map<Text, F64>) -> F64 {
   match expression {
@@ -97,7 +97,7 @@ test "and all that's measured there is in its quantity's range" {
   book = sample.load()
   for situation in situations.all() {
     for name, reading in situation.readings {
-      quantity = book.quantities[worlds.quantity(book, name)]
+      quantity = book.quantities[books.quantity(book, name)]
       expect quantity.range.has(amounts.read(quantity, "{reading}"))
     }
   }
@@ -175,14 +175,14 @@ test "and so would leaving out any one of a formula's assumptions, or of those t
 test "a situation names only the book's assumptions, and none that conflict" {
   book = sample.load()
   for situation in situations.all() {
-    expect book.find_conflict(situation.holding.map(name => worlds.assumption(book, name))) is none
+    expect book.find_conflict(situation.holding.map(name => books.assumption(book, name))) is none
   }
 }
 
 test "all that an assumption implies is true wherever it is" {
   book = sample.load()
   for situation in situations.all() {
-    holding = situation.holding.map(name => worlds.assumption(book, name))
+    holding = situation.holding.map(name => books.assumption(book, name))
     expect book.implications.with_implied(holding) == Set.of(holding)
   }
 }

@@ -1,4 +1,4 @@
-import ./worlds { assumption, mechanics, quantity }
+import ./books { assumption, mechanics, quantity }
 
 fn assumed_names(problem: Problem) -> List<Text> {
   problem.assumed.map(id => problem.book.assumptions[id].name).sorted()

@@ -1,3 +1,4 @@
+import ./books { assumption_entry, measured_in, quantity_entry }
 import ./finder
 import ./page
 import ./worlds
@@ -71,7 +72,7 @@ test "an assumption implies those that it names and what they imply, in any orde
     ("d", "", "d"),
     ("smooth", "", "smooth"),
   ] {
-    id = worlds.assumption(book, name)
+    id = books.assumption(book, name)
     all = book.implications.with_implied([id])
     expect book.implications.named_by(id).map(one => book.assumptions[one].name).join(" ") == named
     expect all.map(one => book.assumptions[one].name).sorted().join(" ") == implied
@@ -92,7 +93,7 @@ test "an assumption conflicts with all that those it implies do, and not the oth
     ("hot", "icy wet"),
   ] {
     rivals = book.assumptions.filter(one => {
-      book.conflicts(worlds.assumption(book, name), worlds.assumption(book, one.name))
+      book.conflicts(books.assumption(book, name), books.assumption(book, one.name))
     })
 
     expect rivals.map(one => one.name).join(" ") == expected
@@ -133,7 +134,7 @@ test "long lists of conflicts, assumptions and meanings are kept whole" {
   all_named = ids.map(at => "a{at}").join(", ")
   var text = "assumption: odd one\nmeaning: -\nconflicts: {all_named}\n"
   for at in ids {
-    text.add("assumption: a{at}\nmeaning: -\nquantity: q{at}\nsymbol: x\nunit: m\nmeaning: -\n")
+    text.add(assumption_entry("a{at}") + quantity_entry("q{at}", "m", symbol: "x"))
   }
 
   text.add("formula: F\nequation: 0 = {ids.map(at => "x{at}").join(" + ")}\n")
@@ -152,12 +153,9 @@ test "a shared letter is never guessed" {
     == "22: T could be period or tension, so add a line such as `where: T = period`"
 }
 
-fn pure_quantity(name: Str, symbol: Str) -> Text {
-  "quantity: {name}\nsymbol: {symbol}\nunit: 1\nmeaning: -\n"
-}
-
 test "nor is it when one quantity has the Greek mu, and the other the micro sign" {
-  both = pure_quantity("grip", "\u{3bc}") + pure_quantity("refractive index", "\u{b5}")
+  both =
+    quantity_entry("grip", symbol: "\u{3bc}") + quantity_entry("refractive index", symbol: "\u{b5}")
   expect complaint("{both}formula: F\nequation: \u{b5} = 1").contains("grip or refractive index")
 }
 
@@ -176,8 +174,8 @@ fn spellings() -> List<(Text, Text)> {
 
 test "two ways to type a letter are one letter, wherever they're written" {
   for (one, other) in spellings() {
-    first = pure_quantity("first", one)
-    second = pure_quantity("second", other)
+    first = quantity_entry("first", symbol: one)
+    second = quantity_entry("second", symbol: other)
     expect read_book("{first}formula: F\nequation: {other} = 1").formulas[0].solves_for.size == 1
 
     shared = "{first}{second}formula: F\nequation: {one} = 1"
@@ -205,16 +203,12 @@ test "a formula can rename one of two quantities that share a letter" {
 
 test "a long formula keeps every quantity, however deep its letter is" {
   letters = List.filled_by(each(1, 5, 40), at => "q{at}")
-  var text = "", nested = "1"
-  for letter in letters {
-    text.add("quantity: {letter}\nsymbol: {letter}\nunit: 1\nmeaning: -\n")
-  }
-
+  var nested = "1"
   for at, letter in reverse letters {
     nested = letter + [" + {nested}", " / ({nested})", " exp(-({nested}))", "^({nested})"][at % 4]
   }
 
-  book = read_book("{text}formula: F\nequation: 2 = {nested}")
+  book = books.book_of(letters, ["2 = {nested}"])
   formula = book.formulas[0]
   expect formula.quantities.map(id => book.quantities[id].name) == letters
   expect formula.solves_for == formula.quantities and formula.flaw is none
@@ -262,11 +256,9 @@ test "so is any other mistake" {
 }
 
 // What's added begins on line 25.
-const length = "quantity: length\nsymbol: x\nunit: cm\nmeaning: -\n"
+const length = quantity_entry("x", "cm")
 
-fn read_length(lines: Str) -> Quantity {
-  read_book("{length}{lines}\nformula: F\nequation: x = 0").quantities[0]
-}
+fn read_length(lines: Str) -> Quantity { measured_in("cm", lines).quantities[0] }
 
 test "a range has either end or both, in any unit, and its ends are in it" {
   for (lines, allowed) in [
@@ -302,8 +294,7 @@ test "a constant's value needn't be a number, and a unit needn't have a size" {
   odd = read_length("value: " + each("about 3", "1e999", "3 kg", "1/137"))
   expect odd.value is not none and odd.number is none
 
-  text = length.replace("cm", each("°C", "0", "m/0")) + "value: 20\nformula: F\nequation: x = 0"
-  expect read_book(text).quantities[0].number is none
+  expect measured_in(each("°C", "0", "m/0"), "value: 20").quantities[0].number is none
 }
 
 test "a damaged book is read or refused" (position: u16, byte: u8?) {

@@ -1,6 +1,6 @@
 import ./amounts
+import ./books
 import ./situations
-import ./worlds
 
 // Returns every set of the book's assumptions that has no declared conflict.
 fn combinations(book: Book) -> List<List<AssumptionId>> {
@@ -14,7 +14,7 @@ fn combinations(book: Book) -> List<List<AssumptionId>> {
 
 test "no formula that has g goes with an orbit" {
   book = load()
-  (gravity, orbit) = (worlds.quantity(book, "gravity"), worlds.assumption(book, "in orbit"))
+  (gravity, orbit) = (books.quantity(book, "gravity"), books.assumption(book, "in orbit"))
   for formula in book.formulas.filter(one => one.quantities.has(gravity)) {
     expect formula.unless.has(orbit) or formula.assumes.any(id => book.conflicts(id, orbit))
   }

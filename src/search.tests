@@ -1,6 +1,7 @@
 import random
+import ./books { assumption_entry, formula_entry, heated, mechanics, quantity, quantity_entries }
 import ./reader
-import ./worlds { Idea, Thing, World, heated, mechanics, quantity }
+import ./worlds { Idea, Thing, World }
 
 // Describes a chain as its formulas, and then what it assumes beyond her picks.
 fn route(problem: Problem, wanted: Str, max_tries: Int = default_tries) -> Text {
@@ -42,7 +43,7 @@ test "a mass on a spring isn't treated as if it fell" {
 
 fn expect_only_zero_acceleration(problem: Problem) {
   book = problem.book.value
-  skipped = book.formula_ids().filter(id => book.formulas[id].equation.text == "a = 0")
+  skipped: List<FormulaId> = [books.formula(book, "a = 0")]
   expect route(problem, "acceleration") == "No acceleration"
   expect find_chain(problem, Goal { wanted: quantity(book, "acceleration"), skipped }) is :no_chain
 }
@@ -63,7 +64,7 @@ test "a car that starts from rest isn't taken to be falling" {
 test "whatever she picks, no built-in chain has g in orbit" (seed: u64) {
   var rng = random.new(seed), problem = mechanics(["radius", "central mass"])
   book = problem.book.value
-  (gravity, orbit) = (quantity(book, "gravity"), worlds.assumption(book, "in orbit"))
+  (gravity, orbit) = (quantity(book, "gravity"), books.assumption(book, "in orbit"))
   for _ in 0..rng.below(8) {
     problem.toggle_quantity(QuantityId.at(book.quantities, rng.below(book.quantities.size)))
   }
@@ -92,21 +93,17 @@ test "a search that's cut short doesn't say that there's no chain" {
 
 // A line of steps. Each needs one of several ways to itself, and there's one way too few.
 fn crowded(steps: Int) -> Problem {
-  var text = ""
-  for step in 0..=steps {
-    text.add("quantity: x{step}\nsymbol: x{step}\nunit: m\nmeaning: -\n")
-  }
-
+  var text = quantity_entries(List.filled_by(steps + 1, step => "x{step} m"))
   for step in 0..steps {
     for way in 1..steps {
       others = List.filled_by(steps, other => other).filter(other => other != step)
-      text.add("assumption: {step} by {way}\nmeaning: -\n")
-      text.add("conflicts: {others.map(other => "{other} by {way}").join(",")}\n")
-      text.add("formula: Step\nequation: x{step + 1} = x{step}\nassumes: {step} by {way}\n")
+      rivals = others.map(other => "{other} by {way}")
+      text.add(assumption_entry("{step} by {way}", "conflicts: {rivals.join(",")}"))
+      text.add(formula_entry("x{step + 1} = x{step}", "assumes: {step} by {way}"))
     }
   }
 
-  worlds.pick(reader.read_book(text), ["x0"], [])
+  books.pick(reader.read_book(text), ["x0"])
 }
 
 test "it makes hundreds of tries before it gives up, but not thousands" {
@@ -312,11 +309,11 @@ test "or one with an assumption that rules the fixing formula out" {
 
 test "a fixing formula that many assumptions rule out takes few tries" {
   names = List.filled_by(20, at => "case {at}")
-  text = ["p", "q"].map(name => "quantity: {name}\nsymbol: {name}\nunit: 1\nmeaning: -\n").join("")
-    + names.map(name => "assumption: {name}\nmeaning: -\n").join("")
-    + "formula: Zero\nequation: q = 0\nunless: {names.join(",")}\n"
-    + "formula: Copy\nequation: q = p\n"
-  problem = worlds.pick(reader.read_book(text), ["p"], [])
+  text = quantity_entries(["p", "q"])
+    + names.map(name => assumption_entry(name)).join("")
+    + formula_entry("q = 0", "unless: {names.join(",")}")
+    + formula_entry("q = p")
+  problem = books.pick(reader.read_book(text), ["p"])
   book = problem.book.value
   goal = Goal { wanted: quantity(book, "q"), skipped: book.formula_ids()[..1] }
   expect find_chain(problem, goal, max_tries: 100) is :no_chain
@@ -333,7 +330,7 @@ test "whatever she picks, a body at rest has no other speed to start with" (seed
     problem.toggle_assumption(AssumptionId.at(book.assumptions, rng.below(7)))
   }
 
-  (initial, rest) = (quantity(book, "initial speed"), worlds.assumption(book, "starts from rest"))
+  (initial, rest) = (quantity(book, "initial speed"), books.assumption(book, "starts from rest"))
   for wanted: QuantityId, _ in book.quantities {
     for steps in every_chain(problem, wanted) {
       if problem.assumed.has(rest) or added_assumptions(problem, steps).has(rest) {

@@ -1,4 +1,5 @@
-import ./worlds { mechanics }
+import ./books { mechanics }
+import ./worlds
 
 fn listed(problem: Problem, wanted: Standing) -> List<Text> {
   narrowed(problem)

@@ -1,9 +1,9 @@
 // Types numbers on a screen of 80 by 24. The other tests of numbers share its helpers.
 import extra/term_ui as ui
 import ./app { App }
+import ./books
 import ./sample
 import ./view
-import ./worlds
 
 pub const down = "\x1b[B"
 pub const right = "\x1b[C"
@@ -22,9 +22,9 @@ pub fn press_on(edit app: App, name: Str, keys: Str) -> Text {
   app.go_home()
   app.jump_to(
     if book.quantities.any(one => one.name == name) {
-      :quantity(worlds.quantity(book.value, name))
+      :quantity(books.quantity(book.value, name))
     } else {
-      :assumption(worlds.assumption(book.value, name))
+      :assumption(books.assumption(book.value, name))
     }
   )
 
@@ -115,7 +115,7 @@ test "a refused number can be mended" {
 test "a number can be typed on a page, and keeps her selection and her chain" {
   var app = given("mass, height, time, no friction")
   _ = press_on(edit app, "speed", "\rn")
-  height = worlds.quantity(app.problem.book.value, "height")
+  height = books.quantity(app.problem.book.value, "height")
   while app.selected() != :quantity(height) { _ = press(edit app, right) }
 
   chain_end = app.page?.chain_end

@@ -1,4 +1,5 @@
 // A Session runs the view with no terminal.
+import ./books
 import ./sample
 import ./worlds
 
@@ -59,7 +60,7 @@ test "weight on the ground is ruled out while she assumes an orbit" {
   expect rows[at].contains("× ") and rows[at + 1].contains("ruled out by in orbit")
 
   book = sample.load()
-  id = book.formula_ids().first_where(id => book.formulas[id].name == name) else panic("{name}")
+  id = books.formula(book, name)
   var app = after_keys(App.new(book), each("", "/orbit\r "), (80, 24)).0
   app.jump_to(:formula(id))
   below = after_keys(app, "", (80, 24)).1.text().cut_text("Doesn't hold if you assume").1
@@ -188,7 +189,7 @@ test "a formula's letters are explained by what they mean there" {
   expect screen_after("/Hooke\r").contains("T is tension (N)")
   book = sample.load()
   for (name, legend) in [("Hooke's law", "T is tension, "), ("Pendulum", "T is period, ")] {
-    id = book.formula_ids().first_where(id => book.formulas[id].name == name) else panic("{name}")
+    id = books.formula(book, name)
     expect summary(book, Map(), :formula(id)).starts_with("{name}: {legend}")
   }
 }

@@ -1,19 +1,11 @@
 import ./amounts
 import ./book { Book }
-import ./reader
-import ./worlds
+import ./books
 
-// In "q: q² = 4", the step gives q. Returns the ways of the named quantities, as in "1 2, 2 4".
+// Returns the ways of the named quantities, as in "1 2, 2 4".
 fn ways_of(equations: [Text], names: [Text]) -> Text {
-  text = equations.map(one => {
-    (name, equation) = one.cut(':')
-    "quantity: {name}\nsymbol: {name}\nunit: 1\nmeaning: -\nformula: F\nequation: {equation else ""}\n"
-  })
-
-  book = reader.read_book(text.join(""))
-  steps = book.formula_ids()
-    .map(id => Step { formula: id, gives: QuantityId.at(book.quantities, Int(id)) })
-  ids = names.map(name => worlds.quantity(book, name))
+  (book, steps) = books.chain_of(equations)
+  ids = names.map(name => books.quantity(book, name))
   all = Ways.new(Map(), steps, working.work_out(book, Map(), steps)).of(ids) else return "too many"
   all.map(numbers => written(book, numbers, ids)).sorted().join(", ")
 }

@@ -1,4 +1,5 @@
-import ./worlds { Law, Thing, World, mechanics }
+import ./books { mechanics }
+import ./worlds { Law, Thing, World }
 
 test "a formula says what it gives, or what stands in the way" {
   problem = mechanics(["mass", "height", "weight"], ["no friction"])
@@ -11,7 +12,7 @@ test "a formula says what it gives, or what stands in the way" {
     ("Sliding friction", "ruled out by no friction"),
     ("Pendulum, misprinted", "flagged: doesn't balance"),
   ] {
-    formula = problem.book.formulas.first_where(one => one.name == name) else panic("{name}")
+    formula = problem.book.formulas[books.formula(problem.book.value, name)]
     expect status(problem, Map(), formula) == expected
   }
 }
@@ -51,7 +52,7 @@ test "a quantity that cancels is never offered as the answer" {
 
 test "a definition has the unit, and a constant's value" {
   book = mechanics([]).book
-  gravity = book.quantities[worlds.quantity(book.value, "gravity")]
+  gravity = book.quantities[books.quantity(book.value, "gravity")]
   expect definition(gravity, gravity.number)
     .starts_with("g is gravity (9.81 m/s²). The acceleration")
 }

@@ -1,20 +1,14 @@
 import random
 import ./amounts
 import ./book { FormulaId }
+import ./books
 import ./figures
-import ./reader
 import ./sample
 import ./situations
-import ./worlds
 
-// In "q: q² = 4", the step gives q, which is a pure number with no range.
+// Returns each step's values, and then any gap.
 fn worked_through(equations: [Text]) -> List<Text> {
-  names = equations.map(equation => "{equation.cut(':').0}")
-  text = names.map(name => "quantity: {name}\nsymbol: {name}\nunit: 1\nmeaning: -\n").join("")
-    + equations.map(one => "formula: F\nequation: {one.cut(':').1 else ""}\n").join("")
-  book = reader.read_book(text)
-  steps = book.formula_ids()
-    .map(id => Step { formula: id, gives: QuantityId.at(book.quantities, Int(id)) })
+  (book, steps) = books.chain_of(equations)
   work_out(book, Map(), steps).map(worked => {
     gap = worked.gap.map(one => "{one.cause.name}({book.quantities[one.quantity].name})")
     (worked.values.map(value => figures.write(value)) + [gap].filter_map(one => one)).join(" ")
@@ -130,7 +124,7 @@ test "each built-in formula gives back what was measured, for each of its quanti
   for situation in situations.all() {
     var given: Numbers = Map()
     for name, reading in situation.readings {
-      id = worlds.quantity(book, name)
+      id = books.quantity(book, name)
       given[id] = amounts.read(book.quantities[id], "{reading}")
     }
 

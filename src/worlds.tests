@@ -1,55 +1,10 @@
-// Books for tests: the sample, and small generated ones that models can reason about as plain data.
+// Small generated books, and a model that reasons about them as plain data.
 import random
-import ./book { AssumptionId, Book, QuantityId }
+import ./book { Book }
+import ./books { assumption_entry, formula_entry, pick, quantity_entry }
 import ./chain { Step }
 import ./problem { Problem }
 import ./reader
-import ./sample
-
-pub fn quantity(book: Book, name: Str) -> QuantityId {
-  at = book.quantities.find_where(one => one.name == name) else panic("no quantity is {name}")
-  QuantityId.at(book.quantities, at)
-}
-
-pub fn assumption(book: Book, name: Str) -> AssumptionId {
-  at = book.assumptions.find_where(one => one.name == name) else panic("no assumption is {name}")
-  AssumptionId.at(book.assumptions, at)
-}
-
-pub fn pick(take book: Book, known: [Str], assumed: [Str]) -> Problem {
-  var problem = Problem.new(Frozen.of(book))
-  for name in known { problem.toggle_quantity(quantity(problem.book.value, name)) }
-  for name in assumed {
-    problem.toggle_assumption(assumption(problem.book.value, name))
-  }
-
-  problem
-}
-
-pub fn mechanics(known: [Str], assumed: [Str] = []) -> Problem {
-  pick(sample.load(), known, assumed)
-}
-
-// `y = x` doesn't hold when it's hot, and `z = y`, which begins on line 18, assumes that it is.
-pub fn hot_book() -> Text {
-  ["x", "y", "z"].map(name => "quantity: {name}\nsymbol: {name}\nunit: m\nmeaning: -\n").join("")
-    + "assumption: hot\nmeaning: -\n"
-    + "formula: Cool law\nequation: y = x\nunless: hot\n"
-    + "formula: Hot law\nequation: z = y\nassumes: hot\n"
-}
-
-pub fn heated(known: [Str], assumed: [Str] = []) -> Problem {
-  pick(reader.read_book(hot_book()), known, assumed)
-}
-
-// "first" implies "second", which implies "third". What's added to "third" begins on line 17.
-pub fn ladder_book(third: Str = "") -> Text {
-  ["p", "q"].map(name => "quantity: {name}\nsymbol: {name}\nunit: 1\nmeaning: -\n").join("")
-    + "assumption: first\nmeaning: -\nimplies: second\n"
-    + "assumption: second\nmeaning: -\nimplies: third\n"
-    + "assumption: third\nmeaning: -\n{third}\n"
-    + "formula: Double\nequation: q = 2 p\nassumes: third\n"
-}
 
 pub type Thing = a | b | c | d | e | f
 pub type Idea = w | x | y | z
@@ -199,13 +154,11 @@ fn draw_consistent(edit rng: random.Rng, world: World) -> List<Idea> {
 
 // Writes the world as a book, in which every Thing has the same letter.
 pub fn World.book_text(self) -> Text {
-  var text = "quantity: metre\nsymbol: l\nunit: m\nmeaning: -\nvalue: 1\n"
-  for thing in Thing.all {
-    text.add("quantity: {thing.name}\nsymbol: q\nunit: 1\nmeaning: -\n")
-  }
+  var text = quantity_entry("metre", "m", "value: 1", symbol: "l")
+  for thing in Thing.all { text.add(quantity_entry(thing.name, symbol: "q")) }
 
   for idea in Idea.all {
-    text.add("assumption: {idea.name}\nmeaning: -\n")
+    text.add(assumption_entry(idea.name))
     rivals = @clashes.filter(pair => pair.0 == idea).map(pair => pair.1.name)
     if not rivals.is_empty() { text.add("conflicts: {rivals.join(",")}\n") }
     implied = @implies.filter(pair => pair.0 == idea).map(pair => pair.1.name)
@@ -213,10 +166,11 @@ pub fn World.book_text(self) -> Text {
   }
 
   for law in @laws {
-    text.add("formula: Law\nequation: {law.solved.map(thing => thing.name).join(" + ")} = 2")
-    if law.canceled is some(thing) { text.add(" {thing.name} / {thing.name}") }
-    if law.is_flawed { text.add(" * l") }
-    text.add("\nwhere: {law.things().map(thing => "{thing.name} = {thing.name}").join(",")}\n")
+    var equation = "{law.solved.map(thing => thing.name).join(" + ")} = 2"
+    if law.canceled is some(thing) { equation.add(" {thing.name} / {thing.name}") }
+    if law.is_flawed { equation.add(" * l") }
+    meanings = law.things().map(thing => "{thing.name} = {thing.name}")
+    text.add(formula_entry(equation, "where: {meanings.join(",")}"))
     if not law.assumes.is_empty() {
       text.add("assumes: {law.assumes.map(idea => idea.name).join(",")}\n")
     }
