@@ -1,9 +1,8 @@
 // A student types angles and hertz, for quantities that are measured in them and ones that aren't.
 import random
-import ./answers { answer }
 import ./app { App }
 import ./books { measured_in }
-import ./typing { escape, given, press, press_on }
+import ./screens { answer, escape, given, press, press_on }
 
 // Types a number, and returns whether it's refused. If so, nothing may have changed.
 fn is_refused(edit app: App, name: Str, typed: Str) -> Bool {

@@ -1,17 +1,6 @@
 // A student types her numbers, and reads the answers off a screen of 80 by 24.
-import ./app { App }
-import ./books
-import ./typing { give, given, press, press_on, right }
-
-pub fn page_of(edit app: App, name: Str) -> Text { press_on(edit app, name, "\r") }
-
-// Returns the rest of the row that begins with "Answer: ".
-pub fn answer_on(screen: Str) -> Text {
-  row = screen.lines().first_where(line => line.contains("Answer: ")) else panic("{screen}")
-  (row.cut_text("Answer: ").1 else "").replace("│", "").replace("↓", "").trim()
-}
-
-pub fn answer(edit app: App, name: Str) -> Text { answer_on(page_of(edit app, name)) }
+import ./books { book_of }
+import ./screens { answer, answer_on, give, given, page_of, press, press_on, right, with_book }
 
 test "a fall, on the Earth and on the Moon" {
   var app = given("mass = 2, height = 2000 cm, no friction, starts from rest")
@@ -88,26 +77,21 @@ test "a speed that never changes says nothing about the time" {
   expect answer_on(screen) == "time has no number, since these numbers don't settle it"
 }
 
-pub fn with_book(quantities: [Text], equations: [Text], picks: Str) -> App {
-  var app = App.new(books.book_of(quantities, equations))
-  give(edit app, picks)
-  app
-}
-
 test "a book's units and hers make no difference" {
   picks = each("x = 500, t = 0.5", "x = 5 m, t = 30 s")
-  var app = with_book(["x cm", "t min", "v km/h"], ["v = x / t"], picks)
+  var app = with_book(book_of(["x cm", "t min", "v km/h"], ["v = x / t"]), picks)
   expect answer(edit app, "v") == "v is 0.6 km/h"
 }
 
 test "nor does an angle's, or one that begins with a gram" {
   (angle, mass) = (each("rad", "deg", "mrad"), each("kg", "g", "u"))
-  var app = with_book(["a {angle}", "m {mass}", "y kg"], ["y = m sin(a)"], "a = 30°, m = 500 g")
+  var app =
+    with_book(book_of(["a {angle}", "m {mass}", "y kg"], ["y = m sin(a)"]), "a = 30°, m = 500 g")
   expect answer(edit app, "y") == "y is 0.25 kg"
 }
 
 test "one value's results are never mixed with another's" {
-  var app = with_book(["p", "q", "r", "z"], ["q² = p", "r = q", "z = q r + q"], "p = 4")
+  var app = with_book(book_of(["p", "q", "r", "z"], ["q² = p", "r = q", "z = q r + q"]), "p = 4")
   screen = page_of(edit app, "z")
   expect screen.contains("q is −2 or 2") and screen.contains("r is −2 or 2")
   expect answer_on(screen) == "z is 2 or 6"
@@ -115,7 +99,7 @@ test "one value's results are never mixed with another's" {
 
 test "the page says what can't be worked out, and what's left open" {
   equations: List<Text> = ["x = cos(x) + p", "y = 2 x", "T = 3 p", "q² = p", "(q − 1) r = 2 q − 2"]
-  var app = with_book(["p", "x", "y", "T °C", "q", "r"], equations, "p = 1")
+  var app = with_book(book_of(["p", "x", "y", "T °C", "q", "r"], equations), "p = 1")
   expect answer(edit app, "x") == "x has no number, since it can't be worked out"
   expect answer(edit app, "y") == "y has no number, since x can't be worked out"
   expect answer(edit app, "T") == "T has no number, since it can't be worked out in °C"

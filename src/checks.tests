@@ -1,8 +1,6 @@
 import random
-import ./answers { answer, page_of, with_book }
-import ./app { App }
-import ./books
-import ./typing { give, given, press, press_on }
+import ./books { book_of }
+import ./screens { answer, formula_page, give, given, page_of, press, press_on, with_book }
 
 // Takes numbers such as "x = 2, y = 4".
 fn agrees(equation: Str, values: Str) -> Bool {
@@ -106,12 +104,6 @@ fn status_in(screen: Str, equation: Str) -> Text {
   rows[(rows.find_where(row => row.contains(equation)) else panic("{screen}")) + 1]
 }
 
-fn formula_page(edit app: App, equation: Str) -> Text {
-  app.go_home()
-  app.jump_to(:formula(books.formula(app.problem.book.value, equation)))
-  press(edit app, "")
-}
-
 test "a drop agrees with one time and not with another, and then its page has both sides" {
   var app = given("height = 20, time = 2, free fall, starts from rest")
   expect status_in(press(edit app, ""), "= h = ½ g t²").contains("  agrees with your numbers")
@@ -127,7 +119,7 @@ const two_slits = "I = cos(π (√(L² + (y + d/2)²) − √(L² + (y − d/2)�
 
 test "a dark fringe doesn't pass for a bright one" {
   lengths = "L = 1, y = 1 mm, d = 0.1 mm, λ = 600 nm"
-  var app = with_book(["I", "L m", "y m", "d m", "λ m"], [two_slits], lengths)
+  var app = with_book(book_of(["I", "L m", "y m", "d m", "λ m"], [two_slits]), lengths)
   expect answer(edit app, "I") == "I is 0.75"
   for typed in ["0", "0.1", "0.5", "0.77", "1", "0.75", "0.753"] {
     said = if typed is "0.75" | "0.753" { "agrees" } else { "disagrees" }
@@ -158,42 +150,4 @@ test "sides with no quantity's unit are in SI units, and one may have no value" 
 
   give(edit app, "frequency = 2, period = 0")
   expect formula_page(edit app, "f = 1 / T").contains("is 2 Hz, and the right has no value.")
-}
-
-test "a chain that assumes a start from rest says that her initial speed disagrees" {
-  var app = given("initial speed = 5, height = 20, no friction")
-  var screen = press_on(edit app, "speed", "\r")
-  expect screen.contains("Answer: speed is 20.43 m/s") and not screen.contains("disagrees")
-
-  screen = press(edit app, "n")
-  rows = screen.lines().map(row => "{row.replace("│", "").trim()}")
-  at = rows.find("Only if you can also assume starts from rest") else panic("{screen}")
-  expect rows[at + 1..at + 5] == [
-    "Answer: speed is 19.81 m/s",
-    "u = 0 disagrees with your numbers   Starting from rest",
-    "v² = u² + 2 g h disagrees with your numbers   Speed after a descent",
-    "1. v = √(2 g h)   Speed after a descent from rest",
-  ]
-
-  expect not app.problem.assumed.has(books.assumption(app.problem.book.value, "starts from rest"))
-}
-
-// Returns the formulas that the first chain to a quantity says disagree.
-fn objections_to(picks: Str, wanted: Str) -> List<Text> {
-  var app = given(picks)
-  press_on(edit app, wanted, "\r")
-    .lines()
-    .filter(row => row.contains(" disagrees with your numbers   "))
-    .map(row => "{row.cut_text(" disagrees").0.replace("│", "").trim()}")
-}
-
-test "it names what disagrees already, even if the chain has no number" {
-  expect objections_to("mass = 2, weight = 5, height", "potential energy") == ["W = m g"]
-  expect objections_to("mass = 2, weight = 19.6, height", "potential energy") == []
-}
-
-test "but not a formula that the chain's assumptions would rule out" {
-  orbit = "mass = 2, weight = 4.91, radius = 12742 km, central mass"
-  expect objections_to(orbit, "speed") == []
-  expect objections_to("{orbit} = 6e23", "speed") == ["W = G M m / r²"]
 }

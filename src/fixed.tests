@@ -1,11 +1,10 @@
 // A student's assumptions fix a quantity, and she reads the answers off a screen of 80 by 24.
-import ./answers { answer, answer_on, page_of }
 import ./app { App }
 import ./books { assumption_entry, formula_entry, quantity_entries }
 import ./reader
-import ./typing { give, given, press, press_on }
+import ./screens { answer, answer_on, give, given, page_of, press, press_on, with_book }
 
-fn has_no_warning(screen: Str) -> Bool {
+fn has_no_warning_or_objection(screen: Str) -> Bool {
   not screen.contains("Only if") and not screen.contains("disagrees")
 }
 
@@ -32,7 +31,7 @@ test "a dropped stone starts from rest, though its time is rounded" {
   var app = given("mass = 2, height = 20, time = 2.02, free fall, starts from rest")
   for (name, expected) in [("speed", "19.81 m/s"), ("kinetic energy", "392.4 J")] {
     screen = page_of(edit app, name)
-    expect answer_on(screen) == "{name} is {expected}" and has_no_warning(screen)
+    expect answer_on(screen) == "{name} is {expected}" and has_no_warning_or_objection(screen)
   }
 
   expect page_of(edit app, "speed").contains("1. v = √(2 g h)")
@@ -100,10 +99,9 @@ test "an assumption that a later step adds fixes a quantity too" {
     + formula_entry("q = p")
     + formula_entry("z = q + p", "assumes: zeroed")
     + formula_entry("q = 0", "assumes: zeroed")
-  var app = App.new(reader.read_book(book))
-  give(edit app, "p = 3")
+  var app = with_book(reader.read_book(book), "p = 3")
   var screen = page_of(edit app, "q")
-  expect answer_on(screen) == "q is 3" and has_no_warning(screen)
+  expect answer_on(screen) == "q is 3" and has_no_warning_or_objection(screen)
 
   screen = page_of(edit app, "z")
   expect answer_on(screen) == "z is 3" and screen.contains("Only if you can also assume zeroed")

@@ -1,17 +1,8 @@
 // What the screen says about a flagged formula, wherever it's shown.
-import extra/term_ui as ui
-import ./app { App }
 import ./book { Book }
 import ./books { book_of }
+import ./screens { down, home, roomy, screen_after }
 import ./terms { Letter, Term }
-import ./view
-
-// It's wide enough that no phrase is split.
-fn screen_after(book: Book, keys: Str) -> Text {
-  var app = App.new(book), session = ui.Session.new((200, 24))
-  session.send_keys(keys, uses_alt: false)
-  session.render((edit provider) => with ui.View = edit provider { view.show(edit app) }).text()
-}
 
 // These go to the first formula's row, and to its page.
 const to_row = "\t\t"
@@ -25,37 +16,37 @@ fn gas_book(equations: [Text]) -> Book {
 
 test "a true law with a letter in a power can't be checked, and its page suggests a ratio" {
   book = gas_book(["P V^γ = P0 V0^γ"])
-  expect screen_after(book, to_row).contains("flagged: can't be checked")
-  expect not screen_after(book, to_row).contains("doesn't balance")
-  expect screen_after(book, to_page).contains(ratio)
+  expect screen_after(to_row, roomy, book).contains("flagged: can't be checked")
+  expect not screen_after(to_row, roomy, book).contains("doesn't balance")
+  expect screen_after(to_page, roomy, book).contains(ratio)
 }
 
 test "a misprint still doesn't balance" {
   book = gas_book(["P = V"])
-  expect screen_after(book, to_row).contains("flagged: doesn't balance")
-  expect not screen_after(book, to_page).contains(ratio)
+  expect screen_after(to_row, roomy, book).contains("flagged: doesn't balance")
+  expect not screen_after(to_page, roomy, book).contains(ratio)
 }
 
 test "neither is in a chain, but the ratio is" {
   book = gas_book(["P V^γ = P0 V0^γ", "P = V", "P / P0 = (V0 / V)^γ"])
-  page = "\x1b[B ".repeat(4) + "\x1b[H\r"
-  expect screen_after(book, page).contains("1. P / P0 = (V0 / V)^γ")
-  expect screen_after(book, "{page}n").contains("No other chain was found")
+  page = "{down} ".repeat(4) + "{home}\r"
+  expect screen_after(page, roomy, book).contains("1. P / P0 = (V0 / V)^γ")
+  expect screen_after("{page}n", roomy, book).contains("No other chain was found")
 }
 
 test "the help has both kinds of flag" {
-  help = screen_after(gas_book(["P = P0"]), "?")
+  help = screen_after("?", roomy, gas_book(["P = P0"]))
   expect help.contains("don't balance") and help.contains("can't be checked")
 }
 
 // Returns what's said of a book's one formula, once its row, the line below the lists, its page and
 // its first quantity's page are seen to agree.
 fn verdict(book: Book) -> Text {
-  screens = [to_row, to_page, "{to_page}\r"].map(keys => screen_after(book, keys))
+  drawn = [to_row, to_page, "{to_page}\r"].map(keys => screen_after(keys, roomy, book))
   said =
-    ["doesn't balance", "can't be checked"].filter(words => screens.any(one => one.contains(words)))
+    ["doesn't balance", "can't be checked"].filter(words => drawn.any(one => one.contains(words)))
   expect said.size <= 1
-    and said.all(words => screens[0].count(words) == 2 and screens[2].contains(words))
+    and said.all(words => drawn[0].count(words) == 2 and drawn[2].contains(words))
   said.first() else "balanced"
 }
 
@@ -73,7 +64,7 @@ fn check_flag(a: Term, right: Term) {
   }
 
   if said == "can't be checked" { expect has_letter_power or has_other_power }
-  if screen_after(book, to_page).contains(ratio) {
+  if screen_after(to_page, roomy, book).contains(ratio) {
     expect said == "can't be checked" and has_letter_power
   } else {
     expect said != "can't be checked" or has_other_power
@@ -106,5 +97,5 @@ test "a ratio is suggested for a letter anywhere in a power, and for nothing els
 
   book = gas_book(["P {power} = P0 {power}"])
   expect verdict(book) == "can't be checked"
-  expect screen_after(book, to_page).contains(ratio) == is_suggested
+  expect screen_after(to_page, roomy, book).contains(ratio) == is_suggested
 }

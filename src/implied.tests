@@ -1,6 +1,5 @@
 // One assumption implies another, and a student reads what follows off a screen of 80 by 24.
 import random
-import ./answers { answer_on, page_of }
 import ./app { App }
 import ./book { AssumptionId, QuantityId }
 import ./books { assumption_entry, formula_entry, ladder_book, quantity_entry }
@@ -8,17 +7,11 @@ import ./numbers { Numbers }
 import ./page { Topic }
 import ./pages
 import ./problem { Problem }
-import ./reader
+import ./reader { read_book }
 import ./real
+import ./screens { answer_on, give, given, page_of, press, press_on, warning_on, with_book }
 import ./shortlist
-import ./typing { give, given, press, press_on }
 import ./worlds
-
-fn with_book(text: Str, picks: Str) -> App {
-  var app = App.new(reader.read_book(text))
-  give(edit app, picks)
-  app
-}
 
 // Returns the marks beside some assumptions, such as "[x][ ]".
 fn marks(edit app: App, names: [Str]) -> Text {
@@ -38,7 +31,7 @@ fn expect_plain_answer(edit app: App, name: Str, value: Str) {
 const rungs = ["first", "second", "third"]
 
 test "a pick brings all that it implies in turn, until c" {
-  var app = with_book(ladder_book(), "p = 3, first")
+  var app = with_book(read_book(ladder_book()), "p = 3, first")
   screen = press(edit app, "")
   expect screen.contains("I assume (3)") and screen.contains("✓ q = 2 p")
   expect marks(edit app, rungs) == "[x][~][~]"
@@ -49,12 +42,12 @@ test "a pick brings all that it implies in turn, until c" {
 }
 
 test "it goes one way only" {
-  var app = with_book(ladder_book(), "second")
+  var app = with_book(read_book(ladder_book()), "second")
   expect marks(edit app, rungs) == "[ ][x][~]"
 }
 
 test "Space picks an implied assumption in its own right, and Space again takes it back" {
-  var app = with_book(ladder_book(), "first, second")
+  var app = with_book(read_book(ladder_book()), "first, second")
   expect marks(edit app, rungs) == "[x][x][~]" and press(edit app, "").contains("I assume (3)")
   give(edit app, "second")
   expect marks(edit app, rungs) == "[x][~][~]"
@@ -65,7 +58,7 @@ test "Space picks an implied assumption in its own right, and Space again takes 
 const rival = assumption_entry("rival", "conflicts: third")
 
 test "a pick that conflicts with what's implied drops the pick that implied it" {
-  var app = with_book(ladder_book() + rival, "first")
+  var app = with_book(read_book(ladder_book() + rival), "first")
   expect marks(edit app, ["rival"]) == "[-]"
   expect press_on(edit app, "rival", " ").contains("Dropped first, which can't hold with rival.")
   expect marks(edit app, rungs) == "[-][-][-]"
@@ -75,7 +68,7 @@ test "a pick that conflicts with what's implied drops the pick that implied it" 
 
 test "what's implied rules a formula out, and makes another a check" {
   book = ladder_book() + formula_entry("q = p", "unless: third")
-  var app = with_book(book, "p = 3, q = 3, first")
+  var app = with_book(read_book(book), "p = 3, q = 3, first")
   screen = press(edit app, "a")
   expect screen.contains("= q = 2 p") and screen.contains("disagrees with your numbers")
   expect screen.contains("× q = p") and screen.contains("ruled out by third")
@@ -84,19 +77,13 @@ test "what's implied rules a formula out, and makes another a check" {
 // Adds r, and a formula that gives it from q and assumes "first".
 const onward = quantity_entry("r") + formula_entry("r = q + 1", "assumes: first")
 
-// Returns what a page's warning names.
-fn warning_on(screen: Str) -> Text {
-  rest = screen.cut_text("Only if you can also assume ").1 else return ""
-  rest.cut_text("│").0.trim()
-}
-
 test "a warning leaves out what her picks imply, and what another in it implies" {
   for (picks, for_q, for_r) in [
     ("p = 3", "third", "first"),
     ("p = 3, second", "", "first"),
     ("p = 3, first", "", ""),
   ] {
-    var app = with_book(ladder_book() + onward, picks)
+    var app = with_book(read_book(ladder_book() + onward), picks)
     expect warning_on(page_of(edit app, "q")) == for_q
     screen = page_of(edit app, "r")
     expect warning_on(screen) == for_r and answer_on(screen) == "r is 7"
@@ -106,40 +93,40 @@ test "a warning leaves out what her picks imply, and what another in it implies"
 
 test "a chain adds no more than it has to, though that would imply the rest" {
   strong = formula_entry("q = 3 p", "assumes: first")
-  var app = with_book(strong + ladder_book(), "p = 3")
+  var app = with_book(read_book(strong + ladder_book()), "p = 3")
   expect warning_on(page_of(edit app, "q")) == "third"
   expect warning_on(press(edit app, "n")) == "first"
 }
 
 test "what a chain's assumption implies can't conflict with another step, or rule it out" {
   book = ladder_book().replace("assumes: third", each("assumes: rival", "unless: third"))
-  var app = with_book(book + rival + onward, "p = 3")
+  var app = with_book(read_book(book + rival + onward), "p = 3")
   expect answer_on(page_of(edit app, "q")) == "q is 6"
   expect page_of(edit app, "r").contains("No chain leads to r")
 }
 
 test "it fixes a quantity too" {
   book = ladder_book().replace("assumes: third", "") + onward
-  var app = with_book(book + formula_entry("q = 0", "assumes: third"), "p = 3")
+  var app = with_book(read_book(book + formula_entry("q = 0", "assumes: third")), "p = 3")
   expect_plain_answer(edit app, "q", "6")
   screen = page_of(edit app, "r")
   expect answer_on(screen) == "r is 1" and warning_on(screen) == "first"
 }
 
 test "and it sets a formula against her numbers" {
-  var app = with_book(ladder_book() + onward, "p = 3, q = 5")
+  var app = with_book(read_book(ladder_book() + onward), "p = 3, q = 5")
   expect page_of(edit app, "r").contains("q = 2 p disagrees with your numbers")
 }
 
 test "a formula lacks one thing if one of its assumptions implies the others" {
   book = ladder_book().replace("assumes: third", "assumes: third, first, second")
-  var app = with_book(book, each("p = 3", "p = 3, third"))
+  var app = with_book(read_book(book), each("p = 3", "p = 3, third"))
   screen = press(edit app, "")
   expect screen.contains("+ q = 2 p") and screen.contains("gives q, assuming first  ")
 }
 
 test "an assumption's page links to those that it names, and says which picks imply it" {
-  var app = with_book(ladder_book(), "p = 3, first")
+  var app = with_book(read_book(ladder_book()), "p = 3, first")
   var screen = page_of(edit app, "first")
   expect screen.contains("It implies second.") and not screen.contains("Your pick")
   expect press(edit app, "\r").contains("It implies third.")

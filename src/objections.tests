@@ -1,23 +1,16 @@
 // Which formulas a chain's page names beside its answer, as ones that its numbers can't meet.
 import random
-import ./answers { answer, page_of }
 import ./app { App }
 import ./books { assumption_entry, formula_entry, quantity_entries, quantity_entry }
 import ./reader
-import ./typing { give, given, press_on }
-
-// Returns the open page's lines between its answer and its first step, less the formulas' names.
-pub fn named(app: App) -> List<Text> {
-  page = app.page else panic("a page is open")
-  lines = page.lines.map(line => line.spans.map(span => span.text).join(""))
-  first = lines.find_where(line => line.starts_with("Answer: ")) else panic("{lines}")
-  last = lines.find_where(line => line.starts_with("1. ")) else panic("{lines}")
-  lines[first + 1..last].map(line => "{line.cut_text("   ").0}")
+import ./screens {
+  answer, answer_on, give, given, objections_on, page_of, press, press_on, rows_on, whole_screen,
+  with_book,
 }
 
 fn expect_page(edit app: App, name: Str, value: Str, expected: [Text]) {
   expect answer(edit app, name) == "{name} is {value}"
-  expect named(app) == expected
+  expect objections_on(whole_screen(app)) == expected
 }
 
 const braking = "initial speed = 10, acceleration = -2"
@@ -76,12 +69,49 @@ test "a drop that takes too long leaves its initial speed no value" {
 
 test "a chain with no number for its answer names only the checks that disagree" {
   var app = given("{braking}, time = 8, constant acceleration, mass")
-  expect answer(edit app, "work") == "work has no number, since mass lacks one"
-  expect named(app) == []
+  var screen = page_of(edit app, "work")
+  expect answer_on(screen) == "work has no number, since mass lacks one"
+  expect objections_on(screen) == []
 
   give(edit app, "mass = 2, weight = 5")
-  expect answer(edit app, "speed") == "speed has no number, since no value fits"
-  expect named(app) == ["W = m g disagrees with your numbers"]
+  screen = page_of(edit app, "speed")
+  expect answer_on(screen) == "speed has no number, since no value fits"
+  expect objections_on(screen) == ["W = m g disagrees with your numbers"]
+}
+
+test "a chain that assumes a start from rest says that her initial speed disagrees" {
+  var app = given("initial speed = 5, height = 20, no friction")
+  var screen = press_on(edit app, "speed", "\r")
+  expect screen.contains("Answer: speed is 20.43 m/s") and not screen.contains("disagrees")
+
+  screen = press(edit app, "n")
+  rows = rows_on(screen)
+  at = rows.find("Only if you can also assume starts from rest") else panic("{screen}")
+  expect rows[at + 1..at + 5] == [
+    "Answer: speed is 19.81 m/s",
+    "u = 0 disagrees with your numbers   Starting from rest",
+    "v² = u² + 2 g h disagrees with your numbers   Speed after a descent",
+    "1. v = √(2 g h)   Speed after a descent from rest",
+  ]
+
+  expect not app.problem.assumed.has(books.assumption(app.problem.book.value, "starts from rest"))
+}
+
+test "it names what disagrees already, even if the chain has no number" {
+  var app = given("mass = 2, weight = 5, height")
+  expect objections_on(page_of(edit app, "potential energy"))
+    == ["W = m g disagrees with your numbers"]
+
+  give(edit app, "weight = 19.6")
+  expect objections_on(page_of(edit app, "potential energy")) == []
+}
+
+test "but not a formula that the chain's assumptions would rule out" {
+  var app = given("mass = 2, weight = 4.91, radius = 12742 km, central mass")
+  expect objections_on(page_of(edit app, "speed")) == []
+
+  give(edit app, "central mass = 6e23")
+  expect objections_on(page_of(edit app, "speed")) == ["W = G M m / r² disagrees with your numbers"]
 }
 
 test "the list doesn't count a chain's results" {
@@ -163,7 +193,8 @@ test "a page names just the formulas that no way of its values can meet" (seed: 
   var app = App.new(reader.read_book(text))
   if rng.below(2) == 0 { give(edit app, "w") }  // It lacks a number, whether or not it's picked.
   has_number = answer(edit app, "z").starts_with("z is 1")
-  expect (text, named(app)) == (text, if has_number { expected } else { [] })
+  named = objections_on(whole_screen(app))
+  expect (text, named) == (text, if has_number { expected } else { [] })
 }
 
 // Each leaves x a value just when a is within R of B. Any lines after that give x's range.
@@ -189,21 +220,20 @@ test "any change of up to 1% may leave a value, and not only the largest" (seed:
       + quantity_entry("x", more: range)
       + formula_entry("z = a")
       + formula_entry(equation)
-    var app = App.new(reader.read_book(text.replace("B", centre.to_fixed(2)).replace("R", radius)))
-    give(edit app, "a = 1000")
+    book = reader.read_book(text.replace("B", centre.to_fixed(2)).replace("R", radius))
+    var app = with_book(book, "a = 1000")
     expect answer(edit app, "z") == "z is 1000"
-    expect (equation, centre, named(app).is_empty()) == (equation, centre, is_near)
+    named = objections_on(whole_screen(app))
+    expect (equation, centre, named.is_empty()) == (equation, centre, is_near)
   }
 }
 
 // Returns what z's page names, in a book where `z = a` and x is at least 0.
 fn named_with(equation: Str, picks: Str, more: Str = "") -> List<Text> {
-  text = quantity_entries(["a", "b", "z"]) + quantity_entry("x", more: "least: 0")
-  var app =
-    App.new(reader.read_book(text + formula_entry("z = a") + formula_entry(equation) + more))
-  give(edit app, picks)
-  _ = page_of(edit app, "z")
-  named(app)
+  quantities = quantity_entries(["a", "b", "z"]) + quantity_entry("x", more: "least: 0")
+  book = reader.read_book(quantities + formula_entry("z = a") + formula_entry(equation) + more)
+  var app = with_book(book, picks)
+  objections_on(page_of(edit app, "z"))
 }
 
 test "only one number may change, and by no more than 1%" {

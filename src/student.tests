@@ -1,25 +1,10 @@
 // A student wanders through generated books. After each thing that she does, the rules are checked
 // on the text of the screen, against the model in worlds.tests.
 import random
-import extra/term_ui as ui
 import ./app { App, Place }
 import ./page { Topic }
-import ./view
+import ./screens { rows_on, whole_screen }
 import ./worlds { Idea, Law, Thing, World }
-
-// It's large enough that nothing wraps or scrolls.
-fn whole_screen(app: App) -> Text {
-  var shown = copy app, session = ui.Session.new((150, 50))
-  session.render((edit provider) => with ui.View = edit provider { view.show(edit shown) }).text()
-}
-
-// Returns the rows of the page, or of the list of formulas.
-fn screen(app: App) -> List<Text> {
-  whole_screen(app)
-    .lines()
-    .map(line => line.trim_suffix("│").split_text("│").last() else "")
-    .map(line => "{line.trim()}")
-}
 
 fn things_in(text: Str) -> List<Thing> {
   text.replace(",", " ").words().list().filter_map(word => Thing.from_name(word))
@@ -201,12 +186,13 @@ fn wander(start: World, seed: u64) {
     }
 
     app.place = Place {}
+    screen = whole_screen(app)
     if trail.last() is some(open) {
-      if Thing.from_name(open) is some(wanted) { check_page(world, wanted, screen(app)) }
-      if Idea.from_name(open) is some(idea) { check_idea_page(world, idea, screen(app)) }
+      if Thing.from_name(open) is some(wanted) { check_page(world, wanted, rows_on(screen)) }
+      if Idea.from_name(open) is some(idea) { check_idea_page(world, idea, rows_on(screen)) }
     } else if not (world.known.is_empty() and world.assumed.is_empty()) {
-      check_list(world, screen(app))
-      check_marks(world, whole_screen(app))
+      check_list(world, rows_on(screen))
+      check_marks(world, screen)
     }
   }
 }

@@ -1,55 +1,6 @@
-// Types numbers on a screen of 80 by 24. The other tests of numbers share its helpers.
-import extra/term_ui as ui
-import ./app { App }
+// Types numbers on a screen of 80 by 24.
 import ./books
-import ./sample
-import ./view
-
-pub const down = "\x1b[B"
-pub const right = "\x1b[C"
-pub const escape = "\x1b"
-
-// Presses the keys, and returns what's then on the screen.
-pub fn press(edit app: App, keys: Str) -> Text {
-  var session = ui.Session.new((80, 24))
-  session.send_keys(keys, uses_alt: false)
-  session.render((edit provider) => with ui.View = edit provider { view.show(edit app) }).text()
-}
-
-// Goes home, and presses the keys on the row of a quantity or an assumption.
-pub fn press_on(edit app: App, name: Str, keys: Str) -> Text {
-  book = app.problem.book
-  app.go_home()
-  app.jump_to(
-    if book.quantities.any(one => one.name == name) {
-      :quantity(books.quantity(book.value, name))
-    } else {
-      :assumption(books.assumption(book.value, name))
-    }
-  )
-
-  press(edit app, keys)
-}
-
-// Takes a list such as "mass = 2, height = 20 cm, time, no friction". A bare name gets Space.
-pub fn give(edit app: App, picks: Str) {
-  for pick in picks.split_text(", ") {
-    (name, typed) = pick.cut_text(" = ")
-    _ = press_on(edit app, name, if typed is some(number) { "={number}\r" } else { " " })
-    expect app.prompt is none
-  }
-}
-
-pub fn given(picks: Str) -> App {
-  var app = App.new(sample.load())
-  give(edit app, picks)
-  app
-}
-
-fn screen_after(keys: Str) -> Text {
-  var app = App.new(sample.load())
-  press(edit app, keys)
-}
+import ./screens { down, escape, given, press, press_on, right, screen_after }
 
 test "Enter keeps a number and picks its quantity, and the list shows it in the book's unit" {
   screen = screen_after("=2\r{down}=2000 cm\r")

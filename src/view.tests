@@ -1,25 +1,12 @@
-// A Session runs the view with no terminal.
+// The keys, and what the screen then shows.
 import ./books
 import ./sample
+import ./screens {
+  ScreenSize, down, draw, end, escape, formula_page, frame_after, page_down, press, render, right,
+  screen_after,
+}
 import ./worlds
 
-const down = "\x1b[B"
-const right = "\x1b[C"
-const page_down = "\x1b[6~"
-const escape = "\x1b"
-const end = "\x1b[F"
-
-fn render(edit session: ui.Session, edit app: App) -> tui.Frame {
-  session.render((edit provider) => with ui.View = edit provider { show(edit app) })
-}
-
-fn frame_after(keys: Str, size: (Int, Int) = (80, 24)) -> tui.Frame {
-  var app = App.new(sample.load()), session = ui.Session.new(size)
-  session.send_keys(keys, uses_alt: false)
-  render(edit session, edit app)
-}
-
-fn screen_after(keys: Str) -> Text { frame_after(keys).text() }
 fn selection_after(keys: Str) -> Text { ui.highlighted_text(frame_after(keys)) }
 
 // Picks mass, height and time, and then no friction.
@@ -45,7 +32,7 @@ test "a shows the whole book, and c starts again" {
 
 test "weight on the ground is ruled out while she assumes an orbit" {
   expect screen_after(" ").contains("✓ W = m g  Weight")
-  expect not frame_after(" /orbit\r ", (80, 120)).text().contains("W = m g")
+  expect not screen_after(" /orbit\r ", (80, 120)).contains("W = m g")
   expect screen_after(" /orbit\r  ") == screen_after(" /orbit\r")
 
   name = each(
@@ -55,15 +42,13 @@ test "weight on the ground is ruled out while she assumes an orbit" {
     "Pressure at a depth",
     "Archimedes' principle",
   )
-  rows = frame_after(" /orbit\r a", (120, 120)).text().lines().map(row => "{row}")
+  rows = screen_after(" /orbit\r a", (120, 120)).lines().map(row => "{row}")
   at = rows.find_where(row => row.contains("  {name}  ")) else panic("{name} is listed")
   expect rows[at].contains("× ") and rows[at + 1].contains("ruled out by in orbit")
 
-  book = sample.load()
-  id = books.formula(book, name)
-  var app = after_keys(App.new(book), each("", "/orbit\r "), (80, 24)).0
-  app.jump_to(:formula(id))
-  below = after_keys(app, "", (80, 24)).1.text().cut_text("Doesn't hold if you assume").1
+  var app = App.new(sample.load())
+  _ = press(edit app, each("", "/orbit\r "))
+  below = formula_page(edit app, name).cut_text("Doesn't hold if you assume").1
   expect below?.contains("in orbit") == true
 }
 
@@ -118,10 +103,10 @@ test "going back returns to the same link, even if a pick has changed the chain 
   expect selection_after("{on_speed}\r {escape}") == "v"
 }
 
-fn after_keys(app: App, keys: Str, size: (Int, Int)) -> (App, tui.Frame) {
-  var after = copy app, session = ui.Session.new(size)
-  session.send_keys(keys, uses_alt: false)
-  frame = render(edit session, edit after)
+// Returns what the keys would make of the app, and what would then be drawn.
+fn after_keys(app: App, keys: Str, size: ScreenSize) -> (App, tui.Frame) {
+  var after = copy app
+  frame = draw(edit after, keys, size)
   (after, frame)
 }
 
@@ -156,8 +141,8 @@ test "the cursor is shown at every link that it moves to" {
 }
 
 test "on a small screen, Down shows the text before the first link and after the last" {
-  expect frame_after("\r{down}", (30, 10)).text().contains("Unit: kg")
-  expect not frame_after("\r" + down.repeat(30), (30, 10)).text().contains("↓")
+  expect screen_after("\r{down}", (30, 10)).contains("Unit: kg")
+  expect not screen_after("\r" + down.repeat(30), (30, 10)).contains("↓")
 }
 
 // Goes back to the quantities, and opens speed.
@@ -177,9 +162,9 @@ test "a pick starts the chains again, so none that she has passed is lost" {
 }
 
 test "a narrow screen cuts no word from a chain or its warning" {
-  var app = App.new(sample.load()), session = ui.Session.new((each(24, 31, 45), 250))
-  session.send_keys(speed_page, uses_alt: false)
-  drawn = render(edit session, edit app).text().replace("│", "").words().list().join("")
+  var app = App.new(sample.load())
+  frame = draw(edit app, speed_page, (each(24, 31, 45), 250))
+  drawn = frame.text().replace("│", "").words().list().join("")
   open = app.page else panic("a page is open")
   written = open.lines.flat_map(line => line.spans.map(span => span.text)).join("")
   expect written.contains("Only if") and drawn.contains(written.replace(" ", ""))
