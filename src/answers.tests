@@ -1,6 +1,8 @@
 // A student types her numbers, and reads the answers off a screen of 80 by 24.
 import ./books { book_of }
-import ./screens { answer, answer_on, give, given, page_of, press, press_on, right, with_book }
+import ./screens {
+  answer, answer_on, give, given, page_of, press, press_on, right, whole_screen, with_book,
+}
 
 test "a fall, on the Earth and on the Moon" {
   var app = given("mass = 2, height = 2000 cm, no friction, starts from rest")
@@ -30,6 +32,13 @@ test "a car that starts from rest" {
   mass = books.quantity(app.problem.book.value, "mass")
   while app.selected() != :quantity(mass) { _ = press(edit app, right) }
   expect answer_on(press(edit app, "=1200\r")) == "net force is 2400 N"
+}
+
+test "an answer names all the picks that lack a number, even if she has typed none" {
+  var app = given("initial speed, acceleration, time, constant acceleration")
+  _ = page_of(edit app, "speed")
+  expect answer_on(whole_screen(app))
+    == "speed has no number, since initial speed, acceleration and time lack one"
 }
 
 test "a car that brakes has two times, one or none" {

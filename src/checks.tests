@@ -1,6 +1,8 @@
 import random
 import ./books { book_of }
-import ./screens { answer, formula_page, give, given, page_of, press, press_on, with_book }
+import ./screens {
+  answer, answer_on, formula_page, give, given, objections_on, page_of, press, press_on, with_book,
+}
 
 // Takes numbers such as "x = 2, y = 4".
 fn agrees(equation: Str, values: Str) -> Bool {
@@ -143,6 +145,13 @@ test "only a check with all of its numbers has a verdict" {
   expect not formula_page(edit app, "T = 2 π √(g / L)").contains("agrees")
 }
 
+test "the sides are in the unit of the first quantity that's a whole term" {
+  book = book_of(["x cm", "y m", "v m/s", "t s"], ["v t = x + y"])
+  var app = with_book(book, "x = 50, y = 1, v = 2, t = 3")
+  expect formula_page(edit app, "v t = x + y")
+    .contains("The left side is 600 cm, and the right is 150 cm.")
+}
+
 test "sides with no quantity's unit are in SI units, and one may have no value" {
   var app = given("speed = 36 km/h, initial speed = 0, height = 20, no friction")
   expect formula_page(edit app, "v² = u² + 2 g h")
@@ -150,4 +159,14 @@ test "sides with no quantity's unit are in SI units, and one may have no value" 
 
   give(edit app, "frequency = 2, period = 0")
   expect formula_page(edit app, "f = 1 / T").contains("is 2 Hz, and the right has no value.")
+}
+
+test "a check that's beyond the arithmetic neither agrees nor disagrees, and isn't named" {
+  var app = with_book(book_of(["x", "y", "z"], ["z = 2 y", "y = exp(x)"]), "x = 1e30, y = 1")
+  screen = press(edit app, "")
+  expect status_in(screen, "= y = exp(x)").contains("checks what you have")
+  expect not screen.contains("agrees")
+
+  page = page_of(edit app, "z")
+  expect answer_on(page) == "z is 2" and objections_on(page) == []
 }

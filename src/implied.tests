@@ -9,7 +9,10 @@ import ./pages
 import ./problem { Problem }
 import ./reader { read_book }
 import ./real
-import ./screens { answer_on, give, given, page_of, press, press_on, warning_on, with_book }
+import ./sample
+import ./screens {
+  answer_on, give, given, page_of, press, press_on, rows_on, warning_on, whole_screen, with_book,
+}
 import ./shortlist
 import ./worlds
 
@@ -156,6 +159,16 @@ test "a free fall has a constant acceleration and no friction" {
   expect press(edit app, "").contains("I assume (2)") and marks(edit app, in_a_fall) == "[ ][ ][x]"
   screen = page_of(edit app, "distance")
   expect answer_on(screen) == "distance is 44.15 m" and warning_on(screen) == "free fall"
+}
+
+test "an assumption's page lists the formulas that name it, and not those that only imply it" {
+  var app = App.new(sample.load())
+  _ = page_of(edit app, "no friction")
+  rows = rows_on(whole_screen(app))
+  heading = rows.find("Assumed by 4 formulas") else panic("{rows}")
+  names = rows[heading + 1..heading + 9].filter_map(row => row.cut_text("   ").1)
+  expect names.join("; ")
+    == "Smooth slope; Energy is conserved; Speed after a descent; Speed after a descent from rest"
 }
 
 test "a chain that can do with part of a free fall comes first" {

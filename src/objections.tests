@@ -1,7 +1,7 @@
 // Which formulas a chain's page names beside its answer, as ones that its numbers can't meet.
 import random
 import ./app { App }
-import ./books { assumption_entry, formula_entry, quantity_entries, quantity_entry }
+import ./books { assumption_entry, book_of, formula_entry, quantity_entries, quantity_entry }
 import ./reader
 import ./screens {
   answer, answer_on, give, given, objections_on, page_of, press, press_on, rows_on, whole_screen,
@@ -253,6 +253,23 @@ test "a formula isn't named for being too hard to solve, or for having many valu
 test "nor is one that's flagged, lacks two numbers, or can't give what it lacks" {
   length = quantity_entry("L", "m", "value: 1")
   expect named_with(each("x = −a L", "x = −a − b²", "x + a = x + 1"), "a = 2", length) == []
+}
+
+test "a formula is judged in up to 4,096 ways, and isn't named if there are more" {
+  (count, is_named) = each((12, true), (13, false))
+  signs = List.filled_by(count, at => "s{at + 1}")
+  squares = signs.map(sign => "{sign}²")
+  total = "{signs.join(" + ")} + 0 z = 100"
+  products: List<Text> = ["w = {squares[..6].join(" ")}", "z = w {squares[6..].join(" ")}"]
+  equations = squares.map(square => "{square} = p") + products + [total]
+
+  var app = with_book(book_of(signs + ["p", "w", "z"], equations), "p = 1")
+  expect_page(
+    edit app,
+    "z",
+    "1",
+    if is_named { ["{total} disagrees with your numbers"] } else { [] },
+  )
 }
 
 test "the quantity that's left no value is a link" {

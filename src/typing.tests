@@ -38,6 +38,11 @@ test "a constant takes another number, and goes back to the book's" {
   expect screen_after("{moon} ").contains("[ ] g  gravity   ")
 }
 
+test "a constant's box says that an empty entry brings back the book's number" {
+  expect screen_after("/gravity\r=")
+    .contains("It's at least 0 m/s². An empty entry brings back the book's.")
+}
+
 test "only a quantity takes a number" {
   expect screen_after(each("\t", "\t\t") + "=").contains("An empty entry") == false
   expect screen_after("=").contains("It's at least 0 kg. An empty entry removes the number.")

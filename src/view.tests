@@ -2,8 +2,8 @@
 import ./books
 import ./sample
 import ./screens {
-  ScreenSize, down, draw, end, escape, formula_page, frame_after, page_down, press, render, right,
-  screen_after,
+  ScreenSize, down, draw, end, escape, formula_page, frame_after, give, given, page_down, page_up,
+  press, press_on, render, right, screen_after,
 }
 import ./worlds
 
@@ -28,6 +28,12 @@ test "a shows the whole book, and c starts again" {
   expect screen_after("{student}a").contains("All 50 formulas")
   expect screen_after("{student}aa").contains("2 usable now")
   expect not screen_after("{student}c").contains("[x]")
+}
+
+test "a stays in force after c, until she presses it again" {
+  expect screen_after(" ac ").contains("[x] m  mass")
+  expect screen_after(" ac ").contains("All 50 formulas")
+  expect screen_after(" ac a").contains("1 usable now, 9 lacking one thing")
 }
 
 test "weight on the ground is ruled out while she assumes an orbit" {
@@ -56,6 +62,16 @@ test "she's told when a pick drops another, until the next key" {
   notice = "Dropped no friction, which can't hold with sliding friction."
   expect screen_after("{student}{down} ").contains(notice)
   expect not screen_after("{student}{down} {down}").contains(notice)
+}
+
+test "the notice names every pick that's dropped, in the order that she made them since c" {
+  var app = given("initial speed, acceleration, time, constant acceleration")
+  _ = press(edit app, "c")
+  give(edit app, "free fall, no friction, constant acceleration")
+  screen = press_on(edit app, "steady speed", " ")
+  notice = "Dropped free fall and no friction and constant acceleration, "
+    + "which can't hold with steady speed."
+  expect screen.words().list().join(" ").contains(notice)  // It takes two rows.
 }
 
 test "an unbalanced formula is flagged, with the reason" {
@@ -131,6 +147,15 @@ test "a long page scrolls to its end" {
   expect screen_after("\r").contains("↓")
     and not screen_after("\r").contains("Bouncing on a spring")
   expect screen_after("\r" + each(end, page_down, down.repeat(30))).contains("Bouncing on a spring")
+}
+
+test "Page Down and Page Up go to and fro" {
+  (first, last) = ("Unit: kg (mass)", "Bouncing on a spring")
+  below = screen_after("\r{page_down}")
+  expect below.contains(last) and not below.contains(first)
+
+  above = screen_after("\r{page_down}{page_up}")
+  expect above.contains(first) and not above.contains(last)
 }
 
 test "the cursor is shown at every link that it moves to" {
