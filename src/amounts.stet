@@ -1,13 +1,13 @@
 // Reads a quantity's number as it's typed, such as `72 km/h`, and writes it in the book's unit. In
 // between, every number is in SI units, so no answer depends on anyone's choice of unit.
-import scan { Scanner }
+import scan
 import unicode
 import ./book { Quantity }
 import ./entries
 import ./expression { Expression }
 import ./figures
-import ./fraction
 import ./functions
+import ./numerals
 import ./real { Overflow, Real }
 import ./units
 
@@ -15,8 +15,6 @@ pub data Refusal { reason: Text }
 
 // A number in SI units, and the unit that it was written in, which may be empty.
 data Amount { number: Real, unit: Text }
-
-const digits = ascii_set("0123456789")
 
 // Reads what a student types, which is held to more than a book's own numbers are.
 pub fn read_typed(quantity: Quantity, typed: Str) -> Real {
@@ -85,7 +83,7 @@ fn beyond_limits() -> Refusal {
 fn read_in_si(quantity: Quantity, text: Str) -> Amount {
   own_size = units.size_of(quantity.unit)
   var input = scan.new(text)
-  number = read_number(edit input)
+  number = numerals.eat(edit input) else fail unreadable()
   unit = unicode.trim(text[input.offset()..])
   size = if unit.is_empty() { own_size } else { size_of_typed(quantity, unit) }
   Amount { number: number.times(size), unit }
@@ -93,69 +91,6 @@ fn read_in_si(quantity: Quantity, text: Str) -> Amount {
 
 fn unreadable() -> Refusal {
   Refusal { reason: "that isn't a number such as 2.5, 1.5e3, 3 × 10⁸ or 72 km/h" }
-}
-
-fn read_number(edit input: Scanner) -> Real {
-  is_negative = eat_sign(edit input)
-  size = eat_power_of_ten(edit input, [""]) else {
-    leading = read_decimal(edit input)
-    scale = eat_e(edit input) else eat_power_of_ten(edit input, ["×", "x", "*", "·"]) else real.one
-    leading.times(scale)
-  }
-
-  if is_negative { size.negated() } else { size }
-}
-
-// Returns true for a minus.
-fn eat_sign(edit input: Scanner) -> Bool {
-  not input.eat("+") and (input.eat("-") or input.eat("−"))
-}
-
-fn read_decimal(edit input: Scanner) -> Real {
-  start = input.offset()
-  input.skip_while(digits)
-  if input.eat(".") { input.skip_while(digits) }
-  written = input.text_since(start)
-  if written is "" | "." { fail unreadable() }
-  real.from_decimal(written)
-}
-
-// Reads `e-3`, but leaves `eV`.
-fn eat_e(edit input: Scanner) -> Real? {
-  var ahead = input
-  if not (ahead.eat("e") or ahead.eat("E")) { return none }
-  scale = try eat_exponent(edit ahead)
-  input = ahead
-  scale
-}
-
-// Reads one of the signs, and then `10^-3`, `10^(-3)` or `10⁻³`.
-fn eat_power_of_ten(edit input: Scanner, signs: [Str]) -> Real? {
-  var ahead = input
-  if not signs.any(sign => ahead.eat_token(sign)) or not ahead.eat_token("10") { return none }
-
-  scale = try if ahead.eat_token("^") {
-    is_bracketed = ahead.eat_token("(")
-    found = eat_exponent(edit ahead)
-    if is_bracketed and not ahead.eat_token(")") { none } else { found }
-  } else {
-    is_negative = ahead.eat("⁻")
-    ten_to(is_negative, fraction.eat_raised_digits(edit ahead))
-  }
-
-  input = ahead
-  scale
-}
-
-fn eat_exponent(edit input: Scanner) -> Real? {
-  is_negative = eat_sign(edit input)
-  ten_to(is_negative, input.eat_while(digits))
-}
-
-fn ten_to(is_negative: Bool, written: Str) -> Real? {
-  if written.is_empty() { return none }
-  power = written.parse_digits(10) else fail Overflow {}
-  real.power_of_ten(if is_negative { -power } else { power })
 }
 
 // `°C` stays as it is, and `°F` or `°K` becomes a name that no unit has.

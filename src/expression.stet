@@ -1,7 +1,7 @@
 // Reads equations as a physicist types them, such as `T = 2 pi sqrt(L / g)` or `K = ½ m v²`.
 import scan { Scanner }
 import unicode
-import ./fraction
+import ./superscripts
 
 // A difference is kept as a sum with a negated term, and a quotient as a product with an inverse.
 pub type Expression =
@@ -171,7 +171,7 @@ fn Parser.power(edit self) -> Expression {
   }
 
   is_negative = @input.eat("⁻")
-  exponent = fraction.eat_raised_digits(edit @input)
+  exponent = superscripts.eat_digits(edit @input)
   if exponent.is_empty() {
     if is_negative { fail @expected("a raised digit") }
     return base

@@ -1,6 +1,6 @@
 // Writes a number to four significant figures. Nothing else in the program rounds that far.
-import ./fraction
 import ./real { Real }
+import ./superscripts
 
 // Returns text such as "−0.2", "2400" or "4.224 × 10⁷".
 pub fn write(number: Real) -> Text {
@@ -12,7 +12,7 @@ pub fn write(number: Real) -> Text {
     return "{sign}{F64.from_decimal(digits, power - 3).without_exponent()}"
   }
 
-  "{sign}{F64.from_decimal(digits, -3)} × 10{fraction.superscript(power)}"
+  "{sign}{F64.from_decimal(digits, -3)} × 10{superscripts.write(power)}"
 }
 
 // Returns four digits, and the power of ten that the first stands for.

@@ -1,6 +1,6 @@
 // Exact fractions, for the powers in a dimension. A square root makes halves of them.
-import scan { Scanner }
 import ./exact { Ratio, added, are_equal, inverted, multiplied }
+import ./superscripts
 
 // Two products of these add up without overflow.
 type Part = Int where -(1 << 31) < it < 1 << 31
@@ -72,27 +72,9 @@ pub fn Fraction.reciprocal(self) -> Fraction? {
   Fraction { top: @bottom * @top.sign(), bottom: @top.abs() }
 }
 
-const superscript_digits = ['⁰', '¹', '²', '³', '⁴', '⁵', '⁶', '⁷', '⁸', '⁹']
-
-// Reads any digits such as "¹²", and returns them as "12".
-pub fn eat_raised_digits(edit input: Scanner) -> Text {
-  var digits = ""
-  for raised in input.eat_chars_while(char => superscript_digits.has(char)).chars {
-    digits.add_int(superscript_digits.find(raised) else panic("it's a raised digit"))
-  }
-
-  digits
-}
-
 // Returns what follows a letter that's raised to this power: "", "⁻²" or "^(1/2)".
 pub fn Fraction.as_exponent(self) -> Text {
   if self == one { return "" }
   if @bottom != 1 { return "^({@top}/{@bottom})" }
-  superscript(@top)
-}
-
-pub fn superscript(number: Int) -> Text {
-  var text = if number < 0 { "⁻" } else { "" }
-  for digit in "{number.abs()}".bytes { text.push_char(superscript_digits[digit - '0']) }
-  text
+  superscripts.write(@top)
 }
