@@ -1,5 +1,8 @@
 // Reads a quantity's number as it's typed, such as `72 km/h`, and writes it in the book's unit. In
 // between, every number is in SI units, so no answer depends on anyone's choice of unit.
+//
+// There are two ways in: `read_typed` for a student, and `read_from_book` for a book's author. Both
+// go by `parse_amount`, which has the rules that they share.
 import scan
 import unicode
 import ./book { Quantity }
@@ -9,46 +12,29 @@ import ./figures
 import ./functions
 import ./numerals
 import ./real { Overflow, Real }
-import ./units
+import ./units { Unit }
 
 pub data Refusal { reason: Text }
 
-// A number in SI units, and the unit that it was written in, which may be empty.
-data Amount { number: Real, unit: Text }
+// A number in SI units, its quantity's unit, and any unit that was written after it.
+data Amount { number: Real, own_unit: Unit, written_unit: Unit? }
 
-// Reads what a student types, which is held to more than a book's own numbers are.
-pub fn read_typed(quantity: Quantity, typed: Str) -> Real {
+// Reads what a student types. It also has to be in range, and mustn't mix up angles and hertz.
+pub fn read_typed(quantity: Quantity, text: Str) -> Real {
   claim if succeeds { quantity.range.has(result) }
 
-  amount = read_amount(quantity, typed)
-  if mix_up(quantity.unit, amount.unit) is some(reason) { fail Refusal { reason } }
+  amount = parse_amount(quantity, text)
+  if amount.written_unit is some(unit) and mix_up(amount.own_unit, unit) is some(reason) {
+    fail Refusal { reason }
+  }
+
   check_range(quantity, amount.number)
   amount.number
 }
 
-// An angle is a pure number, so dimensions alone would take 10 Hz for 10 rad/s.
-fn mix_up(own_unit: Str, typed_unit: Str) -> Text? {
-  names = units.names_in(in_words(typed_unit))
-  if has_angle(units.names_in(own_unit)) {
-    if names.has("Hz") {
-      return "{typed_unit} counts cycles, but {own_unit} has an angle in it"
-    }
-  } else if has_angle(names) {
-    return "{typed_unit} has an angle in it, but this quantity has none"
-  }
-
-  none
-}
-
-fn has_angle(names: [Text]) -> Bool { names.any(name => name is "rad" | "deg") }
-
-pub fn read_in_range(quantity: Quantity, typed: Str) -> Real {
-  claim if succeeds { quantity.range.has(result) }
-
-  number = read(quantity, typed)
-  check_range(quantity, number)
-  number
-}
+// Reads a `value`, a `least` or a `greatest`. The caller checks the range, since a value that's out
+// of range is a mistake in the book, and one that can't be read isn't.
+pub fn read_from_book(quantity: Quantity, text: Str) -> Real { parse_amount(quantity, text).number }
 
 pub fn check_range(quantity: Quantity, number: Real) {
   if quantity.range.has(number) { return }
@@ -57,56 +43,68 @@ pub fn check_range(quantity: Quantity, number: Real) {
   }
 }
 
-pub fn read(quantity: Quantity, typed: Str) -> Real { read_amount(quantity, typed).number }
+// An angle is a pure number, so dimensions alone would take 10 Hz for 10 rad/s.
+fn mix_up(own: Unit, typed: Unit) -> Text? {
+  if own.has_angle() and typed.has("Hz") {
+    "{typed.text} counts cycles, but {own.text} has an angle in it"
+  } else if typed.has_angle() and not own.has_angle() {
+    "{typed.text} has an angle in it, but this quantity has none"
+  } else {
+    none
+  }
+}
 
-fn read_amount(quantity: Quantity, typed: Str) -> Amount {
-  amount = read_in_si(quantity, entries.standard_spelling(unicode.trim(typed))) catch e {
+// It has to be a numeral that a float could hold, with no unit or one of the quantity's dimension.
+fn parse_amount(quantity: Quantity, written: Str) -> Amount {
+  text = entries.standard_spelling(unicode.trim(written))
+  {
+    own_unit = units.read(quantity.unit)
+    own_size = own_unit.size()  // Plain °C has none, so it's refused whatever is written.
+    var input = scan.new(text)
+    numeral = numerals.eat(edit input) else fail unreadable()
+    written_unit = unit_in(unicode.trim(text[input.offset()..]))
+    size = if written_unit is some(unit) { size_for(quantity, unit) } else { own_size }
+    number = numeral.times(size)
+    if not fits_a_float(number) { fail beyond_limits() }
+    Amount { number, own_unit, written_unit }
+  } catch e {
     fail match e {
       Refusal(refusal) => refusal
       units.BadUnit(bad) => Refusal { reason: bad.message }
       Overflow(_) => beyond_limits()
     }
   }
+}
 
-  size = amount.number.abs().to_float()
-  if not amount.number.is_zero() and not (F64.smallest_normal() <= size <= F64.max_value()) {
-    fail beyond_limits()
-  }
-
-  amount
+fn fits_a_float(number: Real) -> Bool {
+  number.is_zero() or F64.smallest_normal() <= number.abs().to_float() <= F64.max_value()
 }
 
 fn beyond_limits() -> Refusal {
   Refusal { reason: "that's too large or too small, as numbers run from about 10⁻³⁰⁸ to 10³⁰⁸" }
 }
 
-fn read_in_si(quantity: Quantity, text: Str) -> Amount {
-  own_size = units.size_of(quantity.unit)
-  var input = scan.new(text)
-  number = numerals.eat(edit input) else fail unreadable()
-  unit = unicode.trim(text[input.offset()..])
-  size = if unit.is_empty() { own_size } else { size_of_typed(quantity, unit) }
-  Amount { number: number.times(size), unit }
-}
-
 fn unreadable() -> Refusal {
   Refusal { reason: "that isn't a number such as 2.5, 1.5e3, 3 × 10⁸ or 72 km/h" }
 }
 
-// `°C` stays as it is, and `°F` or `°K` becomes a name that no unit has.
-fn in_words(unit: Str) -> Text { unit.replace("°", "deg") }
+// Takes what follows the numeral, and returns none if that's nothing.
+fn unit_in(rest: Str) -> Unit? {
+  first = try rest.char_list().first()
+  if not (unicode.is_letter(first) or first is '0'..='9' | '(' | '√' | '°') { fail unreadable() }
 
-fn size_of_typed(quantity: Quantity, typed: Str) -> Real {
-  unit = in_words(typed)
-  first = unit.char_list()[0]
-  if not (unicode.is_letter(first) or first is '0'..='9' | '(' | '√') { fail unreadable() }
-  if first != '(' and has_stray_number(units.parse(unit).0) { fail unreadable() }
+  unit = units.read_after_number(rest)
+  if first != '(' and has_stray_number(unit.parsed) { fail unreadable() }
+  unit
+}
 
-  size = units.size_of(unit)
-  measured = units.dimension_of(unit)
+// Returns the unit's size, if the quantity can be measured in it.
+fn size_for(quantity: Quantity, unit: Unit) -> Real {
+  size = unit.size()
+  measured = unit.dimension()
   if measured != quantity.dimension {
     needed = quantity.dimension.describe()
-    fail Refusal { reason: "{typed} is {measured.describe()}, but this has to be {needed}" }
+    fail Refusal { reason: "{unit.text} is {measured.describe()}, but this has to be {needed}" }
   }
 
   size

@@ -3,7 +3,7 @@ import ./books { measured_in }
 // Returns the number as it's shown, or why it's refused.
 fn echo(unit: Str, typed: Str) -> Text {
   quantity = measured_in(unit).quantities[0]
-  write(quantity, read(quantity, typed) catch e { return "refused: {e.reason}" })
+  write(quantity, read_from_book(quantity, typed) catch e { return "refused: {e.reason}" })
 }
 
 test "a number may be written in any of the usual ways" {

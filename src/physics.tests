@@ -98,7 +98,7 @@ test "and all that's measured there is in its quantity's range" {
   for situation in situations.all() {
     for name, reading in situation.readings {
       quantity = book.quantities[books.quantity(book, name)]
-      expect quantity.range.has(amounts.read(quantity, "{reading}"))
+      expect quantity.range.has(amounts.read_from_book(quantity, "{reading}"))
     }
   }
 }

@@ -103,13 +103,14 @@ fn read_quantity(entry: Entry) -> Quantity {
   symbol = entry.required("symbol")
   if not expression.is_symbol(symbol.text) { fail symbol.error("{symbol.text} can't be a symbol") }
 
-  unit = entry.required("unit")
+  written = entry.required("unit")
+  unit = units.read(written.text) catch e { fail written.error(e.message) }
   var quantity = Quantity {
     name: entry.name.text,
     symbol: symbol.text,
     unit: unit.text,
-    dimension: units.dimension_of(unit.text) catch e { fail unit.error(e.message) },
-    unit_size: units.size_of(unit.text) catch units.BadUnit { .. } { none },
+    dimension: unit.dimension() catch e { fail written.error(e.message) },
+    unit_size: unit.size() catch units.BadUnit { .. } { none },
     meaning: entry.required("meaning").text,
     value: entry.optional("value"),
   }
@@ -122,14 +123,18 @@ fn read_quantity(entry: Entry) -> Quantity {
 }
 
 fn read_bound(quantity: Quantity, entry: Entry, key: Str) -> Real? {
+  claim if succeeds and result is some(bound) { quantity.range.has(bound) }
+
   field = try entry.fields.get(key)
-  amounts.read_in_range(quantity, field.text) catch e { fail field.error(e.reason) }
+  number = amounts.read_from_book(quantity, field.text) catch e { fail field.error(e.reason) }
+  amounts.check_range(quantity, number) catch e { fail field.error(e.reason) }
+  number
 }
 
 // A value needn't be a number, as in `value: about 340`.
 fn read_value(quantity: Quantity, entry: Entry) -> Real? {
   field = try entry.fields.get("value")
-  number = amounts.read(quantity, field.text) catch _ { return none }
+  number = amounts.read_from_book(quantity, field.text) catch _ { return none }
   amounts.check_range(quantity, number) catch e { fail field.error(e.reason) }
   number
 }

@@ -270,7 +270,7 @@ test "a range has either end or both, in any unit, and its ends are in it" {
   ] {
     quantity = read_length(lines)
     accepted = "-1 0 10 30 31".words().filter(typed => {
-      _ = amounts.read_in_range(quantity, typed) catch _ { return false }
+      _ = amounts.read_typed(quantity, typed) catch _ { return false }
       true
     })
 

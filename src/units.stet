@@ -1,4 +1,4 @@
-// Works out the dimension and the size of a unit, such as `kg m/s²` or `J/(kg K)`.
+// Reads a unit, such as `kg m/s²` or `J/(kg K)`, and works out its dimension and its size.
 import ./balance
 import ./dimension { Dimension }
 import ./evaluation
@@ -93,61 +93,67 @@ fn every_unit() -> Map<Text, Prefixed> {
   all
 }
 
-// Returns a unit as an expression, and the names in it.
-pub fn parse(unit: Str) -> (Expression, List<Text>) {
+pub type Unit {
+  pub readonly text: Text,  // as it was written
+  spelled: Text,            // as a `unit:` line would have it
+  pub readonly parsed: Expression,
+  words: List<Text>,
+}
+
+// Reads a quantity's `unit:` line, which may have ° only in °C.
+pub fn read(text: Str) -> Unit {
   // In a unit, every sign is as close as a dot, so `kg/m*s` is as ambiguous as `kg/m·s`.
-  dotted = unit.replace("*", "·").replace("×", "·")
-  (parsed, names) = expression.parse_with_letters(dotted.replace("°C", "degC")) catch e {
+  dotted = text.replace("*", "·").replace("×", "·")
+  (parsed, words) = expression.parse_with_letters(dotted.replace("°C", "degC")) catch e {
     fail BadUnit { message: e.message }
   }
 
-  if names.first_where(name => not dimensions.has(name)) is some(unknown) {
+  if words.first_where(word => not dimensions.has(word)) is some(unknown) {
     fail BadUnit { message: "{unknown} isn't a unit that I know, so write it in SI units" }
   }
 
-  (parsed, names)
+  Unit { text, spelled: text, parsed, words }
 }
 
-// Returns the named units in a unit, without their prefixes. The unit has to be empty or readable.
-pub fn names_in(unit: Str) -> List<Text> {
-  if unit.is_empty() { return [] }
-  (_, words) = parse(unit) catch _ { panic("the unit was read before") }
-  words.map(word => named(word).name)
-}
+// Reads the unit after a number, where ° is a degree too. `°F` becomes a name that no unit has.
+pub fn read_after_number(text: Str) -> Unit { Unit { ..read(text.replace("°", "deg")), text } }
+
+// Whether it has this named unit in it, with or without a prefix.
+pub fn Unit.has(self, name: Str) -> Bool { @words.any(word => named(word).name == name) }
+
+pub fn Unit.has_angle(self) -> Bool { @has("rad") or @has("deg") }
 
 fn named(word: Str) -> Prefixed {
   known_units.get(word) else panic("it was checked as it was parsed")
 }
 
-pub fn dimension_of(unit: Str) -> Dimension {
-  (parsed, _) = parse(unit)
-  balance.measure(parsed, dimensions) catch flaw { fail BadUnit { message: flaw.describe() } }
+pub fn Unit.dimension(self) -> Dimension {
+  balance.measure(@parsed, dimensions) catch flaw { fail BadUnit { message: flaw.describe() } }
 }
 
 // Returns how much one of the unit is in SI units, which is more than zero.
-pub fn size_of(unit: Str) -> Real {
-  (parsed, names) = parse(unit)
-  if is_plain_celsius(parsed, names) {
+pub fn Unit.size(self) -> Real {
+  if @is_plain_celsius() {
     fail BadUnit { message: "°C could be a temperature or a difference, so use K" }
   }
 
-  no_size = BadUnit { message: "{unit} isn't a unit that anything can be measured in" }
-  size = evaluation.value(parsed, Map.of(names, name => (name, size_of_name(name)))) catch _ {
+  no_size = BadUnit { message: "{@spelled} isn't a unit that anything can be measured in" }
+  size = evaluation.value(@parsed, Map.of(@words, word => (word, size_of_word(word)))) catch _ {
     fail no_size
   }
 
-  if size.sign() <= 0 or parsed is :sum(_) { fail no_size }
+  if size.sign() <= 0 or @parsed is :sum(_) { fail no_size }
   size
 }
 
 // In `J/(kg °C)` or `1/°C`, it can only be a difference.
-fn is_plain_celsius(parsed: Expression, names: [Text]) -> Bool {
+fn Unit.is_plain_celsius(self) -> Bool {
   stand_in = dimension.of(1, 0, 0)
-  names.all(name => name == "degC")
-    and (balance.measure(parsed, Map.of_pairs([("degC", stand_in)])) catch _ { none }) == stand_in
+  @words.all(word => word == "degC")
+    and (balance.measure(@parsed, Map.of_pairs([("degC", stand_in)])) catch _ { none }) == stand_in
 }
 
-fn size_of_name(word: Str) -> Real {
+fn size_of_word(word: Str) -> Real {
   unit = named(word)
   size = sizes.first_where(((name, _)) => name == unit.name)?.1 else "1"
   evaluation.value(expression.parse_with_letters(size).0, Map())

@@ -1,3 +1,6 @@
+fn dimension_of(text: Str) -> Dimension { read(text).dimension() }
+fn size_of(text: Str) -> Real { read(text).size() }
+
 // Every unit but the metre, the kilogram and the second, in terms of those and of the ones above
 // it.
 const definitions = [

@@ -108,7 +108,8 @@ test "no built-in formula is ever too hard, whatever its numbers" (seed: u64) {
   book = sample.load()
   for id: QuantityId, quantity in book.quantities {
     typed = ["0", "1", "-1", "0.3", "90°", "1e300", "1e-300", "-7e40"][rng.below(8)]
-    given[id] = amounts.read_in_range(quantity, typed) catch _ { real.zero }
+    number = amounts.read_from_book(quantity, typed) catch _ { real.zero }
+    given[id] = if quantity.range.has(number) { number } else { real.zero }
   }
 
   for id: FormulaId, formula in book.formulas {
@@ -125,7 +126,7 @@ test "each built-in formula gives back what was measured, for each of its quanti
     var given: Numbers = Map()
     for name, reading in situation.readings {
       id = books.quantity(book, name)
-      given[id] = amounts.read(book.quantities[id], "{reading}")
+      given[id] = amounts.read_from_book(book.quantities[id], "{reading}")
     }
 
     for id: FormulaId, formula in book.formulas {
