@@ -1,7 +1,7 @@
 // Works forward from known quantities to a wanted one. Which formulas it may use is search.stet's
 // business.
 import ./book { AssumptionId, Book, Formula, FormulaId, QuantityId }
-import ./rules { assumed_by, can_be_followed, has_after, inputs, is_chain, is_legal }
+import ./rules { can_be_followed, has_after, inputs, is_chain, is_legal, rests_on }
 
 // A formula, rearranged for one of its quantities. The others are its inputs.
 pub data Step { formula: FormulaId, gives: QuantityId }
@@ -158,11 +158,11 @@ pub fn without_detours(
 // Returns everything that the steps assume or imply, once each.
 pub fn assumptions_of(book: Book, steps: [Step]) -> List<AssumptionId> {
   claim every step in steps {
-    every id in assumed_by(book, step) { result.has(id) }
+    every id in rests_on(book, step) { result.has(id) }
   }
 
   claim every id in result {
-    any step in steps { assumed_by(book, step).has(id) }
+    any step in steps { rests_on(book, step).has(id) }
   }
 
   var all = Set<AssumptionId>()

@@ -7,10 +7,10 @@ import ./dimension { Dimension }
 import ./entries { BookError, Entry, Field }
 import ./expression { Equation }
 import ./reading {
-  are_called, follows_entries, gives_meaning, has_conflicts_of, has_implications_of, has_no_repeats,
-  inherits_conflicts, inherits_one_more, declares, is_stated, lists_what_is_implied, stays_below,
-  is_about, is_called, is_meant, is_only_one_written, is_read_from, is_recorded, is_well_read,
-  matches_its_equation,
+  are_called, declares, follows_entries, gives_meaning, has_conflicts_of, has_implications_of,
+  inherits_conflicts, inherits_one_more, is_about, is_called, is_meant, is_only_one_written,
+  is_read_from, is_recorded, is_stated, is_well_formed, is_well_read, lists_what_is_implied,
+  matches_its_equation, stays_below,
 }
 import ./real { Real }
 import ./units
@@ -238,7 +238,7 @@ fn Reader.add_conflict(edit self, id: AssumptionId, rival: AssumptionId, name: F
 
 fn Reader.read_formula(self, entry: Entry) -> Formula {
   claim if succeeds {
-    matches_its_equation(@book.quantities, result) and has_no_repeats(@book.implications, result)
+    matches_its_equation(@book.quantities, result) and is_well_formed(@book.implications, result)
   }
 
   claim if succeeds {

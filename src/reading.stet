@@ -50,13 +50,20 @@ pub spec fn matches_its_equation(quantities: [Quantity], formula: Formula) -> Bo
     and if formula.flaw is none { is_balanced(quantities, formula) }
 }
 
-// It lists nothing twice, and nothing that it assumes or implies also rules it out.
-pub spec fn has_no_repeats(implications: Implications, formula: Formula) -> Bool {
-  formula.quantities.all_distinct(id => id)
-    and formula.assumes.all_distinct(id => id)
-    and every id in formula.unless {
-      every one in formula.assumes { not implications.covers(one, id) }
-    }
+pub spec fn has_no_repeats(formula: Formula) -> Bool {
+  formula.quantities.all_distinct(id => id) and formula.assumes.all_distinct(id => id)
+}
+
+// Nothing that it assumes or implies is in its `unless`.
+pub spec fn never_rules_itself_out(implications: Implications, formula: Formula) -> Bool {
+  every id in formula.unless {
+    every one in formula.assumes { not implications.covers(one, id) }
+  }
+}
+
+// What the list relies on, to count the picks that a formula lacks.
+pub spec fn is_well_formed(implications: Implications, formula: Formula) -> Bool {
+  has_no_repeats(formula) and never_rules_itself_out(implications, formula)
 }
 
 // It rests on just what it assumes, and what that implies.
@@ -124,7 +131,7 @@ pub proof fn inherits_one_more(
 pub spec fn is_well_read(book: Book) -> Bool {
   inherits_conflicts(book.implications, book.conflicting_pairs) and every formula in book.formulas {
     matches_its_equation(book.quantities, formula)
-      and has_no_repeats(book.implications, formula)
+      and is_well_formed(book.implications, formula)
       and lists_what_is_implied(book.implications, formula)
       and every id in formula.rests_on { 0 <= Int(id) < book.assumptions.size }
   }

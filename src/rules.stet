@@ -1,5 +1,5 @@
 // What a chain has to be, for claims to use. None of this runs, and it calls nothing of the
-// search's.
+// search's. `hers` is all that she assumes: her picks, and what they imply.
 import ./book { AssumptionId, Book, FormulaId, QuantityId }
 import ./chain { Step }
 
@@ -38,21 +38,21 @@ pub spec fn is_chain(
     and if steps.is_empty() { known.has(wanted) } else { steps[steps.size - 1].gives == wanted }
 }
 
-// What the book's `assumes` line says of a step's formula.
-pub spec fn stated_by(book: Book, step: Step) -> [AssumptionId] {
+// What the `assumes` line of a step's formula names.
+pub spec fn named_in_assumes(book: Book, step: Step) -> [AssumptionId] {
   formula = book.formulas.get(Int(step.formula)) else return []
   formula.assumes
 }
 
 // The same, along with all that it implies.
-pub spec fn assumed_by(book: Book, step: Step) -> [AssumptionId] {
+pub spec fn rests_on(book: Book, step: Step) -> [AssumptionId] {
   formula = book.formulas.get(Int(step.formula)) else return []
   formula.rests_on
 }
 
 pub spec fn assumes_only(book: Book, steps: [Step], granted: Set<AssumptionId>) -> Bool {
   every step in steps {
-    every id in assumed_by(book, step) { granted.has(id) }
+    every id in rests_on(book, step) { granted.has(id) }
   }
 }
 
@@ -68,11 +68,11 @@ pub spec fn survives(book: Book, steps: [Step], held: Set<AssumptionId>) -> Bool
   }
 }
 
-// No step's formula is ruled out by what she picked, or by what any step assumes, earlier or later.
-pub spec fn has_nothing_ruled_out(book: Book, picked: Set<AssumptionId>, steps: [Step]) -> Bool {
+// No step's formula is ruled out by what she or any step assumes, whether it's earlier or later.
+pub spec fn has_nothing_ruled_out(book: Book, hers: Set<AssumptionId>, steps: [Step]) -> Bool {
   every step in steps {
     every id in ruled_out_by(book, step) {
-      not picked.has(id) and every other in steps { not assumed_by(book, other).has(id) }
+      not hers.has(id) and every other in steps { not rests_on(book, other).has(id) }
     }
   }
 }
@@ -81,42 +81,41 @@ pub spec fn clash(book: Book, a: AssumptionId, b: AssumptionId) -> Bool {
   a != b and book.conflicting_pairs.has((a, b))
 }
 
-// Nothing that a step assumes conflicts with what any step assumes, or with what she picked.
-pub spec fn has_no_conflict(book: Book, picked: Set<AssumptionId>, steps: [Step]) -> Bool {
+// Nothing that a step assumes conflicts with what any step assumes, or with what she assumes.
+pub spec fn has_no_conflict(book: Book, hers: Set<AssumptionId>, steps: [Step]) -> Bool {
   every step in steps {
-    every a in assumed_by(book, step) {
-      every b in picked { not clash(book, a, b) and not clash(book, b, a) }
-        and every other in steps {
-          every b in assumed_by(book, other) { not clash(book, a, b) }
-        }
+    every a in rests_on(book, step) {
+      every b in hers { not clash(book, a, b) and not clash(book, b, a) } and every other in steps {
+        every b in rests_on(book, other) { not clash(book, a, b) }
+      }
     }
   }
 }
 
-// She picked this assumption, or one of the steps adds it.
+// She assumes this, or one of the steps adds it.
 pub spec fn is_assumed(
   book: Book,
-  picked: Set<AssumptionId>,
+  hers: Set<AssumptionId>,
   steps: [Step],
   id: AssumptionId,
 ) -> Bool {
-  picked.has(id) or any step in steps { assumed_by(book, step).has(id) }
+  hers.has(id) or any step in steps { rests_on(book, step).has(id) }
 }
 
 // The formula gives its only quantity, and holds under what she and the steps assume.
-pub spec fn fixes(book: Book, picked: Set<AssumptionId>, steps: [Step], fixer: Step) -> Bool {
+pub spec fn fixes(book: Book, hers: Set<AssumptionId>, steps: [Step], fixer: Step) -> Bool {
   is_legal(book, fixer)
     and inputs(book, fixer).is_empty()
-    and every id in assumed_by(book, fixer) { is_assumed(book, picked, steps, id) }
-    and every id in ruled_out_by(book, fixer) { not is_assumed(book, picked, steps, id) }
+    and every id in rests_on(book, fixer) { is_assumed(book, hers, steps, id) }
+    and every id in ruled_out_by(book, fixer) { not is_assumed(book, hers, steps, id) }
 }
 
 // If any formula in the book fixes what a step gives, then the step's own does.
-pub spec fn keeps_what_is_fixed(book: Book, picked: Set<AssumptionId>, steps: [Step]) -> Bool {
+pub spec fn keeps_what_is_fixed(book: Book, hers: Set<AssumptionId>, steps: [Step]) -> Bool {
   every step in steps {
     every fixer: Step {
-      if fixer.gives == step.gives and fixes(book, picked, steps, fixer) {
-        fixes(book, picked, steps, step)
+      if fixer.gives == step.gives and fixes(book, hers, steps, fixer) {
+        fixes(book, hers, steps, step)
       }
     }
   }

@@ -6,8 +6,8 @@ import ./chain { Step }
 import ./fixing { mend, overruling }
 import ./problem { Problem }
 import ./rules {
-  assumed_by, assumes_only, fixes, has_no_conflict, has_nothing_ruled_out, inputs, is_assumed,
-  is_chain, is_legal, keeps_what_is_fixed, ruled_out_by, stated_by, survives,
+  assumes_only, fixes, has_no_conflict, has_nothing_ruled_out, inputs, is_assumed, is_chain,
+  is_legal, keeps_what_is_fixed, named_in_assumes, rests_on, ruled_out_by, survives,
 }
 
 pub type Outcome =
@@ -80,7 +80,7 @@ pub spec fn is_answer(problem: Problem, goal: Goal, steps: [Step]) -> Bool {
 // implies. So the claims about conflicts, `unless` and fixing cover those too.
 pub proof fn what_is_implied_holds(problem: Problem, steps: [Step]) {
   claim every step in steps {
-    every id in stated_by(problem.book.value, step) {
+    every id in named_in_assumes(problem.book.value, step) {
       is_assumed(problem.book.value, problem.assumed, steps, id)
     }
   }
@@ -136,7 +136,7 @@ pub fn added_assumptions(problem: Problem, steps: [Step]) -> List<AssumptionId> 
   claim every id: AssumptionId {
     result.has(id)
       == (not problem.assumed.has(id)
-        and any step in steps { assumed_by(problem.book.value, step).has(id) })
+        and any step in steps { rests_on(problem.book.value, step).has(id) })
   }
 
   chain.assumptions_of(problem.book.value, steps).filter(id => not problem.assumed.has(id))
@@ -163,7 +163,7 @@ fn allowed_formulas(problem: Problem, goal: Goal, terms: Terms) -> List<FormulaI
       result.has(step.formula)
         == (not goal.skipped.has(step.formula)
           and not terms.barred.has(step.formula)
-          and every id in assumed_by(problem.book.value, step) { terms.granted.has(id) }
+          and every id in rests_on(problem.book.value, step) { terms.granted.has(id) }
           and every id in ruled_out_by(problem.book.value, step) { not terms.held.has(id) })
     }
   }
@@ -235,7 +235,7 @@ fn find_among(problem: Problem, goal: Goal, open: Set<AssumptionId>, max_tries: 
       prove every other: List<Step> {
         if would_do(problem, goal, other) and keeps_to(book, other, terms) {
           every step in other {
-            every id in formula.unless { not assumed_by(book, step).has(id) }
+            every id in formula.unless { not rests_on(book, step).has(id) }
           }
         }
       }
@@ -281,7 +281,7 @@ fn can_be_ruled_out(problem: Problem, goal: Goal, terms: Terms, formula: Formula
   claim result or every other: List<Step> {
     if is_within(problem, goal, other, terms) {
       every step in other {
-        every id in formula.unless { not assumed_by(problem.book.value, step).has(id) }
+        every id in formula.unless { not rests_on(problem.book.value, step).has(id) }
       }
     }
   }
@@ -296,9 +296,9 @@ fn find_dispute(book: Book, steps: [Step]) -> AssumptionId? {
   claim if result is none {
     every step in steps {
       every other in steps {
-        every a in assumed_by(book, step) {
+        every a in rests_on(book, step) {
           not ruled_out_by(book, other).has(a)
-            and every b in assumed_by(book, other) { not book.conflicts(a, b) }
+            and every b in rests_on(book, other) { not book.conflicts(a, b) }
         }
       }
     }

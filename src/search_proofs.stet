@@ -112,8 +112,8 @@ proof fn agrees_with_picks(problem: Problem, steps: [Step], granted: Set<Assumpt
   require every id in granted { not problem.rules_out(id) }
   require every step in steps {
     every other in steps {
-      every a in assumed_by(problem.book.value, step) {
-        every b in assumed_by(problem.book.value, other) { not problem.book.conflicts(a, b) }
+      every a in rests_on(problem.book.value, step) {
+        every b in rests_on(problem.book.value, other) { not problem.book.conflicts(a, b) }
       }
     }
   }
@@ -123,10 +123,10 @@ proof fn agrees_with_picks(problem: Problem, steps: [Step], granted: Set<Assumpt
 
 // If the terms hold what a formula's `assumes` names, their chains have all that those imply too.
 proof fn holds_what_it_rests_on(problem: Problem, step: Step, terms: Terms) {
-  require every id in stated_by(problem.book.value, step) { terms.held.has(id) }
+  require every id in named_in_assumes(problem.book.value, step) { terms.held.has(id) }
   claim every other: List<Step> {
     if belongs_to(problem, other, terms) {
-      every id in assumed_by(problem.book.value, step) {
+      every id in rests_on(problem.book.value, step) {
         is_assumed(problem.book.value, problem.assumed, other, id)
       }
     }

@@ -1,7 +1,7 @@
 // Narrows the book to the formulas that a student can use now, or nearly can.
 import ./book { AssumptionId, Formula, FormulaId, QuantityId }
 import ./problem { Problem }
-import ./reading { has_no_repeats }
+import ./reading { is_well_formed }
 
 // The list is in this order.
 pub type Standing =
@@ -91,7 +91,7 @@ pub fn standing(problem: Problem, formula: Formula) -> Standing {
       and formula.quantities.count(id => not problem.known.has(id)) <= 1
   }
 
-  claim if has_no_repeats(problem.book.implications, formula) and formula.flaw is none {
+  claim if is_well_formed(problem.book.implications, formula) and formula.flaw is none {
     result.is_usable() == works_now(problem, formula)
       and (result is :lacks_one)
         == (is_within_a_pick(problem, formula) and not works_now(problem, formula))
@@ -101,11 +101,11 @@ pub fn standing(problem: Problem, formula: Formula) -> Standing {
 }
 
 fn standing_if_balanced(problem: Problem, formula: Formula) -> Standing {
-  claim if has_no_repeats(problem.book.implications, formula) {
+  claim if is_well_formed(problem.book.implications, formula) {
     (result is :gives_new | :all_known) == works_now(problem, formula)
   }
 
-  claim if has_no_repeats(problem.book.implications, formula) {
+  claim if is_well_formed(problem.book.implications, formula) {
     (result is :gives_new | :all_known | :lacks_one) == is_within_a_pick(problem, formula)
   }
 
@@ -116,7 +116,7 @@ fn standing_if_balanced(problem: Problem, formula: Formula) -> Standing {
   unknown = unknowns(problem, formula)
   answers = if unknown.any(id => formula.solves_for.has(id)) { 1 } else { 0 }
   picks = unpicked(problem, formula)
-  prove if picks.size == 1 and has_no_repeats(problem.book.implications, formula) {
+  prove if picks.size == 1 and is_well_formed(problem.book.implications, formula) {
     formula.assumes.has(picks[0])
       and works_with(problem, formula, none, picks[0]) == (unknown.size == answers)
   }
@@ -125,12 +125,12 @@ fn standing_if_balanced(problem: Problem, formula: Formula) -> Standing {
     every id: QuantityId? { not works_with(problem, formula, id, none) }
   }
 
-  prove if has_no_repeats(problem.book.implications, formula)
+  prove if is_well_formed(problem.book.implications, formula)
       and (picks.size > 1 or unknown.size > answers) {
     every id in formula.assumes { not works_with(problem, formula, none, id) }
   }
 
-  prove if has_no_repeats(problem.book.implications, formula) and unknown.size - answers > 1 {
+  prove if is_well_formed(problem.book.implications, formula) and unknown.size - answers > 1 {
     every id in formula.quantities { not works_with(problem, formula, id, none) }
   }
 

@@ -5,7 +5,7 @@ import ./numbers { Numbers }
 import ./objections { Objection }
 import ./page { Line, Page, Span, Topic }
 import ./problem { Problem }
-import ./rules { assumed_by, inputs, stated_by }
+import ./rules { inputs, named_in_assumes, rests_on }
 import ./search { Goal, Outcome }
 import ./wording
 import ./working { Worked }
@@ -32,7 +32,7 @@ pub spec fn explains(book: Book, spans: [Span], step: Step) -> Bool {
     and spans.size > 1
     and names_quantity(book, spans[1..2], step.gives)
     and every id in inputs(book, step) { names_quantity(book, spans, id) }
-    and every id in stated_by(book, step) { names_assumption(book, spans, id) }
+    and every id in named_in_assumes(book, step) { names_assumption(book, spans, id) }
 }
 
 // A step's first line has its number, its formula's equation, a gap and a link to the formula.
@@ -63,7 +63,7 @@ pub spec fn shows_steps(book: Book, lines: [Line], steps: [Step], worked: [Worke
 
 // The steps assume or imply this, and no pick of hers does.
 spec fn is_added(problem: Problem, steps: [Step], id: AssumptionId) -> Bool {
-  not problem.assumed.has(id) and any step in steps { assumed_by(problem.book.value, step).has(id) }
+  not problem.assumed.has(id) and any step in steps { rests_on(problem.book.value, step).has(id) }
 }
 
 // It's added, and nothing else that's added implies it.
