@@ -5,7 +5,7 @@ import ./balance
 import ./book { Assumption, AssumptionId, Book, Formula, Quantity, QuantityId }
 import ./dimension { Dimension }
 import ./entries { BookError, Entry, Field }
-import ./expression { Equation }
+import ./expression { Equation, is_mentioned }
 import ./reading {
   are_called, declares, follows_entries, gives_meaning, has_conflicts_of, has_implications_of,
   inherits_conflicts, inherits_one_more, is_about, is_called, is_meant, is_only_one_written,
@@ -254,62 +254,80 @@ fn Reader.read_formula(self, entry: Entry) -> Formula {
   equation = expression.parse_equation(written.text) catch e { fail written.error(e.message) }
   if equation.mentions.is_empty() { fail written.error("it has no symbols") }
 
-  stated = @read_where(entry, equation)
-  var meanings = Map<Text, QuantityId>(), dimensions = Map<Text, Dimension>()
-  var quantities = List<QuantityId>(), solves_for = List<QuantityId>()
-  letters = equation.letters()
-  for at, letter in letters {
-    invariant every one: Text { meanings.has(one) == letters[..at].has(one) }
-    invariant every one, id in meanings {
-      quantities.has(id)
-        and @book.quantities.get(Int(id)) is some(meant)
-        and dimensions.get(one) == meant.dimension
-        and if balance.cancels(equation, one) returns is_canceled {
-          solves_for.has(id) != is_canceled
-        }
-    }
-
-    invariant every id in quantities {
-      any _, meant in meanings { meant == id }
-    }
-
-    invariant every one, id in meanings {
-      every other, meant in meanings { (other == one) == (meant == id) }
-    }
-
-    invariant every one, id in meanings {
-      is_meant(@book.quantities, entry.items("where"), one, id)
-    }
-
-    invariant quantities.all_distinct(id => id)
-    invariant every id in solves_for { quantities.has(id) }
-
-    id = stated.get(letter) else @only_quantity_written(letter, written)
-    quantity = @book.quantities[id]
-    if quantities.has(id) {
-      fail written.error("two of its letters stand for {quantity.name}")
-    }
-
-    meanings[letter] = id
-    dimensions[letter] = quantity.dimension
-    quantities.push(id)
-    if not balance.cancels(equation, letter) { solves_for.push(id) }
-  }
-
+  meanings = @resolve_letters(entry, equation, written)
   assumes = @read_assumes(entry)
-  rests_on = @book.implications.with_implied(assumes).into_list()
   Formula {
     name: entry.name.text,
     note: entry.optional("note"),
+    quantities: meanings.values(),
+    solves_for: uncanceled(equation, meanings),
+    flaw: balance.find_flaw(equation, @dimensions_of(meanings)),
+    rests_on: @book.implications.with_implied(assumes).into_list(),
     unless: @read_unless(entry, assumes),
     assumes,
-    rests_on,
-    flaw: balance.find_flaw(equation, dimensions),
     equation,
     meanings,
-    quantities,
-    solves_for,
   }
+}
+
+// Returns what each letter stands for, in the order that they first appear.
+fn Reader.resolve_letters(
+  self,
+  entry: Entry,
+  equation: Equation,
+  written: Field,
+) -> Map<Text, QuantityId> {
+  claim if succeeds {
+    every letter: Text {
+      result.has(letter) == is_mentioned(equation.mentions, letter)
+    }
+  }
+
+  claim if succeeds { are_resolved(@book.quantities, entry.items("where"), result) }
+
+  stated = @read_where(entry, equation)
+  var meanings = Map<Text, QuantityId>()
+  letters = equation.letters()
+  for at, letter in letters {
+    invariant every one: Text { meanings.has(one) == letters[..at].has(one) }
+    invariant are_resolved(@book.quantities, entry.items("where"), meanings)
+
+    id = stated.get(letter) else @only_quantity_written(letter, written)
+    if meanings.any((_, taken) => taken == id) {
+      fail written.error("two of its letters stand for {@book.quantities[id].name}")
+    }
+
+    meanings[letter] = id
+  }
+
+  meanings
+}
+
+// Each letter means what it should, and no two mean the same quantity.
+spec fn are_resolved(
+  quantities: [Quantity],
+  stated: [Field],
+  meanings: Map<Text, QuantityId>,
+) -> Bool {
+  every letter, id in meanings {
+    is_meant(quantities, stated, letter, id)
+      and every other, meant in meanings { (other == letter) == (meant == id) }
+  }
+}
+
+// Returns the quantities that the equation can be solved for.
+fn uncanceled(equation: Equation, meanings: Map<Text, QuantityId>) -> List<QuantityId> {
+  meanings.filter((letter, _) => not balance.cancels(equation, letter)).values()
+}
+
+fn Reader.dimensions_of(self, meanings: Map<Text, QuantityId>) -> Map<Text, Dimension> {
+  claim every letter, id in meanings {
+    @book.quantities.get(Int(id)) is some(quantity) and result.get(letter) == quantity.dimension
+  }
+
+  var dimensions = Map<Text, Dimension>()
+  for letter, id in meanings { dimensions[letter] = @book.quantities[id].dimension }
+  dimensions
 }
 
 // Reads a line such as `where: T = period, W = work`.
