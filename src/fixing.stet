@@ -2,9 +2,9 @@
 // What's fixed depends on what the whole chain assumes, so a chain is found first and then mended.
 import ./book { AssumptionId, Formula, FormulaId, QuantityId }
 import ./chain { Step }
+import ./goal { Goal, is_answer }
 import ./problem { Problem }
 import ./rules { clash, fixes, is_assumed, is_chain, keeps_what_is_fixed }
-import ./search { Goal, is_answer }
 
 // Returns a step for each formula that fixes a quantity, given what she and these steps assume.
 fn fixers(problem: Problem, steps: [Step]) -> List<Step> {

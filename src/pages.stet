@@ -2,11 +2,12 @@
 import ./book { AssumptionId, Book, Formula, FormulaId, QuantityId }
 import ./chain { Step }
 import ./checks
+import ./goal { Goal }
 import ./numbers { Numbers }
 import ./objections { Objection }
 import ./page { Page, Span, Tone, Topic }
 import ./problem { Problem }
-import ./search { Goal, Outcome }
+import ./search { Outcome }
 import ./shown {
   explains, has_report, has_steps, links_its_symbols, names_formulas, objects, reports, shows_chain,
   shows_formula, shows_steps, tells, warns,

@@ -4,19 +4,17 @@ part search_proofs
 import ./book { AssumptionId, Book, Formula, FormulaId, QuantityId }
 import ./chain { Step }
 import ./fixing { mend, overruling }
+import ./goal { Goal, is_answer, would_do }
 import ./problem { Problem }
 import ./rules {
-  assumes_only, fixes, has_no_conflict, has_nothing_ruled_out, inputs, is_assumed, is_chain,
-  is_legal, keeps_what_is_fixed, named_in_assumes, rests_on, ruled_out_by, survives,
+  assumes_only, fixes, has_no_conflict, inputs, is_assumed, is_chain, is_legal, keeps_what_is_fixed,
+  named_in_assumes, rests_on, ruled_out_by, survives,
 }
 
 pub type Outcome =
   | found(List<Step>)  // There are no steps if she already has the quantity.
   | no_chain
   | gave_up  // Her own assumptions aren't enough, and there was too much else to try.
-
-// `skipped` has formulas to do without, for when she asks for another chain.
-pub data Goal { wanted: QuantityId, skipped: List<FormulaId> = [] }
 
 // A chain may assume what's `granted`, and may have no formula that's `barred`, or that's ruled out
 // by what's `held`.
@@ -70,12 +68,6 @@ pub fn find_chain(problem: Problem, goal: Goal, max_tries: Int = default_tries) 
   }
 }
 
-pub spec fn is_answer(problem: Problem, goal: Goal, steps: [Step]) -> Bool {
-  is_chain(problem.book.value, problem.known, steps, goal.wanted)
-    and has_no_conflict(problem.book.value, problem.assumed, steps)
-    and has_nothing_ruled_out(problem.book.value, problem.assumed, steps)
-}
-
 // Whatever holds along a chain, whether she picked it or a step adds it, so does all that it
 // implies. So the claims about conflicts, `unless` and fixing cover those too.
 pub proof fn what_is_implied_holds(problem: Problem, steps: [Step]) {
@@ -93,21 +85,6 @@ pub proof fn what_is_implied_holds(problem: Problem, steps: [Step]) {
       }
     }
   }
-}
-
-// A chain that could be shown once it was mended, whatever it assumes beyond her picks. If a
-// formula that she skipped fixes what she wants, then only another that fixes it would do.
-pub spec fn would_do(problem: Problem, goal: Goal, steps: [Step]) -> Bool {
-  opaque
-  is_answer(problem, goal, steps)
-    and every step in steps { not goal.skipped.has(step.formula) }
-    and every fixer: Step {
-      if fixer.gives == goal.wanted
-          and goal.skipped.has(fixer.formula)
-          and fixes(problem.book.value, problem.assumed, steps, fixer) {
-        steps is [only] and inputs(problem.book.value, only).is_empty()
-      }
-    }
 }
 
 // Mending it gives a chain that can be shown.

@@ -1,12 +1,13 @@
 // What a page has to say about a chain, for claims to use. None of this runs.
 import ./book { AssumptionId, Book, Formula, FormulaId, QuantityId }
 import ./chain { Step }
+import ./goal { Goal }
 import ./numbers { Numbers }
 import ./objections { Objection }
 import ./page { Line, Page, Span, Topic }
 import ./problem { Problem }
 import ./rules { inputs, named_in_assumes, rests_on }
-import ./search { Goal, Outcome }
+import ./search { Outcome }
 import ./wording
 import ./working { Worked }
 
