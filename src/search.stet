@@ -20,6 +20,12 @@ pub type Outcome =
 // by what's `held`.
 data Terms { granted: Set<AssumptionId>, held: Set<AssumptionId>, barred: Set<FormulaId> = Set() }
 
+// What came of searching on one set of terms.
+type Attempt =
+  | found(List<Step>)
+  | narrowed(List<Terms>)  // Any chain on those terms is on one of these. There may be none.
+  | moved_on(Terms)        // These are worth trying next, but may leave a chain out.
+
 // Choosing assumptions that don't conflict is as hard as satisfiability, so a tangled book could
 // freeze the screen for good. The sample book needs a few tries.
 const default_tries = 1000
@@ -154,9 +160,7 @@ fn allowed_formulas(problem: Problem, goal: Goal, terms: Terms) -> List<FormulaI
   })
 }
 
-// Begins by granting all of `open`. Whenever that gives a chain with a disputed assumption, it
-// splits the search in two: without that assumption, and without all that it rules out. It does the
-// same for the assumptions of a formula that she skipped, if that fixes what she wants.
+// Begins by granting all of `open`, and narrows the terms until they give a chain that will do.
 fn find_among(problem: Problem, goal: Goal, open: Set<AssumptionId>, max_tries: Int) -> Outcome {
   proved require every id in open { not problem.rules_out(id) }
   claim if result is :found(found) { can_be_mended(problem, goal, found) }
@@ -166,74 +170,85 @@ fn find_among(problem: Problem, goal: Goal, open: Set<AssumptionId>, max_tries: 
     }
   }
 
-  book = problem.book.value
   var pending: List<Terms> = [Terms { granted: open, held: problem.assumed }], is_thorough = true
   for _ in 0..max_tries {
-    invariant every one in pending {
-      every id in one.granted { not problem.rules_out(id) }
-        and every id in problem.assumed { one.held.has(id) }
-    }
+    invariant every one in pending { respects_picks(problem, one) }
 
     // So there's no chain once nothing is left to try.
     invariant if is_thorough { has_every_chain(problem, goal, open, pending) }
 
     spec before = pending
     terms = pending.pop() else break
-    steps = derive_within(problem, goal, terms) else continue
-
-    if find_dispute(book, steps) is some(disputed) {
-      pending += split(book, terms, disputed)
-      proof split_loses_no_chain(problem, goal, open, before, disputed, pending)
-      continue
-    }
-
-    proof agrees_with_picks(problem, steps, terms.granted)
-
-    fixer = overruling(problem, mend(problem, goal, steps)) else return :found(steps)
-    formula = book.formulas[fixer.formula]
-    if undecided(terms, formula) is some(id) {
-      pending += split(book, terms, id)
-      proof split_loses_no_chain(problem, goal, open, before, id, pending)
-    } else if can_be_ruled_out(problem, goal, terms, formula) {
-      // Another route to the same last formula might rule it out. There can be too many of those to
-      // try, so this goes on to other endings, and can no longer say that there's no chain.
-      pending.push(terms.barring([steps[steps.size - 1].formula]))
-      is_thorough = false
-    } else {
-      // It fixes what she wants in every chain on these terms, so only another fixer will do.
-      others =
-        book.formula_ids().filter(id => book.formulas[id].quantities.any(one => one != goal.wanted))
-      pending.push(terms.barring(others))
-      prove every id in formula.rests_on { terms.granted.has(id) or problem.assumed.has(id) }
-      prove every id in formula.assumes { formula.rests_on.has(id) }
-      prove every id in formula.assumes { terms.held.has(id) }
-      proof holds_what_it_rests_on(problem, fixer, terms)
-      prove every id in formula.unless { not problem.assumed.has(id) }
-      prove every other: List<Step> {
-        if would_do(problem, goal, other) and keeps_to(book, other, terms) {
-          every step in other {
-            every id in formula.unless { not rests_on(book, step).has(id) }
-          }
-        }
+    match attempt(problem, goal, terms) {
+      :found(steps) => return :found(steps)
+      :narrowed(next) => {
+        pending += next
+        proof keeps_every_chain(problem, goal, open, before, next, pending)
       }
-
-      proof barring_loses_no_chain(problem, goal, open, before, fixer, pending)
+      :moved_on(next) => {
+        pending.push(next)
+        is_thorough = false
+      }
     }
   }
 
   if pending.is_empty() and is_thorough { :no_chain } else { :gave_up }
 }
 
-// Returns the terms of the chains that do without an assumption, and of those that have it.
-fn split(book: Book, terms: Terms, disputed: AssumptionId) -> List<Terms> {
-  [
-    Terms { ..terms, granted: terms.granted.filter(id => id != disputed) },
-    Terms {
-      ..terms,
-      granted: terms.granted.filter(id => not book.conflicts(disputed, id)),
-      held: terms.held.union(Set.of([disputed])),
-    },
-  ]
+// Takes the most direct chain on these terms. Two things may be wrong with it: its assumptions may
+// be in dispute, or a formula that she skipped may fix what she wants.
+fn attempt(problem: Problem, goal: Goal, terms: Terms) -> Attempt {
+  proved require respects_picks(problem, terms)
+  claim is_sound(problem, goal, terms, result)
+
+  steps = derive_within(problem, goal, terms) else return :narrowed([])
+  if find_dispute(problem.book.value, steps) is some(disputed) {
+    return split(problem, terms, disputed)
+  }
+
+  proof agrees_with_picks(problem, steps, terms.granted)
+
+  fixer = overruling(problem, mend(problem, goal, steps)) else return :found(steps)
+  get_past(problem, goal, terms, fixer, steps[steps.size - 1].formula)
+}
+
+// `fixer` fixes what she wants, and so overrules a chain that ends with `ending`. She has skipped
+// it, so the chain can't be mended to use it.
+fn get_past(problem: Problem, goal: Goal, terms: Terms, fixer: Step, ending: FormulaId) -> Attempt {
+  proved require respects_picks(problem, terms), may_overrule(problem, goal, terms, fixer)
+  claim is_sound(problem, goal, terms, result)
+
+  book = problem.book.value
+  formula = book.formulas[fixer.formula]
+
+  // It may hold in only some of the chains on these terms.
+  if undecided(terms, formula) is some(id) { return split(problem, terms, id) }
+
+  // Another route to the same ending might rule it out. There can be too many of those to try, so
+  // this goes on to other endings.
+  if can_be_ruled_out(problem, goal, terms, formula) { return :moved_on(terms.barring([ending])) }
+
+  // It holds in every chain on these terms, so only another fixer will do.
+  proof fixes_in_every_chain(problem, goal, terms, fixer)
+  others =
+    book.formula_ids().filter(id => book.formulas[id].quantities.any(one => one != goal.wanted))
+  :narrowed([terms.barring(others)])
+}
+
+// Splits the terms in two, for the chains that do without an assumption and those that have it.
+fn split(problem: Problem, terms: Terms, disputed: AssumptionId) -> Attempt {
+  proved require respects_picks(problem, terms)
+  claim every goal: Goal { is_sound(problem, goal, terms, result) }
+
+  without = Terms { ..terms, granted: terms.granted.filter(id => id != disputed) }
+  having = Terms {
+    ..terms,
+    granted: terms.granted.filter(id => not problem.book.conflicts(disputed, id)),
+    held: terms.held.union(Set.of([disputed])),
+  }
+
+  proof split_loses_no_chain(problem, terms, disputed, without, having)
+  :narrowed([without, having])
 }
 
 fn Terms.barring(self, formulas: [FormulaId]) -> Terms {

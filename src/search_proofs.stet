@@ -1,4 +1,4 @@
-// The lemmas that search.stet's proofs use.
+// The specs and the lemmas that search.stet's proofs use.
 part of search
 
 // The chain keeps to the terms, and assumes all that they hold.
@@ -23,71 +23,113 @@ spec fn has_every_chain(
   }
 }
 
-// A chain either does without the disputed assumption, or else without all of its rivals and all
-// the formulas that it rules out.
-proof fn split_loses_no_chain(
-  problem: Problem,
-  goal: Goal,
-  open: Set<AssumptionId>,
-  before: [Terms],
-  disputed: AssumptionId,
-  after: [Terms],
-) {
-  require before.size > 0, after.size == before.size + 1
-  require every at in 0..before.size - 1 { identical(after[at], before[at]) }
-  require every id in before[before.size - 1].granted {
-    (id == disputed or after[before.size - 1].granted.has(id))
-      and (problem.book.conflicts(disputed, id) or after[before.size].granted.has(id))
-  }
+// The terms grant nothing that she rules out, and hold all that she assumes.
+spec fn respects_picks(problem: Problem, terms: Terms) -> Bool {
+  every id in terms.granted { not problem.rules_out(id) }
+    and every id in problem.assumed { terms.held.has(id) }
+}
 
-  require identical(after[before.size - 1].held, before[before.size - 1].held)
-  require every id in after[before.size].held {
-    id == disputed or before[before.size - 1].held.has(id)
-  }
-
-  require identical(after[before.size - 1].barred, before[before.size - 1].barred)
-  require identical(after[before.size].barred, before[before.size - 1].barred)
-  claim if has_every_chain(problem, goal, open, before) {
-    has_every_chain(problem, goal, open, after)
-  }
-
-  last = before.size - 1
-  prove every other: List<Step> {
-    if would_do(problem, goal, other) and belongs_to(problem, other, before[last]) {
-      belongs_to(problem, other, after[last]) or belongs_to(problem, other, after[last + 1])
+// Each chain that would do, and that belongs to the terms, belongs to one of the next.
+spec fn loses_no_chain(problem: Problem, goal: Goal, terms: Terms, next: [Terms]) -> Bool {
+  every other: List<Step> {
+    if would_do(problem, goal, other) and belongs_to(problem, other, terms) {
+      any at in 0..next.size { belongs_to(problem, other, next[at]) }
     }
   }
 }
 
-// If a formula that she skipped holds in every chain on these terms, and fixes what she wants, then
-// no chain that would do has any other quantity.
-proof fn barring_loses_no_chain(
+// What the search's loop needs of each attempt.
+spec fn is_sound(problem: Problem, goal: Goal, terms: Terms, outcome: Attempt) -> Bool {
+  match outcome {
+    :found(steps) => can_be_mended(problem, goal, steps)
+    :narrowed(next) => loses_no_chain(problem, goal, terms, next)
+      and every one in next { respects_picks(problem, one) }
+    :moved_on(next) => respects_picks(problem, next)
+  }
+}
+
+// The last of the pending terms may give way to others that lose no chain.
+proof fn keeps_every_chain(
   problem: Problem,
   goal: Goal,
   open: Set<AssumptionId>,
   before: [Terms],
-  fixer: Step,
+  next: [Terms],
   after: [Terms],
 ) {
-  require before.size > 0, after.size == before.size
+  require before.size > 0, after.size == before.size - 1 + next.size
   require every at in 0..before.size - 1 { identical(after[at], before[at]) }
-  require identical(after[before.size - 1].granted, before[before.size - 1].granted)
-  require identical(after[before.size - 1].held, before[before.size - 1].held)
-  require every id in after[before.size - 1].barred {
-    before[before.size - 1].barred.has(id)
-      or not inputs(problem.book.value, Step { formula: id, gives: goal.wanted }).is_empty()
+  require every at in 0..next.size { identical(after[before.size - 1 + at], next[at]) }
+  require loses_no_chain(problem, goal, before[before.size - 1], next)
+  claim if has_every_chain(problem, goal, open, before) {
+    has_every_chain(problem, goal, open, after)
+  }
+}
+
+// A chain either does without the disputed assumption, or else without all of its rivals and all
+// the formulas that it rules out.
+proof fn split_loses_no_chain(
+  problem: Problem,
+  terms: Terms,
+  disputed: AssumptionId,
+  without: Terms,
+  having: Terms,
+) {
+  require every id in terms.granted {
+    (id == disputed or without.granted.has(id))
+      and (problem.book.conflicts(disputed, id) or having.granted.has(id))
   }
 
-  require fixer.gives == goal.wanted, goal.skipped.has(fixer.formula)
+  require identical(without.held, terms.held)
+  require every id in having.held { id == disputed or terms.held.has(id) }
+  require identical(without.barred, terms.barred), identical(having.barred, terms.barred)
+  claim every goal: Goal {
+    every other: List<Step> {
+      if would_do(problem, goal, other) and belongs_to(problem, other, terms) {
+        belongs_to(problem, other, without) or belongs_to(problem, other, having)
+      }
+    }
+  }
+}
+
+// She skipped this formula, and it fixes what she wants in some chain on these terms.
+spec fn may_overrule(problem: Problem, goal: Goal, terms: Terms, fixer: Step) -> Bool {
+  book = problem.book.value
+  fixer.gives == goal.wanted
+    and goal.skipped.has(fixer.formula)
+    and is_legal(book, fixer)
+    and inputs(book, fixer).is_empty()
+    and every id in rests_on(book, fixer) { terms.granted.has(id) or problem.assumed.has(id) }
+    and every id in ruled_out_by(book, fixer) { not problem.assumed.has(id) }
+}
+
+// It does so in all of them, if the terms leave none of its assumptions open and allow no step that
+// rules it out.
+proof fn fixes_in_every_chain(problem: Problem, goal: Goal, terms: Terms, fixer: Step) {
+  require respects_picks(problem, terms), may_overrule(problem, goal, terms, fixer)
+  require every id in named_in_assumes(problem.book.value, fixer) {
+    terms.held.has(id) or not terms.granted.has(id)
+  }
+
   require every other: List<Step> {
-    if would_do(problem, goal, other) and belongs_to(problem, other, before[before.size - 1]) {
+    if is_within(problem, goal, other, terms) {
+      every step in other {
+        every id in ruled_out_by(problem.book.value, fixer) {
+          not rests_on(problem.book.value, step).has(id)
+        }
+      }
+    }
+  }
+
+  claim every other: List<Step> {
+    if would_do(problem, goal, other) and belongs_to(problem, other, terms) {
       fixes(problem.book.value, problem.assumed, other, fixer)
     }
   }
 
-  claim if has_every_chain(problem, goal, open, before) {
-    has_every_chain(problem, goal, open, after)
-  }
+  book = problem.book.value
+  prove every id in named_in_assumes(book, fixer) { rests_on(book, fixer).has(id) }
+  holds_what_it_rests_on(problem, fixer, terms)
 }
 
 // If her own assumptions fix what she wants, by formulas that she has all skipped, no chain is
