@@ -3,10 +3,10 @@
 import ./evaluation { Letters, Term }
 import ./expression { Equation, Function }
 import ./functions { Undefined, full_turn, pi, right_angle }
+import ./intervals
 import ./quadratic { AlwaysHolds, TooHard }
 import ./range { Range }
 import ./real { Overflow, Real, one, whole, zero }
-import ./spans
 
 pub const max_values = 8
 
@@ -115,8 +115,8 @@ pub fn undo(term: Term, targets: [Real]) -> Layer {
 // Each operation may double the targets, so once there are many, it drops those out of reach.
 fn worth_trying(term: Term, wanted: [Real], range: Range) -> List<Real> {
   if wanted.size <= max_values { return real.in_order(wanted) }
-  reach = spans.of(term, range)
-  targets = real.in_order(wanted.filter(target => reach.any(span => span.has(target))))
+  reach = intervals.of(term, range)
+  targets = real.in_order(wanted.filter(target => reach.any(interval => interval.has(target))))
   if targets.size > max_candidates { fail TooMany {} }
   targets
 }
@@ -174,10 +174,10 @@ fn arguments(function: Function, y: Real) -> List<Real> {
 // Moves each start by every whole number of periods that could leave it within the term's reach.
 fn repeated(starts: [Real], period: Real, term: Term, range: Range) -> List<Real> {
   var all = List<Real>()
-  for span in spans.of(term, range) {
+  for interval in intervals.of(term, range) {
     for start in starts {
-      first = ((span.low - start.to_float()) / period.to_float()).floor()
-      last = ((span.high - start.to_float()) / period.to_float()).ceil()
+      first = ((interval.low - start.to_float()) / period.to_float()).floor()
+      last = ((interval.high - start.to_float()) / period.to_float()).ceil()
       if not (last - first <= F64(max_candidates)) { fail TooMany {} }
 
       (some(from), some(to)) = (first.to_int(), last.to_int()) else fail TooHard {}

@@ -242,7 +242,7 @@ test "whatever x gave y is found again, however it's wrapped" (seed: u64) {
   }
 }
 
-test "a term's span has every value that it takes" (seed: u64) {
+test "a term's interval has every value that it takes" (seed: u64) {
   var rng = random.new(seed)
   term = evaluation.difference(expression.parse_equation("{nested(edit rng)} = 0"), Map())
   (low, width) = (rng.below(9) - 4, rng.below(5))
@@ -254,6 +254,6 @@ test "a term's span has every value that it takes" (seed: u64) {
   for eighths in 0..=8 {
     x = whole(8 * low + eighths * width).over(whole(8))
     value = (term.at(x) catch Overflow {} { none }) else continue
-    expect spans.of(term, range).any(span => span.has(value))
+    expect intervals.of(term, range).any(interval => interval.has(value))
   }
 }

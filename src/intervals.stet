@@ -8,17 +8,18 @@ import ./range { Range }
 import ./real { Real }
 
 // Either end may be infinite.
-pub data Span { low: F64, high: F64 }
+pub data Interval { low: F64, high: F64 }
 
 const infinity = F64.infinity()
-const everything = Span { low: -infinity, high: infinity }
-const not_negative = Span { low: 0.0, high: infinity }
-const unit_circle = Span { low: -1.0, high: 1.0 }
+const everything = Interval { low: -infinity, high: infinity }
+const not_negative = Interval { low: 0.0, high: infinity }
+const unit_circle = Interval { low: -1.0, high: 1.0 }
 
-pub fn Span.has(self, number: Real) -> Bool { @low <= number.to_float() <= @high }
+pub fn Interval.has(self, number: Real) -> Bool { @low <= number.to_float() <= @high }
 
-// Returns spans that don't overlap. A pole leaves a gap, as 1/x does between −1 and 1 if x is too.
-pub fn of(term: Term, range: Range) -> List<Span> {
+// Returns intervals that don't overlap. A pole leaves a gap, as 1/x does between −1 and 1
+// if x is too.
+pub fn of(term: Term, range: Range) -> List<Interval> {
   merged(match term {
     :known(number) => [exactly(number)]
     :unknown => [
@@ -27,22 +28,23 @@ pub fn of(term: Term, range: Range) -> List<Span> {
     :sum(first, terms) => combined(first, terms, range, (a, b) => a.plus(b))
     :product(first, _) if first.is_zero() => [exactly(first)]
     :product(first, factors) => combined(first, factors, range, (a, b) => a.times(b))
-    :power(base, exponent) => of(base, range).flat_map(span => span.raised_to(exponent))
-    :power_of_negative(base, exponent) => of(exponent, range).flat_map(span => {
-      size = span.times(exactly(functions.ln(base.abs()))).map(x => x.exp())
+    :power(base, exponent) => of(base, range).flat_map(interval => interval.raised_to(exponent))
+    :power_of_negative(base, exponent) => of(exponent, range).flat_map(interval => {
+      size = interval.times(exactly(functions.ln(base.abs()))).map(x => x.exp())
       [size.negated(), size]
     })
-    :call(function, argument) => of(argument, range).flat_map(span => span.through(function))
+    :call(function, argument) =>
+      of(argument, range).flat_map(interval => interval.through(function))
   })
 }
 
-fn merged(spans: [Span]) -> List<Span> {
-  var apart = List<Span>()
-  for span in spans.sorted_by(one => one.low) {
-    if apart.last() is some(last) and span.low <= last.high {
-      apart[apart.size - 1] = Span { low: last.low, high: max(last.high, span.high) }
+fn merged(intervals: [Interval]) -> List<Interval> {
+  var apart = List<Interval>()
+  for interval in intervals.sorted_by(one => one.low) {
+    if apart.last() is some(last) and interval.low <= last.high {
+      apart[apart.size - 1] = Interval { low: last.low, high: max(last.high, interval.high) }
     } else {
-      apart.push(span)
+      apart.push(interval)
     }
   }
 
@@ -50,28 +52,36 @@ fn merged(spans: [Span]) -> List<Span> {
 }
 
 // Only the last part's gaps are kept, since they would multiply with the others'.
-fn combined(first: Real, parts: [Term], range: Range, by: fn(Span, Span) -> Span) -> List<Span> {
-  var total: List<Span> = [exactly(first)]
+fn combined(
+  first: Real,
+  parts: [Term],
+  range: Range,
+  by: fn(Interval, Interval) -> Interval,
+) -> List<Interval> {
+  var total: List<Interval> = [exactly(first)]
   for part in parts {
     if total.is_empty() { break }
-    so_far = Span { low: total[0].low, high: total[total.size - 1].high }
-    total = merged(of(part, range).map(span => by(so_far, span)))
+    so_far = Interval { low: total[0].low, high: total[total.size - 1].high }
+    total = merged(of(part, range).map(interval => by(so_far, interval)))
   }
 
   total
 }
 
-fn exactly(number: Real) -> Span {
-  if number.is_zero() { Span { low: 0.0, high: 0.0 } } else { around([number.to_float()]) }
+fn exactly(number: Real) -> Interval {
+  if number.is_zero() { Interval { low: 0.0, high: 0.0 } } else { around([number.to_float()]) }
 }
 
-fn around(numbers: [F64]) -> Span {
-  var span = Span { low: infinity, high: -infinity }
+fn around(numbers: [F64]) -> Interval {
+  var interval = Interval { low: infinity, high: -infinity }
   for number in numbers {
-    span = Span { low: min(span.low, below(number)), high: max(span.high, -below(-number)) }
+    interval = Interval {
+      low: min(interval.low, below(number)),
+      high: max(interval.high, -below(-number)),
+    }
   }
 
-  span
+  interval
 }
 
 // A zero keeps the sign of what was too small for a float, so +0 is a safe lower bound as it is.
@@ -82,29 +92,34 @@ fn below(number: F64) -> F64 {
 }
 
 // Returns the part of it that's within the limits, if there is one.
-fn Span.within(self, limits: Span) -> List<Span> {
+fn Interval.within(self, limits: Interval) -> List<Interval> {
   if @high < limits.low or limits.high < @low { return [] }
   low = if @low <= limits.low { limits.low } else { @low }
-  [Span { low, high: if @high <= limits.low { limits.low } else { min(@high, limits.high) } }]
+  [Interval { low, high: if @high <= limits.low { limits.low } else { min(@high, limits.high) } }]
 }
 
-fn Span.negated(self) -> Span { Span { low: -@high, high: -@low } }
-fn Span.plus(self, other: Span) -> Span { around([@low + other.low, @high + other.high]) }
+fn Interval.negated(self) -> Interval { Interval { low: -@high, high: -@low } }
 
-fn Span.times(self, other: Span) -> Span {
+fn Interval.plus(self, other: Interval) -> Interval {
+  around([@low + other.low, @high + other.high])
+}
+
+fn Interval.times(self, other: Interval) -> Interval {
   corners = [@low * other.low, @low * other.high, @high * other.low, @high * other.high]
   finite = corners.filter(corner => not corner.is_nan())  // Zero times infinity adds nothing.
-  if finite.is_empty() { Span { low: 0.0, high: 0.0 } } else { around(finite) }
+  if finite.is_empty() { Interval { low: 0.0, high: 0.0 } } else { around(finite) }
 }
 
 // The function has to rise or fall all the way.
-fn Span.map(self, monotone: fn(F64) -> F64) -> Span { around([monotone(@low), monotone(@high)]) }
+fn Interval.map(self, monotone: fn(F64) -> F64) -> Interval {
+  around([monotone(@low), monotone(@high)])
+}
 
-fn Span.map_within(self, limits: Span, monotone: fn(F64) -> F64) -> List<Span> {
+fn Interval.map_within(self, limits: Interval, monotone: fn(F64) -> F64) -> List<Interval> {
   @within(limits).map(part => part.map(monotone))
 }
 
-fn Span.raised_to(self, exponent: Real) -> List<Span> {
+fn Interval.raised_to(self, exponent: Real) -> List<Interval> {
   power = exponent.to_float()
   positive = @map_within(not_negative, x => x.pow(power))
   if not exponent.is_whole() or @low >= 0.0 { return positive }
@@ -114,7 +129,7 @@ fn Span.raised_to(self, exponent: Real) -> List<Span> {
   if @high > 0.0 { negative + positive } else { negative }
 }
 
-fn Span.through(self, function: Function) -> List<Span> {
+fn Interval.through(self, function: Function) -> List<Interval> {
   match function {
     :sqrt => @map_within(not_negative, x => x.sqrt())
     :abs => @within(not_negative) + @negated().within(not_negative)
@@ -132,14 +147,14 @@ fn Span.through(self, function: Function) -> List<Span> {
   }
 }
 
-fn Span.of_wave(self, crest: F64, wave: fn(F64) -> F64) -> Span {
-  Span {
+fn Interval.of_wave(self, crest: F64, wave: fn(F64) -> F64) -> Interval {
+  Interval {
     low: if @meets(crest + pi, tau) { -1.0 } else { @map(wave).low },
     high: if @meets(crest, tau) { 1.0 } else { @map(wave).high },
   }
 }
 
 // Whether it has `start`, or anything that's a whole number of periods from that.
-fn Span.meets(self, start: F64, period: F64) -> Bool {
+fn Interval.meets(self, start: F64, period: F64) -> Bool {
   ((@low - start) / period).ceil() <= ((@high - start) / period).floor()
 }
