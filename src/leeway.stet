@@ -2,6 +2,7 @@
 // up to 1%.
 import ./evaluation { Letters }
 import ./expression { Equation, Expression }
+import ./probes
 import ./range { Range }
 import ./real { Overflow, Real, one, whole }
 import ./roots
@@ -21,11 +22,11 @@ pub fn around(number: Real) -> Range {
 pub fn leaves_no_value(equation: Equation, letters: Letters, unknown: Str, range: Range) -> Bool {
   if not has_no_value(equation, letters, range) { return false }
 
-  guesses = worth_trying(equation, letters, unknown, range)
+  guesses = guesses_for(equation, letters, unknown, range)
   for letter, number in letters {
     var others = letters.filter((other, _) => other != letter)
     others[unknown] = one  // Any number will do, to see where the letter's own parts turn.
-    for changed in worth_trying(equation, others, letter, around(number)) {
+    for changed in guesses_for(equation, others, letter, around(number)) {
       var nearby = copy letters
       nearby[letter] = changed
       if not has_no_value(equation, nearby, range) { return false }
@@ -46,9 +47,20 @@ fn has_no_value(equation: Equation, letters: Letters, range: Range) -> Bool {
   solver.solve(equation, letters, range) is :values([])
 }
 
-// Returns the values of the letter at which the equation may come nearest to holding. Those are its
-// ends and where a part turns. If it's written twice, the whole may also turn in between.
-fn worth_trying(equation: Equation, others: Letters, letter: Str, range: Range) -> List<Real> {
+// Returns the values of the letter at which the equation may come nearest to holding.
+fn guesses_for(equation: Equation, others: Letters, letter: Str, range: Range) -> List<Real> {
+  turns = turns_in(equation, others, range)
+
+  // If it's written twice, the whole may turn where no part does.
+  is_repeated = equation.mentions.count(mention => mention.letter == letter) > 1
+  points = real.in_order(turns + if is_repeated { probes.grid(range) } else { probes.ends(range) })
+
+  // The equation may be undefined where it turns, so each stretch between or beyond is tried too.
+  if turns.is_empty() { points } else { points + probes.halfway(points, range) }
+}
+
+// Returns where a part turns back or breaks off, as the one letter that has no number changes.
+fn turns_in(equation: Equation, others: Letters, range: Range) -> List<Real> {
   var turns = List<Real>()
   for part in turning_parts(equation.left) + turning_parts(equation.right) {
     term = evaluation.reduce(part, others) catch _ { continue }
@@ -58,14 +70,7 @@ fn worth_trying(equation: Equation, others: Letters, letter: Str, range: Range) 
     }
   }
 
-  is_repeated = equation.mentions.count(mention => mention.letter == letter) > 1
-  values = real.in_order(turns + roots.stops_in(range, if is_repeated { roots.pieces } else { 1 }))
-  if turns.is_empty() { return values }
-
-  // The equation may be undefined where it turns, so each stretch between or beyond is tried too.
-  reach = values[0].abs().plus(values[values.size - 1].abs()).plus(one)
-  between = List.filled_by(values.size - 1, at => values[at].plus(values[at + 1]).over(whole(2)))
-  values + between + [reach.negated(), reach].filter(value => range.has(value))
+  turns
 }
 
 // Returns the parts at which an expression may turn back or break off, if they're −1, 0 or 1.

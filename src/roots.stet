@@ -3,15 +3,14 @@
 import ./evaluation { Letters, Term }
 import ./expression { Equation }
 import ./functions { Undefined }
+import ./probes
 import ./quadratic { AlwaysHolds, TooHard }
 import ./range { Range }
-import ./real { Overflow, Real, one, whole, zero }
+import ./real { Overflow, Real, whole, zero }
 import ./solver { Layer }
 
 // `y` is none where the term is undefined.
 data Point { x: Real, y: Real? }
-
-pub const pieces = 8
 
 // After this many halvings, a curve that still doubles back or breaks off is taken to have no root.
 const max_rough_halvings = 60
@@ -28,7 +27,7 @@ pub fn has_one(equation: Equation, letters: Letters, range: Range) -> Bool {
   // Among many turns, starting from the middle alone is far quicker, and is usually enough.
   term = evaluation.difference(equation, letters) catch Undefined {} { return false }
   if solution is :too_many {
-    middle = stops_in(range, 2)[1]
+    middle = probes.middle(range)
     if not find_from(term, [zero], range, [middle]).is_empty() { return true }
   }
 
@@ -37,20 +36,11 @@ pub fn has_one(equation: Equation, letters: Letters, range: Range) -> Bool {
 
 // Returns some values in range at which the term is one of the targets.
 pub fn find(term: Term, targets: [Real], range: Range) -> List<Real> {
-  find_from(term, targets, range, stops_in(range, pieces))
+  find_from(term, targets, range, probes.grid(range))
 }
 
 fn find_from(term: Term, targets: [Real], range: Range, starts: [Real]) -> List<Real> {
   candidates(term, targets, range, starts).filter(x => range.has(x) and term.at(x) is not none)
-}
-
-// Returns both ends, and the values that cut the range into equal pieces. If it has no end on one
-// side, an arbitrary one stands in.
-pub fn stops_in(range: Range, count: Size) -> List<Real> {
-  least = range.least else range.greatest.map(end => end.minus(end.abs()).minus(one)) else zero
-  greatest = range.greatest else least.plus(least.abs()).plus(one)
-  width = greatest.minus(least).over(whole(count))
-  List.filled_by(count + 1, at => least.plus(width.times(whole(at))))
 }
 
 // Undoes as much as the solver can, so that a curve that only touches its target still counts.
@@ -85,9 +75,9 @@ fn likeliest(layer: Layer, starts: [Real]) -> List<Real> {
   }))
 }
 
-// This can miss a curve that crosses zero and comes back between two stops.
+// This can miss a curve that crosses zero and comes back between two points of the grid.
 fn crossing(term: Term, range: Range) -> Real? {
-  points = stops_in(range, pieces).map(x => point_on(term, x))
+  points = probes.grid(range).map(x => point_on(term, x))
   for at in 1..points.size {
     if root_between(term, points[at - 1], points[at], 0) is some(root) { return root }
   }

@@ -4,6 +4,7 @@ import ./evaluation { Letters, Term }
 import ./expression { Equation, Function }
 import ./functions { Undefined, full_turn, pi, right_angle }
 import ./intervals
+import ./probes
 import ./quadratic { AlwaysHolds, TooHard }
 import ./range { Range }
 import ./real { Overflow, Real, one, whole, zero }
@@ -65,7 +66,7 @@ fn zeros(term: Term, range: Range) -> List<Real> {
 // Returns the values of the unknown at which the term is one of `wanted`, from the smallest up. It
 // has all that are in range, and may have others.
 fn sources(term: Term, wanted: [Real], range: Range) -> List<Real> {
-  targets = worth_trying(term, wanted, range)
+  targets = reachable(term, wanted, range)
   if targets.is_empty() or term is :unknown { return targets }
 
   Layer { inner, targets: first, period } = undo(term, targets)
@@ -113,7 +114,7 @@ pub fn undo(term: Term, targets: [Real]) -> Layer {
 }
 
 // Each operation may double the targets, so once there are many, it drops those out of reach.
-fn worth_trying(term: Term, wanted: [Real], range: Range) -> List<Real> {
+fn reachable(term: Term, wanted: [Real], range: Range) -> List<Real> {
   if wanted.size <= max_values { return real.in_order(wanted) }
   reach = intervals.of(term, range)
   targets = real.in_order(wanted.filter(target => reach.any(interval => interval.has(target))))
@@ -188,18 +189,9 @@ fn repeated(starts: [Real], period: Real, term: Term, range: Range) -> List<Real
   all
 }
 
-// Tries one value between each two points, and one beyond each end. They're irrational, so they
-// miss a lone pole.
+// Whether it's defined in any stretch of the range that the points mark off.
 fn is_defined_between(term: Term, points: [Real], range: Range) -> Bool {
-  sorted = real.in_order(points)
-  reach = sorted[0].abs().plus(sorted[sorted.size - 1].abs()).plus(one)
-  stops = [sorted[0].minus(reach)] + sorted + [sorted[sorted.size - 1].plus(reach)]
-  for at in 1..stops.size {
-    sample = stops[at - 1].plus(stops[at].minus(stops[at - 1]).over(pi))
-    if range.has(sample) and term.at(sample) is not none { return true }
-  }
-
-  false
+  probes.off_centre(real.in_order(points)).any(x => range.has(x) and term.at(x) is not none)
 }
 
 // Returns the values of the unknown at which the term may begin or cease to be defined.
