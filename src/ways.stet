@@ -1,10 +1,11 @@
 // The ways in which a worked chain's values go together. A long chain may have far too many to
 // list, so they're worked out for just the few quantities that are asked about.
 import ./book { QuantityId }
+import ./branches { Table }
 import ./chain { Step }
 import ./numbers { Numbers }
 import ./real { Real }
-import ./working { Table, Worked }
+import ./working { Worked }
 
 // The steps form a tree, since what's still needed of each one's branches goes to one later step.
 data Node { values: List<Real>, branches: Table, parent: Size }

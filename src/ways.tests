@@ -42,3 +42,9 @@ test "a few results of a chain with 2⁴⁰ ways are found, and thirteen unrelat
   expect ways_of(steps, List.filled_by(12, at => "s{at + 1}")).count(",") == 4095
   expect ways_of(steps, List.filled_by(13, at => "s{at + 1}")) == "too many"
 }
+
+test "a step's table may be past the limit, and still be pruned" {
+  signs = List.filled_by(12, at => "s{at + 1}")
+  steps = signs.map(sign => "{sign}: {sign}² = 1") + ["q: q² = ({signs.join(" ")})²", "z: z = √(q)"]
+  expect ways_of(steps, ["s1", "q"]) == "1 1, −1 1"
+}

@@ -1,13 +1,14 @@
 // The phrases that both the home screen and the pages use.
 import ./amounts
 import ./book { AssumptionId, Book, Formula, Quantity, QuantityId }
+import ./branches { Gap }
 import ./checks
 import ./expression { Expression }
 import ./numbers { Numbers }
 import ./problem { Problem }
 import ./real { Real }
 import ./shortlist
-import ./working { Gap, Worked }
+import ./working { Worked }
 
 // Says what a formula would do for her, or what stands in the way.
 pub fn status(problem: Problem, given: Numbers, formula: Formula) -> Text {

@@ -1,16 +1,12 @@
 // Takes her numbers through a chain. Where a step gives several values, each starts a branch, and a
 // later step only ever combines the results of one branch.
 import ./book { Book, QuantityId }
+import ./branches { Cause, Cell, Gap, Table }
 import ./chain { Step }
 import ./evaluation { Letters }
 import ./numbers { Numbers }
 import ./real { Real }
 import ./solver { max_values }
-
-pub type Cause = no_fit | unsettled | too_hard | unusable_unit
-
-// Why a branch has no number, and the quantity at which it stopped.
-pub data Gap { cause: Cause, quantity: QuantityId }
 
 pub data Worked {
   values: List<Real> = [],  // from the smallest up
@@ -18,16 +14,6 @@ pub data Worked {
   gap: Gap? = none,  // Why it has no values, or why there may be others.
   branches: Table = Table {},  // How its values go with the earlier results that it was found from.
 }
-
-// What one branch has for a quantity. A value is kept as its position among its step's.
-pub type Cell = value(Size) | gap(Gap)
-
-// The branches of some results that depend on each other, with a row for each. Results that don't
-// are in separate tables, so their branches don't multiply until a step needs both.
-pub data Table { columns: List<QuantityId> = [], rows: List<List<Cell>> = [[]] }
-
-// Twelve unrelated inputs with two values each come to this. Thirty would freeze the screen.
-const max_branches = 4096
 
 type Sheet { done: Map<QuantityId, Worked> = Map(), tables: List<Table> = [] }
 
@@ -61,13 +47,13 @@ fn Sheet.work(
   if not lacking.is_empty() { return Worked { lacking } }
 
   used = @tables.filter(one => one.columns.any(id => inputs.has(id)))
-  branches = joined(used) else return @give_up(step)
-  outcomes = branches.rows.map(row => @solve(book, given, step, branches.columns, row))
+  joined = branches.joined(used) else return @give_up(step)
+  outcomes = joined.rows.map(row => @solve(book, given, step, joined.columns, row))
   values = real.in_order(outcomes.flat_map(outcome => outcome.values))
   if values.size > max_values { return @give_up(step) }
 
   @tables.retain(one => not one.columns.any(id => inputs.has(id)))
-  extended = branches.extended(step.gives, outcomes, values)
+  extended = joined.extended(step.gives, outcomes.map(outcome => cells_of(outcome, values)))
   kept = extended.only(is_needed_later)
   if not kept.columns.is_empty() { @tables.push(kept) }
 
@@ -124,6 +110,14 @@ fn Sheet.solve(
   Worked { gap: Gap { cause, quantity: step.gives } }
 }
 
+// Returns what one branch's outcome splits it into. `values` has those of every branch.
+fn cells_of(outcome: Worked, values: [Real]) -> List<Cell> {
+  if outcome.gap is some(gap) { return [:gap(gap)] }
+  outcome.values.map(value => {
+    Cell.value(values.find_where(one => one.equals(value)) else panic("they're all there"))
+  })
+}
+
 // "No value fits" has to be true of every branch, and a branch that's left open is always reported.
 fn gap_to_report(step: Step, gaps: [Gap], values: [Real]) -> Gap? {
   claim (result is some(gap) and gap.cause is :no_fit)
@@ -135,60 +129,4 @@ fn gap_to_report(step: Step, gaps: [Gap], values: [Real]) -> Gap? {
   if gaps.first_where(gap => gap.cause is not :no_fit) is some(open) { return open }
   if not values.is_empty() { return none }
   if gaps is [only] { only } else { Gap { cause: :no_fit, quantity: step.gives } }
-}
-
-// Returns every combination of the tables' branches, unless there are too many.
-fn joined(tables: [Table]) -> Table? {
-  var all = Table {}
-  for one in tables { all = try all.joined_to(one) }
-  all
-}
-
-// Pairs the rows that have the same cells in any columns that both tables have. Returns none if
-// that makes the table grow to too many.
-pub fn Table.joined_to(self, other: Table) -> Table? {
-  var positions = Map<QuantityId, Size>()
-  for at, id in @columns { positions[id] = at }
-
-  all = List.filled_by(other.columns.size, at => at)
-  added = all.filter(at => not positions.has(other.columns[at]))
-  ours = other.columns.filter_map(id => positions.get(id))
-  theirs = all.filter(at => positions.has(other.columns[at]))
-  matches = other.rows.group_by(row => theirs.map(at => row[at]))
-
-  var rows = List<List<Cell>>()
-  for row in @rows {
-    found = matches.get(ours.map(at => row[at])) else continue
-    for one in found { rows.push(row + added.map(at => one[at])) }
-    if rows.size > max(max_branches, @rows.size) { return none }
-  }
-
-  Table { columns: copy @columns + added.map(at => other.columns[at]), rows }
-}
-
-// Drops the branches in which nothing fits.
-pub fn Table.fitting(self) -> Table {
-  rows = @rows.filter(row => not row.any(cell => cell is :gap(Gap { cause: :no_fit, .. })))
-  Table { columns: @columns, rows }
-}
-
-// Adds a step's column. A row splits into one for each value that its outcome has.
-fn Table.extended(self, id: QuantityId, outcomes: [Worked], values: [Real]) -> Table {
-  var rows = List<List<Cell>>()
-  for at, row in @rows {
-    if outcomes[at].gap is some(gap) { rows.push(row + [Cell.gap(gap)]) }
-    for value in outcomes[at].values {
-      position = values.find_where(one => one.equals(value)) else panic("they're all there")
-      rows.push(row + [Cell.value(position)])
-    }
-  }
-
-  Table { columns: @columns + [id], rows }
-}
-
-// Drops the other columns, and merges the branches that only they told apart.
-pub fn Table.only(self, is_kept: fn(QuantityId) -> Bool) -> Table {
-  kept = List.filled_by(@columns.size, at => at).filter(at => is_kept(@columns[at]))
-  rows = Set.of(@rows.map(row => kept.map(at => row[at]))).into_list()
-  Table { columns: kept.map(at => @columns[at]), rows }
 }
