@@ -1,13 +1,11 @@
 // Compares her numbers with a formula that has all of them.
 import ./book { Formula }
-import ./evaluation { Letters, Term }
-import ./expression { Equation, Expression }
-import ./functions { Undefined }
+import ./evaluation { Letters }
+import ./expression { Expression }
 import ./leeway
 import ./numbers { Numbers }
 import ./problem { Problem }
 import ./real { Overflow, Real }
-import ./roots
 import ./shortlist
 
 pub type Verdict = agrees | disagrees
@@ -23,7 +21,7 @@ pub fn verdict(problem: Problem, given: Numbers, formula: Formula) -> Verdict? {
   letters = try letters_of(formula, given)
   if shortlist.standing(problem, formula) is not :all_known { return none }
 
-  is_close = is_nearly_exact(formula.equation, letters) catch Overflow {} { return none }
+  is_close = leeway.is_nearly_exact(formula.equation, letters) catch Overflow {} { return none }
   if is_close { :agrees } else { :disagrees }
 }
 
@@ -36,17 +34,4 @@ fn letters_of(formula: Formula, given: Numbers) -> Letters? {
   var letters: Letters = Map()
   for letter, id in formula.meanings { letters[letter] = try given.get(id) }
   letters
-}
-
-// Whether changing one number by 1% or less would make the equation exact.
-fn is_nearly_exact(equation: Equation, letters: Letters) -> Bool {
-  gap: Term? = evaluation.difference(equation, letters) catch Undefined {} { none }
-  if gap is some(:known(number)) and number.is_zero() { return true }
-
-  for letter, number in letters {
-    others = letters.filter((other, _) => other != letter)
-    if roots.has_one(equation, others, leeway.around(number)) { return true }
-  }
-
-  false
 }

@@ -1,7 +1,8 @@
-// Says whether an equation leaves its one unknown a value, if any one of its numbers may change by
-// up to 1%.
-import ./evaluation { Letters }
+// The 1% rule. Her numbers are rounded, so a formula is only held against them if it would still
+// fail after any one of them had changed by up to 1%.
+import ./evaluation { Letters, Term }
 import ./expression { Equation, Expression }
+import ./functions { Undefined }
 import ./probes
 import ./range { Range }
 import ./real { Overflow, Real, one, whole }
@@ -9,12 +10,26 @@ import ./roots
 import ./solver
 
 // Returns what a number may become.
-pub fn around(number: Real) -> Range {
+fn around(number: Real) -> Range {
   slack = number.abs().over(whole(100))
   Range { least: number.minus(slack), greatest: number.plus(slack) }
 }
 
-// It's false if the equation is too hard to solve.
+// Whether such a change would make an equation exact, when it has all of its numbers.
+pub fn is_nearly_exact(equation: Equation, letters: Letters) -> Bool {
+  gap: Term? = evaluation.difference(equation, letters) catch Undefined {} { none }
+  if gap is some(:known(number)) and number.is_zero() { return true }
+
+  for letter, number in letters {
+    others = letters.filter((other, _) => other != letter)
+    if roots.has_one(equation, others, around(number)) { return true }
+  }
+
+  false
+}
+
+// Whether no such change leaves an equation's one unknown a value in range. It's false if the
+// equation is too hard to solve.
 //
 // The pairs of a number and the unknown that fit make a curve. That may lie wholly inside the 1%,
 // as in `x² + (a − b)² = r²`, so this looks for it both ways: it fixes the number and solves for
