@@ -18,7 +18,7 @@ pub fn verdict(problem: Problem, given: Numbers, formula: Formula) -> Verdict? {
       and every id in formula.unless { not problem.assumed.has(id) }
   }
 
-  letters = try letters_of(formula, given)
+  letters = try all_letters(formula, given)
   if shortlist.standing(problem, formula) is not :all_known { return none }
 
   is_close = leeway.is_nearly_exact(formula.equation, letters) catch Overflow {} { return none }
@@ -27,11 +27,11 @@ pub fn verdict(problem: Problem, given: Numbers, formula: Formula) -> Verdict? {
 
 // Returns a side's value in SI units, or none if it has none.
 pub fn side_value(formula: Formula, given: Numbers, side: Expression) -> Real? {
-  evaluation.value(side, try letters_of(formula, given)) catch _ { none }
+  evaluation.value(side, try all_letters(formula, given)) catch _ { none }
 }
 
-fn letters_of(formula: Formula, given: Numbers) -> Letters? {
-  var letters: Letters = Map()
-  for letter, id in formula.meanings { letters[letter] = try given.get(id) }
-  letters
+// Returns none unless every letter has a number.
+fn all_letters(formula: Formula, given: Numbers) -> Letters? {
+  if not formula.quantities.all(id => given.has(id)) { return none }
+  numbers.by_letter(formula, id => given.get(id))
 }

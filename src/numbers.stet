@@ -1,6 +1,7 @@
 // The numbers of the quantities that she has picked. They're kept out of the Problem, so the list
 // and the search can't see them.
-import ./book { QuantityId }
+import ./book { Formula, QuantityId }
+import ./evaluation { Letters }
 import ./problem { Problem }
 import ./real { Real }
 
@@ -35,4 +36,14 @@ pub fn forget_typed(edit numbers: Numbers, problem: Problem, id: QuantityId) {
   if problem.known.has(id) and problem.book.quantities[id].number is some(value) {
     numbers[id] = value
   }
+}
+
+// Returns a formula's numbers by their letters, for its equation. It leaves out any that has none.
+pub fn by_letter(formula: Formula, number_of: fn(QuantityId) -> Real?) -> Letters {
+  var letters: Letters = Map()
+  for letter, id in formula.meanings {
+    if number_of(id) is some(number) { letters[letter] = number }
+  }
+
+  letters
 }

@@ -2,7 +2,6 @@
 import ./book { AssumptionId, Book, Formula, FormulaId, QuantityId }
 import ./chain { Step }
 import ./checks
-import ./evaluation { Letters }
 import ./leeway
 import ./numbers { Numbers }
 import ./problem { Problem }
@@ -62,26 +61,20 @@ fn objection(supposed: Problem, all: Ways, id: FormulaId) -> Objection? {
   if lacking.size > 1 or not shortlist.standing(supposed, formula).is_usable() { return none }
 
   own = try all.of(formula.quantities)
-  if not own.all(numbers => is_unmet(supposed, formula, numbers)) { return none }
+  if not own.all(way => is_unmet(supposed, formula, way)) { return none }
   Objection { formula: id, stranded: lacking.first() }
 }
 
 // Whether a usable formula fails with one way's numbers.
-fn is_unmet(supposed: Problem, formula: Formula, numbers: Numbers) -> Bool {
-  var letters: Letters = Map(), unknowns = List<(Text, QuantityId)>()
-  for letter, id in formula.meanings {
-    if numbers.get(id) is some(number) {
-      letters[letter] = number
-    } else {
-      unknowns.push((letter, id))
-    }
-  }
-
-  match unknowns {
-    [] => checks.verdict(supposed, numbers, formula) == :disagrees
-    [(letter, id)] => {
-      range = supposed.book.quantities[id].range
-      leeway.leaves_no_value(formula.equation, letters, letter, range) catch Overflow {} { false }
+fn is_unmet(supposed: Problem, formula: Formula, way: Numbers) -> Bool {
+  match formula.meanings.filter((_, id) => not way.has(id)).entry_list() {
+    [] => checks.verdict(supposed, way, formula) == :disagrees
+    [unknown] => {
+      letters = numbers.by_letter(formula, id => way.get(id))
+      range = supposed.book.quantities[unknown.value].range
+      leeway.leaves_no_value(formula.equation, letters, unknown.key, range) catch Overflow {} {
+        false
+      }
     }
     else => false
   }

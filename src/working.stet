@@ -3,7 +3,6 @@
 import ./book { Book, QuantityId }
 import ./branches { Cause, Cell, Gap, Table }
 import ./chain { Step }
-import ./evaluation { Letters }
 import ./numbers { Numbers }
 import ./real { Real }
 import ./solver { max_values }
@@ -82,18 +81,20 @@ fn Sheet.solve(
   row: [Cell],
 ) -> Worked {
   formula = book.formulas[step.formula]
-  var letters: Letters = Map(), gaps = List<Gap>()
-  for letter, id in formula.meanings {
-    if id == step.gives { continue }
-    match columns.find(id).map(at => row[at]) {
-      some(:value(at)) => letters[letter] = (@done.get(id) else panic("it's done")).values[at]
-      some(:gap(gap)) => gaps.push(gap)
-      none => letters[letter] = given.get(id) else panic("no pick lacks its number")
-    }
-  }
+  gaps = formula.quantities.filter_map(id => {
+    if row[try columns.find(id)] is :gap(gap) { gap } else { none }
+  })
 
   // A branch that nothing fits is over, whatever else it leaves open.
   if gaps.min_by(one => one.cause is not :no_fit) is some(gap) { return Worked { gap } }
+
+  letters = numbers.by_letter(formula, id => {
+    if id == step.gives { return none }
+    match columns.find(id).map(at => row[at]) {
+      some(:value(at)) => (@done.get(id) else panic("it's done")).values[at]
+      else => given.get(id) else panic("no pick lacks its number")
+    }
+  })
 
   quantity = book.quantities[step.gives]
   cause: Cause = if quantity.unit_size is none {
