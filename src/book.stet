@@ -38,6 +38,11 @@ pub data Formula {
   flaw: Flaw?,
 }
 
+// Whether it can be relied on when just these are assumed.
+pub fn Formula.holds_under(self, assumed: Set<AssumptionId>) -> Bool {
+  @flaw is none and @rests_on.all(id => assumed.has(id)) and not @unless.any(id => assumed.has(id))
+}
+
 pub data Book {
   title: Text = "Formula book",
   quantities: List<Quantity> = [],

@@ -1,7 +1,7 @@
 // Works forward from known quantities to a wanted one. Which formulas it may use is search.stet's
 // business.
 import ./book { AssumptionId, Book, Formula, FormulaId, QuantityId }
-import ./rules { can_be_followed, has_after, inputs, is_chain, is_legal, rests_on }
+import ./rules { can_be_followed, has_after, inputs, is_assumed, is_chain, is_legal, rests_on }
 
 // A formula, rearranged for one of its quantities. The others are its inputs.
 pub data Step { formula: FormulaId, gives: QuantityId }
@@ -168,4 +168,11 @@ pub fn assumptions_of(book: Book, steps: [Step]) -> List<AssumptionId> {
   var all = Set<AssumptionId>()
   for step in steps { all.extend(book.formulas[step.formula].rests_on) }
   all.into_list()
+}
+
+// Returns all that holds along the steps, given all that she assumes.
+pub fn assumed_along(book: Book, hers: Set<AssumptionId>, steps: [Step]) -> Set<AssumptionId> {
+  claim every id: AssumptionId { result.has(id) == is_assumed(book, hers, steps, id) }
+
+  hers.union(Set.of(assumptions_of(book, steps)))
 }

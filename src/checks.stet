@@ -1,7 +1,7 @@
 // Compares her numbers with a formula that has all of them.
 import ./book { Formula }
 import ./evaluation { Letters }
-import ./expression { Expression }
+import ./expression { Equation, Expression }
 import ./leeway
 import ./numbers { Numbers }
 import ./problem { Problem }
@@ -20,8 +20,12 @@ pub fn verdict(problem: Problem, given: Numbers, formula: Formula) -> Verdict? {
 
   letters = try all_letters(formula, given)
   if shortlist.standing(problem, formula) is not :all_known { return none }
+  compare(formula.equation, letters)
+}
 
-  is_close = leeway.is_nearly_exact(formula.equation, letters) catch Overflow {} { return none }
+// Every letter has to have a number. Returns none if they're beyond the arithmetic.
+pub fn compare(equation: Equation, letters: Letters) -> Verdict? {
+  is_close = leeway.is_nearly_exact(equation, letters) catch Overflow {} { return none }
   if is_close { :agrees } else { :disagrees }
 }
 

@@ -13,11 +13,7 @@ fn fixers(problem: Problem, steps: [Step]) -> List<Step> {
   }
 
   book = problem.book.value
-  assumed = problem.assumed.union(Set.of(chain.assumptions_of(book, steps)))
-  prove every id: AssumptionId {
-    assumed.has(id) == is_assumed(book, problem.assumed, steps, id)
-  }
-
+  assumed = chain.assumed_along(book, problem.assumed, steps)
   var found = List<Step>()
   for id: FormulaId, formula in book.formulas {
     invariant every fixer: Step {
@@ -32,10 +28,8 @@ fn fixers(problem: Problem, steps: [Step]) -> List<Step> {
 }
 
 fn fixed_by(formula: Formula, assumed: Set<AssumptionId>) -> QuantityId? {
-  holds = formula.flaw is none
-    and formula.rests_on.all(id => assumed.has(id))
-    and not formula.unless.any(id => assumed.has(id))
-  if holds and formula.quantities is [only] and formula.solves_for.has(only) { only } else { none }
+  [only] = formula.quantities else return none
+  if formula.solves_for.has(only) and formula.holds_under(assumed) { only } else { none }
 }
 
 // Gives each fixed quantity by a formula that fixes it, and drops the steps that this leaves

@@ -1,4 +1,5 @@
-// Finds the formulas that a chain's numbers can't meet, to name beside its answer.
+// Finds the formulas that a chain's numbers can't meet. Each is an objection, and the chain's page
+// names it below the answer.
 import ./book { AssumptionId, Book, Formula, FormulaId, QuantityId }
 import ./chain { Step }
 import ./checks
@@ -6,8 +7,7 @@ import ./leeway
 import ./numbers { Numbers }
 import ./problem { Problem }
 import ./real { Overflow }
-import ./search
-import ./shortlist
+import ./rules { is_assumed }
 import ./ways { Ways }
 import ./working { Worked }
 
@@ -16,65 +16,84 @@ pub data Objection {
   stranded: QuantityId? = none,  // It leaves this no value in range. If it's none, it disagrees.
 }
 
-// The chain's assumptions count as hers. So do its results, unless its answer has no number.
-pub fn find(problem: Problem, given: Numbers, steps: [Step], worked: [Worked]) -> List<Objection> {
-  var supposed = copy problem
-  for id in search.picks_needed(problem, steps) { supposed.toggle_assumption(id) }
-  find_supposing(supposed, given, steps, worked)
+// What a formula is judged by.
+data Evidence {
+  assumed: Set<AssumptionId>,  // by her or by the chain
+  ways: Ways,                  // Her numbers, and any of the chain's results that count.
+  has_answer: Bool,
 }
 
-// The formula isn't flagged, ruled out or short of an assumption.
-spec fn holds(book: Book, assumed: Set<AssumptionId>, id: FormulaId) -> Bool {
+// The formula isn't flagged, ruled out or short of an assumption, counting hers and the chain's.
+spec fn holds(problem: Problem, steps: [Step], id: FormulaId) -> Bool {
+  book = problem.book.value
   book.formulas.get(Int(id)) is some(formula)
     and formula.flaw is none
-    and every one in formula.assumes { assumed.has(one) }
-    and every one in formula.unless { not assumed.has(one) }
+    and every one in formula.assumes { is_assumed(book, problem.assumed, steps, one) }
+    and every one in formula.unless { not is_assumed(book, problem.assumed, steps, one) }
 }
 
-fn find_supposing(
-  problem: Problem,
-  given: Numbers,
-  steps: [Step],
-  worked: [Worked],
-) -> List<Objection> {
-  claim every one in result { holds(problem.book.value, problem.assumed, one.formula) }
+// Returns them in the book's order.
+pub fn find(problem: Problem, given: Numbers, steps: [Step], worked: [Worked]) -> List<Objection> {
+  claim every one in result { holds(problem, steps, one.formula) }
 
   book = problem.book.value
-  if worked.last()?.values.is_empty() != false {
-    return book.formula_ids()
-      .filter(id => checks.verdict(problem, given, book.formulas[id]) == :disagrees)
-      .map(formula => Objection { formula })
+  evidence = gather(problem, given, steps, worked)
+  met = Set.of(steps.map(step => step.formula))
+  book.formula_ids()
+    .filter(id => not met.has(id))
+    .filter_map(id => objection(problem, evidence, id))
+}
+
+fn gather(problem: Problem, given: Numbers, steps: [Step], worked: [Worked]) -> Evidence {
+  claim every id: AssumptionId {
+    result.assumed.has(id) == is_assumed(problem.book.value, problem.assumed, steps, id)
   }
 
-  var supposed = copy problem
-  for step in steps { supposed.toggle_quantity(step.gives) }
-  all = Ways.new(given, steps, worked)
-  met = Set.of(steps.map(step => step.formula))
-  book.formula_ids().filter(id => not met.has(id)).filter_map(id => objection(supposed, all, id))
+  // A way goes through the whole chain, so no result counts unless the answer has a number.
+  has_answer = worked.last() is some(last) and not last.values.is_empty()
+  counted = if has_answer { steps.size } else { 0 }
+  Evidence {
+    assumed: chain.assumed_along(problem.book.value, problem.assumed, steps),
+    ways: Ways.new(given, steps[..counted], worked[..counted]),
+    has_answer,
+  }
 }
 
-fn objection(supposed: Problem, all: Ways, id: FormulaId) -> Objection? {
-  claim if result is some(found) { holds(supposed.book.value, supposed.assumed, found.formula) }
+fn objection(problem: Problem, evidence: Evidence, id: FormulaId) -> Objection? {
+  claim if result is some(found) {
+    found.formula == id
+      and problem.book.formulas.get(Int(id)) is some(named)
+      and named.flaw is none
+      and every one in named.assumes { evidence.assumed.has(one) }
+      and every one in named.unless { not evidence.assumed.has(one) }
+  }
 
-  formula = supposed.book.formulas[id]
-  lacking = formula.quantities.filter(one => not all.has(one))
-  if lacking.size > 1 or not shortlist.standing(supposed, formula).is_usable() { return none }
+  formula = problem.book.formulas[id]
+  stranded: QuantityId? = match formula.quantities.filter(one => not evidence.ways.has(one)) {
+    [] => none
+    [only] if evidence.has_answer and is_usable_without(problem, formula, only) => only
+    else => return none
+  }
 
-  own = try all.of(formula.quantities)
-  if not own.all(way => is_unmet(supposed, formula, way)) { return none }
-  Objection { formula: id, stranded: lacking.first() }
+  if not formula.holds_under(evidence.assumed) { return none }
+  own = try evidence.ways.of(formula.quantities)
+  if not own.all(way => is_unmet(problem.book.value, formula, way)) { return none }
+  Objection { formula: id, stranded }
 }
 
-// Whether a usable formula fails with one way's numbers.
-fn is_unmet(supposed: Problem, formula: Formula, way: Numbers) -> Bool {
+// A formula that lacks one number is still usable if it gives that quantity, or she has picked it.
+fn is_usable_without(problem: Problem, formula: Formula, id: QuantityId) -> Bool {
+  formula.solves_for.has(id) or problem.known.has(id)
+}
+
+// Whether a formula fails with one way's numbers.
+fn is_unmet(book: Book, formula: Formula, way: Numbers) -> Bool {
+  letters = numbers.by_letter(formula, id => way.get(id))
   match formula.meanings.filter((_, id) => not way.has(id)).entry_list() {
-    [] => checks.verdict(supposed, way, formula) == :disagrees
+    [] => checks.compare(formula.equation, letters) == :disagrees
     [unknown] => {
-      letters = numbers.by_letter(formula, id => way.get(id))
-      range = supposed.book.quantities[unknown.value].range
-      leeway.leaves_no_value(formula.equation, letters, unknown.key, range) catch Overflow {} {
-        false
-      }
+      (letter, range) = (unknown.key, book.quantities[unknown.value].range)
+      leeway.leaves_no_value(formula.equation, letters, letter, range) catch Overflow {} { false }
     }
     else => false
   }

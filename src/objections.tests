@@ -15,7 +15,7 @@ fn expect_page(edit app: App, name: Str, value: Str, expected: [Text]) {
 
 const braking = "initial speed = 10, acceleration = -2"
 
-test "a car that has stopped doesn't go on backwards with no warning" {
+test "a car that has stopped doesn't go on backwards with no objection" {
   var app = given(braking + each(", constant acceleration", ""))
   for (time, distance, has_stopped) in [
     ("8", "16 m", true),
@@ -253,6 +253,10 @@ test "a formula isn't named for being too hard to solve, or for having many valu
 test "nor is one that's flagged, lacks two numbers, or can't give what it lacks" {
   length = quantity_entry("L", "m", "value: 1")
   expect named_with(each("x = −a L", "x = −a − b²", "x + a = x + 1"), "a = 2", length) == []
+}
+
+test "but one that can't give what it lacks is named once she picks that" {
+  expect named_with("x + a = x + 1", "a = 2, x") == ["x + a = x + 1 leaves x no value in range"]
 }
 
 test "a formula is judged in up to 4,096 ways, and isn't named if there are more" {

@@ -141,7 +141,7 @@ fn standing_if_balanced(problem: Problem, formula: Formula) -> Standing {
   }
 }
 
-// A flagged formula is listed where it would have been of use, since that's when she needs warning.
+// A flagged formula is listed where it would have been of use, since that's when she needs telling.
 fn is_listed(problem: Problem, formula: Formula) -> Bool {
   standing_if_balanced(problem, formula) is :gives_new | :all_known | :lacks_one
 }

@@ -74,7 +74,8 @@ pub spec fn needs_warning(problem: Problem, steps: [Step], id: AssumptionId) -> 
   }
 }
 
-// The one line above the steps names all that they add, or something that implies it, and no more.
+// A chain's warning is its "Only if" line. That names all that the steps add, or something that
+// implies it, and no more.
 pub spec fn warns(problem: Problem, lines: [Line], steps: [Step]) -> Bool {
   opaque
   book = problem.book.value
@@ -114,8 +115,7 @@ pub spec fn names_formulas(book: Book, lines: [Line], found: [Objection]) -> Boo
   lines.size == found.size and every at, one in found { objects(book, lines[at].spans, one) }
 }
 
-// It has any warning, the answer, any formulas that can't be met and the steps, all from these
-// numbers.
+// It has any warning, the answer, any objections and the steps, all from these numbers.
 pub spec fn shows_chain(problem: Problem, given: Numbers, lines: [Line], steps: [Step]) -> Bool {
   opaque
   book = problem.book.value

@@ -105,7 +105,7 @@ for n in range(4 * size):
     a = n % (size // 2) + 1
     b = a + size // 2 - 2 * (n // (size // 2) + 1)
     book += formula(f"w x0 + x{a} x{b} + 0 x{size}^2 = -x0^2")
-play("warned", book, [
+play("objected", book, [
     ("", "5,000 formulas"),
     ("=7\r", "7 m"),
     (f"/x{size}\r\r", "no value in range"),
