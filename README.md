@@ -1,93 +1,49 @@
 # Formulas From What You Know
 
-A full-screen terminal program for physics students. Pick the quantities you have and what you can
-assume, and a formula book narrows to what's usable now or lacks one thing. Open the quantity you
-want to see a chain of formulas that leads to it. Type your numbers, and it works the chain out.
+This is a full-screen terminal program for physics students. You pick the quantities that you have
+and what you can assume, and a formula book narrows to what's usable now or lacks one thing. Open
+the quantity that you want, and it finds a chain of formulas and works your numbers through it.
 
     stet build
     tmp/main                         # with the built-in book of first-year mechanics
     tmp/main books/mechanics.book    # or with any book, such as your department's
 
-Try it: press Space on mass, height and time, Tab to the assumptions, and press Space on "no
-friction". Then type `/speed` and press Enter twice. The chain is `v = √(2 g h)`, with a warning that
-it holds only if the body starts from rest. Press `n` for another.
+## An example
+How fast is a stone moving after it slides down through a height of 20 m? Start the program.
 
-On a page, every symbol and name is a link. The arrows move among them, Enter follows one, Space
-picks it and Esc goes back. `?` lists all the keys, and `q` quits.
+1. Press Down to reach height. Type `=20` and press Enter.
+2. Press Tab to reach the assumptions, and Space to pick "no friction".
+3. Type `/speed` and press Enter twice.
 
-## Implied assumptions
-One assumption may imply others. In the built-in book, "free fall" implies "constant acceleration"
-and "no friction", and "in orbit" implies "steady circle". What your picks imply is marked `[~]`,
-and counts just as if you had picked it. Space picks it in its own right, so that it stays when you
-drop the pick that implied it. An assumption's page says what it implies, and which of your picks
-imply it.
+The page for speed shows this chain:
 
-An assumption that a chain adds brings all that it implies too. The chain's warning leaves out what
-your picks imply, and what another assumption in the warning implies.
+    A chain to speed, in 1 step
+      Only if you can also assume starts from rest
+      Answer: speed is 19.81 m/s
+      1. v = √(2 g h)   Speed after a descent from rest
 
-## Fixed quantities
-A formula *fixes* a quantity if that's its only one and it can give it, as `u = 0` does. It mustn't
-be flagged or ruled out, and each of its assumptions must be one that you picked or that the chain
-adds, or be implied by one. A step that gives a fixed quantity always uses a formula that fixes it,
-in the chains that `n` shows too. So a stone that starts from rest has an initial speed of 0,
-however your height and time were rounded.
+The "Only if" line is the chain's *warning*, and names what it assumes beyond your picks. Press `n`
+for another chain. Every symbol and name is a link: the arrows move among them, Enter follows one,
+Space picks it and Esc goes back. `?` lists all the keys, and `q` quits.
 
-A quantity that you picked is still yours, with your number, even if a formula would fix it. The
-formula is then a check, and a chain's page says so if it disagrees.
+## Using it
+**Assumptions.** One may imply others, as "free fall" implies "no friction". Those are marked `[~]`,
+and count as if you had picked them. A formula with just one quantity, like `u = 0`, *fixes* that
+quantity wherever it holds, and a chain then never works it out in another way.
 
-## Numbers
-Press `=` on a quantity, in the list or on a page, and type its number, such as `2.5`, `1.5e3`,
-`6.674 × 10⁻¹¹`, `72 km/h` or `30°`. You may use ° or any unit that a book may, and no unit means the
-book's. Enter keeps the number and picks the quantity, and Esc changes nothing. What's unreadable,
-out of range or of the wrong dimension is refused with the reason.
+**Numbers.** Press `=` on a quantity, and type a number such as `1.5e3`, `6.674 × 10⁻¹¹`, `72 km/h`
+or `30°`. With no unit, it's in the book's. A number that's unreadable, out of range or of the wrong
+dimension is refused with the reason. Each step shows every value in range that fits, to four
+figures, or says why it has none.
 
-An angle is a pure number, so its dimension can't tell it from one. Instead, you can't type a unit
-with an angle in it (°, deg or rad) if the book's unit has none, or a unit with Hz in it if the
-book's has an angle. Prefixes make no difference. These mix-ups still get through:
-- A number with no unit, or a rate with neither an angle nor Hz. For an angular frequency, `10`,
-  `10 s⁻¹`, `10 Bq` and `600 1/min` are all 10 rad/s, even if you were counting turns.
-- Hz for an angular frequency whose book gives its unit as `1/s` or `Hz`.
-- An angle to the wrong power or in the wrong place, like `rad²` or `1/rad` for `rad`.
-- Kelvins, amperes, moles, candelas and steradians, for each other, an angle or a pure number.
-  `20 K` is taken for a friction coefficient, and `5 W` for a voltage.
-- Anything in a book's own `value`, `least` and `greatest`, which this rule doesn't cover.
+**Checks.** A formula that's marked `=` has only quantities that you picked. Once they all have
+numbers, it agrees if changing one of them by 1% or less would make it exact. Otherwise it
+disagrees, and its page shows both sides.
 
-An empty entry removes only what you typed. So a constant goes back to its book's value, as it does
-after `c`, or if you drop it and pick it again.
-
-**Use K for temperatures.** Plain °C could be a temperature or a difference, so nothing is typed or
-worked out in it. A unit such as `J/(kg °C)` is fine.
-
-Each step of a chain shows every value in range that fits, to four figures, and the answer stands
-above the first step. Each value goes through the later steps by itself. A step with no number says
-which of your picks lack one, that no value fits, that your numbers don't settle it, or that it
-can't be worked out. That last means one of these:
-- **It has more than eight values,** or its inputs' values go together in more than 4,096 ways.
-- **It's too hard.** A letter can be found if it appears once, or only in `a sin(θ) + b cos(θ)`, or
-  if clearing the fractions leaves a quadratic. That may be in a whole power of the letter, or in a
-  function that it's always inside. `x³ + x = y`, `x + √(x) = y` and `x = cos(x)` are too hard.
-- A number on the way is absurd, like `exp(10^18)` or the sine of 10⁷⁸.
-
-A formula that's marked `=` is a check. Once it has all of its numbers, it agrees if changing one of
-them by 1% or less would make it exact. Otherwise it disagrees, and its page shows both sides.
-
-A chain's page warns you, below its answer, of each formula that its numbers can't meet. It counts
-the steps' results along with your numbers, and the chain's assumptions along with yours. A formula
-that's then usable is named if:
-- **It disagrees.** It has all of its numbers, and fails as a check would. So a free fall of 20 m in
-  4 s gives an acceleration of 2.5 m/s², and says that `a = g` disagrees.
-- **It leaves a quantity no value in range.** It lacks just that one number, and no change of 1% or
-  less to one of the others would help. So a car that brakes for longer than it takes to stop gets
-  a distance, and is told that `v = u + a t` leaves speed no value.
-
-If steps have several values, a formula is named only if it fails in every way that they go together
-through the whole chain. It isn't named if it's too hard to solve for what it lacks, or if the steps
-that link its quantities go together in more than 4,096 ways. A chain whose answer has no number
-names only the checks that would disagree if you picked its assumptions too.
-
-A typed number may run from about 10⁻³⁰⁸ to 10³⁰⁸. The arithmetic keeps 300 digits, and takes two
-numbers as equal if their first 154 or so are. So rounding never shows, but a term that's 10¹⁵⁴
-times smaller than the one that it's added to can be lost.
+**Objections.** Below its answer, a chain's page names each usable formula that its numbers can't
+meet, counting the chain's results and assumptions along with yours. Either it disagrees, or it
+lacks just one number and leaves that no value in range, even if another changes by up to 1%. So a
+car that brakes for longer than it takes to stop is told that `v = u + a t` leaves speed no value.
 
 ## Writing a book
 A book is a UTF-8 text file of entries, in any order. A line that begins with `#` is a comment.
@@ -132,143 +88,108 @@ A book is a UTF-8 text file of entries, in any order. A line that begins with `#
       unless: in orbit
       note: The mass of the bob doesn't matter.
 
-- `value`, `least`, `greatest`, `conflicts`, `implies`, `where`, `assumes`, `unless` and `note` are
-  optional. Lists have commas between their items. A quantity with a `value` is a constant, and
-  starts out picked, with that number if it is one.
-- `least` and `greatest` give a quantity's range, and are themselves allowed. They're written as a
-  student's numbers are, as in `greatest: 90°`. Give an angle both, or its values never end.
-- `implies` lists assumptions that hold whenever this one does, along with whatever they imply in
-  turn. It goes one way only. An assumption has all the conflicts of those that it implies, so
-  "clock" conflicts with "full circle". A book is refused if `implies` has an unknown name, or if an
-  assumption comes to imply itself or to conflict with itself.
-- `unless` lists assumptions that rule a formula out. It's left out once the student assumes any of
-  them, and of any chain that assumes one. Otherwise it needs no pick and brings no warning. A
-  formula can't have in `unless` anything that its `assumes` names or implies.
-- A formula has to say in `where` what it means by a letter that quantities share. `where` can also
-  give a quantity another letter for that one formula.
+- Only `symbol`, `unit`, `meaning` and `equation` are required. Lists have commas between items.
+- A quantity with a `value` is a constant, and starts out picked. `least` and `greatest` give its
+  range, and are themselves allowed. All three are written as a student's numbers are.
+- `implies` lists assumptions that hold whenever this one does, and whose conflicts it shares.
+  `unless` lists those that rule a formula out.
+- `where` has to say what's meant by a letter that quantities share. It can also give a quantity
+  another letter for that one formula.
 - Equations have `+ - * / ^`, brackets, `pi`, and `sqrt abs sin cos tan asin acos atan exp ln log`,
-  or `− · × ½ ² ⁻¹ √ π`. A space multiplies, so write `m g`, since `mg` is one symbol. `a / b c`,
-  `a / b·c` and `1/2L` are refused as ambiguous. A plain fraction and a space, as in `1/2 m v^2`, is
-  fine, and `a / b * c` means `a c / b`.
-- Units are written the same way, from SI units and prefixes, but a product after a slash always
-  needs brackets, as in `J/(kg K)`. A pure number's unit is `1`.
+  or `− · × ½ ² ⁻¹ √ π`. Write `m g`, since `mg` is one symbol. `a / b c` is refused as ambiguous.
+- Units are written in the same way, from SI units and prefixes, as in `J/(kg K)`. A pure number's
+  unit is `1`.
 
-A formula that doesn't balance is flagged and left out of chains, and the rest of the book works. So
-is one whose powers can't be worked out, which is shown as "can't be checked". `P V^γ = P0 V0^γ` is
-one of those, so write a ratio, as in `P / P0 = (V0 / V)^γ`. Any other mistake is reported with its
-line, and the program exits with 2.
+A formula that doesn't balance is flagged and left out of chains, and the rest of the book works.
+Other mistakes are reported with their line, and the program exits with 2.
 
-Chains are found without any algebra, so write each formula in its simplest form:
-- A quantity that cancels is still needed. `m g h = ½ m v²` gives no speed until the student has a
-  mass, so write `g h = ½ v²`.
-- `m a = 0` gives nothing, and nor does any other product or quotient of letters that equals zero.
-  Write the one that's zero, as in `a = 0`.
-- What cancels inside a function, or by an identity, isn't seen. A chain could offer to find c from
-  `sin(a + c) = sin(b + c)`, or θ from `y = x (sin(θ)² + cos(θ)²)`. Cancel it yourself, and write
-  `a = b` or `y = x`.
+## Limits
+### Solving
+- A letter can be found if it appears once, or only in `a sin(θ) + b cos(θ)`, or if clearing simple
+  fractions leaves a quadratic. That may be in a whole power of the letter, or in a function that
+  it's always inside. `x³ + x = y` and `x = cos(x)` can't be worked out.
+- A quadratic with a fraction inside a fraction can't be worked out, so clear the inner one
+  yourself. Nor can θ from `μ = sin(θ) / cos(θ)`, so write `μ = tan(θ)`.
+- A step can't be worked out if it has more than eight values, so give an angle a `least` and a
+  `greatest`. Nor can it if its inputs go together in more than 4,096 ways, or if a number on the
+  way is absurd, like `exp(10^18)`.
+- Two steps' values are paired in every way, so an answer may list values that another formula rules
+  out. Type the value that you mean for one of those steps.
+- A formula is never an objection if it's too hard to solve for what it lacks, or if the steps that
+  link its quantities go together in more than 4,096 ways.
+- The 1% rule is partly a search. A check could miss two roots within 0.25% of each other, and an
+  objection could miss a narrow band of changes. Either would then blame a formula wrongly.
+- The search for a chain may give up among many conflicting assumptions. Pick some more.
 
-## What's proved, and what's tested
-The proofs cover every book that's accepted, and every set of picks. They start from a book's
-entries and end at the lines of a page or the rows of the list. They don't rule out a crash, or show
-that a good book is accepted.
+### Numbers and units
+- Things that stand side by side multiply. `2.00(5) kg` is 10 kg, and `1½ x` and `I(θ)` are
+  products, so write `2.00 kg`, `1.5 x` and `I`.
+- Equations are worked in SI units, so write `π/2 − i` and not `90 − i`.
+- Plain °C could be a temperature or a difference, so use K. A unit such as `J/(kg °C)` is fine.
+- Only length, mass and time are compared. Kelvins, amperes, moles, candelas, steradians and angles
+  count as pure numbers, so `20 K` is taken for a friction coefficient and `V = I² R` isn't flagged.
+- You can't type an angle if the book's unit has none, or Hz if it has one, but other mix-ups get
+  through. `10 s⁻¹` is 10 rad/s even if you were counting turns, and `rad²` passes for `rad`. So
+  give an angular frequency the unit `rad/s`. A book's own numbers aren't held to this rule.
+- A typed number may run from about 10⁻³⁰⁸ to 10³⁰⁸. Rounding never shows, but a term that's 10¹⁵⁴
+  times smaller than the one that it's added to can be lost.
 
-Proved of reading a book:
-- No formula or declared conflict is dropped, and a formula's `assumes` and `unless` are just what
-  its entry says. Nothing in `unless` is named or implied by `assumes`.
-- An assumption implies just those that its `implies` line names, and whatever they imply in turn.
-  None implies itself, and each has all the conflicts of those that it implies.
-- A letter means what `where` says, or else the only quantity that has that symbol. No two letters
-  in a formula mean the same quantity.
-- A formula's quantities are just those that its equation has symbols for.
-- A formula that isn't flagged balances, given its quantities' dimensions. Its two sides agree, so
-  do the terms of each sum, and exponents and the arguments of functions like `sin` and `exp` are
-  pure numbers. Only a written zero is let off. Only length, mass and time count, so a slip in
-  amperes, kelvins, moles or angles isn't flagged.
+### Books
+- Chains are found without algebra, so write each formula in its simplest form. `m g h = ½ m v²`
+  still needs a mass, and `m a = 0` gives nothing, so write `g h = ½ v²` and `a = 0`. What cancels
+  in a function or by an identity isn't seen, so write `a = b` for `sin(a + c) = sin(b + c)`.
+- A formula like `P V^γ = P0 V0^γ` is flagged as "can't be checked". Write a ratio, as in
+  `P / P0 = (V0 / V)^γ`.
+- `unless` brings no warning, so a satellite gets `W = m g` until "in orbit" is picked.
+- A constant whose value can't be read has no number, and isn't reported, so look for its number in
+  the list. One whose value has a unit is described with both units, as in "6371 km m", so leave
+  that unit out and use the quantity's own.
+- A book that's cut short may still open, without its last `assumes`. Check the end of a copy.
+- Nothing checks your book's physics beyond its dimensions. A wrong factor of 2, an undeclared
+  conflict or a false `implies` gets through.
 
-Proved of your assumptions:
-- You assume just what you picked and what that implies, and those never conflict.
-- An assumption is given the mark `[x]` exactly when you picked it, and `[~]` exactly when it's only
-  implied.
-- Whatever you or a step assumes, all that it implies is assumed too, in every rule below.
+## What's proved, and what's only tested
+`stet prove` checks the proofs, and `stet test --scripts` runs the tests. The proofs cover every
+book that's accepted and every set of picks, from a book's entries to the lines of a page. They
+don't rule out a crash, or show that a good book is accepted.
 
-Proved of chains:
-- Every symbol in a step's equation, apart from the one that it gives, is a quantity that you picked
-  or that an earlier step gave. The last step gives the one you want.
-- No chain has a flagged formula, or assumptions that conflict with each other or with yours.
-- No chain has a formula together with an assumption in its `unless`, whether you or any of the
-  chain's steps assumes it.
-- A step that gives a fixed quantity uses a formula that fixes it. That rule is never the reason for
-  "no chain", or for a first chain that needs more assumptions than yours.
-- If some chain needs no assumptions but yours, the first one that you get needs no others.
-- When the search says that no chain leads to a quantity, no allowed set of assumptions would give
-  one. It may instead give up, and the page then says that.
-
-Proved of the pages and the list:
-- A quantity's page has the search's answer, for your picks as they are now. Its steps are in order,
-  each names its answer, inputs and assumptions, and each symbol links to what it means there.
-- "Only if you can also assume" names just the assumptions that the chain adds to yours, leaving out
-  any that another of them implies.
-- The narrowed list has just the formulas that you could use now or after picking one more of their
-  own quantities or assumptions, including flagged ones that would otherwise fit. It has none that
-  your assumptions rule out. One counts as usable exactly when it isn't flagged or ruled out, and
-  needs no more picks.
-
-Proved of numbers:
-- A chain's page is never out of date. Its answer, its steps' results and the formulas that it warns
-  of all come from your numbers as they are now. That they're right is only tested.
-- Numbers don't change which formulas are listed, or the chain that the search gives a page.
-- A quantity that isn't picked has no number. While a refused number stays in its box, no pick,
-  number or page has changed. Typing a number never changes another quantity or an assumption.
-- A formula isn't used as a check if it's flagged, ruled out or short of an assumption. Nor is it
-  named beside a chain's answer. There the chain's assumptions count as yours too, and adding them
-  is only tested.
+These things are proved:
+- **Reading.** No formula or declared conflict is dropped, and `assumes`, `unless` and `implies`
+  mean just what's written. A letter means what `where` says, or else the only quantity with that
+  symbol. A formula that isn't flagged balances, given its quantities' dimensions.
+- **Assumptions.** You assume just what you picked and what that implies, and those never conflict.
+  The marks `[x]` and `[~]` say which is which. What's implied counts in every rule below.
+- **Chains.** Each step uses only what you picked or an earlier step gave, and the last gives what
+  you want. No chain has a flagged formula, assumptions that conflict, or a formula that you or a
+  step rules out. A step that gives a fixed quantity uses a formula that fixes it.
+- **The search.** If some chain needs no assumptions but yours, the first that you get needs no
+  others. "No chain" means that no allowed set of assumptions would give one.
+- **Pages.** A quantity's page has the search's answer, worked from your picks and numbers as they
+  are now. Its steps are in order, and each symbol links to what it means there. Its warning names
+  just what the chain adds, less any assumption that another of those implies.
+- **The list.** Once narrowed, it has just the formulas that you could use now or after picking one
+  more of their inputs, and flagged ones that would otherwise fit. One counts as usable exactly when
+  it isn't flagged or ruled out, and needs no more picks.
+- **Numbers.** They never change which formulas are listed, or the chain. Typing one changes no
+  other quantity and no assumption, and a refused one changes no pick, number or page. A formula
+  that's flagged, ruled out or short of an assumption never agrees or disagrees as a check. Nor is
+  it an objection, though there the chain's assumptions count too.
 
 It's checked on every call that a typed number or a solved value is in its range.
 
-Only tested:
-- Splitting the text into entries and lists, copying a quantity's symbol and unit from its entry,
-  refusing a name that's used twice, and that an equation is parsed with the right structure.
-- That two ways to type a letter count as one, and that no conflict is added to those that are
-  declared or inherited.
-- That you get the very same list, first chains and checks as if you had picked what's implied. That
-  is tried on generated books and on the built-in one.
-- Each unit's dimension, which is compared with its definition, and reading a decimal exponent's
-  digits.
-- That a formula that balances isn't flagged, and which quantities cancel and so can't be found from
-  it. Both are tried on every kind of expression, against a numerical model or a known answer. The
-  proofs take these two as given. A slip in either could make a page say "no chain" when there is
-  one, or show a step whose equation can't be solved for what it gives.
-- That a formula gives the same quantities with any other letters, and with powers like `(−1)^k`.
-- Whether a flag says "doesn't balance" or "can't be checked", and when a ratio is suggested.
-- That the search doesn't give up early, and that a chain has no spare step or assumption. These are
-  compared with brute force on small generated books. So is that no step gives a quantity that you
-  picked, and that `n` reaches each formula that could end a chain. It may miss one that needs an
-  earlier step's assumption to rule out a fixing formula.
-- The rest of each page, the order of the list, its formulas' marks, drawing and the keys. A
-  simulated student wanders through generated books, and the rules are checked on the text of her
-  screen.
-- Reading a number and a range, each unit's size, refusing an angle or Hz in the wrong place, and
-  the rounding of what's shown.
-- The arithmetic and its functions, against floats and against identities.
-- That a step's values fit its equation, and that none is left out. Generated equations have to give
-  back the value that they were made from, and each built-in formula the values that were measured
-  in the motions below. Keeping values apart is compared with a model on generated chains.
-- Whether a check agrees. It does so only once it has found a change that makes it exact. For a
-  letter that's too hard to solve for, or has too many values, it searches from nine points, so it
-  could miss two roots that are within 0.25% of each other.
-- Which formulas a chain's page warns of. That's compared with a model on generated chains. To see
-  whether a 1% change would leave a value, it tries the ends of the change and of the range, and the
-  points at which a part of the formula turns. It could miss a narrow band of changes elsewhere,
-  most likely if a letter is written twice, and then name a formula that it shouldn't.
-- A book of 5,000 formulas, a worked chain of 1,000 steps, one with 1,000 fixed quantities,
-  4,000 checks or warnings at once, and 1,000 assumptions that each imply the next.
-- The built-in book's physics. Over two dozen motions are simulated and measured, such as a sliding
-  crate, a pendulum and a satellite, along with waves and liquids. Every formula that isn't flagged
-  has to hold, to a part in a million, in each one that the book allows it in. Doubling any of its
-  numbers or letters, swapping a function or leaving out an assumption has to make it fail in one.
-  Each allowed set of assumptions has to be true of one, too, and what an assumption implies has to
-  be true wherever it is.
-
-Those motions are a sample, so a built-in formula could still be false of one that's unlike them
-all. Nothing checks any other book's physics beyond its dimensions, so there a wrong factor of 2 or
-an undeclared conflict or a false `implies` gets through.
+These things are only tested:
+- **The arithmetic.** Generated equations have to give back the values that they were made from.
+  Checks are tried on known curves, and a page's objections are compared with a model's.
+- **Parsing.** That covers entries, equations, numbers and ranges, and each unit's size and
+  dimension.
+- **What cancels.** The proofs take as given which letters cancel, and which balanced formulas go
+  unflagged. A slip there could say "no chain" when there is one, or show a step that can't be
+  solved.
+- **The choice of chain.** It's compared with brute force on small books, to see that the search
+  doesn't give up early, that no step or assumption is spare, and that `n` reaches each ending. `n`
+  may miss one that needs an earlier step to rule out a fixing formula. That you get the very same
+  chains as if you had picked what's implied is only tested too.
+- **The screen.** For the keys, the list's order and the rest of each page, a simulated student
+  wanders through generated books. A script drives the built program on books of 5,000 formulas.
+- **The built-in book's physics.** Each formula that isn't flagged has to hold in over two dozen
+  simulated motions, wherever the book allows it. It could still be false of one that's unlike them.
