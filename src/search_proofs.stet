@@ -127,8 +127,6 @@ proof fn fixes_in_every_chain(problem: Problem, goal: Goal, terms: Terms, fixer:
     }
   }
 
-  book = problem.book.value
-  prove every id in named_in_assumes(book, fixer) { rests_on(book, fixer).has(id) }
   holds_what_it_rests_on(problem, fixer, terms)
 }
 
